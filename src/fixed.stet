@@ -1,0 +1,30 @@
+// Fixed-point numbers.
+//
+// The simulation measures length in grid cells and time in steps, and holds each quantity as an
+// integer count of 2^-24ths. Integer sums don't depend on their order, which is what lets any
+// number of threads arrive at the same bits.
+
+pub const fraction_bits = 24
+pub const one = 1 << fraction_bits
+
+// A number from -1 to 1. Velocities and strains have to fit in one, so that the sums and products
+// that they go into can't overflow.
+pub type Fraction = i32 where -one <= it <= one
+
+// Divides by 2^bits, to the nearest integer. Rounding down would push the jelly a little to one
+// side in every step.
+pub inline fn round_shift(n: Int, bits: Int) -> Int {
+  require 1 <= bits <= 32
+  claim 2 * (n - result * (1 << bits)).abs() <= 1 << bits
+
+  (n + (1 << (bits - 1))) >> bits
+}
+
+// Brings a product of two fixed-point numbers, or a sum of such products, back to the usual scale.
+pub inline fn rescale(product: Int) -> Int { round_shift(product, fraction_bits) }
+
+pub inline fn times(a: Int, b: Int) -> Int { rescale(a * b) }
+
+expect times(one / 2, one / 2) == one / 4
+expect times(one / 4, 3) == 1 and times(one / 4, -3) == -1
+expect times(one / 4, 1) == 0 and times(one / 4, -1) == 0
