@@ -1,0 +1,81 @@
+const jelly = Material { shear: one / 16, bulk: one / 4, creep: one / 20 }
+const tick = i32(one / 1024)
+
+// Lengthens the jelly along x, or shortens it, while keeping its volume.
+fn pull(rate: Fraction) -> Gradient { [[rate, 0, 0], [0, -rate / 2, 0], [0, 0, -rate / 2]] }
+
+fn swell(rate: Fraction) -> Gradient { [[rate, 0, 0], [0, rate, 0], [0, 0, rate]] }
+
+// Puts fresh jelly through each flow in turn, for its number of steps.
+fn after(stages: [(Gradient, Int)]) -> Strain {
+  var strain = Strain.at_rest()
+  for (flow, steps) in stages {
+    for _ in 0..steps { strain.deform(flow, jelly) }
+  }
+
+  strain
+}
+
+test "a small strain pulls back, however long it's held, and leaves no trace" {
+  held = after([(pull(tick), 100), (pull(0), 1000)])
+  expect held.stress(jelly)[0][0] == 2 * 100 * Int(tick) / 16
+  expect after([(pull(tick), 100), (pull(0), 1000), (pull(-tick), 100)]) == Strain.at_rest()
+}
+
+test "a larger strain creeps, so that the old shape is no longer the resting one" {
+  returned = after([(pull(tick), 350), (pull(0), 1000), (pull(-tick), 350)])
+  expect not returned.is_torn
+  expect returned.stress(jelly)[0][0] < -one / 100
+}
+
+test "overstretched jelly tears, and then doesn't pull at all" {
+  torn = each(
+    after([(swell(1), 1), (pull(tick), 600)]),
+    after([(pull(one / 2), 1)]),
+    after([(swell(tick), 100)]),
+  )
+  expect torn.is_torn
+  expect torn.stress(jelly) == [[0; 3]; 3]
+}
+
+test "jelly that's slowly squashed flows without tearing" {
+  expect not after([(swell(-tick), 10), (pull(-tick), 2000)]).is_torn
+}
+
+test "rubble pushes back once its gap has closed" {
+  expect after([(swell(tick), 100), (swell(-tick), 100)]).stress(jelly) == [[0; 3]; 3]
+  expect after([(swell(tick), 100), (swell(-tick), 110)]).stress(jelly)[1][1] < 0
+}
+
+test "a strain turns with the jelly" {
+  // A quarter turn takes 1,608 of these steps, and carries the x axis onto the y or the z axis.
+  axis = each(1, 2)
+  var spin: Gradient = [[0; 3]; 3]
+  spin[0][axis] = tick
+  spin[axis][0] = -tick
+
+  before = after([(pull(tick), 100)]).stress(jelly)
+  halfway = after([(pull(tick), 100), (spin, 804)]).stress(jelly)
+  turned = after([(pull(tick), 100), (spin, 1608)]).stress(jelly)
+  expect (halfway[0][axis] - before[0][0] * 3 / 4).abs() < before[0][0] / 100
+  expect (turned[axis][axis] - before[0][0]).abs() < before[0][0] / 100
+}
+
+test "spinning about any axis doesn't change a strain's size" (x: i8, y: i8, z: i8) {
+  (a, b, c) = (i32(x) * 128, i32(y) * 128, i32(z) * 128)
+  skew: Gradient = [[tick, tick, -tick], [0, -tick, 2 * tick], [0, 0, 0]]
+  before = after([(skew, 50)]).shear.size_squared()
+  turned = after([(skew, 50), ([[0, a, b], [-a, 0, c], [-b, -c, 0]], 300)]).shear.size_squared()
+  expect (turned - before).abs() < before / 100
+}
+
+test "crushing it is an overflow" { expect after([(swell(-tick), 400)]) fails Fault.crushed }
+
+test "no flow takes the shear past tearing" (flows: List<Gradient>, material: Material) {
+  var strain = Strain.at_rest()
+  for flow in flows {
+    strain.deform(flow, material) catch _ { return }
+    expect strain.shear.size_squared().isqrt() <= tear_strain
+    _ = strain.stress(material)
+  }
+}
