@@ -1,9 +1,10 @@
 // The whole grid, which is the sum of every thread's tiles.
 import ./blocks { Directory, Key, key_offset, lanes, mass_lane, side }
 import ./fault { Fault }
-import ./fixed { one }
+import ./fixed { Fraction, one }
+import ./plate
 import ./spline { particle_mass }
-import ./tiles { Tile, Tiles, tile_index, tile_side }
+import ./tiles { Tile, Tiles, tile_index, tile_side, tile_size }
 
 const block_nodes = side * side * side
 const block_size = block_nodes * lanes
@@ -23,6 +24,7 @@ type Block {
   sources: List<Source> = [],
   sums: [Int; block_size] = [0; block_size],  // each node's momentum and mass
   mass: Int = 0,
+  velocities: [i32; block_size] = [0; block_size],
 }
 
 pub type Grid { directory: Directory, blocks: List<Block> }
@@ -33,11 +35,30 @@ pub fn Grid.block_count(self) -> Size { @blocks.size }
 
 pub fn Grid.mass(self) -> Int { @blocks.sum(block => block.mass) }
 
-// Replaces the grid with the sum of these. Each block is added up by one thread, so there are no
-// locks.
-pub fn Grid.merge(edit self, threads: [Tiles]) {
+// Replaces the grid with the sum of these, and works out how its nodes move. Each block is the work
+// of one thread, so there are no locks.
+pub fn Grid.merge(edit self, threads: [Tiles], gravity: Fraction) {
   @list_sources(threads)
-  @blocks.parallel_each((_, edit block) => block.add_up(threads))
+  @blocks.parallel_each((_, edit block) => {
+    block.add_up(threads)
+    block.find_velocities(gravity)
+  })
+}
+
+// The velocities of a tile's nodes, laid out as its sums are.
+pub type TileVelocities = [i32; tile_size]
+
+// Copies out the velocities for one of the tiles that were merged. It leaves alone the corners that
+// the tile's particles don't reach.
+pub simd fn Grid.read_velocities(self, tile: Tile, edit out: TileVelocities) {
+  for corner in 0..8 {
+    if not tile.reaches(corner) { continue }
+    at = @directory.find(corner_key(tile, corner)) else panic("the tile wasn't merged")
+    block = @blocks[at]
+    each_shared_node(corner, (in_tile, in_block) => {
+      for lane in 0..lanes { out[in_tile + lane] = block.velocities[in_block + lane] }
+    })
+  }
 }
 
 // Keeps a block for each one that a particle touches, and notes which tiles overlap it.
@@ -74,6 +95,21 @@ simd fn Block.add_up(edit self, threads: [Tiles]) {
     mass = @sums[node * lanes + mass_lane]
     if mass > heaviest_node { fail Fault.crowded }
     @mass += mass
+  }
+}
+
+fn Block.find_velocities(edit self, gravity: Fraction) {
+  bottom = blocks.origin(@key)[1]
+  @velocities.fill(0)
+  for node in 0..block_nodes {
+    at = node * lanes
+    mass = @sums[at + mass_lane]
+    if mass == 0 { continue }
+
+    (x, y, z) = (@sums[at] / mass, @sums[at + 1] / mass - gravity, @sums[at + 2] / mass)
+    is_in_plate = bottom + node / side % side <= plate.top_node
+    velocity = if is_in_plate { plate.contact(x, y, z) } else { [x, y, z] }
+    for axis in 0..3 { @velocities[at + axis] = i32(velocity[axis]) }
   }
 }
 

@@ -16,7 +16,7 @@ fn scattered(particles: [Particle], thread_count: Int) -> List<Tiles> {
 
 fn merged(particles: [Particle], thread_count: Int) -> Grid {
   var grid = Grid.new()
-  grid.merge(scattered(particles, thread_count))
+  grid.merge(scattered(particles, thread_count), 0)
   grid
 }
 
@@ -48,7 +48,7 @@ test "the merged grid is the plain loop's, with its exact mass and no other bloc
   // A grid that's been used before has to forget it.
   var grid = merged(plain.cloud(seed +% 1, 10, 20, one), 2)
   particles = plain.cloud(seed, 40, spread, one)
-  grid.merge(scattered(particles, thread_count))
+  grid.merge(scattered(particles, thread_count), 0)
   expect_plain(grid, particles)
 }
 

@@ -1,5 +1,7 @@
+import ./blocks { Key, key_of }
 import ./fixed { Fraction, one }
 import ./material { Strain }
+import ./spline { cell_of }
 
 // How many cells the grid reaches from the middle of the plate, in each direction.
 pub const grid_reach = 1 << 20
@@ -14,4 +16,9 @@ pub data Particle {
   // around the particle, less its stress.
   affine: [[Fraction; 3]; 3] = [[0; 3]; 3],
   strain: Strain = Strain.at_rest(),
+}
+
+// Returns the block that the particle is in.
+pub inline fn Particle.block(self) -> Key {
+  key_of(cell_of(@position[0]), cell_of(@position[1]), cell_of(@position[2]))
 }

@@ -1,8 +1,10 @@
 // The method written the slow and obvious way, with one loop and one map of nodes, for other tests
-// to compare the real code with. It shares no arithmetic with that code, and its sums can't wrap.
+// to compare the real code with. It calls only the material and the plate, and its sums can't wrap.
 import random
 import ./fixed { Fraction, one }
+import ./material { Gradient, Material }
 import ./particle { Particle }
+import ./plate
 
 pub type NodeId = (Int, Int, Int)
 
@@ -49,6 +51,41 @@ pub fn scatter(particles: [Particle]) -> PlainGrid {
   }
 
   grid
+}
+
+fn node_velocity(grid: PlainGrid, node: NodeId, gravity: Int) -> [Int; 3] {
+  [a, b, c, mass] = grid.get(node) else panic("the particle touched this node")
+  if mass == 0 { return [0; 3] }
+  (x, y, z) = (a / mass, b / mass - gravity, c / mass)
+  if node.1 <= 1 { plate.contact(x, y, z) } else { [x, y, z] }
+}
+
+// Returns the particles one step later.
+pub fn step(particles: [Particle], material: Material, gravity: Int) -> List<Particle> {
+  grid = scatter(particles)
+  particles.map(particle => {
+    var next = copy particle, flow: Gradient = [[0; 3]; 3]
+    near = touches(particle).map(touch => (touch, node_velocity(grid, touch.node, gravity)))
+    for lane in 0..3 {
+      velocity = nearest(near.sum(((touch, v)) => touch.share * v[lane]), 1 << 27)
+      next.velocity[lane] = i32(velocity)
+      next.position[lane] += velocity
+      for axis in 0..3 {
+        // This is 4 * share * distance, of each node's velocity.
+        moment = near.sum(((touch, v)) => touch.share * touch.steps[axis] * v[lane])
+        offset = -near[13].0.distance[axis]
+        flow[axis][lane] = i32(nearest(moment - offset * velocity * (1 << 18), 1 << 25))
+      }
+    }
+
+    next.strain.deform(flow, material)
+    stress = next.strain.stress(material)
+    for a in 0..3 {
+      for b in 0..3 { next.affine[a][b] = i32(flow[a][b] - stress[a][b]) }
+    }
+
+    next
+  })
 }
 
 // Particles in no order, within `spread` cells of the origin, whose numbers go up to `largest`.

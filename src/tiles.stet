@@ -3,7 +3,7 @@
 // A particle reaches two nodes past its own cell. So a thread keeps each block as a tile, which has
 // a margin of two nodes on its far sides, and all 27 of a particle's nodes are in one tile. The
 // margins overlap the next blocks, and are added to them when the grid is merged.
-import ./blocks { Directory, Key, key_of, lanes, mass_lane, side }
+import ./blocks { Directory, Key, lanes, mass_lane, side }
 import ./fixed { round_shift }
 import ./particle { Particle }
 import ./spline { Offset, Weight, cell_of, offset_of, weight_bits, weights }
@@ -60,8 +60,7 @@ pub simd fn Tiles.scatter(edit self, particles: [Particle]) {
   @tiles.clear()
   @tile_of.clear()
   for particle in particles {
-    [x, y, z] = particle.position
-    key = key_of(cell_of(x), cell_of(y), cell_of(z))
+    key = particle.block()
     number = @directory.find_or_add(key)
     if number == @tiles.size { @tiles.push(Tile { key }) }
     @tile_of.push(u32(number))

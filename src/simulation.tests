@@ -1,0 +1,88 @@
+import ./fault { Fault }
+import ./fixed { one }
+import ./particle { grid_reach }
+import ./plain
+import ./plate
+
+type ThreadCount = Int where 1 <= it <= 40
+
+const jelly = Material { shear: one / 16, bulk: one / 4, creep: one / 20 }
+const physics = Physics { material: jelly, gravity: one / 1000 }
+
+// Returns the particles after some steps, or the step that failed and why.
+fn outcome(particles: [Particle], threads: Int, steps: Int) -> (List<Particle>, (Int, Fault)?) {
+  var simulation = Simulation.new(copy particles, physics, threads)
+  for step in 0..steps {
+    simulation.step() catch fault { return ([], (step, fault)) }
+  }
+
+  (copy simulation.particles, none)
+}
+
+test "each step is bit for bit the plain one, on any number of threads" (
+  seed: u64,
+  threads: ThreadCount,
+) {
+  var simulation = Simulation.new(plain.cloud(seed, 24, 2, one / 8), physics, threads)
+  for _ in 0..3 {
+    expected = plain.step(simulation.particles, jelly, physics.gravity)
+    simulation.step()
+    expect simulation.particles == expected
+  }
+}
+
+test "wild particles end the same way on any number of threads" (seed: u64, threads: ThreadCount) {
+  particles = plain.cloud(seed, 30, 3, each(one / 2, one))
+  expect outcome(particles, threads, 6) == outcome(particles, 1, 6)
+}
+
+test "jelly in the air falls as one, and isn't strained" {
+  cloud = plain.cloud(1, 30, 2, 0).map(particle => {
+    [x, y, z] = particle.position
+    Particle { position: [x, y + 10 * one, z], velocity: [one / 4, 0, 0] }
+  })
+
+  for particle in outcome(cloud, 2, 10).0 {
+    expect particle.velocity == [one / 4, -10 * physics.gravity, 0]
+    expect particle.affine == [[0; 3]; 3] and particle.strain == cloud[0].strain
+  }
+}
+
+test "jelly lands on the plate, and doesn't fall through" {
+  dropped = Particle { position: [0, 5 * one, 0], velocity: [0, -one / 8, 0] }
+  var simulation = Simulation.new([dropped], physics, 1), lowest = 5 * one
+  for _ in 0..300 {
+    simulation.step()
+    lowest = min(lowest, simulation.particles[0].position[1])
+  }
+
+  expect (lowest - plate.top).abs() < one / 2
+}
+
+test "a number that doesn't fit stops the run at that step" {
+  falling = Particle { position: [0, 100 * one, 0], velocity: [0, 5 * physics.gravity - one, 0] }
+  expect outcome([falling], 1, 10).1 == (5, :too_fast)
+
+  leaving = Particle { position: [(grid_reach - 3) * one, 9 * one, 0], velocity: [one, 0, 0] }
+  expect outcome([leaving], 1, 10).1 == (2, :off_the_grid)
+
+  // The plate stops the nodes beneath this one, while those above it rush down.
+  slamming = Particle {
+    position: [0, one, 0],
+    velocity: [0, -one, 0],
+    affine: [[0; 3], [0, -one, 0], [0; 3]],
+  }
+
+  expect outcome([slamming], 1, 10).1 == (0, :too_sudden)
+
+  squeezed = Particle { position: [0, 9 * one, 0], affine: [[-one / 2, 0, 0], [0; 3], [0; 3]] }
+  stiff = Physics { material: Material { ..jelly, bulk: 8 * one }, gravity: 0 }
+  expect Simulation.new([squeezed], stiff, 1).step() fails Fault.overstressed
+}
+
+test "the fingerprint tells apart runs that differ by one bit" {
+  particle = Particle { position: [0; 3] }
+  nudged = Particle { ..particle, velocity: [0, 0, 1] }
+  expect Simulation.new([particle], physics, 1).fingerprint()
+    != Simulation.new([nudged], physics, 1).fingerprint()
+}
