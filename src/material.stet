@@ -23,7 +23,8 @@ const rubble_grip = 2
 pub type Gradient = [[Fraction; 3]; 3]
 
 // The stiffnesses are in grid units, and include the spline's factor of 4.
-pub type Stiffness = Int where 0 <= it <= 64 * one
+pub type Stiffness = Int where 0 <= it <= stiffest
+pub const stiffest = 64 * one
 
 pub data Material {
   shear: Stiffness,
