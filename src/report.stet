@@ -1,0 +1,32 @@
+// The words that the tool prints. None of them depends on the number of threads or on the clock.
+import ./fault { Fault }
+import ./setup { Setup }
+import ./simulation { Simulation }
+
+pub fn heading(setup: Setup, particles: Int, steps: Int) -> Text {
+  recipe = setup.recipe
+  """
+    A {recipe.mould} of jelly, {recipe.width} mm wide and {recipe.height} mm tall, with a firmness of {recipe.firmness.with_commas()} Pa
+    {particles.with_commas()} particles, {counted(steps, "step")} of {setup.step.micros().with_commas()} us
+    """
+}
+
+pub fn footer(simulation: Simulation) -> Text {
+  """
+    Grid: at most {counted(simulation.most_blocks, "block")}, with exactly the particles' mass in every step
+    Fingerprint: {simulation.fingerprint().hex(16)}
+    """
+}
+
+pub fn stopped(setup: Setup, step: Int, fault: Fault) -> Text {
+  kind = if fault.is_runaway { "runaway" } else { "overflow" }
+  advice = if setup.step > setup.safe_step {
+    "The longest safe step is {setup.safe_step.micros()}us."
+  } else {
+    "Try a firmer jelly, a gentler landing or a shorter --step."
+  }
+
+  "{kind} in step {step.with_commas()}: {fault.explanation}. {advice}"
+}
+
+fn counted(n: Int, noun: Str) -> Text { "{n.with_commas()} {noun}{if n == 1 { "" } else { "s" }}" }
