@@ -22,6 +22,7 @@ data Options {
   particles: ParticleCount = 20_000,  // about how many to fill the mould with
   steps: Count?,  // how many steps to run, if not enough for it to settle
   step: StepTime?,  // how long each is, such as 200us, if not the longest that's safe
+  views: ViewCount = 3,  // how many side views to print
   threads: Count?,  // how many to share the work among, if not one for each core
 }
 
@@ -30,6 +31,7 @@ Options is cli.Cli {
 }
 
 type Count = Int where it >= 1
+type ViewCount = Int where it >= 0
 
 fn Options.recipe(self) -> Recipe {
   Recipe {
@@ -42,6 +44,15 @@ fn Options.recipe(self) -> Recipe {
     particles: @particles,
     step: @step,
   }
+}
+
+// Spreads the views evenly from the start to the end. If there's only one, it's of the end.
+fn is_shown(step: Int, steps: Int, views: ViewCount) -> Bool {
+  require 0 <= step <= steps, steps > 0
+
+  if step == steps { return views >= 1 }
+  gaps = i128(views) - 1
+  gaps > 0 and (gaps * step) % steps < gaps
 }
 
 const bad_setup: u8 = 2
@@ -60,8 +71,14 @@ fn main() -> u8 {
 
   var simulation = Simulation.new(setup.particles(), setup.physics, threads)
   Console.print(report.heading(setup, simulation.particles.size, steps))
-  for step in 1..=steps {
-    simulation.step() catch fault { return stop(run_stopped, report.stopped(setup, step, fault)) }
+  for step in 0..=steps {
+    if step > 0 {
+      simulation.step() catch fault { return stop(run_stopped, report.stopped(setup, step, fault)) }
+    }
+
+    if is_shown(step, steps, options.views) {
+      Console.print(report.side_view(setup, step, simulation.particles))
+    }
   }
 
   Console.print(report.footer(simulation))

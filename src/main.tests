@@ -26,3 +26,11 @@ test "a setup that can't be run is refused" with scenarios {
     }
   })
 }
+
+test "it prints as many views as were asked for, or one for each step" (views: u8, more: u8) {
+  steps = Int(more) + 1
+  shown = List.filled_by(steps + 1, step => step).filter(step => is_shown(step, steps, views))
+  expect shown.size == min(Int(views), steps + 1)
+  if views >= 1 { expect shown.last() == steps }
+  if views >= 2 { expect shown.first() == 0 }
+}

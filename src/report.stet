@@ -1,7 +1,9 @@
 // The words that the tool prints. None of them depends on the number of threads or on the clock.
 import ./fault { Fault }
+import ./particle { Particle }
 import ./setup { Setup }
 import ./simulation { Simulation }
+import ./view { Lens }
 
 pub fn heading(setup: Setup, particles: Int, steps: Int) -> Text {
   recipe = setup.recipe
@@ -9,6 +11,17 @@ pub fn heading(setup: Setup, particles: Int, steps: Int) -> Text {
     A {recipe.mould} of jelly, {recipe.width} mm wide and {recipe.height} mm tall, with a firmness of {recipe.firmness.with_commas()} Pa
     {particles.with_commas()} particles, {counted(steps, "step")} of {setup.step.micros().with_commas()} us
     """
+}
+
+pub fn side_view(setup: Setup, step: Int, particles: [Particle]) -> Text {
+  seen = Lens.fitting(setup).draw(particles)
+  hidden = if seen.hidden > 0 {
+    ", with {counted(seen.hidden, "particle")} out of view"
+  } else {
+    ""
+  }
+
+  "\nAt {seconds(setup.step * step)}{hidden}\n{seen.text}"
 }
 
 pub fn footer(simulation: Simulation) -> Text {
@@ -30,3 +43,5 @@ pub fn stopped(setup: Setup, step: Int, fault: Fault) -> Text {
 }
 
 fn counted(n: Int, noun: Str) -> Text { "{n.with_commas()} {noun}{if n == 1 { "" } else { "s" }}" }
+
+fn seconds(time: Duration) -> Text { "{time.seconds()}.{(time.ms() % 1000).zero_pad(3)} s" }
