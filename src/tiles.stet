@@ -54,6 +54,19 @@ pub inline fn Stencil.of(particle: Particle) -> Stencil {
   }
 }
 
+// Returns a node's share of the particle, in every lane. One vector multiplication makes it from
+// rows that its neighbors use too, which is cheaper than spreading 27 numbers across the lanes.
+pub inline fn Stencil.share(self, i: Int, j: Int, k: Int) -> [Int; lanes] {
+  var share = [0; lanes]
+  column = [Int(@weights[0][i]) * @weights[1][j]; lanes]
+  depth = [Int(@weights[2][k]); lanes]
+  for lane in 0..lanes {
+    share[lane] = Int(i32.wrap(column[lane])) * Int(i32.wrap(depth[lane]))
+  }
+
+  share
+}
+
 // Replaces the tiles with the mass and momentum of these particles.
 pub simd fn Tiles.scatter(edit self, particles: [Particle]) {
   @directory.clear()
@@ -95,9 +108,12 @@ inline fn Tile.add(edit self, particle: Particle) {
     for j in 0..3 {
       var node = copy line
       for k in 0..3 {
-        share = stencil.weights[0][i] * stencil.weights[1][j] * stencil.weights[2][k]
+        share = stencil.share(i, j, k)
         at = stencil.first + tile_index(i, j, k)
-        for lane in 0..lanes { @sums[at + lane] +%= Int(share) * Int(i32.wrap(node[lane])) }
+        for lane in 0..lanes {
+          @sums[at + lane] +%= Int(i32.wrap(share[lane])) * Int(i32.wrap(node[lane]))
+        }
+
         for lane in 0..lanes { node[lane] +%= slopes[2][lane] }
       }
 
