@@ -8,7 +8,7 @@ import system
 import ./mould { Mould }
 import ./report
 import ./setup { Drop, Firmness, Length, Nudge, ParticleCount, Recipe, Setup, StepTime }
-import ./simulation { Simulation }
+import ./trial
 
 // Turns a jelly out onto a plate, and says whether it stands.
 data Options {
@@ -46,15 +46,6 @@ fn Options.recipe(self) -> Recipe {
   }
 }
 
-// Spreads the views evenly from the start to the end. If there's only one, it's of the end.
-fn is_shown(step: Int, steps: Int, views: ViewCount) -> Bool {
-  require 0 <= step <= steps, steps > 0
-
-  if step == steps { return views >= 1 }
-  gaps = i128(views) - 1
-  gaps > 0 and (gaps * step) % steps < gaps
-}
-
 const bad_setup: u8 = 2
 const run_stopped: u8 = 3
 
@@ -69,18 +60,15 @@ fn main() -> u8 {
   threads = options.threads else cores.count()
   cores.at_most(threads)
 
-  var simulation = Simulation.new(setup.particles(), setup.physics, threads)
-  Console.print(report.heading(setup, simulation.particles.size, steps))
-  for step in 0..=steps {
-    if step > 0 {
-      simulation.step() catch fault { return stop(run_stopped, report.stopped(setup, step, fault)) }
+  outcome = trial.run(setup, steps, threads, (step, particles) => {
+    if step == 0 { Console.print(report.heading(setup, particles.size, steps)) }
+    if trial.is_sampled(step, steps, options.views) {
+      Console.print(report.side_view(setup, step, particles))
     }
-
-    if is_shown(step, steps, options.views) {
-      Console.print(report.side_view(setup, step, simulation.particles))
-    }
+  }) catch stopped {
+    return stop(run_stopped, report.stopped(setup, stopped))
   }
 
-  Console.print(report.footer(simulation))
+  Console.print(report.conclusion(outcome))
   0
 }

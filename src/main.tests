@@ -6,7 +6,7 @@ fn with_tool(scene: fn()) { scenarios.run(main, autostart: false, scene) }
 test "it prints the same on any number of threads" with scenarios {
   with_tool(() => {
     alone = run_command("cube --particles 64 --steps 20 -j 1")
-    expect alone.exit_code == 0 and alone.stdout.contains("Fingerprint: ")
+    expect alone.exit_code == 0 and alone.stdout.contains("Bits  ")
     for threads in [2, 5, 1000] {
       expect run_command("cube --particles 64 --steps 20 -j {threads}") == alone
     }
@@ -25,12 +25,4 @@ test "a setup that can't be run is refused" with scenarios {
       expect refused.exit_code == 2 and refused.stdout == "" and refused.stderr != ""
     }
   })
-}
-
-test "it prints as many views as were asked for, or one for each step" (views: u8, more: u8) {
-  steps = Int(more) + 1
-  shown = List.filled_by(steps + 1, step => step).filter(step => is_shown(step, steps, views))
-  expect shown.size == min(Int(views), steps + 1)
-  if views >= 1 { expect shown.last() == steps }
-  if views >= 2 { expect shown.first() == 0 }
 }

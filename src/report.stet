@@ -1,8 +1,7 @@
 // The words that the tool prints. None of them depends on the number of threads or on the clock.
-import ./fault { Fault }
 import ./particle { Particle }
 import ./setup { Setup }
-import ./simulation { Simulation }
+import ./trial { Outcome, Stopped }
 import ./view { Lens }
 
 pub fn heading(setup: Setup, particles: Int, steps: Int) -> Text {
@@ -24,14 +23,22 @@ pub fn side_view(setup: Setup, step: Int, particles: [Particle]) -> Text {
   "\nAt {seconds(setup.step * step)}{hidden}\n{seen.text}"
 }
 
-pub fn footer(simulation: Simulation) -> Text {
+pub fn conclusion(outcome: Outcome) -> Text {
+  last = outcome.last
   """
-    Grid: at most {counted(simulation.most_blocks, "block")}, with exactly the particles' mass in every step
-    Fingerprint: {simulation.fingerprint().hex(16)}
+
+    Height   {percent(last.height)} of the mould's
+    Lean     {percent(last.lean)} of the mould's height
+    Torn     {last.torn.with_commas()} of {counted(outcome.particles, "particle")}
+    Grid     at most {counted(outcome.most_blocks, "block")}, with exactly the particles' mass in every step
+    Bits     {outcome.fingerprint.hex(16)}
+
+    {outcome.verdict.headline}
     """
 }
 
-pub fn stopped(setup: Setup, step: Int, fault: Fault) -> Text {
+pub fn stopped(setup: Setup, stop: Stopped) -> Text {
+  Stopped { step, fault } = stop
   kind = if fault.is_runaway { "runaway" } else { "overflow" }
   advice = if setup.step > setup.safe_step {
     "The longest safe step is {setup.safe_step.micros()}us."
@@ -45,3 +52,5 @@ pub fn stopped(setup: Setup, step: Int, fault: Fault) -> Text {
 fn counted(n: Int, noun: Str) -> Text { "{n.with_commas()} {noun}{if n == 1 { "" } else { "s" }}" }
 
 fn seconds(time: Duration) -> Text { "{time.seconds()}.{(time.ms() % 1000).zero_pad(3)} s" }
+
+fn percent(thousandths: Int) -> Text { "{(thousandths + 5).floor_div(10)}%" }

@@ -1,0 +1,57 @@
+// One jelly's run, from the mould to the verdict.
+import ./fault { Fault }
+import ./gauge { Gauge, Reading }
+import ./particle { Particle }
+import ./setup { Setup }
+import ./simulation { Simulation }
+import ./verdict { Verdict, has_settled, judge }
+
+const reading_count = 64
+
+pub data Stopped { step: Int, fault: Fault }
+
+pub data Outcome {
+  verdict: Verdict,
+  readings: List<Reading>,  // at even times, from the start to the end
+  last: Reading,
+  particles: Int,
+  most_blocks: Int,
+  fingerprint: u64,
+}
+
+// Calls `watch` with the particles at the start, as step 0, and after each step.
+pub fn run(setup: Setup, steps: Int, threads: Int, watch: fn(Int, [Particle])) -> Outcome {
+  require steps >= 1, threads >= 1
+
+  var simulation = Simulation.new(setup.particles(), setup.physics, threads)
+  var readings = List<Reading>()
+  gauge = Gauge.new(simulation.particles)
+  for step in 0..=steps {
+    if step > 0 {
+      simulation.step() catch fault { fail Stopped { step, fault } }
+    }
+
+    if is_sampled(step, steps, reading_count) { readings.push(gauge.read(simulation.particles)) }
+    watch(step, simulation.particles)
+  }
+
+  last = gauge.read(simulation.particles)
+  is_settled = steps >= setup.steps_to_settle() and has_settled(readings)
+  Outcome {
+    verdict: judge(last, simulation.particles.size, is_settled),
+    readings,
+    last,
+    particles: simulation.particles.size,
+    most_blocks: simulation.most_blocks,
+    fingerprint: simulation.fingerprint(),
+  }
+}
+
+// Picks `count` steps, spread evenly from the start to the end. If there's only one, it's the end.
+pub fn is_sampled(step: Int, steps: Int, count: Int) -> Bool {
+  require 0 <= step <= steps, steps > 0
+
+  if step == steps { return count >= 1 }
+  gaps = i128(count) - 1
+  gaps > 0 and (gaps * step) % steps < gaps
+}

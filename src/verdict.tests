@@ -1,0 +1,23 @@
+const upright = Reading { height: 950, rise: 900, sway: 10, lean: 10, torn: 0 }
+
+test "each verdict" {
+  expect judge(upright, 1000, true) == :stands
+  expect judge(upright, 1000, false) == :undecided
+  expect judge(Reading { ..upright, height: 879 }, 1000, true) == :sags
+  expect judge(Reading { ..upright, lean: 151 }, 1000, true) == :sags
+  expect judge(Reading { ..upright, height: 699 }, 1000, true) == :slumps
+  expect judge(Reading { ..upright, torn: 20 }, 1000, true) == :cracks
+  expect judge(Reading { ..upright, torn: 21 }, 1000, false) == :tears
+  expect judge(Reading { ..upright, rise: 600, lean: 601, torn: 500 }, 1000, false) == :topples
+}
+
+test "a puddle that's a little off center has slumped, and not toppled" {
+  expect judge(Reading { ..upright, height: 150, rise: 100, lean: 120 }, 1000, true) == :slumps
+}
+
+test "a wobble counts as settled, but not a slow fall" {
+  expect has_settled(List.filled_by(40, i => Reading { ..upright, lean: 100 * (i % 3) }))
+  expect not has_settled(List.filled_by(40, i => Reading { ..upright, lean: 3 * i }))
+  expect not has_settled(List.filled_by(40, i => Reading { ..upright, height: 1000 - 3 * i }))
+  expect not has_settled([upright, upright])
+}
