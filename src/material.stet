@@ -1,23 +1,27 @@
 // What jelly is: how a particle's strain follows the flow around it, and how hard it pushes back.
 //
 // Strains are logarithmic, and are split into a change of shape and a change of volume. Up to
-// `yield_strain` the jelly is a spring. Past that it creeps, and keeps some of its new shape. At
-// `tear_strain` it tears for good, and from then on it's rubble, which pushes but never pulls.
+// `yield_strain` the jelly is a spring. Past that it creeps, and keeps some of its new shape. If
+// it's pulled as far as `tear_strain` it tears for good. A tear still bears a load while it's
+// pressed shut, but nothing stops it from opening.
 import ./fault { Fault }
 import ./fixed { Fraction, one, rescale, round_shift, times }
 
 // These two are sizes of a Shear. A pull that lengthens a bar by 1% makes one of about 1.2%.
 const yield_strain = one / 4
-const tear_strain = 6 * one / 10
+const tear_strain = 7 * one / 10
 
 // Jelly also tears if it's pulled in all directions, so that it swells by this much.
 const tear_swelling = one / 4
 
-// Rubble remembers a gap up to this size, and doesn't push until the gap has closed.
+// A tear remembers a gap up to this size, and doesn't push until the gap has closed.
 const widest_gap = one / 2
 
-// Rubble holds a shear of this many times the strain that presses it together.
-const rubble_grip = 2
+// A tear's faces grip each other until it has opened by `yield_strain` over this.
+const grip_loss = 4
+
+// Past this, jelly that doesn't tear flows at once.
+const largest_shear = 6 * one / 10
 
 // Row a says how the velocity changes along axis a.
 pub type Gradient = [[Fraction; 3]; 3]
@@ -62,16 +66,22 @@ pub inline fn Strain.deform(edit self, flow: Gradient, material: Material) {
 
 fn Strain.give_way(edit self, material: Material) {
   size = @shear.size_squared().isqrt()
-  if @swelling > tear_swelling or size + @drawn_out > tear_strain { @is_torn = true }
-
-  if @is_torn {
-    held = min(yield_strain, rubble_grip * max(-Int(@swelling), 0))
-    if size > held { @shear = @shear.scaled(held * one / size) }
-  } else {
-    crept = times(size - yield_strain, material.creep)
-    @shear = @shear.scaled((size - crept) * one / size)
-    if @swelling > 0 { @drawn_out += i32(crept) }
+  is_pulled = @swelling > 0
+  if @swelling > tear_swelling or (is_pulled and size + @drawn_out > tear_strain) {
+    @is_torn = true
   }
+
+  crept = times(max(size - yield_strain, 0), material.creep)
+  if is_pulled and not @is_torn { @drawn_out += i32(crept) }
+
+  strongest = if @is_torn and is_pulled {
+    max(yield_strain - grip_loss * @swelling, 0)
+  } else {
+    largest_shear
+  }
+
+  kept = min(size - crept, strongest)
+  if kept < size { @shear = @shear.scaled(kept * one / size) }
 }
 
 // Returns the stress, as the velocity gradient that it takes away in one step. Tension is positive.

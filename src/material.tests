@@ -28,21 +28,24 @@ test "a larger strain creeps, so that the old shape is no longer the resting one
   expect returned.stress(jelly)[0][0] < -one / 100
 }
 
-test "overstretched jelly tears, and then doesn't pull at all" {
-  torn = each(
-    after([(swell(1), 1), (pull(tick), 600)]),
-    after([(pull(one / 2), 1)]),
+test "overstretched jelly tears, and holds nothing once the tear has opened" {
+  var torn = each(
+    after([(swell(1), 1), (pull(tick), 700)]),
+    after([(swell(1), 1), (pull(3 * one / 4), 1)]),
     after([(swell(tick), 100)]),
   )
   expect torn.is_torn
+
+  torn.deform(swell(one / 32), jelly)
   expect torn.stress(jelly) == [[0; 3]; 3]
 }
 
-test "jelly that's slowly squashed flows without tearing" {
+test "jelly that's squashed flows without tearing, however fast" {
   expect not after([(swell(-tick), 10), (pull(-tick), 2000)]).is_torn
+  expect not after([(swell(-tick), 10), (pull(-one / 2), 5)]).is_torn
 }
 
-test "rubble pushes back once its gap has closed" {
+test "a tear pushes back once its gap has closed" {
   expect after([(swell(tick), 100), (swell(-tick), 100)]).stress(jelly) == [[0; 3]; 3]
   expect after([(swell(tick), 100), (swell(-tick), 110)]).stress(jelly)[1][1] < 0
 }
@@ -71,11 +74,11 @@ test "spinning about any axis doesn't change a strain's size" (x: i8, y: i8, z: 
 
 test "crushing it is an overflow" { expect after([(swell(-tick), 400)]) fails Fault.crushed }
 
-test "no flow takes the shear past tearing" (flows: List<Gradient>, material: Material) {
+test "no flow takes the shear past its largest" (flows: List<Gradient>, material: Material) {
   var strain = Strain.at_rest()
   for flow in flows {
     strain.deform(flow, material) catch _ { return }
-    expect strain.shear.size_squared().isqrt() <= tear_strain
+    expect strain.shear.size_squared().isqrt() <= largest_shear + 8  // It's rounded.
     _ = strain.stress(material)
   }
 }
