@@ -6,7 +6,8 @@ pub table Verdict | headline: Str {
   sags            | "IT SAGS. It stays up, but it has lost some of its shape."
   cracks          | "IT CRACKS. It stays up, but it has started to tear."
   slumps          | "IT SLUMPS. It can't carry its own weight."
-  tears           | "IT TEARS. Serve it in a bowl, and call it a trifle."
+  tears           | "IT TEARS. Make it firmer, or turn it out more gently."
+  collapses       | "IT SLUMPS AND TEARS. Serve it in a bowl, and call it a trifle."
   topples         | "IT TOPPLES. Make it firmer, shorter or wider."
   undecided       | "TOO EARLY TO TELL. It hasn't settled, so give it more --steps."
 }
@@ -21,7 +22,7 @@ const settled_drift = 20
 // A jelly tears, and doesn't just crack, if one particle in this many is torn.
 const torn_one_in = 50
 
-pub fn judge(last: Reading, particles: Int, is_settled: Bool) -> Verdict {
+pub fn judge(last: Reading, particles: Size, is_settled: Bool) -> Verdict {
   // Nobody is told that a jelly stands if it's torn, down, tipped over or still on its way there.
   claim if result == :stands {
     last.torn <= 0 and last.height >= 880 and last.lean <= 150 and last.rise >= 0 and is_settled
@@ -41,10 +42,17 @@ pub fn judge(last: Reading, particles: Int, is_settled: Bool) -> Verdict {
     result == :stands
   }
 
-  if last.rise < 0 or last.lean > max(last.rise, toppled_lean) { return :topples }
-  if last.torn > particles / torn_one_in and last.torn > 0 { return :tears }
+  // Once most of it is torn it has no top or bottom, so it can't be said to have toppled.
+  is_tipped = last.rise < 0 or last.lean > max(last.rise, toppled_lean)
+  if is_tipped and last.torn <= particles / 2 { return :topples }
+
+  has_slumped = is_settled and last.height < slumped_height
+  if last.torn > particles / torn_one_in {
+    return if has_slumped { :collapses } else { :tears }
+  }
+
   if not is_settled { return :undecided }
-  if last.height < slumped_height { return :slumps }
+  if has_slumped { return :slumps }
   if last.torn > 0 { return :cracks }
   if last.height < sagged_height or last.lean > sagged_lean { :sags } else { :stands }
 }

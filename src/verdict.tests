@@ -8,11 +8,14 @@ test "each verdict" {
   expect judge(Reading { ..upright, height: 699 }, 1000, true) == :slumps
   expect judge(Reading { ..upright, torn: 20 }, 1000, true) == :cracks
   expect judge(Reading { ..upright, torn: 21 }, 1000, false) == :tears
+  expect judge(Reading { ..upright, torn: 21, height: 699 }, 1000, true) == :collapses
   expect judge(Reading { ..upright, rise: 600, lean: 601, torn: 500 }, 1000, false) == :topples
 }
 
 test "a puddle that's a little off center has slumped, and not toppled" {
   expect judge(Reading { ..upright, height: 150, rise: 100, lean: 120 }, 1000, true) == :slumps
+  splash = Reading { ..upright, height: 150, rise: 100, lean: 900, torn: 501 }
+  expect judge(splash, 1000, true) == :collapses
 }
 
 test "a wobble counts as settled, but not a slow fall" {
