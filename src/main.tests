@@ -13,6 +13,22 @@ test "it prints the same on any number of threads" with scenarios {
   })
 }
 
+test "a runaway step or an overflow stops the run with an explanation, and no verdict"
+    with scenarios {
+  with_tool(() => {
+    command = "cube --particles 512 --views 0 -j {each(1, 3)}"
+    (runaway, overflow) = (run_command("{command} --step 5ms"), run_command("{command} --step 8ms"))
+    for stopped in [runaway, overflow] {
+      expect stopped.exit_code == 3 and stopped.stdout.lines().size == 2
+    }
+
+    expect overflow.stderr
+      == "jelly: overflow in step 3: a stress grew too large for its fixed-point number. The longest safe step is 2032us.\n"
+    expect runaway.stderr
+      == "jelly: runaway in step 16: some jelly would swell or shrink by over a quarter in one step. The longest safe step is 2032us.\n"
+  })
+}
+
 test "a setup that can't be run is refused" with scenarios {
   with_tool(() => {
     expect run_command("--particles 10") == CommandResult {

@@ -54,6 +54,11 @@ pub inline fn Strain.deform(edit self, flow: Gradient, material: Material) {
   claim if old @is_torn { @is_torn }
 
   growth = Int(flow[0][0]) + flow[1][1] + flow[2][2]
+
+  // A step that's too long makes a ripple that grows as it swings back and forth. This stops it
+  // before it can swing far enough to tear the jelly, and so pass for a real tear.
+  if growth.abs() > tear_swelling { fail Fault.unstable }
+
   swelling = @swelling + growth
   if swelling < -one { fail Fault.crushed }
 

@@ -74,6 +74,18 @@ test "spinning about any axis doesn't change a strain's size" (x: i8, y: i8, z: 
 
 test "crushing it is an overflow" { expect after([(swell(-tick), 400)]) fails Fault.crushed }
 
+test "a ripple that grows with every step is stopped before it tears anything" {
+  var strain = Strain.at_rest(), swing = i32(one / 100)
+  strain.deform(swell(swing / 2), jelly)
+  loop {
+    swing = -swing * 21 / 20
+    strain.deform(swell(swing), jelly) catch fault {
+      expect fault == :unstable and not strain.is_torn
+      return
+    }
+  }
+}
+
 test "no flow takes the shear past its largest" (flows: List<Gradient>, material: Material) {
   var strain = Strain.at_rest()
   for flow in flows {

@@ -38,8 +38,9 @@ const fewest_across = 4
 // With less than this, rounding would change gravity by over 1.5%.
 const weakest_gravity = 32
 
-// A safe step lets a ripple cross this many hundredths of a cell.
-const safe_crossing = 45
+// A ripple that crosses a cell in one step runs away. A safe step lets it cross this many
+// hundredths of one, even if it's carried along at three times the speed of the jelly's fall.
+const safe_crossing = 75
 
 // There are two particles to a cell along each axis.
 pub const spacing = one / 2
@@ -70,7 +71,7 @@ pub fn Setup.new(recipe: Recipe) -> Setup {
   shear = nearest(3 * bulk * recipe.firmness, 9 * bulk - recipe.firmness)
   ripple = ((bulk + 4 * shear / 3) * 1_000_000 / density).isqrt()
 
-  safe_step = 1us * (10 * safe_crossing * cell / (ripple + fastest))
+  safe_step = 1us * (10 * safe_crossing * cell / (ripple + 3 * fastest))
   step = recipe.step else safe_step
   micros = i128(step.micros())
 

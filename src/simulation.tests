@@ -1,6 +1,6 @@
 import ./fault { Fault }
 import ./fixed { one }
-import ./particle { grid_reach }
+import ./particle { Coordinate, grid_reach }
 import ./plain
 import ./plate
 
@@ -75,7 +75,7 @@ test "a number that doesn't fit stops the run at that step" {
 
   expect outcome([slamming], 1, 10).1 == (0, :too_sudden)
 
-  squeezed = Particle { position: [0, 9 * one, 0], affine: [[-one / 2, 0, 0], [0; 3], [0; 3]] }
+  squeezed = Particle { position: [0, 9 * one, 0], affine: [[-one / 5, 0, 0], [0; 3], [0; 3]] }
   stiff = Physics { material: Material { ..jelly, bulk: 8 * one }, gravity: 0 }
   expect Simulation.new([squeezed], stiff, 1).step() fails Fault.overstressed
 }
@@ -85,4 +85,23 @@ test "the fingerprint tells apart runs that differ by one bit" {
   nudged = Particle { ..particle, velocity: [0, 0, 1] }
   expect Simulation.new([particle], physics, 1).fingerprint()
     != Simulation.new([nudged], physics, 1).fingerprint()
+}
+
+// Pulls the halves of a weightless bar apart, and returns the widest gap along it after a while.
+fn gap_after_pull(speed: Fraction) -> Int {
+  bar = List.filled_by(16 * 9, n => {
+    (x, y, z) = (n / 9 - 8, n / 3 % 3, n % 3)
+    position: [Coordinate; 3] = [x * one / 2 + one / 4, 9 * one + y * one / 2, z * one / 2]
+    Particle { position, velocity: [if x < 0 { -speed } else { speed }, 0, 0] }
+  })
+
+  var simulation = Simulation.new(bar, Physics { ..physics, gravity: 0 }, 2)
+  for _ in 0..200 { simulation.step() }
+  xs = simulation.particles.map(particle => particle.position[0]).sorted()
+  List.filled_by(xs.size - 1, i => xs[i + 1] - xs[i]).max() else panic("the bar has particles")
+}
+
+test "a bar holds together under a gentle pull, and parts under a hard one" {
+  expect gap_after_pull(one / 100) < 6 * one / 10
+  expect gap_after_pull(one / 8) > 10 * one
 }

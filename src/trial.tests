@@ -1,7 +1,50 @@
+import ./setup { Recipe }
+
 test "as many steps are sampled as were asked for, or else all of them" (count: u8, more: u8) {
   steps = Int(more) + 1
   shown = List.filled_by(steps + 1, step => step).filter(step => is_sampled(step, steps, count))
   expect shown.size == min(Int(count), steps + 1)
   if count >= 1 { expect shown.last() == steps }
   if count >= 2 { expect shown.first() == 0 }
+}
+
+const cube = Recipe {
+  mould: :cube,
+  width: 100,
+  height: 100,
+  firmness: 20_000,
+  drop: 5,
+  nudge: 100,
+  particles: 216,
+}
+
+fn outcome(recipe: Recipe) -> Outcome {
+  setup = Setup.new(recipe)
+  run(setup, setup.steps_to_settle(), 2, (_, _) => {})
+}
+
+test "a firm jelly sways both ways, and springs back" {
+  set_time_limit(120s)
+  firm = outcome(cube)
+  expect firm.verdict == :stands and firm.last.height > 950
+
+  // It's still swinging to both sides of upright in the last quarter of the run.
+  sways = firm.readings.last_items(16).map(reading => reading.sway)
+  expect sways.any(sway => sway > 10) and sways.any(sway => sway < -10)
+}
+
+test "softer jellies sag, and then collapse" {
+  set_time_limit(120s)
+  expect outcome(Recipe { ..cube, firmness: 3500 }).verdict == :sags
+  expect outcome(Recipe { ..cube, firmness: 500 }).verdict == :collapses
+}
+
+test "a thin column topples" {
+  set_time_limit(120s)
+  expect outcome(Recipe { ..cube, width: 50, height: 200, firmness: 5000, particles: 256 }).verdict
+    == :topples
+}
+
+test "a run that's cut short doesn't say that the jelly stands" {
+  expect run(Setup.new(cube), 100, 1, (_, _) => {}).verdict == :undecided
 }

@@ -20,7 +20,12 @@ test "thicker jelly is darker, and higher jelly is drawn higher" {
 
 test "torn jelly is marked" {
   var torn = at(0, 0)
-  torn.strain.deform([[fixed.one, 0, 0], [0; 3], [0; 3]], Material { shear: 0, bulk: 0, creep: 0 })
+  torn.strain.deform([[fixed.one, 0, 0], [0, -9 * fixed.one / 10, 0], [0; 3]], Material {
+    shear: 0,
+    bulk: 0,
+    creep: 0,
+  })
+
   expect picture([torn, at(1, 0), at(-1, 0)]) == [" :x:", "==^=="]
 }
 
