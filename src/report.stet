@@ -7,7 +7,7 @@ import ./view { Lens }
 pub fn heading(setup: Setup, particles: Int, steps: Int) -> Text {
   recipe = setup.recipe
   """
-    A {recipe.mould} of jelly, {recipe.width} mm wide and {recipe.height} mm tall, with a firmness of {recipe.firmness.with_commas()} Pa
+    Mould: {recipe.mould}, {recipe.width} mm wide and {recipe.height} mm tall. Firmness: {recipe.firmness.with_commas()} Pa
     {particles.with_commas()} particles, {counted(steps, "step")} of {setup.step.micros().with_commas()} us
     """
 }
@@ -25,7 +25,12 @@ pub fn side_view(setup: Setup, step: Int, particles: [Particle]) -> Text {
 
 pub fn conclusion(outcome: Outcome) -> Text {
   last = outcome.last
+  heights = outcome.readings.map(reading => reading.height)
+  sways = outcome.readings.map(reading => reading.sway)
   """
+
+    Bounce   {chart(heights)}
+    Sway     {chart(sways)}
 
     Height   {percent(last.height)} of the mould's
     Lean     {percent(last.lean)} of the mould's height
@@ -35,6 +40,25 @@ pub fn conclusion(outcome: Outcome) -> Text {
 
     {outcome.verdict.headline}
     """
+}
+
+// Draws readings as a line of bars, followed by the lowest and the highest. A range of less than 1%
+// isn't stretched to fill the bars, so that a still jelly looks still.
+fn chart(readings: [Int]) -> Text {
+  (some(low), some(high)) = (readings.min(), readings.max()) else panic("a run has readings")
+  bars = "▁▂▃▄▅▆▇█".char_list()
+  var line = ""
+  for reading in readings {
+    line.push_char(bars[(reading - low) * bars.size / (max(high - low, 10) + 1)])
+  }
+
+  "{line} {percent(low)} to {percent(high)}"
+}
+
+test chart {
+  [900, 950, 1000] => "▁▄█ 90% to 100%"
+  [0, -1, 0, 1]    => "▁▁▁▂ 0% to 0%"
+  [-30]            => "▁ -3% to -3%"
 }
 
 pub fn stopped(setup: Setup, stop: Stopped) -> Text {

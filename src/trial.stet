@@ -6,7 +6,7 @@ import ./setup { Setup }
 import ./simulation { Simulation }
 import ./verdict { Verdict, has_settled, judge }
 
-const reading_count = 64
+const reading_count = 56
 
 pub data Stopped { step: Int, fault: Fault }
 

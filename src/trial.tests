@@ -29,7 +29,7 @@ test "a firm jelly sways both ways, and springs back" {
   expect firm.verdict == :stands and firm.last.height > 950
 
   // It's still swinging to both sides of upright in the last quarter of the run.
-  sways = firm.readings.last_items(16).map(reading => reading.sway)
+  sways = firm.readings.last_items(14).map(reading => reading.sway)
   expect sways.any(sway => sway > 10) and sways.any(sway => sway < -10)
 }
 
