@@ -24,7 +24,7 @@ pub fn side_view(setup: Setup, step: Int, particles: [Particle]) -> Text {
 }
 
 pub fn conclusion(outcome: Outcome) -> Text {
-  last = outcome.last
+  pose = outcome.pose
   heights = outcome.readings.map(reading => reading.height)
   sways = outcome.readings.map(reading => reading.sway)
   """
@@ -32,9 +32,9 @@ pub fn conclusion(outcome: Outcome) -> Text {
     Bounce   {chart(heights)}
     Sway     {chart(sways)}
 
-    Height   {percent(last.height)} of the mould's
-    Lean     {percent(last.lean)} of the mould's height
-    Torn     {last.torn.with_commas()} of {counted(outcome.particles, "particle")}
+    Height   {percent(pose.height)} of the mould's
+    Lean     {percent(pose.lean)} of the mould's height
+    Torn     {pose.torn.with_commas()} of {counted(outcome.particles, "particle")}
     Grid     at most {counted(outcome.most_blocks, "block")}, with exactly the particles' mass in every step
     Bits     {outcome.fingerprint.hex(16)}
 

@@ -4,7 +4,7 @@ import ./gauge { Gauge, Reading }
 import ./particle { Particle }
 import ./setup { Setup }
 import ./simulation { Simulation }
-import ./verdict { Verdict, has_settled, judge }
+import ./verdict { Verdict, has_settled, judge, resting_pose }
 
 const reading_count = 56
 
@@ -13,7 +13,7 @@ pub data Stopped { step: Int, fault: Fault }
 pub data Outcome {
   verdict: Verdict,
   readings: List<Reading>,  // at even times, from the start to the end
-  last: Reading,
+  pose: Reading,            // the one that it was judged by
   particles: Int,
   most_blocks: Int,
   fingerprint: u64,
@@ -35,12 +35,12 @@ pub fn run(setup: Setup, steps: Int, threads: Int, watch: fn(Int, [Particle])) -
     watch(step, simulation.particles)
   }
 
-  last = gauge.read(simulation.particles)
   is_settled = steps >= setup.steps_to_settle() and has_settled(readings)
+  pose = if is_settled { resting_pose(readings) } else { gauge.read(simulation.particles) }
   Outcome {
-    verdict: judge(last, simulation.particles.size, is_settled),
+    verdict: judge(pose, simulation.particles.size, is_settled),
     readings,
-    last,
+    pose,
     particles: simulation.particles.size,
     most_blocks: simulation.most_blocks,
     fingerprint: simulation.fingerprint(),

@@ -26,7 +26,7 @@ fn outcome(recipe: Recipe) -> Outcome {
 test "a firm jelly sways both ways, and springs back" {
   set_time_limit(120s)
   firm = outcome(cube)
-  expect firm.verdict == :stands and firm.last.height > 950
+  expect firm.verdict == :stands and firm.pose.height > 950
 
   // It's still swinging to both sides of upright in the last quarter of the run.
   sways = firm.readings.last_items(14).map(reading => reading.sway)

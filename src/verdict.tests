@@ -24,3 +24,11 @@ test "a wobble counts as settled, but not a slow fall" {
   expect not has_settled(List.filled_by(40, i => Reading { ..upright, height: 1000 - 3 * i }))
   expect not has_settled([upright, upright])
 }
+
+test "a jelly is judged by the middle of its wobble, and by all of its tears" {
+  swings = List.filled_by(16, i => {
+    Reading { ..upright, height: 860 + 80 * (i % 2), lean: 200 * (i % 2), torn: i / 15 }
+  })
+
+  expect resting_pose(swings) == Reading { ..upright, height: 900, lean: 0, torn: 1 }
+}
