@@ -1,5 +1,4 @@
 // Measures a jelly, by following the particles that started at its top and at its bottom.
-import arrays
 import ./particle { Particle }
 import ./setup { spacing }
 
@@ -51,10 +50,10 @@ fn underside(particles: [Particle]) -> Int {
 }
 
 fn center(particles: [Particle], members: [Size]) -> [Int; 3] {
-  var sums = [i128(0); 3]
-  for at in members {
-    for axis in 0..3 { sums[axis] += particles[at].position[axis] }
+  var mean = [0; 3]
+  for axis in 0..3 {
+    mean[axis] = Int(members.sum(at => i128(particles[at].position[axis])) / members.size)
   }
 
-  arrays.map(sums, sum => Int(sum / members.size))
+  mean
 }

@@ -138,8 +138,3 @@ pub fn Setup.particles(self) -> List<Particle> {
 pub fn Setup.steps_to_settle(self) -> Int {
   (fall_time(@recipe.drop) + fall_time(@recipe.height) * 10).micros().ceil_div(@step.micros())
 }
-
-// Converts a length on the grid to millimeters.
-pub fn Setup.millimeters(self, length: Int) -> Int {
-  length.sign() * nearest(i128(length.abs()) * @cell, 1000 * one)
-}

@@ -26,8 +26,11 @@ test "the grid's numbers are the real ones, in cells and steps" {
 
 test "the jelly starts at the height of the drop" {
   setup = Setup.new(cube)
-  heights = setup.particles().map(particle => setup.millimeters(particle.position[1] - plate.top))
-  expect heights.size == 1000 and heights.min() == 25 and heights.max() == 115
+
+  // The drop of 20 mm is one cell, and the jelly is five cells tall.
+  heights = setup.particles().map(particle => particle.position[1] - plate.top)
+  expect heights.size == 1000
+  expect heights.min() == one + spacing / 2 and heights.max() == 6 * one - spacing / 2
 }
 
 test "each mould gets about as many particles as were asked for" {
