@@ -22,7 +22,7 @@ fn Mould.holds(self, x: Int, y: Int, z: Int) -> Bool {
     :tiers => radius <= span - (4 * y / span) * span / 5
     :tower => radius <= span - y / 4
     :mushroom => if y < 3 * span / 5 {
-      radius <= 2 * span / 5
+      radius <= span / 2
     } else {
       is_in_arch(radius, span, y - 3 * span / 5, 2 * span / 5)
     }
