@@ -46,6 +46,9 @@ fn Options.recipe(self) -> Recipe {
   }
 }
 
+// The runtime never starts more than this, and further shares of the work would only cost memory.
+const most_threads = 256
+
 const bad_setup: u8 = 2
 const run_stopped: u8 = 3
 
@@ -57,7 +60,7 @@ fn main() -> u8 {
   options = cli.read<Options>("jelly") catch e { return cli.report(e) }
   setup = Setup.new(options.recipe()) catch refusal { return stop(bad_setup, refusal.explanation) }
   steps = options.steps else setup.steps_to_settle()
-  threads = options.threads else cores.count()
+  threads = min(options.threads else cores.count(), most_threads)
   cores.at_most(threads)
 
   outcome = trial.run(setup, steps, threads, (step, particles) => {

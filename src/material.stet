@@ -53,6 +53,9 @@ pub inline fn Strain.deform(edit self, flow: Gradient, material: Material) {
   // A tear never heals.
   claim if old @is_torn { @is_torn }
 
+  // Jelly that's pressed together doesn't tear.
+  claim if @swelling <= 0 { @is_torn == old @is_torn }
+
   growth = Int(flow[0][0]) + flow[1][1] + flow[2][2]
 
   // A step that's too long makes a ripple that grows as it swings back and forth. This stops it

@@ -27,7 +27,7 @@ pub data Recipe {
 
 pub table Refusal | explanation: Str {
   too_coarse      | "there aren't enough particles for 4 across the mould and 4 up it"
-  step_too_short  | "the step is so short that gravity would be lost in rounding"
+  step_too_short  | "the step is so short that gravity would be lost in rounding. Fewer particles or a softer jelly allow a longer one."
   step_too_long   | "overflow: the step is so long that its forces don't fit their numbers"
 }
 
