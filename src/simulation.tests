@@ -19,13 +19,22 @@ fn outcome(particles: [Particle], threads: Int, steps: Int) -> (List<Particle>, 
   (copy simulation.particles, none)
 }
 
+fn next_fault(edit simulation: Simulation) -> Fault? {
+  simulation.step() catch fault { return fault }
+  none
+}
+
 test "each step is bit for bit the plain one, on any number of threads" (
   seed: u64,
   threads: ThreadCount,
 ) {
   var simulation = Simulation.new(plain.cloud(seed, 24, 2, one / 8), physics, threads)
   for _ in 0..3 {
-    expected = plain.step(simulation.particles, jelly, physics.gravity)
+    expected = plain.step(simulation.particles, jelly, physics.gravity) catch fault {
+      expect next_fault(edit simulation) == fault
+      return
+    }
+
     simulation.step()
     expect simulation.particles == expected
   }
