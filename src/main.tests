@@ -6,7 +6,7 @@ fn with_tool(scene: fn()) { scenarios.run(main, autostart: false, scene) }
 test "it prints the same on any number of threads" with scenarios {
   with_tool(() => {
     alone = run_command("cube --particles 64 --steps 20 -j 1")
-    expect alone.exit_code == 0 and alone.stdout.contains("Bits  ")
+    expect alone.exit_code == 0 and alone.stdout.contains("\nBits     1f5bcb2b27f1aaa2\n")
     for threads in [2, 5, 1000] {
       expect run_command("cube --particles 64 --steps 20 -j {threads}") == alone
     }
