@@ -13,3 +13,27 @@
 6. I'm never told that a jelly stands when it tore, toppled or slumped.
 7. Twenty thousand particles over a thousand steps take seconds, and blocks are kept only where
    there's jelly.
+
+## Other rules that a user would notice
+- Without `--steps`, a run lasts for the drop plus ten times as long as a fall from the jelly's own
+  height would take. A shorter run can say that it tore or toppled, but otherwise it's too early to tell.
+- It's also too early to tell if the jelly got over 2% of its height lower or further over in the
+  last quarter of the run than in the two before.
+- A settled jelly is judged by its average height and its least lean in the last quarter of the run.
+  Height is that of its top tenth, above its lowest point.
+- The verdict is the first of these that fits. It topples if its top is below its foot, or further
+  to the side than above it and by over a third of its height, unless most of it is torn. It tears if
+  over 2% is torn, and slumps under 70% of its height, or does both. It cracks if any is torn. It sags
+  under 88% of its height, or with a lean of over 15%.
+- The default drop of 5 mm and nudge of 100 mm a second are there to upset a jelly that's only just
+  balanced. With no nudge, one that would fall at a touch may be said to stand.
+- The number of particles is only approximate, since they're on an even lattice, and the mould's size
+  is rounded to that lattice. A setup with fewer than 4 across or 4 up is refused.
+- A setup is refused if its step is so short that rounding would change gravity by over 1.5%, or so
+  long that its forces don't fit. Any other `--step` is tried, even one that's longer than the safe one.
+- The ranges of the options, which `--help` gives, come from the number scaling.
+- `--threads` sets how many shares the work is cut into, up to 256. They run on no more threads than
+  there are cores.
+- The jelly is easier to compress than a real one, which would need far shorter steps. Its bulk
+  modulus grows with its firmness, its height, the drop and the nudge.
+- The plate is endless and rough, and not sticky.
