@@ -3,10 +3,19 @@
 
 pub const side_bits = 2
 pub const side = 1 << side_bits
+pub const block_nodes = side * side * side
 
-// A node is a row of four numbers, which vector code handles as one: x, y and z, and then mass.
-pub const lanes = 4
-pub const mass_lane = 3
+// Where a cell, or the node with the same numbers, comes in its block.
+pub type Place = Int where 0 <= it < block_nodes
+
+pub inline fn place_of(x: Int, y: Int, z: Int) -> Place {
+  ((y & (side - 1)) * side + (x & (side - 1))) * side + (z & (side - 1))
+}
+
+// Returns how far a place is from its block's first, along x, y and z.
+pub inline fn steps_to(place: Place) -> [Int; 3] {
+  [place / side % side, place / (side * side), place % side]
+}
 
 // A block's three coordinates in one number. The y is on top, so keys sort from the plate upward.
 pub type Key = Int
@@ -34,8 +43,8 @@ pub fn origin(key: Key) -> [Int; 3] {
   ]
 }
 
-// Numbers the keys from 0, in the order that they're first seen. It's asked once for each particle
-// in each step, so it's a flat hash table that's never more than a quarter full.
+// Numbers the keys from 0, in the order that they're first seen. It's a flat hash table that's
+// never more than a quarter full.
 pub type Directory { entries: List<Entry>, pub readonly size: Size }
 
 data Entry { key: Key, number: Size }
@@ -50,13 +59,13 @@ pub fn Directory.clear(edit self) {
 }
 
 pub fn Directory.find(self, key: Key) -> Size? {
-  entry = @entries[place(@entries, key)]
+  entry = @entries[slot(@entries, key)]
   if entry.key == key { entry.number } else { none }
 }
 
 // A new key gets the number that `size` had before the call.
 pub inline fn Directory.find_or_add(edit self, key: Key) -> Size {
-  entry = @entries[place(@entries, key)]
+  entry = @entries[slot(@entries, key)]
   if entry.key == key { entry.number } else { @add(key) }
 }
 
@@ -65,17 +74,17 @@ fn Directory.add(edit self, key: Key) -> Size {
 
   if 4 * @size >= @entries.size {
     for entry in replace(edit @entries, List.filled(2 * @entries.size, vacant)) {
-      if entry.key != vacant.key { @entries[place(@entries, entry.key)] = entry }
+      if entry.key != vacant.key { @entries[slot(@entries, entry.key)] = entry }
     }
   }
 
-  @entries[place(@entries, key)] = Entry { key, number: @size }
+  @entries[slot(@entries, key)] = Entry { key, number: @size }
   @size += 1
   @size - 1
 }
 
 // Returns where the key is, or else the vacant entry where it belongs.
-inline fn place(entries: [Entry], key: Key) -> Int {
+inline fn slot(entries: [Entry], key: Key) -> Int {
   mask = entries.size - 1
   var at = Int((u64.wrap(key) *% 0x9e37_79b9_7f4a_7c15) >> 40) & mask
   while entries[at].key != key and entries[at].key != vacant.key { at = (at + 1) & mask }

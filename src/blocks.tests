@@ -7,6 +7,7 @@ test "a key names the block that holds the node" (x: NodeNumber, y: NodeNumber, 
   key = key_of(x, y, z)
   expect key >= 0
   expect origin(key) == [x.round_down(side), y.round_down(side), z.round_down(side)]
+  expect steps_to(place_of(x, y, z)) == [x.floor_mod(side), y.floor_mod(side), z.floor_mod(side)]
   expect key + key_offset(1, 0, 1) == key_of(x + side, y, z + side)
 }
 

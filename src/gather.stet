@@ -1,45 +1,41 @@
 // The way back from the grid: each particle takes up the velocities of its nodes, moves and
 // deforms.
-import ./blocks { lanes }
 import ./fault { Fault }
 import ./fixed { Fraction, one }
-import ./grid { TileVelocities }
+import ./grid { Velocity }
 import ./material { Gradient, Material }
 import ./particle { Coordinate, Particle }
-import ./spline { mass_bits, weight_bits }
-import ./tiles { Stencil, tile_index }
+import ./patch { Stencil }
+import ./rows { product }
+import ./spline { mass_bits, offset_of, weight_bits, weights }
 
-// Takes each particle through one step. Every number that a particle keeps is checked here, and the
-// first particle with one that doesn't fit stops the run.
-pub simd fn advance(
-  edit particles: [Particle],
-  tile_of: [u32],
-  velocities: [TileVelocities],
+// Takes a particle through one step. Every number that it keeps is checked here, and one that
+// doesn't fit stops the run.
+pub inline fn advance(
+  edit particle: Particle,
+  stencil: Stencil,
+  velocities: [Velocity],
   material: Material,
 ) {
-  require tile_of.size == particles.size
+  motion = motion_at(particle.position, stencil, velocities)
+  for lane in 0..3 {
+    particle.velocity[lane] = fitted(motion.velocity[lane], :too_fast)
+    moved = particle.position[lane] + particle.velocity[lane]
+    particle.position[lane] = Coordinate.of(moved) else fail Fault.off_the_grid
+  }
 
-  for at, edit particle in particles {
-    motion = motion_at(Stencil.of(particle), velocities[Int(tile_of[at])])
+  var flow: Gradient = [[0; 3]; 3]
+  for axis in 0..3 {
     for lane in 0..3 {
-      particle.velocity[lane] = fitted(motion.velocity[lane], :too_fast)
-      moved = particle.position[lane] + particle.velocity[lane]
-      particle.position[lane] = Coordinate.of(moved) else fail Fault.off_the_grid
+      flow[axis][lane] = fitted(motion.slopes[axis][lane], :too_sudden)
     }
+  }
 
-    var flow: Gradient = [[0; 3]; 3]
-    for axis in 0..3 {
-      for lane in 0..3 {
-        flow[axis][lane] = fitted(motion.slopes[axis][lane], :too_sudden)
-      }
-    }
-
-    particle.strain.deform(flow, material)
-    stress = particle.strain.stress(material)
-    for axis in 0..3 {
-      for lane in 0..3 {
-        particle.affine[axis][lane] = fitted(flow[axis][lane] - stress[axis][lane], :overstressed)
-      }
+  particle.strain.deform(flow, material)
+  stress = particle.strain.stress(material)
+  for axis in 0..3 {
+    for lane in 0..3 {
+      particle.affine[axis][lane] = fitted(flow[axis][lane] - stress[axis][lane], :overstressed)
     }
   }
 }
@@ -53,19 +49,20 @@ inline fn fitted(n: Int, fault: Fault) -> Fraction {
 }
 
 // The grid's velocity at a particle, and how it changes along each axis.
-data Motion { velocity: [Int; lanes], slopes: [[Int; lanes]; 3] }
+data Motion { velocity: [Int; 4], slopes: [[Int; 4]; 3] }
 
 // The shares add up to 2^27 and a node's velocity has 32 bits, so nothing here or in `weigh` can
 // wrap. The wrapping operators only keep the loops in vectors.
-inline fn motion_at(stencil: Stencil, velocities: TileVelocities) -> Motion {
-  sums = weigh(stencil, velocities)
-  var velocity = [0; lanes], slopes = [[0; lanes]; 3]
-  for lane in 0..lanes { velocity[lane] = round_lane(sums.total[lane], mass_bits) }
+inline fn motion_at(position: [Coordinate; 3], stencil: Stencil, velocities: [Velocity]) -> Motion {
+  offsets = [offset_of(position[0]), offset_of(position[1]), offset_of(position[2])]
+  sums = weigh(offsets, stencil, velocities)
+  var velocity = [0; 4], slopes = [[0; 4]; 3]
+  for lane in 0..4 { velocity[lane] = round_lane(sums.total[lane], mass_bits) }
 
   // A slope is 4 times the moment about the particle, since the spline's variance is 1/4.
   for axis in 0..3 {
-    offset = i32(stencil.offsets[axis] * (1 << (mass_bits - weight_bits)))
-    for lane in 0..lanes {
+    offset = i32(offsets[axis] * (1 << (mass_bits - weight_bits)))
+    for lane in 0..4 {
       off_center = Int(offset) * Int(i32.wrap(velocity[lane]))
       slopes[axis][lane] = round_lane(sums.moments[axis][lane] -% off_center, mass_bits - 2)
     }
@@ -78,21 +75,20 @@ inline fn motion_at(stencil: Stencil, velocities: TileVelocities) -> Motion {
 inline fn round_lane(n: Int, bits: Int) -> Int { (n +% (1 << (bits - 1))) >> bits }
 
 // The nodes' velocities times their shares: in total, and as moments about the middle node.
-data Weighed { total: [Int; lanes], moments: [[Int; lanes]; 3] }
+data Weighed { total: [Int; 4], moments: [[Int; 4]; 3] }
 
-inline fn weigh(stencil: Stencil, velocities: TileVelocities) -> Weighed {
-  var total = [0; lanes], moments = [[0; lanes]; 3]
+inline fn weigh(offsets: [spline.Offset; 3], stencil: Stencil, velocities: [Velocity]) -> Weighed {
+  (along_x, along_y, along_z) = (weights(offsets[0]), weights(offsets[1]), weights(offsets[2]))
+  var total = [0; 4], moments = [[0; 4]; 3]
   for i in 0..3 {
-    var plane = [0; lanes]
+    var plane = [0; 4]
     for j in 0..3 {
-      var line = [0; lanes]
+      var line = [0; 4]
       for k in 0..3 {
-        share = stencil.share(i, j, k)
-        at = stencil.first + tile_index(i, j, k)
-        var node = [0; lanes]
-        for lane in 0..lanes {
-          node[lane] = Int(i32.wrap(share[lane])) * Int(velocities[at + lane])
-        }
+        share = [Int(along_x[i]) * along_y[j] * along_z[k]; 4]
+        [xy, z] = velocities[Int(stencil[9 * i + 3 * j + k])]
+        var node = [xy, xy >> 32, z, 0]
+        for lane in 0..4 { node[lane] = product(share[lane], node[lane]) }
 
         tally(node, k, edit line, edit moments[2])
       }
@@ -107,13 +103,13 @@ inline fn weigh(stencil: Stencil, velocities: TileVelocities) -> Weighed {
 }
 
 // Adds in the first, middle or last of three parts along an axis.
-inline fn tally(part: [Int; lanes], place: Int, edit sum: [Int; lanes], edit moment: [Int; lanes]) {
-  for lane in 0..lanes { sum[lane] +%= part[lane] }
+inline fn tally(part: [Int; 4], place: Int, edit sum: [Int; 4], edit moment: [Int; 4]) {
+  for lane in 0..4 { sum[lane] +%= part[lane] }
   if place == 0 {
-    for lane in 0..lanes { moment[lane] -%= part[lane] }
+    for lane in 0..4 { moment[lane] -%= part[lane] }
   }
 
   if place == 2 {
-    for lane in 0..lanes { moment[lane] +%= part[lane] }
+    for lane in 0..4 { moment[lane] +%= part[lane] }
   }
 }

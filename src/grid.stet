@@ -1,13 +1,14 @@
-// The whole grid, which is the sum of every thread's tiles.
-import ./blocks { Directory, Key, key_offset, lanes, mass_lane, side }
+// The whole grid, which is the sum of every thread's patch.
+//
+// Each thread adds up the blocks that it holds, and keeps their velocities in the order of its own
+// nodes. A block that several hold is added up by each, which is quicker than passing it around.
+import ./blocks { Directory, Key, block_nodes, steps_to }
 import ./fault { Fault }
 import ./fixed { Fraction, one }
+import ./patch { Patch, Sums, mass_at, unused }
 import ./plate
+import ./rows { Row, divide, lanes, row }
 import ./spline { particle_mass }
-import ./tiles { Tile, Tiles, tile_index, tile_side, tile_size }
-
-const block_nodes = side * side * side
-const block_size = block_nodes * lanes
 
 // No particle hands a node a velocity of 6 or more: its own is at most 1, and each of three slopes
 // of at most 1 adds to it over a cell and a half. So up to this mass, momentum hasn't wrapped. It's
@@ -16,116 +17,150 @@ const heaviest_node = 512 * particle_mass
 
 claim heaviest_node * 6 * one <= Int.max_value()
 
-// A corner of one thread's tile.
-data Source { thread: Size, tile: Size, corner: Size }
+// A node's velocity. The first number has x in its low 32 bits and y above, and the second is z.
+pub type Velocity = [Int; 2]
 
-type Block {
-  key: Key = 0,
-  sources: List<Source> = [],
-  sums: [Int; block_size] = [0; block_size],  // each node's momentum and mass
+// One thread's copy of a block.
+data Holder { thread: Size, block: Size }
+
+// The holders of each block are linked in a ring, and the first of them counts its mass.
+data Link { next: Holder, is_first: Bool }
+
+// What the grid keeps for one thread.
+type Part {
+  keys: List<Key> = [],  // its patch's, when the links were made
+  velocities: List<Velocity> = [],
   mass: Int = 0,
-  velocities: [i32; block_size] = [0; block_size],
 }
 
-pub type Grid { directory: Directory, blocks: List<Block> }
+pub type Grid { parts: List<Part>, links: List<List<Link>>, directory: Directory }
 
-pub fn Grid.new() -> Grid { Grid { directory: Directory.new(), blocks: [] } }
+pub fn Grid.new() -> Grid { Grid { parts: [], links: [], directory: Directory.new() } }
 
-pub fn Grid.block_count(self) -> Size { @blocks.size }
+pub fn Grid.block_count(self) -> Size { @directory.size }
 
-pub fn Grid.mass(self) -> Int { @blocks.sum(block => block.mass) }
+pub fn Grid.mass(self) -> Int { @parts.sum(part => part.mass) }
 
-// Replaces the grid with the sum of these, and works out how its nodes move. Each block is the work
-// of one thread, so there are no locks.
-pub fn Grid.merge(edit self, threads: [Tiles], gravity: Fraction) {
-  @list_sources(threads)
-  @blocks.parallel_each((_, edit block) => {
-    block.add_up(threads)
-    block.find_velocities(gravity)
-  })
+// The velocities of a thread's nodes, in the order of its patch's sums.
+pub fn Grid.velocities(self, thread: Int) -> [Velocity] { @parts[thread].velocities }
+
+// Replaces the grid with the sum of these, and works out how its nodes move.
+pub fn Grid.merge(edit self, patches: [Patch], gravity: Fraction) {
+  is_linked = @parts.size == patches.size
+    and patches.size.all_below(thread => @parts[thread].keys == patches[thread].keys)
+  if not is_linked { @link(patches) }
+
+  links = @links[..]
+  @parts.parallel_each((thread, edit part) => part.merge(thread, patches, links, gravity))
 }
 
-// The velocities of a tile's nodes, laid out as its sums are.
-pub type TileVelocities = [i32; tile_size]
-
-// Copies out the velocities for one of the tiles that were merged. It leaves alone the corners that
-// the tile's particles don't reach.
-pub simd fn Grid.read_velocities(self, tile: Tile, edit out: TileVelocities) {
-  for corner in 0..8 {
-    if not tile.reaches(corner) { continue }
-    at = @directory.find(corner_key(tile, corner)) else panic("the tile wasn't merged")
-    block = @blocks[at]
-    each_shared_node(corner, (in_tile, in_block) => {
-      for lane in 0..lanes { out[in_tile + lane] = block.velocities[in_block + lane] }
-    })
-  }
-}
-
-// Keeps a block for each one that a particle touches, and notes which tiles overlap it.
-fn Grid.list_sources(edit self, threads: [Tiles]) {
+fn Grid.link(edit self, patches: [Patch]) {
+  @parts.truncate(patches.size)
+  @parts.grow_to(patches.size, Part {})
+  @links.grow_to(patches.size, [])
   @directory.clear()
-  for edit block in @blocks { block.sources.clear() }
-  for thread, scattered in threads {
-    for number, tile in scattered.tiles {
-      for corner in 0..8 {
-        if not tile.reaches(corner) { continue }
-        key = corner_key(tile, corner)
-        at = @directory.find_or_add(key)
-        if at == @blocks.size { @blocks.push(Block {}) }
-        @blocks[at].key = key
-        @blocks[at].sources.push(Source { thread, tile: number, corner })
+
+  var firsts = List<Holder>()
+  for thread, patch in patches {
+    @parts[thread].keys = patch.keys
+    @links[thread].clear()
+    for block, key in patch.keys {
+      holder = Holder { thread, block }
+      var link = Link { next: holder, is_first: true }
+      if key != unused {
+        if firsts.get(@directory.find_or_add(key)) is some(first) {
+          link = Link {
+            next: replace(edit @links[first.thread][first.block].next, holder),
+            is_first: false,
+          }
+        } else {
+          firsts.push(holder)
+        }
       }
+
+      @links[thread].push(link)
     }
   }
-
-  @blocks.truncate(@directory.size)
 }
 
-simd fn Block.add_up(edit self, threads: [Tiles]) {
-  @sums.fill(0)
-  for source in @sources {
-    tile = threads[source.thread].tiles[source.tile]
-    each_shared_node(source.corner, (in_tile, in_block) => {
-      for lane in 0..lanes { @sums[in_block + lane] +%= tile.sums[in_tile + lane] }
-    })
+simd fn Part.merge(
+  edit self,
+  thread: Size,
+  patches: [Patch],
+  links: [List<Link>],
+  gravity: Fraction,
+) {
+  @velocities.grow_to(patches[thread].sums.size, [0; 2])
+  var mass = 0, sums = [[0; 4]; block_nodes]
+  for block, key in patches[thread].keys {
+    if key == unused { continue }
+    add_up(Holder { thread, block }, patches, links, edit sums)
+    bottom = blocks.origin(key)[1]
+    block_mass = find_velocities(sums, bottom, gravity, edit @velocities.chunk(block, block_nodes))
+    if links[thread][block].is_first { mass += block_mass }
   }
 
-  @mass = 0
-  for node in 0..block_nodes {
-    mass = @sums[node * lanes + mass_lane]
-    if mass > heaviest_node { fail Fault.crowded }
-    @mass += mass
-  }
+  @mass = mass
 }
 
-fn Block.find_velocities(edit self, gravity: Fraction) {
-  bottom = blocks.origin(@key)[1]
-  @velocities.fill(0)
-  for node in 0..block_nodes {
-    at = node * lanes
-    mass = @sums[at + mass_lane]
-    if mass == 0 { continue }
+// Adds together every thread's copy of a block.
+inline fn add_up(
+  own: Holder,
+  patches: [Patch],
+  links: [List<Link>],
+  edit sums: [Sums; block_nodes],
+) {
+  own_sums = patches[own.thread].sums.chunk(own.block, block_nodes)
+  for n in 0..4 * block_nodes { sums[n / 4][n % 4] = own_sums[n / 4][n % 4] }
 
-    (x, y, z) = (@sums[at] / mass, @sums[at + 1] / mass - gravity, @sums[at + 2] / mass)
-    is_in_plate = bottom + node / side % side <= plate.top_node
-    velocity = if is_in_plate { plate.contact(x, y, z) } else { [x, y, z] }
-    for axis in 0..3 { @velocities[at + axis] = i32(velocity[axis]) }
-  }
-}
-
-inline fn corner_key(tile: Tile, corner: Int) -> Key {
-  tile.key + key_offset(corner & 1, (corner >> 1) & 1, (corner >> 2) & 1)
-}
-
-// Visits the nodes that a tile shares with the block at one of its corners, with where each one's
-// row starts in both.
-inline fn each_shared_node(corner: Int, visit: fn(Int, Int)) {
-  (x, y, z) = (side * (corner & 1), side * ((corner >> 1) & 1), side * ((corner >> 2) & 1))
-  for i in 0..min(side, tile_side - x) {
-    for j in 0..min(side, tile_side - y) {
-      for k in 0..min(side, tile_side - z) {
-        visit(tile_index(x + i, y + j, z + k), ((i * side + j) * side + k) * lanes)
-      }
+  var other = links[own.thread][own.block].next
+  while other != own {
+    more = patches[other.thread].sums.chunk(other.block, block_nodes)
+    for node in 0..block_nodes {
+      for c in 0..4 { sums[node][c] +%= more[node][c] }
     }
+
+    other = links[other.thread][other.block].next
+  }
+}
+
+// Returns the block's mass. `bottom` is the y of its lowest nodes.
+inline fn find_velocities(
+  sums: [Sums; block_nodes],
+  bottom: Int,
+  gravity: Fraction,
+  edit velocities: [Velocity],
+) -> Int {
+  require velocities.size == block_nodes
+
+  var total = [0; lanes]
+  for part in 0..block_nodes / lanes {
+    first = part * lanes
+    [along_x, along_y, along_z, mass] = rows.from_records(lane => sums[first + lane])
+    var heaviest = 0
+    for lane in 0..lanes { heaviest = max(heaviest, mass[lane]) }
+    if heaviest > heaviest_node { fail Fault.crowded }
+
+    // Only a share of 0 is ever taken from a node with no mass, so its velocity doesn't matter.
+    if heaviest == 0 { continue }
+    total = row(lane => total[lane] +% mass[lane])
+    divisor = row(lane => max(mass[lane], 1))
+    var x = row(lane => divide(along_x[lane], divisor[lane]))
+    var y = row(lane => divide(along_y[lane], divisor[lane]) - gravity)
+    var z = row(lane => divide(along_z[lane], divisor[lane]))
+
+    // The eight nodes are level with each other.
+    if bottom + steps_to(first)[1] <= plate.top_node { touch_plate(edit x, edit y, edit z) }
+    xy = row(lane => (x[lane] & 0xffff_ffff) | (y[lane] <<% 32))
+    for lane in 0..lanes { velocities[first + lane] = [xy[lane], z[lane]] }
+  }
+
+  total.sum()
+}
+
+inline fn touch_plate(edit x: Row, edit y: Row, edit z: Row) {
+  for lane in 0..lanes {
+    [slid_x, stopped_y, slid_z] = plate.contact(x[lane], y[lane], z[lane])
+    (x[lane], y[lane], z[lane]) = (slid_x, stopped_y, slid_z)
   }
 }

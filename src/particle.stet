@@ -22,3 +22,7 @@ pub data Particle {
 pub inline fn Particle.block(self) -> Key {
   key_of(cell_of(@position[0]), cell_of(@position[1]), cell_of(@position[2]))
 }
+
+pub inline fn Particle.cell(self) -> [Int; 3] {
+  [cell_of(@position[0]), cell_of(@position[1]), cell_of(@position[2])]
+}

@@ -2,24 +2,24 @@
 import fnv
 import parallel
 import ./fixed { Fraction }
-import ./gather
-import ./grid { Grid, TileVelocities }
+import ./grid { Grid }
 import ./material { Material }
 import ./particle { Particle }
+import ./patch { Patch }
+import ./share { Share }
 import ./spline { particle_mass }
-import ./tiles { Tiles, tile_size }
 
 pub data Physics { material: Material, gravity: Fraction }
 
-// Between steps, each thread's tiles hold what its particles scatter. So a thread gathers and
+// Between steps, each thread's patch holds what its particles scatter. So a thread gathers and
 // scatters again in one go, while its particles are still in its cache.
 pub type Simulation {
   pub readonly particles: List<Particle>,
   pub readonly most_blocks: Size = 0,  // the largest that the grid has been
   physics: Physics,
   run_length: Size,  // each thread has this many particles in a row, or the last one fewer
-  tiles: List<Tiles>,
-  velocities: List<List<TileVelocities>>,  // for each thread and each of its tiles
+  shares: List<Share>,
+  patches: List<Patch>,
   grid: Grid,
 }
 
@@ -30,50 +30,32 @@ pub fn Simulation.new(
 ) -> Simulation {
   require threads >= 1
 
-  // Neighbors in a solid stay neighbors, so one sort keeps each thread to a few tiles of its own.
+  // Neighbors in a solid stay neighbors, so one sort keeps each thread to a few blocks of its own.
   particles.sort_by_int(particle => particle.block())
 
   run_length = max(particles.size.ceil_div(threads), 1)
-  tiles = parallel.map(particles.chunks(run_length).list(), run => {
-    var own = Tiles.new()
-    own.scatter(run)
-    own
-  })
-
-  velocities = List.filled(tiles.size, List<TileVelocities>())
-  Simulation { particles, physics, run_length, tiles, velocities, grid: Grid.new() }
+  runs = particles.chunks(run_length).list()
+  var patches = List.filled(runs.size, Patch.new())
+  shares = List.filled_by(runs.size, thread => Share.new(runs[thread], edit patches[thread]))
+  Simulation { particles, physics, run_length, shares, patches, grid: Grid.new() }
 }
 
 // A failure is the same on any number of threads, since they have the particles in order and the
 // earliest failure is the one that's reported. It leaves the step only partly done.
 pub fn Simulation.step(edit self) {
-  @grid.merge(@tiles, @physics.gravity)
+  @grid.merge(@patches, @physics.gravity)
   @most_blocks = max(@most_blocks, @grid.block_count())
   if @grid.mass() != @particles.size * particle_mass {
     panic("the grid's mass isn't that of the particles")
   }
 
   edit particles = @particles[..]
-  edit tiles = @tiles[..]
-  edit velocities = @velocities[..]
-  parallel.each_index(tiles.size, thread => {
+  edit shares = @shares[..]
+  edit patches = @patches[..]
+  parallel.each_index(shares.size, thread => {
     edit run = particles.chunk_up_to(thread, @run_length)
-    move_run(edit run, edit tiles[thread], edit velocities[thread], @grid, @physics.material)
+    shares[thread].step(edit run, edit patches[thread], @grid.velocities(thread), @physics.material)
   })
-}
-
-// One thread's work in a step.
-fn move_run(
-  edit run: [Particle],
-  edit own: Tiles,
-  edit velocities: List<TileVelocities>,
-  grid: Grid,
-  material: Material,
-) {
-  velocities.grow_to(own.tiles.size, [0; tile_size])
-  for number, tile in own.tiles { grid.read_velocities(tile, edit velocities[number]) }
-  gather.advance(edit run, own.tile_of, velocities, material)
-  own.scatter(run)
 }
 
 // A hash of every bit of every particle, for comparing two runs.

@@ -1,0 +1,108 @@
+// One thread's private blocks of the grid. A block is kept for just as long as one of the thread's
+// particles reaches it, and has the same number all that time.
+import ./blocks { Key, Place, block_nodes, key_of, key_offset, place_of, side, steps_to }
+
+// A node's momentum along x, y and z, and then its mass.
+pub type Sums = [Int; 4]
+pub const mass_at = 3
+
+// A cell or a node of one patch: its block's number times `block_nodes`, plus its place.
+pub type Address = u32
+
+// The key of a block number that's not in use.
+pub const unused: Key = -1
+
+pub type Patch {
+  pub readonly keys: List<Key> = [],  // for each block
+  pub sums: List<Sums> = [],          // for each node
+  blocks: List<Block> = [],
+  numbers: Map<Key, Size> = Map(),
+  spare: List<Size> = [],
+}
+
+// A particle reaches two nodes past its own cell, and so up to eight blocks, which are the corners
+// of its own. Bits 0, 1 and 2 of a corner say whether it's the next block along x, y and z.
+data Block {
+  corners: [Address; 8] = [0; 8],  // their first nodes, for those that an occupied cell reaches
+  users: Size = 0,                 // how many occupied cells reach this block
+}
+
+pub fn Patch.new() -> Patch { Patch {} }
+
+// Finds a cell, and adds its block if that's new. The cell then has to be occupied.
+pub fn Patch.locate(edit self, cell: [Int; 3]) -> Address {
+  [x, y, z] = cell
+  Address(@find_or_add(key_of(x, y, z)) * block_nodes + place_of(x, y, z))
+}
+
+// Keeps the blocks that a cell reaches, now that it has a particle.
+pub fn Patch.occupy(edit self, cell: Address) {
+  home = Int(cell) / block_nodes
+  each_corner(Int(cell) % block_nodes, corner => {
+    offset = key_offset(corner & 1, (corner >> 1) & 1, corner >> 2)
+    number = if corner == 0 { home } else { @find_or_add(@keys[home] + offset) }
+    @blocks[home].corners[corner] = Address(number * block_nodes)
+    @blocks[number].users += 1
+  })
+}
+
+// Lets go of them, now that it has none. Any block that's dropped has to have sums of 0.
+pub fn Patch.vacate(edit self, cell: Address) {
+  corners = @blocks[Int(cell) / block_nodes].corners
+  each_corner(Int(cell) % block_nodes, corner => {
+    number = Int(corners[corner]) / block_nodes
+    @blocks[number].users -= 1
+    if @blocks[number].users == 0 {
+      _ = @numbers.swap_remove(replace(edit @keys[number], unused))
+      @spare.push(number)
+    }
+  })
+}
+
+fn Patch.find_or_add(edit self, key: Key) -> Size {
+  if @numbers.get(key) is some(number) { return number }
+  number = @spare.pop() else @keys.size
+  @keys.grow_to(number + 1, unused)
+  @blocks.grow_to(number + 1, Block {})
+  @sums.grow_to((number + 1) * block_nodes, [0; 4])
+  @keys[number] = key
+  @numbers[key] = number
+  number
+}
+
+inline fn each_corner(place: Place, visit: fn(Int)) {
+  furthest = Int(stencils[place][stencil_nodes - 1]) % 8
+  for corner in 0..8 {
+    if corner & furthest == corner { visit(corner) }
+  }
+}
+
+// A particle's nodes are its stencil. The one that's i, j and k along x, y and z is at 9i + 3j + k,
+// and the rest of the array only fills out a vector.
+pub const stencil_nodes = 27
+pub type Stencil = [Address; 32]
+
+// Returns the nodes that an occupied cell reaches.
+pub inline fn Patch.stencil(self, cell: Address) -> Stencil {
+  corners = @blocks[Int(cell) / block_nodes].corners
+  parts = stencils[Int(cell) % block_nodes]
+  var nodes = [Address(0); 32]
+  for n in 0..32 { nodes[n] = corners[Int(parts[n] % 8)] | u32(parts[n] / 8) }
+  nodes
+}
+
+// For a cell in each place, each node's own place times 8, plus the corner that it's in.
+const stencils = all_stencils()
+
+fn all_stencils() -> [[u16; 32]; block_nodes] {
+  var all = [[u16(0); 32]; block_nodes]
+  for place in 0..block_nodes {
+    steps = steps_to(place)
+    for n in 0..stencil_nodes {
+      (x, y, z) = (steps[0] + n / 9, steps[1] + n / 3 % 3, steps[2] + n % 3)
+      all[place][n] = u16(8 * place_of(x, y, z) + x / side + 2 * (y / side) + 4 * (z / side))
+    }
+  }
+
+  all
+}

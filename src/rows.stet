@@ -1,0 +1,52 @@
+// Vector code. A row is eight numbers that the processor handles as one, and a lane is one of them.
+
+pub const lanes = 8
+
+pub type Row = [Int; lanes]
+
+pub inline fn row(in_lane: fn(Int) -> Int) -> Row {
+  var out = [0; lanes]
+  for lane in 0..lanes { out[lane] = in_lane(lane) }
+  out
+}
+
+// Multiplies the low 32 bits of two numbers, which vectors do in one instruction.
+pub inline fn product(a: Int, b: Int) -> Int { Int(i32.wrap(a)) * Int(i32.wrap(b)) }
+
+// Divides as `/` does, which vectors can't. The quotient has to be below 2^30, and the divisor from
+// 1 to 2^60. A float only guesses the quotient, as the true one or one less, and the remainder
+// settles which.
+pub inline fn divide(dividend: Int, divisor: Int) -> Int {
+  size = max(dividend, 0 -% dividend)
+  guess = (F64(size) * (just_under_one / F64(divisor))).to_int_clamped(0, 1 << 30)
+  quotient = if size -% guess *% divisor >= divisor { guess + 1 } else { guess }
+  if dividend < 0 { -quotient } else { quotient }
+}
+
+// This takes off far more than a float's roundings can add, and far less than one part in 2^30.
+const just_under_one = 1.0 - 1.0 / F64(1 << 40)
+
+// Takes a record of four numbers for each lane, and returns a row for each of the four.
+pub inline fn from_records(record: fn(Int) -> [Int; 4]) -> [Row; 4] {
+  var pairs = [[0; lanes]; 4]
+  for n in 0..4 {
+    (low, high) = (record(n), record(n + 4))
+    pairs[n] = row(lane => if lane < 4 { low[lane % 4] } else { high[lane % 4] })
+  }
+
+  transposed_halves(pairs)
+}
+
+// Four rows are two squares of 4 by 4, side by side. This flips each about its diagonal.
+inline fn transposed_halves(rows: [Row; 4]) -> [Row; 4] {
+  (evens, odds) = ([0, 8, 2, 10, 4, 12, 6, 14], [1, 9, 3, 11, 5, 13, 7, 15])
+  (fronts, backs) = ([0, 1, 8, 9, 4, 5, 12, 13], [2, 3, 10, 11, 6, 7, 14, 15])
+  (a, b) = (shuffled(rows[0], rows[1], evens), shuffled(rows[0], rows[1], odds))
+  (c, d) = (shuffled(rows[2], rows[3], evens), shuffled(rows[2], rows[3], odds))
+  [shuffled(a, c, fronts), shuffled(b, d, fronts), shuffled(a, c, backs), shuffled(b, d, backs)]
+}
+
+// Picks lanes from two rows, with those of the second numbered from 8.
+inline fn shuffled(a: Row, b: Row, picks: Row) -> Row {
+  row(lane => if picks[lane] < lanes { a[picks[lane] % lanes] } else { b[picks[lane] % lanes] })
+}

@@ -1,0 +1,14 @@
+type Quotient = Int where -(1 << 30) < it < 1 << 30
+type Divisor = Int where 1 <= it <= 1 << 36
+
+test "dividing is exact, even right beside a multiple" (quotient: Quotient, divisor: Divisor) {
+  for extra in [-1, 0, 1, divisor / 2] {
+    dividend = Int.of(i128(quotient) * divisor + extra) else continue
+    if dividend > Int.min_value() { expect divide(dividend, divisor) == dividend / divisor }
+  }
+}
+
+test "records are dealt out to rows" {
+  dealt = from_records(lane => [lane, 10 + lane, 20 + lane, 30 + lane])
+  for n in 0..4 { expect dealt[n] == row(lane => 10 * n + lane) }
+}
