@@ -3,13 +3,14 @@
 // The simulation measures length in grid cells and time in steps, and holds each quantity as an
 // integer count of 2^-24ths. Integer sums don't depend on their order, which is what lets any
 // number of threads arrive at the same bits.
+import ./rows { product }
 
 pub const fraction_bits = 24
 pub const one = 1 << fraction_bits
 
 // A number from -1 to 1. Velocities and strains have to fit in one, so that the sums and products
 // that they go into can't overflow.
-pub type Fraction = i32 where -one <= it <= one
+pub type Fraction = Int where -one <= it <= one
 
 // Divides by 2^bits, to the nearest integer. Rounding down would push the jelly a little to one
 // side in every step.
@@ -21,9 +22,9 @@ pub inline fn round_shift(n: Int, bits: Int) -> Int {
 }
 
 // Brings a product of two fixed-point numbers, or a sum of such products, back to the usual scale.
-pub inline fn rescale(product: Int) -> Int { round_shift(product, fraction_bits) }
+pub inline fn rescale(n: Int) -> Int { round_shift(n, fraction_bits) }
 
-pub inline fn times(a: Int, b: Int) -> Int { rescale(a * b) }
+pub inline fn times(a: Int, b: Int) -> Int { rescale(product(a, b)) }
 
 expect times(one / 2, one / 2) == one / 4
 expect times(one / 4, 3) == 1 and times(one / 4, -3) == -1

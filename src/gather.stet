@@ -6,7 +6,7 @@ import ./grid { Velocity }
 import ./material { Gradient, Material }
 import ./particle { Coordinate, Particle }
 import ./patch { Stencil }
-import ./rows { product }
+import ./rows { low_product }
 import ./spline { mass_bits, offset_of, weight_bits, weights }
 
 // Takes a particle through one step. Every number that it keeps is checked here, and one that
@@ -45,7 +45,7 @@ inline fn fitted(n: Int, fault: Fault) -> Fraction {
   claim if -one <= n <= one { succeeds and result == n } else { fails }
 
   if not (-one <= n <= one) { fail fault }
-  i32(n)
+  n
 }
 
 // The grid's velocity at a particle, and how it changes along each axis.
@@ -88,7 +88,7 @@ inline fn weigh(offsets: [spline.Offset; 3], stencil: Stencil, velocities: [Velo
         share = [Int(along_x[i]) * along_y[j] * along_z[k]; 4]
         [xy, z] = velocities[Int(stencil[9 * i + 3 * j + k])]
         var node = [xy, xy >> 32, z, 0]
-        for lane in 0..4 { node[lane] = product(share[lane], node[lane]) }
+        for lane in 0..4 { node[lane] = low_product(share[lane], node[lane]) }
 
         tally(node, k, edit line, edit moments[2])
       }

@@ -4,8 +4,11 @@
 // `yield_strain` the jelly is a spring. Past that it creeps, and keeps some of its new shape. If
 // it's pulled as far as `tear_strain` it tears for good. A tear still bears a load while it's
 // pressed shut, but nothing stops it from opening.
+//
+// Vector code runs these rules on eight particles at once, so they choose values and skip no work.
 import ./fault { Fault }
 import ./fixed { Fraction, one, rescale, round_shift, times }
+import ./rows { divide, product, square_root }
 
 // These two are sizes of a Shear. A pull that lengthens a bar by 1% makes one of about 1.2%.
 const yield_strain = one / 4
@@ -36,14 +39,26 @@ pub data Material {
   creep: Int where 0 <= it <= one,  // the part of any strain past yielding that flows in a step
 }
 
-// A change of shape: a symmetric matrix whose diagonal adds up to 0, so that zz isn't stored.
-data Shear { xx: i32 = 0, yy: i32 = 0, xy: i32 = 0, xz: i32 = 0, yz: i32 = 0 }
+// An entry of a Shear. Between steps it's less than 1/2, and one step's flow can't take it past 8.
+pub type Stretch = Int where -8 * one <= it <= 8 * one
 
-pub type Strain {
+// A change of shape: a symmetric matrix whose diagonal adds up to 0, so that zz isn't stored.
+pub data Shear {
+  xx: Stretch = 0,
+  yy: Stretch = 0,
+  xy: Stretch = 0,
+  xz: Stretch = 0,
+  yz: Stretch = 0,
+}
+
+pub type Swelling = Int where -one <= it <= widest_gap
+pub type DrawnOut = Int where 0 <= it < one
+
+pub data Strain {
   shear: Shear = Shear {},
-  swelling: Fraction = 0,
-  drawn_out: Fraction = 0,  // how far it has crept while under tension
-  pub readonly is_torn: Bool = false,
+  swelling: Swelling = 0,
+  drawn_out: DrawnOut = 0,  // how far it has crept while under tension
+  is_torn: Bool = false,
 }
 
 pub fn Strain.at_rest() -> Strain { Strain {} }
@@ -51,103 +66,122 @@ pub fn Strain.at_rest() -> Strain { Strain {} }
 // Follows one step of the flow.
 pub inline fn Strain.deform(edit self, flow: Gradient, material: Material) {
   // A tear never heals.
-  claim if old @is_torn { @is_torn }
+  tested claim if old @is_torn { @is_torn }
 
   // Jelly that's pressed together doesn't tear.
-  claim if @swelling <= 0 { @is_torn == old @is_torn }
+  tested claim if @swelling <= 0 { @is_torn == old @is_torn }
 
-  growth = Int(flow[0][0]) + flow[1][1] + flow[2][2]
+  growth = flow[0][0] + flow[1][1] + flow[2][2]
+  if is_unstable(growth) { fail Fault.unstable }
+  if @swelling + growth < -one { fail Fault.crushed }
 
-  // A step that's too long makes a ripple that grows as it swings back and forth. This stops it
-  // before it can swing far enough to tear the jelly, and so pass for a real tear.
-  if growth.abs() > tear_swelling { fail Fault.unstable }
+  self = @carried(flow)
+  if @is_giving_way() { self = @given_way(material) }
+}
 
-  swelling = @swelling + growth
-  if swelling < -one { fail Fault.crushed }
+// A step that's too long makes a ripple that grows as it swings back and forth. This catches it
+// before it can swing far enough to tear the jelly, and so pass for a real tear.
+pub inline fn is_unstable(growth: Int) -> Bool {
+  (growth < -tear_swelling) | (growth > tear_swelling)
+}
 
-  @shear = @shear.carried(flow, growth)
-  @swelling = i32(min(swelling, widest_gap))
-  if @is_torn or swelling > tear_swelling or @shear.size_squared() > yield_strain * yield_strain {
-    @give_way(material)
+// Returns the strain that a spring would have after a step, if the step doesn't crush it.
+pub inline fn Strain.carried(self, flow: Gradient) -> Strain {
+  growth = flow[0][0] + flow[1][1] + flow[2][2]
+  Strain {
+    ..self,
+    shear: @shear.carried(flow, growth),
+    swelling: min(@swelling + growth, widest_gap),
   }
 }
 
-fn Strain.give_way(edit self, material: Material) {
-  size = @shear.size_squared().isqrt()
+pub inline fn Strain.is_giving_way(self) -> Bool {
+  @is_torn | (@swelling > tear_swelling) | (@shear.size_squared() > yield_strain * yield_strain)
+}
+
+// Returns what's left of a strain once it has crept or torn.
+pub inline fn Strain.given_way(self, material: Material) -> Strain {
+  size = square_root(@shear.size_squared())
   is_pulled = @swelling > 0
-  if @swelling > tear_swelling or (is_pulled and size + @drawn_out > tear_strain) {
-    @is_torn = true
-  }
+  is_torn = @is_torn | (@swelling > tear_swelling) | (is_pulled & (size + @drawn_out > tear_strain))
 
   crept = times(max(size - yield_strain, 0), material.creep)
-  if is_pulled and not @is_torn { @drawn_out += i32(crept) }
+  drawn_out = if is_pulled & (not is_torn) { @drawn_out + crept } else { @drawn_out }
 
-  strongest = if @is_torn and is_pulled {
-    max(yield_strain - grip_loss * @swelling, 0)
-  } else {
-    largest_shear
-  }
-
-  kept = min(size - crept, strongest)
-  if kept < size { @shear = @shear.scaled(kept * one / size) }
+  grip = max(yield_strain - grip_loss * @swelling, 0)
+  kept = min(size - crept, if is_torn & is_pulled { grip } else { largest_shear })
+  shear = @shear.scaled(divide(kept * one, max(size, 1)))
+  Strain { shear, swelling: @swelling, drawn_out, is_torn }
 }
 
 // Returns the stress, as the velocity gradient that it takes away in one step. Tension is positive.
 pub inline fn Strain.stress(self, material: Material) -> [[Int; 3]; 3] {
-  tension = material.bulk * if @is_torn { min(@swelling, 0) } else { @swelling }
-  spring = 2 * material.shear
-  xx = rescale(tension + spring * @shear.xx)
-  yy = rescale(tension + spring * @shear.yy)
-  zz = rescale(tension + spring * @shear.zz())
-  xy = times(spring, @shear.xy)
-  xz = times(spring, @shear.xz)
-  yz = times(spring, @shear.yz)
-  [[xx, xy, xz], [xy, yy, yz], [xz, yz, zz]]
+  tension = product(material.bulk, if @is_torn { min(@swelling, 0) } else { @swelling })
+  along_x = 2 * product(material.shear, @shear.xx)
+  along_y = 2 * product(material.shear, @shear.yy)
+  xy = twice_rescaled(product(material.shear, @shear.xy))
+  xz = twice_rescaled(product(material.shear, @shear.xz))
+  yz = twice_rescaled(product(material.shear, @shear.yz))
+  [
+    [rescale(tension + along_x), xy, xz],
+    [xy, rescale(tension + along_y), yz],
+    [xz, yz, rescale(tension - along_x - along_y)],
+  ]
 }
 
 // Every number in the strain, for a fingerprint.
-pub fn Strain.numbers(self) -> [i32; 8] {
-  [@shear.xx, @shear.yy, @shear.xy, @shear.xz, @shear.yz, @swelling, @drawn_out, i32(@is_torn)]
+pub fn Strain.numbers(self) -> [Int; 8] {
+  [@shear.xx, @shear.yy, @shear.xy, @shear.xz, @shear.yz, @swelling, @drawn_out, Int(@is_torn)]
 }
 
-inline fn Shear.zz(self) -> Int { -Int(@xx) - @yy }
+inline fn Shear.zz(self) -> Int { -@xx - @yy }
 
 // The sum of the squares of all nine entries, which doesn't change as the jelly turns.
 inline fn Shear.size_squared(self) -> Int {
-  (xx, yy, xy, xz, yz) = (Int(@xx), Int(@yy), Int(@xy), Int(@xz), Int(@yz))
-  2 * (xx * xx + yy * yy + xx * yy + xy * xy + xz * xz + yz * yz)
+  diagonal = product(@xx, @xx + @yy) + product(@yy, @yy)
+  2 * (diagonal + product(@xy, @xy) + product(@xz, @xz) + product(@yz, @yz))
 }
 
 // Adds the flow's stretching, and turns the strain along with its spin (the Jaumann rate).
 inline fn Shear.carried(self, flow: Gradient, growth: Int) -> Shear {
   // Each of these is twice an entry of the spin.
-  spin_xy = Int(flow[1][0]) - flow[0][1]
-  spin_xz = Int(flow[2][0]) - flow[0][2]
-  spin_yz = Int(flow[2][1]) - flow[1][2]
+  spin_xy = flow[1][0] - flow[0][1]
+  spin_xz = flow[2][0] - flow[0][2]
+  spin_yz = flow[2][1] - flow[1][2]
 
-  turn_xx = spin_xy * @xy + spin_xz * @xz
-  turn_yy = spin_yz * @yz - spin_xy * @xy
-  turn_xy = spin_xy * (Int(@yy) - @xx) + spin_xz * @yz + spin_yz * @xz
-  turn_xz = spin_xz * (@zz() - @xx) + spin_xy * @yz - spin_yz * @xy
-  turn_yz = spin_yz * (@zz() - @yy) - spin_xy * @xz - spin_xz * @xy
+  turn_xx = product(spin_xy, @xy) + product(spin_xz, @xz)
+  turn_yy = product(spin_yz, @yz) - product(spin_xy, @xy)
+  turn_xy = product(spin_xy, @yy - @xx) + product(spin_xz, @yz) + product(spin_yz, @xz)
+  turn_xz = product(spin_xz, @zz() - @xx) + product(spin_xy, @yz) - product(spin_yz, @xy)
+  turn_yz = product(spin_yz, @zz() - @yy) - product(spin_xy, @xz) - product(spin_xz, @xy)
 
   Shear {
-    xx: i32(Int(@xx) + flow[0][0] - growth / 3 + rescale(turn_xx)),
-    yy: i32(Int(@yy) + flow[1][1] - growth / 3 + rescale(turn_yy)),
-    xy: i32(@xy + half_rescaled((Int(flow[0][1]) + flow[1][0]) * one + turn_xy)),
-    xz: i32(@xz + half_rescaled((Int(flow[0][2]) + flow[2][0]) * one + turn_xz)),
-    yz: i32(@yz + half_rescaled((Int(flow[1][2]) + flow[2][1]) * one + turn_yz)),
+    xx: @xx + flow[0][0] - third(growth) + rescale(turn_xx),
+    yy: @yy + flow[1][1] - third(growth) + rescale(turn_yy),
+    xy: @xy + half_rescaled((flow[0][1] + flow[1][0]) * one + turn_xy),
+    xz: @xz + half_rescaled((flow[0][2] + flow[2][0]) * one + turn_xz),
+    yz: @yz + half_rescaled((flow[1][2] + flow[2][1]) * one + turn_yz),
   }
 }
 
-inline fn half_rescaled(product: Int) -> Int { round_shift(product, fixed.fraction_bits + 1) }
+// Vectors can't divide.
+inline fn third(n: Int) -> Int {
+  require -3 * one <= n <= 3 * one
+  tested claim result == n / 3
 
-fn Shear.scaled(self, factor: Int) -> Shear {
+  (product(n, (1 << 32) / 3 + 1) >> 32) - (n >> 63)
+}
+
+inline fn half_rescaled(n: Int) -> Int { round_shift(n, fixed.fraction_bits + 1) }
+
+inline fn twice_rescaled(n: Int) -> Int { round_shift(n, fixed.fraction_bits - 1) }
+
+inline fn Shear.scaled(self, factor: Int) -> Shear {
   Shear {
-    xx: i32(times(@xx, factor)),
-    yy: i32(times(@yy, factor)),
-    xy: i32(times(@xy, factor)),
-    xz: i32(times(@xz, factor)),
-    yz: i32(times(@yz, factor)),
+    xx: times(@xx, factor),
+    yy: times(@yy, factor),
+    xy: times(@xy, factor),
+    xz: times(@xz, factor),
+    yz: times(@yz, factor),
   }
 }

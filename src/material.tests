@@ -1,5 +1,7 @@
+import ./plain
+
 const jelly = Material { shear: one / 16, bulk: one / 4, creep: one / 20 }
-const tick = i32(one / 1024)
+const tick = one / 1024
 
 // Lengthens the jelly along x, or shortens it, while keeping its volume.
 fn pull(rate: Fraction) -> Gradient { [[rate, 0, 0], [0, -rate / 2, 0], [0, 0, -rate / 2]] }
@@ -18,7 +20,7 @@ fn after(stages: [(Gradient, Int)]) -> Strain {
 
 test "a small strain pulls back, however long it's held, and leaves no trace" {
   held = after([(pull(tick), 100), (pull(0), 1000)])
-  expect held.stress(jelly)[0][0] == 2 * 100 * Int(tick) / 16
+  expect held.stress(jelly)[0][0] == 2 * 100 * tick / 16
   expect after([(pull(tick), 100), (pull(0), 1000), (pull(-tick), 100)]) == Strain.at_rest()
 }
 
@@ -65,7 +67,7 @@ test "a strain turns with the jelly" {
 }
 
 test "spinning about any axis doesn't change a strain's size" (x: i8, y: i8, z: i8) {
-  (a, b, c) = (i32(x) * 128, i32(y) * 128, i32(z) * 128)
+  (a, b, c) = (Int(x) * 128, Int(y) * 128, Int(z) * 128)
   skew: Gradient = [[tick, tick, -tick], [0, -tick, 2 * tick], [0, 0, 0]]
   before = after([(skew, 50)]).shear.size_squared()
   turned = after([(skew, 50), ([[0, a, b], [-a, 0, c], [-b, -c, 0]], 300)]).shear.size_squared()
@@ -75,7 +77,7 @@ test "spinning about any axis doesn't change a strain's size" (x: i8, y: i8, z: 
 test "crushing it is an overflow" { expect after([(swell(-tick), 400)]) fails Fault.crushed }
 
 test "a ripple that grows with every step is stopped before it tears anything" {
-  var strain = Strain.at_rest(), swing = i32(one / 100)
+  var strain = Strain.at_rest(), swing = one / 100
   strain.deform(swell(swing / 2), jelly)
   loop {
     swing = -swing * 21 / 20
@@ -92,5 +94,22 @@ test "no flow takes the shear past its largest" (flows: List<Gradient>, material
     strain.deform(flow, material) catch _ { return }
     expect strain.shear.size_squared().isqrt() <= largest_shear + 8  // It's rounded.
     _ = strain.stress(material)
+  }
+}
+
+test "each step is the plain material's, from gentle flows to violent ones" (
+  seed: u64,
+  material: Material,
+) {
+  largest = each(one / 100, one / 12, one / 2)
+  var strain = Strain.at_rest()
+  for particle in plain.cloud(seed, 40, 1, largest) {
+    expected = plain.deformed(strain, particle.affine, material) catch fault {
+      expect strain.deform(particle.affine, material) fails fault
+      continue
+    }
+
+    strain.deform(particle.affine, material)
+    expect strain == expected and strain.stress(material) == plain.stress_of(strain, material)
   }
 }

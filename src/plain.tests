@@ -1,8 +1,9 @@
 // The method written the slow and obvious way, with one loop and one map of nodes, for other tests
-// to compare the real code with. It calls only the material and the plate, and its sums can't wrap.
+// to compare the real code with. It calls only the plate, and its sums can't wrap.
 import random
+import ./fault { Fault }
 import ./fixed { Fraction, one }
-import ./material { Gradient, Material }
+import ./material { Gradient, Material, Shear, Strain }
 import ./particle { Particle }
 import ./plate
 
@@ -60,6 +61,72 @@ fn node_velocity(grid: PlainGrid, node: NodeId, gravity: Int) -> [Int; 3] {
   if node.1 <= 1 { plate.contact(x, y, z) } else { [x, y, z] }
 }
 
+type Matrix = [[Int; 3]; 3]
+
+fn matrix(entry: fn(Int, Int) -> Int) -> Matrix {
+  var out = [[0; 3]; 3]
+  for n in 0..9 { out[n / 3][n % 3] = entry(n / 3, n % 3) }
+  out
+}
+
+fn entries(s: Shear) -> Matrix {
+  [[s.xx, s.xy, s.xz], [s.xy, s.yy, s.yz], [s.xz, s.yz, -s.xx - s.yy]]
+}
+
+fn shear_of(m: Matrix) -> Shear {
+  Shear { xx: m[0][0], yy: m[1][1], xy: m[0][1], xz: m[0][2], yz: m[1][2] }
+}
+
+pub fn deformed(strain: Strain, flow: Gradient, material: Material) -> Strain {
+  growth = flow[0][0] + flow[1][1] + flow[2][2]
+  if growth.abs() > one / 4 { fail Fault.unstable }
+  if strain.swelling + growth < -one { fail Fault.crushed }
+
+  before = entries(strain.shear)
+  spin = matrix((a, b) => flow[b][a] - flow[a][b])
+  shear = shear_of(matrix((a, b) => {
+    turn = [0, 1, 2].sum(k => spin[a][k] * before[k][b] - before[a][k] * spin[k][b])
+    change = nearest((flow[a][b] + flow[b][a]) * one + turn, 2 * one)
+    before[a][b] + change - if a == b { growth / 3 } else { 0 }
+  }))
+
+  var next = Strain { ..strain, shear, swelling: min(strain.swelling + growth, one / 2) }
+  size_squared = entries(shear).sum(line => line.sum(entry => entry * entry))
+  if not next.is_torn and next.swelling <= one / 4 and size_squared <= (one / 4).pow(2) {
+    return next
+  }
+
+  (size, is_pulled) = (size_squared.isqrt(), next.swelling > 0)
+  if next.swelling > one / 4 or (is_pulled and size + next.drawn_out > 7 * one / 10) {
+    next.is_torn = true
+  }
+
+  crept = nearest(max(size - one / 4, 0) * material.creep, one)
+  if is_pulled and not next.is_torn { next.drawn_out += crept }
+
+  strongest = if next.is_torn and is_pulled {
+    max(one / 4 - 4 * next.swelling, 0)
+  } else {
+    6 * one / 10
+  }
+
+  kept = min(size - crept, strongest)
+  if kept < size {
+    next.shear =
+      shear_of(matrix((a, b) => nearest(entries(shear)[a][b] * (kept * one / size), one)))
+  }
+
+  next
+}
+
+pub fn stress_of(strain: Strain, material: Material) -> Matrix {
+  tension = material.bulk * if strain.is_torn { min(strain.swelling, 0) } else { strain.swelling }
+  shear = entries(strain.shear)
+  matrix(
+    (a, b) => nearest(2 * material.shear * shear[a][b] + if a == b { tension } else { 0 }, one)
+  )
+}
+
 // Returns the particles one step later.
 pub fn step(particles: [Particle], material: Material, gravity: Int) -> List<Particle> {
   grid = scatter(particles)
@@ -68,18 +135,18 @@ pub fn step(particles: [Particle], material: Material, gravity: Int) -> List<Par
     near = touches(particle).map(touch => (touch, node_velocity(grid, touch.node, gravity)))
     for lane in 0..3 {
       velocity = nearest(near.sum(((touch, v)) => touch.share * v[lane]), 1 << 27)
-      next.velocity[lane] = i32(velocity)
+      next.velocity[lane] = velocity
       next.position[lane] += velocity
       for axis in 0..3 {
         // This is 4 * share * distance, of each node's velocity.
         moment = near.sum(((touch, v)) => touch.share * touch.steps[axis] * v[lane])
         offset = -near[13].0.distance[axis]
-        flow[axis][lane] = i32(nearest(moment - offset * velocity * (1 << 18), 1 << 25))
+        flow[axis][lane] = nearest(moment - offset * velocity * (1 << 18), 1 << 25)
       }
     }
 
-    next.strain.deform(flow, material)
-    stress = next.strain.stress(material)
+    next.strain = deformed(particle.strain, flow, material)
+    stress = stress_of(next.strain, material)
     for a in 0..3 {
       for b in 0..3 { next.affine[a][b] = i32(flow[a][b] - stress[a][b]) }
     }
@@ -95,10 +162,8 @@ pub fn cloud(seed: u64, count: Int, spread: Int, largest: Int) -> List<Particle>
     var particle = Particle { position: [0; 3] }
     for a in 0..3 {
       particle.position[a] = rng.below(2 * spread * one) - spread * one
-      particle.velocity[a] = i32(rng.below(2 * largest + 1) - largest)
-      for b in 0..3 {
-        particle.affine[a][b] = i32(rng.below(2 * largest + 1) - largest)
-      }
+      particle.velocity[a] = rng.below(2 * largest + 1) - largest
+      for b in 0..3 { particle.affine[a][b] = rng.below(2 * largest + 1) - largest }
     }
 
     particles.push(particle)

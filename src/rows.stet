@@ -10,8 +10,11 @@ pub inline fn row(in_lane: fn(Int) -> Int) -> Row {
   out
 }
 
-// Multiplies the low 32 bits of two numbers, which vectors do in one instruction.
-pub inline fn product(a: Int, b: Int) -> Int { Int(i32.wrap(a)) * Int(i32.wrap(b)) }
+// Vectors multiply numbers of 32 bits in one instruction, and wider ones in several.
+pub inline fn product(a: Int, b: Int) -> Int { Int(i32(a)) * Int(i32(b)) }
+
+// The same for the low 32 bits of each, whatever is above them.
+pub inline fn low_product(a: Int, b: Int) -> Int { Int(i32.wrap(a)) * Int(i32.wrap(b)) }
 
 // Divides as `/` does, which vectors can't. The quotient has to be below 2^30, and the divisor from
 // 1 to 2^60. A float only guesses the quotient, as the true one or one less, and the remainder
@@ -21,6 +24,12 @@ pub inline fn divide(dividend: Int, divisor: Int) -> Int {
   guess = (F64(size) * (just_under_one / F64(divisor))).to_int_clamped(0, 1 << 30)
   quotient = if size -% guess *% divisor >= divisor { guess + 1 } else { guess }
   if dividend < 0 { -quotient } else { quotient }
+}
+
+// Rounds down as `isqrt` does, in the same way as `divide`. The number has to be below 2^60.
+pub inline fn square_root(n: Int) -> Int {
+  guess = (F64(n).sqrt() * just_under_one).to_int_clamped(0, 1 << 30)
+  if product(guess + 1, guess + 1) <= n { guess + 1 } else { guess }
 }
 
 // This takes off far more than a float's roundings can add, and far less than one part in 2^30.

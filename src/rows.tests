@@ -8,6 +8,13 @@ test "dividing is exact, even right beside a multiple" (quotient: Quotient, divi
   }
 }
 
+test "a square root is exact, even right beside a square" (root: Quotient) {
+  for extra in [-1, 0, 1, root.abs()] {
+    n = max(root * root + extra, 0)
+    expect square_root(n) == n.isqrt()
+  }
+}
+
 test "records are dealt out to rows" {
   dealt = from_records(lane => [lane, 10 + lane, 20 + lane, 30 + lane])
   for n in 0..4 { expect dealt[n] == row(lane => 10 * n + lane) }

@@ -2,7 +2,7 @@
 import ./fixed { round_shift }
 import ./particle { Particle }
 import ./patch { Stencil, Sums, mass_at }
-import ./rows { product }
+import ./rows { low_product }
 import ./spline { offset_of, weight_bits, weights }
 
 // Each node gets its share of the mass, moving at the particle's velocity there. The sums wrap, to
@@ -36,7 +36,10 @@ pub inline fn add_particle(edit sums: [Sums], stencil: Stencil, particle: Partic
       for k in 0..3 {
         depth = [Int(along_z[k]); 4]
         edit sum = sums[Int(stencil[9 * i + 3 * j + k])]
-        for c in 0..4 { sum[c] +%= product(product(column[c], depth[c]), node[c]) }
+        for c in 0..4 {
+          sum[c] +%= low_product(low_product(column[c], depth[c]), node[c])
+        }
+
         for c in 0..4 { node[c] +%= slopes[2][c] }
       }
 
