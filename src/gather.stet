@@ -2,10 +2,9 @@
 // deforms.
 import ./fault { Fault }
 import ./fixed { Fraction, one }
-import ./grid { Velocity }
 import ./material { Gradient, Material }
 import ./particle { Coordinate, Particle }
-import ./patch { Stencil }
+import ./patch { Stencil, Velocity }
 import ./rows { low_product }
 import ./spline { mass_bits, offset_of, weight_bits, weights }
 

@@ -1,6 +1,7 @@
 // Measures a jelly, by following the particles that started at its top and at its bottom.
-import ./particle { Particle }
+import parallel
 import ./setup { spacing }
+import ./share { Share }
 
 // Lengths are in thousandths of the jelly's height in the mould.
 pub data Reading {
@@ -11,49 +12,97 @@ pub data Reading {
   torn: Int,    // a count of particles
 }
 
-// The crown and the foot are the top and bottom tenths. Particles keep their places in the list.
-pub type Gauge { crown: List<Size>, foot: List<Size>, full_height: Int }
+// The crown and the foot are the top and bottom tenths.
+data Band { is_crown: Bool = false, is_foot: Bool = false }
 
-pub fn Gauge.new(fresh: [Particle]) -> Gauge {
-  heights = fresh.map(particle => particle.position[1])
-  (some(lowest), some(highest)) = (heights.min(), heights.max()) else panic("there's no jelly")
-  band = (highest - lowest) / 10
+// It has each particle's band, share by share.
+pub type Gauge { bands: List<List<Band>>, full_height: Int }
 
-  var crown = List<Size>(), foot = List<Size>()
-  for at, height in heights {
-    if height >= highest - band { crown.push(at) }
-    if height <= lowest + band { foot.push(at) }
+pub fn Gauge.new(fresh: [Share]) -> Gauge {
+  require fresh.any(share => share.size() > 0)
+
+  var lowest = Int.max_value(), highest = Int.min_value()
+  for share in fresh {
+    share.each_particle((_, position, _) => {
+      (lowest, highest) = (min(lowest, position[1]), max(highest, position[1]))
+    })
   }
 
-  full_height = center(fresh, crown)[1] - underside(fresh)
-  Gauge { crown, foot, full_height }
+  tenth = (highest - lowest) / 10
+  bands = parallel.map(fresh, share => {
+    var own = List.filled(share.size(), Band {})
+    share.each_particle((at, position, _) => {
+      own[at] = Band {
+        is_crown: position[1] >= highest - tenth,
+        is_foot: position[1] <= lowest + tenth,
+      }
+    })
+
+    own
+  })
+
+  Gauge { full_height: survey(fresh, bands).height(), bands }
 }
 
-pub fn Gauge.read(self, particles: [Particle]) -> Reading {
-  (top, bottom) = (center(particles, @crown), center(particles, @foot))
+pub fn Gauge.read(self, jelly: [Share]) -> Reading {
+  found = survey(jelly, @bands)
+  (top, bottom) = (found.crown.center(), found.foot.center())
   (sway, aside) = (@thousandths(top[0] - bottom[0]), @thousandths(top[2] - bottom[2]))
   Reading {
-    height: @thousandths(top[1] - underside(particles)),
+    height: @thousandths(found.height()),
     rise: @thousandths(top[1] - bottom[1]),
     sway,
     lean: (sway * sway + aside * aside).isqrt(),
-    torn: particles.count(particle => particle.strain.is_torn),
+    torn: found.torn,
   }
 }
 
 fn Gauge.thousandths(self, length: Int) -> Int { length * 1000 / @full_height }
 
-// This is used in place of the plate, which a jelly can rest a part of a cell above or below.
-fn underside(particles: [Particle]) -> Int {
-  lowest = particles.min_by(particle => particle.position[1]) else panic("there's no jelly")
-  lowest.position[1] - spacing / 2
+data Survey {
+  crown: Crowd = Crowd {},
+  foot: Crowd = Crowd {},
+  lowest: Int = Int.max_value(),
+  torn: Int = 0,
 }
 
-fn center(particles: [Particle], members: [Size]) -> [Int; 3] {
-  var mean = [0; 3]
-  for axis in 0..3 {
-    mean[axis] = Int(members.sum(at => i128(particles[at].position[axis])) / members.size)
-  }
+fn survey(jelly: [Share], bands: [List<Band>]) -> Survey {
+  parallel.fold(
+    jelly.size,
+    jelly.size,
+    Survey {},
+    (edit found, thread) => found.add_share(jelly[thread], bands[thread]),
+    (edit found, take more) => {
+      found.crown.add(more.crown.total, more.crown.size)
+      found.foot.add(more.foot.total, more.foot.size)
+      found.lowest = min(found.lowest, more.lowest)
+      found.torn += more.torn
+    },
+  )
+}
 
-  mean
+fn Survey.add_share(edit self, share: Share, bands: [Band]) {
+  share.each_particle((at, position, is_torn) => {
+    wide: [i128; 3] = [position[0], position[1], position[2]]
+    if bands[at].is_crown { @crown.add(wide, 1) }
+    if bands[at].is_foot { @foot.add(wide, 1) }
+    @lowest = min(@lowest, position[1])
+    @torn += Int(is_torn)
+  })
+}
+
+// This starts from the jelly's underside, since it can rest a part of a cell above or below the
+// plate.
+fn Survey.height(self) -> Int { @crown.center()[1] - (@lowest - spacing / 2) }
+
+// Some particles, and the sum of their positions.
+data Crowd { total: [i128; 3] = [0; 3], size: Int = 0 }
+
+fn Crowd.add(edit self, total: [i128; 3], size: Int) {
+  for axis in 0..3 { @total[axis] += total[axis] }
+  @size += size
+}
+
+fn Crowd.center(self) -> [Int; 3] {
+  [Int(@total[0] / @size), Int(@total[1] / @size), Int(@total[2] / @size)]
 }

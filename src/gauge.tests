@@ -1,9 +1,13 @@
+import ./particle { Particle }
+
 // A column of ten particles, from which `place` makes each one's x, y and z, given its height.
-fn column(place: fn(Int) -> [Int; 3]) -> List<Particle> {
-  List.filled_by(10, layer => {
+fn column(place: fn(Int) -> [Int; 3]) -> List<Share> {
+  particles = List.filled_by(10, layer => {
     [x, y, z] = place(layer * spacing + spacing / 2)
     Particle { position: [x, y, z] }
   })
+
+  particles.chunks(4).map(run => Share.of(run))
 }
 
 test "it measures against the height in the mould, wherever that started" {

@@ -5,9 +5,10 @@
 import ./blocks { Directory, Key, block_nodes, steps_to }
 import ./fault { Fault }
 import ./fixed { Fraction, one }
-import ./patch { Patch, Sums, mass_at, unused }
+import ./patch { Sums, Velocity, mass_at, unused }
 import ./plate
 import ./rows { Row, divide, lanes, row }
+import ./share { Share }
 import ./spline { particle_mass }
 
 // No particle hands a node a velocity of 6 or more: its own is at most 1, and each of three slopes
@@ -16,9 +17,6 @@ import ./spline { particle_mass }
 const heaviest_node = 512 * particle_mass
 
 claim heaviest_node * 6 * one <= Int.max_value()
-
-// A node's velocity. The first number has x in its low 32 bits and y above, and the second is z.
-pub type Velocity = [Int; 2]
 
 // One thread's copy of a block.
 data Holder { thread: Size, block: Size }
@@ -44,27 +42,27 @@ pub fn Grid.mass(self) -> Int { @parts.sum(part => part.mass) }
 // The velocities of a thread's nodes, in the order of its patch's sums.
 pub fn Grid.velocities(self, thread: Int) -> [Velocity] { @parts[thread].velocities }
 
-// Replaces the grid with the sum of these, and works out how its nodes move.
-pub fn Grid.merge(edit self, patches: [Patch], gravity: Fraction) {
-  is_linked = @parts.size == patches.size
-    and patches.size.all_below(thread => @parts[thread].keys == patches[thread].keys)
-  if not is_linked { @link(patches) }
+// Replaces the grid with the sum of their patches, and works out how its nodes move.
+pub fn Grid.merge(edit self, shares: [Share], gravity: Fraction) {
+  is_linked = @parts.size == shares.size
+    and shares.size.all_below(thread => @parts[thread].keys == shares[thread].patch.keys)
+  if not is_linked { @link(shares) }
 
   links = @links[..]
-  @parts.parallel_each((thread, edit part) => part.merge(thread, patches, links, gravity))
+  @parts.parallel_each((thread, edit part) => part.merge(thread, shares, links, gravity))
 }
 
-fn Grid.link(edit self, patches: [Patch]) {
-  @parts.truncate(patches.size)
-  @parts.grow_to(patches.size, Part {})
-  @links.grow_to(patches.size, [])
+fn Grid.link(edit self, shares: [Share]) {
+  @parts.truncate(shares.size)
+  @parts.grow_to(shares.size, Part {})
+  @links.grow_to(shares.size, [])
   @directory.clear()
 
   var firsts = List<Holder>()
-  for thread, patch in patches {
-    @parts[thread].keys = patch.keys
+  for thread, share in shares {
+    @parts[thread].keys = share.patch.keys
     @links[thread].clear()
-    for block, key in patch.keys {
+    for block, key in share.patch.keys {
       holder = Holder { thread, block }
       var link = Link { next: holder, is_first: true }
       if key != unused {
@@ -86,15 +84,15 @@ fn Grid.link(edit self, patches: [Patch]) {
 simd fn Part.merge(
   edit self,
   thread: Size,
-  patches: [Patch],
+  shares: [Share],
   links: [List<Link>],
   gravity: Fraction,
 ) {
-  @velocities.grow_to(patches[thread].sums.size, [0; 2])
+  @velocities.grow_to(shares[thread].patch.sums.size, [0; 2])
   var mass = 0, sums = [[0; 4]; block_nodes]
-  for block, key in patches[thread].keys {
+  for block, key in shares[thread].patch.keys {
     if key == unused { continue }
-    add_up(Holder { thread, block }, patches, links, edit sums)
+    add_up(Holder { thread, block }, shares, links, edit sums)
     bottom = blocks.origin(key)[1]
     block_mass = find_velocities(sums, bottom, gravity, edit @velocities.chunk(block, block_nodes))
     if links[thread][block].is_first { mass += block_mass }
@@ -106,16 +104,16 @@ simd fn Part.merge(
 // Adds together every thread's copy of a block.
 inline fn add_up(
   own: Holder,
-  patches: [Patch],
+  shares: [Share],
   links: [List<Link>],
   edit sums: [Sums; block_nodes],
 ) {
-  own_sums = patches[own.thread].sums.chunk(own.block, block_nodes)
+  own_sums = shares[own.thread].patch.sums.chunk(own.block, block_nodes)
   for n in 0..4 * block_nodes { sums[n / 4][n % 4] = own_sums[n / 4][n % 4] }
 
   var other = links[own.thread][own.block].next
   while other != own {
-    more = patches[other.thread].sums.chunk(other.block, block_nodes)
+    more = shares[other.thread].patch.sums.chunk(other.block, block_nodes)
     for node in 0..block_nodes {
       for c in 0..4 { sums[node][c] +%= more[node][c] }
     }

@@ -1,17 +1,15 @@
 import ./particle { Particle, grid_reach }
 import ./plain { PlainGrid }
-import ./share { Share }
 
 type ThreadCount = Int where 1 <= it <= 9
 type Spread = Int where 1 <= it <= 12
 
 // Deals the particles to the threads like cards, so that every thread has some in every place.
-fn scattered(particles: [Particle], thread_count: Int) -> List<Patch> {
+fn scattered(particles: [Particle], thread_count: Int) -> List<Share> {
   List.filled_by(thread_count, thread => {
-    var hand = List<Particle>(), patch = Patch.new()
+    var hand = List<Particle>()
     for at in thread..particles.size by thread_count { hand.push(particles[at]) }
-    _ = Share.new(hand, edit patch)
-    patch
+    Share.of(hand)
   })
 }
 
@@ -22,11 +20,11 @@ fn merged(particles: [Particle], thread_count: Int) -> Grid {
 }
 
 // Returns the nodes with anything in them, and expects a block's holders to agree on its sums.
-fn Grid.nodes(self, patches: [Patch]) -> PlainGrid {
+fn Grid.nodes(self, shares: [Share]) -> PlainGrid {
   var nodes = PlainGrid(), sums = [[0; 4]; block_nodes]
-  for thread, patch in patches {
-    for block, key in patch.keys {
-      add_up(Holder { thread, block }, patches, @links, edit sums)
+  for thread, share in shares {
+    for block, key in share.patch.keys {
+      add_up(Holder { thread, block }, shares, @links, edit sums)
       [x, y, z] = blocks.origin(key)
       for place, sum in sums {
         node = (x + place / 4 % 4, y + place / 16, z + place % 4)
@@ -40,15 +38,15 @@ fn Grid.nodes(self, patches: [Patch]) -> PlainGrid {
 }
 
 fn expect_plain(edit grid: Grid, particles: [Particle], thread_count: Int) {
-  patches = scattered(particles, thread_count)
-  grid.merge(patches, 0)
+  shares = scattered(particles, thread_count)
+  grid.merge(shares, 0)
 
   var expected = plain.scatter(particles)
   touched = Set.of(expected.map((node, _) => (node.0 >> 2, node.1 >> 2, node.2 >> 2)))
   expect grid.block_count() == touched.size
 
   expected.retain((_, sums) => sums != [0; 4])
-  expect grid.nodes(patches) == expected
+  expect grid.nodes(shares) == expected
   expect grid.mass() == particles.size * (1 << 27)
 }
 

@@ -63,10 +63,13 @@ fn main() -> u8 {
   threads = min(options.threads else cores.count(), most_threads)
   cores.at_most(threads)
 
-  outcome = trial.run(setup, steps, threads, (step, particles) => {
-    if step == 0 { Console.print(report.heading(setup, particles.size, steps)) }
+  outcome = trial.run(setup, steps, threads, (step, jelly) => {
+    if step == 0 {
+      Console.print(report.heading(setup, jelly.sum(share => share.size()), steps))
+    }
+
     if trial.is_sampled(step, steps, options.views) {
-      Console.print(report.side_view(setup, step, particles))
+      Console.print(report.side_view(setup, step, jelly))
     }
   }) catch stopped {
     return stop(run_stopped, report.stopped(setup, stopped))

@@ -6,6 +6,9 @@ import ./blocks { Key, Place, block_nodes, key_of, key_offset, place_of, side, s
 pub type Sums = [Int; 4]
 pub const mass_at = 3
 
+// A node's velocity. The first number has x in its low 32 bits and y above, and the second is z.
+pub type Velocity = [Int; 2]
+
 // A cell or a node of one patch: its block's number times `block_nodes`, plus its place.
 pub type Address = u32
 
@@ -33,6 +36,12 @@ pub fn Patch.new() -> Patch { Patch {} }
 pub fn Patch.locate(edit self, cell: [Int; 3]) -> Address {
   [x, y, z] = cell
   Address(@find_or_add(key_of(x, y, z)) * block_nodes + place_of(x, y, z))
+}
+
+pub inline fn Patch.coordinates(self, cell: Address) -> [Int; 3] {
+  (first, steps) =
+    (blocks.origin(@keys[Int(cell) / block_nodes]), steps_to(Int(cell) % block_nodes))
+  [first[0] + steps[0], first[1] + steps[1], first[2] + steps[2]]
 }
 
 // Keeps the blocks that a cell reaches, now that it has a particle.

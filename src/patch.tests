@@ -15,10 +15,9 @@ fn nodes_with_mass(patch: Patch) -> PlainGrid {
 
 test "a patch holds what a plain loop scatters" (seed: u64) {
   particles = plain.cloud(seed, 30, 5, one)
-  var patch = Patch.new(), expected = plain.scatter(particles)
-  _ = Share.new(particles, edit patch)
+  var expected = plain.scatter(particles)
   expected.retain((_, sums) => sums[mass_at] > 0)
-  expect nodes_with_mass(patch) == expected
+  expect nodes_with_mass(Share.of(particles).patch) == expected
 }
 
 fn origins(patch: Patch) -> List<[Int; 3]> {
@@ -28,6 +27,7 @@ fn origins(patch: Patch) -> List<[Int; 3]> {
 test "a patch keeps only the blocks that its cells reach, and uses their numbers again" {
   var patch = Patch.new()
   (first, second) = (patch.locate([3, 1, 2]), patch.locate([4, 0, 0]))
+  expect patch.coordinates(first) == [3, 1, 2]
   patch.occupy(first)
   patch.occupy(second)
   expect origins(patch) == [[0, 0, 0], [4, 0, 0], [0, 0, 4], [4, 0, 4]]

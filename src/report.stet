@@ -1,6 +1,6 @@
 // The words that the tool prints. None of them depends on the number of threads or on the clock.
-import ./particle { Particle }
 import ./setup { Setup }
+import ./share { Share }
 import ./trial { Outcome, Stopped }
 import ./view { Lens }
 
@@ -12,8 +12,8 @@ pub fn heading(setup: Setup, particles: Int, steps: Int) -> Text {
     """
 }
 
-pub fn side_view(setup: Setup, step: Int, particles: [Particle]) -> Text {
-  seen = Lens.fitting(setup).draw(particles)
+pub fn side_view(setup: Setup, step: Int, jelly: [Share]) -> Text {
+  seen = Lens.fitting(setup).draw(jelly)
   hidden = if seen.hidden > 0 {
     ", with {counted(seen.hidden, "particle")} out of view"
   } else {

@@ -12,11 +12,26 @@ const physics = Physics { material: jelly, gravity: one / 1000 }
 // Returns the particles after some steps, or the step that failed and why.
 fn outcome(particles: [Particle], threads: Int, steps: Int) -> (List<Particle>, (Int, Fault)?) {
   var simulation = Simulation.new(copy particles, physics, threads)
-  for step in 0..steps {
+  for step in 0..steps - 1 {
     simulation.step() catch fault { return ([], (step, fault)) }
   }
 
-  (copy simulation.particles, none)
+  (shown_step(edit simulation) catch fault { return ([], (steps - 1, fault)) }, none)
+}
+
+fn shown_step(edit simulation: Simulation) -> List<Particle> {
+  var shown = List<Particle>()
+  simulation.step_showing(particle => shown.push(particle))
+  shown
+}
+
+// Returns where the particles are, in order.
+fn Simulation.positions(self) -> List<[Int; 3]> {
+  @shares.flat_map(share => {
+    var positions = List.filled(share.size(), [0; 3])
+    share.each_particle((at, position, _) => { positions[at] = position })
+    positions
+  })
 }
 
 fn next_fault(edit simulation: Simulation) -> Fault? {
@@ -28,15 +43,19 @@ test "each step is bit for bit the plain one, on any number of threads" (
   seed: u64,
   threads: ThreadCount,
 ) {
-  var simulation = Simulation.new(plain.cloud(seed, 24, 2, one / 8), physics, threads)
+  var expected = plain.cloud(seed, 24, 2, one / 8).sorted_by(particle => particle.block())
+  var simulation = Simulation.new(copy expected, physics, threads)
   for _ in 0..3 {
-    expected = plain.step(simulation.particles, jelly, physics.gravity) catch fault {
+    expected = plain.step(expected, jelly, physics.gravity) catch fault {
       expect next_fault(edit simulation) == fault
       return
     }
 
-    simulation.step()
-    expect simulation.particles == expected
+    expect shown_step(edit simulation) == expected
+    expect simulation.positions() == expected.map(particle => {
+      [x, y, z] = particle.position
+      [Int(x), Int(y), Int(z)]
+    })
   }
 }
 
@@ -62,7 +81,7 @@ test "jelly lands on the plate, and doesn't fall through" {
   var simulation = Simulation.new([dropped], physics, 1), lowest = 5 * one
   for _ in 0..300 {
     simulation.step()
-    lowest = min(lowest, simulation.particles[0].position[1])
+    lowest = min(lowest, simulation.positions()[0][1])
   }
 
   expect (lowest - plate.top).abs() < one / 2
@@ -89,13 +108,6 @@ test "a number that doesn't fit stops the run at that step" {
   expect Simulation.new([squeezed], stiff, 1).step() fails Fault.overstressed
 }
 
-test "the fingerprint tells apart runs that differ by one bit" {
-  particle = Particle { position: [0; 3] }
-  nudged = Particle { ..particle, velocity: [0, 0, 1] }
-  expect Simulation.new([particle], physics, 1).fingerprint()
-    != Simulation.new([nudged], physics, 1).fingerprint()
-}
-
 // Pulls the halves of a weightless bar apart, and returns the widest gap along it after a while.
 fn gap_after_pull(speed: Fraction) -> Int {
   bar = List.filled_by(16 * 9, n => {
@@ -106,7 +118,7 @@ fn gap_after_pull(speed: Fraction) -> Int {
 
   var simulation = Simulation.new(bar, Physics { ..physics, gravity: 0 }, 2)
   for _ in 0..200 { simulation.step() }
-  xs = simulation.particles.map(particle => particle.position[0]).sorted()
+  xs = simulation.positions().map(position => position[0]).sorted()
   List.filled_by(xs.size - 1, i => xs[i + 1] - xs[i]).max() else panic("the bar has particles")
 }
 

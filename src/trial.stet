@@ -1,8 +1,9 @@
 // One jelly's run, from the mould to the verdict.
 import ./fault { Fault }
+import ./fingerprint { Fingerprint }
 import ./gauge { Gauge, Reading }
-import ./particle { Particle }
 import ./setup { Setup }
+import ./share { Share }
 import ./simulation { Simulation }
 import ./verdict { Verdict, has_settled, judge, resting_pose }
 
@@ -20,30 +21,36 @@ pub data Outcome {
 }
 
 // Calls `watch` with the particles at the start, as step 0, and after each step.
-pub fn run(setup: Setup, steps: Int, threads: Int, watch: fn(Int, [Particle])) -> Outcome {
+pub fn run(setup: Setup, steps: Int, threads: Int, watch: fn(Int, [Share])) -> Outcome {
   require steps >= 1, threads >= 1
 
   var simulation = Simulation.new(setup.particles(), setup.physics, threads)
-  var readings = List<Reading>()
-  gauge = Gauge.new(simulation.particles)
+  var readings = List<Reading>(), fingerprint = Fingerprint.new()
+  gauge = Gauge.new(simulation.shares)
   for step in 0..=steps {
-    if step > 0 {
-      simulation.step() catch fault { fail Stopped { step, fault } }
+    {
+      if step == steps {
+        simulation.step_showing(particle => fingerprint.add(particle))
+      } else if step > 0 {
+        simulation.step()
+      }
+    } catch fault {
+      fail Stopped { step, fault }
     }
 
-    if is_sampled(step, steps, reading_count) { readings.push(gauge.read(simulation.particles)) }
-    watch(step, simulation.particles)
+    if is_sampled(step, steps, reading_count) { readings.push(gauge.read(simulation.shares)) }
+    watch(step, simulation.shares)
   }
 
   is_settled = steps >= setup.steps_to_settle() and has_settled(readings)
-  pose = if is_settled { resting_pose(readings) } else { gauge.read(simulation.particles) }
+  pose = if is_settled { resting_pose(readings) } else { gauge.read(simulation.shares) }
   Outcome {
-    verdict: judge(pose, simulation.particles.size, is_settled),
+    verdict: judge(pose, simulation.particle_count, is_settled),
     readings,
     pose,
-    particles: simulation.particles.size,
+    particles: simulation.particle_count,
     most_blocks: simulation.most_blocks,
-    fingerprint: simulation.fingerprint(),
+    fingerprint: fingerprint.hash,
   }
 }
 

@@ -1,7 +1,7 @@
 // Side views in text. The darker a character is, the more jelly there is behind it.
-import ./particle { Particle }
 import ./plate
 import ./setup { Setup, spacing }
+import ./share { Share }
 
 const columns = 77
 const most_rows = 24
@@ -30,31 +30,35 @@ pub fn Lens.fitting(setup: Setup) -> Lens {
 pub data View { text: Text, hidden: Int }  // hidden counts the particles that are out of the frame
 
 // The view follows the jelly, and a ^ marks the middle of the plate.
-pub fn Lens.draw(self, particles: [Particle]) -> View {
-  require not particles.is_empty()
+pub fn Lens.draw(self, jelly: [Share]) -> View {
+  require jelly.any(share => share.size() > 0)
 
   (width, height) = (@column_width, 2 * @column_width)
-  center = particles.sum(particle => particle.position[0] / width) / particles.size
-  left = center * width - columns * width / 2
+  var column_sum = 0, lowest = Int.max_value()
+  each_particle(jelly, (position, _) => {
+    column_sum += position[0] / width
+    lowest = min(lowest, position[1])
+  })
 
-  lowest = particles.map(particle => particle.position[1]).min() else panic("there's a particle")
+  center = column_sum / jelly.sum(share => share.size())
+  left = center * width - columns * width / 2
   is_airborne = lowest - plate.top > widest_gap * height
   bottom = if is_airborne { lowest - spacing / 2 } else { plate.top }
 
   var covers = List.filled(most_rows, [Cover {}; columns]), hidden = 0
-  for particle in particles {
+  each_particle(jelly, (position, is_torn) => {
     // Each particle is drawn as a square. One that has settled into the plate is drawn on top of
     // it.
-    x = particle.position[0] - left - spacing / 2
-    y = max(particle.position[1] - bottom - spacing / 2, 0)
+    x = position[0] - left - spacing / 2
+    y = max(position[1] - bottom - spacing / 2, 0)
     if x + spacing <= 0 or x >= columns * width or y >= most_rows * height { hidden += 1 }
     each_overlap(y, height, most_rows, (row, tall) => {
       each_overlap(x, width, columns, (column, wide) => {
         edit cover = covers[row][column]
-        if particle.strain.is_torn { cover.torn += tall * wide } else { cover.whole += tall * wide }
+        if is_torn { cover.torn += tall * wide } else { cover.whole += tall * wide }
       })
     })
-  }
+  })
 
   var text = ""
   for row in reverse covers {
@@ -64,6 +68,12 @@ pub fn Lens.draw(self, particles: [Particle]) -> View {
 
   text.add(if is_airborne { "(in the air)" } else { plate_line(columns / 2 - center) })
   View { text, hidden }
+}
+
+inline fn each_particle(jelly: [Share], visit: fn([Int; 3], Bool)) {
+  for share in jelly {
+    share.each_particle((_, position, is_torn) => visit(position, is_torn))
+  }
 }
 
 const whole_side = 256

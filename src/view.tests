@@ -1,5 +1,6 @@
 import ./fixed
 import ./material { Material }
+import ./particle { Particle }
 
 // With this, a character covers one particle across and two up.
 const lens = Lens { column_width: spacing, depth: 3 }
@@ -9,8 +10,12 @@ fn at(column: Int, layer: Int) -> Particle {
   Particle { position: [column * spacing, plate.top + layer * spacing + spacing / 2, 0] }
 }
 
+fn seen(particles: [Particle]) -> View {
+  lens.draw(particles.map(particle => Share.of([particle])))
+}
+
 fn picture(particles: [Particle]) -> List<Text> {
-  lens.draw(particles).text.lines().map(line => Text(line[min(36, line.size)..min(41, line.size)]))
+  seen(particles).text.lines().map(line => Text(line[min(36, line.size)..min(41, line.size)]))
 }
 
 test "thicker jelly is darker, and higher jelly is drawn higher" {
@@ -32,6 +37,6 @@ test "torn jelly is marked" {
 test "the view follows the jelly, and counts what it leaves out" {
   expect picture([at(2, 0)]) == ["  :", "^===="]
   expect picture([at(500, 0)]) == ["  :", "====="]
-  expect lens.draw([at(0, 500)]).text.ends_with(" :\n(in the air)")
-  expect lens.draw([at(-100, 0), at(0, 0), at(100, 0), at(0, 100)]).hidden == 3
+  expect seen([at(0, 500)]).text.ends_with(" :\n(in the air)")
+  expect seen([at(-100, 0), at(0, 0), at(100, 0), at(0, 100)]).hidden == 3
 }
