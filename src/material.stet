@@ -39,25 +39,13 @@ pub data Material {
   creep: Int where 0 <= it <= one,  // the part of any strain past yielding that flows in a step
 }
 
-// An entry of a Shear. Between steps it's less than 1/2, and one step's flow can't take it past 8.
-pub type Stretch = Int where -8 * one <= it <= 8 * one
-
 // A change of shape: a symmetric matrix whose diagonal adds up to 0, so that zz isn't stored.
-pub data Shear {
-  xx: Stretch = 0,
-  yy: Stretch = 0,
-  xy: Stretch = 0,
-  xz: Stretch = 0,
-  yz: Stretch = 0,
-}
-
-pub type Swelling = Int where -one <= it <= widest_gap
-pub type DrawnOut = Int where 0 <= it < one
+pub data Shear { xx: Int = 0, yy: Int = 0, xy: Int = 0, xz: Int = 0, yz: Int = 0 }
 
 pub data Strain {
   shear: Shear = Shear {},
-  swelling: Swelling = 0,
-  drawn_out: DrawnOut = 0,  // how far it has crept while under tension
+  swelling: Int = 0,
+  drawn_out: Int = 0,  // how far it has crept while under tension
   is_torn: Bool = false,
 }
 
@@ -71,23 +59,26 @@ pub inline fn Strain.deform(edit self, flow: Gradient, material: Material) {
   // Jelly that's pressed together doesn't tear.
   tested claim if @swelling <= 0 { @is_torn == old @is_torn }
 
-  growth = flow[0][0] + flow[1][1] + flow[2][2]
-  if is_unstable(growth) { fail Fault.unstable }
-  if @swelling + growth < -one { fail Fault.crushed }
-
+  if is_unstable(flow) { fail Fault.unstable }
   self = @carried(flow)
+  if @is_crushed() { fail Fault.crushed }
   if @is_giving_way() { self = @given_way(material) }
 }
 
 // A step that's too long makes a ripple that grows as it swings back and forth. This catches it
 // before it can swing far enough to tear the jelly, and so pass for a real tear.
-pub inline fn is_unstable(growth: Int) -> Bool {
+pub inline fn is_unstable(flow: Gradient) -> Bool {
+  growth = growth_of(flow)
   (growth < -tear_swelling) | (growth > tear_swelling)
 }
 
-// Returns the strain that a spring would have after a step, if the step doesn't crush it.
+pub inline fn Strain.is_crushed(self) -> Bool { @swelling < -one }
+
+inline fn growth_of(flow: Gradient) -> Int { flow[0][0] + flow[1][1] + flow[2][2] }
+
+// Returns the strain that a spring would have after a step.
 pub inline fn Strain.carried(self, flow: Gradient) -> Strain {
-  growth = flow[0][0] + flow[1][1] + flow[2][2]
+  growth = growth_of(flow)
   Strain {
     ..self,
     shear: @shear.carried(flow, growth),
@@ -129,9 +120,14 @@ pub inline fn Strain.stress(self, material: Material) -> [[Int; 3]; 3] {
   ]
 }
 
-// Every number in the strain, for a fingerprint.
-pub fn Strain.numbers(self) -> [Int; 8] {
+// Every number in the strain.
+pub inline fn Strain.numbers(self) -> [Int; 8] {
   [@shear.xx, @shear.yy, @shear.xy, @shear.xz, @shear.yz, @swelling, @drawn_out, Int(@is_torn)]
+}
+
+pub inline fn Strain.of_numbers(number: fn(Int) -> Int) -> Strain {
+  shear = Shear { xx: number(0), yy: number(1), xy: number(2), xz: number(3), yz: number(4) }
+  Strain { shear, swelling: number(5), drawn_out: number(6), is_torn: number(7) != 0 }
 }
 
 inline fn Shear.zz(self) -> Int { -@xx - @yy }

@@ -105,7 +105,8 @@ test "each step is the plain material's, from gentle flows to violent ones" (
   var strain = Strain.at_rest()
   for particle in plain.cloud(seed, 40, 1, largest) {
     expected = plain.deformed(strain, particle.affine, material) catch fault {
-      expect strain.deform(particle.affine, material) fails fault
+      var spoiled = copy strain
+      expect spoiled.deform(particle.affine, material) fails fault
       continue
     }
 

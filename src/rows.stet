@@ -46,9 +46,34 @@ pub inline fn from_records(record: fn(Int) -> [Int; 4]) -> [Row; 4] {
   transposed_halves(pairs)
 }
 
+// The other way around.
+pub inline fn to_records(rows: [Row; 4], visit: fn(Int, [Int; 4])) {
+  pairs = transposed_halves(rows)
+  for n in 0..4 {
+    var low = [0; 4], high = [0; 4]
+    for c in 0..4 { low[c] = pairs[n][c] }
+    for c in 0..4 { high[c] = pairs[n][c + 4] }
+    visit(n, low)
+    visit(n + 4, high)
+  }
+}
+
+// Takes a pair of numbers for each lane, and returns a row for each of the two.
+pub inline fn from_pairs(pair: fn(Int) -> [Int; 2]) -> [Row; 2] {
+  var halves = [[0; lanes]; 2]
+  for n in 0..2 {
+    four = [pair(n), pair(n + 2), pair(n + 4), pair(n + 6)]
+    halves[n] = row(lane => four[lane / 2][lane % 2])
+  }
+
+  [shuffled(halves[0], halves[1], evens), shuffled(halves[0], halves[1], odds)]
+}
+
+const evens: Row = [0, 8, 2, 10, 4, 12, 6, 14]
+const odds: Row = [1, 9, 3, 11, 5, 13, 7, 15]
+
 // Four rows are two squares of 4 by 4, side by side. This flips each about its diagonal.
 inline fn transposed_halves(rows: [Row; 4]) -> [Row; 4] {
-  (evens, odds) = ([0, 8, 2, 10, 4, 12, 6, 14], [1, 9, 3, 11, 5, 13, 7, 15])
   (fronts, backs) = ([0, 1, 8, 9, 4, 5, 12, 13], [2, 3, 10, 11, 6, 7, 14, 15])
   (a, b) = (shuffled(rows[0], rows[1], evens), shuffled(rows[0], rows[1], odds))
   (c, d) = (shuffled(rows[2], rows[3], evens), shuffled(rows[2], rows[3], odds))

@@ -1,15 +1,26 @@
 // One thread's share of the particles, and its work in a step.
+import masks
+import ./fault { Fault }
 import ./fixed { one }
 import ./gather
+import ./lockstep { Around, Round, Totals }
 import ./material { Material }
-import ./particle { Particle }
-import ./patch { Address, Patch, Velocity }
-import ./roster { Number, Roster }
+import ./particle { Coordinate, Particle }
+import ./patch { Address, Patch, Stencil, Velocity, stencil_nodes }
+import ./roster { Number, Roster, nobody }
+import ./rows { lanes }
 import ./scatter
 import ./speck { Speck }
+import ./teams { Team }
 
 // Between steps, the patch holds what the particles scatter.
-pub type Share { pub readonly patch: Patch, roster: Roster, specks: List<Speck> }
+pub type Share {
+  pub readonly patch: Patch,
+  roster: Roster,
+  specks: List<Speck>,
+  teams: List<Team> = [],
+  first_fault: (Number, Fault)? = none,
+}
 
 pub fn Share.of(particles: [Particle]) -> Share {
   var share = Share { patch: Patch.new(), roster: Roster.new(particles.size), specks: [[0; 4]] }
@@ -26,7 +37,7 @@ fn Share.add(edit self, particle: Particle) {
 }
 
 fn packed(particle: Particle) -> Speck {
-  if not speck.has_room_for(particle.strain.shear) { panic("a shear is past its largest") }
+  if not speck.has_room_for(particle.strain) { panic("a strain is past its largest") }
   speck.pack([particle.position[0], particle.position[1], particle.position[2]], particle.strain)
 }
 
@@ -93,17 +104,81 @@ simd fn Share.advanced(
 }
 
 // Takes the particles through a step, and replaces the patch's sums with what they then scatter.
+// It fails for the first particle with a number that doesn't fit.
 pub simd fn Share.step(edit self, velocities: [Velocity], material: Material) {
   @patch.sums.fill([0; 4])
-  for at, cell in @homes() {
-    number = Number(at + 1)
-    particle = @advanced(number, cell, velocities, material)
-    @specks[Int(number)] = packed(particle)
-    if particle.cell() == @patch.coordinates(cell) {
-      scatter.add_particle(edit @patch.sums, @patch.stencil(cell), particle)
-    } else {
-      @leave(number, cell)
-      @enter(number, particle)
+  teams.pick(@roster, edit @teams)
+
+  var around: Around = [[[0; lanes]; 3]; stencil_nodes]
+  var totals: Totals = [[[0; lanes]; 4]; stencil_nodes]
+  var stencils: [Stencil; lanes] = [[0; 32]; lanes], round = Round {}
+  for at in 0..@teams.size {
+    cells = copy @teams[at].cells
+    var numbers = copy @teams[at].firsts
+    for lane in 0..lanes { stencils[lane] = @patch.stencil(cells[lane]) }
+    lockstep.fetch(edit around, stencils, velocities)
+    loop {
+      for lane in 0..lanes { round.is_in_use[lane] = numbers[lane] }
+      round.specks = rows.from_records(lane => @specks[Int(numbers[lane])])
+      current = copy numbers
+      var anybody = nobody
+      for lane in 0..lanes {
+        numbers[lane] = @roster.next[Int(numbers[lane])]
+        anybody |= numbers[lane]
+      }
+
+      if round.gather(around) and round.deform(material) {
+        rows.to_records(round.specks, (lane, kept) => { @specks[Int(current[lane])] = kept })
+        round.scatter(edit totals)
+        var leaving = u64(masks.bitmask_x16(lane => lane < lanes and not round.stays(lane % lanes)))
+        while leaving != 0 {
+          lane = masks.first_set_bit(leaving)
+          leaving = masks.clear_first_set_bit(leaving)
+          @move_house(current[lane], cells[lane], round, lane)
+        }
+      } else {
+        @find_faults(current, cells, velocities, material)
+      }
+
+      if anybody == nobody { break }
     }
+
+    lockstep.deliver(edit totals, stencils, edit @patch.sums)
   }
+
+  if @first_fault.take() is some((_, fault)) { fail fault }
+}
+
+fn Share.move_house(edit self, number: Number, cell: Address, round: Round, lane: Int) {
+  start = @patch.coordinates(cell)
+  var particle = Particle { position: [0; 3] }
+  for c in 0..3 {
+    particle.position[c] = Coordinate.of(start[c] * one + round.positions[c][lane])
+      else return @note(number, :off_the_grid)
+    particle.velocity[c] = round.velocity[c][lane]
+    for axis in 0..3 { particle.affine[axis][c] = round.slopes[c][axis][lane] }
+  }
+
+  @leave(number, cell)
+  @enter(number, particle)
+}
+
+fn Share.find_faults(
+  edit self,
+  numbers: [Number; lanes],
+  cells: [Address; lanes],
+  velocities: [Velocity],
+  material: Material,
+) {
+  for lane, number in numbers {
+    if number == nobody { continue }
+    _ = @advanced(number, cells[lane], velocities, material) catch fault { @note(number, fault) }
+  }
+
+  if @first_fault is none { panic("the vector code found a fault that isn't there") }
+}
+
+fn Share.note(edit self, number: Number, fault: Fault) {
+  if @first_fault is some((earlier, _)) and earlier < number { return }
+  @first_fault = (number, fault)
 }

@@ -1,5 +1,6 @@
 import ./fault { Fault }
 import ./fixed { one }
+import ./material { Shear, Strain }
 import ./particle { Coordinate, grid_reach }
 import ./plain
 import ./plate
@@ -43,7 +44,33 @@ test "each step is bit for bit the plain one, on any number of threads" (
   seed: u64,
   threads: ThreadCount,
 ) {
-  var expected = plain.cloud(seed, 24, 2, one / 8).sorted_by(particle => particle.block())
+  expect_plain_steps(plain.cloud(seed, 24, 2, one / 8), threads)
+}
+
+test "so is each step of cells with any number of particles, and any strain" (seed: u64) {
+  // Forty particles share one cell, and the rest have about three to a cell.
+  heap = plain.cloud(seed +% 1, 40, 1, one / 8).map(particle => {
+    [x, y, z] = particle.position
+    Particle { ..particle, position: [x.abs() / 2, y.abs() / 2, z.abs() / 2] }
+  })
+
+  strained = (heap + plain.cloud(seed, 24, 1, one / 8)).map(particle => {
+    [[xx, yy, xy], [xz, yz, swelling], [drawn_out, torn, _]] = particle.affine
+    strain = Strain {
+      shear: Shear { xx, yy, xy, xz, yz },
+      swelling: 2 * swelling,
+      drawn_out: 4 * drawn_out.abs(),
+      is_torn: torn > one / 16,
+    }
+
+    Particle { ..particle, strain }
+  })
+
+  expect_plain_steps(strained, each(1, 3))
+}
+
+fn expect_plain_steps(particles: [Particle], threads: Int) {
+  var expected = particles.sorted_by(particle => particle.block())
   var simulation = Simulation.new(copy expected, physics, threads)
   for _ in 0..3 {
     expected = plain.step(expected, jelly, physics.gravity) catch fault {

@@ -27,12 +27,21 @@ pub inline fn pack(position: [Int; 3], strain: Strain) -> Speck {
   ]
 }
 
-// Says whether a shear is small enough to pack, as it is once the jelly has given way.
-pub inline fn has_room_for(shear: Shear) -> Bool {
-  lowest = min(min(min(shear.xx, shear.yy), min(shear.xy, shear.xz)), shear.yz)
-  highest = max(max(max(shear.xx, shear.yy), max(shear.xy, shear.xz)), shear.yz)
-  (lowest >= -one / 2) & (highest < one / 2)
+// Says whether a strain is small enough to pack, as it is once the jelly has given way.
+pub inline fn has_room_for(strain: Strain) -> Bool {
+  Shear { xx, yy, xy, xz, yz } = strain.shear
+  is_entry(xx)
+    & is_entry(yy)
+    & is_entry(xy)
+    & is_entry(xz)
+    & is_entry(yz)
+    & (strain.swelling >= -one)
+    & (strain.swelling < one)
+    & (strain.drawn_out >= 0)
+    & (strain.drawn_out < one)
 }
+
+inline fn is_entry(n: Int) -> Bool { (n >= -one / 2) & (n < one / 2) }
 
 pub inline fn inside(speck: Speck, axis: Int) -> Inside { speck[axis] & (one - 1) }
 
@@ -47,8 +56,8 @@ pub inline fn strain_of(speck: Speck) -> Strain {
       xz: speck[3] >> 40,
       yz: (speck[3] <<% 24) >> 40,
     },
-    swelling: (((speck[3] <<% 55) >> 39) | ((speck[0] >> 24) & 0xffff)),
-    drawn_out: ((speck[2] >> 8) & 0xff_0000) | ((speck[1] >> 24) & 0xffff),
+    swelling: ((speck[3] <<% 55) >> 55) * (1 << 16) + ((speck[0] >> 24) & 0xffff),
+    drawn_out: ((speck[2] >> 8) & 0xff_0000) + ((speck[1] >> 24) & 0xffff),
     is_torn: is_torn(speck),
   }
 }

@@ -3,6 +3,7 @@
 // Along each axis, node n is at n - 1/2. So a particle in cell c, which runs from c to c + 1,
 // reaches the nodes c, c + 1 and c + 2, and the middle one is at the center of its cell.
 import ./fixed { fraction_bits }
+import ./rows { product }
 
 pub const weight_bits = 9
 pub const whole_weight = 1 << weight_bits
@@ -13,7 +14,7 @@ const half = whole_weight / 2
 pub const mass_bits = 3 * weight_bits
 pub const particle_mass = 1 << mass_bits
 
-pub type Weight = i32 where 0 <= it <= whole_weight
+pub type Weight = Int where 0 <= it <= whole_weight
 
 // How far a particle is past the center of its cell, on the scale of a Weight.
 pub type Offset = Int where -half <= it < half
@@ -33,9 +34,9 @@ pub inline fn weights(offset: Offset) -> [Weight; 3] {
   // The shares balance at the particle, so its own stress can't push it along.
   claim result[2] - result[0] == offset
 
-  before = ((half - offset) * (half - offset)) >> (weight_bits + 1)
-  after = ((half + offset) * (half + offset)) >> (weight_bits + 1)
-  [i32(before), i32(whole_weight - before - after), i32(after)]
+  before = product(half - offset, half - offset) >> (weight_bits + 1)
+  after = before + offset
+  [before, whole_weight - before - after, after]
 }
 
 pub proof fn shares_add_up_to_the_particle(x: Offset, y: Offset, z: Offset) {

@@ -1,0 +1,290 @@
+// The gather and the scatter for a team's round: eight particles at once, each in its own cell.
+//
+// A particle's nodes are the same as those of the rest of its cell. So their velocities are fetched
+// once for all of a team's rounds, and what the rounds scatter is added to the patch once.
+import ./fixed { Fraction, fraction_bits, one, round_shift }
+import ./material { Gradient, Material, Strain, is_unstable }
+import ./patch { Stencil, Sums, Velocity, mass_at, stencil_nodes }
+import ./rows { Row, lanes, low_product, product, row }
+import ./speck { Speck }
+import ./spline { Offset, Weight, mass_bits, offset_of, weight_bits }
+
+// Each node's velocity along x, y and z, in the low 32 bits of each lane.
+pub type Around = [[Row; 3]; stencil_nodes]
+
+// Each node's momentum and mass.
+pub type Totals = [[Row; 4]; stencil_nodes]
+
+pub simd fn fetch(edit around: Around, stencils: [Stencil; lanes], velocities: [Velocity]) {
+  for node in 0..stencil_nodes {
+    [xy, z] = rows.from_pairs(lane => velocities[Int(stencils[lane][node])])
+    around[node] = [xy, row(lane => xy[lane] >> 32), z]
+  }
+}
+
+// Adds the totals to the patch's sums, and leaves them at 0.
+pub simd fn deliver(edit totals: Totals, stencils: [Stencil; lanes], edit sums: [Sums]) {
+  for node in 0..stencil_nodes {
+    rows.to_records(totals[node], (lane, more) => {
+      edit sum = sums[Int(stencils[lane][node])]
+      for c in 0..4 { sum[c] +%= more[c] }
+    })
+
+    totals[node] = [[0; lanes]; 4]
+  }
+}
+
+type Column = Int where 0 <= it <= 1 << (2 * weight_bits)
+type Share = Int where 0 <= it <= 1 << mass_bits
+
+// How the particles are shared among their nodes.
+data Spread { offsets: [[Offset; lanes]; 3], shares: [[Share; lanes]; stencil_nodes] }
+
+// A lane that isn't in use gets shares of 0, so it neither gathers nor scatters anything.
+inline fn spread_of(positions: [Row; 3], is_in_use: fn(Int) -> Bool) -> Spread {
+  var offsets: [[Offset; lanes]; 3] = [[0; lanes]; 3]
+  var weights: [[[Weight; lanes]; 3]; 3] = [[[0; lanes]; 3]; 3]
+  for axis in 0..3 {
+    for lane in 0..lanes { offsets[axis][lane] = offset_of(positions[axis][lane]) }
+    for lane in 0..lanes {
+      three = spline.weights(offsets[axis][lane])
+      for n in 0..3 { weights[axis][n][lane] = three[n] }
+    }
+  }
+
+  for n in 0..3 {
+    for lane in 0..lanes {
+      weights[0][n][lane] = if is_in_use(lane) { weights[0][n][lane] } else { 0 }
+    }
+  }
+
+  var shares: [[Share; lanes]; stencil_nodes] = [[0; lanes]; stencil_nodes]
+  for i in 0..3 {
+    for j in 0..3 {
+      var column: [Column; lanes] = [0; lanes]
+      for lane in 0..lanes {
+        column[lane] = product(weights[0][i][lane], weights[1][j][lane])
+      }
+
+      for k in 0..3 {
+        for lane in 0..lanes {
+          shares[9 * i + 3 * j + k][lane] = product(column[lane], weights[2][k][lane])
+        }
+      }
+    }
+  }
+
+  Spread { offsets, shares }
+}
+
+type Fractions = [[Fraction; lanes]; 3]
+
+const no_fractions: Fractions = [[0; lanes]; 3]
+
+// Eight particles, on their way through a step.
+pub data Round {
+  is_in_use: Row = [0; lanes],
+  specks: [Row; 4] = [[0; lanes]; 4],
+  positions: [Row; 3] = [[0; lanes]; 3],
+  velocity: Fractions = no_fractions,
+  slopes: [Fractions; 3] = [no_fractions; 3],
+}
+
+pub inline fn Round.stays(self, lane: Int) -> Bool {
+  (@positions[0][lane] | @positions[1][lane] | @positions[2][lane]) >> fraction_bits == 0
+}
+
+inline fn fits(n: Int) -> Bool { (n >= -one) & (n <= one) }
+
+inline fn keep_if_fitting(raw: [Row; 3], edit kept: Fractions) -> Bool {
+  var misfit = false
+  for lane in 0..lanes {
+    misfit |= not (fits(raw[0][lane]) & fits(raw[1][lane]) & fits(raw[2][lane]))
+  }
+
+  if misfit { return false }
+  for lane in 0..lanes {
+    for n in 0..3 { kept[n][lane] = raw[n][lane] }
+  }
+
+  true
+}
+
+inline fn Round.speck(self, lane: Int) -> Speck {
+  [@specks[0][lane], @specks[1][lane], @specks[2][lane], @specks[3][lane]]
+}
+
+inline fn Round.flow(self, lane: Int) -> Gradient {
+  var flow: Gradient = [[0; 3]; 3]
+  for axis in 0..3 {
+    for c in 0..3 { flow[axis][c] = @slopes[c][axis][lane] }
+  }
+
+  flow
+}
+
+pub simd fn Round.gather(edit self, around: Around) -> Bool {
+  spread = spread_of([@specks[0], @specks[1], @specks[2]], lane => @is_in_use[lane] != 0)
+  var velocity = [[0; lanes]; 3]
+  for c in 0..3 {
+    var slopes = [[0; lanes]; 3]
+    for lane in 0..lanes {
+      weighed = weigh(node => product(spread.shares[node][lane], i32.wrap(around[node][c][lane])))
+      velocity[c][lane] = round_shift(weighed.total, mass_bits)
+      for axis in 0..3 {
+        off_center = product(spread.offsets[axis][lane] * (1 << 18), i32.wrap(velocity[c][lane]))
+        slopes[axis][lane] = round_shift(weighed.moments[axis] - off_center, mass_bits - 2)
+      }
+    }
+
+    if not keep_if_fitting(slopes, edit @slopes[c]) { return false }
+  }
+
+  keep_if_fitting(velocity, edit @velocity)
+}
+
+type Stretch = Int where -8 * one <= it <= 8 * one
+
+pub simd fn Round.deform(edit self, material: Material) -> Bool {
+  var before: [[Fraction; lanes]; 8] = [[0; lanes]; 8]
+  for lane in 0..lanes {
+    numbers = speck.strain_of(@speck(lane)).numbers()
+    for n in 0..8 { before[n][lane] = numbers[n] }
+  }
+
+  var after: [[Stretch; lanes]; 8] = [[0; lanes]; 8]
+  for lane in 0..lanes {
+    numbers = Strain.of_numbers(n => before[n][lane]).carried(@flow(lane)).numbers()
+    for n in 0..8 { after[n][lane] = numbers[n] }
+  }
+
+  var has_fault = false, is_giving_way = false
+  for lane in 0..lanes {
+    has_fault |= is_unstable(@flow(lane)) | Strain.of_numbers(n => after[n][lane]).is_crushed()
+  }
+
+  if has_fault { return false }
+  for lane in 0..lanes {
+    is_giving_way |= Strain.of_numbers(n => after[n][lane]).is_giving_way()
+  }
+
+  if is_giving_way { give_way(edit after, material) }
+
+  var affine = [[[0; lanes]; 3]; 3]
+  for lane in 0..lanes {
+    stress = Strain.of_numbers(n => after[n][lane]).stress(material)
+    for c in 0..3 {
+      for axis in 0..3 {
+        affine[c][axis][lane] = @slopes[c][axis][lane] - stress[axis][c]
+      }
+    }
+  }
+
+  for c in 0..3 {
+    if not keep_if_fitting(affine[c], edit @slopes[c]) { return false }
+  }
+
+  var positions = [[0; lanes]; 3], specks = [[0; lanes]; 4]
+  for lane in 0..lanes {
+    for c in 0..3 {
+      positions[c][lane] = speck.inside(@speck(lane), c) + @velocity[c][lane]
+    }
+
+    packed = speck.pack(
+      [positions[0][lane], positions[1][lane], positions[2][lane]],
+      Strain.of_numbers(n => after[n][lane]),
+    )
+    for n in 0..4 { specks[n][lane] = packed[n] }
+  }
+
+  (@positions, @specks) = (positions, specks)
+  true
+}
+
+inline fn give_way(edit strains: [[Stretch; lanes]; 8], material: Material) {
+  var given = [[0; lanes]; 8]
+  for lane in 0..lanes {
+    strain = Strain.of_numbers(n => strains[n][lane])
+    (before, after) = (strain.numbers(), strain.given_way(material).numbers())
+    for n in 0..8 {
+      given[n][lane] = if strain.is_giving_way() { after[n] } else { before[n] }
+    }
+  }
+
+  var is_too_large = false
+  for lane in 0..lanes {
+    is_too_large |= not speck.has_room_for(Strain.of_numbers(n => given[n][lane]))
+  }
+
+  if is_too_large { panic("a strain is past its largest") }
+  for lane in 0..lanes {
+    numbers = Strain.of_numbers(n => given[n][lane]).numbers()
+    for n in 0..8 { strains[n][lane] = numbers[n] }
+  }
+}
+
+// The nodes' velocities times their shares: in total, and as moments about the middle node.
+data Weighed { total: Int, moments: [Int; 3] }
+
+inline fn weigh(part: fn(Int) -> Int) -> Weighed {
+  var planes = [0; 3], along_y = 0, along_z = 0
+  for i in 0..3 {
+    var lines = [0; 3]
+    for j in 0..3 {
+      (first, last) = (part(9 * i + 3 * j), part(9 * i + 3 * j + 2))
+      lines[j] = first + part(9 * i + 3 * j + 1) + last
+      along_z += last - first
+    }
+
+    planes[i] = lines[0] + lines[1] + lines[2]
+    along_y += lines[2] - lines[0]
+  }
+
+  Weighed {
+    total: planes[0] + planes[1] + planes[2],
+    moments: [planes[2] - planes[0], along_y, along_z],
+  }
+}
+
+// Adds in the particles that are still in their cells.
+pub simd fn Round.scatter(self, edit totals: Totals) {
+  spread = spread_of(@positions, lane => (@is_in_use[lane] != 0) & @stays(lane))
+  var middle = [[0; lanes]; 3]
+  for c in 0..3 {
+    for lane in 0..lanes {
+      var to_center = 0
+      for axis in 0..3 {
+        to_center += product(spread.offsets[axis][lane], @slopes[c][axis][lane])
+      }
+
+      middle[c][lane] = @velocity[c][lane] - round_shift(to_center, weight_bits)
+    }
+  }
+
+  for i in 0..3 {
+    for j in 0..3 {
+      for k in 0..3 {
+        node = 9 * i + 3 * j + k
+        for lane in 0..lanes { totals[node][mass_at][lane] +%= spread.shares[node][lane] }
+        for c in 0..3 {
+          plane = stepped(middle[c], i, @slopes[c][0])
+          line = stepped(plane, j, @slopes[c][1])
+          speed = stepped(line, k, @slopes[c][2])
+          for lane in 0..lanes {
+            totals[node][c][lane] +%= low_product(spread.shares[node][lane], speed[lane])
+          }
+        }
+      }
+    }
+  }
+}
+
+inline fn stepped(middle: Row, place: Int, slope: [Fraction; lanes]) -> Row {
+  row(lane => if place == 0 {
+    middle[lane] -% slope[lane]
+  } else if place == 1 {
+    middle[lane]
+  } else {
+    middle[lane] +% slope[lane]
+  })
+}
