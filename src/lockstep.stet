@@ -4,7 +4,8 @@
 // once for all of a team's rounds, and what the rounds scatter is added to the patch once.
 import ./fixed { Fraction, fraction_bits, one, round_shift }
 import ./material { Gradient, Material, Strain, is_unstable }
-import ./patch { Stencil, Sums, Velocity, mass_at, stencil_nodes }
+import ./patch { Address, Patch, Stencil, Sums, Velocity, mass_at, stencil_nodes }
+import ./roster { Number, nobody }
 import ./rows { Row, lanes, low_product, product, row }
 import ./speck { Speck }
 import ./spline { Offset, Weight, mass_bits, offset_of, weight_bits }
@@ -14,6 +15,10 @@ pub type Around = [[Row; 3]; stencil_nodes]
 
 // Each node's momentum and mass.
 pub type Totals = [[Row; 4]; stencil_nodes]
+
+pub simd fn find_stencils(edit stencils: [Stencil; lanes], patch: Patch, cells: [Address; lanes]) {
+  for lane in 0..lanes { stencils[lane] = patch.stencil(cells[lane]) }
+}
 
 pub simd fn fetch(edit around: Around, stencils: [Stencil; lanes], velocities: [Velocity]) {
   for node in 0..stencil_nodes {
@@ -81,33 +86,26 @@ type Fractions = [[Fraction; lanes]; 3]
 
 const no_fractions: Fractions = [[0; lanes]; 3]
 
+// The numbers of eight strains, in the order of `Strain.numbers`.
+type Strains = [[Stretch; lanes]; 8]
+
+// One step's flow can't take any of a strain's numbers past this.
+type Stretch = Int where -8 * one <= it <= 8 * one
+
 // Eight particles, on their way through a step.
 pub data Round {
-  is_in_use: Row = [0; lanes],
+  numbers: [Number; lanes] = [nobody; lanes],
   specks: [Row; 4] = [[0; lanes]; 4],
-  positions: [Row; 3] = [[0; lanes]; 3],
+  positions: [Row; 3] = [[0; lanes]; 3],  // from the start of the cells that they began in
   velocity: Fractions = no_fractions,
-  slopes: [Fractions; 3] = [no_fractions; 3],
+  slopes: [Fractions; 3] = [no_fractions; 3],  // of each part of the velocity, along each axis
+  leaving: u8 = 0,                             // a bit for each particle that has left its cell
 }
 
-pub inline fn Round.stays(self, lane: Int) -> Bool {
+inline fn Round.is_in_use(self, lane: Int) -> Bool { @numbers[lane] != nobody }
+
+inline fn Round.stays(self, lane: Int) -> Bool {
   (@positions[0][lane] | @positions[1][lane] | @positions[2][lane]) >> fraction_bits == 0
-}
-
-inline fn fits(n: Int) -> Bool { (n >= -one) & (n <= one) }
-
-inline fn keep_if_fitting(raw: [Row; 3], edit kept: Fractions) -> Bool {
-  var misfit = false
-  for lane in 0..lanes {
-    misfit |= not (fits(raw[0][lane]) & fits(raw[1][lane]) & fits(raw[2][lane]))
-  }
-
-  if misfit { return false }
-  for lane in 0..lanes {
-    for n in 0..3 { kept[n][lane] = raw[n][lane] }
-  }
-
-  true
 }
 
 inline fn Round.speck(self, lane: Int) -> Speck {
@@ -123,8 +121,17 @@ inline fn Round.flow(self, lane: Int) -> Gradient {
   flow
 }
 
-pub simd fn Round.gather(edit self, around: Around) -> Bool {
-  spread = spread_of([@specks[0], @specks[1], @specks[2]], lane => @is_in_use[lane] != 0)
+// Together, this and `advance` do what `gather.advance` does. Each returns false if that would fail
+// for any of the particles, other than by leaving the grid.
+pub simd fn Round.gather(
+  edit self,
+  numbers: [Number; lanes],
+  all: [Speck],
+  around: Around,
+) -> Bool {
+  @numbers = numbers
+  @specks = rows.from_records(lane => all[Int(numbers[lane])])
+  spread = spread_of([@specks[0], @specks[1], @specks[2]], lane => @is_in_use(lane))
   var velocity = [[0; lanes]; 3]
   for c in 0..3 {
     var slopes = [[0; lanes]; 3]
@@ -132,7 +139,8 @@ pub simd fn Round.gather(edit self, around: Around) -> Bool {
       weighed = weigh(node => product(spread.shares[node][lane], i32.wrap(around[node][c][lane])))
       velocity[c][lane] = round_shift(weighed.total, mass_bits)
       for axis in 0..3 {
-        off_center = product(spread.offsets[axis][lane] * (1 << 18), i32.wrap(velocity[c][lane]))
+        offset = spread.offsets[axis][lane] * (1 << (mass_bits - weight_bits))
+        off_center = product(offset, i32.wrap(velocity[c][lane]))
         slopes[axis][lane] = round_shift(weighed.moments[axis] - off_center, mass_bits - 2)
       }
     }
@@ -143,36 +151,66 @@ pub simd fn Round.gather(edit self, around: Around) -> Bool {
   keep_if_fitting(velocity, edit @velocity)
 }
 
-type Stretch = Int where -8 * one <= it <= 8 * one
+pub simd fn Round.advance(edit self, edit all: [Speck], material: Material) -> Bool {
+  var strains: Strains = [[0; lanes]; 8]
+  if not @deform(edit strains, material) or not @push_back(strains, material) { return false }
+  @move(strains)
+  rows.to_records(@specks, (lane, kept) => { all[Int(@numbers[lane])] = kept })
+  @leaving = rows.mask(lane => not @stays(lane))
+  true
+}
 
-pub simd fn Round.deform(edit self, material: Material) -> Bool {
+inline fn Round.deform(self, edit strains: Strains, material: Material) -> Bool {
   var before: [[Fraction; lanes]; 8] = [[0; lanes]; 8]
   for lane in 0..lanes {
     numbers = speck.strain_of(@speck(lane)).numbers()
     for n in 0..8 { before[n][lane] = numbers[n] }
   }
 
-  var after: [[Stretch; lanes]; 8] = [[0; lanes]; 8]
   for lane in 0..lanes {
     numbers = Strain.of_numbers(n => before[n][lane]).carried(@flow(lane)).numbers()
-    for n in 0..8 { after[n][lane] = numbers[n] }
+    for n in 0..8 { strains[n][lane] = numbers[n] }
   }
 
-  var has_fault = false, is_giving_way = false
+  if rows.any(lane => is_unstable(@flow(lane))) { return false }
+  if rows.any(lane => strain_in(strains, lane).is_crushed()) { return false }
+  if rows.any(lane => strain_in(strains, lane).is_giving_way()) { give_way(edit strains, material) }
+  true
+}
+
+inline fn strain_in(strains: Strains, lane: Int) -> Strain {
+  Strain.of_numbers(n => strains[n][lane])
+}
+
+inline fn give_way(edit strains: Strains, material: Material) {
+  var given = [[0; lanes]; 8]
   for lane in 0..lanes {
-    has_fault |= is_unstable(@flow(lane)) | Strain.of_numbers(n => after[n][lane]).is_crushed()
+    strain = strain_in(strains, lane)
+    (before, after) = (strain.numbers(), strain.given_way(material).numbers())
+    for n in 0..8 {
+      given[n][lane] = if strain.is_giving_way() { after[n] } else { before[n] }
+    }
   }
 
-  if has_fault { return false }
+  var is_too_large = false
   for lane in 0..lanes {
-    is_giving_way |= Strain.of_numbers(n => after[n][lane]).is_giving_way()
+    has_room = speck.has_room_for(Strain.of_numbers(n => given[n][lane]))
+    for n in 0..7 {
+      strains[n][lane] = if has_room { given[n][lane] } else { 0 }
+    }
+
+    strains[7][lane] = Int(given[7][lane] != 0)
+    is_too_large |= not has_room
   }
 
-  if is_giving_way { give_way(edit after, material) }
+  if is_too_large { panic("a strain is past its largest") }
+}
 
+// Takes the stress off the flow.
+inline fn Round.push_back(edit self, strains: Strains, material: Material) -> Bool {
   var affine = [[[0; lanes]; 3]; 3]
   for lane in 0..lanes {
-    stress = Strain.of_numbers(n => after[n][lane]).stress(material)
+    stress = strain_in(strains, lane).stress(material)
     for c in 0..3 {
       for axis in 0..3 {
         affine[c][axis][lane] = @slopes[c][axis][lane] - stress[axis][c]
@@ -184,43 +222,36 @@ pub simd fn Round.deform(edit self, material: Material) -> Bool {
     if not keep_if_fitting(affine[c], edit @slopes[c]) { return false }
   }
 
-  var positions = [[0; lanes]; 3], specks = [[0; lanes]; 4]
-  for lane in 0..lanes {
-    for c in 0..3 {
-      positions[c][lane] = speck.inside(@speck(lane), c) + @velocity[c][lane]
-    }
-
-    packed = speck.pack(
-      [positions[0][lane], positions[1][lane], positions[2][lane]],
-      Strain.of_numbers(n => after[n][lane]),
-    )
-    for n in 0..4 { specks[n][lane] = packed[n] }
-  }
-
-  (@positions, @specks) = (positions, specks)
   true
 }
 
-inline fn give_way(edit strains: [[Stretch; lanes]; 8], material: Material) {
-  var given = [[0; lanes]; 8]
+inline fn Round.move(edit self, strains: Strains) {
+  for c in 0..3 {
+    @positions[c] = row(lane => speck.inside(@speck(lane), c) + @velocity[c][lane])
+  }
+
   for lane in 0..lanes {
-    strain = Strain.of_numbers(n => strains[n][lane])
-    (before, after) = (strain.numbers(), strain.given_way(material).numbers())
-    for n in 0..8 {
-      given[n][lane] = if strain.is_giving_way() { after[n] } else { before[n] }
+    position = [@positions[0][lane], @positions[1][lane], @positions[2][lane]]
+    packed = speck.pack(position, strain_in(strains, lane))
+    for n in 0..4 { @specks[n][lane] = packed[n] }
+  }
+}
+
+inline fn fits(n: Int) -> Bool { (n >= -one) & (n <= one) }
+
+// Returns false if any of the numbers isn't a Fraction, and what's kept is then of no use.
+inline fn keep_if_fitting(raw: [Row; 3], edit kept: Fractions) -> Bool {
+  var misfit = false
+  for lane in 0..lanes {
+    is_fit = fits(raw[0][lane]) & fits(raw[1][lane]) & fits(raw[2][lane])
+    for n in 0..3 {
+      kept[n][lane] = if is_fit { raw[n][lane] } else { 0 }
     }
+
+    misfit |= not is_fit
   }
 
-  var is_too_large = false
-  for lane in 0..lanes {
-    is_too_large |= not speck.has_room_for(Strain.of_numbers(n => given[n][lane]))
-  }
-
-  if is_too_large { panic("a strain is past its largest") }
-  for lane in 0..lanes {
-    numbers = Strain.of_numbers(n => given[n][lane]).numbers()
-    for n in 0..8 { strains[n][lane] = numbers[n] }
-  }
+  not misfit
 }
 
 // The nodes' velocities times their shares: in total, and as moments about the middle node.
@@ -248,7 +279,7 @@ inline fn weigh(part: fn(Int) -> Int) -> Weighed {
 
 // Adds in the particles that are still in their cells.
 pub simd fn Round.scatter(self, edit totals: Totals) {
-  spread = spread_of(@positions, lane => (@is_in_use[lane] != 0) & @stays(lane))
+  spread = spread_of(@positions, lane => @is_in_use(lane) & @stays(lane))
   var middle = [[0; lanes]; 3]
   for c in 0..3 {
     for lane in 0..lanes {

@@ -1,4 +1,7 @@
 // Vector code. A row is eight numbers that the processor handles as one, and a lane is one of them.
+//
+// A `simd fn` only uses the whole width of AVX-512 if it has a local that's one Row, as `row` does.
+// So look at `stet asm` after editing one.
 
 pub const lanes = 8
 
@@ -9,6 +12,18 @@ pub inline fn row(in_lane: fn(Int) -> Int) -> Row {
   for lane in 0..lanes { out[lane] = in_lane(lane) }
   out
 }
+
+// Returns a bit for each lane, which is set if the test holds there.
+pub inline fn mask(holds: fn(Int) -> Bool) -> u8 {
+  var bits: u8 = 0
+  for lane in 0..lanes {
+    bits |= if holds(lane) { u8(1) << lane } else { 0 }
+  }
+
+  bits
+}
+
+pub inline fn any(holds: fn(Int) -> Bool) -> Bool { mask(holds) != 0 }
 
 // Vectors multiply numbers of 32 bits in one instruction, and wider ones in several.
 pub inline fn product(a: Int, b: Int) -> Int { Int(i32(a)) * Int(i32(b)) }

@@ -25,3 +25,5 @@ test "records are dealt out to rows, and collected again" {
   to_records(dealt, (lane, record) => { collected[lane] = record })
   expect collected == records
 }
+
+expect mask(lane => lane % 3 == 0) == 0b0100_1001 and not any(lane => lane >= lanes)

@@ -105,7 +105,9 @@ simd fn Share.advanced(
 
 // Takes the particles through a step, and replaces the patch's sums with what they then scatter.
 // It fails for the first particle with a number that doesn't fit.
-pub simd fn Share.step(edit self, velocities: [Velocity], material: Material) {
+//
+// This isn't `simd`, so that its stages aren't inlined, and each has all of the registers.
+pub fn Share.step(edit self, velocities: [Velocity], material: Material) {
   @patch.sums.fill([0; 4])
   teams.pick(@roster, edit @teams)
 
@@ -115,11 +117,9 @@ pub simd fn Share.step(edit self, velocities: [Velocity], material: Material) {
   for at in 0..@teams.size {
     cells = copy @teams[at].cells
     var numbers = copy @teams[at].firsts
-    for lane in 0..lanes { stencils[lane] = @patch.stencil(cells[lane]) }
+    lockstep.find_stencils(edit stencils, @patch, cells)
     lockstep.fetch(edit around, stencils, velocities)
     loop {
-      for lane in 0..lanes { round.is_in_use[lane] = numbers[lane] }
-      round.specks = rows.from_records(lane => @specks[Int(numbers[lane])])
       current = copy numbers
       var anybody = nobody
       for lane in 0..lanes {
@@ -127,10 +127,9 @@ pub simd fn Share.step(edit self, velocities: [Velocity], material: Material) {
         anybody |= numbers[lane]
       }
 
-      if round.gather(around) and round.deform(material) {
-        rows.to_records(round.specks, (lane, kept) => { @specks[Int(current[lane])] = kept })
+      if round.gather(current, @specks, around) and round.advance(edit @specks, material) {
         round.scatter(edit totals)
-        var leaving = u64(masks.bitmask_x16(lane => lane < lanes and not round.stays(lane % lanes)))
+        var leaving = u64(round.leaving)
         while leaving != 0 {
           lane = masks.first_set_bit(leaving)
           leaving = masks.clear_first_set_bit(leaving)
