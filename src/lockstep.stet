@@ -1,86 +1,62 @@
-// The gather and the scatter for a team's round: eight particles at once, each in its own cell.
-//
-// A particle's nodes are the same as those of the rest of its cell. So their velocities are fetched
-// once for all of a team's rounds, and what the rounds scatter is added to the patch once.
+// Eight particles' way through a step, with each in its own lane and its own cell.
 import ./fixed { Fraction, fraction_bits, one, round_shift }
 import ./material { Gradient, Material, Strain, is_unstable }
-import ./patch { Address, Patch, Stencil, Sums, Velocity, mass_at, stencil_nodes }
+import ./patch { mass_at, stencil_nodes }
 import ./roster { Number, nobody }
-import ./rows { Row, lanes, low_product, product, row }
+import ./rows { Row, lanes, product, row }
 import ./speck { Speck }
 import ./spline { Offset, Weight, mass_bits, offset_of, weight_bits }
 
 // Each node's velocity along x, y and z, in the low 32 bits of each lane.
 pub type Around = [[Row; 3]; stencil_nodes]
 
-// Each node's momentum and mass.
-pub type Totals = [[Row; 4]; stencil_nodes]
-
-pub simd fn find_stencils(edit stencils: [Stencil; lanes], patch: Patch, cells: [Address; lanes]) {
-  for lane in 0..lanes { stencils[lane] = patch.stencil(cells[lane]) }
-}
-
-pub simd fn fetch(edit around: Around, stencils: [Stencil; lanes], velocities: [Velocity]) {
-  for node in 0..stencil_nodes {
-    [xy, z] = rows.from_pairs(lane => velocities[Int(stencils[lane][node])])
-    around[node] = [xy, row(lane => xy[lane] >> 32), z]
-  }
-}
-
-// Adds the totals to the patch's sums, and leaves them at 0.
-pub simd fn deliver(edit totals: Totals, stencils: [Stencil; lanes], edit sums: [Sums]) {
-  for node in 0..stencil_nodes {
-    rows.to_records(totals[node], (lane, more) => {
-      edit sum = sums[Int(stencils[lane][node])]
-      for c in 0..4 { sum[c] +%= more[c] }
-    })
-
-    totals[node] = [[0; lanes]; 4]
-  }
-}
-
 type Column = Int where 0 <= it <= 1 << (2 * weight_bits)
 type Share = Int where 0 <= it <= 1 << mass_bits
 
-// How the particles are shared among their nodes.
-data Spread { offsets: [[Offset; lanes]; 3], shares: [[Share; lanes]; stencil_nodes] }
+type Offsets = [[Offset; lanes]; 3]
 
-// A lane that isn't in use gets shares of 0, so it neither gathers nor scatters anything.
-inline fn spread_of(positions: [Row; 3], is_in_use: fn(Int) -> Bool) -> Spread {
-  var offsets: [[Offset; lanes]; 3] = [[0; lanes]; 3]
-  var weights: [[[Weight; lanes]; 3]; 3] = [[[0; lanes]; 3]; 3]
+// Along each axis, the weights of the three nodes.
+type Weights = [[[Weight; lanes]; 3]; 3]
+
+inline fn offsets_of(positions: [Row; 3]) -> Offsets {
+  var offsets: Offsets = [[0; lanes]; 3]
   for axis in 0..3 {
     for lane in 0..lanes { offsets[axis][lane] = offset_of(positions[axis][lane]) }
+  }
+
+  offsets
+}
+
+// A lane that isn't in use gets shares of 0, so it neither gathers nor scatters anything.
+inline fn find_weights(edit weights: Weights, offsets: Offsets, is_in_use: fn(Int) -> Bool) {
+  for axis in 0..3 {
     for lane in 0..lanes {
       three = spline.weights(offsets[axis][lane])
-      for n in 0..3 { weights[axis][n][lane] = three[n] }
-    }
-  }
-
-  for n in 0..3 {
-    for lane in 0..lanes {
-      weights[0][n][lane] = if is_in_use(lane) { weights[0][n][lane] } else { 0 }
-    }
-  }
-
-  var shares: [[Share; lanes]; stencil_nodes] = [[0; lanes]; stencil_nodes]
-  for i in 0..3 {
-    for j in 0..3 {
-      var column: [Column; lanes] = [0; lanes]
-      for lane in 0..lanes {
-        column[lane] = product(weights[0][i][lane], weights[1][j][lane])
-      }
-
-      for k in 0..3 {
-        for lane in 0..lanes {
-          shares[9 * i + 3 * j + k][lane] = product(column[lane], weights[2][k][lane])
-        }
+      is_kept = axis > 0 or is_in_use(lane)
+      for n in 0..3 {
+        weights[axis][n][lane] = if is_kept { three[n] } else { 0 }
       }
     }
   }
-
-  Spread { offsets, shares }
 }
+
+// Returns the shares of the three nodes that are i and j along x and y.
+inline fn line_shares(weights: Weights, i: Int, j: Int) -> [[Share; lanes]; 3] {
+  var column: [Column; lanes] = [0; lanes], shares: [[Share; lanes]; 3] = [[0; lanes]; 3]
+  for lane in 0..lanes {
+    column[lane] = product(weights[0][i][lane], weights[1][j][lane])
+  }
+
+  for k in 0..3 {
+    for lane in 0..lanes { shares[k][lane] = product(column[lane], weights[2][k][lane]) }
+  }
+
+  shares
+}
+
+// A particle's velocity at one of its nodes, which three slopes add to over up to a cell and a
+// half.
+type Speed = Int where -6 * one <= it <= 6 * one
 
 type Fractions = [[Fraction; lanes]; 3]
 
@@ -99,7 +75,10 @@ pub data Round {
   positions: [Row; 3] = [[0; lanes]; 3],  // from the start of the cells that they began in
   velocity: Fractions = no_fractions,
   slopes: [Fractions; 3] = [no_fractions; 3],  // of each part of the velocity, along each axis
-  leaving: u8 = 0,                             // a bit for each particle that has left its cell
+  weights: Weights = [[[0; lanes]; 3]; 3],
+  // Each part of the velocity, at the middle node of each plane across x.
+  planes: [[[Speed; lanes]; 3]; 3] = [[[0; lanes]; 3]; 3],
+  leaving: u8 = 0,  // a bit for each particle that has left its cell
 }
 
 inline fn Round.is_in_use(self, lane: Int) -> Bool { @numbers[lane] != nobody }
@@ -123,23 +102,25 @@ inline fn Round.flow(self, lane: Int) -> Gradient {
 
 // Together, this and `advance` do what `gather.advance` does. Each returns false if that would fail
 // for any of the particles, other than by leaving the grid.
-pub simd fn Round.gather(
-  edit self,
-  numbers: [Number; lanes],
-  all: [Speck],
-  around: Around,
-) -> Bool {
-  @numbers = numbers
-  @specks = rows.from_records(lane => all[Int(numbers[lane])])
-  spread = spread_of([@specks[0], @specks[1], @specks[2]], lane => @is_in_use(lane))
+pub simd fn Round.gather(edit self, around: Around) -> Bool {
+  offsets = offsets_of([@specks[0], @specks[1], @specks[2]])
+  var weights: Weights = [[[0; lanes]; 3]; 3]
+  find_weights(edit weights, offsets, lane => @is_in_use(lane))
+
+  var shares: [[Share; lanes]; stencil_nodes] = [[0; lanes]; stencil_nodes]
+  for line in 0..9 {
+    three = line_shares(weights, line / 3, line % 3)
+    for k in 0..3 { shares[3 * line + k] = three[k] }
+  }
+
   var velocity = [[0; lanes]; 3]
   for c in 0..3 {
     var slopes = [[0; lanes]; 3]
     for lane in 0..lanes {
-      weighed = weigh(node => product(spread.shares[node][lane], i32.wrap(around[node][c][lane])))
+      weighed = weigh(node => product(shares[node][lane], i32.wrap(around[node][c][lane])))
       velocity[c][lane] = round_shift(weighed.total, mass_bits)
       for axis in 0..3 {
-        offset = spread.offsets[axis][lane] * (1 << (mass_bits - weight_bits))
+        offset = offsets[axis][lane] * (1 << (mass_bits - weight_bits))
         off_center = product(offset, i32.wrap(velocity[c][lane]))
         slopes[axis][lane] = round_shift(weighed.moments[axis] - off_center, mass_bits - 2)
       }
@@ -151,11 +132,11 @@ pub simd fn Round.gather(
   keep_if_fitting(velocity, edit @velocity)
 }
 
-pub simd fn Round.advance(edit self, edit all: [Speck], material: Material) -> Bool {
+pub simd fn Round.advance(edit self, material: Material) -> Bool {
   var strains: Strains = [[0; lanes]; 8]
   if not @deform(edit strains, material) or not @push_back(strains, material) { return false }
   @move(strains)
-  rows.to_records(@specks, (lane, kept) => { all[Int(@numbers[lane])] = kept })
+  @prepare_to_scatter()
   @leaving = rows.mask(lane => not @stays(lane))
   true
 }
@@ -277,45 +258,43 @@ inline fn weigh(part: fn(Int) -> Int) -> Weighed {
   }
 }
 
-// Adds in the particles that are still in their cells.
-pub simd fn Round.scatter(self, edit totals: Totals) {
-  spread = spread_of(@positions, lane => @is_in_use(lane) & @stays(lane))
-  var middle = [[0; lanes]; 3]
+// Only the particles that are still in their cells scatter with the round.
+inline fn Round.prepare_to_scatter(edit self) {
+  offsets = offsets_of(@positions)
+  scatters = row(lane => Int(@is_in_use(lane) & @stays(lane)))
+  find_weights(edit @weights, offsets, lane => scatters[lane] != 0)
   for c in 0..3 {
     for lane in 0..lanes {
       var to_center = 0
       for axis in 0..3 {
-        to_center += product(spread.offsets[axis][lane], @slopes[c][axis][lane])
+        to_center += product(offsets[axis][lane], @slopes[c][axis][lane])
       }
 
-      middle[c][lane] = @velocity[c][lane] - round_shift(to_center, weight_bits)
-    }
-  }
-
-  for i in 0..3 {
-    for j in 0..3 {
-      for k in 0..3 {
-        node = 9 * i + 3 * j + k
-        for lane in 0..lanes { totals[node][mass_at][lane] +%= spread.shares[node][lane] }
-        for c in 0..3 {
-          plane = stepped(middle[c], i, @slopes[c][0])
-          line = stepped(plane, j, @slopes[c][1])
-          speed = stepped(line, k, @slopes[c][2])
-          for lane in 0..lanes {
-            totals[node][c][lane] +%= low_product(spread.shares[node][lane], speed[lane])
-          }
-        }
+      middle = @velocity[c][lane] - round_shift(to_center, weight_bits)
+      for i in 0..3 {
+        @planes[c][i][lane] = stepped(middle, i, @slopes[c][0][lane])
       }
     }
   }
 }
 
-inline fn stepped(middle: Row, place: Int, slope: [Fraction; lanes]) -> Row {
-  row(lane => if place == 0 {
-    middle[lane] -% slope[lane]
-  } else if place == 1 {
-    middle[lane]
-  } else {
-    middle[lane] +% slope[lane]
-  })
+// Adds what the particles hand to the three nodes that are i and j along x and y. The totals wrap
+// only where a patch's sums would.
+pub inline fn Round.scatter(self, i: Int, j: Int, edit totals: [[Row; 4]; 3]) {
+  shares = line_shares(@weights, i, j)
+  for k in 0..3 {
+    for lane in 0..lanes { totals[k][mass_at][lane] +%= shares[k][lane] }
+    for c in 0..3 {
+      for lane in 0..lanes {
+        plane = @planes[c][i][lane]
+        speed = stepped(stepped(plane, j, @slopes[c][1][lane]), k, @slopes[c][2][lane])
+        totals[k][c][lane] +%= product(shares[k][lane], speed)
+      }
+    }
+  }
+}
+
+// Goes from the middle of three nodes to the first, the middle or the last.
+inline fn stepped(middle: Int, place: Int, slope: Fraction) -> Int {
+  if place == 0 { middle - slope } else if place == 1 { middle } else { middle + slope }
 }

@@ -1,12 +1,13 @@
 // One thread's share of the particles, and its work in a step.
 import masks
+import ./batch { Batch }
 import ./fault { Fault }
 import ./fixed { one }
 import ./gather
-import ./lockstep { Around, Round, Totals }
+import ./lockstep { Round }
 import ./material { Material }
 import ./particle { Coordinate, Particle }
-import ./patch { Address, Patch, Stencil, Velocity, stencil_nodes }
+import ./patch { Address, Patch, Velocity }
 import ./roster { Number, Roster, nobody }
 import ./rows { lanes }
 import ./scatter
@@ -105,47 +106,42 @@ simd fn Share.advanced(
 
 // Takes the particles through a step, and replaces the patch's sums with what they then scatter.
 // It fails for the first particle with a number that doesn't fit.
-//
-// This isn't `simd`, so that its stages aren't inlined, and each has all of the registers.
 pub fn Share.step(edit self, velocities: [Velocity], material: Material) {
   @patch.sums.fill([0; 4])
   teams.pick(@roster, edit @teams)
 
-  var around: Around = [[[0; lanes]; 3]; stencil_nodes]
-  var totals: Totals = [[[0; lanes]; 4]; stencil_nodes]
-  var stencils: [Stencil; lanes] = [[0; 32]; lanes], round = Round {}
+  var batch = Batch.new()
   for at in 0..@teams.size {
     cells = copy @teams[at].cells
-    var numbers = copy @teams[at].firsts
-    lockstep.find_stencils(edit stencils, @patch, cells)
-    lockstep.fetch(edit around, stencils, velocities)
+    var fronts = copy @teams[at].firsts
+    batch.locate(cells, @patch)
+    batch.fetch(velocities)
     loop {
-      current = copy numbers
-      var anybody = nobody
-      for lane in 0..lanes {
-        numbers[lane] = @roster.next[Int(numbers[lane])]
-        anybody |= numbers[lane]
-      }
-
-      if round.gather(current, @specks, around) and round.advance(edit @specks, material) {
-        round.scatter(edit totals)
-        var leaving = u64(round.leaving)
-        while leaving != 0 {
-          lane = masks.first_set_bit(leaving)
-          leaving = masks.clear_first_set_bit(leaving)
-          @move_house(current[lane], cells[lane], round, lane)
-        }
+      has_more = batch.call_up(edit fronts, @roster.next)
+      batch.load(@specks)
+      if batch.advance(material) {
+        batch.store(edit @specks)
+        batch.scatter(edit @patch.sums)
+        batch.each_round(round => @move_leavers(round, cells))
       } else {
-        @find_faults(current, cells, velocities, material)
+        batch.each_round(round => @find_faults(round.numbers, cells, velocities, material))
+        if @first_fault is none { panic("the vector code found a fault that isn't there") }
       }
 
-      if anybody == nobody { break }
+      if not has_more { break }
     }
-
-    lockstep.deliver(edit totals, stencils, edit @patch.sums)
   }
 
   if @first_fault.take() is some((_, fault)) { fail fault }
+}
+
+inline fn Share.move_leavers(edit self, round: Round, cells: [Address; lanes]) {
+  var leaving = u64(round.leaving)
+  while leaving != 0 {
+    lane = masks.first_set_bit(leaving)
+    leaving = masks.clear_first_set_bit(leaving)
+    @move_house(round.numbers[lane], cells[lane], round, lane)
+  }
 }
 
 fn Share.move_house(edit self, number: Number, cell: Address, round: Round, lane: Int) {
@@ -173,8 +169,6 @@ fn Share.find_faults(
     if number == nobody { continue }
     _ = @advanced(number, cells[lane], velocities, material) catch fault { @note(number, fault) }
   }
-
-  if @first_fault is none { panic("the vector code found a fault that isn't there") }
 }
 
 fn Share.note(edit self, number: Number, fault: Fault) {

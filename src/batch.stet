@@ -1,0 +1,109 @@
+// A team's rounds, which go through each stage of a step together.
+//
+// A particle's nodes are the same as those of the rest of its cell. So their velocities are fetched
+// once for the team, and what the rounds scatter is added up in registers before it's delivered.
+//
+// The vector stages are called from ordinary functions, which can't inline them. Unrolled into one
+// piece, they'd be short of registers and too long for the processor's cache of instructions.
+import ./lockstep { Around, Round }
+import ./material { Material }
+import ./patch { Address, Patch, Stencil, Sums, Velocity, stencil_nodes }
+import ./roster { Number, nobody }
+import ./rows { Row, lanes, row }
+import ./speck { Speck }
+
+// A cell has eight particles at rest. A team with more than this goes in several batches.
+const most_rounds = 16
+
+pub type Batch {
+  stencils: [Stencil; lanes] = [[0; 32]; lanes],
+  around: Around = [[[0; lanes]; 3]; stencil_nodes],
+  rounds: [Round; most_rounds] = [Round {}; most_rounds],
+  size: Int where 0 <= it <= most_rounds = 0,
+}
+
+pub fn Batch.new() -> Batch { Batch {} }
+
+pub inline fn Batch.each_round(self, visit: fn(Round)) {
+  for round in @rounds[..@size] { visit(round) }
+}
+
+// Finds the nodes of a team's cells.
+pub simd fn Batch.locate(edit self, cells: [Address; lanes], patch: Patch) {
+  for lane in 0..lanes { @stencils[lane] = patch.stencil(cells[lane]) }
+}
+
+// Takes particles from the front of each lane's list, and returns whether any are left.
+pub fn Batch.call_up(edit self, edit fronts: [Number; lanes], next: [Number]) -> Bool {
+  @size = 0
+  loop {
+    edit numbers = @rounds[@size].numbers
+    var anybody = nobody
+    for lane in 0..lanes {
+      numbers[lane] = fronts[lane]
+      fronts[lane] = next[Int(fronts[lane])]
+      anybody |= fronts[lane]
+    }
+
+    @size += 1
+    if anybody == nobody or @size == most_rounds { return anybody != nobody }
+  }
+}
+
+pub fn Batch.fetch(edit self, velocities: [Velocity]) { fetch(edit @around, @stencils, velocities) }
+
+// It takes a slice, so that its loop stays a loop.
+simd fn fetch(edit around: [[Row; 3]], stencils: [Stencil; lanes], velocities: [Velocity]) {
+  require around.size <= stencil_nodes
+
+  for node in 0..around.size {
+    [xy, z] = rows.from_pairs(lane => velocities[Int(stencils[lane][node])])
+    around[node] = [xy, row(lane => xy[lane] >> 32), z]
+  }
+}
+
+pub simd fn Batch.load(edit self, specks: [Speck]) {
+  for edit round in @rounds[..@size] {
+    round.specks = rows.from_records(lane => specks[Int(round.numbers[lane])])
+  }
+}
+
+// It returns false if a particle has a fault. A round's two stages are kept apart, so that one
+// needn't wait for the other.
+pub fn Batch.advance(edit self, material: Material) -> Bool {
+  for at in 0..@size {
+    if not @rounds[at].gather(@around) { return false }
+  }
+
+  for at in 0..@size {
+    if not @rounds[at].advance(material) { return false }
+  }
+
+  true
+}
+
+pub simd fn Batch.store(self, edit specks: [Speck]) {
+  @each_round(round => {
+    rows.to_records(round.specks, (lane, kept) => { specks[Int(round.numbers[lane])] = kept })
+  })
+}
+
+// Adds in the particles that are still in their cells.
+pub fn Batch.scatter(self, edit sums: [Sums]) {
+  for i in 0..3 { scatter_plane(@rounds[..@size], i, @stencils, edit sums) }
+}
+
+simd fn scatter_plane(rounds: [Round], i: Int, stencils: [Stencil; lanes], edit sums: [Sums]) {
+  require 0 <= i < 3
+
+  for j in 0..3 {
+    var totals: [[Row; 4]; 3] = [[[0; lanes]; 4]; 3]
+    for round in rounds { round.scatter(i, j, edit totals) }
+    for k in 0..3 {
+      rows.to_records(totals[k], (lane, more) => {
+        edit sum = sums[Int(stencils[lane][9 * i + 3 * j + k])]
+        for c in 0..4 { sum[c] +%= more[c] }
+      })
+    }
+  }
+}
