@@ -15,8 +15,11 @@ import ./speck { Speck }
 // A cell has eight particles at rest. A team with more than this goes in several batches.
 const most_rounds = 16
 
+// Each lane's stencil in turn. It's flat, so that vectors can check all of it at once.
+type Nodes = [Address; 32 * lanes]
+
 pub type Batch {
-  stencils: [Stencil; lanes] = [[0; 32]; lanes],
+  nodes: Nodes = [0; 32 * lanes],
   around: Around = [[[0; lanes]; 3]; stencil_nodes],
   rounds: [Round; most_rounds] = [Round {}; most_rounds],
   size: Int where 0 <= it <= most_rounds = 0,
@@ -30,7 +33,10 @@ pub inline fn Batch.each_round(self, visit: fn(Round)) {
 
 // Finds the nodes of a team's cells.
 pub simd fn Batch.locate(edit self, cells: [Address; lanes], patch: Patch) {
-  for lane in 0..lanes { @stencils[lane] = patch.stencil(cells[lane]) }
+  for lane in 0..lanes {
+    stencil = patch.stencil(cells[lane])
+    for n in 0..32 { @nodes[32 * lane + n] = stencil[n] }
+  }
 }
 
 // Takes particles from the front of each lane's list, and returns whether any are left.
@@ -50,14 +56,31 @@ pub fn Batch.call_up(edit self, edit fronts: [Number; lanes], next: [Number]) ->
   }
 }
 
-pub fn Batch.fetch(edit self, velocities: [Velocity]) { fetch(edit @around, @stencils, velocities) }
+// One check of the highest node stands in for a check at each use, here and in `scatter`.
+pub fn Batch.fetch(edit self, velocities: [Velocity]) {
+  if Int(highest(@nodes)) >= velocities.size { panic("a node has no velocity") }
+  fetch(edit @around, @nodes, velocities)
+}
+
+simd fn highest(nodes: Nodes) -> Address {
+  claim nodes.all(node => node <= result)
+
+  var top: Address = 0
+  for n in 0..nodes.size {
+    invariant every k in 0..n { nodes[k] <= top }
+
+    top = max(top, nodes[n])
+  }
+
+  top
+}
 
 // It takes a slice, so that its loop stays a loop.
-simd fn fetch(edit around: [[Row; 3]], stencils: [Stencil; lanes], velocities: [Velocity]) {
-  require around.size <= stencil_nodes
+simd fn fetch(edit around: [[Row; 3]], nodes: Nodes, velocities: [Velocity]) {
+  require around.size <= stencil_nodes, nodes.all(node => Int(node) < velocities.size)
 
   for node in 0..around.size {
-    [xy, z] = rows.from_pairs(lane => velocities[Int(stencils[lane][node])])
+    [xy, z] = rows.from_pairs(lane => velocities[Int(nodes[32 * lane + node])])
     around[node] = [xy, row(lane => xy[lane] >> 32), z]
   }
 }
@@ -90,18 +113,19 @@ pub simd fn Batch.store(self, edit specks: [Speck]) {
 
 // Adds in the particles that are still in their cells.
 pub fn Batch.scatter(self, edit sums: [Sums]) {
-  for i in 0..3 { scatter_plane(@rounds[..@size], i, @stencils, edit sums) }
+  if Int(highest(@nodes)) >= sums.size { panic("a node has no sums") }
+  for i in 0..3 { scatter_plane(@rounds[..@size], i, @nodes, edit sums) }
 }
 
-simd fn scatter_plane(rounds: [Round], i: Int, stencils: [Stencil; lanes], edit sums: [Sums]) {
-  require 0 <= i < 3
+simd fn scatter_plane(rounds: [Round], i: Int, nodes: Nodes, edit sums: [Sums]) {
+  require 0 <= i < 3, nodes.all(node => Int(node) < sums.size)
 
   for j in 0..3 {
     var totals: [[Row; 4]; 3] = [[[0; lanes]; 4]; 3]
     for round in rounds { round.scatter(i, j, edit totals) }
     for k in 0..3 {
       rows.to_records(totals[k], (lane, more) => {
-        edit sum = sums[Int(stencils[lane][9 * i + 3 * j + k])]
+        edit sum = sums[Int(nodes[32 * lane + 9 * i + 3 * j + k])]
         for c in 0..4 { sum[c] +%= more[c] }
       })
     }

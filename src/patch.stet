@@ -96,20 +96,20 @@ pub inline fn Patch.stencil(self, cell: Address) -> Stencil {
   corners = @blocks[Int(cell) / block_nodes].corners
   parts = stencils[Int(cell) % block_nodes]
   var nodes = [Address(0); 32]
-  for n in 0..32 { nodes[n] = corners[Int(parts[n] % 8)] | u32(parts[n] / 8) }
+  for n in 0..32 { nodes[n] = corners[Int(parts[n] % 8)] | (parts[n] / 8) }
   nodes
 }
 
 // For a cell in each place, each node's own place times 8, plus the corner that it's in.
 const stencils = all_stencils()
 
-fn all_stencils() -> [[u16; 32]; block_nodes] {
-  var all = [[u16(0); 32]; block_nodes]
+fn all_stencils() -> [[u32; 32]; block_nodes] {
+  var all = [[u32(0); 32]; block_nodes]
   for place in 0..block_nodes {
     steps = steps_to(place)
     for n in 0..stencil_nodes {
       (x, y, z) = (steps[0] + n / 9, steps[1] + n / 3 % 3, steps[2] + n % 3)
-      all[place][n] = u16(8 * place_of(x, y, z) + x / side + 2 * (y / side) + 4 * (z / side))
+      all[place][n] = u32(8 * place_of(x, y, z) + x / side + 2 * (y / side) + 4 * (z / side))
     }
   }
 
