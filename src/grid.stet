@@ -1,11 +1,11 @@
 // The whole grid, which is the sum of every thread's patch.
 //
-// Each thread adds up the blocks that it holds, and keeps their velocities in the order of its own
-// nodes. A block that several hold is added up by each, which is quicker than passing it around.
-import ./blocks { Directory, Key, block_nodes, steps_to }
+// Each thread adds up the nodes that it needs, and keeps their velocities in the order of its own.
+// A node that several need is added up by each, which is quicker than passing it around.
+import ./blocks { Directory, Key, steps_to }
 import ./fault { Fault }
 import ./fixed { Fraction, one }
-import ./patch { Sums, Velocity, mass_at, unused }
+import ./patch { Strip, Velocity, block_strips, mass_at, unused }
 import ./plate
 import ./rows { Row, divide, lanes, row }
 import ./share { Share }
@@ -21,9 +21,6 @@ claim heaviest_node * 6 * one <= Int.max_value()
 // One thread's copy of a block.
 data Holder { thread: Size, block: Size }
 
-// The holders of each block are linked in a ring, and the first of them counts its mass.
-data Link { next: Holder, is_first: Bool }
-
 // What the grid keeps for one thread.
 type Part {
   keys: List<Key> = [],  // its patch's, when the links were made
@@ -31,7 +28,10 @@ type Part {
   mass: Int = 0,
 }
 
-pub type Grid { parts: List<Part>, links: List<List<Link>>, directory: Directory }
+// The holders of each block are linked in a ring.
+type Links = List<List<Holder>>
+
+pub type Grid { parts: List<Part>, links: Links, directory: Directory }
 
 pub fn Grid.new() -> Grid { Grid { parts: [], links: [], directory: Directory.new() } }
 
@@ -64,96 +64,90 @@ fn Grid.link(edit self, shares: [Share]) {
     @links[thread].clear()
     for block, key in share.patch.keys {
       holder = Holder { thread, block }
-      var link = Link { next: holder, is_first: true }
+      var next = holder
       if key != unused {
         if firsts.get(@directory.find_or_add(key)) is some(first) {
-          link = Link {
-            next: replace(edit @links[first.thread][first.block].next, holder),
-            is_first: false,
-          }
+          next = replace(edit @links[first.thread][first.block], holder)
         } else {
           firsts.push(holder)
         }
       }
 
-      @links[thread].push(link)
+      @links[thread].push(next)
     }
   }
 }
 
+// A thread's particles take only shares of 0 from a node that they gave no mass. So it skips any
+// strip that it gave none, and doesn't fetch that from other threads' caches.
 simd fn Part.merge(
   edit self,
   thread: Size,
   shares: [Share],
-  links: [List<Link>],
+  links: [List<Holder>],
   gravity: Fraction,
 ) {
-  @velocities.grow_to(shares[thread].patch.sums.size, [0; 2])
-  var mass = 0, sums = [[0; 4]; block_nodes]
-  for block, key in shares[thread].patch.keys {
+  patch = shares[thread].patch
+  @velocities.grow_to(patch.sums.size, [0; 2])
+  var counted = [0; lanes]
+  for block, key in patch.keys {
     if key == unused { continue }
-    add_up(Holder { thread, block }, shares, links, edit sums)
     bottom = blocks.origin(key)[1]
-    block_mass = find_velocities(sums, bottom, gravity, edit @velocities.chunk(block, block_nodes))
-    if links[thread][block].is_first { mass += block_mass }
-  }
+    for strip in 0..block_strips {
+      var sums = patch.strip(block, strip)
+      if not has_mass(sums) { continue }
+      is_first = add_others(Holder { thread, block }, strip, shares, links, edit sums)
+      if is_first { counted = row(lane => counted[lane] +% sums[mass_at][lane]) }
 
-  @mass = mass
-}
-
-// Adds together every thread's copy of a block.
-inline fn add_up(
-  own: Holder,
-  shares: [Share],
-  links: [List<Link>],
-  edit sums: [Sums; block_nodes],
-) {
-  own_sums = shares[own.thread].patch.sums.chunk(own.block, block_nodes)
-  for n in 0..4 * block_nodes { sums[n / 4][n % 4] = own_sums[n / 4][n % 4] }
-
-  var other = links[own.thread][own.block].next
-  while other != own {
-    more = shares[other.thread].patch.sums.chunk(other.block, block_nodes)
-    for node in 0..block_nodes {
-      for c in 0..4 { sums[node][c] +%= more[node][c] }
+      is_in_plate = bottom + steps_to(strip * lanes)[1] <= plate.top_node
+      edit velocities = @velocities.chunk(block * block_strips + strip, lanes)
+      find_velocities(sums, is_in_plate, gravity, edit velocities)
     }
-
-    other = links[other.thread][other.block].next
   }
+
+  @mass = counted.sum()
 }
 
-// Returns the block's mass. `bottom` is the y of its lowest nodes.
+inline fn has_mass(sums: Strip) -> Bool { rows.any(lane => sums[mass_at][lane] != 0) }
+
+// Adds the other threads' copies of a strip to a thread's own. It returns whether this is the first
+// thread with mass there, which is the one that counts it.
+inline fn add_others(
+  own: Holder,
+  strip: Int,
+  shares: [Share],
+  links: [List<Holder>],
+  edit sums: Strip,
+) -> Bool {
+  var other = links[own.thread][own.block], is_first = true
+  while other != own {
+    more = shares[other.thread].patch.strip(other.block, strip)
+    for c in 0..4 { sums[c] = row(lane => sums[c][lane] +% more[c][lane]) }
+    is_first &= not (has_mass(more) & (other.thread < own.thread))
+    other = links[other.thread][other.block]
+  }
+
+  is_first
+}
+
 inline fn find_velocities(
-  sums: [Sums; block_nodes],
-  bottom: Int,
+  sums: Strip,
+  is_in_plate: Bool,
   gravity: Fraction,
   edit velocities: [Velocity],
-) -> Int {
-  require velocities.size == block_nodes
+) {
+  require velocities.size == lanes
 
-  var total = [0; lanes]
-  for part in 0..block_nodes / lanes {
-    first = part * lanes
-    [along_x, along_y, along_z, mass] = rows.from_records(lane => sums[first + lane])
-    var heaviest = 0
-    for lane in 0..lanes { heaviest = max(heaviest, mass[lane]) }
-    if heaviest > heaviest_node { fail Fault.crowded }
+  [along_x, along_y, along_z, mass] = sums
+  if rows.any(lane => mass[lane] > heaviest_node) { fail Fault.crowded }
 
-    // Only a share of 0 is ever taken from a node with no mass, so its velocity doesn't matter.
-    if heaviest == 0 { continue }
-    total = row(lane => total[lane] +% mass[lane])
-    divisor = row(lane => max(mass[lane], 1))
-    var x = row(lane => divide(along_x[lane], divisor[lane]))
-    var y = row(lane => divide(along_y[lane], divisor[lane]) - gravity)
-    var z = row(lane => divide(along_z[lane], divisor[lane]))
-
-    // The eight nodes are level with each other.
-    if bottom + steps_to(first)[1] <= plate.top_node { touch_plate(edit x, edit y, edit z) }
-    xy = row(lane => (x[lane] & 0xffff_ffff) | (y[lane] <<% 32))
-    for lane in 0..lanes { velocities[first + lane] = [xy[lane], z[lane]] }
-  }
-
-  total.sum()
+  divisor = row(lane => max(mass[lane], 1))
+  var x = row(lane => divide(along_x[lane], divisor[lane]))
+  var y = row(lane => divide(along_y[lane], divisor[lane]) - gravity)
+  var z = row(lane => divide(along_z[lane], divisor[lane]))
+  if is_in_plate { touch_plate(edit x, edit y, edit z) }
+  xy = row(lane => (x[lane] & 0xffff_ffff) | (y[lane] <<% 32))
+  for lane in 0..lanes { velocities[lane] = [xy[lane], z[lane]] }
 }
 
 inline fn touch_plate(edit x: Row, edit y: Row, edit z: Row) {

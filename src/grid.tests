@@ -1,3 +1,4 @@
+import arrays
 import ./particle { Particle, grid_reach }
 import ./plain { PlainGrid }
 
@@ -21,15 +22,19 @@ fn merged(particles: [Particle], thread_count: Int) -> Grid {
 
 // Returns the nodes with anything in them, and expects a block's holders to agree on its sums.
 fn Grid.nodes(self, shares: [Share]) -> PlainGrid {
-  var nodes = PlainGrid(), sums = [[0; 4]; block_nodes]
+  var nodes = PlainGrid()
   for thread, share in shares {
     for block, key in share.patch.keys {
-      add_up(Holder { thread, block }, shares, @links, edit sums)
       [x, y, z] = blocks.origin(key)
-      for place, sum in sums {
-        node = (x + place / 4 % 4, y + place / 16, z + place % 4)
-        if not @links[thread][block].is_first { expect sum == (nodes.get(node) else [0; 4]) }
-        if sum != [0; 4] { nodes[node] = sum }
+      for strip in 0..block_strips {
+        var sums = share.patch.strip(block, strip)
+        is_first = add_others(Holder { thread, block }, strip, shares, @links, edit sums)
+        for lane in 0..lanes {
+          (place, sum) = (strip * lanes + lane, arrays.map(sums, part => part[lane]))
+          node = (x + place / 4 % 4, y + place / 16, z + place % 4)
+          if not is_first { expect sum == (nodes.get(node) else [0; 4]) }
+          if sum != [0; 4] { nodes[node] = sum }
+        }
       }
     }
   }

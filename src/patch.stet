@@ -1,6 +1,7 @@
 // One thread's private blocks of the grid. A block is kept for just as long as one of the thread's
 // particles reaches it, and has the same number all that time.
 import ./blocks { Key, Place, block_nodes, key_of, key_offset, place_of, side, steps_to }
+import ./rows { Row, lanes }
 
 // A node's momentum along x, y and z, and then its mass.
 pub type Sums = [Int; 4]
@@ -8,6 +9,10 @@ pub const mass_at = 3
 
 // A node's velocity. The first number has x in its low 32 bits and y above, and the second is z.
 pub type Velocity = [Int; 2]
+
+// The sums of eight nodes of a block that are level with each other, with a node in each lane.
+pub type Strip = [Row; 4]
+pub const block_strips = block_nodes / lanes
 
 // A cell or a node of one patch: its block's number times `block_nodes`, plus its place.
 pub type Address = u32
@@ -31,6 +36,22 @@ data Block {
 }
 
 pub fn Patch.new() -> Patch { Patch {} }
+
+pub inline fn Patch.strip(self, block: Int, strip: Int) -> Strip {
+  nodes = @sums.chunk(block * block_strips + strip, lanes)
+  rows.from_records(lane => nodes[lane])
+}
+
+// It only writes where it has to, so that other threads can keep the rest in their caches.
+pub simd fn Patch.clear_sums(edit self) {
+  for strip in 0..@sums.size / lanes {
+    edit nodes = @sums.chunk(strip, lanes)
+    mass = rows.from_records(lane => nodes[lane])[mass_at]
+    if rows.any(lane => mass[lane] != 0) {
+      for n in 0..4 * lanes { nodes[n / 4][n % 4] = 0 }
+    }
+  }
+}
 
 // Finds a cell, and adds its block if that's new. The cell then has to be occupied.
 pub fn Patch.locate(edit self, cell: [Int; 3]) -> Address {

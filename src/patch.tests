@@ -38,3 +38,9 @@ test "a patch keeps only the blocks that its cells reach, and uses their numbers
   patch.occupy(patch.locate([-4, 2, 0]))
   expect origins(patch).size == 3 and patch.keys.size == 4
 }
+
+test "clearing leaves no sums" (seed: u64) {
+  var patch = copy Share.of(plain.cloud(seed, 10, 5, one)).patch
+  patch.clear_sums()
+  expect patch.sums.all(sums => sums == [0; 4])
+}

@@ -107,7 +107,7 @@ simd fn Share.advanced(
 // Takes the particles through a step, and replaces the patch's sums with what they then scatter.
 // It fails for the first particle with a number that doesn't fit.
 pub fn Share.step(edit self, velocities: [Velocity], material: Material) {
-  @patch.sums.fill([0; 4])
+  @patch.clear_sums()
   teams.pick(@roster, edit @teams)
 
   var batch = Batch.new()
