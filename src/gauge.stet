@@ -15,8 +15,8 @@ pub data Reading {
 // The crown and the foot are the top and bottom tenths.
 data Band { is_crown: Bool = false, is_foot: Bool = false }
 
-// It has each particle's band, share by share.
-pub type Gauge { bands: List<List<Band>>, full_height: Int }
+// It has each particle's band, by rank.
+pub type Gauge { bands: List<Band>, full_height: Int }
 
 pub fn Gauge.new(fresh: [Share]) -> Gauge {
   require fresh.any(share => share.size() > 0)
@@ -29,17 +29,15 @@ pub fn Gauge.new(fresh: [Share]) -> Gauge {
   }
 
   tenth = (highest - lowest) / 10
-  bands = parallel.map(fresh, share => {
-    var own = List.filled(share.size(), Band {})
-    share.each_particle((at, position, _) => {
-      own[at] = Band {
+  var bands = List.filled(fresh.sum(share => share.size()), Band {})
+  for share in fresh {
+    share.each_particle((rank, position, _) => {
+      bands[rank] = Band {
         is_crown: position[1] >= highest - tenth,
         is_foot: position[1] <= lowest + tenth,
       }
     })
-
-    own
-  })
+  }
 
   Gauge { full_height: survey(fresh, bands).height(), bands }
 }
@@ -66,12 +64,12 @@ data Survey {
   torn: Int = 0,
 }
 
-fn survey(jelly: [Share], bands: [List<Band>]) -> Survey {
+fn survey(jelly: [Share], bands: [Band]) -> Survey {
   parallel.fold(
     jelly.size,
     jelly.size,
     Survey {},
-    (edit found, thread) => found.add_share(jelly[thread], bands[thread]),
+    (edit found, thread) => found.add_share(jelly[thread], bands),
     (edit found, take more) => {
       found.crown.add(more.crown.total, more.crown.size)
       found.foot.add(more.foot.total, more.foot.size)
@@ -82,10 +80,10 @@ fn survey(jelly: [Share], bands: [List<Band>]) -> Survey {
 }
 
 fn Survey.add_share(edit self, share: Share, bands: [Band]) {
-  share.each_particle((at, position, is_torn) => {
+  share.each_particle((rank, position, is_torn) => {
     wide: [i128; 3] = [position[0], position[1], position[2]]
-    if bands[at].is_crown { @crown.add(wide, 1) }
-    if bands[at].is_foot { @foot.add(wide, 1) }
+    if bands[rank].is_crown { @crown.add(wide, 1) }
+    if bands[rank].is_foot { @foot.add(wide, 1) }
     @lowest = min(@lowest, position[1])
     @torn += Int(is_torn)
   })

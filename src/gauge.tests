@@ -1,3 +1,4 @@
+import ./dealer { deal }
 import ./particle { Particle }
 
 // A column of ten particles, from which `place` makes each one's x, y and z, given its height.
@@ -7,7 +8,7 @@ fn column(place: fn(Int) -> [Int; 3]) -> List<Share> {
     Particle { position: [x, y, z] }
   })
 
-  particles.chunks(4).map(run => Share.of(run))
+  deal(particles, 3)
 }
 
 test "it measures against the height in the mould, wherever that started" {

@@ -1,22 +1,14 @@
 import arrays
+import ./dealer { deal }
 import ./particle { Particle, grid_reach }
 import ./plain { PlainGrid }
 
 type ThreadCount = Int where 1 <= it <= 9
 type Spread = Int where 1 <= it <= 12
 
-// Deals the particles to the threads like cards, so that every thread has some in every place.
-fn scattered(particles: [Particle], thread_count: Int) -> List<Share> {
-  List.filled_by(thread_count, thread => {
-    var hand = List<Particle>()
-    for at in thread..particles.size by thread_count { hand.push(particles[at]) }
-    Share.of(hand)
-  })
-}
-
 fn merged(particles: [Particle], thread_count: Int) -> Grid {
   var grid = Grid.new()
-  grid.merge(scattered(particles, thread_count), 0)
+  grid.merge(deal(particles, thread_count), 0)
   grid
 }
 
@@ -43,7 +35,7 @@ fn Grid.nodes(self, shares: [Share]) -> PlainGrid {
 }
 
 fn expect_plain(edit grid: Grid, particles: [Particle], thread_count: Int) {
-  shares = scattered(particles, thread_count)
+  shares = deal(particles, thread_count)
   grid.merge(shares, 0)
 
   var expected = plain.scatter(particles)
@@ -78,7 +70,7 @@ test "the fastest particles in a heap add up exactly, until the node is refused"
   particle = Particle { position: [0; 3], velocity: [one; 3], affine: [[one; 3]; 3] }
   thread_count = each(1, 3)
   heap = List.filled(8 * 512, particle)
-  nodes = merged(heap, thread_count).nodes(scattered(heap, thread_count))
+  nodes = merged(heap, thread_count).nodes(deal(heap, thread_count))
   expect nodes.get((1, 1, 1))?.first() == (1 << 36) * (5 * one / 2)
   expect merged(List.filled(8 * 512 + 1, particle), thread_count) fails Fault.crowded
   expect merged(List.filled(20_000, particle), thread_count) fails Fault.crowded

@@ -1,6 +1,6 @@
+import ./dealer { deal }
 import ./fixed { one }
 import ./plain { PlainGrid }
-import ./share { Share }
 
 fn nodes_with_mass(patch: Patch) -> PlainGrid {
   var grid = PlainGrid()
@@ -17,7 +17,7 @@ test "a patch holds what a plain loop scatters" (seed: u64) {
   particles = plain.cloud(seed, 30, 5, one)
   var expected = plain.scatter(particles)
   expected.retain((_, sums) => sums[mass_at] > 0)
-  expect nodes_with_mass(Share.of(particles).patch) == expected
+  expect nodes_with_mass(deal(particles, 1)[0].patch) == expected
 }
 
 fn origins(patch: Patch) -> List<[Int; 3]> {
@@ -40,7 +40,7 @@ test "a patch keeps only the blocks that its cells reach, and uses their numbers
 }
 
 test "clearing leaves no sums" (seed: u64) {
-  var patch = copy Share.of(plain.cloud(seed, 10, 5, one)).patch
+  var patch = copy deal(plain.cloud(seed, 10, 5, one), 1)[0].patch
   patch.clear_sums()
   expect patch.sums.all(sums => sums == [0; 4])
 }

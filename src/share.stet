@@ -14,26 +14,34 @@ import ./scatter
 import ./speck { Speck }
 import ./teams { Team }
 
+// Where a particle comes among all of the jelly's, whichever thread holds it.
+pub type Rank = u32
+
 // Between steps, the patch holds what the particles scatter.
 pub type Share {
   pub readonly patch: Patch,
+  // Of the particles with a number that didn't fit, this is the one that ranks first.
+  pub readonly first_fault: (Rank, Fault)? = none,
   roster: Roster,
-  specks: List<Speck>,
+  specks: List<Speck> = [[0; 4]],  // these two are by number
+  ranks: List<Rank> = [0],
   teams: List<Team> = [],
-  first_fault: (Number, Fault)? = none,
 }
 
-pub fn Share.of(particles: [Particle]) -> Share {
-  var share = Share { patch: Patch.new(), roster: Roster.new(particles.size), specks: [[0; 4]] }
-  share.specks.reserve(particles.size)
-  for particle in particles { share.add(particle) }
+// It has room for about that many particles.
+pub fn Share.new(expected: Size) -> Share {
+  room = expected + expected / 2
+  var share = Share { patch: Patch.new(), roster: Roster.new(room) }
+  share.specks.reserve(room)
+  share.ranks.reserve(room)
   share
 }
 
 pub fn Share.size(self) -> Size { @specks.size - 1 }
 
-fn Share.add(edit self, particle: Particle) {
+pub fn Share.add(edit self, rank: Rank, particle: Particle) {
   @specks.push(packed(particle))
+  @ranks.push(rank)
   @enter(Number(@size()), particle)
 }
 
@@ -55,14 +63,14 @@ fn Share.leave(edit self, number: Number, cell: Address) {
   if @roster.counts[Int(cell)] == 0 { @patch.vacate(cell) }
 }
 
-// Visits each particle in no set order, with its index, its position and whether it's torn.
+// Visits each particle in no set order, with its rank, its position and whether it's torn.
 pub inline fn Share.each_particle(self, visit: fn(Int, [Int; 3], Bool)) {
   for cell, count in @roster.counts {
     if count == 0 { continue }
     start = @patch.coordinates(Address(cell))
     @roster.each_in(Address(cell), number => {
       kept = @specks[Int(number)]
-      visit(Int(number) - 1, position_of(kept, start), speck.is_torn(kept))
+      visit(@ranks[Int(number)], position_of(kept, start), speck.is_torn(kept))
     })
   }
 }
@@ -75,28 +83,25 @@ inline fn position_of(kept: Speck, cell: [Int; 3]) -> [Int; 3] {
   ]
 }
 
-// Visits the particles in order, as they'll be after the step. It fails as the step will.
-pub fn Share.foresee(self, velocities: [Velocity], material: Material, visit: fn(Particle)) {
-  for at, cell in @homes() { visit(@advanced(Number(at + 1), cell, velocities, material)) }
-}
+// Where a share keeps a particle.
+pub data Home { number: Number = nobody, cell: Address = 0 }
 
-// Returns each particle's cell.
-fn Share.homes(self) -> List<Address> {
-  var homes = List.filled(@size(), Address(0))
+pub inline fn Share.each_home(self, visit: fn(Rank, Home)) {
   for cell in 0..@roster.firsts.size {
-    @roster.each_in(Address(cell), number => { homes[Int(number) - 1] = Address(cell) })
+    @roster.each_in(Address(cell), number => {
+      visit(@ranks[Int(number)], Home { number, cell: Address(cell) })
+    })
   }
-
-  homes
 }
 
-simd fn Share.advanced(
+// Returns a particle as it'll be after the step, or fails with its fault.
+pub simd fn Share.foresee(
   self,
-  number: Number,
-  cell: Address,
+  home: Home,
   velocities: [Velocity],
   material: Material,
 ) -> Particle {
+  Home { number, cell } = home
   kept = @specks[Int(number)]
   [x, y, z] = position_of(kept, @patch.coordinates(cell))
   var particle = Particle { position: [x, y, z], strain: speck.strain_of(kept) }
@@ -105,7 +110,7 @@ simd fn Share.advanced(
 }
 
 // Takes the particles through a step, and replaces the patch's sums with what they then scatter.
-// It fails for the first particle with a number that doesn't fit.
+// If there's a `first_fault` afterward, the step is only partly done.
 pub fn Share.step(edit self, velocities: [Velocity], material: Material) {
   @patch.clear_sums()
   teams.pick(@roster, edit @teams)
@@ -131,8 +136,6 @@ pub fn Share.step(edit self, velocities: [Velocity], material: Material) {
       if not has_more { break }
     }
   }
-
-  if @first_fault.take() is some((_, fault)) { fail fault }
 }
 
 inline fn Share.move_leavers(edit self, round: Round, cells: [Address; lanes]) {
@@ -167,11 +170,14 @@ fn Share.find_faults(
 ) {
   for lane, number in numbers {
     if number == nobody { continue }
-    _ = @advanced(number, cells[lane], velocities, material) catch fault { @note(number, fault) }
+    _ = @foresee(Home { number, cell: cells[lane] }, velocities, material) catch fault {
+      @note(number, fault)
+    }
   }
 }
 
 fn Share.note(edit self, number: Number, fault: Fault) {
-  if @first_fault is some((earlier, _)) and earlier < number { return }
-  @first_fault = (number, fault)
+  rank = @ranks[Int(number)]
+  if @first_fault is some((earlier, _)) and earlier < rank { return }
+  @first_fault = (rank, fault)
 }

@@ -1,17 +1,17 @@
 // The material point method's loop, and how its work is shared among threads.
-import parallel
 import ./fixed { Fraction }
 import ./grid { Grid }
 import ./material { Material }
 import ./particle { Particle }
-import ./share { Share }
+import ./share { Home, Rank, Share }
 import ./spline { particle_mass }
+import ./territories { Tally, Territories }
 
 pub data Physics { material: Material, gravity: Fraction }
 
 // A thread gathers and scatters again in one go, so a particle's velocity is never stored.
 pub type Simulation {
-  pub readonly shares: List<Share>,  // each has some particles in a row
+  pub readonly shares: List<Share>,
   pub readonly particle_count: Size,
   pub readonly most_blocks: Size = 0,  // the largest that the grid has been
   physics: Physics,
@@ -25,16 +25,21 @@ pub fn Simulation.new(
 ) -> Simulation {
   require threads >= 1
 
-  // Neighbors in a solid stay neighbors, so one sort keeps each thread to a few blocks of its own.
   particles.sort_by_int(particle => particle.block())
 
-  run_length = max(particles.size.ceil_div(threads), 1)
-  shares = parallel.map(particles.chunks(run_length).list(), run => Share.of(run))
+  var territories = Territories.new(threads)
+  territories.draw(particles.map(particle => Tally.of(particle.cell(), 1)))
+
+  var shares = List.filled_by(threads, _ => Share.new(particles.size / threads))
+  for rank, particle in particles {
+    shares[territories.owner(particle.cell())].add(Rank(rank), particle)
+  }
+
   Simulation { shares, particle_count: particles.size, physics, grid: Grid.new() }
 }
 
-// A failure is the same on any number of threads, since they have the particles in order and the
-// earliest failure is the one that's reported. It leaves the step only partly done.
+// A failure is the same on any number of threads, since it's that of the particle that ranks first.
+// It leaves the step only partly done.
 pub fn Simulation.step(edit self) {
   @merge()
   @move_particles()
@@ -43,8 +48,13 @@ pub fn Simulation.step(edit self) {
 // Takes a step, and shows the whole of each particle after it, in order. That's far slower.
 pub fn Simulation.step_showing(edit self, visit: fn(Particle)) {
   @merge()
+  var homes = List.filled(@particle_count, (0, Home {}))
   for thread, share in @shares {
-    share.foresee(@grid.velocities(thread), @physics.material, visit)
+    share.each_home((rank, home) => { homes[Int(rank)] = (thread, home) })
+  }
+
+  for (thread, home) in homes {
+    visit(@shares[thread].foresee(home, @grid.velocities(thread), @physics.material))
   }
 
   @move_particles()
@@ -62,4 +72,7 @@ fn Simulation.move_particles(edit self) {
   @shares.parallel_each((thread, edit share) => {
     share.step(@grid.velocities(thread), @physics.material)
   })
+
+  faults = @shares.filter_map(share => share.first_fault)
+  if faults.min_by(((rank, _)) => rank) is some((_, fault)) { fail fault }
 }

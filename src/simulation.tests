@@ -28,11 +28,12 @@ fn shown_step(edit simulation: Simulation) -> List<Particle> {
 
 // Returns where the particles are, in order.
 fn Simulation.positions(self) -> List<[Int; 3]> {
-  @shares.flat_map(share => {
-    var positions = List.filled(share.size(), [0; 3])
-    share.each_particle((at, position, _) => { positions[at] = position })
-    positions
-  })
+  var positions = List.filled(@particle_count, [0; 3])
+  for share in @shares {
+    share.each_particle((rank, position, _) => { positions[rank] = position })
+  }
+
+  positions
 }
 
 fn next_fault(edit simulation: Simulation) -> Fault? {

@@ -1,3 +1,4 @@
+import ./dealer { deal }
 import ./fixed
 import ./material { Material }
 import ./particle { Particle }
@@ -10,9 +11,7 @@ fn at(column: Int, layer: Int) -> Particle {
   Particle { position: [column * spacing, plate.top + layer * spacing + spacing / 2, 0] }
 }
 
-fn seen(particles: [Particle]) -> View {
-  lens.draw(particles.map(particle => Share.of([particle])))
-}
+fn seen(particles: [Particle]) -> View { lens.draw(deal(particles, particles.size)) }
 
 fn picture(particles: [Particle]) -> List<Text> {
   seen(particles).text.lines().map(line => Text(line[min(36, line.size)..min(41, line.size)]))

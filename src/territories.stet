@@ -1,0 +1,87 @@
+// Divides space among the threads, so that they have equal work and little jelly at their borders.
+// It cuts the jelly across its longest side, and then cuts each part in the same way.
+//
+// This only decides how fast a run is. Any thread can hold any particle, with the same result.
+import ./particle { grid_reach }
+
+pub type Territories {
+  count: Int where it >= 1,
+  cuts: List<Cut>,  // cut n comes between threads n - 1 and n
+}
+
+type Axis = Int where 0 <= it < 3
+
+// The cells from `first` on, in their order along the axis, are past the cut.
+data Cut { axis: Axis = 0, first: Int = 0 }
+
+// A cell, and how much work there is in it.
+pub data Tally { cell: [i32; 3], work: u32 }
+
+pub fn Territories.new(count: Int) -> Territories {
+  require count >= 1
+
+  Territories { count, cuts: List.filled(count, Cut {}) }
+}
+
+pub inline fn Territories.owner(self, cell: [Int; 3]) -> Int {
+  var low = 0, high = @count
+  while high - low > 1 {
+    middle = (low + high) / 2
+    cut = @cuts[middle]
+    if order(cell, cut.axis) < cut.first { high = middle } else { low = middle }
+  }
+
+  low
+}
+
+// A cell may be listed several times.
+pub fn Territories.draw(edit self, take tallies: List<Tally>) { @divide(edit tallies, 0, @count) }
+
+// Shares out the cells among the threads from `low` up to `high`.
+fn Territories.divide(edit self, edit tallies: [Tally], low: Int, high: Int) {
+  if high - low < 2 or tallies.is_empty() { return }
+  middle = (low + high) / 2
+  axis = longest_side(tallies)
+  tallies.sort_by_int(tally => tally.order(axis))
+
+  var wanted = tallies.sum(tally => Int(tally.work)) * (middle - low) / (high - low), at = 0
+  while wanted > 0 and at < tallies.size - 1 {
+    wanted -= tallies[at].work
+    at += 1
+  }
+
+  @cuts[middle] = Cut { axis, first: tallies[at].order(axis) }
+  @divide(edit tallies[..at], low, middle)
+  @divide(edit tallies[at..], middle, high)
+}
+
+// It goes by the distance from the middle on average, which a few stray drops hardly change.
+fn longest_side(tallies: [Tally]) -> Axis {
+  require tallies.size > 0
+
+  var longest = 0, spreads = [0; 3]
+  for axis in 0..3 {
+    total = tallies.sum(tally => Int(tally.cell[axis]))
+    middle = total.floor_div(tallies.size)
+    spreads[axis] = tallies.sum(tally => (Int(tally.cell[axis]) - middle).abs())
+    if spreads[axis] > spreads[longest] { longest = axis }
+  }
+
+  longest
+}
+
+// The other two axes settle ties, so that a cut can take part of a layer of cells.
+inline fn order(cell: [Int; 3], axis: Axis) -> Int {
+  var packed = 0
+  for n in 0..3 {
+    packed = packed * (2 * grid_reach) + (cell[(axis + n) % 3] + grid_reach)
+  }
+
+  packed
+}
+
+inline fn Tally.order(self, axis: Axis) -> Int { order([@cell[0], @cell[1], @cell[2]], axis) }
+
+pub fn Tally.of(cell: [Int; 3], work: Int) -> Tally {
+  Tally { cell: [i32(cell[0]), i32(cell[1]), i32(cell[2])], work: u32(work) }
+}

@@ -1,0 +1,37 @@
+type ThreadCount = Int where 1 <= it <= 9
+type Side = Int where 1 <= it <= 6
+
+fn box(x: Int, y: Int, z: Int) -> List<[Int; 3]> {
+  List.filled_by(x * y * z, n => [n % x - 2, n / x % y, n / (x * y) - 3])
+}
+
+fn drawn(cells: [[Int; 3]], threads: Int) -> Territories {
+  var territories = Territories.new(threads)
+  territories.draw(cells.map(cell => Tally.of(cell, 1)))
+  territories
+}
+
+test "each thread gets an equal part of the cells" (threads: ThreadCount, sides: [Side; 3]) {
+  cells = box(sides[0], sides[1], sides[2])
+  territories = drawn(cells, threads)
+  for thread in 0..threads {
+    owned = cells.count(cell => territories.owner(cell) == thread)
+    expect cells.size / threads <= owned <= cells.size.ceil_div(threads)
+  }
+}
+
+test "a tower is cut into floors, and a slab into quarters" {
+  tower = drawn(box(2, 16, 2), 4)
+  for cell in box(2, 16, 2) { expect tower.owner(cell) == cell[1] / 4 }
+
+  slab = drawn(box(4, 1, 6), 4)
+  for [x, y, z] in box(4, 1, 6) {
+    expect slab.owner([x, y, z]) == 2 * Int(z >= 0) + Int(x >= 0)
+  }
+}
+
+test "the corners of the grid have owners, even with no jelly" {
+  corners = [[-grid_reach; 3], [grid_reach - 1; 3]]
+  expect corners.map(cell => drawn(corners, 2).owner(cell)) == [0, 1]
+  expect corners.all(cell => 0 <= drawn([], 3).owner(cell) < 3)
+}
