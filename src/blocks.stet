@@ -43,6 +43,11 @@ pub fn origin(key: Key) -> [Int; 3] {
   ]
 }
 
+pub inline fn cell_at(key: Key, place: Place) -> [Int; 3] {
+  (first, steps) = (origin(key), steps_to(place))
+  [first[0] + steps[0], first[1] + steps[1], first[2] + steps[2]]
+}
+
 // Numbers the keys from 0, in the order that they're first seen. It's a flat hash table that's
 // never more than a quarter full.
 pub type Directory { entries: List<Entry>, pub readonly size: Size }

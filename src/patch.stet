@@ -60,9 +60,7 @@ pub fn Patch.locate(edit self, cell: [Int; 3]) -> Address {
 }
 
 pub inline fn Patch.coordinates(self, cell: Address) -> [Int; 3] {
-  (first, steps) =
-    (blocks.origin(@keys[Int(cell) / block_nodes]), steps_to(Int(cell) % block_nodes))
-  [first[0] + steps[0], first[1] + steps[1], first[2] + steps[2]]
+  blocks.cell_at(@keys[Int(cell) / block_nodes], Int(cell) % block_nodes)
 }
 
 // Keeps the blocks that a cell reaches, now that it has a particle.

@@ -1,10 +1,12 @@
 // Turns a cook's measurements into particles and into the grid's units, with integers only.
+import ./blocks { side_bits }
 import ./fixed { Fraction, one }
 import ./material { Material, Stiffness }
 import ./mould { Mould }
 import ./particle { Coordinate, Particle }
 import ./plate
 import ./simulation { Physics }
+import ./spline { cell_of }
 
 // These ranges are far wider than any dessert, and keep the conversions below within 128 bits.
 pub type Length = Int where 1 <= it <= 10_000        // in millimeters
@@ -122,17 +124,44 @@ fn fall_time(millimeters: Int) -> Duration {
 
 fn nearest(dividend: i128, divisor: i128) -> Int { Int((dividend + divisor / 2) / divisor) }
 
-// Fills the mould, and turns it out above the middle of the plate.
-pub fn Setup.particles(self) -> List<Particle> {
+// Fills the mould, and turns it out above the middle of the plate. It visits the particles block by
+// block, in the order of their keys, so that they needn't all be held and sorted.
+pub fn Setup.each_particle(self, visit: fn(Particle)) {
   base = plate.top + nearest(i128(@recipe.drop) * 1000 * one, @cell)
-  var particles = List<Particle>()
-  @recipe.mould.each_point(@across, @layers, (x, y, z) => {
-    position: [Coordinate; 3] = [x * spacing / 2, base + y * spacing / 2, z * spacing / 2]
-    particles.push(Particle { position, velocity: [@nudge, 0, 0] })
-  })
-
-  particles
+  (upward, sideways) = (points_by_block(1, @layers, base), points_by_block(1 - @across, @across, 0))
+  for ys in upward {
+    for xs in sideways {
+      for zs in sideways { @each_particle_among(xs, ys, zs, base, visit) }
+    }
+  }
 }
+
+// Lists `count` of the mould's points along one axis, in a group for each block that they cross.
+fn points_by_block(first: Int, count: Int, origin: Int) -> List<List<Int>> {
+  points = List.filled_by(count, n => first + 2 * n)
+  points.chunks_by(point => cell_of(placed(point, origin)) >> side_bits).map(group => copy group)
+}
+
+fn Setup.each_particle_among(
+  self,
+  xs: [Int],
+  ys: [Int],
+  zs: [Int],
+  base: Int,
+  visit: fn(Particle),
+) {
+  for y in ys {
+    for x in xs {
+      for z in zs {
+        if not @recipe.mould.has_point(@across, @layers, x, y, z) { continue }
+        position = [placed(x, 0), placed(y, base), placed(z, 0)]
+        visit(Particle { position, velocity: [@nudge, 0, 0] })
+      }
+    }
+  }
+}
+
+fn placed(point: Int, origin: Int) -> Coordinate { origin + point * spacing / 2 }
 
 // Returns how many steps it takes to land and then to settle or fall over.
 pub fn Setup.steps_to_settle(self) -> Int {

@@ -63,3 +63,20 @@ test "the ends of every range are set up or refused, and never overflow" {
   setup = Setup.new(recipe) catch _ { return }
   expect setup.steps_to_settle() > 0
 }
+
+fn Setup.particles(self) -> List<Particle> {
+  var particles = List<Particle>()
+  @each_particle(particle => particles.push(particle))
+  particles
+}
+
+test "every point of the mould is visited, by block and then by y, x and z" (drop: u8) {
+  setup = Setup.new(Recipe { ..cube, mould: each(:ring, :tiers), drop, particles: 700 })
+  places = setup.particles().map(particle => {
+    [x, y, z] = particle.position
+    (particle.block(), y, x, z)
+  })
+
+  expect places.is_sorted() and Set.of(places).size == places.size
+  expect places.size == setup.recipe.mould.count_points(setup.across, setup.layers)
+}

@@ -5,7 +5,7 @@ import ./material { Material }
 import ./particle { Particle }
 import ./share { Home, Rank, Share }
 import ./spline { particle_mass }
-import ./territories { Tally, Territories }
+import ./territories { Census, Territories }
 
 pub data Physics { material: Material, gravity: Fraction }
 
@@ -18,24 +18,22 @@ pub type Simulation {
   grid: Grid,
 }
 
-pub fn Simulation.new(
-  take particles: List<Particle>,
-  physics: Physics,
-  threads: Int,
-) -> Simulation {
+// `fill` is called twice, and has to visit the same particles each time, block by block.
+pub fn Simulation.new(physics: Physics, threads: Int, fill: fn(fn(Particle))) -> Simulation {
   require threads >= 1
 
-  particles.sort_by_int(particle => particle.block())
+  var census = Census.new(), territories = Territories.new(threads)
+  fill(particle => census.add(particle.cell()))
+  particle_count = census.particles
+  territories.draw(census.into_tallies())
 
-  var territories = Territories.new(threads)
-  territories.draw(particles.map(particle => Tally.of(particle.cell(), 1)))
+  var shares = List.filled_by(threads, _ => Share.new(particle_count / threads)), rank: Rank = 0
+  fill(particle => {
+    shares[territories.owner(particle.cell())].add(rank, particle)
+    rank += 1
+  })
 
-  var shares = List.filled_by(threads, _ => Share.new(particles.size / threads))
-  for rank, particle in particles {
-    shares[territories.owner(particle.cell())].add(Rank(rank), particle)
-  }
-
-  Simulation { shares, particle_count: particles.size, physics, grid: Grid.new() }
+  Simulation { shares, particle_count, physics, grid: Grid.new() }
 }
 
 // A failure is the same on any number of threads, since it's that of the particle that ranks first.

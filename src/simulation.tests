@@ -10,9 +10,16 @@ type ThreadCount = Int where 1 <= it <= 40
 const jelly = Material { shear: one / 16, bulk: one / 4, creep: one / 20 }
 const physics = Physics { material: jelly, gravity: one / 1000 }
 
+fn started(particles: [Particle], laws: Physics, threads: Int) -> Simulation {
+  in_order = particles.sorted_by(particle => particle.block())
+  Simulation.new(laws, threads, add => {
+    for particle in in_order { add(particle) }
+  })
+}
+
 // Returns the particles after some steps, or the step that failed and why.
 fn outcome(particles: [Particle], threads: Int, steps: Int) -> (List<Particle>, (Int, Fault)?) {
-  var simulation = Simulation.new(copy particles, physics, threads)
+  var simulation = started(particles, physics, threads)
   for step in 0..steps - 1 {
     simulation.step() catch fault { return ([], (step, fault)) }
   }
@@ -72,7 +79,7 @@ test "so is each step of cells with any number of particles, and any strain" (se
 
 fn expect_plain_steps(particles: [Particle], threads: Int) {
   var expected = particles.sorted_by(particle => particle.block())
-  var simulation = Simulation.new(copy expected, physics, threads)
+  var simulation = started(expected, physics, threads)
   for _ in 0..3 {
     expected = plain.step(expected, jelly, physics.gravity) catch fault {
       expect next_fault(edit simulation) == fault
@@ -106,7 +113,7 @@ test "jelly in the air falls as one, and isn't strained" {
 
 test "jelly lands on the plate, and doesn't fall through" {
   dropped = Particle { position: [0, 5 * one, 0], velocity: [0, -one / 8, 0] }
-  var simulation = Simulation.new([dropped], physics, 1), lowest = 5 * one
+  var simulation = started([dropped], physics, 1), lowest = 5 * one
   for _ in 0..300 {
     simulation.step()
     lowest = min(lowest, simulation.positions()[0][1])
@@ -133,7 +140,7 @@ test "a number that doesn't fit stops the run at that step" {
 
   squeezed = Particle { position: [0, 9 * one, 0], affine: [[-one / 5, 0, 0], [0; 3], [0; 3]] }
   stiff = Physics { material: Material { ..jelly, bulk: 8 * one }, gravity: 0 }
-  expect Simulation.new([squeezed], stiff, 1).step() fails Fault.overstressed
+  expect started([squeezed], stiff, 1).step() fails Fault.overstressed
 }
 
 // Pulls the halves of a weightless bar apart, and returns the widest gap along it after a while.
@@ -144,7 +151,7 @@ fn gap_after_pull(speed: Fraction) -> Int {
     Particle { position, velocity: [if x < 0 { -speed } else { speed }, 0, 0] }
   })
 
-  var simulation = Simulation.new(bar, Physics { ..physics, gravity: 0 }, 2)
+  var simulation = started(bar, Physics { ..physics, gravity: 0 }, 2)
   for _ in 0..200 { simulation.step() }
   xs = simulation.positions().map(position => position[0]).sorted()
   List.filled_by(xs.size - 1, i => xs[i + 1] - xs[i]).max() else panic("the bar has particles")

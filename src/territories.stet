@@ -2,6 +2,7 @@
 // It cuts the jelly across its longest side, and then cuts each part in the same way.
 //
 // This only decides how fast a run is. Any thread can hold any particle, with the same result.
+import ./blocks { Key, block_nodes, key_of, place_of }
 import ./particle { grid_reach }
 
 pub type Territories {
@@ -82,6 +83,43 @@ inline fn order(cell: [Int; 3], axis: Axis) -> Int {
 
 inline fn Tally.order(self, axis: Axis) -> Int { order([@cell[0], @cell[1], @cell[2]], axis) }
 
-pub fn Tally.of(cell: [Int; 3], work: Int) -> Tally {
-  Tally { cell: [i32(cell[0]), i32(cell[1]), i32(cell[2])], work: u32(work) }
+// Fetching and delivering a cell's nodes takes about as long as moving this many particles.
+const work_of_a_cell = 2
+
+pub fn Tally.of(cell: [Int; 3], particles: Int) -> Tally {
+  Tally { cell: [i32(cell[0]), i32(cell[1]), i32(cell[2])], work: u32(particles + work_of_a_cell) }
+}
+
+// Tallies particles that come block by block.
+pub type Census {
+  pub readonly particles: Size = 0,
+  tallies: List<Tally> = [],
+  block: Key = 0,
+  counts: [Int; block_nodes] = [0; block_nodes],  // for that block's cells
+}
+
+pub fn Census.new() -> Census { Census {} }
+
+pub fn Census.add(edit self, cell: [Int; 3]) {
+  [x, y, z] = cell
+  if key_of(x, y, z) != @block {
+    @close_block()
+    @block = key_of(x, y, z)
+  }
+
+  @counts[place_of(x, y, z)] += 1
+  @particles += 1
+}
+
+pub fn Census.into_tallies(take self) -> List<Tally> {
+  @close_block()
+  @tallies
+}
+
+fn Census.close_block(edit self) {
+  for place, count in replace(edit @counts, [0; block_nodes]) {
+    if count > 0 {
+      @tallies.push(Tally.of(blocks.cell_at(@block, place), count))
+    }
+  }
 }

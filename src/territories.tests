@@ -35,3 +35,11 @@ test "the corners of the grid have owners, even with no jelly" {
   expect corners.map(cell => drawn(corners, 2).owner(cell)) == [0, 1]
   expect corners.all(cell => 0 <= drawn([], 3).owner(cell) < 3)
 }
+
+test "a census tallies each cell once" {
+  var census = Census.new()
+  for cell in [[1, 0, 0], [0, 0, 0], [1, 0, 0], [-1, 5, 0]] { census.add(cell) }
+  expect census.particles == 4
+  expect census.into_tallies()
+    == [Tally.of([0; 3], 1), Tally.of([1, 0, 0], 2), Tally.of([-1, 5, 0], 1)]
+}

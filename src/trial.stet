@@ -24,7 +24,7 @@ pub data Outcome {
 pub fn run(setup: Setup, steps: Int, threads: Int, watch: fn(Int, [Share])) -> Outcome {
   require steps >= 1, threads >= 1
 
-  var simulation = Simulation.new(setup.particles(), setup.physics, threads)
+  var simulation = Simulation.new(setup.physics, threads, add => setup.each_particle(add))
   var readings = List<Reading>(), fingerprint = Fingerprint.new()
   gauge = Gauge.new(simulation.shares)
   for step in 0..=steps {
