@@ -79,7 +79,8 @@ fn Grid.link(edit self, shares: [Share]) {
 }
 
 // A thread's particles take only shares of 0 from a node that they gave no mass. So it skips any
-// strip that it gave none, and doesn't fetch that from other threads' caches.
+// strip that it gave none, and doesn't fetch that from other threads' caches. That doesn't hold for
+// newcomers, whose mass is still in the patch that they came from.
 simd fn Part.merge(
   edit self,
   thread: Size,
@@ -95,9 +96,10 @@ simd fn Part.merge(
     bottom = blocks.origin(key)[1]
     for strip in 0..block_strips {
       var sums = patch.strip(block, strip)
-      if not has_mass(sums) { continue }
+      gave_mass = has_mass(sums)
+      if not gave_mass and not shares[thread].has_newcomers { continue }
       is_first = add_others(Holder { thread, block }, strip, shares, links, edit sums)
-      if is_first { counted = row(lane => counted[lane] +% sums[mass_at][lane]) }
+      if gave_mass and is_first { counted = row(lane => counted[lane] +% sums[mass_at][lane]) }
 
       is_in_plate = bottom + steps_to(strip * lanes)[1] <= plate.top_node
       edit velocities = @velocities.chunk(block * block_strips + strip, lanes)
@@ -110,8 +112,8 @@ simd fn Part.merge(
 
 inline fn has_mass(sums: Strip) -> Bool { rows.any(lane => sums[mass_at][lane] != 0) }
 
-// Adds the other threads' copies of a strip to a thread's own. It returns whether this is the first
-// thread with mass there, which is the one that counts it.
+// Adds the other threads' copies of a strip to a thread's own. It returns whether no earlier thread
+// has mass there, since the first that does is the one that counts it.
 inline fn add_others(
   own: Holder,
   strip: Int,

@@ -22,9 +22,13 @@ pub type Share {
   pub readonly patch: Patch,
   // Of the particles with a number that didn't fit, this is the one that ranks first.
   pub readonly first_fault: (Rank, Fault)? = none,
+  pub readonly has_newcomers: Bool = false,  // handed to it since its last step
   roster: Roster,
   specks: List<Speck> = [[0; 4]],  // these two are by number
   ranks: List<Rank> = [0],
+  spare: List<Number> = [],  // of particles that it has handed over
+  // The cells that they left, whose blocks are kept until their sums are merged.
+  emptied: List<Address> = [],
   teams: List<Team> = [],
 }
 
@@ -37,12 +41,21 @@ pub fn Share.new(expected: Size) -> Share {
   share
 }
 
-pub fn Share.size(self) -> Size { @specks.size - 1 }
+pub fn Share.size(self) -> Size { @specks.size - 1 - @spare.size }
 
 pub fn Share.add(edit self, rank: Rank, particle: Particle) {
-  @specks.push(packed(particle))
+  @enter(@store(rank, packed(particle)), particle)
+}
+
+fn Share.store(edit self, rank: Rank, kept: Speck) -> Number {
+  if @spare.pop() is some(number) {
+    (@specks[Int(number)], @ranks[Int(number)]) = (kept, rank)
+    return number
+  }
+
+  @specks.push(kept)
   @ranks.push(rank)
-  @enter(Number(@size()), particle)
+  Number(@specks.size - 1)
 }
 
 fn packed(particle: Particle) -> Speck {
@@ -53,9 +66,13 @@ fn packed(particle: Particle) -> Speck {
 // Lists a particle in its cell, and scatters it.
 simd fn Share.enter(edit self, number: Number, particle: Particle) {
   cell = @patch.locate(particle.cell())
+  @enroll(number, cell)
+  scatter.add_particle(edit @patch.sums, @patch.stencil(cell), particle)
+}
+
+fn Share.enroll(edit self, number: Number, cell: Address) {
   @roster.add(number, cell)
   if @roster.counts[Int(cell)] == 1 { @patch.occupy(cell) }
-  scatter.add_particle(edit @patch.sums, @patch.stencil(cell), particle)
 }
 
 fn Share.leave(edit self, number: Number, cell: Address) {
@@ -63,16 +80,38 @@ fn Share.leave(edit self, number: Number, cell: Address) {
   if @roster.counts[Int(cell)] == 0 { @patch.vacate(cell) }
 }
 
+// Gives an occupied cell's particles to another share. What they've scattered stays in this patch,
+// since the grid is the same whichever patch it comes from.
+pub fn Share.hand_over(edit self, cell: Address, edit other: Share) {
+  new_cell = other.patch.locate(@patch.coordinates(cell))
+  while @roster.firsts[Int(cell)] != nobody {
+    number = @roster.firsts[Int(cell)]
+    other.enroll(other.store(@ranks[Int(number)], @specks[Int(number)]), new_cell)
+    @roster.remove(number, cell)
+    @spare.push(number)
+  }
+
+  @emptied.push(cell)
+  other.has_newcomers = true
+}
+
+// Visits each occupied cell, with where it is and how many particles it has.
+pub inline fn Share.each_cell(self, visit: fn(Address, [Int; 3], Int)) {
+  for cell, count in @roster.counts {
+    if count > 0 {
+      visit(Address(cell), @patch.coordinates(Address(cell)), count)
+    }
+  }
+}
+
 // Visits each particle in no set order, with its rank, its position and whether it's torn.
 pub inline fn Share.each_particle(self, visit: fn(Int, [Int; 3], Bool)) {
-  for cell, count in @roster.counts {
-    if count == 0 { continue }
-    start = @patch.coordinates(Address(cell))
-    @roster.each_in(Address(cell), number => {
+  @each_cell((cell, start, _) => {
+    @roster.each_in(cell, number => {
       kept = @specks[Int(number)]
       visit(@ranks[Int(number)], position_of(kept, start), speck.is_torn(kept))
     })
-  }
+  })
 }
 
 inline fn position_of(kept: Speck, cell: [Int; 3]) -> [Int; 3] {
@@ -113,6 +152,8 @@ pub simd fn Share.foresee(
 // If there's a `first_fault` afterward, the step is only partly done.
 pub fn Share.step(edit self, velocities: [Velocity], material: Material) {
   @patch.clear_sums()
+  while @emptied.pop() is some(cell) { @patch.vacate(cell) }
+  @has_newcomers = false
   teams.pick(@roster, edit @teams)
 
   var batch = Batch.new()

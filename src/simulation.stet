@@ -3,9 +3,10 @@ import ./fixed { Fraction }
 import ./grid { Grid }
 import ./material { Material }
 import ./particle { Particle }
+import ./patch { Address }
 import ./share { Home, Rank, Share }
 import ./spline { particle_mass }
-import ./territories { Census, Territories }
+import ./territories { Census, Tally, Territories }
 
 pub data Physics { material: Material, gravity: Fraction }
 
@@ -16,6 +17,8 @@ pub type Simulation {
   pub readonly most_blocks: Size = 0,  // the largest that the grid has been
   physics: Physics,
   grid: Grid,
+  territories: Territories,
+  steps: Size = 0,
 }
 
 // `fill` is called twice, and has to visit the same particles each time, block by block.
@@ -33,7 +36,7 @@ pub fn Simulation.new(physics: Physics, threads: Int, fill: fn(fn(Particle))) ->
     rank += 1
   })
 
-  Simulation { shares, particle_count, physics, grid: Grid.new() }
+  Simulation { shares, particle_count, physics, grid: Grid.new(), territories }
 }
 
 // A failure is the same on any number of threads, since it's that of the particle that ranks first.
@@ -58,7 +61,34 @@ pub fn Simulation.step_showing(edit self, visit: fn(Particle)) {
   @move_particles()
 }
 
+// Jelly that has moved for this long is worth sharing out again, which takes about one step.
+const steps_between_redraws = 128
+
+// Gives each cell to one thread, and each thread a compact and equal part of the jelly as it is
+// now.
+fn Simulation.redraw(edit self) {
+  var tallies = List<Tally>()
+  for share in @shares {
+    share.each_cell((_, at, particles) => tallies.push(Tally.of(at, particles)))
+  }
+
+  @territories.draw(tallies)
+  for thread in 0..@shares.size {
+    var strays = List<(Address, Int)>()
+    @shares[thread].each_cell((cell, at, _) => {
+      owner = @territories.owner(at)
+      if owner != thread { strays.push((cell, owner)) }
+    })
+
+    for (cell, owner) in strays {
+      @shares.edit_two(thread, owner, (from, to) => from.hand_over(cell, edit to))
+    }
+  }
+}
+
 fn Simulation.merge(edit self) {
+  @steps += 1
+  if @steps % steps_between_redraws == 0 and @shares.size > 1 { @redraw() }
   @grid.merge(@shares, @physics.gravity)
   @most_blocks = max(@most_blocks, @grid.block_count())
   if @grid.mass() != @particle_count * particle_mass {

@@ -94,6 +94,29 @@ fn expect_plain_steps(particles: [Particle], threads: Int) {
   }
 }
 
+test "sharing the jelly out again changes nothing, and leaves each cell with one thread" (
+  seed: u64,
+  threads: ThreadCount,
+) {
+  particles = plain.cloud(seed, 40, 2, one / 4)
+  var alone = started(particles, physics, 1), shared_out = started(particles, physics, threads)
+  for _ in 0..4 {
+    fault = next_fault(edit alone)
+    expect next_fault(edit shared_out) == fault
+    if fault is not none { return }
+    expect shared_out.grid.block_count() == alone.grid.block_count()
+
+    // Forgetting the cuts makes them turn, so that whole cells are handed over too.
+    shared_out.territories = Territories.new(threads)
+    shared_out.redraw()
+    expect shared_out.positions() == alone.positions()
+    expect shared_out.shares.sum(share => share.size()) == particles.size
+    for thread, share in shared_out.shares {
+      share.each_cell((_, at, _) => { expect shared_out.territories.owner(at) == thread })
+    }
+  }
+}
+
 test "wild particles end the same way on any number of threads" (seed: u64, threads: ThreadCount) {
   particles = plain.cloud(seed, 30, 3, each(one / 2, one))
   expect outcome(particles, threads, 6) == outcome(particles, 1, 6)

@@ -42,7 +42,7 @@ pub fn Territories.draw(edit self, take tallies: List<Tally>) { @divide(edit tal
 fn Territories.divide(edit self, edit tallies: [Tally], low: Int, high: Int) {
   if high - low < 2 or tallies.is_empty() { return }
   middle = (low + high) / 2
-  axis = longest_side(tallies)
+  axis = longest_side(tallies, @cuts[middle].axis)
   tallies.sort_by_int(tally => tally.order(axis))
 
   var wanted = tallies.sum(tally => Int(tally.work)) * (middle - low) / (high - low), at = 0
@@ -57,18 +57,19 @@ fn Territories.divide(edit self, edit tallies: [Tally], low: Int, high: Int) {
 }
 
 // It goes by the distance from the middle on average, which a few stray drops hardly change.
-fn longest_side(tallies: [Tally]) -> Axis {
+// Turning a cut moves half of its jelly, so the present axis stays unless another is a quarter
+// longer.
+fn longest_side(tallies: [Tally], present: Axis) -> Axis {
   require tallies.size > 0
 
   var longest = 0, spreads = [0; 3]
   for axis in 0..3 {
-    total = tallies.sum(tally => Int(tally.cell[axis]))
-    middle = total.floor_div(tallies.size)
+    middle = tallies.sum(tally => Int(tally.cell[axis])).floor_div(tallies.size)
     spreads[axis] = tallies.sum(tally => (Int(tally.cell[axis]) - middle).abs())
     if spreads[axis] > spreads[longest] { longest = axis }
   }
 
-  longest
+  if 4 * spreads[longest] > 5 * spreads[present] { longest } else { present }
 }
 
 // The other two axes settle ties, so that a cut can take part of a layer of cells.

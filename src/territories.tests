@@ -43,3 +43,11 @@ test "a census tallies each cell once" {
   expect census.into_tallies()
     == [Tally.of([0; 3], 1), Tally.of([1, 0, 0], 2), Tally.of([-1, 5, 0], 1)]
 }
+
+test "a cut only turns if the jelly is much longer another way" {
+  var territories = drawn(box(2, 8, 2), 2)
+  territories.draw(box(8, 7, 2).map(cell => Tally.of(cell, 1)))
+  expect territories.cuts[1].axis == 1
+  territories.draw(box(8, 4, 2).map(cell => Tally.of(cell, 1)))
+  expect territories.cuts[1].axis == 0
+}
