@@ -91,11 +91,19 @@ pub simd fn Batch.load(edit self, specks: [Speck]) {
   }
 }
 
-// It returns false if a particle has a fault. A round's two stages are kept apart, so that one
-// needn't wait for the other.
+// It returns false if a particle has a fault. Each stage has its own loop, so that the processor
+// can start on the next round while it waits for the last one's results.
 pub fn Batch.advance(edit self, material: Material) -> Bool {
   for at in 0..@size {
     if not @rounds[at].gather(@around) { return false }
+  }
+
+  for at in 0..@size {
+    if not @rounds[at].stretch() { return false }
+  }
+
+  for at in 0..@size {
+    if @rounds[at].giving_way != 0 { @rounds[at].give_way(material) }
   }
 
   for at in 0..@size {

@@ -3,7 +3,7 @@
 // The simulation measures length in grid cells and time in steps, and holds each quantity as an
 // integer count of 2^-24ths. Integer sums don't depend on their order, which is what lets any
 // number of threads arrive at the same bits.
-import ./rows { product }
+import ./rows { just_under_one, product }
 
 pub const fraction_bits = 24
 pub const one = 1 << fraction_bits
@@ -25,6 +25,14 @@ pub inline fn round_shift(n: Int, bits: Int) -> Int {
 pub inline fn rescale(n: Int) -> Int { round_shift(n, fraction_bits) }
 
 pub inline fn times(a: Int, b: Int) -> Int { rescale(product(a, b)) }
+
+// Returns `part * one / whole`, for a part that's from 0 to the whole. It's a quicker
+// `rows.divide`.
+pub inline fn ratio(part: Int, whole: Int) -> Int {
+  scale = F64(one) * just_under_one / F64(i32(whole))
+  guess = (F64(i32(part)) * scale).to_int_clamped(0, one - 1)
+  if product(guess + 1, whole) <= part * one { guess + 1 } else { guess }
+}
 
 expect times(one / 2, one / 2) == one / 4
 expect times(one / 4, 3) == 1 and times(one / 4, -3) == -1

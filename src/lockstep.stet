@@ -75,10 +75,12 @@ pub data Round {
   positions: [Row; 3] = [[0; lanes]; 3],  // from the start of the cells that they began in
   velocity: Fractions = no_fractions,
   slopes: [Fractions; 3] = [no_fractions; 3],  // of each part of the velocity, along each axis
+  strains: Strains = [[0; lanes]; 8],
   weights: Weights = [[[0; lanes]; 3]; 3],
   // Each part of the velocity, at the middle node of each plane across x.
   planes: [[[Speed; lanes]; 3]; 3] = [[[0; lanes]; 3]; 3],
-  leaving: u8 = 0,  // a bit for each particle that has left its cell
+  giving_way: u8 = 0,  // a bit for each particle that creeps or is torn
+  leaving: u8 = 0,     // a bit for each particle that has left its cell
 }
 
 inline fn Round.is_in_use(self, lane: Int) -> Bool { @numbers[lane] != nobody }
@@ -100,8 +102,8 @@ inline fn Round.flow(self, lane: Int) -> Gradient {
   flow
 }
 
-// Together, this and `advance` do what `gather.advance` does. Each returns false if that would fail
-// for any of the particles, other than by leaving the grid.
+// This, `stretch`, `give_way` and `advance` do what `gather.advance` does. A stage returns false if
+// that would fail for any of the particles, other than by leaving the grid.
 pub simd fn Round.gather(edit self, around: Around) -> Bool {
   offsets = offsets_of([@specks[0], @specks[1], @specks[2]])
   var weights: Weights = [[[0; lanes]; 3]; 3]
@@ -132,66 +134,54 @@ pub simd fn Round.gather(edit self, around: Around) -> Bool {
   keep_if_fitting(velocity, edit @velocity)
 }
 
-pub simd fn Round.advance(edit self, material: Material) -> Bool {
-  var strains: Strains = [[0; lanes]; 8]
-  if not @deform(edit strains, material) or not @push_back(strains, material) { return false }
-  @move(strains)
-  @prepare_to_scatter()
-  @leaving = rows.mask(lane => not @stays(lane))
-  true
-}
-
-inline fn Round.deform(self, edit strains: Strains, material: Material) -> Bool {
+pub simd fn Round.stretch(edit self) -> Bool {
   var before: [[Fraction; lanes]; 8] = [[0; lanes]; 8]
   for lane in 0..lanes {
     numbers = speck.strain_of(@speck(lane)).numbers()
     for n in 0..8 { before[n][lane] = numbers[n] }
   }
 
+  var has_fault = [0; lanes]
   for lane in 0..lanes {
-    numbers = Strain.of_numbers(n => before[n][lane]).carried(@flow(lane)).numbers()
-    for n in 0..8 { strains[n][lane] = numbers[n] }
+    strain = Strain.of_numbers(n => before[n][lane]).carried(@flow(lane))
+    for n in 0..8 { @strains[n][lane] = strain.numbers()[n] }
+    has_fault[lane] = if is_unstable(@flow(lane)) | strain.is_crushed() { 1 } else { 0 }
   }
 
-  if rows.any(lane => is_unstable(@flow(lane))) { return false }
-  if rows.any(lane => strain_in(strains, lane).is_crushed()) { return false }
-  if rows.any(lane => strain_in(strains, lane).is_giving_way()) { give_way(edit strains, material) }
+  @giving_way = rows.mask(lane => @strain(lane).is_giving_way())
+  not rows.any(lane => has_fault[lane] != 0)
+}
+
+inline fn Round.strain(self, lane: Int) -> Strain { Strain.of_numbers(n => @strains[n][lane]) }
+
+pub simd fn Round.give_way(edit self, material: Material) {
+  var has_room = [0; lanes]
+  for lane in 0..lanes {
+    strain = @strain(lane)
+    (before, after) = (strain.numbers(), strain.given_way(material).numbers())
+    for n in 0..8 {
+      @strains[n][lane] = if strain.is_giving_way() { after[n] } else { before[n] }
+    }
+
+    has_room[lane] = if speck.has_room_for(@strain(lane)) { 1 } else { 0 }
+  }
+
+  if rows.any(lane => has_room[lane] == 0) { panic("a strain is past its largest") }
+}
+
+pub simd fn Round.advance(edit self, material: Material) -> Bool {
+  if not @push_back(material) { return false }
+  @move()
+  @prepare_to_scatter()
+  @leaving = rows.mask(lane => not @stays(lane))
   true
 }
 
-inline fn strain_in(strains: Strains, lane: Int) -> Strain {
-  Strain.of_numbers(n => strains[n][lane])
-}
-
-inline fn give_way(edit strains: Strains, material: Material) {
-  var given = [[0; lanes]; 8]
-  for lane in 0..lanes {
-    strain = strain_in(strains, lane)
-    (before, after) = (strain.numbers(), strain.given_way(material).numbers())
-    for n in 0..8 {
-      given[n][lane] = if strain.is_giving_way() { after[n] } else { before[n] }
-    }
-  }
-
-  var is_too_large = false
-  for lane in 0..lanes {
-    has_room = speck.has_room_for(Strain.of_numbers(n => given[n][lane]))
-    for n in 0..7 {
-      strains[n][lane] = if has_room { given[n][lane] } else { 0 }
-    }
-
-    strains[7][lane] = Int(given[7][lane] != 0)
-    is_too_large |= not has_room
-  }
-
-  if is_too_large { panic("a strain is past its largest") }
-}
-
 // Takes the stress off the flow.
-inline fn Round.push_back(edit self, strains: Strains, material: Material) -> Bool {
+inline fn Round.push_back(edit self, material: Material) -> Bool {
   var affine = [[[0; lanes]; 3]; 3]
   for lane in 0..lanes {
-    stress = strain_in(strains, lane).stress(material)
+    stress = @strain(lane).stress(material)
     for c in 0..3 {
       for axis in 0..3 {
         affine[c][axis][lane] = @slopes[c][axis][lane] - stress[axis][c]
@@ -206,14 +196,14 @@ inline fn Round.push_back(edit self, strains: Strains, material: Material) -> Bo
   true
 }
 
-inline fn Round.move(edit self, strains: Strains) {
+inline fn Round.move(edit self) {
   for c in 0..3 {
     @positions[c] = row(lane => speck.inside(@speck(lane), c) + @velocity[c][lane])
   }
 
   for lane in 0..lanes {
     position = [@positions[0][lane], @positions[1][lane], @positions[2][lane]]
-    packed = speck.pack(position, strain_in(strains, lane))
+    packed = speck.pack(position, @strain(lane))
     for n in 0..4 { @specks[n][lane] = packed[n] }
   }
 }

@@ -7,8 +7,8 @@
 //
 // Vector code runs these rules on eight particles at once, so they choose values and skip no work.
 import ./fault { Fault }
-import ./fixed { Fraction, one, rescale, round_shift, times }
-import ./rows { divide, product, square_root }
+import ./fixed { Fraction, one, ratio, rescale, round_shift, times }
+import ./rows { product, square_root }
 
 // These two are sizes of a Shear. A pull that lengthens a bar by 1% makes one of about 1.2%.
 const yield_strain = one / 4
@@ -101,7 +101,7 @@ pub inline fn Strain.given_way(self, material: Material) -> Strain {
 
   grip = max(yield_strain - grip_loss * @swelling, 0)
   kept = min(size - crept, if is_torn & is_pulled { grip } else { largest_shear })
-  shear = @shear.scaled(divide(kept * one, max(size, 1)))
+  shear = @shear.scaled(ratio(kept, max(size, 1)))
   Strain { shear, swelling: @swelling, drawn_out, is_torn }
 }
 

@@ -48,7 +48,7 @@ pub inline fn square_root(n: Int) -> Int {
 }
 
 // This takes off far more than a float's roundings can add, and far less than one part in 2^30.
-const just_under_one = 1.0 - 1.0 / F64(1 << 40)
+pub const just_under_one = 1.0 - 1.0 / F64(1 << 40)
 
 // Takes a record of four numbers for each lane, and returns a row for each of the four.
 pub inline fn from_records(record: fn(Int) -> [Int; 4]) -> [Row; 4] {

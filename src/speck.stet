@@ -29,19 +29,11 @@ pub inline fn pack(position: [Int; 3], strain: Strain) -> Speck {
 
 // Says whether a strain is small enough to pack, as it is once the jelly has given way.
 pub inline fn has_room_for(strain: Strain) -> Bool {
-  Shear { xx, yy, xy, xz, yz } = strain.shear
-  is_entry(xx)
-    & is_entry(yy)
-    & is_entry(xy)
-    & is_entry(xz)
-    & is_entry(yz)
-    & (strain.swelling >= -one)
-    & (strain.swelling < one)
-    & (strain.drawn_out >= 0)
-    & (strain.drawn_out < one)
+  Strain { shear, swelling, drawn_out, .. } = strain
+  var bits = drawn_out | ((swelling + one) >> 1)
+  for entry in [shear.xx, shear.yy, shear.xy, shear.xz, shear.yz] { bits |= entry + one / 2 }
+  bits >> fraction_bits == 0
 }
-
-inline fn is_entry(n: Int) -> Bool { (n >= -one / 2) & (n < one / 2) }
 
 pub inline fn inside(speck: Speck, axis: Int) -> Inside { speck[axis] & (one - 1) }
 

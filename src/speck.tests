@@ -13,3 +13,5 @@ test "a speck gives back what was packed" (position: [Int; 3], entries: [Entry; 
 
 expect not has_room_for(Strain { shear: Shear { yz: one / 2 } })
 expect not has_room_for(Strain { swelling: -one - 1 })
+expect not has_room_for(Strain { swelling: one }) and not has_room_for(Strain { drawn_out: one })
+expect not has_room_for(Strain { shear: Shear { xx: -one / 2 - 1 } })
