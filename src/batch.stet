@@ -21,7 +21,7 @@ type Nodes = [Address; 32 * lanes]
 pub type Batch {
   nodes: Nodes = [0; 32 * lanes],
   around: Around = [[[0; lanes]; 3]; stencil_nodes],
-  rounds: [Round; most_rounds] = [Round {}; most_rounds],
+  rounds: [Round; most_rounds + 1] = [Round {}; most_rounds + 1],  // the last only has numbers
   size: Int where 0 <= it <= most_rounds = 0,
 }
 
@@ -39,20 +39,28 @@ pub simd fn Batch.locate(edit self, cells: [Address; lanes], patch: Patch) {
   }
 }
 
-// Takes particles from the front of each lane's list, and returns whether any are left.
-pub fn Batch.call_up(edit self, edit fronts: [Number; lanes], next: [Number]) -> Bool {
+// Takes particles from each lane's list, starting with `fronts`, and returns where the next batch
+// starts if any are left. It asks the cache for their specks, which arrive while `fetch` runs.
+pub fn Batch.call_up(
+  edit self,
+  fronts: [Number; lanes],
+  next: [Number],
+  specks: [Speck],
+) -> [Number; lanes]? {
+  @rounds[0].numbers = fronts
   @size = 0
   loop {
-    edit numbers = @rounds[@size].numbers
     var anybody = nobody
     for lane in 0..lanes {
-      numbers[lane] = fronts[lane]
-      fronts[lane] = next[Int(fronts[lane])]
-      anybody |= fronts[lane]
+      number = Int(@rounds[@size].numbers[lane])
+      specks.prefetch(number)
+      @rounds[@size + 1].numbers[lane] = next[number]
+      anybody |= next[number]
     }
 
     @size += 1
-    if anybody == nobody or @size == most_rounds { return anybody != nobody }
+    if anybody == nobody { return none }
+    if @size == most_rounds { return @rounds[most_rounds].numbers }
   }
 }
 

@@ -161,9 +161,9 @@ pub fn Share.step(edit self, velocities: [Velocity], material: Material) {
     cells = copy @teams[at].cells
     var fronts = copy @teams[at].firsts
     batch.locate(cells, @patch)
-    batch.fetch(velocities)
     loop {
-      has_more = batch.call_up(edit fronts, @roster.next)
+      rest = batch.call_up(fronts, @roster.next, @specks)
+      batch.fetch(velocities)
       batch.load(@specks)
       if batch.advance(material) {
         batch.store(edit @specks)
@@ -174,7 +174,7 @@ pub fn Share.step(edit self, velocities: [Velocity], material: Material) {
         if @first_fault is none { panic("the vector code found a fault that isn't there") }
       }
 
-      if not has_more { break }
+      fronts = rest else break
     }
   }
 }
