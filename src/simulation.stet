@@ -49,13 +49,20 @@ pub fn Simulation.step(edit self) {
 // Takes a step, and shows the whole of each particle after it, in order. That's far slower.
 pub fn Simulation.step_showing(edit self, visit: fn(Particle)) {
   @merge()
-  var homes = List.filled(@particle_count, (0, Home {}))
-  for thread, share in @shares {
-    share.each_home((rank, home) => { homes[Int(rank)] = (thread, home) })
-  }
 
-  for (thread, home) in homes {
-    visit(@shares[thread].foresee(home, @grid.velocities(thread), @physics.material))
+  // Finding an eighth of them at a time keeps this from being the peak of the run's memory.
+  var homes = List.filled(@particle_count / 8 + 1, (0, Home {}))
+  for first in 0..@particle_count by homes.size {
+    end = min(first + homes.size, @particle_count)
+    for thread, share in @shares {
+      share.each_home((rank, home) => {
+        if first <= Int(rank) < end { homes[Int(rank) - first] = (thread, home) }
+      })
+    }
+
+    for (thread, home) in homes[..end - first] {
+      visit(@shares[thread].foresee(home, @grid.velocities(thread), @physics.material))
+    }
   }
 
   @move_particles()
