@@ -43,17 +43,38 @@ fn Territories.divide(edit self, edit tallies: [Tally], low: Int, high: Int) {
   if high - low < 2 or tallies.is_empty() { return }
   middle = (low + high) / 2
   axis = longest_side(tallies, @cuts[middle].axis)
-  tallies.sort_by_int(tally => tally.order(axis))
-
-  var wanted = tallies.sum(tally => Int(tally.work)) * (middle - low) / (high - low), at = 0
-  while wanted > 0 and at < tallies.size - 1 {
-    wanted -= tallies[at].work
-    at += 1
-  }
-
-  @cuts[middle] = Cut { axis, first: tallies[at].order(axis) }
+  wanted = tallies.sum(tally => Int(tally.work)) * (middle - low) / (high - low)
+  at = split(edit tallies, axis, wanted)
+  first = if tallies.get(at) is some(tally) { tally.order(axis) } else { Int.max_value() }
+  @cuts[middle] = Cut { axis, first }
   @divide(edit tallies[..at], low, middle)
   @divide(edit tallies[at..], middle, high)
+}
+
+// Returns how many of the first cells along an axis it takes to make up the work that's wanted. It
+// moves those to the front, followed by the next one. This is a quickselect, and needs no memory.
+fn split(edit tallies: [Tally], axis: Axis, wanted: Int) -> Int {
+  var low = 0, high = tallies.size, missing = wanted
+  while low < high {
+    tallies.swap((low + high) / 2, high - 1)
+    pivot = tallies[high - 1].order(axis)
+    var at = low, work = 0
+    for n in low..high - 1 {
+      if tallies[n].order(axis) >= pivot { continue }
+      work += tallies[n].work
+      tallies.swap(n, at)
+      at += 1
+    }
+
+    tallies.swap(at, high - 1)
+    if work >= missing {
+      high = at
+    } else {
+      (low, missing) = (at + 1, missing - work - tallies[at].work)
+    }
+  }
+
+  low
 }
 
 // It goes by the distance from the middle on average, which a few stray drops hardly change.

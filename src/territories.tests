@@ -51,3 +51,13 @@ test "a cut only turns if the jelly is much longer another way" {
   territories.draw(box(8, 4, 2).map(cell => Tally.of(cell, 1)))
   expect territories.cuts[1].axis == 0
 }
+
+test "a split is where sorting would put it" (cells: List<(i8, u8)>, wanted: u16) {
+  var tallies = cells.map(((y, particles)) => Tally.of([0, y, 0], particles))
+  at = split(edit tallies, 1, wanted)
+  heights = tallies.map(tally => tally.cell[1])
+  expect heights[..at].sorted() == heights.sorted()[..at]
+    and heights.get(at) == heights.sorted().get(at)
+  expect at == tallies.size or tallies[..at].sum(tally => Int(tally.work)) >= wanted
+  expect at == 0 or tallies[..at - 1].sum(tally => Int(tally.work)) < wanted
+}
