@@ -32,8 +32,8 @@
 - A setup is refused if its step is so short that rounding would change gravity by over 1.5%, or so
   long that its forces don't fit. Any other `--step` is tried, even one that's longer than the safe one.
 - The ranges of the options, which `--help` gives, come from the number scaling.
-- `--threads` sets how many shares the work is cut into, up to 256. They run on no more threads than
-  there are cores.
+- `--threads` is capped at 256. The work is cut into that many shares, or twice as many if there's
+  plenty of it, and they run on no more threads than there are cores.
 - The jelly is easier to compress than a real one, which would need far shorter steps. Its bulk
   modulus grows with its firmness, its height, the drop and the nudge.
 - The plate is endless and rough, and not sticky.

@@ -25,18 +25,32 @@ pub type Simulation {
 pub fn Simulation.new(physics: Physics, threads: Int, fill: fn(fn(Particle))) -> Simulation {
   require threads >= 1
 
-  var census = Census.new(), territories = Territories.new(threads)
+  var census = Census.new()
   fill(particle => census.add(particle.cell()))
   particle_count = census.particles
+  count = share_count(threads, particle_count)
+  var territories = Territories.new(count)
   territories.draw(census.into_tallies())
 
-  var shares = List.filled_by(threads, _ => Share.new(particle_count / threads)), rank: Rank = 0
+  var shares = List.filled_by(count, _ => Share.new(particle_count / count)), rank: Rank = 0
   fill(particle => {
     shares[territories.owner(particle.cell())].add(rank, particle)
     rank += 1
   })
 
   Simulation { shares, particle_count, physics, grid: Grid.new(), territories }
+}
+
+// With two shares each, a thread that's held up can leave its second to another. That isn't worth
+// the extra borders if they'd be small.
+fn share_count(threads: Int, particles: Int) -> Int {
+  if threads > 1 and particles / threads >= 3000 { 2 * threads } else { threads }
+}
+
+test share_count {
+  1, 20_000  => 1
+  4, 20_000  => 8
+  16, 20_000 => 16
 }
 
 // A failure is the same on any number of threads, since it's that of the particle that ranks first.
