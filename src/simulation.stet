@@ -63,7 +63,11 @@ pub fn Simulation.step(edit self) {
 // Takes a step, and shows the whole of each particle after it, in order. That's far slower.
 pub fn Simulation.step_showing(edit self, visit: fn(Particle)) {
   @merge()
+  @foresee(visit)
+  @move_particles()
+}
 
+fn Simulation.foresee(self, visit: fn(Particle)) {
   // Finding an eighth of them at a time keeps this from being the peak of the run's memory.
   var homes = List.filled(@particle_count / 8 + 1, (0, Home {}))
   for first in 0..@particle_count by homes.size {
@@ -78,8 +82,6 @@ pub fn Simulation.step_showing(edit self, visit: fn(Particle)) {
       visit(@shares[thread].foresee(home, @grid.velocities(thread), @physics.material))
     }
   }
-
-  @move_particles()
 }
 
 // Jelly that has moved for this long is worth sharing out again, which takes about one step.

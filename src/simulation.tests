@@ -122,6 +122,25 @@ test "wild particles end the same way on any number of threads" (seed: u64, thre
   expect outcome(particles, threads, 6) == outcome(particles, 1, 6)
 }
 
+test "the vector code stops for the fault that taking the particles in order does" (
+  seed: u64,
+  threads: ThreadCount,
+) {
+  particles = plain.cloud(seed, 30, 3, each(one / 2, one))
+  var in_lockstep = started(particles, physics, threads), in_order = started(particles, physics, 1)
+  for _ in 0..6 {
+    found = next_fault(edit in_lockstep)
+    in_order.merge()
+    in_order.foresee(_ => {}) catch fault {
+      expect found == fault
+      return
+    }
+
+    expect found is none
+    in_order.move_particles()
+  }
+}
+
 test "jelly in the air falls as one, and isn't strained" {
   cloud = plain.cloud(1, 30, 2, 0).map(particle => {
     [x, y, z] = particle.position
