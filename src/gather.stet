@@ -1,5 +1,6 @@
 // The way back from the grid: each particle takes up the velocities of its nodes, moves and
-// deforms.
+// deforms. This takes one particle at a time, for the fingerprint and to name a fault, while the
+// steps themselves go through lockstep.stet.
 import ./fault { Fault }
 import ./fixed { Fraction, one }
 import ./material { Gradient, Material }

@@ -1,4 +1,3 @@
-import arrays
 import ./dealer { deal }
 import ./particle { Particle, grid_reach }
 import ./plain { PlainGrid }
@@ -22,7 +21,8 @@ fn Grid.nodes(self, shares: [Share]) -> PlainGrid {
         var sums = share.patch.strip(block, strip)
         is_first = add_others(Holder { thread, block }, strip, shares, @links, edit sums)
         for lane in 0..lanes {
-          (place, sum) = (strip * lanes + lane, arrays.map(sums, part => part[lane]))
+          (place, sum) =
+            (strip * lanes + lane, [sums[0][lane], sums[1][lane], sums[2][lane], sums[3][lane]])
           node = (x + place / 4 % 4, y + place / 16, z + place % 4)
           if not is_first { expect sum == (nodes.get(node) else [0; 4]) }
           if sum != [0; 4] { nodes[node] = sum }

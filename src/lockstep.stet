@@ -54,8 +54,7 @@ inline fn line_shares(weights: Weights, i: Int, j: Int) -> [[Share; lanes]; 3] {
   shares
 }
 
-// A particle's velocity at one of its nodes, which three slopes add to over up to a cell and a
-// half.
+// A particle's velocity at one of its nodes. Each of three slopes adds to it over up to 1.5 cells.
 type Speed = Int where -6 * one <= it <= 6 * one
 
 type Fractions = [[Fraction; lanes]; 3]
@@ -212,8 +211,17 @@ inline fn fits(n: Int) -> Bool { (n >= -one) & (n <= one) }
 
 // Returns false if any of the numbers isn't a Fraction, and what's kept is then of no use.
 inline fn keep_if_fitting(raw: [Row; 3], edit kept: Fractions) -> Bool {
+  // Numbers that fit are kept as they are, and any other is reported.
+  claim result == every n in 0..3, lane in 0..lanes { -one <= raw[n][lane] <= one }
+  claim if result {
+    every n in 0..3, lane in 0..lanes { kept[n][lane] == raw[n][lane] }
+  }
+
   var misfit = false
   for lane in 0..lanes {
+    invariant (not misfit) == every n in 0..3, k in 0..lane { -one <= raw[n][k] <= one }
+    invariant misfit or every n in 0..3, k in 0..lane { kept[n][k] == raw[n][k] }
+
     is_fit = fits(raw[0][lane]) & fits(raw[1][lane]) & fits(raw[2][lane])
     for n in 0..3 {
       kept[n][lane] = if is_fit { raw[n][lane] } else { 0 }

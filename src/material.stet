@@ -54,10 +54,10 @@ pub fn Strain.at_rest() -> Strain { Strain {} }
 // Follows one step of the flow.
 pub inline fn Strain.deform(edit self, flow: Gradient, material: Material) {
   // A tear never heals.
-  tested claim if old @is_torn { @is_torn }
+  claim if old @is_torn { @is_torn }
 
   // Jelly that's pressed together doesn't tear.
-  tested claim if @swelling <= 0 { @is_torn == old @is_torn }
+  claim if @swelling <= 0 { @is_torn == old @is_torn }
 
   if is_unstable(flow) { fail Fault.unstable }
   self = @carried(flow)
@@ -78,6 +78,8 @@ inline fn growth_of(flow: Gradient) -> Int { flow[0][0] + flow[1][1] + flow[2][2
 
 // Returns the strain that a spring would have after a step.
 pub inline fn Strain.carried(self, flow: Gradient) -> Strain {
+  claim result.is_torn == @is_torn
+
   growth = growth_of(flow)
   Strain {
     ..self,
@@ -92,6 +94,10 @@ pub inline fn Strain.is_giving_way(self) -> Bool {
 
 // Returns what's left of a strain once it has crept or torn.
 pub inline fn Strain.given_way(self, material: Material) -> Strain {
+  // These are `deform`'s claims, for the vector code, which calls its parts.
+  claim if @is_torn { result.is_torn }
+  claim if result.swelling <= 0 { result.is_torn == @is_torn }
+
   size = square_root(@shear.size_squared())
   is_pulled = @swelling > 0
   is_torn = @is_torn | (@swelling > tear_swelling) | (is_pulled & (size + @drawn_out > tear_strain))
@@ -163,7 +169,7 @@ inline fn Shear.carried(self, flow: Gradient, growth: Int) -> Shear {
 // Vectors can't divide.
 inline fn third(n: Int) -> Int {
   require -3 * one <= n <= 3 * one
-  tested claim result == n / 3
+  claim result == n / 3
 
   (product(n, (1 << 32) / 3 + 1) >> 32) - (n >> 63)
 }

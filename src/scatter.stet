@@ -1,4 +1,5 @@
-// The way to the grid: each particle hands its nodes their shares of its mass and momentum.
+// The way to the grid: each particle hands its nodes their shares of its mass and momentum. This
+// takes one particle at a time, for one that's new to its cell. The rest go through batch.stet.
 import ./fixed { round_shift }
 import ./particle { Particle }
 import ./patch { Stencil, Sums, mass_at }

@@ -87,8 +87,7 @@ fn Simulation.foresee(self, visit: fn(Particle)) {
 // Jelly that has moved for this long is worth sharing out again, which takes about one step.
 const steps_between_redraws = 128
 
-// Gives each cell to one thread, and each thread a compact and equal part of the jelly as it is
-// now.
+// Gives each cell to one share, and each share a compact and equal part of the jelly as it now is.
 fn Simulation.redraw(edit self) {
   var tallies = List<Tally>()
   for share in @shares {
