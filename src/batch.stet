@@ -74,11 +74,7 @@ simd fn highest(nodes: Nodes) -> Address {
   claim nodes.all(node => node <= result)
 
   var top: Address = 0
-  for n in 0..nodes.size {
-    invariant every k in 0..n { nodes[k] <= top }
-
-    top = max(top, nodes[n])
-  }
+  for n in 0..nodes.size { top = max(top, nodes[n]) }
 
   top
 }

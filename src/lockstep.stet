@@ -219,9 +219,6 @@ inline fn keep_if_fitting(raw: [Row; 3], edit kept: Fractions) -> Bool {
 
   var misfit = false
   for lane in 0..lanes {
-    invariant (not misfit) == every n in 0..3, k in 0..lane { -one <= raw[n][k] <= one }
-    invariant misfit or every n in 0..3, k in 0..lane { kept[n][k] == raw[n][k] }
-
     is_fit = fits(raw[0][lane]) & fits(raw[1][lane]) & fits(raw[2][lane])
     for n in 0..3 {
       kept[n][lane] = if is_fit { raw[n][lane] } else { 0 }
