@@ -95,14 +95,18 @@ fn Simulation.redraw(edit self) {
   }
 
   @territories.draw(tallies)
-  for thread in 0..@shares.size {
-    var strays = List<(Address, Int)>()
-    @shares[thread].each_cell((cell, at, _) => {
+  var strays = List.filled(@shares.size, List<(Address, Int)>())
+  for thread, share in @shares {
+    share.each_cell((cell, at, _) => {
       owner = @territories.owner(at)
-      if owner != thread { strays.push((cell, owner)) }
+      if owner != thread { strays[thread].push((cell, owner)) }
     })
+  }
 
-    for (cell, owner) in strays {
+  // They take turns, so that a share's newcomers can have the room that its own strays leave.
+  while strays.any(own => not own.is_empty()) {
+    for thread in 0..strays.size {
+      (cell, owner) = strays[thread].pop() else continue
       @shares.edit_two(thread, owner, (from, to) => from.hand_over(cell, edit to))
     }
   }
