@@ -2,8 +2,8 @@
 
 Will it stand? This tool fills a mould with particles of jelly, turns it out onto a plate with a
 small drop and a nudge, and simulates it in three dimensions by the material point method. It prints
-side views and a verdict. All of its arithmetic is in integers, so a setup gives the same bits on any
-number of threads.
+side views and a verdict. Its arithmetic is fixed-point, so a setup gives the same bits on any number
+of threads.
 
     stet build -o jelly
     ./jelly                                   # a dome of table jelly stands
@@ -53,21 +53,29 @@ resize them. Firmness is Young's modulus in pascals. `--help` lists the rest, su
 if an overflow or a runaway step stopped the run. The wobbling is plausible, but it hasn't been
 compared with a real jelly's.
 
-On a shared 4-core Xeon, 20,000 particles took 1,000 steps in about 1.3 seconds, or 2.7 on one
-thread, in 8 MB. The most that are allowed, ten million, need 1.5 GB.
+On a busy, shared 4-core Xeon, 20,000 particles took 1,000 steps in about 0.7 seconds and 5 MB, or 1.5
+seconds and 3 MB on one thread. That's with AVX-512, and AVX2 takes nearly twice as long. The most
+that are allowed, ten million, need 550 MB. slow/afternoon.sh times twenty trials.
 
 ## How it works
-Each thread scatters its particles into private tiles (src/tiles.stet). The tiles are added into
-blocks of 4 by 4 by 4 nodes, which exist only where a particle reaches (src/grid.stet). Each particle
-then gathers its new velocity (src/gather.stet) and deforms (src/material.stet). src/setup.stet turns
-millimeters and pascals into the grid's units, and src/verdict.stet decides what happened.
+Each thread holds a compact part of the jelly (src/territories.stet), and scatters it into private
+blocks of 4 by 4 by 4 nodes, which exist only where a particle reaches (src/patch.stet). The threads'
+blocks are added together (src/grid.stet). Each particle then gathers its new velocity, deforms
+(src/material.stet) and scatters again in one go, so its place and its strain are all that has to be
+kept (src/speck.stet). src/setup.stet turns millimeters and pascals into the grid's units, and
+src/verdict.stet decides what happened.
+
+Vectors move eight particles at once, each from its own cell (src/teams.stet, src/batch.stet and
+src/lockstep.stet). They can't divide integers, so a float guesses each quotient or square root, and
+integers settle it exactly (src/rows.stet).
 
 ## What's proved
 - A particle's 27 shares add up to exactly its mass, and balance at its position (to 1/512 of a
   cell). That the scatter and the merge deliver those shares is only tested, and checked as it runs.
-- The range check on a particle's velocity, flow and stress passes exactly the numbers that fit, and
-  doesn't change them.
-- Deforming a particle never heals a tear, and never tears jelly that ends up pressed together.
+- The range checks on a particle's velocity, flow and stress pass exactly the numbers that fit, and
+  don't change them.
+- The material's rules never heal a tear, and never tear jelly that ends up pressed together. That
+  the vector code applies those rules, and keeps their results between steps, is only tested.
 - The plate stops a node that moves into it, and its friction never speeds one up or turns it back.
 - Given a jelly's measurements, the verdict is "it stands" exactly when it has settled, untorn and
   upright, with at least 88% of its height and a lean of at most 15%. Measuring it, and deciding
@@ -82,8 +90,10 @@ millimeters and pascals into the grid's units, and src/verdict.stet decides what
 
 ## What's only tested
 - The merged grid equals a single plain loop's (src/plain.tests), and has no other blocks. Whole
-  steps equal the plain version's too, though that shares the material and the plate with them.
-- The output is the same on any number of threads, including the explanation of a run that stops.
+  steps equal the plain version's too, though that shares the plate with them.
+- The quotients and square roots that floats guess come out exact.
+- The output is the same on any number of threads, including the explanation of a run that stops,
+  and however the jelly is shared among them.
 - Jelly springs back, sags, topples and parts when it should, and a step that's too long is stopped
   before it can pass for a tear.
 - The speed, the moulds, the conversion of units and the drawing.
