@@ -126,7 +126,7 @@ test "the vector code stops for the fault that taking the particles in order doe
   seed: u64,
   threads: ThreadCount,
 ) {
-  particles = plain.cloud(seed, 30, 3, each(one / 2, one))
+  particles = plain.cloud(seed, 30, 3, each(one / 6, one / 2, one))
   var in_lockstep = started(particles, physics, threads), in_order = started(particles, physics, 1)
   for _ in 0..6 {
     found = next_fault(edit in_lockstep)
