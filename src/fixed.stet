@@ -26,11 +26,16 @@ pub inline fn rescale(n: Int) -> Int { round_shift(n, fraction_bits) }
 
 pub inline fn times(a: Int, b: Int) -> Int { rescale(product(a, b)) }
 
-// Returns `part * one / whole`, for a part that's from 0 to the whole. Like `rows.divide`, it
-// has a float guess the answer or one less, and settles which with integers.
+// Like `rows.divide`, this has a float guess the answer or one less, and settles which with
+// integers.
 pub inline fn ratio(part: Int, whole: Int) -> Int {
+  proved require 0 <= part <= whole, 1 <= whole <= 1 << 30
+  claim result == part * one / whole
+
   scale = F64(one) * just_under_one / F64(i32(whole))
   guess = (F64(i32(part)) * scale).to_int_clamped(0, one - 1)
+  prove guess * whole <= part * one
+  prove part * one < (guess + 2) * whole
   if product(guess + 1, whole) <= part * one { guess + 1 } else { guess }
 }
 

@@ -1,6 +1,7 @@
 // Eight particles' way through a step, with each in its own lane and its own cell.
+import cpu/simd512
 import ./fixed { Fraction, fraction_bits, one, round_shift }
-import ./material { Gradient, Material, Strain, is_unstable }
+import ./material { Gradient, Material, Strain, Stretched, are_strain_numbers, is_unstable }
 import ./patch { mass_at, stencil_nodes }
 import ./roster { Number, nobody }
 import ./rows { Row, lanes, product, row }
@@ -134,41 +135,51 @@ pub simd fn Round.gather(edit self, around: Around) -> Bool {
 }
 
 pub simd fn Round.stretch(edit self) -> Bool {
+  claim if result { @has_strains_within(8 * one) }
+  claim if result and @giving_way == 0 { @has_strains_within(one / 2) }
+
   var before: [[Fraction; lanes]; 8] = [[0; lanes]; 8]
   for lane in 0..lanes {
     numbers = speck.strain_of(@speck(lane)).numbers()
     for n in 0..8 { before[n][lane] = numbers[n] }
   }
 
-  var has_fault = [0; lanes]
+  var has_fault = [0; lanes], gives_way = [0; lanes]
   for lane in 0..lanes {
-    strain = Strain.of_numbers(n => before[n][lane]).carried(@flow(lane))
+    strain = Strain.of_numbers(eight(n => before[n][lane])).carried(@flow(lane))
     for n in 0..8 { @strains[n][lane] = strain.numbers()[n] }
     has_fault[lane] = if is_unstable(@flow(lane)) | strain.is_crushed() { 1 } else { 0 }
+    gives_way[lane] = if strain.is_giving_way() { 1 } else { 0 }
   }
 
-  @giving_way = rows.mask(lane => @strain(lane).is_giving_way())
+  @giving_way = rows.mask(lane => gives_way[lane] != 0)
   not rows.any(lane => has_fault[lane] != 0)
 }
 
-inline fn Round.strain(self, lane: Int) -> Strain { Strain.of_numbers(n => @strains[n][lane]) }
+inline fn eight(number: fn(Int) -> Int) -> [Int; 8] {
+  [number(0), number(1), number(2), number(3), number(4), number(5), number(6), number(7)]
+}
+
+inline fn numbers_in(strains: Strains, lane: Int) -> [Int; 8] { eight(n => strains[n][lane]) }
+
+pub spec fn Round.has_strains_within(self, limit: Int) -> Bool {
+  every lane in 0..lanes { are_strain_numbers(numbers_in(@strains, lane), limit) }
+}
 
 pub simd fn Round.give_way(edit self, material: Material) {
-  var has_room = [0; lanes]
+  proved require @has_strains_within(8 * one)
+  claim @has_strains_within(one / 2)
+
+  simd512.enable()
   for lane in 0..lanes {
-    strain = @strain(lane)
-    (before, after) = (strain.numbers(), strain.given_way(material).numbers())
-    for n in 0..8 {
-      @strains[n][lane] = if strain.is_giving_way() { after[n] } else { before[n] }
-    }
-
-    has_room[lane] = if speck.has_room_for(@strain(lane)) { 1 } else { 0 }
+    numbers = Stretched.of_numbers(numbers_in(@strains, lane)).relaxed(material).numbers()
+    for n in 0..8 { @strains[n][lane] = numbers[n] }
   }
-
-  if rows.any(lane => has_room[lane] == 0) { panic("a strain is past its largest") }
 }
 
 pub simd fn Round.advance(edit self, material: Material) -> Bool {
+  proved require @has_strains_within(one / 2)
+
   if not @push_back(material) { return false }
   @move()
   @prepare_to_scatter()
@@ -178,9 +189,11 @@ pub simd fn Round.advance(edit self, material: Material) -> Bool {
 
 // Takes the stress off the flow.
 inline fn Round.push_back(edit self, material: Material) -> Bool {
+  proved require @has_strains_within(one / 2)
+
   var affine = [[[0; lanes]; 3]; 3]
   for lane in 0..lanes {
-    stress = @strain(lane).stress(material)
+    stress = Strain.of_numbers(numbers_in(@strains, lane)).stress(material)
     for c in 0..3 {
       for axis in 0..3 {
         affine[c][axis][lane] = @slopes[c][axis][lane] - stress[axis][c]
@@ -196,13 +209,15 @@ inline fn Round.push_back(edit self, material: Material) -> Bool {
 }
 
 inline fn Round.move(edit self) {
+  proved require @has_strains_within(one / 2)
+
   for c in 0..3 {
     @positions[c] = row(lane => speck.inside(@speck(lane), c) + @velocity[c][lane])
   }
 
   for lane in 0..lanes {
     position = [@positions[0][lane], @positions[1][lane], @positions[2][lane]]
-    packed = speck.pack(position, @strain(lane))
+    packed = speck.pack(position, Strain.of_numbers(numbers_in(@strains, lane)))
     for n in 0..4 { @specks[n][lane] = packed[n] }
   }
 }

@@ -6,6 +6,8 @@
 // pressed shut, but nothing stops it from opening.
 //
 // Vector code runs these rules on eight particles at once, so they choose values and skip no work.
+part proofs/material
+
 import ./fault { Fault }
 import ./fixed { Fraction, one, ratio, rescale, round_shift, times }
 import ./rows { product, square_root }
@@ -42,11 +44,31 @@ pub data Material {
 // A change of shape: a symmetric matrix whose diagonal adds up to 0, so that zz isn't stored.
 pub data Shear { xx: Int = 0, yy: Int = 0, xy: Int = 0, xz: Int = 0, yz: Int = 0 }
 
-pub data Strain {
-  shear: Shear = Shear {},
-  swelling: Int = 0,
-  drawn_out: Int = 0,  // how far it has crept while under tension
-  is_torn: Bool = false,
+// A particle's strain between steps.
+pub type Strain {
+  pub readonly shear: Shear = Shear {},
+  pub readonly swelling: Int = 0,
+  pub readonly drawn_out: Int = 0,  // how far it has crept while under tension
+  pub readonly is_torn: Bool = false,
+}
+  // No flow can take a strain past what a speck has room for.
+  claim @shear.is_within(one / 2) and -one <= @swelling < one and 0 <= @drawn_out < one
+
+// A strain partway through a step. It has followed the flow, and has yet to creep or tear.
+pub type Stretched {
+  pub readonly shear: Shear,
+  pub readonly swelling: Int,
+  pub readonly drawn_out: Int,
+  pub readonly is_torn: Bool,
+}
+  claim @shear.is_within(8 * one) and -4 * one <= @swelling < one and 0 <= @drawn_out < one
+
+pub spec fn Shear.is_within(self, limit: Int) -> Bool {
+  -limit <= @xx < limit
+    and -limit <= @yy < limit
+    and -limit <= @xy < limit
+    and -limit <= @xz < limit
+    and -limit <= @yz < limit
 }
 
 pub fn Strain.at_rest() -> Strain { Strain {} }
@@ -60,9 +82,9 @@ pub inline fn Strain.deform(edit self, flow: Gradient, material: Material) {
   claim if @swelling <= 0 { @is_torn == old @is_torn }
 
   if is_unstable(flow) { fail Fault.unstable }
-  self = @carried(flow)
-  if @is_crushed() { fail Fault.crushed }
-  if @is_giving_way() { self = @given_way(material) }
+  stretched = @carried(flow)
+  if stretched.is_crushed() { fail Fault.crushed }
+  self = stretched.relaxed(material)
 }
 
 // A step that's too long makes a ripple that grows as it swings back and forth. This catches it
@@ -72,42 +94,61 @@ pub inline fn is_unstable(flow: Gradient) -> Bool {
   (growth < -tear_swelling) | (growth > tear_swelling)
 }
 
-pub inline fn Strain.is_crushed(self) -> Bool { @swelling < -one }
+pub inline fn Stretched.is_crushed(self) -> Bool { @swelling < -one }
 
 inline fn growth_of(flow: Gradient) -> Int { flow[0][0] + flow[1][1] + flow[2][2] }
 
 // Returns the strain that a spring would have after a step.
-pub inline fn Strain.carried(self, flow: Gradient) -> Strain {
+pub inline fn Strain.carried(self, flow: Gradient) -> Stretched {
   claim result.is_torn == @is_torn
 
   growth = growth_of(flow)
-  Strain {
-    ..self,
+  Stretched {
     shear: @shear.carried(flow, growth),
     swelling: min(@swelling + growth, widest_gap),
+    drawn_out: @drawn_out,
+    is_torn: @is_torn,
   }
 }
 
-pub inline fn Strain.is_giving_way(self) -> Bool {
+pub inline fn Stretched.is_giving_way(self) -> Bool {
+  claim result or @shear.is_within(one / 2)
+
+  proof small_shears_fit(@shear)
   @is_torn | (@swelling > tear_swelling) | (@shear.size_squared() > yield_strain * yield_strain)
 }
 
-// Returns what's left of a strain once it has crept or torn.
-pub inline fn Strain.given_way(self, material: Material) -> Strain {
+// Returns what's left of a strain once it has crept or torn, if it does either.
+pub inline fn Stretched.relaxed(self, material: Material) -> Strain {
+  proved require not @is_crushed()
+
   // These are `deform`'s claims, for the vector code, which calls its parts.
   claim if @is_torn { result.is_torn }
   claim if result.swelling <= 0 { result.is_torn == @is_torn }
 
+  // A small strain is kept whole, so that the jelly springs back.
+  claim if not @is_giving_way() { result.numbers() == @numbers() }
+
+  proof size_is_in_range(@shear)
   size = square_root(@shear.size_squared())
   is_pulled = @swelling > 0
-  is_torn = @is_torn | (@swelling > tear_swelling) | (is_pulled & (size + @drawn_out > tear_strain))
+  is_too_long = size + @drawn_out > tear_strain
+  is_torn = @is_torn | (@swelling > tear_swelling) | (is_pulled & is_too_long & @is_giving_way())
 
   crept = times(max(size - yield_strain, 0), material.creep)
-  drawn_out = if is_pulled & (not is_torn) { @drawn_out + crept } else { @drawn_out }
+  drawn_out = if is_pulled & (not is_torn) & (not is_too_long) {
+    @drawn_out + crept
+  } else {
+    @drawn_out
+  }
 
   grip = max(yield_strain - grip_loss * @swelling, 0)
   kept = min(size - crept, if is_torn & is_pulled { grip } else { largest_shear })
-  shear = @shear.scaled(ratio(kept, max(size, 1)))
+  prove 0 <= crept <= max(size - yield_strain, 0)
+  factor = ratio(kept, max(size, 1))
+  proof scaling_fits(@shear, size, kept, factor)
+  prove if not @is_giving_way() { size <= yield_strain }
+  shear = @shear.scaled(factor)
   Strain { shear, swelling: @swelling, drawn_out, is_torn }
 }
 
@@ -131,9 +172,31 @@ pub inline fn Strain.numbers(self) -> [Int; 8] {
   [@shear.xx, @shear.yy, @shear.xy, @shear.xz, @shear.yz, @swelling, @drawn_out, Int(@is_torn)]
 }
 
-pub inline fn Strain.of_numbers(number: fn(Int) -> Int) -> Strain {
-  shear = Shear { xx: number(0), yy: number(1), xy: number(2), xz: number(3), yz: number(4) }
-  Strain { shear, swelling: number(5), drawn_out: number(6), is_torn: number(7) != 0 }
+pub inline fn Stretched.numbers(self) -> [Int; 8] {
+  [@shear.xx, @shear.yy, @shear.xy, @shear.xz, @shear.yz, @swelling, @drawn_out, Int(@is_torn)]
+}
+
+// These two are only for getting back a strain that was stored. Since they could make one up,
+// package.stet lists who may call them.
+pub inline fn Strain.of_numbers(numbers: [Int; 8]) -> Strain {
+  proved require are_strain_numbers(numbers, one / 2)
+
+  [xx, yy, xy, xz, yz, swelling, drawn_out, torn] = numbers
+  Strain { shear: Shear { xx, yy, xy, xz, yz }, swelling, drawn_out, is_torn: torn != 0 }
+}
+
+pub inline fn Stretched.of_numbers(numbers: [Int; 8]) -> Stretched {
+  proved require are_strain_numbers(numbers, 8 * one)
+
+  [xx, yy, xy, xz, yz, swelling, drawn_out, torn] = numbers
+  Stretched { shear: Shear { xx, yy, xy, xz, yz }, swelling, drawn_out, is_torn: torn != 0 }
+}
+
+pub spec fn are_strain_numbers(numbers: [Int; 8], shear_limit: Int) -> Bool {
+  [xx, yy, xy, xz, yz, swelling, drawn_out, _] = numbers
+  Shear { xx, yy, xy, xz, yz }.is_within(shear_limit)
+    and -one <= swelling < one
+    and 0 <= drawn_out < one
 }
 
 inline fn Shear.zz(self) -> Int { -@xx - @yy }
@@ -146,6 +209,9 @@ inline fn Shear.size_squared(self) -> Int {
 
 // Adds the flow's stretching, and turns the strain along with its spin (the Jaumann rate).
 inline fn Shear.carried(self, flow: Gradient, growth: Int) -> Shear {
+  proved require @is_within(one / 2), -3 * one <= growth <= 3 * one
+  claim result.is_within(8 * one)
+
   // Each of these is twice an entry of the spin.
   spin_xy = flow[1][0] - flow[0][1]
   spin_xz = flow[2][0] - flow[0][2]
@@ -156,6 +222,8 @@ inline fn Shear.carried(self, flow: Gradient, growth: Int) -> Shear {
   turn_xy = product(spin_xy, @yy - @xx) + product(spin_xz, @yz) + product(spin_yz, @xz)
   turn_xz = product(spin_xz, @zz() - @xx) + product(spin_xy, @yz) - product(spin_yz, @xy)
   turn_yz = product(spin_yz, @zz() - @yy) - product(spin_xy, @xz) - product(spin_xz, @xy)
+  prove turn_xx.abs() <= 2 * one * one
+  prove turn_yy.abs() <= 2 * one * one
 
   Shear {
     xx: @xx + flow[0][0] - third(growth) + rescale(turn_xx),

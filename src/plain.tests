@@ -77,6 +77,13 @@ fn shear_of(m: Matrix) -> Shear {
   Shear { xx: m[0][0], yy: m[1][1], xy: m[0][1], xz: m[0][2], yz: m[1][2] }
 }
 
+data PlainStrain { shear: Shear, swelling: Int, drawn_out: Int, is_torn: Bool }
+
+fn PlainStrain.strain(self) -> Strain {
+  Shear { xx, yy, xy, xz, yz } = @shear
+  Strain.of_numbers([xx, yy, xy, xz, yz, @swelling, @drawn_out, Int(@is_torn)])
+}
+
 pub fn deformed(strain: Strain, flow: Gradient, material: Material) -> Strain {
   growth = flow[0][0] + flow[1][1] + flow[2][2]
   if growth.abs() > one / 4 { fail Fault.unstable }
@@ -90,10 +97,16 @@ pub fn deformed(strain: Strain, flow: Gradient, material: Material) -> Strain {
     before[a][b] + change - if a == b { growth / 3 } else { 0 }
   }))
 
-  var next = Strain { ..strain, shear, swelling: min(strain.swelling + growth, one / 2) }
+  var next = PlainStrain {
+    shear,
+    swelling: min(strain.swelling + growth, one / 2),
+    drawn_out: strain.drawn_out,
+    is_torn: strain.is_torn,
+  }
+
   size_squared = entries(shear).sum(line => line.sum(entry => entry * entry))
   if not next.is_torn and next.swelling <= one / 4 and size_squared <= (one / 4).pow(2) {
-    return next
+    return next.strain()
   }
 
   (size, is_pulled) = (size_squared.isqrt(), next.swelling > 0)
@@ -116,7 +129,7 @@ pub fn deformed(strain: Strain, flow: Gradient, material: Material) -> Strain {
       shear_of(matrix((a, b) => nearest(entries(shear)[a][b] * (kept * one / size), one)))
   }
 
-  next
+  next.strain()
 }
 
 pub fn stress_of(strain: Strain, material: Material) -> Matrix {

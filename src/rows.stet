@@ -1,7 +1,7 @@
 // Vector code. A row is eight numbers that the processor handles as one, and a lane is one of them.
 //
-// A `simd fn` only uses the whole width of AVX-512 if it has a local that's one Row, as `row` does.
-// So look at `stet asm` after editing one.
+// A `simd fn` only uses the whole width of AVX-512 if it has a local that's one Row, as `row` does,
+// or calls `simd512.enable`. So look at `stet asm` after editing one.
 
 pub const lanes = 8
 
@@ -41,9 +41,14 @@ pub inline fn divide(dividend: Int, divisor: Int) -> Int {
   if dividend < 0 { -quotient } else { quotient }
 }
 
-// Rounds down as `isqrt` does, in the same way as `divide`. The number has to be below 2^60.
+// Rounds down as `isqrt` does, in the same way as `divide`.
 pub inline fn square_root(n: Int) -> Int {
+  proved require 0 <= n < 1 << 60
+  claim 0 <= result < 1 << 30 and result * result <= n < (result + 1) * (result + 1)
+
   guess = (F64(n).sqrt() * just_under_one).to_int_clamped(0, 1 << 30)
+  prove guess * guess <= n
+  prove n < (guess + 2) * (guess + 2)
   if product(guess + 1, guess + 1) <= n { guess + 1 } else { guess }
 }
 

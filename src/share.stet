@@ -59,7 +59,6 @@ fn Share.store(edit self, rank: Rank, kept: Speck) -> Number {
 }
 
 fn packed(particle: Particle) -> Speck {
-  if not speck.has_room_for(particle.strain) { panic("a strain is past its largest") }
   speck.pack([particle.position[0], particle.position[1], particle.position[2]], particle.strain)
 }
 

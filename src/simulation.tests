@@ -1,6 +1,6 @@
 import ./fault { Fault }
 import ./fixed { one }
-import ./material { Shear, Strain }
+import ./material { Strain }
 import ./particle { Coordinate, grid_reach }
 import ./plain
 import ./plate
@@ -64,13 +64,9 @@ test "so is each step of cells with any number of particles, and any strain" (se
 
   strained = (heap + plain.cloud(seed, 24, 1, one / 8)).map(particle => {
     [[xx, yy, xy], [xz, yz, swelling], [drawn_out, torn, _]] = particle.affine
-    strain = Strain {
-      shear: Shear { xx, yy, xy, xz, yz },
-      swelling: 2 * swelling,
-      drawn_out: 4 * drawn_out.abs(),
-      is_torn: torn > one / 16,
-    }
-
+    is_torn = torn > one / 16
+    strain =
+      Strain.of_numbers([xx, yy, xy, xz, yz, 2 * swelling, 4 * drawn_out.abs(), Int(is_torn)])
     Particle { ..particle, strain }
   })
 

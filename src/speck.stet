@@ -1,7 +1,7 @@
 // What's kept of a particle from one step to the next, in 32 bytes: its strain, and where it is in
 // its cell. Its velocity and its flow have gone to the grid by then.
 import ./fixed { fraction_bits, one }
-import ./material { Shear, Strain }
+import ./material { Strain }
 
 // From the top, each number has an entry of the shear in 24 bits, and then these:
 //   0: the swelling's low 16 bits, and x
@@ -15,6 +15,10 @@ pub type Inside = Int where 0 <= it < one
 
 // Keeps only the part of the position that's inside a cell.
 pub inline fn pack(position: [Int; 3], strain: Strain) -> Speck {
+  // A speck gives back what was packed.
+  claim strain_of(result) == strain and is_torn(result) == strain.is_torn
+  claim every axis in 0..3 { inside(result, axis) == position[axis].floor_mod(one) }
+
   Strain { shear, swelling, drawn_out, is_torn } = strain
   [
     field(shear.xx, 40, 24) | field(swelling, 24, 16) | field(position[0], 0, fraction_bits),
@@ -27,31 +31,21 @@ pub inline fn pack(position: [Int; 3], strain: Strain) -> Speck {
   ]
 }
 
-// Says whether a strain is small enough to pack, as it is once the jelly has given way.
-pub inline fn has_room_for(strain: Strain) -> Bool {
-  Strain { shear, swelling, drawn_out, .. } = strain
-  var bits = drawn_out | ((swelling + one) >> 1)
-  for entry in [shear.xx, shear.yy, shear.xy, shear.xz, shear.yz] { bits |= entry + one / 2 }
-  bits >> fraction_bits == 0
-}
-
 pub inline fn inside(speck: Speck, axis: Int) -> Inside { speck[axis] & (one - 1) }
 
 pub inline fn is_torn(speck: Speck) -> Bool { speck[2] & torn_bit != 0 }
 
 pub inline fn strain_of(speck: Speck) -> Strain {
-  Strain {
-    shear: Shear {
-      xx: speck[0] >> 40,
-      yy: speck[1] >> 40,
-      xy: speck[2] >> 40,
-      xz: speck[3] >> 40,
-      yz: (speck[3] <<% 24) >> 40,
-    },
-    swelling: ((speck[3] <<% 55) >> 55) * (1 << 16) + ((speck[0] >> 24) & 0xffff),
-    drawn_out: ((speck[2] >> 8) & 0xff_0000) + ((speck[1] >> 24) & 0xffff),
-    is_torn: is_torn(speck),
-  }
+  Strain.of_numbers([
+    speck[0] >> 40,
+    speck[1] >> 40,
+    speck[2] >> 40,
+    speck[3] >> 40,
+    (speck[3] <<% 24) >> 40,
+    ((speck[3] <<% 55) >> 55) * (1 << 16) + ((speck[0] >> 24) & 0xffff),
+    ((speck[2] >> 8) & 0xff_0000) + ((speck[1] >> 24) & 0xffff),
+    Int(is_torn(speck)),
+  ])
 }
 
 const torn_bit = 1 << 32
