@@ -3,6 +3,7 @@
 ## Open questions
 - SPEC.md doesn't say whether the jelly is flat or solid. It's simulated in three dimensions, since
   a flat tower bends and buckles differently from a round one.
+- A jelly that's flung hard can somersault and land upright. By rule 6, it's said to have toppled.
 
 ## Rules that must always hold
 1. The same setup gives me the same result, bit for bit, on any number of threads.
@@ -25,6 +26,8 @@
   to the side than above it and by over a third of its height, unless most of it is torn. It tears if
   over 2% is torn, and slumps under 70% of its height, or does both. It cracks if any is torn. It sags
   under 88% of its height, or with a lean of over 15%.
+- A jelly that's seen toppled in any of the run's 56 readings has toppled, even if it rolls on to its
+  foot again, unless it also tears or slumps. The height and lean that are shown are that reading's.
 - The default drop of 5 mm and nudge of 100 mm a second are there to upset a jelly that's only just
   balanced. With no nudge, one that would fall at a touch may be said to stand.
 - The number of particles is only approximate, since they're on an even lattice, and the mould's size

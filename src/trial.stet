@@ -5,7 +5,7 @@ import ./gauge { Gauge, Reading }
 import ./setup { Setup }
 import ./share { Share }
 import ./simulation { Simulation }
-import ./verdict { Verdict, has_settled, judge, resting_pose }
+import ./verdict { Ruling, Verdict, decide }
 
 const reading_count = 56
 
@@ -23,6 +23,11 @@ pub data Outcome {
 // Calls `watch` with the particles at the start, as step 0, and after each step.
 pub fn run(setup: Setup, steps: Int, threads: Int, watch: fn(Int, [Share])) -> Outcome {
   require steps >= 1, threads >= 1
+
+  // A run that has a fault in any step never gets a verdict.
+  claim if succeeds {
+    Simulation.step never failed and Simulation.step_showing never failed
+  }
 
   var simulation = Simulation.new(setup.physics, threads, add => setup.each_particle(add))
   var readings = List<Reading>(), fingerprint = Fingerprint.new()
@@ -42,10 +47,10 @@ pub fn run(setup: Setup, steps: Int, threads: Int, watch: fn(Int, [Share])) -> O
     watch(step, simulation.shares)
   }
 
-  is_settled = steps >= setup.steps_to_settle() and has_settled(readings)
-  pose = if is_settled { resting_pose(readings) } else { gauge.read(simulation.shares) }
+  Ruling { verdict, pose } =
+    decide(readings, simulation.particle_count, steps >= setup.steps_to_settle())
   Outcome {
-    verdict: judge(pose, simulation.particle_count, is_settled),
+    verdict,
     readings,
     pose,
     particles: simulation.particle_count,
@@ -57,6 +62,9 @@ pub fn run(setup: Setup, steps: Int, threads: Int, watch: fn(Int, [Share])) -> O
 // Picks `count` steps, spread evenly from the start to the end. If there's only one, it's the end.
 pub fn is_sampled(step: Int, steps: Int, count: Int) -> Bool {
   require 0 <= step <= steps, steps > 0
+
+  // The end is always among them, so the verdict sees the jelly as the run left it.
+  claim if step == steps and count >= 1 { result }
 
   if step == steps { return count >= 1 }
   gaps = i128(count) - 1

@@ -48,3 +48,9 @@ test "a thin column topples" {
 test "a run that's cut short doesn't say that the jelly stands" {
   expect run(Setup.new(cube), 100, 1, (_, _) => {}).verdict == :undecided
 }
+
+test "a cube that's flung so that it tumbles isn't said to stand" {
+  set_time_limit(120s)
+  flung = outcome(Recipe { ..cube, firmness: 30_000, nudge: 3000, particles: 500 })
+  expect flung.readings.any(reading => reading.rise < 0) and flung.verdict == :topples
+}

@@ -22,7 +22,63 @@ const settled_drift = 20
 // A jelly tears, and doesn't just crack, if one particle in this many is torn.
 const torn_one_in = 50
 
-pub fn judge(pose: Reading, particles: Size, is_settled: Bool) -> Verdict {
+pub data Ruling { verdict: Verdict, pose: Reading }  // the pose is the one that it was judged by
+
+// Judges a whole run, by readings at even times from its start to its end. `had_time` says whether
+// it was long enough for a jelly to settle.
+pub fn decide(readings: [Reading], particles: Size, had_time: Bool) -> Ruling {
+  require readings.size > 0
+
+  spec end = readings[readings.size - 1]
+  spec ending = readings[readings.size - readings.size / 4..]
+
+  // Nobody is told that a jelly stays up if it was ever seen on its side or upside down, while
+  // most of it was whole. Nor if it had no time to fall, or ended up under 70% of its height.
+  claim if result.verdict is :stands | :sags | :cracks {
+    every seen in readings {
+      2 * seen.torn > particles or (seen.rise >= 0 and seen.lean <= max(seen.rise, 333))
+    }
+  }
+
+  claim if result.verdict is :stands | :sags | :cracks {
+    had_time and has_settled(readings) and ending.sum(seen => seen.height) >= 700 * ending.size
+  }
+
+  // One that stands is whole at the end. In the last quarter of the run it averages 88% of its
+  // height, and comes within 15% of upright.
+  claim if result.verdict == :stands {
+    end.torn <= 0
+      and ending.sum(seen => seen.height) >= 880 * ending.size
+      and any seen in ending { seen.lean <= 150 }
+  }
+
+  // A jelly that's sound all along, and has settled, isn't turned away.
+  claim if had_time and has_settled(readings) and every seen in readings {
+    seen.torn == 0 and seen.height >= 880 and seen.rise >= 0 and seen.lean <= 150
+  } {
+    result.verdict == :stands
+  }
+
+  is_settled = had_time and has_settled(readings)
+  pose = if is_settled { resting_pose(readings) } else { readings[readings.size - 1] }
+  verdict = judge(pose, particles, is_settled)
+
+  // A jelly that rolls right over can end up on its foot again.
+  if verdict is :stands | :sags | :cracks | :undecided
+      and readings.first_where(seen => has_toppled(seen, particles)) is some(fallen) {
+    return Ruling { verdict: :topples, pose: Reading { ..fallen, torn: pose.torn } }
+  }
+
+  Ruling { verdict, pose }
+}
+
+// Once most of it is torn it has no top or bottom, so it can't be said to have toppled.
+fn has_toppled(pose: Reading, particles: Size) -> Bool {
+  is_tipped = pose.rise < 0 or pose.lean > max(pose.rise, toppled_lean)
+  is_tipped and pose.torn <= particles / 2
+}
+
+fn judge(pose: Reading, particles: Size, is_settled: Bool) -> Verdict {
   // Nobody is told that a jelly stands if it's torn, down, tipped over or still on its way there.
   claim if result == :stands {
     pose.torn <= 0 and pose.height >= 880 and pose.lean <= 150 and pose.rise >= 0 and is_settled
@@ -42,9 +98,7 @@ pub fn judge(pose: Reading, particles: Size, is_settled: Bool) -> Verdict {
     result == :stands
   }
 
-  // Once most of it is torn it has no top or bottom, so it can't be said to have toppled.
-  is_tipped = pose.rise < 0 or pose.lean > max(pose.rise, toppled_lean)
-  if is_tipped and pose.torn <= particles / 2 { return :topples }
+  if has_toppled(pose, particles) { return :topples }
 
   has_slumped = is_settled and pose.height < slumped_height
   if pose.torn > particles / torn_one_in {
@@ -59,7 +113,18 @@ pub fn judge(pose: Reading, particles: Size, is_settled: Bool) -> Verdict {
 
 // Says whether the jelly has stopped going anywhere, given readings at even times. It may still
 // wobble, so this asks whether it got any further in the last quarter than in the two before.
-pub fn has_settled(readings: [Reading]) -> Bool {
+fn has_settled(readings: [Reading]) -> Bool {
+  spec quarter = readings.size / 4
+  spec middle = readings[quarter..readings.size - quarter]
+
+  // It has settled exactly if it had already been within 2% of each late height and lean, or past
+  // it.
+  claim result
+    == (quarter > 0 and every late in readings[readings.size - quarter..] {
+      (any seen in middle { seen.height <= late.height + 20 })
+        and (any seen in middle { seen.lean >= late.lean - 20 })
+    })
+
   later = last_quarter(readings)
   earlier = readings[later.size..readings.size - later.size]
   (some(low), some(lower)) = (lowest(earlier), lowest(later)) else return false
@@ -69,7 +134,23 @@ pub fn has_settled(readings: [Reading]) -> Bool {
 
 // Returns the pose that a settled jelly wobbles about, so that its verdict doesn't depend on where
 // in a swing the run happened to end.
-pub fn resting_pose(readings: [Reading]) -> Reading {
+fn resting_pose(readings: [Reading]) -> Reading {
+  proved require readings.size >= 4
+
+  spec ending = readings[readings.size - readings.size / 4..]
+
+  // It has the last quarter's average height, to within a rounding, and its least lean.
+  claim (result.height * ending.size - ending.sum(seen => seen.height)).abs() < ending.size
+  claim if result.height > 0 {
+    result.height * ending.size <= ending.sum(seen => seen.height)
+  }
+
+  claim every seen in ending { result.lean <= seen.lean }
+  claim any seen in ending { result.lean == seen.lean and result.rise == seen.rise }
+
+  // It has every tear that there is at the end.
+  claim result.torn == readings[readings.size - 1].torn
+
   later = last_quarter(readings)
   straightest = later.min_by(reading => reading.lean) else panic("a settled jelly has readings")
   height = later.sum(reading => reading.height) / later.size
@@ -78,6 +159,21 @@ pub fn resting_pose(readings: [Reading]) -> Reading {
 
 fn last_quarter(readings: [Reading]) -> [Reading] { readings.last_items(readings.size / 4) }
 
-fn lowest(readings: [Reading]) -> Int? { readings.map(reading => reading.height).min() }
+fn lowest(readings: [Reading]) -> Int? {
+  claim (result is none) == readings.is_empty()
+  claim if result is some(low) {
+    (every seen in readings { low <= seen.height })
+      and (any seen in readings { low == seen.height })
+  }
 
-fn furthest(readings: [Reading]) -> Int? { readings.map(reading => reading.lean).max() }
+  readings.min_by(reading => reading.height)?.height
+}
+
+fn furthest(readings: [Reading]) -> Int? {
+  claim (result is none) == readings.is_empty()
+  claim if result is some(far) {
+    (every seen in readings { far >= seen.lean }) and (any seen in readings { far == seen.lean })
+  }
+
+  readings.max_by(reading => reading.lean)?.lean
+}

@@ -32,3 +32,19 @@ test "a jelly is judged by the middle of its wobble, and by all of its tears" {
 
   expect resting_pose(swings) == Reading { ..upright, height: 900, lean: 0, torn: 1 }
 }
+
+test "a jelly that rolls over has toppled, even if it lands on its foot" {
+  fallen = each(Reading { ..upright, rise: -900 }, Reading { ..upright, rise: 100, lean: 890 })
+  moment = each(0..16)
+  readings = List.filled_by(16, i => if i == moment { fallen } else { upright })
+  expect decide(readings, 1000, each(true, false)) == Ruling { verdict: :topples, pose: fallen }
+}
+
+test "a jelly that rocks far over and comes back still stands" {
+  rocking = Reading { ..upright, rise: 640, lean: 640 }
+  expect decide([rocking] + List.filled(15, upright), 1000, true).verdict == :stands
+}
+
+test "too few readings never say that it stands" {
+  expect decide(List.filled(each(1..4), upright), 1000, true).verdict == :undecided
+}
