@@ -1,18 +1,21 @@
 // Eight particles' way through a step, with each in its own lane and its own cell.
+part proofs/lockstep
+
 import cpu/simd512
+import ./gather { Motion, Speeds, is_motion, weigh }
+import ./particle { Particle }
 import ./fixed { Fraction, fraction_bits, one, round_shift }
 import ./material { Gradient, Material, Strain, Stretched, are_strain_numbers, is_unstable }
 import ./patch { mass_at, stencil_nodes }
 import ./roster { Number, nobody }
 import ./rows { Row, lanes, product, row }
 import ./speck { Speck }
-import ./spline { Offset, Weight, mass_bits, offset_of, weight_bits }
+import ./spline { Offset, Share, Weight, mass_bits, offset_of, share_of, weight_bits }
 
 // Each node's velocity along x, y and z, in the low 32 bits of each lane.
 pub type Around = [[Row; 3]; stencil_nodes]
 
 type Column = Int where 0 <= it <= 1 << (2 * weight_bits)
-type Share = Int where 0 <= it <= 1 << mass_bits
 
 type Offsets = [[Offset; lanes]; 3]
 
@@ -20,6 +23,10 @@ type Offsets = [[Offset; lanes]; 3]
 type Weights = [[[Weight; lanes]; 3]; 3]
 
 inline fn offsets_of(positions: [Row; 3]) -> Offsets {
+  claim every axis in 0..3, lane in 0..lanes {
+    result[axis][lane] == offset_of(positions[axis][lane])
+  }
+
   var offsets: Offsets = [[0; lanes]; 3]
   for axis in 0..3 {
     for lane in 0..lanes { offsets[axis][lane] = offset_of(positions[axis][lane]) }
@@ -30,6 +37,11 @@ inline fn offsets_of(positions: [Row; 3]) -> Offsets {
 
 // A lane that isn't in use gets shares of 0, so it neither gathers nor scatters anything.
 inline fn find_weights(edit weights: Weights, offsets: Offsets, is_in_use: fn(Int) -> Bool) {
+  claim every axis in 0..3, n in 0..3, lane in 0..lanes {
+    weights[axis][n][lane]
+      == if axis > 0 or is_in_use(lane) { spline.weights(offsets[axis][lane])[n] } else { 0 }
+  }
+
   for axis in 0..3 {
     for lane in 0..lanes {
       three = spline.weights(offsets[axis][lane])
@@ -43,6 +55,11 @@ inline fn find_weights(edit weights: Weights, offsets: Offsets, is_in_use: fn(In
 
 // Returns the shares of the three nodes that are i and j along x and y.
 inline fn line_shares(weights: Weights, i: Int, j: Int) -> [[Share; lanes]; 3] {
+  require 0 <= i < 3, 0 <= j < 3
+  claim every k in 0..3, lane in 0..lanes {
+    result[k][lane] == Int(weights[0][i][lane]) * weights[1][j][lane] * weights[2][k][lane]
+  }
+
   var column: [Column; lanes] = [0; lanes], shares: [[Share; lanes]; 3] = [[0; lanes]; 3]
   for lane in 0..lanes {
     column[lane] = product(weights[0][i][lane], weights[1][j][lane])
@@ -102,36 +119,162 @@ inline fn Round.flow(self, lane: Int) -> Gradient {
   flow
 }
 
-// This, `stretch`, `give_way` and `advance` do what `gather.advance` does. A stage returns false if
-// that would fail for any of the particles, other than by leaving the grid.
+// This, `stretch`, `give_way` and `advance` do what `gather.advanced` does. A stage returns false
+// if that would fail for any of the particles, other than by leaving the grid.
 pub simd fn Round.gather(edit self, around: Around) -> Bool {
-  offsets = offsets_of([@specks[0], @specks[1], @specks[2]])
-  var weights: Weights = [[[0; lanes]; 3]; 3]
-  find_weights(edit weights, offsets, lane => @is_in_use(lane))
+  claim if result { @has_gathered(around) }
 
-  var shares: [[Share; lanes]; stencil_nodes] = [[0; lanes]; stencil_nodes]
-  for line in 0..9 {
-    three = line_shares(weights, line / 3, line % 3)
-    for k in 0..3 { shares[3 * line + k] = three[k] }
-  }
+  offsets = offsets_of([@specks[0], @specks[1], @specks[2]])
+  shares = all_shares(offsets, @numbers)
+  prove every lane in 0..lanes { offsets_in(offsets, lane) == start_offsets(@specks, lane) }
 
   var velocity = [[0; lanes]; 3]
   for c in 0..3 {
-    var slopes = [[0; lanes]; 3]
-    for lane in 0..lanes {
-      weighed = weigh(node => product(shares[node][lane], i32.wrap(around[node][c][lane])))
-      velocity[c][lane] = round_shift(weighed.total, mass_bits)
-      for axis in 0..3 {
-        offset = offsets[axis][lane] * (1 << (mass_bits - weight_bits))
-        off_center = product(offset, i32.wrap(velocity[c][lane]))
-        slopes[axis][lane] = round_shift(weighed.moments[axis] - off_center, mass_bits - 2)
+    invariant every done in 0..c, lane in 0..lanes {
+      if @numbers[lane] != nobody and -one <= velocity[done][lane] <= one {
+        is_motion(
+          offsets_in(offsets, lane),
+          speeds_in(around, done, lane),
+          velocity[done][lane],
+          @slopes[done][0][lane],
+          @slopes[done][1][lane],
+          @slopes[done][2][lane],
+        )
       }
     }
 
+    var slopes = [[0; lanes]; 3]
+    gather_part(offsets, shares, around, c, edit velocity[c], edit slopes)
     if not keep_if_fitting(slopes, edit @slopes[c]) { return false }
   }
 
   keep_if_fitting(velocity, edit @velocity)
+}
+
+type Shares = [[Share; lanes]; stencil_nodes]
+
+inline fn all_shares(offsets: Offsets, numbers: [Number; lanes]) -> Shares {
+  claim every lane in 0..lanes { numbers[lane] == nobody or has_shares(result, offsets, lane) }
+
+  var weights: Weights = [[[0; lanes]; 3]; 3]
+  find_weights(edit weights, offsets, lane => numbers[lane] != nobody)
+
+  var shares: Shares = [[0; lanes]; stencil_nodes]
+  for line in 0..9 {
+    invariant every node in 0..3 * line, lane in 0..lanes {
+      shares[node][lane] == share_in(weights, node, lane)
+    }
+
+    three = line_shares(weights, line / 3, line % 3)
+    prove every k in 0..3, lane in 0..lanes {
+      three[k][lane] == share_in(weights, 3 * line + k, lane)
+    } by {
+      share_on_line(weights, line, k, lane)
+    }
+
+    for k in 0..3 {
+      invariant every node in 0..3 * line + k, lane in 0..lanes {
+        shares[node][lane] == share_in(weights, node, lane)
+      }
+
+      shares[3 * line + k] = three[k]
+    }
+  }
+
+  prove every lane in 0..lanes {
+    if numbers[lane] != nobody { has_shares(shares, offsets, lane) }
+  } by {
+    weights_give_shares(weights, shares, offsets, lane)
+  }
+
+  shares
+}
+
+// Gathers one part of the velocity, and its slopes.
+inline fn gather_part(
+  offsets: Offsets,
+  shares: Shares,
+  around: Around,
+  c: Int,
+  edit velocity: Row,
+  edit slopes: [Row; 3],
+) {
+  require 0 <= c < 3
+
+  // A velocity is only cut short by `i32.wrap` if it's far too fast to be kept.
+  claim every lane in 0..lanes {
+    if has_shares(shares, offsets, lane) and -one <= velocity[lane] <= one {
+      is_motion(
+        offsets_in(offsets, lane),
+        speeds_in(around, c, lane),
+        velocity[lane],
+        slopes[0][lane],
+        slopes[1][lane],
+        slopes[2][lane],
+      )
+    }
+  }
+
+  for lane in 0..lanes {
+    invariant every done in 0..lane {
+      if has_shares(shares, offsets, done) and -one <= velocity[done] <= one {
+        is_motion(
+          offsets_in(offsets, done),
+          speeds_in(around, c, done),
+          velocity[done],
+          slopes[0][done],
+          slopes[1][done],
+          slopes[2][done],
+        )
+      }
+    }
+
+    found = lane_motion(offsets, shares, around, c, lane)
+    velocity[lane] = found.velocity
+    (slopes[0][lane], slopes[1][lane], slopes[2][lane]) =
+      (found.slopes[0], found.slopes[1], found.slopes[2])
+  }
+}
+
+inline fn lane_motion(
+  offsets: Offsets,
+  shares: Shares,
+  around: Around,
+  c: Int,
+  lane: Int,
+) -> Motion {
+  require 0 <= c < 3, 0 <= lane < lanes
+  claim if has_shares(shares, offsets, lane) and -one <= result.velocity <= one {
+    is_motion(
+      offsets_in(offsets, lane),
+      speeds_in(around, c, lane),
+      result.velocity,
+      result.slopes[0],
+      result.slopes[1],
+      result.slopes[2],
+    )
+  }
+
+  weighed = weigh(node => lane_part(shares, around, c, lane, node))
+  proof if has_shares(shares, offsets, lane) { weighs_the_same(offsets, shares, around, c, lane) }
+  velocity = round_shift(weighed.total, mass_bits)
+  [x, y, z] = weighed.moments
+  narrow = i32.wrap(velocity)
+  Motion {
+    velocity,
+    slopes: [
+      gather.slope(x, offsets[0][lane], narrow),
+      gather.slope(y, offsets[1][lane], narrow),
+      gather.slope(z, offsets[2][lane], narrow),
+    ],
+  }
+}
+
+inline fn lane_part(shares: Shares, around: Around, c: Int, lane: Int, node: Int) -> Int {
+  require 0 <= c < 3, 0 <= lane < lanes, 0 <= node < stencil_nodes
+  claim result == part_in(shares, around, c, lane, node)
+
+  product(shares[node][lane], i32.wrap(around[node][c][lane]))
 }
 
 pub simd fn Round.stretch(edit self) -> Bool {
@@ -243,29 +386,6 @@ inline fn keep_if_fitting(raw: [Row; 3], edit kept: Fractions) -> Bool {
   }
 
   not misfit
-}
-
-// The nodes' velocities times their shares: in total, and as moments about the middle node.
-data Weighed { total: Int, moments: [Int; 3] }
-
-inline fn weigh(part: fn(Int) -> Int) -> Weighed {
-  var planes = [0; 3], along_y = 0, along_z = 0
-  for i in 0..3 {
-    var lines = [0; 3]
-    for j in 0..3 {
-      (first, last) = (part(9 * i + 3 * j), part(9 * i + 3 * j + 2))
-      lines[j] = first + part(9 * i + 3 * j + 1) + last
-      along_z += last - first
-    }
-
-    planes[i] = lines[0] + lines[1] + lines[2]
-    along_y += lines[2] - lines[0]
-  }
-
-  Weighed {
-    total: planes[0] + planes[1] + planes[2],
-    moments: [planes[2] - planes[0], along_y, along_z],
-  }
 }
 
 // Only the particles that are still in their cells scatter with the round.

@@ -10,6 +10,11 @@ pub const mass_at = 3
 // A node's velocity. The first number has x in its low 32 bits and y above, and the second is z.
 pub type Velocity = [Int; 2]
 
+pub inline fn speed_along(velocity: Velocity, axis: Int) -> i32 {
+  [xy, z] = velocity
+  i32.wrap(if axis == 0 { xy } else if axis == 1 { xy >> 32 } else { z })
+}
+
 // The sums of eight nodes of a block that are level with each other, with a node in each lane.
 pub type Strip = [Row; 4]
 pub const block_strips = block_nodes / lanes

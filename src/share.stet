@@ -3,7 +3,7 @@ import masks
 import ./batch { Batch }
 import ./fault { Fault }
 import ./fixed { one }
-import ./gather
+import ./gather { speeds_at }
 import ./lockstep { Round }
 import ./material { Material }
 import ./particle { Coordinate, Particle }
@@ -142,9 +142,14 @@ pub simd fn Share.foresee(
   Home { number, cell } = home
   kept = @specks[Int(number)]
   [x, y, z] = position_of(kept, @patch.coordinates(cell))
-  var particle = Particle { position: [x, y, z], strain: speck.strain_of(kept) }
-  gather.advance(edit particle, @patch.stencil(cell), velocities, material)
-  particle
+  particle = Particle { position: [x, y, z], strain: speck.strain_of(kept) }
+  stencil = @patch.stencil(cell)
+  nearby = [
+    speeds_at(stencil, velocities, 0),
+    speeds_at(stencil, velocities, 1),
+    speeds_at(stencil, velocities, 2),
+  ]
+  gather.advanced(particle, nearby, material)
 }
 
 // Takes the particles through a step, and replaces the patch's sums with what they then scatter.

@@ -39,6 +39,16 @@ pub inline fn weights(offset: Offset) -> [Weight; 3] {
   [before, whole_weight - before - after, after]
 }
 
+pub type Share = Int where 0 <= it <= particle_mass
+
+// Returns the share of the node that's i, j and k along x, y and z, where `node` is 9i + 3j + k.
+pub inline fn share_of(offsets: [Offset; 3], node: Int) -> Share {
+  require 0 <= node < 27
+
+  Int(weights(offsets[0])[node / 9]) * weights(offsets[1])[node / 3 % 3]
+    * weights(offsets[2])[node % 3]
+}
+
 pub proof fn shares_add_up_to_the_particle(x: Offset, y: Offset, z: Offset) {
   claim sum_of_three(i => sum_of_three(j => sum_of_three(k => {
     Int(weights(x)[i]) * weights(y)[j] * weights(z)[k]
