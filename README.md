@@ -74,8 +74,11 @@ integers settle it exactly (src/rows.stet).
   cell). That the scatter and the merge deliver those shares is only tested, and checked as it runs.
 - The range checks on a particle's velocity, flow and stress pass exactly the numbers that fit, and
   don't change them.
-- The material's rules never heal a tear, and never tear jelly that ends up pressed together. That
-  the vector code applies those rules, and keeps their results between steps, is only tested.
+- A strain always stays in the range that a speck holds, and a speck gives back what was packed. The
+  material's rules keep a small strain whole, never heal a tear, and never tear jelly that ends up
+  pressed together.
+- When the vector code reports no fault, each particle has exactly the position, velocity, flow and
+  strain that the one-particle code gives it, from the same speck and the same nodes' velocities.
 - The plate stops a node that moves into it, and its friction never speeds one up or turns it back.
 - Given a jelly's measurements, the verdict is "it stands" exactly when it has settled, untorn and
   upright, with at least 88% of its height and a lean of at most 15%. Measuring it, and deciding

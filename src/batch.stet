@@ -98,20 +98,94 @@ pub simd fn Batch.load(edit self, specks: [Speck]) {
 // It returns false if a particle has a fault. Each stage has its own loop, so that the processor
 // can start on the next round while it waits for the last one's results.
 pub fn Batch.advance(edit self, material: Material) -> Bool {
-  for at in 0..@size {
-    if not @rounds[at].gather(@around) { return false }
+  // Unless it reports a fault, every particle has taken exactly the one-particle step.
+  claim if result {
+    every at in 0..@size {
+      @rounds[at].has_stepped((old @rounds)[at].specks, @around, material)
+    }
   }
 
-  for at in 0..@size {
-    if not @rounds[at].stretch() { return false }
+  edit rounds = @rounds[..@size]
+  if not (gather_all(edit rounds, @around) and stretch_all(edit rounds, @around)) { return false }
+  relax_all(edit rounds, @around, material)
+  advance_all(edit rounds, @around, material)
+}
+
+spec fn has_gathered(round: Round, start: Round, around: Around) -> Bool {
+  round.numbers == start.numbers and round.specks == start.specks and round.has_gathered(around)
+}
+
+inline fn gather_all(edit rounds: [Round], around: Around) -> Bool {
+  claim if result {
+    every n in 0..rounds.size { has_gathered(rounds[n], (old rounds)[n], around) }
   }
 
-  for at in 0..@size {
-    if @rounds[at].giving_way != 0 { @rounds[at].give_way(material) }
+  for at in 0..rounds.size {
+    invariant every n in 0..at { has_gathered(rounds[n], (old rounds)[n], around) }
+
+    if not rounds[at].gather(around) { return false }
   }
 
-  for at in 0..@size {
-    if not @rounds[at].advance(material) { return false }
+  true
+}
+
+inline fn stretch_all(edit rounds: [Round], _around: Around) -> Bool {
+  proved require every round in rounds { round.has_gathered(_around) }
+  claim if result {
+    every n in 0..rounds.size {
+      has_gathered(rounds[n], (old rounds)[n], _around) and rounds[n].has_stretched()
+    }
+  }
+
+  for at in 0..rounds.size {
+    invariant every n in 0..at {
+      has_gathered(rounds[n], (old rounds)[n], _around) and rounds[n].has_stretched()
+    }
+
+    spec before = rounds[at]
+    if not rounds[at].stretch() { return false }
+    proof lockstep.stays_gathered(before, rounds[at], _around)
+  }
+
+  true
+}
+
+inline fn relax_all(edit rounds: [Round], _around: Around, material: Material) {
+  proved require every round in rounds { round.has_gathered(_around) and round.has_stretched() }
+  claim every n in 0..rounds.size {
+    has_gathered(rounds[n], (old rounds)[n], _around) and rounds[n].has_relaxed(material)
+  }
+
+  for at in 0..rounds.size {
+    invariant every n in 0..at {
+      has_gathered(rounds[n], (old rounds)[n], _around) and rounds[n].has_relaxed(material)
+    }
+
+    spec before = rounds[at]
+    rounds[at].relax(material)
+    proof lockstep.stays_gathered(before, rounds[at], _around)
+  }
+}
+
+inline fn advance_all(edit rounds: [Round], _around: Around, material: Material) -> Bool {
+  proved require every round in rounds {
+    round.has_gathered(_around) and round.has_relaxed(material)
+  }
+
+  claim if result {
+    every n in 0..rounds.size {
+      rounds[n].has_stepped((old rounds)[n].specks, _around, material)
+    }
+  }
+
+  for at in 0..rounds.size {
+    invariant every n in 0..at {
+      rounds[n].has_stepped((old rounds)[n].specks, _around, material)
+    }
+
+    spec before = rounds[at]
+    if not rounds[at].advance(material) { return false }
+    proof lockstep.stages_make_a_step(before, rounds[at], _around, material)
   }
 
   true

@@ -1,11 +1,14 @@
 // The way back from the grid: each particle takes up the velocities of its nodes, moves and
 // deforms. This takes one particle at a time, for the fingerprint and to name a fault, and none of
 // its arithmetic wraps. The steps themselves go through lockstep.stet, which is proved to match it.
+part proofs/gather
+
 import ./fault { Fault }
 import ./fixed { Fraction, one, round_shift }
-import ./material { Gradient, Material }
-import ./particle { Coordinate, Particle }
+import ./material { Gradient, Material, Strain, is_deformed }
+import ./particle { Coordinate, Particle, grid_reach }
 import ./patch { Stencil, Velocity, speed_along, stencil_nodes }
+import ./rows { product }
 import ./spline { Offset, mass_bits, offset_of, share_of, weight_bits }
 
 // One part of the velocity, at each of a particle's nodes.
@@ -23,13 +26,32 @@ pub inline fn speeds_at(stencil: Stencil, velocities: [Velocity], c: Int) -> Spe
 // Takes a particle through one step. Every number that it keeps is checked here, and one that
 // doesn't fit stops the run.
 pub inline fn advanced(particle: Particle, nearby: [Speeds; 3], material: Material) -> Particle {
+  // It gives the only result that `is_step` allows, and doesn't fail if that's on the grid.
+  claim every after: Arrival {
+    if is_step(particle, nearby, material, after) and after.is_on_the_grid() {
+      succeeds and after.matches(result)
+    }
+  }
+
   [x, y, z] = particle.position
   offsets = [offset_of(x), offset_of(y), offset_of(z)]
   motions = [motion(offsets, nearby[0]), motion(offsets, nearby[1]), motion(offsets, nearby[2])]
+  prove every after: Arrival {
+    if is_step(particle, nearby, material, after) { is_move(particle, motions, material, after) }
+  } by {
+    steps_are_moves(particle, nearby, motions, material, after)
+  }
+
   moved(particle, motions, material)
 }
 
-pub inline fn moved(particle: Particle, motions: [Motion; 3], material: Material) -> Particle {
+inline fn moved(particle: Particle, motions: [Motion; 3], material: Material) -> Particle {
+  claim every after: Arrival {
+    if is_move(particle, motions, material, after) and after.is_on_the_grid() {
+      succeeds and after.matches(result)
+    }
+  }
+
   var next = copy particle
   for c in 0..3 {
     next.velocity[c] = fitted(motions[c].velocity, :too_fast)
@@ -40,6 +62,7 @@ pub inline fn moved(particle: Particle, motions: [Motion; 3], material: Material
   flow = fitted_gradient(:too_sudden, (axis, c) => motions[c].slopes[axis])
   next.strain.deform(flow, material)
   stress = next.strain.stress(material)
+  prove stress == stress_of(next.strain, material)
   next.affine = fitted_gradient(:overstressed, (axis, c) => flow[axis][c] - stress[axis][c])
   next
 }
@@ -75,7 +98,7 @@ pub inline fn motion(offsets: [Offset; 3], speeds: Speeds) -> Motion {
 
   weighed = weigh(node => node_part(offsets, speeds, node))
   proof unfold weighing(offsets, speeds)
-  velocity = round_shift(weighed.total, mass_bits)
+  velocity = i32(round_shift(weighed.total, mass_bits))
   [x, y, z] = weighed.moments
   Motion {
     velocity,
@@ -95,10 +118,10 @@ inline fn node_part(offsets: [Offset; 3], speeds: Speeds, node: Int) -> Int {
 }
 
 // A slope is 4 times the moment about the particle, since the spline's variance is 1/4.
-pub inline fn slope(moment: Int, offset: Offset, velocity: Int) -> Int {
+pub inline fn slope(moment: Int, offset: Offset, velocity: i32) -> Int {
   claim result == exact_slope(moment, offset, velocity)
 
-  round_shift(moment - offset * (1 << (mass_bits - weight_bits)) * velocity, mass_bits - 2)
+  round_shift(moment - product(offset * (1 << (mass_bits - weight_bits)), velocity), mass_bits - 2)
 }
 
 // The nodes' velocities times their shares: in total, and as moments about the middle node.
@@ -122,56 +145,4 @@ pub inline fn weigh(part: fn(Int) -> Int) -> Weighed {
     total: planes[0] + planes[1] + planes[2],
     moments: [planes[2] - planes[0], along_y, along_z],
   }
-}
-
-// A particle gathers this velocity, with these slopes along x, y and z, in exact arithmetic.
-pub spec fn is_motion(
-  offsets: [Offset; 3],
-  speeds: Speeds,
-  velocity: Int,
-  x: Int,
-  y: Int,
-  z: Int,
-) -> Bool {
-  opaque
-  (total, along_x, along_y, along_z) = weighing(offsets, speeds)
-  velocity == (total + (1 << 26)).floor_div(1 << 27)
-    and x == exact_slope(along_x, offsets[0], velocity)
-    and y == exact_slope(along_y, offsets[1], velocity)
-    and z == exact_slope(along_z, offsets[2], velocity)
-}
-
-pub spec fn exact_slope(moment: Int, offset: Int, velocity: Int) -> Int {
-  opaque
-  (moment - offset * (1 << 18) * velocity + (1 << 24)).floor_div(1 << 25)
-}
-
-pub spec fn weighing(offsets: [Offset; 3], speeds: Speeds) -> (Int, Int, Int, Int) {
-  opaque
-  totals(node => part_of(offsets, speeds, node))
-}
-
-pub spec fn part_of(offsets: [Offset; 3], speeds: Speeds, node: Int) -> Int {
-  opaque
-  if 0 <= node < stencil_nodes { share_of(offsets, node) * Int(speeds[node]) } else { 0 }
-}
-
-// The sum of 27 parts, and along each axis, the last nine less the first nine.
-pub spec fn totals(part: fn(Int) -> Int) -> (Int, Int, Int, Int) {
-  (
-    face(part, 0, 3, 1) + face(part, 9, 3, 1) + face(part, 18, 3, 1),
-    face(part, 18, 3, 1) - face(part, 0, 3, 1),
-    face(part, 6, 9, 1) - face(part, 0, 9, 1),
-    face(part, 2, 9, 3) - face(part, 0, 9, 3),
-  )
-}
-
-spec fn face(part: fn(Int) -> Int, first: Int, down: Int, across: Int) -> Int {
-  edge(part, first, across)
-    + edge(part, first + down, across)
-    + edge(part, first + 2 * down, across)
-}
-
-spec fn edge(part: fn(Int) -> Int, first: Int, gap: Int) -> Int {
-  part(first) + part(first + gap) + part(first + 2 * gap)
 }

@@ -3,12 +3,14 @@ part proofs/lockstep
 
 import cpu/simd512
 import ./gather { Motion, Speeds, is_motion, weigh }
-import ./particle { Particle }
+import ./particle { Coordinate, Particle }
 import ./fixed { Fraction, fraction_bits, one, round_shift }
-import ./material { Gradient, Material, Strain, Stretched, are_strain_numbers, is_unstable }
+import ./material {
+  Gradient, Material, Strain, Stretched, are_strain_numbers, can_follow, is_deformed, is_unstable,
+}
 import ./patch { mass_at, stencil_nodes }
 import ./roster { Number, nobody }
-import ./rows { Row, lanes, product, row }
+import ./rows { Lane, Row, lanes, product, row }
 import ./speck { Speck }
 import ./spline { Offset, Share, Weight, mass_bits, offset_of, share_of, weight_bits }
 
@@ -96,8 +98,8 @@ pub data Round {
   weights: Weights = [[[0; lanes]; 3]; 3],
   // Each part of the velocity, at the middle node of each plane across x.
   planes: [[[Speed; lanes]; 3]; 3] = [[[0; lanes]; 3]; 3],
-  giving_way: u8 = 0,  // a bit for each particle that creeps or is torn
-  leaving: u8 = 0,     // a bit for each particle that has left its cell
+  is_giving_way: Bool = false,  // whether any of them creeps or is torn
+  leaving: u8 = 0,              // a bit for each particle that has left its cell
 }
 
 inline fn Round.is_in_use(self, lane: Int) -> Bool { @numbers[lane] != nobody }
@@ -106,20 +108,44 @@ inline fn Round.stays(self, lane: Int) -> Bool {
   (@positions[0][lane] | @positions[1][lane] | @positions[2][lane]) >> fraction_bits == 0
 }
 
-inline fn Round.speck(self, lane: Int) -> Speck {
-  [@specks[0][lane], @specks[1][lane], @specks[2][lane], @specks[3][lane]]
+inline fn speck_in(specks: [Row; 4], lane: Lane) -> Speck {
+  [specks[0][lane], specks[1][lane], specks[2][lane], specks[3][lane]]
 }
 
-inline fn Round.flow(self, lane: Int) -> Gradient {
-  var flow: Gradient = [[0; 3]; 3]
-  for axis in 0..3 {
-    for c in 0..3 { flow[axis][c] = @slopes[c][axis][lane] }
+inline fn three_in(three: [Row; 3], lane: Lane) -> [Int; 3] {
+  [three[0][lane], three[1][lane], three[2][lane]]
+}
+
+inline fn flow_in(slopes: [Fractions; 3], lane: Lane) -> Gradient {
+  [
+    [slopes[0][0][lane], slopes[1][0][lane], slopes[2][0][lane]],
+    [slopes[0][1][lane], slopes[1][1][lane], slopes[2][1][lane]],
+    [slopes[0][2][lane], slopes[1][2][lane], slopes[2][2][lane]],
+  ]
+}
+
+// Each of its particles has taken the one-particle step from these specks, as if its cell were the
+// one at the origin, and its new speck says where it is in its new cell.
+pub spec fn Round.has_stepped(self, specks: [Row; 4], around: Around, material: Material) -> Bool {
+  opaque
+  every lane in 0..lanes {
+    @numbers[lane] == nobody or @has_stepped_in(lane, specks, around, material)
   }
-
-  flow
 }
 
-// This, `stretch`, `give_way` and `advance` do what `gather.advanced` does. A stage returns false
+spec fn Round.has_stepped_in(
+  self,
+  lane: Lane,
+  specks: [Row; 4],
+  around: Around,
+  material: Material,
+) -> Bool {
+  opaque
+  gather.is_step(particle_in(specks, lane), nearby_in(around, lane), material, @arrival(lane))
+    and is_packed(speck_in(@specks, lane), three_in(@positions, lane), strain_in(@specks, lane))
+}
+
+// This, `stretch`, `relax` and `advance` do what `gather.advanced` does. A stage returns false
 // if that would fail for any of the particles, other than by leaving the grid.
 pub simd fn Round.gather(edit self, around: Around) -> Bool {
   claim if result { @has_gathered(around) }
@@ -278,50 +304,137 @@ inline fn lane_part(shares: Shares, around: Around, c: Int, lane: Int, node: Int
 }
 
 pub simd fn Round.stretch(edit self) -> Bool {
-  claim if result { @has_strains_within(8 * one) }
-  claim if result and @giving_way == 0 { @has_strains_within(one / 2) }
+  claim if result { @has_stretched() }
 
-  var before: [[Fraction; lanes]; 8] = [[0; lanes]; 8]
-  for lane in 0..lanes {
-    numbers = speck.strain_of(@speck(lane)).numbers()
-    for n in 0..8 { before[n][lane] = numbers[n] }
-  }
-
+  before = unpacked(@specks)
   var has_fault = [0; lanes], gives_way = [0; lanes]
   for lane in 0..lanes {
-    strain = Strain.of_numbers(eight(n => before[n][lane])).carried(@flow(lane))
-    for n in 0..8 { @strains[n][lane] = strain.numbers()[n] }
-    has_fault[lane] = if is_unstable(@flow(lane)) | strain.is_crushed() { 1 } else { 0 }
+    invariant every done in 0..lane {
+      has_fault[done] != 0
+        or is_stretched(
+          strain_in(@specks, done),
+          flow_in(@slopes, done),
+          numbers_in(@strains, done),
+          gives_way[done] != 0,
+        )
+    }
+
+    flow = flow_in(@slopes, lane)
+    strain = Strain.of_numbers(eight(n => before[n][lane])).carried(flow)
+    proof stretching(strain_in(@specks, lane), flow)
+    prove Strain.of_numbers(eight(n => before[n][lane])) == strain_in(@specks, lane)
+    put_numbers(edit @strains, lane, strain.numbers())
+    has_fault[lane] = if is_unstable(flow) | strain.is_crushed() { 1 } else { 0 }
     gives_way[lane] = if strain.is_giving_way() { 1 } else { 0 }
   }
 
-  @giving_way = rows.mask(lane => gives_way[lane] != 0)
+  @is_giving_way = rows.any(lane => gives_way[lane] != 0)
   not rows.any(lane => has_fault[lane] != 0)
+}
+
+inline fn unpacked(specks: [Row; 4]) -> [[Fraction; lanes]; 8] {
+  claim every lane in 0..lanes {
+    eight(n => result[n][lane]) == strain_in(specks, lane).numbers()
+  }
+
+  var strains: [[Fraction; lanes]; 8] = [[0; lanes]; 8]
+  for lane in 0..lanes {
+    invariant every done in 0..lane, n in 0..8 {
+      strains[n][done] == strain_in(specks, done).numbers()[n]
+    }
+
+    numbers = speck.strain_of(speck_in(specks, lane)).numbers()
+    prove numbers == strain_in(specks, lane).numbers()
+    for n in 0..8 { strains[n][lane] = numbers[n] }
+  }
+
+  strains
 }
 
 inline fn eight(number: fn(Int) -> Int) -> [Int; 8] {
   [number(0), number(1), number(2), number(3), number(4), number(5), number(6), number(7)]
 }
 
-inline fn numbers_in(strains: Strains, lane: Int) -> [Int; 8] { eight(n => strains[n][lane]) }
+inline fn put_numbers(edit strains: Strains, lane: Lane, numbers: [Int; 8]) {
+  claim numbers_in(strains, lane) == numbers
+  claim every other in 0..lanes {
+    other == lane or numbers_in(strains, other) == numbers_in(old strains, other)
+  }
 
-pub spec fn Round.has_strains_within(self, limit: Int) -> Bool {
-  every lane in 0..lanes { are_strain_numbers(numbers_in(@strains, lane), limit) }
+  for n in 0..8 { strains[n][lane] = numbers[n] }
+}
+
+inline fn get_numbers(strains: Strains, lane: Lane) -> [Int; 8] {
+  claim result == numbers_in(strains, lane)
+
+  eight(n => strains[n][lane])
 }
 
 pub simd fn Round.give_way(edit self, material: Material) {
-  proved require @has_strains_within(8 * one)
-  claim @has_strains_within(one / 2)
+  proved require @has_stretched()
+  claim @has_relaxed(material)
 
   simd512.enable()
   for lane in 0..lanes {
-    numbers = Stretched.of_numbers(numbers_in(@strains, lane)).relaxed(material).numbers()
-    for n in 0..8 { @strains[n][lane] = numbers[n] }
+    invariant every done in 0..lane {
+      is_relaxed(
+        strain_in(@specks, done),
+        flow_in(@slopes, done),
+        material,
+        numbers_in(@strains, done),
+      )
+    }
+
+    invariant every left in lane..lanes {
+      is_stretched(
+        strain_in(@specks, left),
+        flow_in(@slopes, left),
+        numbers_in(@strains, left),
+        @is_giving_way,
+      )
+    }
+
+    numbers = get_numbers(@strains, lane)
+    proof relaxing(
+      strain_in(@specks, lane),
+      flow_in(@slopes, lane),
+      numbers,
+      @is_giving_way,
+      material,
+    )
+    put_numbers(edit @strains, lane, Stretched.of_numbers(numbers).relaxed(material).numbers())
+  }
+}
+
+// Most rounds have no particle that creeps or is torn, and so have nothing to do here.
+pub inline fn Round.relax(edit self, material: Material) {
+  proved require @has_stretched()
+  claim @has_relaxed(material)
+
+  if @is_giving_way { return @give_way(material) }
+  prove every lane in 0..lanes {
+    is_relaxed(
+      strain_in(@specks, lane),
+      flow_in(@slopes, lane),
+      material,
+      numbers_in(@strains, lane),
+    )
+  } by {
+    relaxing(
+      strain_in(@specks, lane),
+      flow_in(@slopes, lane),
+      numbers_in(@strains, lane),
+      false,
+      material,
+    )
   }
 }
 
 pub simd fn Round.advance(edit self, material: Material) -> Bool {
-  proved require @has_strains_within(one / 2)
+  proved require @has_relaxed(material)
+  claim if result {
+    every lane in 0..lanes { has_advanced(old self, self, material, lane) }
+  }
 
   if not @push_back(material) { return false }
   @move()
@@ -330,39 +443,111 @@ pub simd fn Round.advance(edit self, material: Material) -> Bool {
   true
 }
 
+inline fn relaxed_strain(strains: Strains, lane: Lane) -> Strain {
+  proved require are_strain_numbers(numbers_in(strains, lane), one / 2)
+  claim result == strain_with(numbers_in(strains, lane))
+
+  Strain.of_numbers(get_numbers(strains, lane))
+}
+
 // Takes the stress off the flow.
 inline fn Round.push_back(edit self, material: Material) -> Bool {
-  proved require @has_strains_within(one / 2)
-
-  var affine = [[[0; lanes]; 3]; 3]
-  for lane in 0..lanes {
-    stress = Strain.of_numbers(numbers_in(@strains, lane)).stress(material)
-    for c in 0..3 {
-      for axis in 0..3 {
-        affine[c][axis][lane] = @slopes[c][axis][lane] - stress[axis][c]
-      }
+  proved require are_in_range(@strains)
+  claim if result {
+    every c in 0..3, axis in 0..3, lane in 0..lanes {
+      @slopes[c][axis][lane]
+        == (old @slopes)[c][axis][lane] - stress_in(@strains, material, lane)[axis][c]
     }
   }
 
+  var affine = [[[0; lanes]; 3]; 3]
+  for lane in 0..lanes {
+    invariant every c in 0..3, axis in 0..3, done in 0..lane {
+      affine[c][axis][done] == @slopes[c][axis][done] - stress_in(@strains, material, done)[axis][c]
+    }
+
+    stress = relaxed_strain(@strains, lane).stress(material)
+    prove stress == stress_in(@strains, material, lane)
+    put_affine(edit affine, @slopes, stress, lane)
+  }
+
   for c in 0..3 {
+    invariant every done in 0..c, axis in 0..3, lane in 0..lanes {
+      @slopes[done][axis][lane] == affine[done][axis][lane]
+    }
+
     if not keep_if_fitting(affine[c], edit @slopes[c]) { return false }
   }
 
   true
 }
 
-inline fn Round.move(edit self) {
-  proved require @has_strains_within(one / 2)
+inline fn put_affine(
+  edit affine: [[Row; 3]; 3],
+  slopes: [Fractions; 3],
+  stress: [[Int; 3]; 3],
+  lane: Lane,
+) {
+  claim every c in 0..3, axis in 0..3, at in 0..lanes {
+    affine[c][axis][at]
+      == if at == lane {
+        slopes[c][axis][lane] - stress[axis][c]
+      } else {
+        (old affine)[c][axis][at]
+      }
+  }
 
   for c in 0..3 {
-    @positions[c] = row(lane => speck.inside(@speck(lane), c) + @velocity[c][lane])
+    for axis in 0..3 {
+      affine[c][axis][lane] = slopes[c][axis][lane] - stress[axis][c]
+    }
+  }
+}
+
+inline fn Round.move(edit self) {
+  proved require are_in_range(@strains)
+  claim every c in 0..3, lane in 0..lanes {
+    @positions[c][lane] == place_in(old @specks, lane)[c] + @velocity[c][lane]
+  }
+
+  claim every lane in 0..lanes {
+    is_packed(
+      speck_in(@specks, lane),
+      three_in(@positions, lane),
+      strain_with(numbers_in(@strains, lane)),
+    )
+  }
+
+  for c in 0..3 {
+    invariant every done in 0..c, lane in 0..lanes {
+      @positions[done][lane] == place_in(@specks, lane)[done] + @velocity[done][lane]
+    }
+
+    @positions[c] = row(lane => speck.inside(speck_in(@specks, lane), c) + @velocity[c][lane])
   }
 
   for lane in 0..lanes {
-    position = [@positions[0][lane], @positions[1][lane], @positions[2][lane]]
-    packed = speck.pack(position, Strain.of_numbers(numbers_in(@strains, lane)))
-    for n in 0..4 { @specks[n][lane] = packed[n] }
+    invariant every done in 0..lane {
+      is_packed(
+        speck_in(@specks, done),
+        three_in(@positions, done),
+        strain_with(numbers_in(@strains, done)),
+      )
+    }
+
+    packed = speck.pack(three_in(@positions, lane), relaxed_strain(@strains, lane))
+    prove is_packed(packed, three_in(@positions, lane), strain_with(numbers_in(@strains, lane)))
+    put_speck(edit @specks, lane, packed)
   }
+}
+
+inline fn put_speck(edit specks: [Row; 4], lane: Lane, packed: Speck) {
+  claim speck_in(specks, lane) == packed
+  claim every other in 0..lanes {
+    other == lane or speck_in(specks, other) == speck_in(old specks, other)
+  }
+
+  for n in 0..4 { specks[n][lane] = packed[n] }
 }
 
 inline fn fits(n: Int) -> Bool { (n >= -one) & (n <= one) }

@@ -75,6 +75,10 @@ pub fn Strain.at_rest() -> Strain { Strain {} }
 
 // Follows one step of the flow.
 pub inline fn Strain.deform(edit self, flow: Gradient, material: Material) {
+  claim every after: Strain {
+    if is_deformed(old self, flow, material, after) { succeeds and self == after }
+  }
+
   // A tear never heals.
   claim if old @is_torn { @is_torn }
 
@@ -85,6 +89,15 @@ pub inline fn Strain.deform(edit self, flow: Gradient, material: Material) {
   stretched = @carried(flow)
   if stretched.is_crushed() { fail Fault.crushed }
   self = stretched.relaxed(material)
+}
+
+pub spec fn can_follow(strain: Strain, flow: Gradient) -> Bool {
+  not is_unstable(flow) and strain.swelling + growth_of(flow) >= -one
+}
+
+pub spec fn is_deformed(before: Strain, flow: Gradient, material: Material, after: Strain) -> Bool {
+  opaque
+  can_follow(before, flow) and after == before.carried(flow).relaxed(material)
 }
 
 // A step that's too long makes a ripple that grows as it swings back and forth. This catches it
@@ -100,7 +113,9 @@ inline fn growth_of(flow: Gradient) -> Int { flow[0][0] + flow[1][1] + flow[2][2
 
 // Returns the strain that a spring would have after a step.
 pub inline fn Strain.carried(self, flow: Gradient) -> Stretched {
+  claim never panics
   claim result.is_torn == @is_torn
+  claim result.is_crushed() == (@swelling + growth_of(flow) < -one)
 
   growth = growth_of(flow)
   Stretched {
@@ -121,6 +136,7 @@ pub inline fn Stretched.is_giving_way(self) -> Bool {
 // Returns what's left of a strain once it has crept or torn, if it does either.
 pub inline fn Stretched.relaxed(self, material: Material) -> Strain {
   proved require not @is_crushed()
+  claim never panics
 
   // These are `deform`'s claims, for the vector code, which calls its parts.
   claim if @is_torn { result.is_torn }
@@ -154,6 +170,8 @@ pub inline fn Stretched.relaxed(self, material: Material) -> Strain {
 
 // Returns the stress, as the velocity gradient that it takes away in one step. Tension is positive.
 pub inline fn Strain.stress(self, material: Material) -> [[Int; 3]; 3] {
+  claim never panics
+
   tension = product(material.bulk, if @is_torn { min(@swelling, 0) } else { @swelling })
   along_x = 2 * product(material.shear, @shear.xx)
   along_y = 2 * product(material.shear, @shear.yy)

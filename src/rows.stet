@@ -5,6 +5,7 @@
 
 pub const lanes = 8
 
+pub type Lane = Int where 0 <= it < lanes
 pub type Row = [Int; lanes]
 
 pub inline fn row(in_lane: fn(Int) -> Int) -> Row {

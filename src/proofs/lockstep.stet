@@ -1,7 +1,6 @@
 // What each stage of a round has done, in the terms of the one-particle step.
 part of lockstep
 
-type Lane = Int where 0 <= it < lanes
 type Axis = Int where 0 <= it < 3
 type Node = Int where 0 <= it < stencil_nodes
 
@@ -103,6 +102,7 @@ proof fn parts_agree(
 }
 
 pub spec fn Round.has_gathered(self, around: Around) -> Bool {
+  opaque
   every c in 0..3, lane in 0..lanes {
     @numbers[lane] == nobody
       or is_motion(
@@ -114,4 +114,205 @@ pub spec fn Round.has_gathered(self, around: Around) -> Bool {
         @slopes[c][2][lane],
       )
   }
+}
+
+spec fn strain_in(specks: [Row; 4], lane: Lane) -> Strain {
+  opaque
+  speck.strain_of(speck_in(specks, lane))
+}
+
+spec fn place_in(specks: [Row; 4], lane: Lane) -> [Coordinate; 3] {
+  kept = speck_in(specks, lane)
+  [speck.inside(kept, 0), speck.inside(kept, 1), speck.inside(kept, 2)]
+}
+
+spec fn numbers_in(strains: Strains, lane: Lane) -> [Int; 8] {
+  opaque
+  eight(n => strains[n][lane])
+}
+
+spec fn strain_with(numbers: [Int; 8]) -> Strain {
+  opaque
+  if are_strain_numbers(numbers, one / 2) { Strain.of_numbers(numbers) } else { Strain.at_rest() }
+}
+
+spec fn stress_in(strains: Strains, material: Material, lane: Lane) -> [[Int; 3]; 3] {
+  gather.stress_of(strain_with(numbers_in(strains, lane)), material)
+}
+
+spec fn are_in_range(strains: Strains) -> Bool {
+  every lane in 0..lanes { are_strain_numbers(numbers_in(strains, lane), one / 2) }
+}
+
+spec fn is_packed(kept: Speck, position: [Int; 3], strain: Strain) -> Bool {
+  opaque
+  speck.strain_of(kept) == strain
+    and every axis in 0..3 { speck.inside(kept, axis) == position[axis].floor_mod(one) }
+}
+
+spec fn is_carried(before: Strain, flow: Gradient, numbers: [Int; 8]) -> Bool {
+  opaque
+  can_follow(before, flow) and numbers == before.carried(flow).numbers()
+}
+
+spec fn is_springy(before: Strain, flow: Gradient) -> Bool {
+  opaque
+  not before.carried(flow).is_giving_way()
+}
+
+spec fn is_stretched(
+  before: Strain,
+  flow: Gradient,
+  numbers: [Int; 8],
+  may_give_way: Bool,
+) -> Bool {
+  is_carried(before, flow, numbers) and (may_give_way or is_springy(before, flow))
+}
+
+spec fn is_relaxed(before: Strain, flow: Gradient, material: Material, numbers: [Int; 8]) -> Bool {
+  are_strain_numbers(numbers, one / 2) and is_deformed(before, flow, material, strain_with(numbers))
+}
+
+pub spec fn Round.has_stretched(self) -> Bool {
+  opaque
+  every lane in 0..lanes {
+    is_stretched(
+      strain_in(@specks, lane),
+      flow_in(@slopes, lane),
+      numbers_in(@strains, lane),
+      @is_giving_way,
+    )
+  }
+}
+
+pub spec fn Round.has_relaxed(self, material: Material) -> Bool {
+  opaque
+  every lane in 0..lanes {
+    is_relaxed(
+      strain_in(@specks, lane),
+      flow_in(@slopes, lane),
+      material,
+      numbers_in(@strains, lane),
+    )
+  }
+}
+
+proof fn numbers_give_it_back(strain: Strain) {
+  claim are_strain_numbers(strain.numbers(), one / 2) and strain_with(strain.numbers()) == strain
+}
+
+proof fn stretching(before: Strain, flow: Gradient) {
+  claim is_carried(before, flow, before.carried(flow).numbers()) == can_follow(before, flow)
+  claim is_springy(before, flow) != before.carried(flow).is_giving_way()
+}
+
+proof fn relaxing(
+  before: Strain,
+  flow: Gradient,
+  numbers: [Int; 8],
+  may_give_way: Bool,
+  material: Material,
+) {
+  require is_stretched(before, flow, numbers, may_give_way)
+  claim are_strain_numbers(numbers, 8 * one)
+    and is_relaxed(
+      before,
+      flow,
+      material,
+      Stretched.of_numbers(numbers).relaxed(material).numbers(),
+    )
+  claim may_give_way or is_relaxed(before, flow, material, numbers)
+
+  unfold is_carried(before, flow, numbers)
+  unfold is_springy(before, flow)
+  prove are_strain_numbers(numbers, 8 * one)
+  prove Stretched.of_numbers(numbers) == before.carried(flow)
+  numbers_give_it_back(before.carried(flow).relaxed(material))
+  prove is_deformed(before, flow, material, before.carried(flow).relaxed(material))
+}
+
+pub spec fn has_advanced(before: Round, after: Round, material: Material, lane: Lane) -> Bool {
+  after.velocity == before.velocity
+    and (every c in 0..3, axis in 0..3 {
+      after.slopes[c][axis][lane]
+        == before.slopes[c][axis][lane] - stress_in(before.strains, material, lane)[axis][c]
+    })
+    and (every c in 0..3 {
+      after.positions[c][lane] == place_in(before.specks, lane)[c] + before.velocity[c][lane]
+    })
+    and is_packed(
+      speck_in(after.specks, lane),
+      three_in(after.positions, lane),
+      strain_with(numbers_in(before.strains, lane)),
+    )
+}
+
+pub proof fn stages_make_a_step(before: Round, after: Round, around: Around, material: Material) {
+  require before.has_gathered(around), before.has_relaxed(material), after.numbers == before.numbers
+  require every lane in 0..lanes { has_advanced(before, after, material, lane) }
+  claim after.has_stepped(before.specks, around, material)
+
+  prove every lane in 0..lanes {
+    if after.numbers[lane] != nobody { after.has_stepped_in(lane, before.specks, around, material) }
+  } by {
+    stages_in_a_lane(before, after, around, material, lane)
+  }
+}
+
+proof fn stages_in_a_lane(
+  before: Round,
+  after: Round,
+  around: Around,
+  material: Material,
+  lane: Lane,
+) {
+  require before.has_gathered(around), before.has_relaxed(material), before.numbers[lane] != nobody
+  require has_advanced(before, after, material, lane)
+  claim after.has_stepped_in(lane, before.specks, around, material)
+
+  strain = strain_with(numbers_in(before.strains, lane))
+  flow = flow_in(before.slopes, lane)
+  unfold before.has_relaxed(material)
+  unfold before.has_gathered(around)
+  unfold is_packed(speck_in(after.specks, lane), three_in(after.positions, lane), strain)
+  prove strain_in(after.specks, lane) == strain
+  prove is_deformed(strain_in(before.specks, lane), flow, material, strain)
+  prove gather.is_step_by(
+    flow,
+    particle_in(before.specks, lane),
+    nearby_in(around, lane),
+    material,
+    after.arrival(lane),
+  )
+  prove gather.is_step(
+    particle_in(before.specks, lane),
+    nearby_in(around, lane),
+    material,
+    after.arrival(lane),
+  )
+}
+
+spec fn particle_in(specks: [Row; 4], lane: Lane) -> Particle {
+  Particle { position: place_in(specks, lane), strain: strain_in(specks, lane) }
+}
+
+spec fn nearby_in(around: Around, lane: Lane) -> [Speeds; 3] {
+  [speeds_in(around, 0, lane), speeds_in(around, 1, lane), speeds_in(around, 2, lane)]
+}
+
+spec fn Round.arrival(self, lane: Lane) -> gather.Arrival {
+  gather.Arrival {
+    position: three_in(@positions, lane),
+    velocity: [@velocity[0][lane], @velocity[1][lane], @velocity[2][lane]],
+    affine: flow_in(@slopes, lane),
+    strain: strain_in(@specks, lane),
+  }
+}
+
+pub proof fn stays_gathered(before: Round, after: Round, around: Around) {
+  require before.has_gathered(around),
+    after.numbers == before.numbers,
+    after.specks == before.specks
+  require after.velocity == before.velocity, after.slopes == before.slopes
+  claim after.has_gathered(around)
 }
