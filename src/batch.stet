@@ -5,11 +5,14 @@
 //
 // The vector stages are called from ordinary functions, which can't inline them. Unrolled into one
 // piece, they'd be short of registers and too long for the processor's cache of instructions.
-import ./lockstep { Around, Round }
+part proofs/batch
+
+import ./lockstep { Around, Axis, Round }
 import ./material { Material }
-import ./patch { Address, Patch, Stencil, Sums, Velocity, stencil_nodes }
+import ./patch { Address, Patch, StencilNode, Velocity, stencil_nodes }
+import ./sums { Column, Sums, add, plus, wrapped }
 import ./roster { Number, nobody }
-import ./rows { Row, lanes, row }
+import ./rows { Lane, Row, lanes, row }
 import ./speck { Speck }
 
 // A cell has eight particles at rest. A team with more than this goes in several batches.
@@ -105,6 +108,8 @@ pub fn Batch.advance(edit self, material: Material) -> Bool {
     }
   }
 
+  claim if result { @is_ready() }
+
   edit rounds = @rounds[..@size]
   if not (gather_all(edit rounds, @around) and stretch_all(edit rounds, @around)) { return false }
   relax_all(edit rounds, @around, material)
@@ -174,13 +179,13 @@ inline fn advance_all(edit rounds: [Round], _around: Around, material: Material)
 
   claim if result {
     every n in 0..rounds.size {
-      rounds[n].has_stepped((old rounds)[n].specks, _around, material)
+      rounds[n].has_stepped((old rounds)[n].specks, _around, material) and rounds[n].is_ready()
     }
   }
 
   for at in 0..rounds.size {
     invariant every n in 0..at {
-      rounds[n].has_stepped((old rounds)[n].specks, _around, material)
+      rounds[n].has_stepped((old rounds)[n].specks, _around, material) and rounds[n].is_ready()
     }
 
     spec before = rounds[at]
@@ -197,23 +202,152 @@ pub simd fn Batch.store(self, edit specks: [Speck]) {
   })
 }
 
-// Adds in the particles that are still in their cells.
-pub fn Batch.scatter(self, edit sums: [Sums]) {
-  if Int(highest(@nodes)) >= sums.size { panic("a node has no sums") }
-  for i in 0..3 { scatter_plane(@rounds[..@size], i, @nodes, edit sums) }
+pub spec fn Batch.is_ready(self) -> Bool {
+  every at in 0..@size { @rounds[at].is_ready() }
 }
 
-simd fn scatter_plane(rounds: [Round], i: Int, nodes: Nodes, edit sums: [Sums]) {
-  require 0 <= i < 3, nodes.all(node => Int(node) < sums.size)
+// Adds in the particles that are still in their cells.
+pub fn Batch.scatter(self, edit sums: [Sums]) {
+  proved require @is_ready()
+
+  // Each node gets exactly their gifts, and no other node changes.
+  claim has_received(sums, old sums, @rounds[..@size], @nodes, stencil_nodes)
+
+  if Int(highest(@nodes)) >= sums.size { panic("a node has no sums") }
+  for i in 0..3 {
+    invariant has_received(sums, old sums, @rounds[..@size], @nodes, 9 * i)
+
+    scatter_plane(@rounds[..@size], i, @nodes, edit sums, proof_only(old sums))
+  }
+}
+
+// The sums have had the gifts for the first `count` nodes of each lane's stencil.
+spec fn has_received(
+  sums: [Sums],
+  start: [Sums],
+  rounds: [Round],
+  nodes: Nodes,
+  count: Int,
+) -> Bool {
+  require 0 <= count <= stencil_nodes
+
+  sums.size == start.size and every address in 0..sums.size, c in 0..4 {
+    sums[address][c] == wrapped(start[address][c] + gift_to(rounds, nodes, count, address, c))
+  }
+}
+
+spec fn gift_to(rounds: [Round], nodes: Nodes, count: Int, address: Int, c: Column) -> Int {
+  require 0 <= count <= stencil_nodes
+
+  if count == 0 { return 0 }
+  gift_to(rounds, nodes, count - 1, address, c) + team_gift(rounds, nodes, count - 1, address, c)
+}
+
+spec fn team_gift(
+  rounds: [Round],
+  nodes: Nodes,
+  node: StencilNode,
+  address: Int,
+  c: Column,
+) -> Int {
+  opaque
+  lanes_sum(lane => if Int(nodes[32 * lane + node]) == address {
+    cell_gift(rounds, lane, node, c)
+  } else {
+    0
+  })
+}
+
+spec fn lanes_sum(part: fn(Lane) -> Int) -> Int {
+  part(0) + part(1) + part(2) + part(3) + part(4) + part(5) + part(6) + part(7)
+}
+
+spec fn cell_gift(rounds: [Round], lane: Lane, node: StencilNode, c: Column) -> Int {
+  last = rounds.last() else return 0
+  cell_gift(rounds[..rounds.size - 1], lane, node, c) + last.gift(lane, node, c)
+}
+
+simd fn scatter_plane(
+  rounds: [Round],
+  i: Axis,
+  nodes: Nodes,
+  edit sums: [Sums],
+  start: ProofOnly<List<Sums>>,
+) {
+  require nodes.all(node => Int(node) < sums.size)
+  proved require every round in rounds { round.is_ready() }
+  proved require has_received(sums, start, rounds, nodes, 9 * i)
+  claim has_received(sums, start, rounds, nodes, 9 * i + 9)
 
   for j in 0..3 {
-    var totals: [[Row; 4]; 3] = [[[0; lanes]; 4]; 3]
-    for round in rounds { round.scatter(i, j, edit totals) }
+    invariant has_received(sums, start, rounds, nodes, 9 * i + 3 * j)
+
+    totals = line_totals(rounds, i, j)
     for k in 0..3 {
-      rows.to_records(totals[k], (lane, more) => {
-        edit sum = sums[Int(nodes[32 * lane + 9 * i + 3 * j + k])]
-        for c in 0..4 { sum[c] +%= more[c] }
-      })
+      invariant has_received(sums, start, rounds, nodes, 9 * i + 3 * j + k)
+
+      node = 9 * i + 3 * j + k
+      deliver(totals[k], nodes, node, edit sums)
+      prove every address in 0..sums.size, c in 0..4 {
+        sums[address][c]
+          == wrapped(start[address][c] + gift_to(rounds, nodes, node + 1, address, c))
+      } by {
+        delivery_is_the_gift(
+          rounds,
+          totals[k],
+          nodes,
+          node,
+          address,
+          c,
+          start[address][c] + gift_to(rounds, nodes, node, address, c),
+        )
+      }
     }
+  }
+}
+
+inline fn line_totals(rounds: [Round], i: Axis, j: Axis) -> [[Row; 4]; 3] {
+  proved require every round in rounds { round.is_ready() }
+  claim every k in 0..3, c in 0..4, lane in 0..lanes {
+    result[k][c][lane] == wrapped(cell_gift(rounds, lane, 9 * i + 3 * j + k, c))
+  }
+
+  var totals: [[Row; 4]; 3] = [[[0; lanes]; 4]; 3]
+  for at, round in rounds {
+    invariant every k in 0..3, c in 0..4, lane in 0..lanes {
+      totals[k][c][lane] == wrapped(cell_gift(rounds[..at], lane, 9 * i + 3 * j + k, c))
+    }
+
+    round.scatter(i, j, edit totals)
+  }
+
+  totals
+}
+
+// Adds each lane's totals to one node of its stencil.
+inline fn deliver(totals: [Row; 4], nodes: Nodes, node: StencilNode, edit sums: [Sums]) {
+  claim every address in 0..sums.size, c in 0..4 {
+    sums[address][c]
+      == wrapped((old sums)[address][c] + delivered(totals, nodes, node, address, c, 4))
+  }
+
+  pairs = rows.to_pairs(totals)
+  for n in 0..4 {
+    invariant every address in 0..sums.size, c in 0..4 {
+      sums[address][c]
+        == wrapped((old sums)[address][c] + delivered(totals, nodes, node, address, c, n))
+    }
+
+    (low, high) = rows.halves(pairs[n])
+    add(edit sums[Int(nodes[32 * n + node])], low)
+    prove every address in 0..sums.size, c in 0..4 {
+      sums[address][c] == wrapped(
+        (old sums)[address][c]
+          + delivered(totals, nodes, node, address, c, n)
+          + from_lane(totals, nodes, node, address, c, n)
+      )
+    }
+
+    add(edit sums[Int(nodes[32 * (n + 4) + node])], high)
   }
 }

@@ -5,18 +5,11 @@
 import ./blocks { Directory, Key, steps_to }
 import ./fault { Fault }
 import ./fixed { Fraction, one }
-import ./patch { Strip, Velocity, block_strips, mass_at, unused }
+import ./patch { Strip, Velocity, block_strips, unused }
 import ./plate
 import ./rows { Row, divide, lanes, row }
 import ./share { Share }
-import ./spline { particle_mass }
-
-// No particle hands a node a velocity of 6 or more: its own is at most 1, and each of three slopes
-// of at most 1 adds to it over a cell and a half. So up to this mass, momentum hasn't wrapped. It's
-// 64 times what a node holds at rest.
-const heaviest_node = 512 * particle_mass
-
-claim heaviest_node * 6 * one <= Int.max_value()
+import ./sums { heaviest_node, mass_at }
 
 // One thread's copy of a block.
 data Holder { thread: Size, block: Size }

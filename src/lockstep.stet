@@ -8,7 +8,9 @@ import ./fixed { Fraction, fraction_bits, one, round_shift }
 import ./material {
   Gradient, Material, Strain, Stretched, are_strain_numbers, can_follow, is_deformed, is_unstable,
 }
-import ./patch { mass_at, stencil_nodes }
+import ./patch { StencilNode, stencil_nodes }
+import ./scatter { Source, along }
+import ./sums { Column, added, mass_at, plus }
 import ./roster { Number, nobody }
 import ./rows { Lane, Row, lanes, product, row }
 import ./speck { Speck }
@@ -17,7 +19,7 @@ import ./spline { Offset, Share, Weight, mass_bits, offset_of, share_of, weight_
 // Each node's velocity along x, y and z, in the low 32 bits of each lane.
 pub type Around = [[Row; 3]; stencil_nodes]
 
-type Column = Int where 0 <= it <= 1 << (2 * weight_bits)
+type LineWeight = Int where 0 <= it <= 1 << (2 * weight_bits)
 
 type Offsets = [[Offset; lanes]; 3]
 
@@ -62,7 +64,7 @@ inline fn line_shares(weights: Weights, i: Int, j: Int) -> [[Share; lanes]; 3] {
     result[k][lane] == Int(weights[0][i][lane]) * weights[1][j][lane] * weights[2][k][lane]
   }
 
-  var column: [Column; lanes] = [0; lanes], shares: [[Share; lanes]; 3] = [[0; lanes]; 3]
+  var column: [LineWeight; lanes] = [0; lanes], shares: [[Share; lanes]; 3] = [[0; lanes]; 3]
   for lane in 0..lanes {
     column[lane] = product(weights[0][i][lane], weights[1][j][lane])
   }
@@ -102,10 +104,8 @@ pub data Round {
   leaving: u8 = 0,              // a bit for each particle that has left its cell
 }
 
-inline fn Round.is_in_use(self, lane: Int) -> Bool { @numbers[lane] != nobody }
-
-inline fn Round.stays(self, lane: Int) -> Bool {
-  (@positions[0][lane] | @positions[1][lane] | @positions[2][lane]) >> fraction_bits == 0
+inline fn stays(positions: [Row; 3], lane: Lane) -> Bool {
+  (positions[0][lane] | positions[1][lane] | positions[2][lane]) >> fraction_bits == 0
 }
 
 inline fn speck_in(specks: [Row; 4], lane: Lane) -> Speck {
@@ -432,14 +432,15 @@ pub inline fn Round.relax(edit self, material: Material) {
 
 pub simd fn Round.advance(edit self, material: Material) -> Bool {
   proved require @has_relaxed(material)
+  claim if result { @is_ready() }
   claim if result {
     every lane in 0..lanes { has_advanced(old self, self, material, lane) }
   }
 
   if not @push_back(material) { return false }
   @move()
+  @leaving = rows.mask(lane => not stays(@positions, lane))
   @prepare_to_scatter()
-  @leaving = rows.mask(lane => not @stays(lane))
   true
 }
 
@@ -574,42 +575,147 @@ inline fn keep_if_fitting(raw: [Row; 3], edit kept: Fractions) -> Bool {
 }
 
 // Only the particles that are still in their cells scatter with the round.
-inline fn Round.prepare_to_scatter(edit self) {
-  offsets = offsets_of(@positions)
-  scatters = row(lane => Int(@is_in_use(lane) & @stays(lane)))
-  find_weights(edit @weights, offsets, lane => scatters[lane] != 0)
-  for c in 0..3 {
-    for lane in 0..lanes {
-      var to_center = 0
-      for axis in 0..3 {
-        to_center += product(offsets[axis][lane], @slopes[c][axis][lane])
-      }
-
-      middle = @velocity[c][lane] - round_shift(to_center, weight_bits)
-      for i in 0..3 {
-        @planes[c][i][lane] = stepped(middle, i, @slopes[c][0][lane])
-      }
-    }
+pub spec fn Round.gift(self, lane: Lane, node: StencilNode, c: Column) -> Int {
+  opaque
+  if @numbers[lane] != nobody and stays(@positions, lane) {
+    source_in(@positions, @velocity, @slopes, lane).gift(node, c)
+  } else {
+    0
   }
 }
 
-// Adds what the particles hand to the three nodes that are i and j along x and y. The totals wrap
-// only where a patch's sums would.
-pub inline fn Round.scatter(self, i: Int, j: Int, edit totals: [[Row; 4]; 3]) {
+inline fn Round.prepare_to_scatter(edit self) {
+  claim @is_ready()
+
+  offsets = offsets_of(@positions)
+  scatters = row(lane => Int((@numbers[lane] != nobody) & stays(@positions, lane)))
+  find_weights(edit @weights, offsets, lane => scatters[lane] != 0)
+  prove are_weights(@weights, @numbers, @positions)
+  for c in 0..3 {
+    invariant every done in 0..c {
+      are_planes(@planes[done], @positions, @velocity, @slopes, done)
+    }
+
+    find_planes(edit @planes[c], @positions, @velocity, @slopes, c)
+  }
+}
+
+inline fn find_planes(
+  edit planes: [[Speed; lanes]; 3],
+  positions: [Row; 3],
+  velocity: Fractions,
+  slopes: [Fractions; 3],
+  c: Axis,
+) {
+  claim are_planes(planes, positions, velocity, slopes, c)
+
+  for lane in 0..lanes {
+    invariant every i in 0..3, done in 0..lane {
+      planes[i][done]
+        == middle_in(positions, velocity, slopes, done, c) + along(i, slopes[c][0][done])
+    }
+
+    middle = source_in(positions, velocity, slopes, lane).middle_speed(c)
+    prove middle == middle_in(positions, velocity, slopes, lane, c)
+    for i in 0..3 { planes[i][lane] = middle + along(i, slopes[c][0][lane]) }
+  }
+}
+
+inline fn source_in(
+  positions: [Row; 3],
+  velocity: Fractions,
+  slopes: [Fractions; 3],
+  lane: Lane,
+) -> Source {
+  Source {
+    offsets: [
+      offset_of(positions[0][lane]),
+      offset_of(positions[1][lane]),
+      offset_of(positions[2][lane]),
+    ],
+    velocity: [velocity[0][lane], velocity[1][lane], velocity[2][lane]],
+    affine: flow_in(slopes, lane),
+  }
+}
+
+// Adds what the particles hand to the three nodes that are i and j along x and y.
+pub inline fn Round.scatter(self, i: Axis, j: Axis, edit totals: [[Row; 4]; 3]) {
+  proved require @is_ready()
+  claim every k in 0..3, c in 0..4, lane in 0..lanes {
+    totals[k][c][lane] == plus((old totals)[k][c][lane], @gift(lane, 9 * i + 3 * j + k, c))
+  }
+
   shares = line_shares(@weights, i, j)
   for k in 0..3 {
-    for lane in 0..lanes { totals[k][mass_at][lane] +%= shares[k][lane] }
-    for c in 0..3 {
-      for lane in 0..lanes {
-        plane = @planes[c][i][lane]
-        speed = stepped(stepped(plane, j, @slopes[c][1][lane]), k, @slopes[c][2][lane])
-        totals[k][c][lane] +%= product(shares[k][lane], speed)
-      }
+    invariant every done in 0..k, c in 0..4, lane in 0..lanes {
+      totals[done][c][lane]
+        == plus((old totals)[done][c][lane], @gift(lane, 9 * i + 3 * j + done, c))
     }
+
+    invariant every left in k..3 { totals[left] == (old totals)[left] }
+
+    prove every lane in 0..lanes { shares[k][lane] == @gift(lane, 9 * i + 3 * j + k, mass_at) } by {
+      weights_give_mass(self, i, j, k, lane)
+    }
+
+    @scatter_node(i, j, k, shares[k], edit totals[k])
   }
 }
 
-// Goes from the middle of three nodes to the first, the middle or the last.
-inline fn stepped(middle: Int, place: Int, slope: Fraction) -> Int {
-  if place == 0 { middle - slope } else if place == 1 { middle } else { middle + slope }
+inline fn Round.scatter_node(
+  self,
+  i: Axis,
+  j: Axis,
+  k: Axis,
+  shares: [Share; lanes],
+  edit totals: [Row; 4],
+) {
+  proved require @is_ready(),
+    every lane in 0..lanes { shares[lane] == @gift(lane, 9 * i + 3 * j + k, mass_at) }
+  claim every c in 0..4, lane in 0..lanes {
+    totals[c][lane] == plus((old totals)[c][lane], @gift(lane, 9 * i + 3 * j + k, c))
+  }
+
+  for lane in 0..lanes {
+    totals[mass_at][lane] = added(totals[mass_at][lane], shares[lane])
+  }
+
+  for c in 0..3 {
+    invariant every n in 0..4, lane in 0..lanes {
+      totals[n][lane]
+        == if n < c or n == mass_at {
+          plus((old totals)[n][lane], @gift(lane, 9 * i + 3 * j + k, n))
+        } else {
+          (old totals)[n][lane]
+        }
+    }
+
+    @add_momentum(i, j, k, c, shares, edit totals[c])
+  }
+}
+
+inline fn Round.add_momentum(
+  self,
+  i: Axis,
+  j: Axis,
+  k: Axis,
+  c: Axis,
+  shares: [Share; lanes],
+  edit total: Row,
+) {
+  proved require @is_ready(),
+    every lane in 0..lanes { shares[lane] == @gift(lane, 9 * i + 3 * j + k, mass_at) }
+  claim every lane in 0..lanes {
+    total[lane] == plus((old total)[lane], @gift(lane, 9 * i + 3 * j + k, c))
+  }
+
+  for lane in 0..lanes {
+    invariant every done in 0..lane {
+      total[done] == plus((old total)[done], @gift(done, 9 * i + 3 * j + k, c))
+    }
+
+    speed = @planes[c][i][lane] + along(j, @slopes[c][1][lane]) + along(k, @slopes[c][2][lane])
+    proof planes_give_momentum(self, i, j, k, c, lane, shares[lane], speed)
+    total[lane] = added(total[lane], product(shares[lane], speed))
+  }
 }

@@ -2,10 +2,7 @@
 // particles reaches it, and has the same number all that time.
 import ./blocks { Key, Place, block_nodes, key_of, key_offset, place_of, side, steps_to }
 import ./rows { Row, lanes }
-
-// A node's momentum along x, y and z, and then its mass.
-pub type Sums = [Int; 4]
-pub const mass_at = 3
+import ./sums { Sums, mass_at }
 
 // A node's velocity. The first number has x in its low 32 bits and y above, and the second is z.
 pub type Velocity = [Int; 2]
@@ -113,6 +110,7 @@ inline fn each_corner(place: Place, visit: fn(Int)) {
 // A particle's nodes are its stencil. The one that's i, j and k along x, y and z is at 9i + 3j + k,
 // and the rest of the array only fills out a vector.
 pub const stencil_nodes = 27
+pub type StencilNode = Int where 0 <= it < stencil_nodes
 pub type Stencil = [Address; 32]
 
 // Returns the nodes that an occupied cell reaches.

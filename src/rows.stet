@@ -29,9 +29,6 @@ pub inline fn any(holds: fn(Int) -> Bool) -> Bool { mask(holds) != 0 }
 // Vectors multiply numbers of 32 bits in one instruction, and wider ones in several.
 pub inline fn product(a: Int, b: Int) -> Int { Int(i32(a)) * Int(i32(b)) }
 
-// The same for the low 32 bits of each, whatever is above them.
-pub inline fn low_product(a: Int, b: Int) -> Int { Int(i32.wrap(a)) * Int(i32.wrap(b)) }
-
 // Divides as `/` does, which vectors can't. The quotient has to be below 2^30, and the divisor from
 // 1 to 2^60. A float only guesses the quotient, as the true one or one less, and the remainder
 // settles which.
@@ -69,25 +66,41 @@ pub inline fn from_records(record: fn(Int) -> [Int; 4]) -> [Row; 4] {
 
 // The other way around.
 pub inline fn to_records(rows: [Row; 4], visit: fn(Int, [Int; 4])) {
-  pairs = transposed_halves(rows)
+  pairs = to_pairs(rows)
   for n in 0..4 {
-    var low = [0; 4], high = [0; 4]
-    for c in 0..4 { low[c] = pairs[n][c] }
-    for c in 0..4 { high[c] = pairs[n][c + 4] }
+    (low, high) = halves(pairs[n])
     visit(n, low)
     visit(n + 4, high)
   }
 }
 
-// Takes a pair of numbers for each lane, and returns a row for each of the two.
-pub inline fn from_pairs(pair: fn(Int) -> [Int; 2]) -> [Row; 2] {
-  var halves = [[0; lanes]; 2]
-  for n in 0..2 {
-    four = [pair(n), pair(n + 2), pair(n + 4), pair(n + 6)]
-    halves[n] = row(lane => four[lane / 2][lane % 2])
+// Row n of the result has the records of lanes n and n + 4.
+pub inline fn to_pairs(rows: [Row; 4]) -> [Row; 4] {
+  claim every n in 0..4, c in 0..4 {
+    result[n][c] == rows[c][n] and result[n][c + 4] == rows[c][n + 4]
   }
 
-  [shuffled(halves[0], halves[1], evens), shuffled(halves[0], halves[1], odds)]
+  transposed_halves(rows)
+}
+
+pub inline fn halves(pair: Row) -> ([Int; 4], [Int; 4]) {
+  claim every c in 0..4 { result.0[c] == pair[c] and result.1[c] == pair[c + 4] }
+
+  var low = [0; 4], high = [0; 4]
+  for c in 0..4 { low[c] = pair[c] }
+  for c in 0..4 { high[c] = pair[c + 4] }
+  (low, high)
+}
+
+// Takes a pair of numbers for each lane, and returns a row for each of the two.
+pub inline fn from_pairs(pair: fn(Int) -> [Int; 2]) -> [Row; 2] {
+  var mixed = [[0; lanes]; 2]
+  for n in 0..2 {
+    four = [pair(n), pair(n + 2), pair(n + 4), pair(n + 6)]
+    mixed[n] = row(lane => four[lane / 2][lane % 2])
+  }
+
+  [shuffled(mixed[0], mixed[1], evens), shuffled(mixed[0], mixed[1], odds)]
 }
 
 const evens: Row = [0, 8, 2, 10, 4, 12, 6, 14]

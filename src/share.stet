@@ -66,7 +66,7 @@ fn packed(particle: Particle) -> Speck {
 simd fn Share.enter(edit self, number: Number, particle: Particle) {
   cell = @patch.locate(particle.cell())
   @enroll(number, cell)
-  scatter.add_particle(edit @patch.sums, @patch.stencil(cell), particle)
+  scatter.add_particle(edit @patch.sums, @patch.stencil(cell), scatter.Source.of(particle))
 }
 
 fn Share.enroll(edit self, number: Number, cell: Address) {

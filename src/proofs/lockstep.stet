@@ -1,8 +1,7 @@
 // What each stage of a round has done, in the terms of the one-particle step.
 part of lockstep
 
-type Axis = Int where 0 <= it < 3
-type Node = Int where 0 <= it < stencil_nodes
+pub type Axis = Int where 0 <= it < 3
 
 spec fn offsets_in(offsets: Offsets, lane: Lane) -> [Offset; 3] {
   [offsets[0][lane], offsets[1][lane], offsets[2][lane]]
@@ -22,7 +21,7 @@ pub spec fn speeds_in(around: Around, c: Axis, lane: Lane) -> Speeds {
   speeds
 }
 
-spec fn share_in(weights: Weights, node: Node, lane: Lane) -> Int {
+spec fn share_in(weights: Weights, node: StencilNode, lane: Lane) -> Int {
   opaque
   Int(weights[0][node / 9][lane]) * weights[1][node / 3 % 3][lane] * weights[2][node % 3][lane]
 }
@@ -90,7 +89,7 @@ proof fn parts_agree(
   around: Around,
   c: Axis,
   lane: Lane,
-  node: Node,
+  node: StencilNode,
 ) {
   require has_shares(shares, offsets, lane)
   claim part_in(shares, around, c, lane, node)
@@ -315,4 +314,110 @@ pub proof fn stays_gathered(before: Round, after: Round, around: Around) {
     after.specks == before.specks
   require after.velocity == before.velocity, after.slopes == before.slopes
   claim after.has_gathered(around)
+}
+
+// Its weights and planes are those of its particles as they now are.
+pub spec fn Round.is_ready(self) -> Bool {
+  opaque
+  are_weights(@weights, @numbers, @positions)
+    and every c in 0..3 { are_planes(@planes[c], @positions, @velocity, @slopes, c) }
+}
+
+spec fn are_weights(weights: Weights, numbers: [Number; lanes], positions: [Row; 3]) -> Bool {
+  opaque
+  every axis in 0..3, n in 0..3, lane in 0..lanes {
+    weights[axis][n][lane]
+      == if axis > 0 or (numbers[lane] != nobody and stays(positions, lane)) {
+        spline.weights(offset_of(positions[axis][lane]))[n]
+      } else {
+        0
+      }
+  }
+}
+
+spec fn are_planes(
+  planes: [[Speed; lanes]; 3],
+  positions: [Row; 3],
+  velocity: Fractions,
+  slopes: [Fractions; 3],
+  c: Axis,
+) -> Bool {
+  opaque
+  every i in 0..3, lane in 0..lanes {
+    planes[i][lane]
+      == middle_in(positions, velocity, slopes, lane, c) + along(i, slopes[c][0][lane])
+  }
+}
+
+spec fn middle_in(
+  positions: [Row; 3],
+  velocity: Fractions,
+  slopes: [Fractions; 3],
+  lane: Lane,
+  c: Axis,
+) -> Int {
+  opaque
+  source_in(positions, velocity, slopes, lane).middle_speed(c)
+}
+
+proof fn node_splits(source: Source, i: Axis, j: Axis, k: Axis, c: Axis) {
+  spec node = 9 * i + 3 * j + k
+  claim source.gift(node, mass_at)
+    == Int(spline.weights(source.offsets[0])[i]) * spline.weights(source.offsets[1])[j]
+      * spline.weights(source.offsets[2])[k]
+  claim source.speed_at(node, c)
+    == source.middle_speed(c)
+      + along(i, source.affine[0][c])
+      + along(j, source.affine[1][c])
+      + along(k, source.affine[2][c])
+  claim source.gift(node, c) == source.gift(node, mass_at) * source.speed_at(node, c)
+
+  prove node / 9 == i and node / 3 % 3 == j and node % 3 == k
+  prove source.gift(node, mass_at) == share_of(source.offsets, node)
+}
+
+proof fn weights_give_mass(round: Round, i: Axis, j: Axis, k: Axis, lane: Lane) {
+  require round.is_ready()
+  claim round.gift(lane, 9 * i + 3 * j + k, mass_at)
+    == Int(round.weights[0][i][lane]) * round.weights[1][j][lane] * round.weights[2][k][lane]
+
+  source = source_in(round.positions, round.velocity, round.slopes, lane)
+  unfold round.is_ready()
+  unfold are_weights(round.weights, round.numbers, round.positions)
+  unfold round.gift(lane, 9 * i + 3 * j + k, mass_at)
+  node_splits(source, i, j, k, 0)
+  prove round.weights[1][j][lane] == spline.weights(source.offsets[1])[j]
+  prove round.weights[2][k][lane] == spline.weights(source.offsets[2])[k]
+  if round.numbers[lane] != nobody and stays(round.positions, lane) {
+    prove round.weights[0][i][lane] == spline.weights(source.offsets[0])[i]
+  } else {
+    prove round.weights[0][i][lane] == 0
+  }
+}
+
+proof fn planes_give_momentum(
+  round: Round,
+  i: Axis,
+  j: Axis,
+  k: Axis,
+  c: Axis,
+  lane: Lane,
+  share: Int,
+  speed: Int,
+) {
+  require round.is_ready(), share == round.gift(lane, 9 * i + 3 * j + k, mass_at)
+  require speed
+    == round.planes[c][i][lane]
+      + along(j, round.slopes[c][1][lane])
+      + along(k, round.slopes[c][2][lane])
+  claim round.gift(lane, 9 * i + 3 * j + k, c) == share * speed
+
+  source = source_in(round.positions, round.velocity, round.slopes, lane)
+  unfold round.is_ready()
+  unfold are_planes(round.planes[c], round.positions, round.velocity, round.slopes, c)
+  unfold middle_in(round.positions, round.velocity, round.slopes, lane, c)
+  node_splits(source, i, j, k, c)
+  prove speed == source.speed_at(9 * i + 3 * j + k, c)
+  unfold round.gift(lane, 9 * i + 3 * j + k, mass_at)
+  unfold round.gift(lane, 9 * i + 3 * j + k, c)
 }
