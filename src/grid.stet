@@ -2,33 +2,28 @@
 //
 // Each thread adds up the nodes that it needs, and keeps their velocities in the order of its own.
 // A node that several need is added up by each, which is quicker than passing it around.
-import ./blocks { Directory, Key, steps_to }
+part proofs/grid
+
+import ./blocks { Key, block_nodes, steps_to }
 import ./fault { Fault }
 import ./fixed { Fraction, one }
-import ./patch { Strip, Velocity, block_strips, unused }
+import ./patch { Strip, Velocity, are_distinct, block_strips, packed_velocity, speed_along, unused }
 import ./plate
-import ./rows { Row, divide, lanes, row }
+import ./rings { Holder, Rings, is_absent, is_previous }
+import ./rows { Lane, Row, divide, lanes, row }
 import ./share { Share }
-import ./sums { heaviest_node, mass_at }
+import ./sums { Column, added, fastest, heaviest_node, mass_at, plus, wrapped }
 
-// One thread's copy of a block.
-data Holder { thread: Size, block: Size }
+type StripNumber = Int where 0 <= it < block_strips
 
 // What the grid keeps for one thread.
-type Part {
-  keys: List<Key> = [],  // its patch's, when the links were made
-  velocities: List<Velocity> = [],
-  mass: Int = 0,
-}
+type Part { velocities: List<Velocity> = [], mass: Int = 0, is_crowded: Bool = false }
 
-// The holders of each block are linked in a ring.
-type Links = List<List<Holder>>
+pub type Grid { parts: List<Part>, rings: Rings }
 
-pub type Grid { parts: List<Part>, links: Links, directory: Directory }
+pub fn Grid.new() -> Grid { Grid { parts: [], rings: Rings.new() } }
 
-pub fn Grid.new() -> Grid { Grid { parts: [], links: [], directory: Directory.new() } }
-
-pub fn Grid.block_count(self) -> Size { @directory.size }
+pub fn Grid.block_count(self) -> Size { @rings.block_count() }
 
 pub fn Grid.mass(self) -> Int { @parts.sum(part => part.mass) }
 
@@ -37,117 +32,203 @@ pub fn Grid.velocities(self, thread: Int) -> [Velocity] { @parts[thread].velocit
 
 // Replaces the grid with the sum of their patches, and works out how its nodes move.
 pub fn Grid.merge(edit self, shares: [Share], gravity: Fraction) {
-  is_linked = @parts.size == shares.size
-    and shares.size.all_below(thread => @parts[thread].keys == shares[thread].patch.keys)
-  if not is_linked { @link(shares) }
-
-  links = @links[..]
-  @parts.parallel_each((thread, edit part) => part.merge(thread, shares, links, gravity))
-}
-
-fn Grid.link(edit self, shares: [Share]) {
-  @parts.truncate(shares.size)
-  @parts.grow_to(shares.size, Part {})
-  @links.grow_to(shares.size, [])
-  @directory.clear()
-
-  var firsts = List<Holder>()
-  for thread, share in shares {
-    @parts[thread].keys = share.patch.keys
-    @links[thread].clear()
-    for block, key in share.patch.keys {
-      holder = Holder { thread, block }
-      var next = holder
-      if key != unused {
-        if firsts.get(@directory.find_or_add(key)) is some(first) {
-          next = replace(edit @links[first.thread][first.block], holder)
-        } else {
-          firsts.push(holder)
-        }
-      }
-
-      @links[thread].push(next)
+  // Each node that a thread needs has the velocity that the sum of all the patches gives it.
+  claim if succeeds {
+    @parts.size == shares.size and every thread in 0..shares.size {
+      is_merged(@parts[thread].velocities, shares, thread, gravity)
     }
   }
+
+  link(edit @rings, shares)
+  @parts.truncate(shares.size)
+  @parts.grow_to(shares.size, Part {})
+  @parts.parallel_each((thread, edit part) => {
+    invariant every done in 0..thread {
+      @parts[done].is_crowded or is_merged(@parts[done].velocities, shares, done, gravity)
+    }
+
+    part.merge(thread, shares, @rings, gravity)
+  })
+
+  if @parts.any(part => part.is_crowded) { fail Fault.crowded }
+}
+
+// Links the rings again if any thread's blocks have changed.
+fn link(edit linked: Rings, shares: [Share]) {
+  claim are_held(linked.held, shares)
+
+  is_current = linked.held.size == shares.size
+    and shares.size.all_below(thread => linked.held[thread] == shares[thread].patch.keys)
+  if not is_current { linked.link(shares.map(share => copy share.patch.keys)) }
 }
 
 // A thread's particles take only shares of 0 from a node that they gave no mass. So it skips any
 // strip that it gave none, and doesn't fetch that from other threads' caches. That doesn't hold for
 // newcomers, whose mass is still in the patch that they came from.
-simd fn Part.merge(
-  edit self,
-  thread: Size,
-  shares: [Share],
-  links: [List<Holder>],
-  gravity: Fraction,
-) {
+simd fn Part.merge(edit self, thread: Size, shares: [Share], linked: Rings, gravity: Fraction) {
+  proved require thread < shares.size, are_held(linked.held, shares)
+  claim @is_crowded or is_merged(@velocities, shares, thread, gravity)
+
   patch = shares[thread].patch
   @velocities.grow_to(patch.sums.size, [0; 2])
   var counted = [0; lanes]
   for block, key in patch.keys {
+    invariant are_merged(@velocities, shares, thread, gravity, block * block_strips)
+
     if key == unused { continue }
     bottom = blocks.origin(key)[1]
     for strip in 0..block_strips {
-      var sums = patch.strip(block, strip)
-      gave_mass = has_mass(sums)
-      if not gave_mass and not shares[thread].has_newcomers { continue }
-      is_first = add_others(Holder { thread, block }, strip, shares, links, edit sums)
-      if gave_mass and is_first { counted = row(lane => counted[lane] +% sums[mass_at][lane]) }
+      invariant are_merged(@velocities, shares, thread, gravity, block * block_strips + strip)
 
+      var totals = patch.strip(block, strip)
+      gave_mass = has_mass(totals)
+      proof own_strip(shares, thread, block, strip, totals)
+      if not gave_mass and not shares[thread].has_newcomers { continue }
+      is_first = add_others(Holder { thread, block }, strip, shares, linked, edit totals)
+      if rows.any(lane => totals[mass_at][lane] > heaviest_node) {
+        @is_crowded = true
+        return
+      }
+
+      if gave_mass and is_first { counted = row(lane => counted[lane] + totals[mass_at][lane]) }
       is_in_plate = bottom + steps_to(strip * lanes)[1] <= plate.top_node
-      edit velocities = @velocities.chunk(block * block_strips + strip, lanes)
-      find_velocities(sums, is_in_plate, gravity, edit velocities)
+      found = find_velocities(totals, is_in_plate, gravity)
+      spec before = @velocities
+      put_strip(edit @velocities, block * block_strips + strip, found)
+      proof one_more_strip(
+        before, @velocities, shares, thread, gravity, block, strip, totals, found,
+      )
     }
   }
 
-  @mass = counted.sum()
+  (@mass, @is_crowded) = (counted.sum(), false)
 }
 
-inline fn has_mass(sums: Strip) -> Bool { rows.any(lane => sums[mass_at][lane] != 0) }
+inline fn put_strip(edit velocities: [Velocity], at: Int, found: [Velocity; lanes]) {
+  claim has_strip(old velocities, velocities, at, found)
+
+  edit strip = velocities.chunk(at, lanes)
+  for lane in 0..lanes { strip[lane] = found[lane] }
+}
+
+inline fn has_mass(strip: Strip) -> Bool {
+  claim result or every lane in 0..lanes { strip[mass_at][lane] == 0 }
+
+  rows.any(lane => strip[mass_at][lane] != 0)
+}
 
 // Adds the other threads' copies of a strip to a thread's own. It returns whether no earlier thread
 // has mass there, since the first that does is the one that counts it.
 inline fn add_others(
   own: Holder,
-  strip: Int,
+  strip: StripNumber,
   shares: [Share],
-  links: [List<Holder>],
-  edit sums: Strip,
+  linked: Rings,
+  edit totals: Strip,
 ) -> Bool {
-  var other = links[own.thread][own.block], is_first = true
+  proved require are_held(linked.held, shares), is_in_use(shares, own)
+  spec key = shares[own.thread].patch.keys[own.block]
+  proved require is_copy(totals, shares[own.thread], key, strip)
+
+  // Every thread's copy is added, and none twice.
+  claim is_total(totals, shares, key, strip)
+
+  var other = linked.links[own.thread][own.block], is_first = true
+  proof ring_starts(linked.held, shares, key, strip, own.thread, other, totals)
   while other != own {
+    invariant other.thread < shares.size and shares[other.thread].patch.keys.get(other.block) == key
+    invariant is_partial(totals, shares, key, strip, own.thread, other.thread)
+
     more = shares[other.thread].patch.strip(other.block, strip)
-    for c in 0..4 { sums[c] = row(lane => sums[c][lane] +% more[c][lane]) }
+    proof own_strip(shares, other.thread, other.block, strip, more)
+    spec before = totals
+    add_strip(edit totals, more)
     is_first &= not (has_mass(more) & (other.thread < own.thread))
-    other = links[other.thread][other.block]
+    next = linked.links[other.thread][other.block]
+    proof ring_goes_on(
+      linked.held, shares, key, strip, own.thread, other.thread, next, before, more, totals,
+    )
+    other = next
   }
 
   is_first
 }
 
+inline fn add_strip(edit totals: Strip, more: Strip) {
+  claim is_sum(old totals, more, totals)
+
+  for c in 0..4 {
+    totals[c] = row(lane => added(totals[c][lane], more[c][lane]))
+  }
+}
+
 inline fn find_velocities(
-  sums: Strip,
+  totals: Strip,
   is_in_plate: Bool,
   gravity: Fraction,
-  edit velocities: [Velocity],
-) {
-  require velocities.size == lanes
+) -> [Velocity; lanes] {
+  proved require every lane in 0..lanes { totals[mass_at][lane] <= heaviest_node }
+  claim are_velocities(result, totals, is_in_plate, gravity)
 
-  [along_x, along_y, along_z, mass] = sums
-  if rows.any(lane => mass[lane] > heaviest_node) { fail Fault.crowded }
+  [along_x, along_y, along_z, mass] = totals
+  if rows.any(
+    lane => is_too_fast(along_x[lane], mass[lane])
+      | is_too_fast(along_y[lane], mass[lane])
+      | is_too_fast(along_z[lane], mass[lane])
+  ) {
+    panic("a node has more momentum than particles could give it")
+  }
 
-  divisor = row(lane => max(mass[lane], 1))
-  var x = row(lane => divide(along_x[lane], divisor[lane]))
-  var y = row(lane => divide(along_y[lane], divisor[lane]) - gravity)
-  var z = row(lane => divide(along_z[lane], divisor[lane]))
+  var x = speeds(along_x, mass, 0), y = speeds(along_y, mass, gravity), z = speeds(along_z, mass, 0)
   if is_in_plate { touch_plate(edit x, edit y, edit z) }
-  xy = row(lane => (x[lane] & 0xffff_ffff) | (y[lane] <<% 32))
-  for lane in 0..lanes { velocities[lane] = [xy[lane], z[lane]] }
+  packed(x, y, z)
+}
+
+// A negative mass fails the first test, so it doesn't matter if its product wraps.
+inline fn is_too_fast(momentum: Int, mass: Int) -> Bool {
+  claim if mass <= heaviest_node { result != is_possible(momentum, mass) }
+
+  (mass < 0) | (momentum > mass *% fastest) | (momentum < 0 -% mass *% fastest)
+}
+
+inline fn speeds(momentum: Row, mass: Row, fall: Fraction) -> Row {
+  proved require every lane in 0..lanes { is_possible(momentum[lane], mass[lane]) }
+  claim every lane in 0..lanes {
+    result[lane] == speed_of(momentum[lane], mass[lane]) - fall
+      and result[lane].abs() <= fastest + one
+  }
+
+  row(lane => speed(momentum[lane], mass[lane]) - fall)
+}
+
+inline fn speed(momentum: Int, mass: Int) -> Int {
+  proved require is_possible(momentum, mass)
+  claim result == speed_of(momentum, mass) and result.abs() <= fastest
+
+  divide(momentum, max(mass, 1))
 }
 
 inline fn touch_plate(edit x: Row, edit y: Row, edit z: Row) {
+  claim every lane in 0..lanes {
+    is_contact([(old x)[lane], (old y)[lane], (old z)[lane]], [x[lane], y[lane], z[lane]])
+  }
+
   for lane in 0..lanes {
+    invariant every done in 0..lane {
+      is_contact([(old x)[done], (old y)[done], (old z)[done]], [x[done], y[done], z[done]])
+    }
+
     [slid_x, stopped_y, slid_z] = plate.contact(x[lane], y[lane], z[lane])
     (x[lane], y[lane], z[lane]) = (slid_x, stopped_y, slid_z)
   }
+}
+
+inline fn packed(x: Row, y: Row, z: Row) -> [Velocity; lanes] {
+  proved require every lane in 0..lanes { are_speeds([x[lane], y[lane], z[lane]]) }
+  claim every lane in 0..lanes { unpacked(result[lane]) == [x[lane], y[lane], z[lane]] }
+
+  xy = row(lane => packed_velocity(x[lane], y[lane], z[lane])[0])
+  var velocities = [[0; 2]; lanes]
+  for lane in 0..lanes { velocities[lane] = [xy[lane], z[lane]] }
+  velocities
 }

@@ -19,7 +19,7 @@ fn Grid.nodes(self, shares: [Share]) -> PlainGrid {
       [x, y, z] = blocks.origin(key)
       for strip in 0..block_strips {
         var sums = share.patch.strip(block, strip)
-        is_first = add_others(Holder { thread, block }, strip, shares, @links, edit sums)
+        is_first = add_others(Holder { thread, block }, strip, shares, @rings, edit sums)
         for lane in 0..lanes {
           (place, sum) =
             (strip * lanes + lane, [sums[0][lane], sums[1][lane], sums[2][lane], sums[3][lane]])

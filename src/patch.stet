@@ -2,10 +2,17 @@
 // particles reaches it, and has the same number all that time.
 import ./blocks { Key, Place, block_nodes, key_of, key_offset, place_of, side, steps_to }
 import ./rows { Row, lanes }
-import ./sums { Sums, mass_at }
+import ./sums { Column, Sums, mass_at }
 
 // A node's velocity. The first number has x in its low 32 bits and y above, and the second is z.
 pub type Velocity = [Int; 2]
+
+pub inline fn packed_velocity(x: Int, y: Int, z: Int) -> Velocity {
+  proved require x.abs() < 1 << 31, y.abs() < 1 << 31, z.abs() < 1 << 31
+  claim speed_along(result, 0) == x and speed_along(result, 1) == y and speed_along(result, 2) == z
+
+  [(x & 0xffff_ffff) | (y <<% 32), z]
+}
 
 pub inline fn speed_along(velocity: Velocity, axis: Int) -> i32 {
   [xy, z] = velocity
@@ -29,6 +36,20 @@ pub type Patch {
   numbers: Map<Key, Size> = Map(),
   spare: List<Size> = [],
 }
+  // It has no block twice.
+  claim every block, key in @keys { key == unused or @numbers.get(key) == block }
+
+pub spec fn are_distinct(keys: [Key]) -> Bool {
+  every a in 0..keys.size, b in 0..keys.size { a == b or keys[a] == unused or keys[a] != keys[b] }
+}
+
+// One of a node's sums, which is 0 if the patch doesn't have that block.
+pub spec fn Patch.sum_at(self, key: Key, place: Int, c: Column) -> Int {
+  opaque
+  block = @keys.find(key) else return 0
+  sum = @sums.get(block * block_nodes + place) else return 0
+  sum[c]
+}
 
 // A particle reaches two nodes past its own cell, and so up to eight blocks, which are the corners
 // of its own. Bits 0, 1 and 2 of a corner say whether it's the next block along x, y and z.
@@ -40,6 +61,10 @@ data Block {
 pub fn Patch.new() -> Patch { Patch {} }
 
 pub inline fn Patch.strip(self, block: Int, strip: Int) -> Strip {
+  claim every c in 0..4, lane in 0..lanes {
+    @sums.get(block * block_nodes + strip * lanes + lane) is some(sum) and result[c][lane] == sum[c]
+  }
+
   nodes = @sums.chunk(block * block_strips + strip, lanes)
   rows.from_records(lane => nodes[lane])
 }

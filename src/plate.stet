@@ -11,6 +11,8 @@ pub type NodeSpeed = Int where -8 * one <= it <= 8 * one
 // Returns what's left of a node's velocity when it's in the plate. The friction's coefficient is 1:
 // a node loses as much of its sideways speed as it had downward.
 pub fn contact(x: NodeSpeed, y: NodeSpeed, z: NodeSpeed) -> [Int; 3] {
+  claim never panics
+
   // The plate stops a node that moves into it, and lets go of one that doesn't.
   claim if y >= 0 { result == [x, y, z] } else { result[1] == 0 }
 

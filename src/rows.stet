@@ -29,12 +29,18 @@ pub inline fn any(holds: fn(Int) -> Bool) -> Bool { mask(holds) != 0 }
 // Vectors multiply numbers of 32 bits in one instruction, and wider ones in several.
 pub inline fn product(a: Int, b: Int) -> Int { Int(i32(a)) * Int(i32(b)) }
 
-// Divides as `/` does, which vectors can't. The quotient has to be below 2^30, and the divisor from
-// 1 to 2^60. A float only guesses the quotient, as the true one or one less, and the remainder
-// settles which.
+// Divides as `/` does, which vectors can't. A float only guesses the quotient, as the true one or
+// one less, and the remainder settles which.
 pub inline fn divide(dividend: Int, divisor: Int) -> Int {
+  proved require 1 <= divisor <= 1 << 60,
+    dividend > Int.min_value(),
+    dividend.abs() < divisor * (1 << 30)
+  claim result == dividend / divisor
+
   size = max(dividend, 0 -% dividend)
   guess = (F64(size) * (just_under_one / F64(divisor))).to_int_clamped(0, 1 << 30)
+  prove guess * divisor <= size
+  prove size < (guess + 2) * divisor
   quotient = if size -% guess *% divisor >= divisor { guess + 1 } else { guess }
   if dividend < 0 { -quotient } else { quotient }
 }
@@ -55,6 +61,8 @@ pub const just_under_one = 1.0 - 1.0 / F64(1 << 40)
 
 // Takes a record of four numbers for each lane, and returns a row for each of the four.
 pub inline fn from_records(record: fn(Int) -> [Int; 4]) -> [Row; 4] {
+  claim every c in 0..4, lane in 0..lanes { result[c][lane] == record(lane)[c] }
+
   var pairs = [[0; lanes]; 4]
   for n in 0..4 {
     (low, high) = (record(n), record(n + 4))

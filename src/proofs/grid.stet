@@ -1,0 +1,369 @@
+// What a merged grid is, and why going round a block's ring adds it up.
+part of grid
+
+// One of a node's sums, over the first `count` threads.
+spec fn total(shares: [Share], count: Int, key: Key, place: Int, c: Column) -> Int {
+  if count <= 0 or count > shares.size { return 0 }
+  total(shares, count - 1, key, place, c) + shares[count - 1].patch.sum_at(key, place, c)
+}
+
+spec fn is_merged(velocities: [Velocity], shares: [Share], thread: Int, gravity: Fraction) -> Bool {
+  opaque
+  0 <= thread < shares.size
+    and are_merged(
+      velocities,
+      shares,
+      thread,
+      gravity,
+      shares[thread].patch.keys.size * block_strips,
+    )
+}
+
+spec fn are_merged(
+  velocities: [Velocity],
+  shares: [Share],
+  thread: Int,
+  gravity: Fraction,
+  strips: Int,
+) -> Bool {
+  require 0 <= thread < shares.size
+
+  every node in 0..strips * lanes {
+    if needs(shares[thread], node) {
+      node < velocities.size
+        and is_node_velocity(
+          velocities[node],
+          shares,
+          key_at(shares[thread], node),
+          node % block_nodes,
+          gravity,
+        )
+    }
+  }
+}
+
+spec fn key_at(share: Share, node: Int) -> Key {
+  block = node / block_nodes
+  if 0 <= block < share.patch.keys.size { share.patch.keys[block] } else { unused }
+}
+
+// A thread needs the nodes that it gave mass to, or all of its nodes if it has newcomers.
+spec fn needs(share: Share, node: Int) -> Bool {
+  key_at(share, node) != unused
+    and 0 <= node < share.patch.sums.size
+    and (share.has_newcomers or share.patch.sums[node][mass_at] != 0)
+}
+
+spec fn is_node_velocity(
+  velocity: Velocity,
+  shares: [Share],
+  key: Key,
+  place: Int,
+  gravity: Fraction,
+) -> Bool {
+  opaque
+  is_velocity(
+    velocity,
+    wrapped(total(shares, shares.size, key, place, 0)),
+    wrapped(total(shares, shares.size, key, place, 1)),
+    wrapped(total(shares, shares.size, key, place, 2)),
+    wrapped(total(shares, shares.size, key, place, mass_at)),
+    blocks.origin(key)[1] + place / 16 <= plate.top_node,
+    gravity,
+  )
+}
+
+// A node with this momentum and mass isn't crowded, and moves at this velocity.
+spec fn is_velocity(
+  velocity: Velocity,
+  x: Int,
+  y: Int,
+  z: Int,
+  mass: Int,
+  is_in_plate: Bool,
+  gravity: Fraction,
+) -> Bool {
+  free = [speed_of(x, mass), speed_of(y, mass) - gravity, speed_of(z, mass)]
+  is_possible(x, mass)
+    and is_possible(y, mass)
+    and is_possible(z, mass)
+    and if is_in_plate { is_contact(free, unpacked(velocity)) } else { unpacked(velocity) == free }
+}
+
+spec fn is_possible(momentum: Int, mass: Int) -> Bool {
+  0 <= mass <= heaviest_node and -fastest * mass <= momentum <= fastest * mass
+}
+
+spec fn speed_of(momentum: Int, mass: Int) -> Int {
+  opaque
+
+  claim -fastest <= result <= fastest
+
+  if is_possible(momentum, mass) { momentum / max(mass, 1) } else { 0 }
+}
+
+spec fn unpacked(velocity: Velocity) -> [Int; 3] {
+  [speed_along(velocity, 0), speed_along(velocity, 1), speed_along(velocity, 2)]
+}
+
+spec fn are_speeds(parts: [Int; 3]) -> Bool {
+  parts[0].abs() <= 8 * one and parts[1].abs() <= 8 * one and parts[2].abs() <= 8 * one
+}
+
+spec fn is_contact(before: [Int; 3], after: [Int; 3]) -> Bool {
+  are_speeds(after) and after == contact_of(before)
+}
+
+spec fn contact_of(before: [Int; 3]) -> [Int; 3] {
+  opaque
+
+  claim are_speeds(result)
+
+  if are_speeds(before) { plate.contact(before[0], before[1], before[2]) } else { [0; 3] }
+}
+
+spec fn are_velocities(
+  found: [Velocity; lanes],
+  totals: Strip,
+  is_in_plate: Bool,
+  gravity: Fraction,
+) -> Bool {
+  every lane in 0..lanes {
+    is_velocity(
+      found[lane],
+      totals[0][lane],
+      totals[1][lane],
+      totals[2][lane],
+      totals[mass_at][lane],
+      is_in_plate,
+      gravity,
+    )
+  }
+}
+
+spec fn are_held(held: [List<Key>], shares: [Share]) -> Bool {
+  held.size == shares.size
+    and every thread in 0..shares.size { held[thread] == shares[thread].patch.keys }
+}
+
+spec fn is_in_use(shares: [Share], holder: Holder) -> Bool {
+  holder.thread < shares.size
+    and shares[holder.thread].patch.keys.get(holder.block) is some(key)
+    and key != unused
+}
+
+spec fn is_copy(copied: Strip, share: Share, key: Key, strip: Int) -> Bool {
+  opaque
+  every c in 0..4, lane in 0..lanes {
+    copied[c][lane] == share.patch.sum_at(key, strip * lanes + lane, c)
+  }
+}
+
+spec fn is_sum(before: Strip, more: Strip, after: Strip) -> Bool {
+  opaque
+  every c in 0..4, lane in 0..lanes { after[c][lane] == plus(before[c][lane], more[c][lane]) }
+}
+
+spec fn is_total(totals: Strip, shares: [Share], key: Key, strip: Int) -> Bool {
+  opaque
+  every c in 0..4, lane in 0..lanes {
+    totals[c][lane] == wrapped(total(shares, shares.size, key, strip * lanes + lane, c))
+  }
+}
+
+// The sum over the threads from `own` back to just short of `next`.
+spec fn arc(shares: [Share], key: Key, place: Int, c: Column, own: Int, next: Int) -> Int {
+  total(shares, own + 1, key, place, c)
+    - total(shares, next + 1, key, place, c)
+    + if next < own { 0 } else { total(shares, shares.size, key, place, c) }
+}
+
+spec fn is_partial(
+  totals: Strip,
+  shares: [Share],
+  key: Key,
+  strip: Int,
+  own: Int,
+  next: Int,
+) -> Bool {
+  opaque
+  every c in 0..4, lane in 0..lanes {
+    totals[c][lane] == wrapped(arc(shares, key, strip * lanes + lane, c, own, next))
+  }
+}
+
+spec fn has_strip(
+  before: [Velocity],
+  after: [Velocity],
+  at: Int,
+  found: [Velocity; lanes],
+) -> Bool {
+  0 <= at
+    and at * lanes + lanes <= after.size
+    and after.size == before.size
+    and every node in 0..after.size {
+      after[node]
+        == if at * lanes <= node < at * lanes + lanes {
+          found[node - at * lanes]
+        } else {
+          before[node]
+        }
+    }
+}
+
+proof fn own_strip(shares: [Share], thread: Size, block: Size, strip: StripNumber, copied: Strip) {
+  require is_in_use(shares, Holder { thread, block })
+  require every c in 0..4, lane in 0..lanes {
+    shares[thread].patch.sums.get(block * block_nodes + strip * lanes + lane) is some(sum)
+      and copied[c][lane] == sum[c]
+  }
+
+  spec first = block * block_nodes + strip * lanes
+  claim is_copy(copied, shares[thread], shares[thread].patch.keys[block], strip)
+  claim every node in first..first + lanes {
+    shares[thread].patch.sums.get(node) is some(sum)
+      and sum[mass_at] == copied[mass_at][node - first]
+  }
+
+  prove shares[thread].patch.keys.find(shares[thread].patch.keys[block]) == block
+}
+
+proof fn gaps_add_nothing(
+  held: [List<Key>],
+  shares: [Share],
+  key: Key,
+  place: Int,
+  c: Column,
+  from: Int,
+  to: Int,
+) {
+  require are_held(held, shares), 0 <= from <= to <= shares.size, is_absent(held, key, from, to)
+  decreases to - from
+  claim total(shares, to, key, place, c) == total(shares, from, key, place, c)
+
+  if from < to {
+    gaps_add_nothing(held, shares, key, place, c, from, to - 1)
+    prove not shares[to - 1].patch.keys.has(key)
+    prove shares[to - 1].patch.sum_at(key, place, c) == 0
+  }
+}
+
+proof fn a_link_passes_one_copy(
+  held: [List<Key>],
+  shares: [Share],
+  key: Key,
+  place: Int,
+  c: Column,
+  thread: Size,
+  next: Holder,
+) {
+  require are_held(held, shares), thread < shares.size, is_previous(held, key, thread, next)
+  claim arc(shares, key, place, c, thread, next.thread)
+    == shares[thread].patch.sum_at(key, place, c)
+
+  if next.thread < thread {
+    gaps_add_nothing(held, shares, key, place, c, next.thread + 1, thread)
+  } else {
+    gaps_add_nothing(held, shares, key, place, c, 0, thread)
+    gaps_add_nothing(held, shares, key, place, c, next.thread + 1, shares.size)
+  }
+}
+
+proof fn ring_starts(
+  held: [List<Key>],
+  shares: [Share],
+  key: Key,
+  strip: Int,
+  own: Size,
+  next: Holder,
+  totals: Strip,
+) {
+  require are_held(held, shares),
+    own < shares.size,
+    is_previous(held, key, own, next),
+    is_copy(totals, shares[own], key, strip)
+  claim is_partial(totals, shares, key, strip, own, next.thread)
+
+  unfold is_copy(totals, shares[own], key, strip)
+  prove every c in 0..4, lane in 0..lanes {
+    totals[c][lane] == wrapped(arc(shares, key, strip * lanes + lane, c, own, next.thread))
+  } by {
+    a_link_passes_one_copy(held, shares, key, strip * lanes + lane, c, own, next)
+  }
+}
+
+proof fn ring_goes_on(
+  held: [List<Key>],
+  shares: [Share],
+  key: Key,
+  strip: Int,
+  own: Size,
+  thread: Size,
+  next: Holder,
+  before: Strip,
+  more: Strip,
+  after: Strip,
+) {
+  require are_held(held, shares),
+    own < shares.size,
+    thread < shares.size,
+    thread != own,
+    held[own].has(key)
+  require is_previous(held, key, thread, next), is_partial(before, shares, key, strip, own, thread)
+  require is_copy(more, shares[thread], key, strip), is_sum(before, more, after)
+  claim is_partial(after, shares, key, strip, own, next.thread)
+
+  unfold is_copy(more, shares[thread], key, strip)
+  unfold is_sum(before, more, after)
+  unfold is_partial(before, shares, key, strip, own, thread)
+  prove if next.thread < thread {
+    own <= next.thread or own > thread
+  } else {
+    thread < own <= next.thread
+  }
+
+  prove every c in 0..4, lane in 0..lanes {
+    after[c][lane] == wrapped(arc(shares, key, strip * lanes + lane, c, own, next.thread))
+  } by {
+    a_link_passes_one_copy(held, shares, key, strip * lanes + lane, c, thread, next)
+    sums.wrapping_can_wait(arc(shares, key, strip * lanes + lane, c, own, thread), more[c][lane])
+  }
+}
+
+proof fn one_more_strip(
+  before: [Velocity],
+  after: [Velocity],
+  shares: [Share],
+  thread: Size,
+  gravity: Fraction,
+  block: Size,
+  strip: StripNumber,
+  totals: Strip,
+  found: [Velocity; lanes],
+) {
+  require is_in_use(shares, Holder { thread, block })
+
+  spec key = shares[thread].patch.keys[block]
+  spec at = block * block_strips + strip
+
+  require are_merged(before, shares, thread, gravity, at), has_strip(before, after, at, found)
+  require is_total(totals, shares, key, strip),
+    are_velocities(found, totals, blocks.origin(key)[1] + strip / 2 <= plate.top_node, gravity)
+
+  claim are_merged(after, shares, thread, gravity, at + 1)
+
+  unfold is_total(totals, shares, key, strip)
+  prove every lane in 0..lanes {
+    is_node_velocity(found[lane], shares, key, strip * lanes + lane, gravity)
+  } by {
+    prove (strip * lanes + lane) / 16 == strip / 2
+    unfold is_node_velocity(found[lane], shares, key, strip * lanes + lane, gravity)
+  }
+
+  prove every node in at * lanes..at * lanes + lanes {
+    is_node_velocity(after[node], shares, key_at(shares[thread], node), node % block_nodes, gravity)
+  } by {
+    prove node / block_nodes == block and node % block_nodes == strip * lanes + (node - at * lanes)
+    prove after[node] == found[node - at * lanes]
+  }
+}
