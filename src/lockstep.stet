@@ -9,7 +9,7 @@ import ./material {
   Gradient, Material, Strain, Stretched, are_strain_numbers, can_follow, is_deformed, is_unstable,
 }
 import ./patch { StencilNode, stencil_nodes }
-import ./scatter { Source, along }
+import ./scatter { Source, Speed, along }
 import ./sums { Column, added, mass_at, plus }
 import ./roster { Number, nobody }
 import ./rows { Lane, Row, lanes, product, row }
@@ -75,9 +75,6 @@ inline fn line_shares(weights: Weights, i: Int, j: Int) -> [[Share; lanes]; 3] {
 
   shares
 }
-
-// A particle's velocity at one of its nodes. Each of three slopes adds to it over up to 1.5 cells.
-type Speed = Int where -6 * one <= it <= 6 * one
 
 type Fractions = [[Fraction; lanes]; 3]
 
@@ -596,17 +593,22 @@ inline fn Round.prepare_to_scatter(edit self) {
       are_planes(@planes[done], @positions, @velocity, @slopes, done)
     }
 
-    find_planes(edit @planes[c], @positions, @velocity, @slopes, c)
+    find_planes(edit @planes[c], offsets, proof_only(@positions), @velocity, @slopes, c)
   }
 }
 
 inline fn find_planes(
   edit planes: [[Speed; lanes]; 3],
-  positions: [Row; 3],
+  offsets: Offsets,
+  positions: ProofOnly<[Row; 3]>,
   velocity: Fractions,
   slopes: [Fractions; 3],
   c: Axis,
 ) {
+  proved require every axis in 0..3, lane in 0..lanes {
+    offsets[axis][lane] == offset_of(positions[axis][lane])
+  }
+
   claim are_planes(planes, positions, velocity, slopes, c)
 
   for lane in 0..lanes {
@@ -615,26 +617,16 @@ inline fn find_planes(
         == middle_in(positions, velocity, slopes, done, c) + along(i, slopes[c][0][done])
     }
 
-    middle = source_in(positions, velocity, slopes, lane).middle_speed(c)
+    source = Source {
+      offsets: [offsets[0][lane], offsets[1][lane], offsets[2][lane]],
+      velocity: [velocity[0][lane], velocity[1][lane], velocity[2][lane]],
+      affine: flow_in(slopes, lane),
+    }
+
+    prove source == source_in(positions, velocity, slopes, lane)
+    middle = source.middle_speed(c)
     prove middle == middle_in(positions, velocity, slopes, lane, c)
     for i in 0..3 { planes[i][lane] = middle + along(i, slopes[c][0][lane]) }
-  }
-}
-
-inline fn source_in(
-  positions: [Row; 3],
-  velocity: Fractions,
-  slopes: [Fractions; 3],
-  lane: Lane,
-) -> Source {
-  Source {
-    offsets: [
-      offset_of(positions[0][lane]),
-      offset_of(positions[1][lane]),
-      offset_of(positions[2][lane]),
-    ],
-    velocity: [velocity[0][lane], velocity[1][lane], velocity[2][lane]],
-    affine: flow_in(slopes, lane),
   }
 }
 

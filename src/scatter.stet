@@ -5,8 +5,11 @@ import ./material { Gradient }
 import ./particle { Particle }
 import ./patch { Stencil, StencilNode, stencil_nodes }
 import ./rows { product }
-import ./spline { Offset, Share, offset_of, share_of, weight_bits }
+import ./spline { Offset, Share, Weight, offset_of, share_of, weight_bits, weights }
 import ./sums { Column, Sums, fastest, mass_at, wrapped }
+
+// A particle's velocity at one of its nodes.
+pub type Speed = Int where -fastest <= it <= fastest
 
 // All that a particle scatters by.
 pub data Source { offsets: [Offset; 3], velocity: [Fraction; 3], affine: Gradient }
@@ -79,37 +82,87 @@ pub spec fn Source.gift_to(self, stencil: Stencil, count: Int, address: Int, c: 
 
 pub inline fn add_particle(edit nodes: [Sums], stencil: Stencil, source: Source) {
   // Each node gets exactly its gift, and no other node changes.
-  claim every address in 0..nodes.size, c in 0..4 {
-    nodes[address][c]
-      == wrapped((old nodes)[address][c] + source.gift_to(stencil, stencil_nodes, address, c))
-  }
+  claim has_received(nodes, old nodes, source, stencil, stencil_nodes)
 
-  for node in 0..stencil_nodes {
-    invariant every address in 0..nodes.size, c in 0..4 {
-      nodes[address][c]
-        == wrapped((old nodes)[address][c] + source.gift_to(stencil, node, address, c))
+  [x, y, z] = source.affine
+  slopes: [[Fraction; 4]; 3] = [[x[0], x[1], x[2], 0], [y[0], y[1], y[2], 0], [z[0], z[1], z[2], 0]]
+  middle: [Speed; 4] = [source.middle_speed(0), source.middle_speed(1), source.middle_speed(2), 1]
+  all_weights = [weights(source.offsets[0]), weights(source.offsets[1]), weights(source.offsets[2])]
+  prove source.is_laid_out(all_weights, middle, slopes)
+  for i in 0..3 {
+    invariant has_received(nodes, old nodes, source, stencil, 9 * i)
+
+    for j in 0..3 {
+      invariant has_received(nodes, old nodes, source, stencil, 9 * i + 3 * j)
+
+      for k in 0..3 {
+        invariant has_received(nodes, old nodes, source, stencil, 9 * i + 3 * j + k)
+
+        sums.add(
+          edit nodes[Int(stencil[9 * i + 3 * j + k])],
+          gifts(source, all_weights, middle, slopes, i, j, k),
+        )
+      }
     }
-
-    sums.add(edit nodes[Int(stencil[node])], source.gifts(node))
   }
 }
 
-inline fn Source.gifts(self, node: StencilNode) -> Sums {
-  claim every c in 0..4 { result[c] == @gift(node, c) }
+spec fn has_received(
+  nodes: [Sums],
+  start: [Sums],
+  source: Source,
+  stencil: Stencil,
+  count: Int,
+) -> Bool {
+  require 0 <= count <= stencil_nodes
 
-  share = share_of(@offsets, node)
-  prove @gift(node, mass_at) == share
-  [@momentum(node, 0), @momentum(node, 1), @momentum(node, 2), share]
+  nodes.size == start.size and every address in 0..nodes.size, c in 0..4 {
+    nodes[address][c] == wrapped(start[address][c] + source.gift_to(stencil, count, address, c))
+  }
 }
 
-inline fn Source.momentum(self, node: StencilNode, c: Int) -> Int {
-  require 0 <= c < 3
-  claim result == @gift(node, c)
+// These are its numbers, four abreast like a node's sums.
+spec fn Source.is_laid_out(
+  self,
+  all_weights: [[Weight; 3]; 3],
+  middle: [Speed; 4],
+  slopes: [[Fraction; 4]; 3],
+) -> Bool {
+  opaque
+  middle[mass_at] == 1
+    and (every axis in 0..3 {
+      all_weights[axis] == weights(@offsets[axis])
+        and slopes[axis][mass_at] == 0
+        and middle[axis] == @middle_speed(axis)
+    })
+    and every axis in 0..3, c in 0..3 { slopes[axis][c] == @affine[axis][c] }
+}
 
-  speed = @middle_speed(c)
-    + along(node / 9, @affine[0][c])
-    + along(node / 3 % 3, @affine[1][c])
-    + along(node % 3, @affine[2][c])
-  prove speed == @speed_at(node, c)
-  product(share_of(@offsets, node), speed)
+inline fn gifts(
+  _source: Source,
+  all_weights: [[Weight; 3]; 3],
+  middle: [Speed; 4],
+  slopes: [[Fraction; 4]; 3],
+  i: Int,
+  j: Int,
+  k: Int,
+) -> Sums {
+  require 0 <= i < 3, 0 <= j < 3, 0 <= k < 3
+  proved require _source.is_laid_out(all_weights, middle, slopes)
+  spec node = 9 * i + 3 * j + k
+  claim every c in 0..4 { result[c] == _source.gift(node, c) }
+
+  prove node / 9 == i and node / 3 % 3 == j and node % 3 == k
+  share: Share = Int(all_weights[0][i]) * all_weights[1][j] * all_weights[2][k]
+  prove share == share_of(_source.offsets, node)
+  var given = [0; 4]
+  for c in 0..4 {
+    invariant every done in 0..c { given[done] == _source.gift(node, done) }
+
+    speed = middle[c] + along(i, slopes[0][c]) + along(j, slopes[1][c]) + along(k, slopes[2][c])
+    prove speed == _source.speed_at(node, c)
+    given[c] = product(share, speed)
+  }
+
+  given
 }

@@ -421,3 +421,20 @@ proof fn planes_give_momentum(
   unfold round.gift(lane, 9 * i + 3 * j + k, mass_at)
   unfold round.gift(lane, 9 * i + 3 * j + k, c)
 }
+
+spec fn source_in(
+  positions: [Row; 3],
+  velocity: Fractions,
+  slopes: [Fractions; 3],
+  lane: Lane,
+) -> Source {
+  Source {
+    offsets: [
+      offset_of(positions[0][lane]),
+      offset_of(positions[1][lane]),
+      offset_of(positions[2][lane]),
+    ],
+    velocity: [velocity[0][lane], velocity[1][lane], velocity[2][lane]],
+    affine: flow_in(slopes, lane),
+  }
+}
