@@ -1,4 +1,7 @@
+import sim
 import ./dealer { deal }
+import ./material { Material }
+import ./patch { Address }
 import ./particle { Particle, grid_reach }
 import ./plain { PlainGrid }
 
@@ -74,4 +77,56 @@ test "the fastest particles in a heap add up exactly, until the node is refused"
   expect nodes.get((1, 1, 1))?.first() == (1 << 36) * (5 * one / 2)
   expect merged(List.filled(8 * 512 + 1, particle), thread_count) fails Fault.crowded
   expect merged(List.filled(20_000, particle), thread_count) fails Fault.crowded
+}
+
+// Gives about half of each thread's cells to the next, which may have no jelly anywhere near them.
+fn pass_cells_on(edit shares: [Share]) {
+  for thread in 1..shares.size {
+    var cells = List<Address>()
+    shares[thread - 1].each_cell((cell, _, _) => if Sim.below(2) == 0 { cells.push(cell) })
+    for cell in cells {
+      shares.edit_two(thread - 1, thread, (from, to) => from.hand_over(cell, edit to))
+    }
+  }
+}
+
+test "the grid stays the plain loop's as particles move, and as cells change hands" (
+  seed: u64,
+  thread_count: ThreadCount,
+  spread: Spread,
+  hands_over: [Bool; 4],
+) {
+  jelly = Material { shear: one / 16, bulk: one / 4, creep: one / 20 }
+  gravity = one / 1000
+
+  // The drift takes many of them to another cell in each step.
+  var particles = plain.cloud(seed, 12, spread, one / 32).map(particle => {
+    var drifting = copy particle
+    drifting.velocity[0] += one / 2
+    drifting.position[1] += 16 * one
+    drifting
+  })
+
+  var shares = deal(particles, thread_count), grid = Grid.new()
+  for is_handing_over in hands_over {
+    if is_handing_over { pass_cells_on(edit shares) }
+
+    // A node that's wrongly skipped keeps this.
+    for edit part in grid.parts { part.velocities.fill([Int.max_value() / 3; 2]) }
+    grid.merge(shares, gravity)
+
+    var expected = plain.scatter(particles)
+    expected.retain((_, sums) => sums != [0; 4])
+    expect grid.nodes(shares) == expected and grid.mass() == particles.size * (1 << 27)
+
+    particles = plain.step(particles, jelly, gravity)
+    for thread, edit share in shares {
+      share.each_home((rank, home) => {
+        expect share.foresee(home, grid.velocities(thread), jelly) == particles[Int(rank)]
+      })
+
+      share.step(grid.velocities(thread), jelly)
+      expect share.first_fault is none and not share.has_newcomers
+    }
+  }
 }

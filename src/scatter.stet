@@ -71,6 +71,26 @@ pub proof fn gifts_are_bounded(source: Source, node: StencilNode, c: Column) {
   mul_monotonic(-fastest, source.speed_at(node, c), share_of(source.offsets, node))
 }
 
+// No mass is lost or made up on the way to the nodes.
+pub proof fn gifts_add_up_to_the_particle(source: Source) {
+  claim sum_of_three(i => sum_of_three(j => sum_of_three(k => source.mass_given(i, j, k))))
+    == spline.particle_mass
+
+  spline.shares_add_up_to_the_particle(source.offsets[0], source.offsets[1], source.offsets[2])
+}
+
+spec fn Source.mass_given(self, i: Third, j: Third, k: Third) -> Int {
+  claim result == Int(weights(@offsets[0])[i]) * weights(@offsets[1])[j] * weights(@offsets[2])[k]
+
+  node = 9 * i + 3 * j + k
+  prove node / 9 == i and node / 3 % 3 == j and node % 3 == k
+  @gift(node, mass_at)
+}
+
+type Third = Int where 0 <= it < 3
+
+spec fn sum_of_three(term: fn(Third) -> Int) -> Int { term(0) + term(1) + term(2) }
+
 // What a particle gives to the node at an address, by the first `count` nodes of its stencil.
 pub spec fn Source.gift_to(self, stencil: Stencil, count: Int, address: Int, c: Column) -> Int {
   require 0 <= count <= stencil_nodes

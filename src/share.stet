@@ -31,6 +31,20 @@ pub type Share {
   emptied: List<Address> = [],
   teams: List<Team> = [],
 }
+  // The merge may only skip nodes if every particle has scattered into this patch. So a share that
+  // lists a particle in a cell has newcomers, unless that was by `enter`, which scatters it.
+  claim every method except [enter, add, step, move_leavers, move_house] {
+    @has_newcomers or has_no_arrivals(old @roster.counts, @roster.counts)
+  }
+
+  // And only a step, which scatters them all again, ends that.
+  claim every method except [step] {
+    if old @has_newcomers { @has_newcomers }
+  }
+
+spec fn has_no_arrivals(before: [u32], after: [u32]) -> Bool {
+  after.size == before.size and every cell in 0..after.size { after[cell] <= before[cell] }
+}
 
 // It has room for about that many particles.
 pub fn Share.new(expected: Size) -> Share {
@@ -44,6 +58,8 @@ pub fn Share.new(expected: Size) -> Share {
 pub fn Share.size(self) -> Size { @specks.size - 1 - @spare.size }
 
 pub fn Share.add(edit self, rank: Rank, particle: Particle) {
+  claim never uses Roster.add except [Share.enter]
+
   @enter(@store(rank, packed(particle)), particle)
 }
 
@@ -64,12 +80,17 @@ fn packed(particle: Particle) -> Speck {
 
 // Lists a particle in its cell, and scatters it.
 simd fn Share.enter(edit self, number: Number, particle: Particle) {
+  claim scatter.add_particle called
+
   cell = @patch.locate(particle.cell())
+  had_newcomers = @has_newcomers
   @enroll(number, cell)
   scatter.add_particle(edit @patch.sums, @patch.stencil(cell), scatter.Source.of(particle))
+  @has_newcomers = had_newcomers
 }
 
 fn Share.enroll(edit self, number: Number, cell: Address) {
+  @has_newcomers = true
   @roster.add(number, cell)
   if @roster.counts[Int(cell)] == 1 { @patch.occupy(cell) }
 }
@@ -82,6 +103,8 @@ fn Share.leave(edit self, number: Number, cell: Address) {
 // Gives an occupied cell's particles to another share. What they've scattered stays in this patch,
 // since the grid is the same whichever patch it comes from.
 pub fn Share.hand_over(edit self, cell: Address, edit other: Share) {
+  claim other.has_newcomers or has_no_arrivals(old other.roster.counts, other.roster.counts)
+
   new_cell = other.patch.locate(@patch.coordinates(cell))
   while @roster.firsts[Int(cell)] != nobody {
     number = @roster.firsts[Int(cell)]
@@ -91,7 +114,6 @@ pub fn Share.hand_over(edit self, cell: Address, edit other: Share) {
   }
 
   @emptied.push(cell)
-  other.has_newcomers = true
 }
 
 // Visits each occupied cell, with where it is and how many particles it has.
@@ -155,6 +177,8 @@ pub simd fn Share.foresee(
 // Takes the particles through a step, and replaces the patch's sums with what they then scatter.
 // If there's a `first_fault` afterward, the step is only partly done.
 pub fn Share.step(edit self, velocities: [Velocity], material: Material) {
+  claim never uses Roster.add except [Share.enter]
+
   @patch.clear_sums()
   while @emptied.pop() is some(cell) { @patch.vacate(cell) }
   @has_newcomers = false

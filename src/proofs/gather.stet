@@ -191,3 +191,17 @@ spec fn face(part: fn(Int) -> Int, first: Int, down: Int, across: Int) -> Int {
 spec fn edge(part: fn(Int) -> Int, first: Int, gap: Int) -> Int {
   part(first) + part(first + gap) + part(first + 2 * gap)
 }
+
+// What a node holds makes no difference to a particle that has no share in it. So the merge can
+// skip the nodes that a thread gave no mass.
+pub proof fn unshared_nodes_are_ignored(offsets: [Offset; 3], fresh: Speeds, stale: Speeds) {
+  require every node in 0..stencil_nodes {
+    share_of(offsets, node) == 0 or fresh[node] == stale[node]
+  }
+
+  claim weighing(offsets, fresh) == weighing(offsets, stale)
+
+  prove every node in 0..stencil_nodes {
+    part_of(offsets, fresh, node) == part_of(offsets, stale, node)
+  }
+}
