@@ -5,7 +5,7 @@ import ./fault { Fault }
 import ./fixed { one }
 import ./gather { speeds_at }
 import ./lockstep { Round }
-import ./material { Material }
+import ./material { Material, Strain }
 import ./particle { Coordinate, Particle }
 import ./patch { Address, Patch, Velocity }
 import ./roster { Number, Roster, nobody }
@@ -127,10 +127,19 @@ pub inline fn Share.each_cell(self, visit: fn(Address, [Int; 3], Int)) {
 
 // Visits each particle in no set order, with its rank, its position and whether it's torn.
 pub inline fn Share.each_particle(self, visit: fn(Int, [Int; 3], Bool)) {
+  @each_speck((rank, position, kept) => visit(rank, position, speck.is_torn(kept)))
+}
+
+// The same, with its whole strain.
+pub inline fn Share.each_strain(self, visit: fn(Int, [Int; 3], Strain)) {
+  @each_speck((rank, position, kept) => visit(rank, position, speck.strain_of(kept)))
+}
+
+inline fn Share.each_speck(self, visit: fn(Int, [Int; 3], Speck)) {
   @each_cell((cell, start, _) => {
     @roster.each_in(cell, number => {
       kept = @specks[Int(number)]
-      visit(@ranks[Int(number)], position_of(kept, start), speck.is_torn(kept))
+      visit(@ranks[Int(number)], position_of(kept, start), kept)
     })
   })
 }

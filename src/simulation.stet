@@ -1,4 +1,5 @@
 // The material point method's loop, and how its work is shared among threads.
+import ./fingerprint { Checksum }
 import ./fixed { Fraction }
 import ./grid { Grid }
 import ./material { Material }
@@ -56,15 +57,37 @@ test share_count {
 // A failure is the same on any number of threads, since it's that of the particle that ranks first.
 // It leaves the step only partly done.
 pub fn Simulation.step(edit self) {
+  claim if succeeds {
+    Grid.merge returned _ and Simulation.move_particles returned _
+  }
+
   @merge()
   @move_particles()
 }
 
 // Takes a step, and shows the whole of each particle after it, in order. That's far slower.
 pub fn Simulation.step_showing(edit self, visit: fn(Particle)) {
+  claim if succeeds {
+    Grid.merge returned _ and Simulation.move_particles returned _
+  }
+
   @merge()
-  @foresee(visit)
+  var shown = Checksum.new(), kept = Checksum.new()
+  @foresee(particle => {
+    [x, y, z] = particle.position
+    shown.add(shown.particles, [x, y, z], particle.strain)
+    visit(particle)
+  })
+
   @move_particles()
+  for share in @shares {
+    share.each_strain((rank, position, strain) => kept.add(rank, position, strain))
+  }
+
+  // The two steps are proved to agree, but not the lists that say which cell each particle is in.
+  if shown != kept {
+    panic("the particles that were shown aren't those that the step left")
+  }
 }
 
 fn Simulation.foresee(self, visit: fn(Particle)) {
@@ -123,6 +146,9 @@ fn Simulation.merge(edit self) {
 }
 
 fn Simulation.move_particles(edit self) {
+  // It fails exactly if some thread has found a fault.
+  claim succeeds == every share in @shares { share.first_fault is none }
+
   @shares.parallel_each((thread, edit share) => {
     share.step(@grid.velocities(thread), @physics.material)
   })
