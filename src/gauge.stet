@@ -15,8 +15,18 @@ pub data Reading {
 // The crown and the foot are the top and bottom tenths.
 data Band { is_crown: Bool = false, is_foot: Bool = false }
 
+fn Band.at(y: Int, lowest: Int, highest: Int) -> Band {
+  claim if lowest <= highest {
+    result.is_crown == (10 * (highest - y) <= highest - lowest)
+      and result.is_foot == (10 * (y - lowest) <= highest - lowest)
+  }
+
+  tenth = (highest - lowest) / 10
+  Band { is_crown: y >= highest - tenth, is_foot: y <= lowest + tenth }
+}
+
 // It has each particle's band, by rank.
-pub type Gauge { bands: List<Band>, full_height: Int }
+pub type Gauge { bands: List<Band>, full_height: Int where it > 0 }
 
 pub fn Gauge.new(fresh: [Share]) -> Gauge {
   require fresh.any(share => share.size() > 0)
@@ -28,22 +38,31 @@ pub fn Gauge.new(fresh: [Share]) -> Gauge {
     })
   }
 
-  tenth = (highest - lowest) / 10
   var bands = List.filled(fresh.sum(share => share.size()), Band {})
   for share in fresh {
     share.each_particle((rank, position, _) => {
-      bands[rank] = Band {
-        is_crown: position[1] >= highest - tenth,
-        is_foot: position[1] <= lowest + tenth,
-      }
+      bands[rank] = Band.at(position[1], lowest, highest)
     })
   }
 
   Gauge { full_height: survey(fresh, bands).height(), bands }
 }
 
-pub fn Gauge.read(self, jelly: [Share]) -> Reading {
-  found = survey(jelly, @bands)
+pub fn Gauge.read(self, jelly: [Share]) -> Reading { @reading_of(survey(jelly, @bands)) }
+
+fn Gauge.reading_of(self, found: Survey) -> Reading {
+  spec crown = found.crown.center()
+  spec foot = found.foot.center()
+
+  // No tear is left out, and the jelly is never made out to be taller than it is.
+  claim result.torn == found.torn
+  claim @is_measure(result.height, crown[1] - found.lowest + spacing / 2)
+  claim @is_measure(result.rise, crown[1] - foot[1])
+
+  // A lean in any direction counts in full, to within a rounding.
+  claim @is_measure(result.sway, crown[0] - foot[0])
+  claim result.lean >= 0 and is_length(result.lean, result.sway, @thousandths(crown[2] - foot[2]))
+
   (top, bottom) = (found.crown.center(), found.foot.center())
   (sway, aside) = (@thousandths(top[0] - bottom[0]), @thousandths(top[2] - bottom[2]))
   Reading {
@@ -55,7 +74,21 @@ pub fn Gauge.read(self, jelly: [Share]) -> Reading {
   }
 }
 
-fn Gauge.thousandths(self, length: Int) -> Int { length * 1000 / @full_height }
+fn Gauge.thousandths(self, length: Int) -> Int {
+  claim @is_measure(result, length)
+
+  length * 1000 / @full_height
+}
+
+// It's the length in thousandths of the full height, rounded toward 0.
+spec fn Gauge.is_measure(self, measure: Int, length: Int) -> Bool {
+  lost = 1000 * length - measure * @full_height
+  if length >= 0 { 0 <= lost < @full_height } else { -@full_height < lost <= 0 }
+}
+
+spec fn is_length(length: Int, x: Int, z: Int) -> Bool {
+  length * length <= x * x + z * z < (length + 1) * (length + 1)
+}
 
 data Survey {
   crown: Crowd = Crowd {},
@@ -70,23 +103,33 @@ fn survey(jelly: [Share], bands: [Band]) -> Survey {
     jelly.size,
     Survey {},
     (edit found, thread) => found.add_share(jelly[thread], bands),
-    (edit found, take more) => {
-      found.crown.add(more.crown.total, more.crown.size)
-      found.foot.add(more.foot.total, more.foot.size)
-      found.lowest = min(found.lowest, more.lowest)
-      found.torn += more.torn
-    },
+    (edit found, take more) => found.join(more),
   )
 }
 
 fn Survey.add_share(edit self, share: Share, bands: [Band]) {
-  share.each_particle((rank, position, is_torn) => {
-    wide: [i128; 3] = [position[0], position[1], position[2]]
-    if bands[rank].is_crown { @crown.add(wide, 1) }
-    if bands[rank].is_foot { @foot.add(wide, 1) }
-    @lowest = min(@lowest, position[1])
-    @torn += Int(is_torn)
-  })
+  share.each_particle((rank, position, is_torn) => @add(bands[rank], position, is_torn))
+}
+
+inline fn Survey.add(edit self, band: Band, position: [Int; 3], is_torn: Bool) {
+  // A tear is counted wherever it is, and not just in the crown or the foot.
+  claim @torn == old @torn + if is_torn { 1 } else { 0 }
+  claim @lowest == min(old @lowest, position[1])
+
+  wide: [i128; 3] = [position[0], position[1], position[2]]
+  if band.is_crown { @crown.add(wide, 1) }
+  if band.is_foot { @foot.add(wide, 1) }
+  @lowest = min(@lowest, position[1])
+  @torn += Int(is_torn)
+}
+
+fn Survey.join(edit self, more: Survey) {
+  claim @torn == old @torn + more.torn and @lowest == min(old @lowest, more.lowest)
+
+  @crown.add(more.crown.total, more.crown.size)
+  @foot.add(more.foot.total, more.foot.size)
+  @lowest = min(@lowest, more.lowest)
+  @torn += more.torn
 }
 
 // This starts from the jelly's underside, since it can rest a part of a cell above or below the

@@ -1,5 +1,8 @@
 import ./dealer { deal }
+import ./fixed { one }
+import ./material { Strain }
 import ./particle { Particle }
+import ./plain
 
 // A column of ten particles, from which `place` makes each one's x, y and z, given its height.
 fn column(place: fn(Int) -> [Int; 3]) -> List<Share> {
@@ -19,4 +22,44 @@ test "it measures against the height in the mould, wherever that started" {
     == Reading { height: 526, rise: 473, sway: 0, lean: 0, torn: 0 }
   expect gauge.read(column(y => [-3 * y / 5, 0, 4 * y / 5]))
     == Reading { height: 52, rise: 0, sway: -568, lean: 946, torn: 0 }
+}
+
+// Where the particles that started within a tenth of the top, or of the bottom, now are on average.
+fn plain_center(fresh: [Particle], now: [Particle], is_top: Bool) -> List<Int> {
+  heights = fresh.map(particle => Int(particle.position[1])).sorted()
+  (low, high) = (heights[0], heights[heights.size - 1])
+  edge = if is_top { high } else { low }
+  ranks = List
+    .filled_by(fresh.size, rank => rank)
+    .filter(rank => 10 * (fresh[rank].position[1] - edge).abs() <= high - low)
+  [0, 1, 2].map(axis => ranks.sum(rank => Int(now[rank].position[axis])) / ranks.size)
+}
+
+fn plain_height(fresh: [Particle], now: [Particle]) -> Int {
+  plain_center(fresh, now, true)[1]
+    - now.map(particle => Int(particle.position[1])).sorted()[0]
+    + one / 4
+}
+
+type ThreadCount = Int where 1 <= it <= 50
+
+test "any jelly reads as a plain list of its particles does, on any number of threads" (
+  seed: u64,
+  threads: ThreadCount,
+) {
+  fresh = plain.cloud(seed, 40, 5, 0)
+  now = plain.cloud(seed +% 1, 40, 9, 1).map(particle => {
+    Particle { ..particle, strain: Strain.of_numbers([0, 0, 0, 0, 0, 0, 0, particle.velocity[0]]) }
+  })
+
+  full = plain_height(fresh, fresh)
+  (top, bottom) = (plain_center(fresh, now, true), plain_center(fresh, now, false))
+  apart = [0, 1, 2].map(axis => (top[axis] - bottom[axis]) * 1000 / full)
+  expect Gauge.new(deal(fresh, 3)).read(deal(now, threads)) == Reading {
+    height: plain_height(fresh, now) * 1000 / full,
+    rise: apart[1],
+    sway: apart[0],
+    lean: (apart[0].pow(2) + apart[2].pow(2)).isqrt(),
+    torn: now.count(particle => particle.strain.is_torn),
+  }
 }
