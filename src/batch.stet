@@ -69,6 +69,9 @@ pub fn Batch.call_up(
 
 // One check of the highest node stands in for a check at each use, here and in `scatter`.
 pub fn Batch.fetch(edit self, velocities: [Velocity]) {
+  // Each lane gets the speeds that `gather.speeds_at` reads for its stencil.
+  claim every node in 0..stencil_nodes { is_fetched(@around[node], @nodes, node, velocities) }
+
   if Int(highest(@nodes)) >= velocities.size { panic("a node has no velocity") }
   fetch(edit @around, @nodes, velocities)
 }
@@ -85,16 +88,47 @@ simd fn highest(nodes: Nodes) -> Address {
 // It takes a slice, so that its loop stays a loop.
 simd fn fetch(edit around: [[Row; 3]], nodes: Nodes, velocities: [Velocity]) {
   require around.size <= stencil_nodes, nodes.all(node => Int(node) < velocities.size)
+  claim every node in 0..around.size { is_fetched(around[node], nodes, node, velocities) }
 
   for node in 0..around.size {
+    invariant every done in 0..node { is_fetched(around[done], nodes, done, velocities) }
+
     [xy, z] = rows.from_pairs(lane => velocities[Int(nodes[32 * lane + node])])
-    around[node] = [xy, row(lane => xy[lane] >> 32), z]
+    speeds = [xy, row(lane => xy[lane] >> 32), z]
+    prove is_fetched(speeds, nodes, node, velocities)
+    around[node] = speeds
+  }
+}
+
+spec fn is_fetched(
+  speeds: [Row; 3],
+  nodes: Nodes,
+  node: StencilNode,
+  velocities: [Velocity],
+) -> Bool {
+  opaque
+  every c in 0..3, lane in 0..lanes {
+    velocities.get(Int(nodes[32 * lane + node])) is some(velocity)
+      and i32.wrap(speeds[c][lane]) == patch.speed_along(velocity, c)
   }
 }
 
 pub simd fn Batch.load(edit self, specks: [Speck]) {
-  for edit round in @rounds[..@size] {
+  // Each lane gets its own particle's speck.
+  claim every at in 0..@size { is_loaded(@rounds[at], specks) }
+
+  for at in 0..@size {
+    invariant every done in 0..at { is_loaded(@rounds[done], specks) }
+
+    edit round = @rounds[at]
     round.specks = rows.from_records(lane => specks[Int(round.numbers[lane])])
+  }
+}
+
+spec fn is_loaded(round: Round, specks: [Speck]) -> Bool {
+  opaque
+  every n in 0..4, lane in 0..lanes {
+    specks.get(Int(round.numbers[lane])) is some(kept) and round.specks[n][lane] == kept[n]
   }
 }
 

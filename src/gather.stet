@@ -15,6 +15,11 @@ import ./spline { Offset, mass_bits, offset_of, share_of, weight_bits }
 pub type Speeds = [i32; stencil_nodes]
 
 pub inline fn speeds_at(stencil: Stencil, velocities: [Velocity], c: Int) -> Speeds {
+  claim every node in 0..stencil_nodes {
+    velocities.get(Int(stencil[node])) is some(velocity)
+      and result[node] == speed_along(velocity, c)
+  }
+
   var speeds = [i32(0); stencil_nodes]
   for node in 0..stencil_nodes {
     speeds[node] = speed_along(velocities[Int(stencil[node])], c)

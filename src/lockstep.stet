@@ -434,6 +434,11 @@ pub simd fn Round.advance(edit self, material: Material) -> Bool {
     every lane in 0..lanes { has_advanced(old self, self, material, lane) }
   }
 
+  // Those that won't scatter with the round are marked, so that each can be scattered by itself.
+  claim if result {
+    every lane in 0..lanes { ((@leaving >> lane) & 1 == 0) == stays(@positions, lane) }
+  }
+
   if not @push_back(material) { return false }
   @move()
   @leaving = rows.mask(lane => not stays(@positions, lane))

@@ -102,6 +102,8 @@ pub inline fn halves(pair: Row) -> ([Int; 4], [Int; 4]) {
 
 // Takes a pair of numbers for each lane, and returns a row for each of the two.
 pub inline fn from_pairs(pair: fn(Int) -> [Int; 2]) -> [Row; 2] {
+  claim every c in 0..2, lane in 0..lanes { result[c][lane] == pair(lane)[c] }
+
   var mixed = [[0; lanes]; 2]
   for n in 0..2 {
     four = [pair(n), pair(n + 2), pair(n + 4), pair(n + 6)]
