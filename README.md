@@ -60,41 +60,70 @@ that are allowed, ten million, need 550 MB. slow/afternoon.sh times twenty trial
 ## How it works
 Each thread holds a compact part of the jelly (src/territories.stet), and scatters it into private
 blocks of 4 by 4 by 4 nodes, which exist only where a particle reaches (src/patch.stet). The threads'
-blocks are added together (src/grid.stet). Each particle then gathers its new velocity, deforms
-(src/material.stet) and scatters again in one go, so its place and its strain are all that has to be
-kept (src/speck.stet). src/setup.stet turns millimeters and pascals into the grid's units, and
-src/verdict.stet decides what happened.
+blocks are added together (src/grid.stet and src/rings.stet). Each particle then gathers its new
+velocity, deforms (src/material.stet) and scatters again in one go, so its place and its strain are all
+that has to be kept (src/speck.stet). src/setup.stet turns millimeters and pascals into the grid's
+units, and src/verdict.stet decides what happened. The longer specs and lemmas are in src/proofs/.
 
 Vectors move eight particles at once, each from its own cell (src/teams.stet, src/batch.stet and
 src/lockstep.stet). They can't divide integers, so a float guesses each quotient or square root, and
 integers settle it exactly (src/rows.stet).
 
 ## What's proved
-- A particle's 27 shares add up to exactly its mass, and balance at its position (to 1/512 of a
-  cell). That the scatter and the merge deliver those shares is only tested, and checked as it runs.
-- The range checks on a particle's velocity, flow and stress pass exactly the numbers that fit, and
-  don't change them.
-- A strain always stays in the range that a speck holds, and a speck gives back what was packed. The
-  material's rules keep a small strain whole, never heal a tear, and never tear jelly that ends up
-  pressed together.
-- When the vector code reports no fault, each particle has exactly the position, velocity, flow and
-  strain that the one-particle code gives it, from the same speck and the same nodes' velocities.
-- The plate stops a node that moves into it, and its friction never speeds one up or turns it back.
-- Given a jelly's measurements, the verdict is "it stands" exactly when it has settled, untorn and
-  upright, with at least 88% of its height and a lean of at most 15%. Measuring it, and deciding
-  whether it has settled, are only tested.
+The arithmetic of a step is proved a stage at a time. The bookkeeping that joins the stages isn't:
+which cell lists each particle, which addresses a cell's 27 nodes have, putting specks back, and
+clearing the sums between steps. So there's no one proof that a whole run is the plain loop's.
+
+- **Scatter.** A particle's 27 shares add up to exactly its mass, and balance at its position (to
+  1/512 of a cell). Both scatters add just what a plain loop would, to the nodes that they're given,
+  and change no others.
+- **Merge.** At each node that a thread needs, every thread's copy is added once. The node then gets
+  exactly the velocity that this sum, gravity and the plate give it, or else the run stops. A thread
+  needs the nodes that it gave mass to, or all of its nodes once it has taken in a particle without
+  scattering it. A node makes no difference to a particle that has no share in it.
+- **Wrapping.** A node's sums wrap at 64 bits, to the same result however they're split up. In a sum
+  of up to 2^32 particles' shares, the mass never wraps, and the momentum only can if the node is
+  heavy enough to stop the run. A node's velocity is read back as it was written.
+- **Gather.** When the vector code reports no fault, each particle has exactly the position, velocity,
+  flow and strain that the one-particle code gives it from the same speck and the same nodes, and
+  nothing in that has wrapped. That's for its position from the start of its cell. Moving it to
+  another cell, and which fault is reported, are only tested.
+- **Floats.** The quotients, ratios and square roots that floats guess are exact, and every call is
+  within the range where that holds.
+- **Ranges.** The checks on a particle's velocity, flow and stress pass exactly the numbers that fit,
+  and don't change them. A strain always fits in a speck, which gives back what was packed.
+- **Material.** Its rules keep a small strain of untorn jelly whole, never heal a tear, and never tear
+  jelly that ends up pressed together. No other module can write a strain's fields, and package.stet
+  lets only the speck and the vector step rebuild one from its numbers.
+- **Plate.** It stops a node that moves into it, and its friction never speeds one up or turns it back.
+- **Faults.** A fault that the merge or a thread reports always fails the step, and a run with a
+  failed step gets no verdict.
+- **Verdict.** A jelly isn't said to stand, sag or crack if any reading shows it toppled, or if it
+  hasn't settled as NOTES.md defines that. One that stands has no tear at the end, and in the last
+  quarter of the readings it averages 88% of its height and comes within 15% of upright. One that has
+  settled, and is sound in every reading, is said to stand. There are 56 readings, and what happens
+  between them isn't seen.
+- **Gauge.** Given the middles of the crown and the foot and the lowest point, a reading's lengths are
+  right to within a rounding. Each torn particle that it's shown is counted. Visiting the particles,
+  and finding those middles, are only tested.
 
 ## What's checked as it runs
-- In every step, the grid's mass is exactly that of the particles.
 - A particle's speed, flow, stress, squeeze or position that doesn't fit its number stops the run
   with an explanation. So does a node that's heavy enough for its momentum to overflow, and a step
-  that changes a particle's volume by over a quarter. The vector loops use wrapping sums, and the
-  argument that those checks cover them is in comments, and not proved.
+  that changes a particle's volume by over a quarter.
+
+Only a bug could break the rest, so they panic, with no verdict.
+- In every step, the grid's mass is exactly that of the particles, and no node that's merged has more
+  momentum than particles of its mass could give it.
+- A fault that the vector code finds is one that the one-particle code finds too.
+- `Bits` takes the last step by the one-particle code. A checksum of its positions and strains has to
+  match one of those that the vector code leaves for the views and the verdict.
+- Any index or arithmetic that isn't proved to be in range, and isn't meant to wrap, has a guard.
 
 ## What's only tested
-- The merged grid equals a single plain loop's (src/plain.tests), and has no other blocks. Whole
-  steps equal the plain version's too, though that shares the plate with them.
-- The quotients and square roots that floats guess come out exact.
+- The whole merged grid equals a single plain loop's (src/plain.tests), even as particles change cells
+  and threads, and has no other blocks. Whole steps equal the plain version's too, though that shares
+  the plate with them.
 - The output is the same on any number of threads, including the explanation of a run that stops,
   and however the jelly is shared among them.
 - Jelly springs back, sags, topples and parts when it should, and a step that's too long is stopped
