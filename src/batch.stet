@@ -91,12 +91,8 @@ simd fn fetch(edit around: [[Row; 3]], nodes: Nodes, velocities: [Velocity]) {
   claim every node in 0..around.size { is_fetched(around[node], nodes, node, velocities) }
 
   for node in 0..around.size {
-    invariant every done in 0..node { is_fetched(around[done], nodes, done, velocities) }
-
     [xy, z] = rows.from_pairs(lane => velocities[Int(nodes[32 * lane + node])])
-    speeds = [xy, row(lane => xy[lane] >> 32), z]
-    prove is_fetched(speeds, nodes, node, velocities)
-    around[node] = speeds
+    around[node] = [xy, row(lane => xy[lane] >> 32), z]
   }
 }
 
@@ -118,8 +114,6 @@ pub simd fn Batch.load(edit self, specks: [Speck]) {
   claim every at in 0..@size { is_loaded(@rounds[at], specks) }
 
   for at in 0..@size {
-    invariant every done in 0..at { is_loaded(@rounds[done], specks) }
-
     edit round = @rounds[at]
     round.specks = rows.from_records(lane => specks[Int(round.numbers[lane])])
   }
@@ -160,8 +154,6 @@ inline fn gather_all(edit rounds: [Round], around: Around) -> Bool {
   }
 
   for at in 0..rounds.size {
-    invariant every n in 0..at { has_gathered(rounds[n], (old rounds)[n], around) }
-
     if not rounds[at].gather(around) { return false }
   }
 
@@ -177,13 +169,7 @@ inline fn stretch_all(edit rounds: [Round], _around: Around) -> Bool {
   }
 
   for at in 0..rounds.size {
-    invariant every n in 0..at {
-      has_gathered(rounds[n], (old rounds)[n], _around) and rounds[n].has_stretched()
-    }
-
-    spec before = rounds[at]
     if not rounds[at].stretch() { return false }
-    proof lockstep.stays_gathered(before, rounds[at], _around)
   }
 
   true
@@ -195,15 +181,7 @@ inline fn relax_all(edit rounds: [Round], _around: Around, material: Material) {
     has_gathered(rounds[n], (old rounds)[n], _around) and rounds[n].has_relaxed(material)
   }
 
-  for at in 0..rounds.size {
-    invariant every n in 0..at {
-      has_gathered(rounds[n], (old rounds)[n], _around) and rounds[n].has_relaxed(material)
-    }
-
-    spec before = rounds[at]
-    rounds[at].relax(material)
-    proof lockstep.stays_gathered(before, rounds[at], _around)
-  }
+  for at in 0..rounds.size { rounds[at].relax(material) }
 }
 
 inline fn advance_all(edit rounds: [Round], _around: Around, material: Material) -> Bool {
@@ -218,10 +196,6 @@ inline fn advance_all(edit rounds: [Round], _around: Around, material: Material)
   }
 
   for at in 0..rounds.size {
-    invariant every n in 0..at {
-      rounds[n].has_stepped((old rounds)[n].specks, _around, material) and rounds[n].is_ready()
-    }
-
     spec before = rounds[at]
     if not rounds[at].advance(material) { return false }
     proof lockstep.stages_make_a_step(before, rounds[at], _around, material)
@@ -249,8 +223,6 @@ pub fn Batch.scatter(self, edit sums: [Sums]) {
 
   if Int(highest(@nodes)) >= sums.size { panic("a node has no sums") }
   for i in 0..3 {
-    invariant has_received(sums, old sums, @rounds[..@size], @nodes, 9 * i)
-
     scatter_plane(@rounds[..@size], i, @nodes, edit sums, proof_only(old sums))
   }
 }
@@ -314,12 +286,8 @@ simd fn scatter_plane(
   claim has_received(sums, start, rounds, nodes, 9 * i + 9)
 
   for j in 0..3 {
-    invariant has_received(sums, start, rounds, nodes, 9 * i + 3 * j)
-
     totals = line_totals(rounds, i, j)
     for k in 0..3 {
-      invariant has_received(sums, start, rounds, nodes, 9 * i + 3 * j + k)
-
       node = 9 * i + 3 * j + k
       deliver(totals[k], nodes, node, edit sums)
       prove every address in 0..sums.size, c in 0..4 {

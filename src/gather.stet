@@ -102,7 +102,6 @@ pub inline fn motion(offsets: [Offset; 3], speeds: Speeds) -> Motion {
   )
 
   weighed = weigh(node => node_part(offsets, speeds, node))
-  proof unfold weighing(offsets, speeds)
   velocity = i32(round_shift(weighed.total, mass_bits))
   [x, y, z] = weighed.moments
   Motion {

@@ -73,8 +73,6 @@ simd fn Part.merge(edit self, thread: Size, shares: [Share], linked: Rings, grav
   @velocities.grow_to(patch.sums.size, [0; 2])
   var counted = [0; lanes]
   for block, key in patch.keys {
-    invariant are_merged(@velocities, shares, thread, gravity, block * block_strips)
-
     if key == unused { continue }
     bottom = blocks.origin(key)[1]
     for strip in 0..block_strips {
@@ -82,7 +80,6 @@ simd fn Part.merge(edit self, thread: Size, shares: [Share], linked: Rings, grav
 
       var totals = patch.strip(block, strip)
       gave_mass = has_mass(totals)
-      proof own_strip(shares, thread, block, strip, totals)
       if not gave_mass and not shares[thread].has_newcomers { continue }
       is_first = add_others(Holder { thread, block }, strip, shares, linked, edit totals)
       if rows.any(lane => totals[mass_at][lane] > heaviest_node) {
@@ -137,6 +134,8 @@ inline fn add_others(
   proof ring_starts(linked.held, shares, key, strip, own.thread, other, totals)
   while other != own {
     invariant other.thread < shares.size and shares[other.thread].patch.keys.get(other.block) == key
+
+    // The totals have the copies from its own thread back to just short of `other`.
     invariant is_partial(totals, shares, key, strip, own.thread, other.thread)
 
     more = shares[other.thread].patch.strip(other.block, strip)
@@ -214,10 +213,6 @@ inline fn touch_plate(edit x: Row, edit y: Row, edit z: Row) {
   }
 
   for lane in 0..lanes {
-    invariant every done in 0..lane {
-      is_contact([(old x)[done], (old y)[done], (old z)[done]], [x[done], y[done], z[done]])
-    }
-
     [slid_x, stopped_y, slid_z] = plate.contact(x[lane], y[lane], z[lane])
     (x[lane], y[lane], z[lane]) = (slid_x, stopped_y, slid_z)
   }

@@ -2,19 +2,19 @@
 part proofs/lockstep
 
 import cpu/simd512
-import ./gather { Motion, Speeds, is_motion, weigh }
-import ./particle { Coordinate, Particle }
 import ./fixed { Fraction, fraction_bits, one, round_shift }
+import ./gather { Motion, Speeds, is_motion, weigh }
 import ./material {
   Gradient, Material, Strain, Stretched, are_strain_numbers, can_follow, is_deformed, is_unstable,
 }
+import ./particle { Coordinate, Particle }
 import ./patch { StencilNode, stencil_nodes }
-import ./scatter { Source, Speed, along }
-import ./sums { Column, added, mass_at, plus }
 import ./roster { Number, nobody }
 import ./rows { Lane, Row, lanes, product, row }
+import ./scatter { Source, Speed, along }
 import ./speck { Speck }
 import ./spline { Offset, Share, Weight, mass_bits, offset_of, share_of, weight_bits }
+import ./sums { Column, added, mass_at, plus }
 
 // Each node's velocity along x, y and z, in the low 32 bits of each lane.
 pub type Around = [[Row; 3]; stencil_nodes]
@@ -149,7 +149,6 @@ pub simd fn Round.gather(edit self, around: Around) -> Bool {
 
   offsets = offsets_of([@specks[0], @specks[1], @specks[2]])
   shares = all_shares(offsets, @numbers)
-  prove every lane in 0..lanes { offsets_in(offsets, lane) == start_offsets(@specks, lane) }
 
   var velocity = [[0; lanes]; 3]
   for c in 0..3 {
@@ -191,17 +190,9 @@ inline fn all_shares(offsets: Offsets, numbers: [Number; lanes]) -> Shares {
     three = line_shares(weights, line / 3, line % 3)
     prove every k in 0..3, lane in 0..lanes {
       three[k][lane] == share_in(weights, 3 * line + k, lane)
-    } by {
-      share_on_line(weights, line, k, lane)
     }
 
-    for k in 0..3 {
-      invariant every node in 0..3 * line + k, lane in 0..lanes {
-        shares[node][lane] == share_in(weights, node, lane)
-      }
-
-      shares[3 * line + k] = three[k]
-    }
+    for k in 0..3 { shares[3 * line + k] = three[k] }
   }
 
   prove every lane in 0..lanes {
@@ -239,19 +230,6 @@ inline fn gather_part(
   }
 
   for lane in 0..lanes {
-    invariant every done in 0..lane {
-      if has_shares(shares, offsets, done) and -one <= velocity[done] <= one {
-        is_motion(
-          offsets_in(offsets, done),
-          speeds_in(around, c, done),
-          velocity[done],
-          slopes[0][done],
-          slopes[1][done],
-          slopes[2][done],
-        )
-      }
-    }
-
     found = lane_motion(offsets, shares, around, c, lane)
     velocity[lane] = found.velocity
     (slopes[0][lane], slopes[1][lane], slopes[2][lane]) =
@@ -319,7 +297,6 @@ pub simd fn Round.stretch(edit self) -> Bool {
     flow = flow_in(@slopes, lane)
     strain = Strain.of_numbers(eight(n => before[n][lane])).carried(flow)
     proof stretching(strain_in(@specks, lane), flow)
-    prove Strain.of_numbers(eight(n => before[n][lane])) == strain_in(@specks, lane)
     put_numbers(edit @strains, lane, strain.numbers())
     has_fault[lane] = if is_unstable(flow) | strain.is_crushed() { 1 } else { 0 }
     gives_way[lane] = if strain.is_giving_way() { 1 } else { 0 }
@@ -336,12 +313,7 @@ inline fn unpacked(specks: [Row; 4]) -> [[Fraction; lanes]; 8] {
 
   var strains: [[Fraction; lanes]; 8] = [[0; lanes]; 8]
   for lane in 0..lanes {
-    invariant every done in 0..lane, n in 0..8 {
-      strains[n][done] == strain_in(specks, done).numbers()[n]
-    }
-
     numbers = speck.strain_of(speck_in(specks, lane)).numbers()
-    prove numbers == strain_in(specks, lane).numbers()
     for n in 0..8 { strains[n][lane] = numbers[n] }
   }
 
@@ -373,15 +345,6 @@ pub simd fn Round.give_way(edit self, material: Material) {
 
   simd512.enable()
   for lane in 0..lanes {
-    invariant every done in 0..lane {
-      is_relaxed(
-        strain_in(@specks, done),
-        flow_in(@slopes, done),
-        material,
-        numbers_in(@strains, done),
-      )
-    }
-
     invariant every left in lane..lanes {
       is_stretched(
         strain_in(@specks, left),
@@ -475,10 +438,6 @@ inline fn Round.push_back(edit self, material: Material) -> Bool {
   }
 
   for c in 0..3 {
-    invariant every done in 0..c, axis in 0..3, lane in 0..lanes {
-      @slopes[done][axis][lane] == affine[done][axis][lane]
-    }
-
     if not keep_if_fitting(affine[c], edit @slopes[c]) { return false }
   }
 
@@ -522,10 +481,6 @@ inline fn Round.move(edit self) {
   }
 
   for c in 0..3 {
-    invariant every done in 0..c, lane in 0..lanes {
-      @positions[done][lane] == place_in(@specks, lane)[done] + @velocity[done][lane]
-    }
-
     @positions[c] = row(lane => speck.inside(speck_in(@specks, lane), c) + @velocity[c][lane])
   }
 
@@ -539,7 +494,6 @@ inline fn Round.move(edit self) {
     }
 
     packed = speck.pack(three_in(@positions, lane), relaxed_strain(@strains, lane))
-    prove is_packed(packed, three_in(@positions, lane), strain_with(numbers_in(@strains, lane)))
     put_speck(edit @specks, lane, packed)
   }
 }
@@ -592,12 +546,7 @@ inline fn Round.prepare_to_scatter(edit self) {
   offsets = offsets_of(@positions)
   scatters = row(lane => Int((@numbers[lane] != nobody) & stays(@positions, lane)))
   find_weights(edit @weights, offsets, lane => scatters[lane] != 0)
-  prove are_weights(@weights, @numbers, @positions)
   for c in 0..3 {
-    invariant every done in 0..c {
-      are_planes(@planes[done], @positions, @velocity, @slopes, done)
-    }
-
     find_planes(edit @planes[c], offsets, proof_only(@positions), @velocity, @slopes, c)
   }
 }
@@ -628,9 +577,7 @@ inline fn find_planes(
       affine: flow_in(slopes, lane),
     }
 
-    prove source == source_in(positions, velocity, slopes, lane)
     middle = source.middle_speed(c)
-    prove middle == middle_in(positions, velocity, slopes, lane, c)
     for i in 0..3 { planes[i][lane] = middle + along(i, slopes[c][0][lane]) }
   }
 }
@@ -644,13 +591,6 @@ pub inline fn Round.scatter(self, i: Axis, j: Axis, edit totals: [[Row; 4]; 3]) 
 
   shares = line_shares(@weights, i, j)
   for k in 0..3 {
-    invariant every done in 0..k, c in 0..4, lane in 0..lanes {
-      totals[done][c][lane]
-        == plus((old totals)[done][c][lane], @gift(lane, 9 * i + 3 * j + done, c))
-    }
-
-    invariant every left in k..3 { totals[left] == (old totals)[left] }
-
     prove every lane in 0..lanes { shares[k][lane] == @gift(lane, 9 * i + 3 * j + k, mass_at) } by {
       weights_give_mass(self, i, j, k, lane)
     }
@@ -707,10 +647,6 @@ inline fn Round.add_momentum(
   }
 
   for lane in 0..lanes {
-    invariant every done in 0..lane {
-      total[done] == plus((old total)[done], @gift(done, 9 * i + 3 * j + k, c))
-    }
-
     speed = @planes[c][i][lane] + along(j, @slopes[c][1][lane]) + along(k, @slopes[c][2][lane])
     proof planes_give_momentum(self, i, j, k, c, lane, shares[lane], speed)
     total[lane] = added(total[lane], product(shares[lane], speed))

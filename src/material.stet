@@ -129,7 +129,6 @@ pub inline fn Strain.carried(self, flow: Gradient) -> Stretched {
 pub inline fn Stretched.is_giving_way(self) -> Bool {
   claim result or @shear.is_within(one / 2)
 
-  proof small_shears_fit(@shear)
   @is_torn | (@swelling > tear_swelling) | (@shear.size_squared() > yield_strain * yield_strain)
 }
 

@@ -87,7 +87,6 @@ fn link_all(held: [List<Key>], edit latest: Map<Key, Holder>, edit links: [List<
 
   for thread, keys in held {
     invariant are_previous(held, latest, thread, held.size)
-    invariant every done in 0..thread { are_links(held, done, links[done]) }
 
     link_thread(thread, keys, edit latest, edit links[thread])
   }
@@ -100,8 +99,6 @@ fn link_thread(thread: Size, keys: [Key], edit latest: Map<Key, Holder>, edit li
 
   links.clear()
   for block, key in keys {
-    invariant has_linked(thread, keys, block, old latest, latest, links)
-
     holder = Holder { thread, block }
     links.push(if key == unused { holder } else { latest.put(key, holder) else holder })
   }

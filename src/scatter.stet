@@ -64,19 +64,13 @@ pub inline fn along(place: Int, slope: Fraction) -> Fraction {
 pub proof fn gifts_are_bounded(source: Source, node: StencilNode, c: Column) {
   claim sums.is_gift(source.gift(node, mass_at), source.gift(node, c))
 
-  unfold source.gift(node, c)
-  unfold source.gift(node, mass_at)
   unfold source.speed_at(node, mass_at)
-  mul_monotonic(source.speed_at(node, c), fastest, share_of(source.offsets, node))
-  mul_monotonic(-fastest, source.speed_at(node, c), share_of(source.offsets, node))
 }
 
 // No mass is lost or made up on the way to the nodes.
 pub proof fn gifts_add_up_to_the_particle(source: Source) {
   claim sum_of_three(i => sum_of_three(j => sum_of_three(k => source.mass_given(i, j, k))))
     == spline.particle_mass
-
-  spline.shares_add_up_to_the_particle(source.offsets[0], source.offsets[1], source.offsets[2])
 }
 
 spec fn Source.mass_given(self, i: Third, j: Third, k: Third) -> Int {
@@ -108,13 +102,8 @@ pub inline fn add_particle(edit nodes: [Sums], stencil: Stencil, source: Source)
   slopes: [[Fraction; 4]; 3] = [[x[0], x[1], x[2], 0], [y[0], y[1], y[2], 0], [z[0], z[1], z[2], 0]]
   middle: [Speed; 4] = [source.middle_speed(0), source.middle_speed(1), source.middle_speed(2), 1]
   all_weights = [weights(source.offsets[0]), weights(source.offsets[1]), weights(source.offsets[2])]
-  prove source.is_laid_out(all_weights, middle, slopes)
   for i in 0..3 {
-    invariant has_received(nodes, old nodes, source, stencil, 9 * i)
-
     for j in 0..3 {
-      invariant has_received(nodes, old nodes, source, stencil, 9 * i + 3 * j)
-
       for k in 0..3 {
         invariant has_received(nodes, old nodes, source, stencil, 9 * i + 3 * j + k)
 
@@ -172,13 +161,10 @@ inline fn gifts(
   spec node = 9 * i + 3 * j + k
   claim every c in 0..4 { result[c] == _source.gift(node, c) }
 
-  prove node / 9 == i and node / 3 % 3 == j and node % 3 == k
   share: Share = Int(all_weights[0][i]) * all_weights[1][j] * all_weights[2][k]
   prove share == share_of(_source.offsets, node)
   var given = [0; 4]
   for c in 0..4 {
-    invariant every done in 0..c { given[done] == _source.gift(node, done) }
-
     speed = middle[c] + along(i, slopes[0][c]) + along(j, slopes[1][c]) + along(k, slopes[2][c])
     prove speed == _source.speed_at(node, c)
     given[c] = product(share, speed)

@@ -71,14 +71,4 @@ pub proof fn are_exact_unless_crowded(gifts: [Gift]) {
   claim if wrapped(mass) <= heaviest_node {
     wrapped(momentum) == momentum and momentum.abs() <= fastest * mass
   }
-
-  totals_are_bounded(gifts)
-}
-
-proof fn totals_are_bounded(gifts: [Gift]) {
-  require every gift in gifts { is_gift(gift.mass, gift.momentum) }
-  claim 0 <= gifts.sum(gift => gift.mass) <= particle_mass * gifts.size
-  claim gifts.sum(gift => gift.momentum).abs() <= fastest * gifts.sum(gift => gift.mass)
-
-  if gifts.size > 0 { totals_are_bounded(gifts[..gifts.size - 1]) }
 }

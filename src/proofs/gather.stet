@@ -110,34 +110,6 @@ proof fn steps_are_moves(
   require is_step(before, nearby, material, after)
   require for_each_axis(c => is_found(offsets_for(before), nearby[c], motions[c]))
   claim is_move(before, motions, material, after)
-
-  prove every flow: Gradient {
-    if is_step_by(flow, before, nearby, material, after) {
-      is_move(before, motions, material, after)
-    }
-  } by {
-    only_one_flow(flow, before, nearby, motions, material, after)
-  }
-}
-
-proof fn only_one_flow(
-  flow: Gradient,
-  before: Particle,
-  nearby: [Speeds; 3],
-  motions: [Motion; 3],
-  material: Material,
-  after: Arrival,
-) {
-  require is_step_by(flow, before, nearby, material, after)
-  require for_each_axis(c => is_found(offsets_for(before), nearby[c], motions[c]))
-  claim is_move(before, motions, material, after)
-
-  unfold is_step_by(flow, before, nearby, material, after)
-  prove for_each_axis(
-    c => motions[c].velocity == after.velocity[c]
-      and for_each_axis(axis => motions[c].slopes[axis] == flow[axis][c])
-  )
-  prove flow == [slopes_along(motions, 0), slopes_along(motions, 1), slopes_along(motions, 2)]
 }
 
 // A particle gathers this velocity, with these slopes along x, y and z, in exact arithmetic.

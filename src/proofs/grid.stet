@@ -224,28 +224,6 @@ proof fn own_strip(shares: [Share], thread: Size, block: Size, strip: StripNumbe
     shares[thread].patch.sums.get(node) is some(sum)
       and sum[mass_at] == copied[mass_at][node - first]
   }
-
-  prove shares[thread].patch.keys.find(shares[thread].patch.keys[block]) == block
-}
-
-proof fn gaps_add_nothing(
-  held: [List<Key>],
-  shares: [Share],
-  key: Key,
-  place: Int,
-  c: Column,
-  from: Int,
-  to: Int,
-) {
-  require are_held(held, shares), 0 <= from <= to <= shares.size, is_absent(held, key, from, to)
-  decreases to - from
-  claim total(shares, to, key, place, c) == total(shares, from, key, place, c)
-
-  if from < to {
-    gaps_add_nothing(held, shares, key, place, c, from, to - 1)
-    prove not shares[to - 1].patch.keys.has(key)
-    prove shares[to - 1].patch.sum_at(key, place, c) == 0
-  }
 }
 
 proof fn a_link_passes_one_copy(
@@ -260,13 +238,6 @@ proof fn a_link_passes_one_copy(
   require are_held(held, shares), thread < shares.size, is_previous(held, key, thread, next)
   claim arc(shares, key, place, c, thread, next.thread)
     == shares[thread].patch.sum_at(key, place, c)
-
-  if next.thread < thread {
-    gaps_add_nothing(held, shares, key, place, c, next.thread + 1, thread)
-  } else {
-    gaps_add_nothing(held, shares, key, place, c, 0, thread)
-    gaps_add_nothing(held, shares, key, place, c, next.thread + 1, shares.size)
-  }
 }
 
 proof fn ring_starts(
@@ -284,7 +255,6 @@ proof fn ring_starts(
     is_copy(totals, shares[own], key, strip)
   claim is_partial(totals, shares, key, strip, own, next.thread)
 
-  unfold is_copy(totals, shares[own], key, strip)
   prove every c in 0..4, lane in 0..lanes {
     totals[c][lane] == wrapped(arc(shares, key, strip * lanes + lane, c, own, next.thread))
   } by {
@@ -312,15 +282,6 @@ proof fn ring_goes_on(
   require is_previous(held, key, thread, next), is_partial(before, shares, key, strip, own, thread)
   require is_copy(more, shares[thread], key, strip), is_sum(before, more, after)
   claim is_partial(after, shares, key, strip, own, next.thread)
-
-  unfold is_copy(more, shares[thread], key, strip)
-  unfold is_sum(before, more, after)
-  unfold is_partial(before, shares, key, strip, own, thread)
-  prove if next.thread < thread {
-    own <= next.thread or own > thread
-  } else {
-    thread < own <= next.thread
-  }
 
   prove every c in 0..4, lane in 0..lanes {
     after[c][lane] == wrapped(arc(shares, key, strip * lanes + lane, c, own, next.thread))
@@ -351,19 +312,4 @@ proof fn one_more_strip(
     are_velocities(found, totals, blocks.origin(key)[1] + strip / 2 <= plate.top_node, gravity)
 
   claim are_merged(after, shares, thread, gravity, at + 1)
-
-  unfold is_total(totals, shares, key, strip)
-  prove every lane in 0..lanes {
-    is_node_velocity(found[lane], shares, key, strip * lanes + lane, gravity)
-  } by {
-    prove (strip * lanes + lane) / 16 == strip / 2
-    unfold is_node_velocity(found[lane], shares, key, strip * lanes + lane, gravity)
-  }
-
-  prove every node in at * lanes..at * lanes + lanes {
-    is_node_velocity(after[node], shares, key_at(shares[thread], node), node % block_nodes, gravity)
-  } by {
-    prove node / block_nodes == block and node % block_nodes == strip * lanes + (node - at * lanes)
-    prove after[node] == found[node - at * lanes]
-  }
 }

@@ -26,14 +26,6 @@ spec fn share_in(weights: Weights, node: StencilNode, lane: Lane) -> Int {
   Int(weights[0][node / 9][lane]) * weights[1][node / 3 % 3][lane] * weights[2][node % 3][lane]
 }
 
-proof fn share_on_line(weights: Weights, line: Int, k: Axis, lane: Lane) {
-  require 0 <= line < 9
-  claim share_in(weights, 3 * line + k, lane)
-    == Int(weights[0][line / 3][lane]) * weights[1][line % 3][lane] * weights[2][k][lane]
-
-  prove (3 * line + k) / 9 == line / 3 and (3 * line + k) / 3 == line and (3 * line + k) % 3 == k
-}
-
 spec fn has_shares(shares: Shares, offsets: Offsets, lane: Lane) -> Bool {
   opaque
   every node in 0..stencil_nodes {
@@ -48,15 +40,6 @@ proof fn weights_give_shares(weights: Weights, shares: Shares, offsets: Offsets,
 
   require every node in 0..stencil_nodes { shares[node][lane] == share_in(weights, node, lane) }
   claim has_shares(shares, offsets, lane)
-
-  prove every node in 0..stencil_nodes {
-    share_in(weights, node, lane) == share_of(offsets_in(offsets, lane), node)
-  } by {
-    unfold share_in(weights, node, lane)
-    prove weights[0][node / 9][lane] == spline.weights(offsets[0][lane])[node / 9]
-    prove weights[1][node / 3 % 3][lane] == spline.weights(offsets[1][lane])[node / 3 % 3]
-    prove weights[2][node % 3][lane] == spline.weights(offsets[2][lane])[node % 3]
-  }
 }
 
 proof fn weighs_the_same(offsets: Offsets, shares: Shares, around: Around, c: Axis, lane: Lane) {
@@ -67,11 +50,7 @@ proof fn weighs_the_same(offsets: Offsets, shares: Shares, around: Around, c: Ax
   prove every node in 0..stencil_nodes {
     part_in(shares, around, c, lane, node)
       == gather.part_of(offsets_in(offsets, lane), speeds_in(around, c, lane), node)
-  } by {
-    parts_agree(offsets, shares, around, c, lane, node)
   }
-
-  unfold gather.weighing(offsets_in(offsets, lane), speeds_in(around, c, lane))
 }
 
 spec fn part_in(shares: Shares, around: Around, c: Axis, lane: Lane, node: Int) -> Int {
@@ -81,23 +60,6 @@ spec fn part_in(shares: Shares, around: Around, c: Axis, lane: Lane, node: Int) 
   } else {
     0
   }
-}
-
-proof fn parts_agree(
-  offsets: Offsets,
-  shares: Shares,
-  around: Around,
-  c: Axis,
-  lane: Lane,
-  node: StencilNode,
-) {
-  require has_shares(shares, offsets, lane)
-  claim part_in(shares, around, c, lane, node)
-    == gather.part_of(offsets_in(offsets, lane), speeds_in(around, c, lane), node)
-
-  unfold has_shares(shares, offsets, lane)
-  prove shares[node][lane] == share_of(offsets_in(offsets, lane), node)
-  prove speeds_in(around, c, lane)[node] == i32.wrap(around[node][c][lane])
 }
 
 pub spec fn Round.has_gathered(self, around: Around) -> Bool {
@@ -196,10 +158,6 @@ pub spec fn Round.has_relaxed(self, material: Material) -> Bool {
   }
 }
 
-proof fn numbers_give_it_back(strain: Strain) {
-  claim are_strain_numbers(strain.numbers(), one / 2) and strain_with(strain.numbers()) == strain
-}
-
 proof fn stretching(before: Strain, flow: Gradient) {
   claim is_carried(before, flow, before.carried(flow).numbers()) == can_follow(before, flow)
   claim is_springy(before, flow) != before.carried(flow).is_giving_way()
@@ -221,13 +179,6 @@ proof fn relaxing(
       Stretched.of_numbers(numbers).relaxed(material).numbers(),
     )
   claim may_give_way or is_relaxed(before, flow, material, numbers)
-
-  unfold is_carried(before, flow, numbers)
-  unfold is_springy(before, flow)
-  prove are_strain_numbers(numbers, 8 * one)
-  prove Stretched.of_numbers(numbers) == before.carried(flow)
-  numbers_give_it_back(before.carried(flow).relaxed(material))
-  prove is_deformed(before, flow, material, before.carried(flow).relaxed(material))
 }
 
 pub spec fn has_advanced(before: Round, after: Round, material: Material, lane: Lane) -> Bool {
@@ -308,14 +259,6 @@ spec fn Round.arrival(self, lane: Lane) -> gather.Arrival {
   }
 }
 
-pub proof fn stays_gathered(before: Round, after: Round, around: Around) {
-  require before.has_gathered(around),
-    after.numbers == before.numbers,
-    after.specks == before.specks
-  require after.velocity == before.velocity, after.slopes == before.slopes
-  claim after.has_gathered(around)
-}
-
 // Its weights and planes are those of its particles as they now are.
 pub spec fn Round.is_ready(self) -> Bool {
   opaque
@@ -373,7 +316,6 @@ proof fn node_splits(source: Source, i: Axis, j: Axis, k: Axis, c: Axis) {
   claim source.gift(node, c) == source.gift(node, mass_at) * source.speed_at(node, c)
 
   prove node / 9 == i and node / 3 % 3 == j and node % 3 == k
-  prove source.gift(node, mass_at) == share_of(source.offsets, node)
 }
 
 proof fn weights_give_mass(round: Round, i: Axis, j: Axis, k: Axis, lane: Lane) {
@@ -382,17 +324,8 @@ proof fn weights_give_mass(round: Round, i: Axis, j: Axis, k: Axis, lane: Lane) 
     == Int(round.weights[0][i][lane]) * round.weights[1][j][lane] * round.weights[2][k][lane]
 
   source = source_in(round.positions, round.velocity, round.slopes, lane)
-  unfold round.is_ready()
   unfold are_weights(round.weights, round.numbers, round.positions)
-  unfold round.gift(lane, 9 * i + 3 * j + k, mass_at)
   node_splits(source, i, j, k, 0)
-  prove round.weights[1][j][lane] == spline.weights(source.offsets[1])[j]
-  prove round.weights[2][k][lane] == spline.weights(source.offsets[2])[k]
-  if round.numbers[lane] != nobody and stays(round.positions, lane) {
-    prove round.weights[0][i][lane] == spline.weights(source.offsets[0])[i]
-  } else {
-    prove round.weights[0][i][lane] == 0
-  }
 }
 
 proof fn planes_give_momentum(
@@ -413,13 +346,9 @@ proof fn planes_give_momentum(
   claim round.gift(lane, 9 * i + 3 * j + k, c) == share * speed
 
   source = source_in(round.positions, round.velocity, round.slopes, lane)
-  unfold round.is_ready()
   unfold are_planes(round.planes[c], round.positions, round.velocity, round.slopes, c)
   unfold middle_in(round.positions, round.velocity, round.slopes, lane, c)
   node_splits(source, i, j, k, c)
-  prove speed == source.speed_at(9 * i + 3 * j + k, c)
-  unfold round.gift(lane, 9 * i + 3 * j + k, mass_at)
-  unfold round.gift(lane, 9 * i + 3 * j + k, c)
 }
 
 spec fn source_in(

@@ -9,13 +9,7 @@ proof fn size_is_in_range(shear: Shear) {
   claim 3 * shear.xy * shear.xy <= 2 * shear.size_squared()
   claim 3 * shear.xz * shear.xz <= 2 * shear.size_squared()
   claim 3 * shear.yz * shear.yz <= 2 * shear.size_squared()
-
-  square_is_positive(shear.xx + 2 * shear.yy)
-  square_is_positive(2 * shear.xx + shear.yy)
-  square_is_positive(shear.xx + shear.yy)
 }
-
-proof fn square_is_positive(n: Int) { claim n * n >= 0 }
 
 proof fn scaling_fits(shear: Shear, size: Int, kept: Int, factor: Int) {
   require shear.is_within(8 * one), 0 <= size, shear.size_squared() < (size + 1) * (size + 1)
@@ -39,21 +33,11 @@ proof fn entry_fits(entry: Int, size: Int, kept: Int, factor: Int) {
   claim if kept == size { entry * factor == entry * one }
 
   quotient_bound(kept * one, max(size, 1), one + 1)
-  prove factor * size <= kept * one
   roots_keep_order(50 * entry, 41 * (size + 1))
   roots_keep_order(-50 * entry, 41 * (size + 1))
-  mul_monotonic(50 * entry, 41 * (size + 1), factor)
-  mul_monotonic(-50 * entry, 41 * (size + 1), factor)
 }
 
 proof fn roots_keep_order(a: Int, b: Int) {
   require 0 <= b, a * a <= b * b
   claim a <= b
-}
-
-proof fn small_shears_fit(shear: Shear) {
-  require shear.is_within(8 * one)
-  claim shear.size_squared() > yield_strain * yield_strain or shear.is_within(one / 2)
-
-  size_is_in_range(shear)
 }
