@@ -54,3 +54,18 @@ test "a cube that's flung so that it tumbles isn't said to stand" {
   flung = outcome(Recipe { ..cube, firmness: 30_000, nudge: 3000, particles: 500 })
   expect flung.readings.any(reading => reading.rise < 0) and flung.verdict == :topples
 }
+
+test "a cube that's still bouncing when the run ends isn't said to stand" {
+  set_time_limit(120s)
+  setup = Setup.new(Recipe {
+    ..cube,
+    width: 30,
+    height: 30,
+    firmness: 200_000,
+    drop: 1600,
+    particles: 100,
+  })
+
+  expect run(setup, 2 * setup.steps_to_settle(), 1, (_, _) => {}).verdict == :topples
+  expect run(setup, setup.steps_to_settle(), 1, (_, _) => {}).verdict == :undecided
+}
