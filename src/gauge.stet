@@ -1,15 +1,17 @@
 // Measures a jelly, by following the particles that started at its top and at its bottom.
 import parallel
+import ./plate
 import ./setup { spacing }
 import ./share { Share }
 
 // Lengths are in thousandths of the jelly's height in the mould.
 pub data Reading {
-  height: Int,  // of its crown above its lowest point
-  rise: Int,    // of its crown above its foot, which is negative if it's upside down
-  sway: Int,    // of its crown past its foot, in the direction of the nudge
-  lean: Int,    // the same, in any direction
-  torn: Int,    // a count of particles
+  height: Int,        // of its crown above its lowest point
+  rise: Int,          // of its crown above its foot, which is negative if it's upside down
+  sway: Int,          // of its crown past its foot, in the direction of the nudge
+  lean: Int,          // the same, in any direction
+  torn: Int,          // a count of particles
+  is_on_plate: Bool,  // leaving aside torn jelly, which a bounce can leave behind
 }
 
 // The crown and the foot are the top and bottom tenths.
@@ -55,7 +57,7 @@ fn Gauge.reading_of(self, found: Survey) -> Reading {
   spec foot = found.foot.center()
 
   // No tear is left out, and the jelly is never made out to be taller than it is.
-  claim result.torn == found.torn
+  claim result.torn == found.torn and result.is_on_plate == found.is_on_plate
   claim @is_measure(result.height, crown[1] - found.lowest + spacing / 2)
   claim @is_measure(result.rise, crown[1] - foot[1])
 
@@ -71,6 +73,7 @@ fn Gauge.reading_of(self, found: Survey) -> Reading {
     sway,
     lean: (sway * sway + aside * aside).isqrt(),
     torn: found.torn,
+    is_on_plate: found.is_on_plate,
   }
 }
 
@@ -95,6 +98,7 @@ data Survey {
   foot: Crowd = Crowd {},
   lowest: Int = Int.max_value(),
   torn: Int = 0,
+  is_on_plate: Bool = false,
 }
 
 fn survey(jelly: [Share], bands: [Band]) -> Survey {
@@ -121,6 +125,7 @@ inline fn Survey.add(edit self, band: Band, position: [Int; 3], is_torn: Bool) {
   if band.is_foot { @foot.add(wide, 1) }
   @lowest = min(@lowest, position[1])
   @torn += Int(is_torn)
+  @is_on_plate |= plate.is_touched_from(position[1]) and not is_torn
 }
 
 fn Survey.join(edit self, more: Survey) {
@@ -130,6 +135,7 @@ fn Survey.join(edit self, more: Survey) {
   @foot.add(more.foot.total, more.foot.size)
   @lowest = min(@lowest, more.lowest)
   @torn += more.torn
+  @is_on_plate |= more.is_on_plate
 }
 
 // This starts from the jelly's underside, since it can rest a part of a cell above or below the

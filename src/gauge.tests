@@ -17,11 +17,23 @@ fn column(place: fn(Int) -> [Int; 3]) -> List<Share> {
 test "it measures against the height in the mould, wherever that started" {
   gauge = Gauge.new(column(y => [0, y + 7 * spacing, 0]))
   expect gauge.read(column(y => [0, y, 0]))
-    == Reading { height: 1000, rise: 947, sway: 0, lean: 0, torn: 0 }
+    == Reading { height: 1000, rise: 947, sway: 0, lean: 0, torn: 0, is_on_plate: true }
   expect gauge.read(column(y => [5 * spacing, y / 2, 0]))
-    == Reading { height: 526, rise: 473, sway: 0, lean: 0, torn: 0 }
+    == Reading { height: 526, rise: 473, sway: 0, lean: 0, torn: 0, is_on_plate: true }
   expect gauge.read(column(y => [-3 * y / 5, 0, 4 * y / 5]))
-    == Reading { height: 52, rise: 0, sway: -568, lean: 946, torn: 0 }
+    == Reading { height: 52, rise: 0, sway: -568, lean: 946, torn: 0, is_on_plate: true }
+}
+
+test "a jelly is on the plate until it's a cell above it, and a torn crumb doesn't count" {
+  gauge = Gauge.new(column(y => [0, y, 0]))
+  lift = each(0, one - 1, one, 50 * one)
+  crumb = Particle {
+    position: [0, plate.top, 0],
+    strain: Strain.of_numbers([0, 0, 0, 0, 0, 0, 0, 1]),
+  }
+
+  jelly = column(y => [0, plate.top + lift + y - spacing / 2, 0]) + deal([crumb], 1)
+  expect gauge.read(jelly).is_on_plate == (lift < one)
 }
 
 // Where the particles that started within a tenth of the top, or of the bottom, now are on average.
@@ -61,5 +73,7 @@ test "any jelly reads as a plain list of its particles does, on any number of th
     sway: apart[0],
     lean: (apart[0].pow(2) + apart[2].pow(2)).isqrt(),
     torn: now.count(particle => particle.strain.is_torn),
+    is_on_plate: plain.scatter(now.filter(particle => not particle.strain.is_torn))
+      .any((node, _) => node.1 <= 1),
   }
 }

@@ -1,10 +1,14 @@
 // The plate: level, endless and rough, but not sticky.
 import ./fixed { one }
+import ./spline { cell_of }
 
 // The nodes with this y or less are in the plate. Particles feel a node from some way off, and come
 // to rest as if on a surface that's half a cell above the highest one.
 pub const top_node = 1
 pub const top = one
+
+// Says whether a particle at this height reaches a node in the plate, and so can be held up by it.
+pub inline fn is_touched_from(y: Int) -> Bool { cell_of(y) <= top_node }
 
 pub type NodeSpeed = Int where -8 * one <= it <= 8 * one
 

@@ -44,6 +44,11 @@ pub fn decide(readings: [Reading], particles: Size, had_time: Bool) -> Ruling {
     had_time and has_settled(readings) and ending.sum(seen => seen.height) >= 700 * ending.size
   }
 
+  // Nor while it's still bouncing, since nobody knows how it'll land.
+  claim if result.verdict is :stands | :sags | :cracks {
+    every seen in ending { seen.is_on_plate }
+  }
+
   // One that stands is whole at the end. In the last quarter of the run it averages 88% of its
   // height, and comes within 15% of upright.
   claim if result.verdict == :stands {

@@ -1,4 +1,4 @@
-const upright = Reading { height: 950, rise: 900, sway: 10, lean: 10, torn: 0 }
+const upright = Reading { height: 950, rise: 900, sway: 10, lean: 10, torn: 0, is_on_plate: true }
 
 test "each verdict" {
   expect judge(upright, 1000, true) == :stands
