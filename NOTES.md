@@ -20,6 +20,8 @@
   height would take. A shorter run can say that it tore or toppled, but otherwise it's too early to tell.
 - It's also too early to tell if the jelly got over 2% of its height lower or further over in the
   last quarter of the run than in the two before.
+- A jelly that's off the plate in any reading of the last quarter isn't said to stand, sag or crack,
+  and it's too early to tell. It's off the plate if none of its untorn particles is within a cell of it.
 - A settled jelly is judged by its average height and its least lean in the last quarter of the run.
   Height is that of its top tenth, above its lowest point.
 - The verdict is the first of these that fits. It topples if its top is below its foot, or further

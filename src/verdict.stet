@@ -57,10 +57,13 @@ pub fn decide(readings: [Reading], particles: Size, had_time: Bool) -> Ruling {
       and any seen in ending { seen.lean <= 150 }
   }
 
-  // A jelly that's sound all along, and has settled, isn't turned away.
-  claim if had_time and has_settled(readings) and every seen in readings {
-    seen.torn == 0 and seen.height >= 880 and seen.rise >= 0 and seen.lean <= 150
-  } {
+  // A jelly that's sound all along, and has settled on the plate, isn't turned away.
+  claim if had_time
+      and has_settled(readings)
+      and every seen in readings {
+        seen.torn == 0 and seen.height >= 880 and seen.rise >= 0 and seen.lean <= 150
+      }
+      and every seen in ending { seen.is_on_plate } {
     result.verdict == :stands
   }
 
@@ -72,6 +75,12 @@ pub fn decide(readings: [Reading], particles: Size, had_time: Bool) -> Ruling {
   if verdict is :stands | :sags | :cracks | :undecided
       and readings.first_where(seen => has_toppled(seen, particles)) is some(fallen) {
     return Ruling { verdict: :topples, pose: Reading { ..fallen, torn: pose.torn } }
+  }
+
+  // One that's in flight keeps its shape, which can pass for having settled.
+  is_bouncing = last_quarter(readings).any(seen => not seen.is_on_plate)
+  if verdict is :stands | :sags | :cracks and is_bouncing {
+    return Ruling { verdict: :undecided, pose }
   }
 
   Ruling { verdict, pose }

@@ -45,6 +45,12 @@ test "a jelly that rocks far over and comes back still stands" {
   expect decide([rocking] + List.filled(15, upright), 1000, true).verdict == :stands
 }
 
+test "a jelly that's off the plate in the last quarter of the run hasn't settled" {
+  moment = each(0..16)
+  readings = List.filled_by(16, i => Reading { ..upright, is_on_plate: i != moment })
+  expect decide(readings, 1000, true).verdict == if moment < 12 { :stands } else { :undecided }
+}
+
 test "too few readings never say that it stands" {
   expect decide(List.filled(each(1..4), upright), 1000, true).verdict == :undecided
 }
