@@ -69,3 +69,9 @@ test "a cube that's still bouncing when the run ends isn't said to stand" {
   expect run(setup, 2 * setup.steps_to_settle(), 1, (_, _) => {}).verdict == :topples
   expect run(setup, setup.steps_to_settle(), 1, (_, _) => {}).verdict == :undecided
 }
+
+test "a somersault isn't forgotten because the run goes on long after it" {
+  set_time_limit(120s)
+  setup = Setup.new(Recipe { ..cube, firmness: 30_000, nudge: 5500, particles: 64 })
+  expect run(setup, each(1, 40) * setup.steps_to_settle(), 1, (_, _) => {}).verdict == :topples
+}
