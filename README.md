@@ -98,11 +98,11 @@ clearing the sums between steps. So there's no one proof that a whole run is the
 - **Plate.** It stops a node that moves into it, and its friction never speeds one up or turns it back.
 - **Faults.** A fault that the merge or a thread reports always fails the step, and a run with a
   failed step gets no verdict.
-- **Verdict.** A jelly isn't said to stand, sag or crack if any reading shows it toppled, or if it
+- **Verdict.** A jelly isn't said to stand, sag or crack if it was ever seen toppled, or if it
   hasn't settled as NOTES.md defines that. One that stands has no tear at the end, and in the last
   quarter of the readings it averages 88% of its height and comes within 15% of upright. One that has
-  settled, and is sound in every reading, is said to stand. There are 56 readings, and what happens
-  between them isn't seen.
+  settled, and is sound in every reading, is said to stand. That it's looked at often enough to
+  see a somersault is only tested.
 - **Gauge.** Given the middles of the crown and the foot and the lowest point, a reading's lengths are
   right to within a rounding. Each torn particle that it's shown is counted. Visiting the particles,
   and finding those middles, are only tested.

@@ -5,9 +5,14 @@ import ./gauge { Gauge, Reading }
 import ./setup { Setup }
 import ./share { Share }
 import ./simulation { Simulation }
-import ./verdict { Ruling, Verdict, decide }
+import ./verdict { Ruling, Verdict, decide, has_toppled }
 
 const reading_count = 56
+
+// A whole somersault can fit between two readings of a long run, so it's looked for this often too.
+// In that many safe steps jelly flies about two cells at most, which turns even the smallest one by
+// only a third of a circle.
+const steps_between_glances = 16
 
 pub data Stopped { step: Int, fault: Fault }
 
@@ -29,10 +34,17 @@ pub fn run(setup: Setup, steps: Int, threads: Int, watch: fn(Int, [Share])) -> O
     Simulation.step never failed and Simulation.step_showing never failed
   }
 
+  // Nor is a jelly said to stay up if any look at it found it toppled.
+  claim if succeeds and result.verdict is :stands | :sags | :cracks {
+    glance never returned some(_)
+  }
+
   var simulation = Simulation.new(setup.physics, threads, add => setup.each_particle(add))
-  var readings = List<Reading>(), fingerprint = Fingerprint.new()
+  var readings = List<Reading>(), fall: Reading? = none, fingerprint = Fingerprint.new()
   gauge = Gauge.new(simulation.shares)
   for step in 0..=steps {
+    invariant fall is not none or glance never returned some(_)
+
     {
       if step == steps {
         simulation.step_showing(particle => fingerprint.add(particle))
@@ -44,11 +56,12 @@ pub fn run(setup: Setup, steps: Int, threads: Int, watch: fn(Int, [Share])) -> O
     }
 
     if is_sampled(step, steps, reading_count) { readings.push(gauge.read(simulation.shares)) }
+    if fall is none and step % steps_between_glances == 0 { fall = glance(gauge, simulation) }
     watch(step, simulation.shares)
   }
 
   Ruling { verdict, pose } =
-    decide(readings, simulation.particle_count, steps >= setup.steps_to_settle())
+    decide(readings, fall, simulation.particle_count, steps >= setup.steps_to_settle())
   Outcome {
     verdict,
     readings,
@@ -57,6 +70,12 @@ pub fn run(setup: Setup, steps: Int, threads: Int, watch: fn(Int, [Share])) -> O
     most_blocks: simulation.most_blocks,
     fingerprint: fingerprint.hash,
   }
+}
+
+// Returns a reading of the jelly if it has toppled.
+fn glance(gauge: Gauge, simulation: Simulation) -> Reading? {
+  seen = gauge.read(simulation.shares)
+  if has_toppled(seen, simulation.particle_count) { seen } else { none }
 }
 
 // Picks `count` steps, spread evenly from the start to the end. If there's only one, it's the end.

@@ -24,9 +24,10 @@ const torn_one_in = 50
 
 pub data Ruling { verdict: Verdict, pose: Reading }  // the pose is the one that it was judged by
 
-// Judges a whole run, by readings at even times from its start to its end. `had_time` says whether
-// it was long enough for a jelly to settle.
-pub fn decide(readings: [Reading], particles: Size, had_time: Bool) -> Ruling {
+// Judges a whole run, by readings at even times from its start to its end. `fall` is the jelly as
+// it was seen toppled between two of them, if it ever was. `had_time` says whether the run was long
+// enough for a jelly to settle.
+pub fn decide(readings: [Reading], fall: Reading?, particles: Size, had_time: Bool) -> Ruling {
   require readings.size > 0
 
   spec end = readings[readings.size - 1]
@@ -35,7 +36,7 @@ pub fn decide(readings: [Reading], particles: Size, had_time: Bool) -> Ruling {
   // Nobody is told that a jelly stays up if it was ever seen on its side or upside down, while
   // most of it was whole. Nor if it had no time to fall, or ended up under 70% of its height.
   claim if result.verdict is :stands | :sags | :cracks {
-    every seen in readings {
+    fall is none and every seen in readings {
       2 * seen.torn > particles or (seen.rise >= 0 and seen.lean <= max(seen.rise, 333))
     }
   }
@@ -58,7 +59,8 @@ pub fn decide(readings: [Reading], particles: Size, had_time: Bool) -> Ruling {
   }
 
   // A jelly that's sound all along, and has settled on the plate, isn't turned away.
-  claim if had_time
+  claim if fall is none
+      and had_time
       and has_settled(readings)
       and every seen in readings {
         seen.torn == 0 and seen.height >= 880 and seen.rise >= 0 and seen.lean <= 150
@@ -73,7 +75,7 @@ pub fn decide(readings: [Reading], particles: Size, had_time: Bool) -> Ruling {
 
   // A jelly that rolls right over can end up on its foot again.
   if verdict is :stands | :sags | :cracks | :undecided
-      and readings.first_where(seen => has_toppled(seen, particles)) is some(fallen) {
+      and (readings.first_where(seen => has_toppled(seen, particles)) else fall) is some(fallen) {
     return Ruling { verdict: :topples, pose: Reading { ..fallen, torn: pose.torn } }
   }
 
@@ -87,7 +89,7 @@ pub fn decide(readings: [Reading], particles: Size, had_time: Bool) -> Ruling {
 }
 
 // Once most of it is torn it has no top or bottom, so it can't be said to have toppled.
-fn has_toppled(pose: Reading, particles: Size) -> Bool {
+pub fn has_toppled(pose: Reading, particles: Size) -> Bool {
   is_tipped = pose.rise < 0 or pose.lean > max(pose.rise, toppled_lean)
   is_tipped and pose.torn <= particles / 2
 }

@@ -37,20 +37,28 @@ test "a jelly that rolls over has toppled, even if it lands on its foot" {
   fallen = each(Reading { ..upright, rise: -900 }, Reading { ..upright, rise: 100, lean: 890 })
   moment = each(0..16)
   readings = List.filled_by(16, i => if i == moment { fallen } else { upright })
-  expect decide(readings, 1000, each(true, false)) == Ruling { verdict: :topples, pose: fallen }
+  expect decide(readings, none, 1000, each(true, false))
+    == Ruling { verdict: :topples, pose: fallen }
+}
+
+test "a fall between two readings counts too" {
+  fallen = Reading { ..upright, rise: -900 }
+  expect decide(List.filled(16, upright), fallen, 1000, each(true, false))
+    == Ruling { verdict: :topples, pose: fallen }
 }
 
 test "a jelly that rocks far over and comes back still stands" {
   rocking = Reading { ..upright, rise: 640, lean: 640 }
-  expect decide([rocking] + List.filled(15, upright), 1000, true).verdict == :stands
+  expect decide([rocking] + List.filled(15, upright), none, 1000, true).verdict == :stands
 }
 
 test "a jelly that's off the plate in the last quarter of the run hasn't settled" {
   moment = each(0..16)
   readings = List.filled_by(16, i => Reading { ..upright, is_on_plate: i != moment })
-  expect decide(readings, 1000, true).verdict == if moment < 12 { :stands } else { :undecided }
+  expect decide(readings, none, 1000, true).verdict
+    == if moment < 12 { :stands } else { :undecided }
 }
 
 test "too few readings never say that it stands" {
-  expect decide(List.filled(each(1..4), upright), 1000, true).verdict == :undecided
+  expect decide(List.filled(each(1..4), upright), none, 1000, true).verdict == :undecided
 }
