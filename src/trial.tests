@@ -75,3 +75,18 @@ test "a somersault isn't forgotten because the run goes on long after it" {
   setup = Setup.new(Recipe { ..cube, firmness: 30_000, nudge: 5500, particles: 64 })
   expect run(setup, each(1, 40) * setup.steps_to_settle(), 1, (_, _) => {}).verdict == :topples
 }
+
+test "a firm dome that's still rolling isn't said to have slumped" {
+  set_time_limit(120s)
+  rolling = Recipe {
+    ..cube,
+    mould: :dome,
+    width: 30,
+    height: 30,
+    firmness: 50_000,
+    nudge: 4200,
+    particles: 64,
+  }
+
+  expect outcome(rolling).verdict == :topples
+}
