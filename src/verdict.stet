@@ -58,6 +58,14 @@ pub fn decide(readings: [Reading], fall: Reading?, particles: Size, had_time: Bo
       and any seen in ending { seen.lean <= 150 }
   }
 
+  // Nobody is told that a jelly slumps unless it ended up low while it was the right way up, or
+  // too torn to have a way up.
+  claim if result.verdict is :slumps | :collapses {
+    ending.sum(seen => seen.height) < 700 * ending.size
+      and (2 * end.torn > particles
+        or every seen in ending { seen.rise >= 0 and seen.lean <= max(seen.rise, 333) })
+  }
+
   // A jelly that's sound all along, and has settled on the plate, isn't turned away.
   claim if fall is none
       and had_time
