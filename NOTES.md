@@ -29,8 +29,8 @@
   over 2% is torn, and slumps under 70% of its height, or does both. It cracks if any is torn. It sags
   under 88% of its height, or with a lean of over 15%.
 - A jelly that's seen toppled in any of the run's 56 readings, or at any 16th step, has toppled, even if
-  it rolls on to its foot again, unless it also tears or slumps. The height and lean that are shown are
-  from a moment when it was toppled.
+  it rolls on to its foot again, unless it also tears or slumps. One that's toppled in any reading of
+  the last quarter isn't said to slump. The height and lean that are shown are from when it was toppled.
 - The default drop of 5 mm and nudge of 100 mm a second are there to upset a jelly that's only just
   balanced. With no nudge, one that would fall at a touch may be said to stand.
 - The number of particles is only approximate, since they're on an even lattice, and the mould's size

@@ -99,13 +99,14 @@ clearing the sums between steps. So there's no one proof that a whole run is the
 - **Faults.** A fault that the merge or a thread reports always fails the step, and a run with a
   failed step gets no verdict.
 - **Verdict.** A jelly isn't said to stand, sag or crack if it was ever seen toppled, or if it
-  hasn't settled as NOTES.md defines that. One that stands has no tear at the end, and in the last
+  hasn't settled on the plate as NOTES.md defines that. One that stands has no tear at the end, and in the last
   quarter of the readings it averages 88% of its height and comes within 15% of upright. One that has
-  settled, and is sound in every reading, is said to stand. That it's looked at often enough to
-  see a somersault is only tested.
+  settled, and is sound in every reading, is said to stand. One that slumps averages under 70% of its
+  height in that quarter, and is the right way up all through it or else mostly torn. That it's looked
+  at often enough to see a somersault is only tested.
 - **Gauge.** Given the middles of the crown and the foot and the lowest point, a reading's lengths are
   right to within a rounding. Each torn particle that it's shown is counted. Visiting the particles,
-  and finding those middles, are only tested.
+  finding those middles and seeing whether it's on the plate are only tested.
 
 ## What's checked as it runs
 - A particle's speed, flow, stress, squeeze or position that doesn't fit its number stops the run

@@ -81,9 +81,17 @@ pub fn decide(readings: [Reading], fall: Reading?, particles: Size, had_time: Bo
   pose = if is_settled { resting_pose(readings) } else { readings[readings.size - 1] }
   verdict = judge(pose, particles, is_settled)
 
-  // A jelly that rolls right over can end up on its foot again.
-  if verdict is :stands | :sags | :cracks | :undecided
-      and (readings.first_where(seen => has_toppled(seen, particles)) else fall) is some(fallen) {
+  tipped: Reading? = match verdict {
+    // A jelly that rolls right over can end up on its foot again.
+    :stands | :sags | :cracks | :undecided =>
+      readings.first_where(seen => has_toppled(seen, particles)) else fall
+    // One that's still rolling is low on average, whether or not it has kept its shape.
+    :slumps | :collapses => last_quarter(readings)
+      .first_where(seen => has_toppled(Reading { ..seen, torn: pose.torn }, particles))
+    :tears | :topples => none
+  }
+
+  if tipped is some(fallen) {
     return Ruling { verdict: :topples, pose: Reading { ..fallen, torn: pose.torn } }
   }
 

@@ -47,6 +47,22 @@ test "a fall between two readings counts too" {
     == Ruling { verdict: :topples, pose: fallen }
 }
 
+test "a low jelly has toppled if it's tipped in the last quarter, unless most of it ends up torn" {
+  (moment, torn) = (each(4..15), each(0, 21, 501))
+  readings = List.filled_by(16, i => {
+    Reading {
+      ..upright,
+      height: 500,
+      rise: if i == moment { -400 } else { 400 },
+      torn: torn * (i / 15),
+    }
+  })
+
+  if_upright: Verdict = if torn == 0 { :slumps } else { :collapses }
+  expect decide(readings, none, 1000, true).verdict
+    == if moment >= 12 and torn <= 500 { :topples } else { if_upright }
+}
+
 test "a jelly that rocks far over and comes back still stands" {
   rocking = Reading { ..upright, rise: 640, lean: 640 }
   expect decide([rocking] + List.filled(15, upright), none, 1000, true).verdict == :stands
