@@ -92,9 +92,10 @@ clearing the sums between steps. So there's no one proof that a whole run is the
   within the range where that holds.
 - **Ranges.** The checks on a particle's velocity, flow and stress pass exactly the numbers that fit,
   and don't change them. A strain always fits in a speck, which gives back what was packed.
-- **Material.** Its rules keep a small strain of untorn jelly whole, never heal a tear, and never tear
-  jelly that ends up pressed together. No other module can write a strain's fields, and package.stet
-  lets only the speck and the vector step rebuild one from its numbers.
+- **Material.** Its rules keep a strain of up to 6% in untorn jelly whole, never heal a tear, and never
+  tear jelly that ends up pressed together. They do tear jelly under tension whose strain, not counting
+  what has crept away, doubles its length along an axis of the grid. No other module can write a
+  strain's fields, and package.stet lets only the speck and the vector step rebuild one from its numbers.
 - **Plate.** It stops a node that moves into it, and its friction never speeds one up or turns it back.
 - **Faults.** A fault that the merge or a thread reports always fails the step, and a run with a
   failed step gets no verdict.

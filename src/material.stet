@@ -144,7 +144,18 @@ pub inline fn Stretched.relaxed(self, material: Material) -> Strain {
   // A small strain is kept whole, so that the jelly springs back.
   claim if not @is_giving_way() { result.numbers() == @numbers() }
 
+  // These two don't go by `is_giving_way` or the limits, so a slip in those can't empty them. A
+  // stretch of 6% is small, and jelly that's pulled to twice its length along an axis parts.
+  claim if not @is_torn and @swelling <= one / 16 and @shear.is_within(one / 16) {
+    result.numbers() == @numbers()
+  }
+
+  claim if @swelling > 0 and max(max(@shear.xx, @shear.yy), @shear.zz()) >= 2 * one / 3 {
+    result.is_torn
+  }
+
   proof size_is_in_range(@shear)
+  proof long_pulls_are_large(@shear)
   size = square_root(@shear.size_squared())
   is_pulled = @swelling > 0
   is_too_long = size + @drawn_out > tear_strain

@@ -41,3 +41,17 @@ proof fn roots_keep_order(a: Int, b: Int) {
   require 0 <= b, a * a <= b * b
   claim a <= b
 }
+
+// The other two entries of the diagonal have to make up for a large one.
+proof fn long_pulls_are_large(shear: Shear) {
+  require shear.is_within(8 * one)
+  claim if max(max(shear.xx, shear.yy), shear.zz()) >= 2 * one / 3 {
+    shear.size_squared() >= (4 * one / 5) * (4 * one / 5)
+  }
+
+  (x, y) = (shear.xx, shear.yy)
+  prove shear.size_squared() >= 2 * (x * x + x * y + y * y)
+  prove 4 * (x * x + x * y + y * y) == 3 * x * x + (x + 2 * y) * (x + 2 * y)
+  prove 4 * (x * x + x * y + y * y) == 3 * y * y + (y + 2 * x) * (y + 2 * x)
+  prove 4 * (x * x + x * y + y * y) == 3 * (x + y) * (x + y) + (x - y) * (x - y)
+}
