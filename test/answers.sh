@@ -7,7 +7,9 @@ set -e
 while read -r expected arguments; do
   for threads in 1 3; do
     "$PROGRAM" $arguments --threads $threads > out 2>&1 || true
-    actual=$(cksum < out | cut -d ' ' -f 1)
+
+    # A development build adds a note of Stet's own, which isn't the tool's output.
+    actual=$(grep -v '^note: Testing a `require` in .* is slow' out | cksum | cut -d ' ' -f 1)
     [ "$actual" = "$expected" ] || { echo "$arguments has changed"; cat out; exit 1; }
   done
 done <<TRIALS
