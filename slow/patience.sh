@@ -1,17 +1,19 @@
 #!/bin/sh
 # Flings and drops firm jellies, and watches each for the usual time and for much longer. It's the
 # same jelly however long it's watched, so it can't stay up in one run and topple in another.
+#
+#     PROGRAM=./jelly slow/patience.sh
 set -e
 
 failed=0
 watch_for_longer() {
-  "$PROGRAM" "$@" --particles 80 --views 0 --threads 1 > out
-  usual=$(sed -n 's/.* particles, \(.*\) steps of .*/\1/p' out | tr -d ,)
+  out=$("$PROGRAM" "$@" --particles 80 --views 0 --threads 1)
+  usual=$(echo "$out" | sed -n 's/.* particles, \(.*\) steps of .*/\1/p' | tr -d ,)
   for times in 3 40; do
-    "$PROGRAM" "$@" --particles 80 --views 0 --threads 1 --steps $((usual * times)) >> out
+    out=$(echo "$out"; "$PROGRAM" "$@" --particles 80 --views 0 --threads 1 --steps $((usual * times)))
   done
 
-  if grep -q '^IT TOPPLES' out && grep -qE '^IT (STANDS|SAGS|CRACKS)' out; then
+  if echo "$out" | grep -q '^IT TOPPLES' && echo "$out" | grep -qE '^IT (STANDS|SAGS|CRACKS)'; then
     echo "$*: it both topples and stays up"
     failed=1
   fi
