@@ -40,7 +40,10 @@ fn Grid.nodes(self, shares: [Share]) -> PlainGrid {
 fn expect_plain(edit grid: Grid, particles: [Particle], thread_count: Int) {
   shares = deal(particles, thread_count)
   grid.merge(shares, 0)
+  expect_merged(grid, shares, particles)
+}
 
+fn expect_merged(grid: Grid, shares: [Share], particles: [Particle]) {
   var expected = plain.scatter(particles)
   touched = Set.of(expected.map((node, _) => (node.0 >> 2, node.1 >> 2, node.2 >> 2)))
   expect grid.block_count() == touched.size
@@ -114,10 +117,7 @@ test "the grid stays the plain loop's as particles move, and as cells change han
     // A node that's wrongly skipped keeps this.
     for edit part in grid.parts { part.velocities.fill([Int.max_value() / 3; 2]) }
     grid.merge(shares, gravity)
-
-    var expected = plain.scatter(particles)
-    expected.retain((_, sums) => sums != [0; 4])
-    expect grid.nodes(shares) == expected and grid.mass() == particles.size * (1 << 27)
+    expect_merged(grid, shares, particles)
 
     particles = plain.step(particles, jelly, gravity)
     for thread, edit share in shares {

@@ -181,6 +181,18 @@ test "a number that doesn't fit stops the run at that step" {
   expect started([squeezed], stiff, 1).step() fails Fault.overstressed
 }
 
+test "of two faults in one step, the lower particle's is reported" {
+  (falling_at, leaving_at) = each((50, 100), (100, 50))
+  falling = Particle { position: [0, falling_at * one, 0], velocity: [0, -one, 0] }
+  leaving = Particle {
+    position: [(grid_reach - 1) * one, leaving_at * one, 0],
+    velocity: [one, 0, 0],
+  }
+
+  first: Fault = if falling_at < leaving_at { :too_fast } else { :off_the_grid }
+  expect started([falling, leaving], physics, each(1, 2)).step() fails first
+}
+
 // Pulls the halves of a weightless bar apart, and returns the widest gap along it after a while.
 fn gap_after_pull(speed: Fraction) -> Int {
   bar = List.filled_by(16 * 9, n => {
