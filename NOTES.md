@@ -4,6 +4,13 @@
 - SPEC.md doesn't say whether the jelly is flat or solid. It's simulated in three dimensions, since
   a flat tower bends and buckles differently from a round one.
 - A jelly that's flung hard can somersault and land upright. By rule 6, it's said to have toppled.
+- With `--nudge 0`, a thin tower can be said to stand, and yet topple in a longer run as rounding errors
+  grow: try `tower --width 20 --height 58 -f 7127 --particles 266 --drop 0 --nudge 0`, and then add
+  `--steps 12500`. The alternative is a smallest nudge.
+- A wobbling jelly is judged by its least lean, so one that stands can be said to sag in a longer run,
+  once it has come to rest leaning by over 15%. The alternative is the lean of its average position.
+- A jelly that's still bouncing at the usual end of a run gets "too early to tell". The alternative is
+  to run on until it rests, which could take far longer.
 
 ## Rules that must always hold
 1. The same setup gives me the same result, bit for bit, on any number of threads.

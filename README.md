@@ -51,7 +51,7 @@ The moulds are `dome`, `ring`, `cube`, `tiers`, `tower` and `mushroom`, and `--w
 resize them. Firmness is Young's modulus in pascals. `--help` lists the rest, such as `--particles`,
 `--steps` and `--threads`. The exit code is 0 for any verdict, 2 for a setup that can't be run, and 3
 if an overflow or a runaway step stopped the run. The wobbling is plausible, but it hasn't been
-compared with a real jelly's.
+compared with a real jelly's. A shorter step damps it more, so `--step` can change a close verdict.
 
 On a busy, shared 4-core Xeon, 20,000 particles took 1,000 steps in about 0.7 seconds and 5 MB, or 1.5
 seconds and 3 MB on one thread. That's with AVX-512, and AVX2 takes nearly twice as long. The most
@@ -99,12 +99,12 @@ clearing the sums between steps. So there's no one proof that a whole run is the
 - **Plate.** It stops a node that moves into it, and its friction never speeds one up or turns it back.
 - **Faults.** A fault that the merge or a thread reports always fails the step, and a run with a
   failed step gets no verdict.
-- **Verdict.** A jelly isn't said to stand, sag or crack if it was ever seen toppled, or if it
-  hasn't settled on the plate as NOTES.md defines that. One that stands has no tear at the end, and in the last
+- **Verdict.** A jelly isn't said to stand, sag or crack if it was ever seen toppled, or if it hasn't
+  settled on the plate as NOTES.md defines that. One that stands has no tear at the end, and in the last
   quarter of the readings it averages 88% of its height and comes within 15% of upright. One that has
-  settled, and is sound in every reading, is said to stand. One that slumps averages under 70% of its
-  height in that quarter, and is the right way up all through it or else mostly torn. That it's looked
-  at often enough to see a somersault is only tested.
+  settled on the plate, and is sound whenever it's seen, is said to stand. One that slumps averages under
+  70% of its height in that quarter, and is either mostly torn or never toppled in its readings. That a
+  jelly is looked at often enough to see a somersault is only tested.
 - **Gauge.** Given the middles of the crown and the foot and the lowest point, a reading's lengths are
   right to within a rounding. Each torn particle that it's shown is counted. Visiting the particles,
   finding those middles and seeing whether it's on the plate are only tested.
@@ -128,6 +128,8 @@ Only a bug could break the rest, so they panic, with no verdict.
   the plate with them.
 - The output is the same on any number of threads, including the explanation of a run that stops,
   and however the jelly is shared among them.
-- Jelly springs back, sags, topples and parts when it should, and a step that's too long is stopped
+- Jelly springs back, sags, topples and parts when it should, and a step that runs away is stopped
   before it can pass for a tear.
+- A flung or dropped jelly doesn't topple in one run and stay up in a longer or shorter one
+  (slow/patience.sh).
 - The speed, the moulds, the conversion of units and the drawing.
