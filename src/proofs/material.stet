@@ -48,10 +48,4 @@ proof fn long_pulls_are_large(shear: Shear) {
   claim if max(max(shear.xx, shear.yy), shear.zz()) >= 2 * one / 3 {
     shear.size_squared() >= (4 * one / 5) * (4 * one / 5)
   }
-
-  (x, y) = (shear.xx, shear.yy)
-  prove shear.size_squared() >= 2 * (x * x + x * y + y * y)
-  prove 4 * (x * x + x * y + y * y) == 3 * x * x + (x + 2 * y) * (x + 2 * y)
-  prove 4 * (x * x + x * y + y * y) == 3 * y * y + (y + 2 * x) * (y + 2 * x)
-  prove 4 * (x * x + x * y + y * y) == 3 * (x + y) * (x + y) + (x - y) * (x - y)
 }
