@@ -1,16 +1,8 @@
 # Notes
 
 ## Open questions
-- SPEC.md doesn't say whether the jelly is flat or solid. It's simulated in three dimensions, since
-  a flat tower bends and buckles differently from a round one.
-- A jelly that's flung hard can somersault and land upright. By rule 6, it's said to have toppled.
-- With `--nudge 0`, a thin tower can be said to stand, and yet topple in a longer run as rounding errors
-  grow: try `tower --width 20 --height 58 -f 7127 --particles 266 --drop 0 --nudge 0`, and then add
-  `--steps 12500`. The alternative is a smallest nudge.
-- A wobbling jelly is judged by its least lean, so one that stands can be said to sag in a longer run,
-  once it has come to rest leaning by over 15%. The alternative is the lean of its average position.
-- A jelly that's still bouncing at the usual end of a run gets "too early to tell". The alternative is
-  to run on until it rests, which could take far longer.
+- Detail is only refused as the ticket says, by a layer's volume or an empty row. So a hole or a ledge
+  that's narrower than the particles' spacing can be missed without a word. Should that be refused too?
 
 ## Rules that must always hold
 1. The same setup gives me the same result, bit for bit, on any number of threads.
@@ -21,16 +13,23 @@
 6. I'm never told that a jelly stands when it tore, toppled or slumped.
 7. Twenty thousand particles over a thousand steps take seconds, and blocks are kept only where
    there's jelly.
+8. What's tested is the dessert that I described: every layer is there, and each particle keeps its
+   layer's firmness all run long.
+9. One straight square layer gives the `Bits` and verdict of the cube of that size. Splitting a layer,
+   keeping its shape and firmness, changes neither, unless it's refused.
 
 ## Other rules that a user would notice
+- The jelly is solid, and is simulated in three dimensions.
 - Without `--steps`, a run lasts for the drop plus ten times as long as a fall from the jelly's own
   height would take. A shorter run can say that it tore or toppled, but otherwise it's too early to tell.
 - It's also too early to tell if the jelly got over 2% of its height lower or further over in the
   last quarter of the run than in the two before.
 - A jelly that's off the plate in any reading of the last quarter isn't said to stand, sag or crack,
   and it's too early to tell. It's off the plate if none of its untorn particles is within a cell of it.
+  The run doesn't go on by itself until it rests.
 - A settled jelly is judged by its average height and its least lean in the last quarter of the run.
-  Height is that of its top tenth, above its lowest point.
+  So one that stands can sag in a longer run, once it has come to rest leaning. Height is that of its
+  top tenth, above its lowest point.
 - The verdict is the first of these that fits. It topples if its top is below its foot, or further
   to the side than above it and by over a third of its height, unless most of it is torn. It tears if
   over 2% is torn, and slumps under 70% of its height, or does both. It cracks if any is torn. It sags
@@ -39,7 +38,8 @@
   it rolls on to its foot again, unless it also tears or slumps. One that's toppled in any reading of
   the last quarter isn't said to slump. The height and lean that are shown are from when it was toppled.
 - The default drop of 5 mm and nudge of 100 mm a second are there to upset a jelly that's only just
-  balanced. With no nudge, one that would fall at a touch may be said to stand.
+  balanced. With no nudge, one that would fall at a touch may be said to stand, and yet topple in a
+  longer run as rounding errors grow.
 - The number of particles is only approximate, since they're on an even lattice, and the mould's size
   is rounded to that lattice. A setup with fewer than 4 across or 4 up is refused.
 - A setup is refused if its step is so short that rounding would change gravity by over 1.5%, or so
@@ -50,3 +50,14 @@
 - The jelly is easier to compress than a real one, which would need far shorter steps. Its bulk
   modulus grows with its firmness, its height, the drop and the nudge.
 - The plate is endless and rough, and not sticky.
+- A dessert is filled like a mould of its greatest width and total height, at a spacing that comes from
+  its true volume. A particle is in the layer that holds its center, the upper one at a joint. A center
+  that's exactly on the outside, or on the wall of a hole, is in the jelly.
+- Each layer is the jelly that its firmness would give in a mould of the whole dessert's height. Layers
+  part only by tearing, and the safe step is the firmest layer's.
+- A dessert's numbers are plain digits, with no sign or commas, and its words are in lower case. A
+  comment can be in any encoding, and a byte-order mark is skipped.
+- The line at fault for too many layers, or too great a height, is the one that goes over.
+- Of several refusals, the first of these is given: options that clash, the file, the setup, and detail
+  that's too fine.
+- Lengths are printed without commas, for a layer as for a mould.
