@@ -34,24 +34,24 @@ fn is_in_arch(across: Int, half_width: Int, up: Int, height: Int) -> Bool {
   (across * height).pow(2) + (up * half_width).pow(2) <= (half_width * height).pow(2)
 }
 
-// Cuts the mould's box into `across` by `layers` by `across` cubes, and says whether one's center
+// Cuts the mould's box into `across` by `rows` by `across` cubes, and says whether one's center
 // is in the mould. The center is in half cubes, from the middle of the box's base.
-pub fn Mould.has_point(self, across: Int, layers: Int, x: Int, y: Int, z: Int) -> Bool {
-  @holds(x * span / across, y * span / (2 * layers), z * span / across)
+pub fn Mould.has_point(self, across: Int, rows: Int, x: Int, y: Int, z: Int) -> Bool {
+  @holds(x * span / across, y * span / (2 * rows), z * span / across)
 }
 
-fn Mould.each_point(self, across: Int, layers: Int, visit: fn(Int, Int, Int)) {
-  for y in 1..2 * layers by 2 {
+fn Mould.each_point(self, across: Int, rows: Int, visit: fn(Int, Int, Int)) {
+  for y in 1..2 * rows by 2 {
     for x in 1 - across..across by 2 {
       for z in 1 - across..across by 2 {
-        if @has_point(across, layers, x, y, z) { visit(x, y, z) }
+        if @has_point(across, rows, x, y, z) { visit(x, y, z) }
       }
     }
   }
 }
 
-pub fn Mould.count_points(self, across: Int, layers: Int) -> Int {
+pub fn Mould.count_points(self, across: Int, rows: Int) -> Int {
   var count = 0
-  @each_point(across, layers, (_, _, _) => { count += 1 })
+  @each_point(across, rows, (_, _, _) => { count += 1 })
   count
 }

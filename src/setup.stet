@@ -50,7 +50,7 @@ pub const spacing = one / 2
 pub data Setup {
   recipe: Recipe,
   across: Int,  // particles across the mould's width
-  layers: Int,  // and up its height
+  rows: Int,    // and up its height
   cell: Int,    // in micrometers
   step: Duration,
   safe_step: Duration,
@@ -61,8 +61,8 @@ pub data Setup {
 pub fn Setup.new(recipe: Recipe) -> Setup {
   gap = particle_gap(recipe)
   across = nearest(1000 * recipe.width, gap)
-  layers = nearest(1000 * recipe.height, gap)
-  if min(across, layers) < fewest_across { fail Refusal.too_coarse }
+  rows = nearest(1000 * recipe.height, gap)
+  if min(across, rows) < fewest_across { fail Refusal.too_coarse }
   cell = 2 * gap
 
   // Real jelly hardly compresses, but that would take tiny steps. This one is just hard enough to
@@ -94,7 +94,7 @@ pub fn Setup.new(recipe: Recipe) -> Setup {
   Setup {
     recipe,
     across,
-    layers,
+    rows,
     cell,
     step,
     safe_step,
@@ -128,7 +128,7 @@ fn nearest(dividend: i128, divisor: i128) -> Int { Int((dividend + divisor / 2) 
 // block, in the order of their keys, so that they needn't all be held and sorted.
 pub fn Setup.each_particle(self, visit: fn(Particle)) {
   base = plate.top + nearest(i128(@recipe.drop) * 1000 * one, @cell)
-  (upward, sideways) = (points_by_block(1, @layers, base), points_by_block(1 - @across, @across, 0))
+  (upward, sideways) = (points_by_block(1, @rows, base), points_by_block(1 - @across, @across, 0))
   for ys in upward {
     for xs in sideways {
       for zs in sideways { @each_particle_among(xs, ys, zs, base, visit) }
@@ -153,7 +153,7 @@ fn Setup.each_particle_among(
   for y in ys {
     for x in xs {
       for z in zs {
-        if not @recipe.mould.has_point(@across, @layers, x, y, z) { continue }
+        if not @recipe.mould.has_point(@across, @rows, x, y, z) { continue }
         position = [placed(x, 0), placed(y, base), placed(z, 0)]
         visit(Particle { position, velocity: [@nudge, 0, 0] })
       }

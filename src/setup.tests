@@ -14,7 +14,7 @@ fn is_near(units: Int, expected: F64) -> Bool {
 
 test "the grid's numbers are the real ones, in cells and steps" {
   setup = Setup.new(Recipe { ..cube, step: 1ms })
-  expect setup.across == 10 and setup.layers == 10 and setup.cell == 20_000
+  expect setup.across == 10 and setup.rows == 10 and setup.cell == 20_000
   expect is_near(setup.physics.gravity, 9.81 * 0.001 * 0.001 / 0.02)
   expect is_near(setup.nudge, 0.1 * 0.001 / 0.02)
 
@@ -37,7 +37,7 @@ test "each mould gets about as many particles as were asked for" {
   mould = each(Mould.all)
   recipe = Recipe { ..cube, mould, width: mould.width, height: mould.height, particles: 20_000 }
   setup = Setup.new(recipe)
-  expect (mould.count_points(setup.across, setup.layers) - 20_000).abs() < 1500
+  expect (mould.count_points(setup.across, setup.rows) - 20_000).abs() < 1500
 }
 
 test "a setup that the numbers can't hold is refused" {
@@ -78,5 +78,5 @@ test "every point of the mould is visited, by block and then by y, x and z" (dro
   })
 
   expect places.is_sorted() and Set.of(places).size == places.size
-  expect places.size == setup.recipe.mould.count_points(setup.across, setup.layers)
+  expect places.size == setup.recipe.mould.count_points(setup.across, setup.rows)
 }

@@ -23,7 +23,7 @@ pub data Lens { column_width: Int, depth: Int }
 
 pub fn Lens.fitting(setup: Setup) -> Lens {
   by_width = (setup.across * spacing).ceil_div(mould_columns)
-  by_height = (setup.layers * spacing).ceil_div(2 * mould_rows)
+  by_height = (setup.rows * spacing).ceil_div(2 * mould_rows)
   Lens { column_width: max(by_width, by_height), depth: setup.across }
 }
 
