@@ -8,7 +8,7 @@
 part proofs/batch
 
 import ./lockstep { Around, Axis, Round }
-import ./material { Material }
+import ./material { Materials }
 import ./patch { Address, Patch, StencilNode, Velocity, stencil_nodes }
 import ./sums { Column, Sums, add, plus, wrapped }
 import ./roster { Number, nobody }
@@ -128,11 +128,11 @@ spec fn is_loaded(round: Round, specks: [Speck]) -> Bool {
 
 // It returns false if a particle has a fault. Each stage has its own loop, so that the processor
 // can start on the next round while it waits for the last one's results.
-pub fn Batch.advance(edit self, material: Material) -> Bool {
+pub fn Batch.advance(edit self, materials: Materials) -> Bool {
   // Unless it reports a fault, every particle has taken exactly the one-particle step.
   claim if result {
     every at in 0..@size {
-      @rounds[at].has_stepped((old @rounds)[at].specks, @around, material)
+      @rounds[at].has_stepped((old @rounds)[at].specks, @around, materials)
     }
   }
 
@@ -140,8 +140,8 @@ pub fn Batch.advance(edit self, material: Material) -> Bool {
 
   edit rounds = @rounds[..@size]
   if not (gather_all(edit rounds, @around) and stretch_all(edit rounds, @around)) { return false }
-  relax_all(edit rounds, @around, material)
-  advance_all(edit rounds, @around, material)
+  relax_all(edit rounds, @around, materials)
+  advance_all(edit rounds, @around, materials)
 }
 
 spec fn has_gathered(round: Round, start: Round, around: Around) -> Bool {
@@ -175,30 +175,30 @@ inline fn stretch_all(edit rounds: [Round], _around: Around) -> Bool {
   true
 }
 
-inline fn relax_all(edit rounds: [Round], _around: Around, material: Material) {
+inline fn relax_all(edit rounds: [Round], _around: Around, materials: Materials) {
   proved require every round in rounds { round.has_gathered(_around) and round.has_stretched() }
   claim every n in 0..rounds.size {
-    has_gathered(rounds[n], (old rounds)[n], _around) and rounds[n].has_relaxed(material)
+    has_gathered(rounds[n], (old rounds)[n], _around) and rounds[n].has_relaxed(materials)
   }
 
-  for at in 0..rounds.size { rounds[at].relax(material) }
+  for at in 0..rounds.size { rounds[at].relax(materials) }
 }
 
-inline fn advance_all(edit rounds: [Round], _around: Around, material: Material) -> Bool {
+inline fn advance_all(edit rounds: [Round], _around: Around, materials: Materials) -> Bool {
   proved require every round in rounds {
-    round.has_gathered(_around) and round.has_relaxed(material)
+    round.has_gathered(_around) and round.has_relaxed(materials)
   }
 
   claim if result {
     every n in 0..rounds.size {
-      rounds[n].has_stepped((old rounds)[n].specks, _around, material) and rounds[n].is_ready()
+      rounds[n].has_stepped((old rounds)[n].specks, _around, materials) and rounds[n].is_ready()
     }
   }
 
   for at in 0..rounds.size {
     spec before = rounds[at]
-    if not rounds[at].advance(material) { return false }
-    proof lockstep.stages_make_a_step(before, rounds[at], _around, material)
+    if not rounds[at].advance(materials) { return false }
+    proof lockstep.stages_make_a_step(before, rounds[at], _around, materials)
   }
 
   true

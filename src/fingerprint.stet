@@ -1,12 +1,13 @@
 // A hash of every bit of every particle, for comparing two runs.
 import fnv
-import ./material { Strain }
+import ./material { LayerIndex, Strain }
 import ./particle { Particle }
 
 pub type Fingerprint { pub readonly hash: u64, bytes: List<u8> = [] }
 
 pub fn Fingerprint.new() -> Fingerprint { Fingerprint { hash: fnv.hash_64("") } }
 
+// It leaves out the layer, so that splitting one in two doesn't change the hash.
 pub fn Fingerprint.add(edit self, particle: Particle) {
   @bytes.clear()
   for coordinate in particle.position { @bytes.put_le_i64(coordinate) }
@@ -24,8 +25,8 @@ pub type Checksum { pub readonly particles: Size = 0, sum: u64 = 0 }
 
 pub fn Checksum.new() -> Checksum { Checksum {} }
 
-pub fn Checksum.add(edit self, rank: Int, position: [Int; 3], strain: Strain) {
-  var hash = mixed(1, rank)
+pub fn Checksum.add(edit self, rank: Int, position: [Int; 3], strain: Strain, layer: LayerIndex) {
+  var hash = mixed(mixed(1, rank), layer)
   for coordinate in position { hash = mixed(hash, coordinate) }
   for number in strain.numbers() { hash = mixed(hash, number) }
   @sum +%= hash

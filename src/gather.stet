@@ -5,7 +5,7 @@ part proofs/gather
 
 import ./fault { Fault }
 import ./fixed { Fraction, one, round_shift }
-import ./material { Gradient, Material, Strain, is_deformed }
+import ./material { Gradient, LayerIndex, Material, Materials, Strain, is_deformed }
 import ./particle { Coordinate, Particle, grid_reach }
 import ./patch { Stencil, Velocity, speed_along, stencil_nodes }
 import ./rows { product }
@@ -30,10 +30,10 @@ pub inline fn speeds_at(stencil: Stencil, velocities: [Velocity], c: Int) -> Spe
 
 // Takes a particle through one step. Every number that it keeps is checked here, and one that
 // doesn't fit stops the run.
-pub inline fn advanced(particle: Particle, nearby: [Speeds; 3], material: Material) -> Particle {
+pub inline fn advanced(particle: Particle, nearby: [Speeds; 3], materials: Materials) -> Particle {
   // It gives the only result that `is_step` allows, and doesn't fail if that's on the grid.
   claim every after: Arrival {
-    if is_step(particle, nearby, material, after) and after.is_on_the_grid() {
+    if is_step(particle, nearby, materials, after) and after.is_on_the_grid() {
       succeeds and after.matches(result)
     }
   }
@@ -42,17 +42,17 @@ pub inline fn advanced(particle: Particle, nearby: [Speeds; 3], material: Materi
   offsets = [offset_of(x), offset_of(y), offset_of(z)]
   motions = [motion(offsets, nearby[0]), motion(offsets, nearby[1]), motion(offsets, nearby[2])]
   prove every after: Arrival {
-    if is_step(particle, nearby, material, after) { is_move(particle, motions, material, after) }
+    if is_step(particle, nearby, materials, after) { is_move(particle, motions, materials, after) }
   } by {
-    steps_are_moves(particle, nearby, motions, material, after)
+    steps_are_moves(particle, nearby, motions, materials, after)
   }
 
-  moved(particle, motions, material)
+  moved(particle, motions, materials)
 }
 
-inline fn moved(particle: Particle, motions: [Motion; 3], material: Material) -> Particle {
+inline fn moved(particle: Particle, motions: [Motion; 3], materials: Materials) -> Particle {
   claim every after: Arrival {
-    if is_move(particle, motions, material, after) and after.is_on_the_grid() {
+    if is_move(particle, motions, materials, after) and after.is_on_the_grid() {
       succeeds and after.matches(result)
     }
   }
@@ -65,6 +65,7 @@ inline fn moved(particle: Particle, motions: [Motion; 3], material: Material) ->
   }
 
   flow = fitted_gradient(:too_sudden, (axis, c) => motions[c].slopes[axis])
+  material = materials[particle.layer]
   next.strain.deform(flow, material)
   stress = next.strain.stress(material)
   prove stress == stress_of(next.strain, material)

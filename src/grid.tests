@@ -1,6 +1,5 @@
 import sim
 import ./dealer { deal }
-import ./material { Material }
 import ./patch { Address }
 import ./particle { Particle, grid_reach }
 import ./plain { PlainGrid }
@@ -99,7 +98,7 @@ test "the grid stays the plain loop's as particles move, and as cells change han
   spread: Spread,
   hands_over: [Bool; 4],
 ) {
-  jelly = Material { shear: one / 16, bulk: one / 4, creep: one / 20 }
+  jellies = plain.jellies()
   gravity = one / 1000
 
   // The drift takes many of them to another cell in each step.
@@ -119,13 +118,13 @@ test "the grid stays the plain loop's as particles move, and as cells change han
     grid.merge(shares, gravity)
     expect_merged(grid, shares, particles)
 
-    particles = plain.step(particles, jelly, gravity)
+    particles = plain.step(particles, jellies, gravity)
     for thread, edit share in shares {
       share.each_home((rank, home) => {
-        expect share.foresee(home, grid.velocities(thread), jelly) == particles[Int(rank)]
+        expect share.foresee(home, grid.velocities(thread), jellies) == particles[Int(rank)]
       })
 
-      share.step(grid.velocities(thread), jelly)
+      share.step(grid.velocities(thread), jellies)
       expect share.first_fault is none and not share.has_newcomers
     }
   }

@@ -5,7 +5,8 @@ import cpu/simd512
 import ./fixed { Fraction, fraction_bits, one, round_shift }
 import ./gather { Motion, Speeds, is_motion, weigh }
 import ./material {
-  Gradient, Material, Strain, Stretched, are_strain_numbers, can_follow, is_deformed, is_unstable,
+  Creep, Gradient, LayerIndex, Material, Materials, Stiffness, Strain, Stretched,
+  are_strain_numbers, can_follow, is_deformed, is_unstable,
 }
 import ./particle { Coordinate, Particle }
 import ./patch { StencilNode, stencil_nodes }
@@ -109,6 +110,33 @@ inline fn speck_in(specks: [Row; 4], lane: Lane) -> Speck {
   [specks[0][lane], specks[1][lane], specks[2][lane], specks[3][lane]]
 }
 
+inline fn layer_in(specks: [Row; 4], lane: Lane) -> LayerIndex {
+  speck.layer_of(speck_in(specks, lane))
+}
+
+// The materials of eight particles.
+data Blend { shear: [Stiffness; lanes], bulk: [Stiffness; lanes], creep: [Creep; lanes] }
+
+inline fn Blend.at(self, lane: Lane) -> Material {
+  Material { shear: @shear[lane], bulk: @bulk[lane], creep: @creep[lane] }
+}
+
+// Vectors can't look up a table, and a built-in mould would be a tenth slower if each lane did.
+inline fn blend_of(specks: [Row; 4], materials: Materials) -> Blend {
+  // Each lane gets the material of its own particle's layer.
+  claim every lane in 0..lanes { result.at(lane) == materials[layer_in(specks, lane)] }
+
+  Material { shear, bulk, creep } = materials[0]
+  var blend = Blend { shear: [shear; lanes], bulk: [bulk; lanes], creep: [creep; lanes] }
+  if not rows.any(lane => layer_in(specks, lane) != 0) { return blend }
+  for lane in 0..lanes {
+    own = materials[layer_in(specks, lane)]
+    (blend.shear[lane], blend.bulk[lane], blend.creep[lane]) = (own.shear, own.bulk, own.creep)
+  }
+
+  blend
+}
+
 inline fn three_in(three: [Row; 3], lane: Lane) -> [Int; 3] {
   [three[0][lane], three[1][lane], three[2][lane]]
 }
@@ -123,10 +151,15 @@ inline fn flow_in(slopes: [Fractions; 3], lane: Lane) -> Gradient {
 
 // Each of its particles has taken the one-particle step from these specks, as if its cell were the
 // one at the origin, and its new speck says where it is in its new cell.
-pub spec fn Round.has_stepped(self, specks: [Row; 4], around: Around, material: Material) -> Bool {
+pub spec fn Round.has_stepped(
+  self,
+  specks: [Row; 4],
+  around: Around,
+  materials: Materials,
+) -> Bool {
   opaque
   every lane in 0..lanes {
-    @numbers[lane] == nobody or @has_stepped_in(lane, specks, around, material)
+    @numbers[lane] == nobody or @has_stepped_in(lane, specks, around, materials)
   }
 }
 
@@ -135,11 +168,16 @@ spec fn Round.has_stepped_in(
   lane: Lane,
   specks: [Row; 4],
   around: Around,
-  material: Material,
+  materials: Materials,
 ) -> Bool {
   opaque
-  gather.is_step(particle_in(specks, lane), nearby_in(around, lane), material, @arrival(lane))
-    and is_packed(speck_in(@specks, lane), three_in(@positions, lane), strain_in(@specks, lane))
+  gather.is_step(particle_in(specks, lane), nearby_in(around, lane), materials, @arrival(lane))
+    and is_packed(
+      speck_in(@specks, lane),
+      three_in(@positions, lane),
+      strain_in(@specks, lane),
+      layer_in(specks, lane),
+    )
 }
 
 // This, `stretch`, `relax` and `advance` do what `gather.advanced` does. A stage returns false
@@ -339,11 +377,12 @@ inline fn get_numbers(strains: Strains, lane: Lane) -> [Int; 8] {
   eight(n => strains[n][lane])
 }
 
-pub simd fn Round.give_way(edit self, material: Material) {
+pub simd fn Round.give_way(edit self, materials: Materials) {
   proved require @has_stretched()
-  claim @has_relaxed(material)
+  claim @has_relaxed(materials)
 
   simd512.enable()
+  blend = blend_of(@specks, materials)
   for lane in 0..lanes {
     invariant every left in lane..lanes {
       is_stretched(
@@ -354,7 +393,7 @@ pub simd fn Round.give_way(edit self, material: Material) {
       )
     }
 
-    numbers = get_numbers(@strains, lane)
+    (numbers, material) = (get_numbers(@strains, lane), blend.at(lane))
     proof relaxing(
       strain_in(@specks, lane),
       flow_in(@slopes, lane),
@@ -367,16 +406,16 @@ pub simd fn Round.give_way(edit self, material: Material) {
 }
 
 // Most rounds have no particle that creeps or is torn, and so have nothing to do here.
-pub inline fn Round.relax(edit self, material: Material) {
+pub inline fn Round.relax(edit self, materials: Materials) {
   proved require @has_stretched()
-  claim @has_relaxed(material)
+  claim @has_relaxed(materials)
 
-  if @is_giving_way { return @give_way(material) }
+  if @is_giving_way { return @give_way(materials) }
   prove every lane in 0..lanes {
     is_relaxed(
       strain_in(@specks, lane),
       flow_in(@slopes, lane),
-      material,
+      materials[layer_in(@specks, lane)],
       numbers_in(@strains, lane),
     )
   } by {
@@ -385,16 +424,16 @@ pub inline fn Round.relax(edit self, material: Material) {
       flow_in(@slopes, lane),
       numbers_in(@strains, lane),
       false,
-      material,
+      materials[layer_in(@specks, lane)],
     )
   }
 }
 
-pub simd fn Round.advance(edit self, material: Material) -> Bool {
-  proved require @has_relaxed(material)
+pub simd fn Round.advance(edit self, materials: Materials) -> Bool {
+  proved require @has_relaxed(materials)
   claim if result { @is_ready() }
   claim if result {
-    every lane in 0..lanes { has_advanced(old self, self, material, lane) }
+    every lane in 0..lanes { has_advanced(old self, self, materials, lane) }
   }
 
   // Those that won't scatter with the round are marked, so that each can be scattered by itself.
@@ -402,7 +441,7 @@ pub simd fn Round.advance(edit self, material: Material) -> Bool {
     every lane in 0..lanes { ((@leaving >> lane) & 1 == 0) == stays(@positions, lane) }
   }
 
-  if not @push_back(material) { return false }
+  if not @push_back(materials) { return false }
   @move()
   @leaving = rows.mask(lane => not stays(@positions, lane))
   @prepare_to_scatter()
@@ -417,23 +456,25 @@ inline fn relaxed_strain(strains: Strains, lane: Lane) -> Strain {
 }
 
 // Takes the stress off the flow.
-inline fn Round.push_back(edit self, material: Material) -> Bool {
+inline fn Round.push_back(edit self, materials: Materials) -> Bool {
   proved require are_in_range(@strains)
   claim if result {
     every c in 0..3, axis in 0..3, lane in 0..lanes {
       @slopes[c][axis][lane]
-        == (old @slopes)[c][axis][lane] - stress_in(@strains, material, lane)[axis][c]
+        == (old @slopes)[c][axis][lane] - stress_in(@strains, @specks, materials, lane)[axis][c]
     }
   }
 
+  blend = blend_of(@specks, materials)
   var affine = [[[0; lanes]; 3]; 3]
   for lane in 0..lanes {
     invariant every c in 0..3, axis in 0..3, done in 0..lane {
-      affine[c][axis][done] == @slopes[c][axis][done] - stress_in(@strains, material, done)[axis][c]
+      affine[c][axis][done]
+        == @slopes[c][axis][done] - stress_in(@strains, @specks, materials, done)[axis][c]
     }
 
-    stress = relaxed_strain(@strains, lane).stress(material)
-    prove stress == stress_in(@strains, material, lane)
+    stress = relaxed_strain(@strains, lane).stress(blend.at(lane))
+    prove stress == stress_in(@strains, @specks, materials, lane)
     put_affine(edit affine, @slopes, stress, lane)
   }
 
@@ -477,6 +518,7 @@ inline fn Round.move(edit self) {
       speck_in(@specks, lane),
       three_in(@positions, lane),
       strain_with(numbers_in(@strains, lane)),
+      layer_in(old @specks, lane),
     )
   }
 
@@ -490,10 +532,17 @@ inline fn Round.move(edit self) {
         speck_in(@specks, done),
         three_in(@positions, done),
         strain_with(numbers_in(@strains, done)),
+        layer_in(old @specks, done),
       )
     }
 
-    packed = speck.pack(three_in(@positions, lane), relaxed_strain(@strains, lane))
+    invariant every left in lane..lanes { speck_in(@specks, left) == speck_in(old @specks, left) }
+
+    packed = speck.pack(
+      three_in(@positions, lane),
+      relaxed_strain(@strains, lane),
+      layer_in(@specks, lane),
+    )
     put_speck(edit @specks, lane, packed)
   }
 }

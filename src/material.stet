@@ -35,11 +35,17 @@ pub type Gradient = [[Fraction; 3]; 3]
 pub type Stiffness = Int where 0 <= it <= stiffest
 pub const stiffest = 64 * one
 
-pub data Material {
-  shear: Stiffness,
-  bulk: Stiffness,
-  creep: Int where 0 <= it <= one,  // the part of any strain past yielding that flows in a step
-}
+// The part of any strain past yielding that flows in a step.
+pub type Creep = Int where 0 <= it <= one
+
+pub data Material { shear: Stiffness, bulk: Stiffness, creep: Creep }
+
+// A jelly is set in layers, which are indexed from the plate upward. A built-in mould has only one.
+pub const most_layers = 32
+pub type LayerIndex = Int where 0 <= it < most_layers
+
+// What each layer is made of.
+pub type Materials = [Material; most_layers]
 
 // A change of shape: a symmetric matrix whose diagonal adds up to 0, so that zz isn't stored.
 pub data Shear { xx: Int = 0, yy: Int = 0, xy: Int = 0, xz: Int = 0, yz: Int = 0 }

@@ -1,6 +1,6 @@
 import ./blocks { Key, key_of }
 import ./fixed { Fraction, one }
-import ./material { Strain }
+import ./material { LayerIndex, Strain }
 import ./spline { cell_of }
 
 // How many cells the grid reaches from the middle of the plate, in each direction.
@@ -16,6 +16,7 @@ pub data Particle {
   // around the particle, less its stress.
   affine: [[Fraction; 3]; 3] = [[0; 3]; 3],
   strain: Strain = Strain.at_rest(),
+  layer: LayerIndex = 0,  // the one that it was set in, wherever it goes
 }
 
 // Returns the block that the particle is in.

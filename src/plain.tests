@@ -3,7 +3,7 @@
 import random
 import ./fault { Fault }
 import ./fixed { Fraction, one }
-import ./material { Gradient, Material, Shear, Strain }
+import ./material { Gradient, Material, Materials, Shear, Strain, most_layers }
 import ./particle { Particle }
 import ./plate
 
@@ -141,7 +141,7 @@ pub fn stress_of(strain: Strain, material: Material) -> Matrix {
 }
 
 // Returns the particles one step later.
-pub fn step(particles: [Particle], material: Material, gravity: Int) -> List<Particle> {
+pub fn step(particles: [Particle], materials: Materials, gravity: Int) -> List<Particle> {
   grid = scatter(particles)
   particles.map(particle => {
     var next = copy particle, flow: Gradient = [[0; 3]; 3]
@@ -158,6 +158,7 @@ pub fn step(particles: [Particle], material: Material, gravity: Int) -> List<Par
       }
     }
 
+    material = materials[particle.layer]
     next.strain = deformed(particle.strain, flow, material)
     stress = stress_of(next.strain, material)
     for a in 0..3 {
@@ -168,11 +169,22 @@ pub fn step(particles: [Particle], material: Material, gravity: Int) -> List<Par
   })
 }
 
-// Particles in no order, within `spread` cells of the origin, whose numbers go up to `largest`.
+// Jellies that differ in every way from one layer to the next.
+pub fn jellies() -> Materials {
+  var materials = [Material { shear: 0, bulk: 0, creep: 0 }; most_layers]
+  for n in 0..most_layers {
+    materials[n] = Material { shear: one / (16 + n), bulk: one / (4 + n), creep: one / (20 + n) }
+  }
+
+  materials
+}
+
+// Particles of any layer and in no order, within `spread` cells of the origin, whose numbers go up
+// to `largest`.
 pub fn cloud(seed: u64, count: Int, spread: Int, largest: Int) -> List<Particle> {
   var rng = random.new(seed), particles = List<Particle>()
   for _ in 0..count {
-    var particle = Particle { position: [0; 3] }
+    var particle = Particle { position: [0; 3], layer: rng.below(most_layers) }
     for a in 0..3 {
       particle.position[a] = rng.below(2 * spread * one) - spread * one
       particle.velocity[a] = rng.below(2 * largest + 1) - largest

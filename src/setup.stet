@@ -1,7 +1,7 @@
 // Turns a cook's measurements into particles and into the grid's units, with integers only.
 import ./blocks { side_bits }
 import ./fixed { Fraction, one }
-import ./material { Material, Stiffness }
+import ./material { Material, Stiffness, most_layers }
 import ./mould { Mould }
 import ./particle { Coordinate, Particle }
 import ./plate
@@ -90,7 +90,11 @@ pub fn Setup.new(recipe: Recipe) -> Setup {
     creep: nearest(micros * one, (step + creep_time).micros()),
   }
 
-  physics = Physics { material, gravity: Fraction.of(fall) else fail Refusal.step_too_long }
+  physics = Physics {
+    materials: [material; most_layers],
+    gravity: Fraction.of(fall) else fail Refusal.step_too_long,
+  }
+
   Setup {
     recipe,
     across,

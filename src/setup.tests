@@ -19,7 +19,7 @@ test "the grid's numbers are the real ones, in cells and steps" {
   expect is_near(setup.nudge, 0.1 * 0.001 / 0.02)
 
   // Young's modulus is 9KG / (3K + G).
-  Material { bulk, shear, .. } = setup.physics.material
+  Material { bulk, shear, .. } = setup.physics.materials[0]
   young = 9 * bulk * shear / (3 * bulk + shear)
   expect is_near(young, 4.0 * 5000.0 / 1050.0 * (0.001 / 0.02).powi(2))
 }

@@ -5,7 +5,7 @@ import ./fault { Fault }
 import ./fixed { one }
 import ./gather { speeds_at }
 import ./lockstep { Round }
-import ./material { Material, Strain }
+import ./material { LayerIndex, Materials, Strain }
 import ./particle { Coordinate, Particle }
 import ./patch { Address, Patch, Velocity }
 import ./roster { Number, Roster, nobody }
@@ -75,7 +75,11 @@ fn Share.store(edit self, rank: Rank, kept: Speck) -> Number {
 }
 
 fn packed(particle: Particle) -> Speck {
-  speck.pack([particle.position[0], particle.position[1], particle.position[2]], particle.strain)
+  speck.pack(
+    [particle.position[0], particle.position[1], particle.position[2]],
+    particle.strain,
+    particle.layer,
+  )
 }
 
 // Lists a particle in its cell, and scatters it.
@@ -130,9 +134,11 @@ pub inline fn Share.each_particle(self, visit: fn(Int, [Int; 3], Bool)) {
   @each_speck((rank, position, kept) => visit(rank, position, speck.is_torn(kept)))
 }
 
-// The same, with its whole strain.
-pub inline fn Share.each_strain(self, visit: fn(Int, [Int; 3], Strain)) {
-  @each_speck((rank, position, kept) => visit(rank, position, speck.strain_of(kept)))
+// The same, with its whole strain and its layer.
+pub inline fn Share.each_strain(self, visit: fn(Int, [Int; 3], Strain, LayerIndex)) {
+  @each_speck((rank, position, kept) => {
+    visit(rank, position, speck.strain_of(kept), speck.layer_of(kept))
+  })
 }
 
 inline fn Share.each_speck(self, visit: fn(Int, [Int; 3], Speck)) {
@@ -168,24 +174,29 @@ pub simd fn Share.foresee(
   self,
   home: Home,
   velocities: [Velocity],
-  material: Material,
+  materials: Materials,
 ) -> Particle {
   Home { number, cell } = home
   kept = @specks[Int(number)]
   [x, y, z] = position_of(kept, @patch.coordinates(cell))
-  particle = Particle { position: [x, y, z], strain: speck.strain_of(kept) }
+  particle = Particle {
+    position: [x, y, z],
+    strain: speck.strain_of(kept),
+    layer: speck.layer_of(kept),
+  }
+
   stencil = @patch.stencil(cell)
   nearby = [
     speeds_at(stencil, velocities, 0),
     speeds_at(stencil, velocities, 1),
     speeds_at(stencil, velocities, 2),
   ]
-  gather.advanced(particle, nearby, material)
+  gather.advanced(particle, nearby, materials)
 }
 
 // Takes the particles through a step, and replaces the patch's sums with what they then scatter.
 // If there's a `first_fault` afterward, the step is only partly done.
-pub fn Share.step(edit self, velocities: [Velocity], material: Material) {
+pub fn Share.step(edit self, velocities: [Velocity], materials: Materials) {
   claim never uses Roster.add except [Share.enter]
 
   @patch.clear_sums()
@@ -202,12 +213,12 @@ pub fn Share.step(edit self, velocities: [Velocity], material: Material) {
       rest = batch.call_up(fronts, @roster.next, @specks)
       batch.fetch(velocities)
       batch.load(@specks)
-      if batch.advance(material) {
+      if batch.advance(materials) {
         batch.store(edit @specks)
         batch.scatter(edit @patch.sums)
         batch.each_round(round => @move_leavers(round, cells))
       } else {
-        batch.each_round(round => @find_faults(round.numbers, cells, velocities, material))
+        batch.each_round(round => @find_faults(round.numbers, cells, velocities, materials))
         if @first_fault is none { panic("the vector code found a fault that isn't there") }
       }
 
@@ -244,11 +255,11 @@ fn Share.find_faults(
   numbers: [Number; lanes],
   cells: [Address; lanes],
   velocities: [Velocity],
-  material: Material,
+  materials: Materials,
 ) {
   for lane, number in numbers {
     if number == nobody { continue }
-    _ = @foresee(Home { number, cell: cells[lane] }, velocities, material) catch fault {
+    _ = @foresee(Home { number, cell: cells[lane] }, velocities, materials) catch fault {
       @note(number, fault)
     }
   }

@@ -2,14 +2,14 @@
 import ./fingerprint { Checksum }
 import ./fixed { Fraction }
 import ./grid { Grid }
-import ./material { Material }
+import ./material { Materials }
 import ./particle { Particle }
 import ./patch { Address }
 import ./share { Home, Rank, Share }
 import ./spline { particle_mass }
 import ./territories { Census, Tally, Territories }
 
-pub data Physics { material: Material, gravity: Fraction }
+pub data Physics { materials: Materials, gravity: Fraction }
 
 // A thread gathers and scatters again in one go, so a particle's velocity is never stored.
 pub type Simulation {
@@ -75,13 +75,13 @@ pub fn Simulation.step_showing(edit self, visit: fn(Particle)) {
   var shown = Checksum.new(), kept = Checksum.new()
   @foresee(particle => {
     [x, y, z] = particle.position
-    shown.add(shown.particles, [x, y, z], particle.strain)
+    shown.add(shown.particles, [x, y, z], particle.strain, particle.layer)
     visit(particle)
   })
 
   @move_particles()
   for share in @shares {
-    share.each_strain((rank, position, strain) => kept.add(rank, position, strain))
+    share.each_strain((rank, position, strain, layer) => kept.add(rank, position, strain, layer))
   }
 
   // The two steps are proved to agree, but not the lists that say which cell each particle is in.
@@ -102,7 +102,7 @@ fn Simulation.foresee(self, visit: fn(Particle)) {
     }
 
     for (thread, home) in homes[..end - first] {
-      visit(@shares[thread].foresee(home, @grid.velocities(thread), @physics.material))
+      visit(@shares[thread].foresee(home, @grid.velocities(thread), @physics.materials))
     }
   }
 }
@@ -150,7 +150,7 @@ fn Simulation.move_particles(edit self) {
   claim succeeds == every share in @shares { share.first_fault is none }
 
   @shares.parallel_each((thread, edit share) => {
-    share.step(@grid.velocities(thread), @physics.material)
+    share.step(@grid.velocities(thread), @physics.materials)
   })
 
   faults = @shares.filter_map(share => share.first_fault)

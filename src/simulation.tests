@@ -1,14 +1,13 @@
 import ./fault { Fault }
 import ./fixed { one }
-import ./material { Strain }
+import ./material { Material, Strain, most_layers }
 import ./particle { Coordinate, grid_reach }
 import ./plain
 import ./plate
 
 type ThreadCount = Int where 1 <= it <= 40
 
-const jelly = Material { shear: one / 16, bulk: one / 4, creep: one / 20 }
-const physics = Physics { material: jelly, gravity: one / 1000 }
+const physics = Physics { materials: plain.jellies(), gravity: one / 1000 }
 
 fn started(particles: [Particle], laws: Physics, threads: Int) -> Simulation {
   in_order = particles.sorted_by(particle => particle.block())
@@ -77,7 +76,7 @@ fn expect_plain_steps(particles: [Particle], threads: Int) {
   var expected = particles.sorted_by(particle => particle.block())
   var simulation = started(expected, physics, threads)
   for _ in 0..3 {
-    expected = plain.step(expected, jelly, physics.gravity) catch fault {
+    expected = plain.step(expected, physics.materials, physics.gravity) catch fault {
       expect next_fault(edit simulation) == fault
       return
     }
@@ -177,7 +176,11 @@ test "a number that doesn't fit stops the run at that step" {
   expect outcome([slamming], 1, 10).1 == (0, :too_sudden)
 
   squeezed = Particle { position: [0, 9 * one, 0], affine: [[-one / 5, 0, 0], [0; 3], [0; 3]] }
-  stiff = Physics { material: Material { ..jelly, bulk: 8 * one }, gravity: 0 }
+  stiff = Physics {
+    materials: [Material { ..physics.materials[0], bulk: 8 * one }; most_layers],
+    gravity: 0,
+  }
+
   expect started([squeezed], stiff, 1).step() fails Fault.overstressed
 }
 
@@ -191,6 +194,22 @@ test "of two faults in one step, the lower particle's is reported" {
 
   first: Fault = if falling_at < leaving_at { :too_fast } else { :off_the_grid }
   expect started([falling, leaving], physics, each(1, 2)).step() fails first
+}
+
+test "each particle keeps its layer as it changes cells and threads" (
+  seed: u64,
+  threads: ThreadCount,
+) {
+  particles = plain.cloud(seed, 30, 2, one / 8).sorted_by(particle => particle.block())
+  var simulation = started(particles, physics, threads)
+  for _ in 0..4 {
+    simulation.step()
+    simulation.territories = Territories.new(threads)
+    simulation.redraw()
+  }
+
+  layers = shown_step(edit simulation).map(particle => particle.layer)
+  expect layers == particles.map(particle => particle.layer)
 }
 
 // Pulls the halves of a weightless bar apart, and returns the widest gap along it after a while.

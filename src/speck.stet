@@ -1,12 +1,12 @@
-// What's kept of a particle from one step to the next, in 32 bytes: its strain, and where it is in
-// its cell. Its velocity and its flow have gone to the grid by then.
+// What's kept of a particle from one step to the next, in 32 bytes: its strain, its layer, and
+// where it is in its cell. Its velocity and its flow have gone to the grid by then.
 import ./fixed { fraction_bits, one }
-import ./material { Strain }
+import ./material { LayerIndex, Strain, most_layers }
 
 // From the top, each number has an entry of the shear in 24 bits, and then these:
 //   0: the swelling's low 16 bits, and x
 //   1: the low 16 bits of how far it's drawn out, and y
-//   2: whether it's torn, the rest of how far it's drawn out, and z
+//   2: its layer, whether it's torn, the rest of how far it's drawn out, and z
 //   3: another entry of the shear, and the rest of the swelling
 pub type Speck = [Int; 4]
 
@@ -14,9 +14,10 @@ pub type Speck = [Int; 4]
 pub type Inside = Int where 0 <= it < one
 
 // Keeps only the part of the position that's inside a cell.
-pub inline fn pack(position: [Int; 3], strain: Strain) -> Speck {
+pub inline fn pack(position: [Int; 3], strain: Strain, layer: LayerIndex) -> Speck {
   // A speck gives back what was packed.
   claim strain_of(result) == strain and is_torn(result) == strain.is_torn
+  claim layer_of(result) == layer
   claim every axis in 0..3 { inside(result, axis) == position[axis].floor_mod(one) }
 
   Strain { shear, swelling, drawn_out, is_torn } = strain
@@ -24,6 +25,7 @@ pub inline fn pack(position: [Int; 3], strain: Strain) -> Speck {
     field(shear.xx, 40, 24) | field(swelling, 24, 16) | field(position[0], 0, fraction_bits),
     field(shear.yy, 40, 24) | field(drawn_out, 24, 16) | field(position[1], 0, fraction_bits),
     field(shear.xy, 40, 24)
+      | field(layer, 33, 5)
       | (if is_torn { torn_bit } else { 0 })
       | field(drawn_out >> 16, 24, 8)
       | field(position[2], 0, fraction_bits),
@@ -34,6 +36,8 @@ pub inline fn pack(position: [Int; 3], strain: Strain) -> Speck {
 pub inline fn inside(speck: Speck, axis: Int) -> Inside { speck[axis] & (one - 1) }
 
 pub inline fn is_torn(speck: Speck) -> Bool { speck[2] & torn_bit != 0 }
+
+pub inline fn layer_of(speck: Speck) -> LayerIndex { (speck[2] >> 33) & (most_layers - 1) }
 
 pub inline fn strain_of(speck: Speck) -> Strain {
   Strain.of_numbers([

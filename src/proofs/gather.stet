@@ -2,14 +2,20 @@
 part of gather
 
 // A particle after a step, which may be off the grid.
-pub data Arrival { position: [Int; 3], velocity: [Fraction; 3], affine: Gradient, strain: Strain }
+pub data Arrival {
+  position: [Int; 3],
+  velocity: [Fraction; 3],
+  affine: Gradient,
+  strain: Strain,
+  layer: LayerIndex,
+}
 
 pub spec fn Arrival.is_on_the_grid(self) -> Bool {
   for_each_axis(c => -grid_reach * one <= @position[c] < grid_reach * one)
 }
 
 pub spec fn Arrival.matches(self, particle: Particle) -> Bool {
-  @strain == particle.strain and for_each_axis(c => {
+  @strain == particle.strain and @layer == particle.layer and for_each_axis(c => {
     @position[c] == particle.position[c]
       and @velocity[c] == particle.velocity[c]
       and for_each_axis(axis => @affine[axis][c] == particle.affine[axis][c])
@@ -23,18 +29,18 @@ spec fn for_each_axis(holds: fn(Axis) -> Bool) -> Bool { holds(0) and holds(1) a
 pub spec fn is_step(
   before: Particle,
   nearby: [Speeds; 3],
-  material: Material,
+  materials: Materials,
   after: Arrival,
 ) -> Bool {
   opaque
-  any flow: Gradient { is_step_by(flow, before, nearby, material, after) }
+  any flow: Gradient { is_step_by(flow, before, nearby, materials, after) }
 }
 
 pub spec fn is_step_by(
   flow: Gradient,
   before: Particle,
   nearby: [Speeds; 3],
-  material: Material,
+  materials: Materials,
   after: Arrival,
 ) -> Bool {
   opaque
@@ -47,7 +53,7 @@ pub spec fn is_step_by(
       flow[1][c],
       flow[2][c],
     )
-  ) and follows(flow, before, material, after)
+  ) and follows(flow, before, materials, after)
 }
 
 spec fn offsets_for(particle: Particle) -> [Offset; 3] {
@@ -58,13 +64,18 @@ spec fn offsets_for(particle: Particle) -> [Offset; 3] {
   ]
 }
 
-spec fn follows(flow: Gradient, before: Particle, material: Material, after: Arrival) -> Bool {
-  is_deformed(before.strain, flow, material, after.strain) and for_each_axis(c => {
-    after.position[c] == before.position[c] + after.velocity[c]
-      and for_each_axis(
-        axis => after.affine[axis][c] == flow[axis][c] - stress_of(after.strain, material)[axis][c]
-      )
-  })
+// A particle stays in its layer, and deforms and pushes back as that layer's jelly does.
+spec fn follows(flow: Gradient, before: Particle, materials: Materials, after: Arrival) -> Bool {
+  material = materials[before.layer]
+  after.layer == before.layer
+    and is_deformed(before.strain, flow, material, after.strain)
+    and for_each_axis(c => {
+      after.position[c] == before.position[c] + after.velocity[c]
+        and for_each_axis(
+          axis => after.affine[axis][c]
+            == flow[axis][c] - stress_of(after.strain, material)[axis][c]
+        )
+    })
 }
 
 pub spec fn stress_of(strain: Strain, material: Material) -> [[Int; 3]; 3] {
@@ -81,7 +92,7 @@ spec fn slopes_along(motions: [Motion; 3], axis: Axis) -> [Fraction; 3] {
 spec fn is_move(
   before: Particle,
   motions: [Motion; 3],
-  material: Material,
+  materials: Materials,
   after: Arrival,
 ) -> Bool {
   for_each_axis(
@@ -91,7 +102,7 @@ spec fn is_move(
     and follows(
       [slopes_along(motions, 0), slopes_along(motions, 1), slopes_along(motions, 2)],
       before,
-      material,
+      materials,
       after,
     )
 }
@@ -104,12 +115,12 @@ proof fn steps_are_moves(
   before: Particle,
   nearby: [Speeds; 3],
   motions: [Motion; 3],
-  material: Material,
+  materials: Materials,
   after: Arrival,
 ) {
-  require is_step(before, nearby, material, after)
+  require is_step(before, nearby, materials, after)
   require for_each_axis(c => is_found(offsets_for(before), nearby[c], motions[c]))
-  claim is_move(before, motions, material, after)
+  claim is_move(before, motions, materials, after)
 }
 
 // A particle gathers this velocity, with these slopes along x, y and z, in exact arithmetic.

@@ -97,17 +97,23 @@ spec fn strain_with(numbers: [Int; 8]) -> Strain {
   if are_strain_numbers(numbers, one / 2) { Strain.of_numbers(numbers) } else { Strain.at_rest() }
 }
 
-spec fn stress_in(strains: Strains, material: Material, lane: Lane) -> [[Int; 3]; 3] {
-  gather.stress_of(strain_with(numbers_in(strains, lane)), material)
+spec fn stress_in(
+  strains: Strains,
+  specks: [Row; 4],
+  materials: Materials,
+  lane: Lane,
+) -> [[Int; 3]; 3] {
+  gather.stress_of(strain_with(numbers_in(strains, lane)), materials[layer_in(specks, lane)])
 }
 
 spec fn are_in_range(strains: Strains) -> Bool {
   every lane in 0..lanes { are_strain_numbers(numbers_in(strains, lane), one / 2) }
 }
 
-spec fn is_packed(kept: Speck, position: [Int; 3], strain: Strain) -> Bool {
+spec fn is_packed(kept: Speck, position: [Int; 3], strain: Strain, layer: LayerIndex) -> Bool {
   opaque
   speck.strain_of(kept) == strain
+    and speck.layer_of(kept) == layer
     and every axis in 0..3 { speck.inside(kept, axis) == position[axis].floor_mod(one) }
 }
 
@@ -146,13 +152,13 @@ pub spec fn Round.has_stretched(self) -> Bool {
   }
 }
 
-pub spec fn Round.has_relaxed(self, material: Material) -> Bool {
+pub spec fn Round.has_relaxed(self, materials: Materials) -> Bool {
   opaque
   every lane in 0..lanes {
     is_relaxed(
       strain_in(@specks, lane),
       flow_in(@slopes, lane),
-      material,
+      materials[layer_in(@specks, lane)],
       numbers_in(@strains, lane),
     )
   }
@@ -181,11 +187,12 @@ proof fn relaxing(
   claim may_give_way or is_relaxed(before, flow, material, numbers)
 }
 
-pub spec fn has_advanced(before: Round, after: Round, material: Material, lane: Lane) -> Bool {
+pub spec fn has_advanced(before: Round, after: Round, materials: Materials, lane: Lane) -> Bool {
   after.velocity == before.velocity
     and (every c in 0..3, axis in 0..3 {
       after.slopes[c][axis][lane]
-        == before.slopes[c][axis][lane] - stress_in(before.strains, material, lane)[axis][c]
+        == before.slopes[c][axis][lane]
+          - stress_in(before.strains, before.specks, materials, lane)[axis][c]
     })
     and (every c in 0..3 {
       after.positions[c][lane] == place_in(before.specks, lane)[c] + before.velocity[c][lane]
@@ -194,18 +201,23 @@ pub spec fn has_advanced(before: Round, after: Round, material: Material, lane: 
       speck_in(after.specks, lane),
       three_in(after.positions, lane),
       strain_with(numbers_in(before.strains, lane)),
+      layer_in(before.specks, lane),
     )
 }
 
-pub proof fn stages_make_a_step(before: Round, after: Round, around: Around, material: Material) {
-  require before.has_gathered(around), before.has_relaxed(material), after.numbers == before.numbers
-  require every lane in 0..lanes { has_advanced(before, after, material, lane) }
-  claim after.has_stepped(before.specks, around, material)
+pub proof fn stages_make_a_step(before: Round, after: Round, around: Around, materials: Materials) {
+  require before.has_gathered(around),
+    before.has_relaxed(materials),
+    after.numbers == before.numbers
+  require every lane in 0..lanes { has_advanced(before, after, materials, lane) }
+  claim after.has_stepped(before.specks, around, materials)
 
   prove every lane in 0..lanes {
-    if after.numbers[lane] != nobody { after.has_stepped_in(lane, before.specks, around, material) }
+    if after.numbers[lane] != nobody {
+      after.has_stepped_in(lane, before.specks, around, materials)
+    }
   } by {
-    stages_in_a_lane(before, after, around, material, lane)
+    stages_in_a_lane(before, after, around, materials, lane)
   }
 }
 
@@ -213,37 +225,41 @@ proof fn stages_in_a_lane(
   before: Round,
   after: Round,
   around: Around,
-  material: Material,
+  materials: Materials,
   lane: Lane,
 ) {
-  require before.has_gathered(around), before.has_relaxed(material), before.numbers[lane] != nobody
-  require has_advanced(before, after, material, lane)
-  claim after.has_stepped_in(lane, before.specks, around, material)
+  require before.has_gathered(around), before.has_relaxed(materials), before.numbers[lane] != nobody
+  require has_advanced(before, after, materials, lane)
+  claim after.has_stepped_in(lane, before.specks, around, materials)
 
   strain = strain_with(numbers_in(before.strains, lane))
-  flow = flow_in(before.slopes, lane)
-  unfold before.has_relaxed(material)
+  (flow, layer) = (flow_in(before.slopes, lane), layer_in(before.specks, lane))
+  unfold before.has_relaxed(materials)
   unfold before.has_gathered(around)
-  unfold is_packed(speck_in(after.specks, lane), three_in(after.positions, lane), strain)
+  unfold is_packed(speck_in(after.specks, lane), three_in(after.positions, lane), strain, layer)
   prove strain_in(after.specks, lane) == strain
-  prove is_deformed(strain_in(before.specks, lane), flow, material, strain)
+  prove is_deformed(strain_in(before.specks, lane), flow, materials[layer], strain)
   prove gather.is_step_by(
     flow,
     particle_in(before.specks, lane),
     nearby_in(around, lane),
-    material,
+    materials,
     after.arrival(lane),
   )
   prove gather.is_step(
     particle_in(before.specks, lane),
     nearby_in(around, lane),
-    material,
+    materials,
     after.arrival(lane),
   )
 }
 
 spec fn particle_in(specks: [Row; 4], lane: Lane) -> Particle {
-  Particle { position: place_in(specks, lane), strain: strain_in(specks, lane) }
+  Particle {
+    position: place_in(specks, lane),
+    strain: strain_in(specks, lane),
+    layer: layer_in(specks, lane),
+  }
 }
 
 spec fn nearby_in(around: Around, lane: Lane) -> [Speeds; 3] {
@@ -256,6 +272,7 @@ spec fn Round.arrival(self, lane: Lane) -> gather.Arrival {
     velocity: [@velocity[0][lane], @velocity[1][lane], @velocity[2][lane]],
     affine: flow_in(@slopes, lane),
     strain: strain_in(@specks, lane),
+    layer: layer_in(@specks, lane),
   }
 }
 
