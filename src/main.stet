@@ -35,7 +35,7 @@ type ViewCount = Int where it >= 0
 
 fn Options.recipe(self) -> Recipe {
   Recipe {
-    mould: @mould,
+    shape: :mould(@mould),
     width: @width else @mould.width,
     height: @height else @mould.height,
     firmness: @firmness,

@@ -1,16 +1,35 @@
 // The words that the tool prints. None of them depends on the number of threads or on the clock.
-import ./setup { Setup }
+import ./dessert { Layer }
+import ./setup { Recipe, Setup }
 import ./share { Share }
 import ./trial { Outcome, Stopped }
 import ./view { Lens }
+import ./volume { Volume }
 
 pub fn heading(setup: Setup, particles: Int, steps: Int) -> Text {
-  recipe = setup.recipe
   """
-    Mould: {recipe.mould}, {recipe.width} mm wide and {recipe.height} mm tall. Firmness: {recipe.firmness.with_commas()} Pa
+    {described(setup.recipe)}
     {particles.with_commas()} particles, {counted(steps, "step")} of {setup.step.micros().with_commas()} us
     """
 }
+
+fn described(recipe: Recipe) -> Text {
+  size = "{recipe.width} mm wide and {recipe.height} mm tall"
+  match recipe.shape {
+    :mould(mould) => "Mould: {mould}, {size}. Firmness: {recipe.firmness.with_commas()} Pa"
+    :dessert(own) => {
+      var text = "Mould: {own.name}, {size}. Volume: {milliliters(own.layers)}"
+      for at, firmness in recipe.firmnesses() {
+        text.add("\nLayer {at + 1}: {own.layers[at].height} mm, {firmness.with_commas()} Pa, ")
+        text.add(milliliters(own.layers[at..at + 1]))
+      }
+
+      text
+    }
+  }
+}
+
+fn milliliters(layers: [Layer]) -> Text { "{Volume.of(layers).milliliters().with_commas()} ml" }
 
 pub fn side_view(setup: Setup, step: Int, jelly: [Share]) -> Text {
   seen = Lens.fitting(setup).draw(jelly)

@@ -1,12 +1,15 @@
 // Turns a cook's measurements into particles and into the grid's units, with integers only.
 import ./blocks { side_bits }
+import ./dessert { Dessert }
 import ./fixed { Fraction, one }
-import ./material { Material, Stiffness, most_layers }
+import ./material { LayerIndex, Material, Materials, Stiffness, most_layers }
 import ./mould { Mould }
 import ./particle { Coordinate, Particle }
 import ./plate
+import ./section { Depths, Section }
 import ./simulation { Physics }
 import ./spline { cell_of }
+import ./volume { Volume }
 
 // These ranges are far wider than any dessert, and keep the conversions below within 128 bits.
 pub type Length = Int where 1 <= it <= 10_000        // in millimeters
@@ -16,15 +19,25 @@ pub type Firmness = Int where 1 <= it <= 10_000_000  // Young's modulus, in pasc
 pub type ParticleCount = Int where 1 <= it <= 10_000_000
 pub type StepTime = Duration where 1us <= it <= 1s, "must be from 1us to 1s"
 
+pub type Shape = mould(Mould) | dessert(Dessert)
+
 pub data Recipe {
-  mould: Mould,
+  shape: Shape,
   width: Length,
   height: Length,
-  firmness: Firmness,
+  firmness: Firmness,  // of any layer that has none of its own
   drop: Drop,
   nudge: Nudge,
   particles: ParticleCount,
   step: StepTime? = none,  // the longest safe one, if it's none
+} where if shape is :dessert(own) { width == own.width() and height == own.height() } else { true }
+
+// Returns each layer's firmness, from the plate upward.
+pub fn Recipe.firmnesses(self) -> List<Firmness> {
+  match @shape {
+    :mould(_) => [@firmness]
+    :dessert(own) => own.layers.map(layer => layer.firmness else @firmness)
+  }
 }
 
 pub table Refusal | explanation: Str {
@@ -49,9 +62,10 @@ pub const spacing = one / 2
 
 pub data Setup {
   recipe: Recipe,
-  across: Int,  // particles across the mould's width
-  rows: Int,    // and up its height
-  cell: Int,    // in micrometers
+  across: Int,              // particles across the mould's width
+  rows: Int,                // and up its height
+  sections: List<Section>,  // a dessert has one for each row
+  cell: Int,                // in micrometers
   step: Duration,
   safe_step: Duration,
   physics: Physics,
@@ -65,13 +79,11 @@ pub fn Setup.new(recipe: Recipe) -> Setup {
   if min(across, rows) < fewest_across { fail Refusal.too_coarse }
   cell = 2 * gap
 
-  // Real jelly hardly compresses, but that would take tiny steps. This one is just hard enough to
-  // squeeze that its own weight and landing can't do much of it. Speeds are in millimeters a
-  // second.
+  // Speeds are in millimeters a second.
   fastest = (2 * gravity * (recipe.height + recipe.drop) + recipe.nudge.pow(2)).isqrt()
-  bulk = 2 * recipe.firmness + 6 * density * fastest.pow(2) / 1_000_000 + 1
-  shear = nearest(3 * bulk * recipe.firmness, 9 * bulk - recipe.firmness)
-  ripple = ((bulk + 4 * shear / 3) * 1_000_000 / density).isqrt()
+  firmnesses = recipe.firmnesses()
+  firmest = Moduli.of(firmnesses.max() else panic("a jelly has layers"), fastest)
+  ripple = ((firmest.bulk + 4 * firmest.shear / 3) * 1_000_000 / density).isqrt()
 
   safe_step = 1us * (10 * safe_crossing * cell / (ripple + 3 * fastest))
   step = recipe.step else safe_step
@@ -84,21 +96,23 @@ pub fn Setup.new(recipe: Recipe) -> Setup {
   // Strain past yielding flows away in about a tenth of the time that jelly takes to fall its
   // height.
   creep_time = fall_time(recipe.height) / 10
-  material = Material {
-    shear: stiffness(shear, step, cell),
-    bulk: stiffness(bulk, step, cell),
-    creep: nearest(micros * one, (step + creep_time).micros()),
+  creep = nearest(micros * one, (step + creep_time).micros())
+  var materials: Materials = [Material { shear: 0, bulk: 0, creep: 0 }; most_layers]
+  for layer, firmness in firmnesses {
+    Moduli { shear, bulk } = Moduli.of(firmness, fastest)
+    materials[layer] = Material {
+      shear: stiffness(shear, step, cell),
+      bulk: stiffness(bulk, step, cell),
+      creep,
+    }
   }
 
-  physics = Physics {
-    materials: [material; most_layers],
-    gravity: Fraction.of(fall) else fail Refusal.step_too_long,
-  }
-
+  physics = Physics { materials, gravity: Fraction.of(fall) else fail Refusal.step_too_long }
   Setup {
     recipe,
     across,
     rows,
+    sections: if recipe.shape is :dessert(own) { section.cut(own, across, rows) } else { [] },
     cell,
     step,
     safe_step,
@@ -107,12 +121,32 @@ pub fn Setup.new(recipe: Recipe) -> Setup {
   }
 }
 
+// In pascals.
+data Moduli { shear: Int, bulk: Int }
+
+// Real jelly hardly compresses, but that would take tiny steps. This one is just hard enough to
+// squeeze that its own weight and landing can't do much of it.
+fn Moduli.of(firmness: Firmness, fastest: Int) -> Moduli {
+  bulk = 2 * firmness + 6 * density * fastest.pow(2) / 1_000_000 + 1
+  Moduli { shear: nearest(3 * bulk * firmness, 9 * bulk - firmness), bulk }
+}
+
 // Returns how many micrometers apart the particles have to be, for about the number that's wanted.
 fn particle_gap(recipe: Recipe) -> Int {
-  samples = 32
-  box = i128(recipe.width) * recipe.width * recipe.height * 1_000_000_000
-  volume = box * recipe.mould.count_points(samples, samples) / samples.pow(3)
-  (1 << 24).partition_point(gap => i128(gap) * gap * gap * recipe.particles < volume)
+  whole = recipe.volume()
+  (1 << 24).partition_point(gap => Volume.of_cubes(recipe.particles, gap).twelfths < whole.twelfths)
+}
+
+// A mould's is only an estimate.
+fn Recipe.volume(self) -> Volume {
+  match @shape {
+    :dessert(own) => Volume.of(own.layers)
+    :mould(mould) => {
+      samples = 32
+      box = i128(@width) * @width * @height * 1_000_000_000
+      Volume { twelfths: 12 * (box * mould.count_points(samples, samples) / samples.pow(3)) }
+    }
+  }
 }
 
 fn stiffness(pascals: Int, step: Duration, cell: Int) -> Stiffness {
@@ -135,9 +169,26 @@ pub fn Setup.each_particle(self, visit: fn(Particle)) {
   (upward, sideways) = (points_by_block(1, @rows, base), points_by_block(1 - @across, @across, 0))
   for ys in upward {
     for xs in sideways {
-      for zs in sideways { @each_particle_among(xs, ys, zs, base, visit) }
+      depths = @depths_among(xs, ys)
+      for zs in sideways {
+        if zs.any(z => depths.has(z)) { @each_particle_among(xs, ys, zs, base, visit) }
+      }
     }
   }
+}
+
+// Returns a range that has all of the jelly along those lines.
+fn Setup.depths_among(self, xs: [Int], ys: [Int]) -> Depths {
+  if @recipe.shape is :mould(_) { return Depths { near: 0, far: @across } }
+  var all = Depths { near: @across, far: -1 }
+  for y in ys {
+    for x in xs {
+      line = @sections[y / 2].depths(x)
+      all = Depths { near: min(all.near, line.near), far: max(all.far, line.far) }
+    }
+  }
+
+  all
 }
 
 // Lists `count` of the mould's points along one axis, in a group for each block that they cross.
@@ -157,11 +208,19 @@ fn Setup.each_particle_among(
   for y in ys {
     for x in xs {
       for z in zs {
-        if not @recipe.mould.has_point(@across, @rows, x, y, z) { continue }
+        layer = @layer_at(x, y, z) else continue
         position = [placed(x, 0), placed(y, base), placed(z, 0)]
-        visit(Particle { position, velocity: [@nudge, 0, 0] })
+        visit(Particle { position, velocity: [@nudge, 0, 0], layer })
       }
     }
+  }
+}
+
+// Returns none if there's no jelly at that point.
+inline fn Setup.layer_at(self, x: Int, y: Int, z: Int) -> LayerIndex? {
+  match @recipe.shape {
+    :mould(mould) => if mould.has_point(@across, @rows, x, y, z) { 0 } else { none }
+    :dessert(_) => if @sections[y / 2].has_point(x, z) { @sections[y / 2].layer } else { none }
   }
 }
 

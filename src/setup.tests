@@ -1,5 +1,7 @@
+import ./plain_dessert
+
 const cube = Recipe {
-  mould: :cube,
+  shape: :mould(:cube),
   width: 100,
   height: 100,
   firmness: 5000,
@@ -35,7 +37,14 @@ test "the jelly starts at the height of the drop" {
 
 test "each mould gets about as many particles as were asked for" {
   mould = each(Mould.all)
-  recipe = Recipe { ..cube, mould, width: mould.width, height: mould.height, particles: 20_000 }
+  recipe = Recipe {
+    ..cube,
+    shape: :mould(mould),
+    width: mould.width,
+    height: mould.height,
+    particles: 20_000,
+  }
+
   setup = Setup.new(recipe)
   expect (mould.count_points(setup.across, setup.rows) - 20_000).abs() < 1500
 }
@@ -50,7 +59,7 @@ test "a setup that the numbers can't hold is refused" {
 test "the ends of every range are set up or refused, and never overflow" {
   set_time_limit(120s)
   recipe = Recipe {
-    mould: :cube,
+    shape: :mould(:cube),
     width: each(1, 10_000),
     height: each(1, 10_000),
     firmness: each(1, 10_000_000),
@@ -71,12 +80,83 @@ fn Setup.particles(self) -> List<Particle> {
 }
 
 test "every point of the mould is visited, by block and then by y, x and z" (drop: u8) {
-  setup = Setup.new(Recipe { ..cube, mould: each(:ring, :tiers), drop, particles: 700 })
+  mould: Mould = each(:ring, :tiers)
+  setup = Setup.new(Recipe { ..cube, shape: :mould(mould), drop, particles: 700 })
   places = setup.particles().map(particle => {
     [x, y, z] = particle.position
     (particle.block(), y, x, z)
   })
 
   expect places.is_sorted() and Set.of(places).size == places.size
-  expect places.size == setup.recipe.mould.count_points(setup.across, setup.rows)
+  expect places.size == mould.count_points(setup.across, setup.rows)
+}
+
+fn recipe_of(own: Dessert, particles: ParticleCount) -> Recipe {
+  Recipe { ..cube, shape: :dessert(own), width: own.width(), height: own.height(), particles }
+}
+
+fn setup_of(file: Str, particles: ParticleCount = 1000) -> Setup {
+  Setup.new(recipe_of(dessert.parse("", file), particles))
+}
+
+test "a dessert is filled with exactly the plain version's points, each in its layer" (seed: u64) {
+  own = plain_dessert.any_dessert(seed)
+  setup = Setup.new(Recipe { ..recipe_of(own, 300), drop: 0 }) catch _ { return }
+  Setup { across, rows, .. } = setup
+  var expected = List<Particle>()
+  for y in 1..2 * rows by 2 {
+    for x in 1 - across..across by 2 {
+      for z in 1 - across..across by 2 {
+        layer = plain_dessert.layer_at(own, across, rows, x, y, z) else continue
+        position: [Coordinate; 3] = [x * one / 4, plate.top + y * one / 4, z * one / 4]
+        expected.push(Particle { position, velocity: [setup.nudge, 0, 0], layer })
+      }
+    }
+  }
+
+  expect setup.particles() == expected.sorted_by(particle => particle.block())
+}
+
+test "each layer is the jelly of a mould of the whole height, at the firmest layer's step" {
+  layered =
+    setup_of("square 20 100 100 firmness 900\nsquare 30 100 100 firmness 40000\nsquare 50 100 100")
+  expect layered.safe_step == Setup.new(Recipe { ..cube, firmness: 40_000 }).safe_step
+  for layer, firmness in [900, 40_000, 5000] {
+    alone = Setup.new(Recipe { ..cube, firmness, step: layered.step })
+    expect layered.physics.materials[layer] == alone.physics.materials[0]
+  }
+}
+
+test "a firmness that no layer takes doesn't shorten the step" {
+  recipe = recipe_of(dessert.parse("", "square 100 100 100 firmness 5000"), 1000)
+  expect Setup.new(Recipe { ..recipe, firmness: 10_000_000 }).physics == Setup.new(cube).physics
+}
+
+type Side = Int where 1 <= it <= 400
+
+test "one straight square layer is set up as the cube of its size" (width: Side, height: Side) {
+  recipe = recipe_of(dessert.parse("", "square {height} {width} {width}"), 300)
+  moulded = Setup.new(Recipe { ..cube, width, height, particles: 300 }) catch Refusal(refusal) {
+    expect Setup.new(recipe) fails refusal
+    return
+  }
+
+  own = Setup.new(recipe)
+  expect own.particles() == moulded.particles() and own.physics == moulded.physics
+  expect own.steps_to_settle() == moulded.steps_to_settle()
+}
+
+type Small = Int where 4 <= it <= 20
+
+test "splitting a layer moves no particle" (low: Small, high: Small, bottom: Small) {
+  (outline, hole) = each(("round", ""), ("round", "hole 3"), ("square", "hole 3"))
+  (middle, top) = (bottom + low, bottom + low + high)
+  whole = setup_of("{outline} {low + high} {bottom} {top} {hole}", 300)
+  split = setup_of(
+    "{outline} {low} {bottom} {middle} {hole}\n{outline} {high} {middle} {top} {hole}",
+    300,
+  )
+  expect split.particles().map(particle => Particle { ..particle, layer: 0 }) == whole.particles()
+  expect split.physics.materials[..2].all(jelly => jelly == whole.physics.materials[0])
+  expect split.step == whole.step and split.physics.gravity == whole.physics.gravity
 }

@@ -9,7 +9,7 @@ test "as many steps are sampled as were asked for, or else all of them" (count: 
 }
 
 const cube = Recipe {
-  mould: :cube,
+  shape: :mould(:cube),
   width: 100,
   height: 100,
   firmness: 20_000,
@@ -80,7 +80,7 @@ test "a firm dome that's still rolling isn't said to have slumped" {
   set_time_limit(120s)
   rolling = Recipe {
     ..cube,
-    mould: :dome,
+    shape: :mould(:dome),
     width: 30,
     height: 30,
     firmness: 50_000,
