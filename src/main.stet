@@ -5,9 +5,10 @@ import cli
 import cores
 import io
 import system
+import ./detail { TooFine }
 import ./mould { Mould }
 import ./report
-import ./setup { Drop, Firmness, Length, Nudge, ParticleCount, Recipe, Setup, StepTime }
+import ./setup { Drop, Firmness, Length, Nudge, ParticleCount, Recipe, Refusal, Setup, StepTime }
 import ./trial
 
 // Turns a jelly out onto a plate, and says whether it stands.
@@ -58,7 +59,13 @@ fn stop(exit_code: u8, message: Str) -> u8 {
 
 fn main() -> u8 {
   options = cli.read<Options>("jelly") catch e { return cli.report(e) }
-  setup = Setup.new(options.recipe()) catch refusal { return stop(bad_setup, refusal.explanation) }
+  setup = Setup.new(options.recipe()) catch e {
+    return match e {
+      Refusal(refusal) => stop(bad_setup, refusal.explanation)
+      TooFine(layer) => stop(bad_setup, layer.explanation())
+    }
+  }
+
   steps = options.steps else setup.steps_to_settle()
   threads = min(options.threads else cores.count(), most_threads)
   cores.at_most(threads)

@@ -1,6 +1,7 @@
 // Turns a cook's measurements into particles and into the grid's units, with integers only.
 import ./blocks { side_bits }
 import ./dessert { Dessert }
+import ./detail
 import ./fixed { Fraction, one }
 import ./material { LayerIndex, Material, Materials, Stiffness, most_layers }
 import ./mould { Mould }
@@ -108,17 +109,15 @@ pub fn Setup.new(recipe: Recipe) -> Setup {
   }
 
   physics = Physics { materials, gravity: Fraction.of(fall) else fail Refusal.step_too_long }
-  Setup {
-    recipe,
-    across,
-    rows,
-    sections: if recipe.shape is :dessert(own) { section.cut(own, across, rows) } else { [] },
-    cell,
-    step,
-    safe_step,
-    physics,
-    nudge: Fraction.of(nudge) else fail Refusal.step_too_long,
+  speed = Fraction.of(nudge) else fail Refusal.step_too_long
+
+  var sections = List<Section>()
+  if recipe.shape is :dessert(own) {
+    sections = section.cut(own, across, rows)
+    detail.check(own.layers, sections, across, gap)
   }
+
+  Setup { recipe, across, rows, sections, cell, step, safe_step, physics, nudge: speed }
 }
 
 // In pascals.

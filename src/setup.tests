@@ -1,3 +1,4 @@
+import ./detail { TooFine }
 import ./plain_dessert
 
 const cube = Recipe {
@@ -115,6 +116,11 @@ test "a dessert is filled with exactly the plain version's points, each in its l
   }
 
   expect setup.particles() == expected.sorted_by(particle => particle.block())
+
+  // Since it wasn't refused, every layer is there, and no jelly starts out hanging in the air.
+  expect Set.of(expected.map(particle => particle.layer)).size == own.layers.size
+  levels = Set.of(expected.map(particle => particle.position[1]))
+  expect expected.last()?.position[1] == plate.top + (2 * levels.size - 1) * one / 4
 }
 
 test "each layer is the jelly of a mould of the whole height, at the firmest layer's step" {
@@ -132,15 +138,18 @@ test "a firmness that no layer takes doesn't shorten the step" {
   expect Setup.new(Recipe { ..recipe, firmness: 10_000_000 }).physics == Setup.new(cube).physics
 }
 
+fn refusal_of(recipe: Recipe) -> Refusal? {
+  _ = Setup.new(recipe) catch Refusal(refusal) { return refusal }
+  none
+}
+
 type Side = Int where 1 <= it <= 400
 
 test "one straight square layer is set up as the cube of its size" (width: Side, height: Side) {
   recipe = recipe_of(dessert.parse("", "square {height} {width} {width}"), 300)
-  moulded = Setup.new(Recipe { ..cube, width, height, particles: 300 }) catch Refusal(refusal) {
-    expect Setup.new(recipe) fails refusal
-    return
-  }
-
+  cube_recipe = Recipe { ..cube, width, height, particles: 300 }
+  expect refusal_of(recipe) == refusal_of(cube_recipe)
+  moulded = Setup.new(cube_recipe) catch Refusal(_) { return }
   own = Setup.new(recipe)
   expect own.particles() == moulded.particles() and own.physics == moulded.physics
   expect own.steps_to_settle() == moulded.steps_to_settle()
@@ -148,14 +157,25 @@ test "one straight square layer is set up as the cube of its size" (width: Side,
 
 type Small = Int where 4 <= it <= 20
 
-test "splitting a layer moves no particle" (low: Small, high: Small, bottom: Small) {
+test "splitting a layer moves no particle, unless it's refused" (
+  low: Small,
+  high: Small,
+  bottom: Small,
+) {
   (outline, hole) = each(("round", ""), ("round", "hole 3"), ("square", "hole 3"))
   (middle, top) = (bottom + low, bottom + low + high)
-  whole = setup_of("{outline} {low + high} {bottom} {top} {hole}", 300)
-  split = setup_of(
-    "{outline} {low} {bottom} {middle} {hole}\n{outline} {high} {middle} {top} {hole}",
-    300,
-  )
+  halves = "{outline} {low} {bottom} {middle} {hole}\n{outline} {high} {middle} {top} {hole}"
+  whole = setup_of("{outline} {low + high} {bottom} {top} {hole}", 300) catch e {
+    match e {
+      TooFine(_) => { expect setup_of(halves, 300) fails TooFine { .. } }
+      else => { expect setup_of(halves, 300) fails Refusal.too_coarse }
+    }
+
+    return
+  }
+
+  // A part can be too fine where the whole isn't.
+  split = setup_of(halves, 300) catch TooFine(_) { return }
   expect split.particles().map(particle => Particle { ..particle, layer: 0 }) == whole.particles()
   expect split.physics.materials[..2].all(jelly => jelly == whole.physics.materials[0])
   expect split.step == whole.step and split.physics.gravity == whole.physics.gravity
