@@ -61,7 +61,7 @@ pub type BadFile = bad_line(Int, Mistake) | no_layers
 pub fn BadFile.explanation(self) -> Text {
   match self {
     :bad_line(line, mistake) => "line {line}: {mistake.explanation}"
-    :no_layers => "it has no layers"
+    :no_layers => "the dessert's file has no layers"
   }
 }
 

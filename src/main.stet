@@ -1,19 +1,34 @@
-// jelly [MOULD] [OPTIONS]
+// jelly [MOULD | --dessert FILE] [OPTIONS]
 //
 // Reads the command line, runs the simulation and prints what happens.
 import cli
 import cores
 import io
 import system
+import ./dessert { BadFile }
 import ./detail { TooFine }
 import ./mould { Mould }
 import ./report
-import ./setup { Drop, Firmness, Length, Nudge, ParticleCount, Recipe, Refusal, Setup, StepTime }
+import ./setup {
+  Drop, Firmness, Length, Nudge, ParticleCount, Recipe, Refusal, Setup, Shape, StepTime,
+}
 import ./trial
 
 // Turns a jelly out onto a plate, and says whether it stands.
+//
+// A --dessert file has 1 to 32 layers, one a line, from the plate upward:
+//
+//     round 40 160 140 hole 50 firmness 12000
+//     square 40 90 90
+//     round 40 80 0   # a point
+//
+// Each is round or square, and has its height and its widths at the bottom and the top, in whole
+// mm. It may also have a round hole through it, narrower than both widths, and its own firmness in
+// place of --firmness. Where two layers meet, each has to be wider than the other's hole. Sizes and
+// the total height are from 1 to 10000, but the last top may be 0. A # starts a comment.
 data Options {
-  mould: Mould = :dome,  // dome (the default), ring, cube, tiers, tower or mushroom
+  mould: Mould?,       // dome (the default), ring, cube, tiers, tower or mushroom
+  dessert: cli.File?,  // the layers of your own dessert, in place of a mould
   // in pascals: 1000 is barely set, 5000 is a table jelly and 30000 is gummy
   firmness: Firmness = 5000,
   width: Length?,  // in mm, if not the mould's usual width
@@ -26,19 +41,35 @@ data Options {
   views: ViewCount = 3,  // how many side views to print
   threads: Count?,  // how many to share the work among, if not one for each core
 }
+  where dessert is none or (mould is none and width is none and height is none),
+    "--dessert can't be used with a mould's name, --width or --height"
 
 Options is cli.Cli {
-  mould as "MOULD", firmness as "-f --firmness", threads as "-j --threads"
+  mould as "MOULD",
+  dessert as "--dessert FILE",
+  firmness as "-f --firmness",
+  threads as "-j --threads"
 }
 
 type Count = Int where it >= 1
 type ViewCount = Int where it >= 0
 
+fn Options.shape(self) -> Shape {
+  file = @dessert else return :mould(@mould else :dome)
+  :dessert(dessert.parse(file.text(), io.read(file.path())))
+}
+
 fn Options.recipe(self) -> Recipe {
+  shape = @shape()
+  (width, height) = match shape {
+    :mould(mould) => (@width else mould.width, @height else mould.height)
+    :dessert(own) => (own.width(), own.height())
+  }
+
   Recipe {
-    shape: :mould(@mould),
-    width: @width else @mould.width,
-    height: @height else @mould.height,
+    shape,
+    width,
+    height,
     firmness: @firmness,
     drop: @drop,
     nudge: @nudge,
@@ -61,6 +92,8 @@ fn main() -> u8 {
   options = cli.read<Options>("jelly") catch e { return cli.report(e) }
   setup = Setup.new(options.recipe()) catch e {
     return match e {
+      io.Error(error) => stop(bad_setup, "can't read {error.unquoted()}")
+      BadFile(file) => stop(bad_setup, file.explanation())
       Refusal(refusal) => stop(bad_setup, refusal.explanation)
       TooFine(layer) => stop(bad_setup, layer.explanation())
     }
@@ -82,6 +115,6 @@ fn main() -> u8 {
     return stop(run_stopped, report.stopped(setup, stopped))
   }
 
-  Console.print(report.conclusion(outcome))
+  Console.print(report.conclusion(setup, outcome))
   0
 }

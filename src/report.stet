@@ -2,7 +2,7 @@
 import ./dessert { Layer }
 import ./setup { Recipe, Setup }
 import ./share { Share }
-import ./trial { Outcome, Stopped }
+import ./trial { Outcome, Stopped, Tears }
 import ./view { Lens }
 import ./volume { Volume }
 
@@ -42,10 +42,11 @@ pub fn side_view(setup: Setup, step: Int, jelly: [Share]) -> Text {
   "\nAt {seconds(setup.step * step)}{hidden}\n{seen.text}"
 }
 
-pub fn conclusion(outcome: Outcome) -> Text {
+pub fn conclusion(setup: Setup, outcome: Outcome) -> Text {
   pose = outcome.pose
   heights = outcome.readings.map(reading => reading.height)
   sways = outcome.readings.map(reading => reading.sway)
+  by_layer = if setup.recipe.shape is :dessert(_) { tears_by_layer(outcome.layers) } else { "" }
   """
 
     Bounce   {chart(heights)}
@@ -53,12 +54,23 @@ pub fn conclusion(outcome: Outcome) -> Text {
 
     Height   {percent(pose.height)} of the mould's
     Lean     {percent(pose.lean)} of the mould's height
-    Torn     {pose.torn.with_commas()} of {counted(outcome.particles, "particle")}
+    Torn     {pose.torn.with_commas()} of {counted(outcome.particles, "particle")}{by_layer}
     Grid     at most {counted(outcome.most_blocks, "block")}, with exactly the particles' mass in every step
     Bits     {outcome.fingerprint.hex(16)}
 
     {outcome.verdict.headline}
     """
+}
+
+fn tears_by_layer(layers: [Tears]) -> Text {
+  var text = ""
+  for at, layer in layers {
+    text.add(
+      "\n         layer {at + 1}: {layer.torn.with_commas()} of {layer.particles.with_commas()}"
+    )
+  }
+
+  text
 }
 
 // Draws readings as a line of bars, followed by the lowest and the highest. A range of less than 1%

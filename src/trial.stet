@@ -16,11 +16,15 @@ const steps_between_glances = 16
 
 pub data Stopped { step: Int, fault: Fault }
 
+// How many of a layer's particles are torn at the end.
+pub data Tears { torn: Int = 0, particles: Int = 0 }
+
 pub data Outcome {
   verdict: Verdict,
   readings: List<Reading>,  // at even times, from the start to the end
   pose: Reading,            // the one that it was judged by
   particles: Int,
+  layers: List<Tears>,
   most_blocks: Int,
   fingerprint: u64,
 }
@@ -41,13 +45,18 @@ pub fn run(setup: Setup, steps: Int, threads: Int, watch: fn(Int, [Share])) -> O
 
   var simulation = Simulation.new(setup.physics, threads, add => setup.each_particle(add))
   var readings = List<Reading>(), fall: Reading? = none, fingerprint = Fingerprint.new()
+  var layers = setup.recipe.firmnesses().map(_ => Tears {})
   gauge = Gauge.new(simulation.shares)
   for step in 0..=steps {
     invariant fall is not none or glance never returned some(_)
 
     {
       if step == steps {
-        simulation.step_showing(particle => fingerprint.add(particle))
+        simulation.step_showing(particle => {
+          fingerprint.add(particle)
+          layers[particle.layer].particles += 1
+          layers[particle.layer].torn += Int(particle.strain.is_torn)
+        })
       } else if step > 0 {
         simulation.step()
       }
@@ -67,6 +76,7 @@ pub fn run(setup: Setup, steps: Int, threads: Int, watch: fn(Int, [Share])) -> O
     readings,
     pose,
     particles: simulation.particle_count,
+    layers,
     most_blocks: simulation.most_blocks,
     fingerprint: fingerprint.hash,
   }
