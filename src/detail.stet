@@ -20,9 +20,15 @@ data Row { layer: Int, particles: Size }
 
 // Fails for the lowest such layer. `gap` is the particles' spacing, in micrometers.
 pub fn check(layers: [Layer], sections: [Section], across: Int, gap: Size) {
+  claim if succeeds {
+    flaw_of.calls.size == layers.size and flaw_of never returned some(_)
+  }
+
   rows =
     sections.map(section => Row { layer: section.layer, particles: section.count_points(across) })
   for index, layer in layers {
+    invariant flaw_of.calls.size == index and flaw_of never returned some(_)
+
     if flaw_of(index, Volume.of([layer]), rows, gap) is some(flaw) {
       fail TooFine { line: layer.line, flaw }
     }

@@ -74,6 +74,9 @@ pub data Setup {
 }
 
 pub fn Setup.new(recipe: Recipe) -> Setup {
+  // No dessert is run until its layers have been checked against the lattice.
+  claim if succeeds and recipe.shape is :dessert(_) { detail.check returned _ }
+
   gap = particle_gap(recipe)
   across = nearest(1000 * recipe.width, gap)
   rows = nearest(1000 * recipe.height, gap)
