@@ -57,13 +57,55 @@ On a busy, shared 4-core Xeon, 20,000 particles took 1,000 steps in about 0.7 se
 seconds and 3 MB on one thread. That's with AVX-512, and AVX2 takes nearly twice as long. The most
 that are allowed, ten million, need 550 MB. slow/afternoon.sh times twenty trials.
 
+## Your own dessert
+`--dessert FILE` takes the place of a mould's name, `--width` and `--height`. The file describes the
+dessert as it stands once it's turned out, in 1 to 32 layers, one a line, from the plate upward:
+
+    round 40 160 140 hole 50 firmness 12000
+    square 40 90 90
+    round 40 80 0   # a point
+
+- A layer is `round` or `square`. Then come its height, and its widths at the bottom and the top, in
+  whole millimeters. The width changes evenly between them. Layers are centered, and squares face as
+  the cube does.
+- `hole` and `firmness` may follow, once each, in either order. The hole is the diameter of a round
+  shaft through that layer. A layer with no firmness takes `--firmness`, and the range is the same.
+- Sizes are from 1 to 10,000, as is the total height, but the last layer's top may be 0. A hole is
+  narrower than both widths of its layer. Where two layers meet, each is wider than the other's hole.
+- Spaces or tabs separate words, `#` starts a comment, blank lines are skipped, and Windows line ends work.
+
+With that in crown.txt, `./jelly --dessert crown.txt` gives the true volumes to mix, each rounded by
+itself to the nearest ml. It also says how much of each layer tore, so you know which to firm up.
+
+```text
+Mould: crown.txt, 160 mm wide and 120 mm tall. Volume: 1,020 ml
+Layer 1: 40 mm, 12,000 Pa, 629 ml
+Layer 2: 40 mm, 5,000 Pa, 324 ml
+Layer 3: 40 mm, 5,000 Pa, 67 ml
+20,093 particles, 3,231 steps of 494 us
+...
+Torn     0 of 20,093 particles
+         layer 1: 0 of 12,420
+         layer 2: 0 of 6,250
+         layer 3: 0 of 1,423
+```
+
+A bad line is refused by its number. So is a layer that's too fine for the lattice: one whose particles
+would make under half or over twice its volume, or that would have an empty row with jelly above it.
+More `--particles` mends that. The firmest layer sets the step, so one firm layer slows the whole run.
+Thin walls need more memory: ten million particles in a wall half a millimeter thick took 4.6 GB.
+
 ## How it works
 Each thread holds a compact part of the jelly (src/territories.stet), and scatters it into private
 blocks of 4 by 4 by 4 nodes, which exist only where a particle reaches (src/patch.stet). The threads'
 blocks are added together (src/grid.stet and src/rings.stet). Each particle then gathers its new
-velocity, deforms (src/material.stet) and scatters again in one go, so its place and its strain are all
-that has to be kept (src/speck.stet). src/setup.stet turns millimeters and pascals into the grid's
+velocity, deforms (src/material.stet) and scatters again in one go, so its place, strain and layer are
+all that has to be kept (src/speck.stet). src/setup.stet turns millimeters and pascals into the grid's
 units, and src/verdict.stet decides what happened. The longer specs and lemmas are in src/proofs/.
+
+A dessert is read by src/dessert.stet, measured by src/volume.stet, cut into the lattice's rows by
+src/section.stet, and refused by src/detail.stet if those don't do it justice. All of its layers share
+one grid, which is what holds them together.
 
 Vectors move eight particles at once, each from its own cell (src/teams.stet, src/batch.stet and
 src/lockstep.stet). They can't divide integers, so a float guesses each quotient or square root, and
@@ -88,6 +130,14 @@ clearing the sums between steps. So there's no one proof that a whole run is the
   flow and strain that the one-particle code gives it from the same speck and the same nodes, and
   nothing in that has wrapped. That's for its position from the start of its cell. Moving it to
   another cell, and which fault is reported, are only tested.
+- **Layers.** In that step, both kinds of code move a particle by its own layer's material, and leave it
+  in that layer. Giving each layer the right material is only tested.
+- **Desserts.** One that's accepted has 1 to 32 layers and is at most 10,000 mm tall. No hole cuts
+  through its layer's side, and no layer stands on a point or drops through a hole. A layer whose words
+  were read is refused only if it would break one of those. Reading the words is only tested.
+- **Detail.** Given a layer's volume and the particles in each row, it's found too fine exactly when
+  the rule above says so, and no dessert is run with such a layer. The volumes, which points are in
+  the jelly, and counting them are only tested.
 - **Floats.** The quotients, ratios and square roots that floats guess are exact, and every call is
   within the range where that holds.
 - **Ranges.** The checks on a particle's velocity, flow and stress pass exactly the numbers that fit,
@@ -118,8 +168,8 @@ Only a bug could break the rest, so they panic, with no verdict.
 - In every step, the grid's mass is exactly that of the particles, and no node that's merged has more
   momentum than particles of its mass could give it.
 - A fault that the vector code finds is one that the one-particle code finds too.
-- `Bits` takes the last step by the one-particle code. A checksum of its positions and strains has to
-  match one of those that the vector code leaves for the views and the verdict.
+- `Bits` takes the last step by the one-particle code. A checksum of its positions, strains and layers
+  has to match one of those that the vector code leaves for the views and the verdict.
 - Any index or arithmetic that isn't proved to be in range, and isn't meant to wrap, has a guard.
 
 ## What's only tested
@@ -129,7 +179,11 @@ Only a bug could break the rest, so they panic, with no verdict.
 - The output is the same on any number of threads, including the explanation of a run that stops,
   and however the jelly is shared among them.
 - Jelly springs back, sags, topples and parts when it should, and a step that runs away is stopped
-  before it can pass for a tear.
+  before it can pass for a tear. But beside a far firmer layer, a particle can tear just before the
+  stop, which shows if `--steps` ends the run right there.
+- A dessert is filled with just the points that a plain version gives it (src/plain_dessert.tests), each
+  in its layer, and every layer is there. A particle keeps its layer as it changes cells and threads.
+- One straight square layer runs as the cube does, and splitting a layer changes nothing.
 - A flung or dropped jelly doesn't topple in one run and stay up in a longer or shorter one
   (slow/patience.sh).
 - The speed, the moulds, the conversion of units and the drawing.

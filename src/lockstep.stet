@@ -121,7 +121,8 @@ inline fn Blend.at(self, lane: Lane) -> Material {
   Material { shear: @shear[lane], bulk: @bulk[lane], creep: @creep[lane] }
 }
 
-// Vectors can't look up a table, and a built-in mould would be a tenth slower if each lane did.
+// Looking up each lane's is a tenth of a step's time, so it's skipped if all are in the first
+// layer.
 inline fn blend_of(specks: [Row; 4], materials: Materials) -> Blend {
   // Each lane gets the material of its own particle's layer.
   claim every lane in 0..lanes { result.at(lane) == materials[layer_in(specks, lane)] }
