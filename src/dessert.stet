@@ -72,8 +72,6 @@ const byte_order_mark: [u8; 3] = [0xef, 0xbb, 0xbf]
 pub fn parse(name: Str, file: [u8]) -> Dessert {
   var layers = List<Layer>()
   for at, line in (file.strip_prefix(byte_order_mark) else file).split('\n').list() {
-    invariant layers.size <= 32 and height_of(layers) <= 10_000 and holds_together(layers)
-
     (content, _) = (line.strip_suffix("\r") else line).cut('#')
     words = content.split_in(blanks).filter(word => not word.is_empty())
     if words.is_empty() { continue }

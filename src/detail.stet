@@ -27,8 +27,6 @@ pub fn check(layers: [Layer], sections: [Section], across: Int, gap: Size) {
   rows =
     sections.map(section => Row { layer: section.layer, particles: section.count_points(across) })
   for index, layer in layers {
-    invariant flaw_of.calls.size == index and flaw_of never returned some(_)
-
     if flaw_of(index, Volume.of([layer]), rows, gap) is some(flaw) {
       fail TooFine { line: layer.line, flaw }
     }

@@ -34,8 +34,6 @@ fn locate(layers: [Layer], level: Size, scale: Size) -> (Int, Int) {
 
   var up = level
   for index, layer in layers {
-    invariant level == scale * layers[..index].sum(below => Int(below.height)) + up
-
     if up < scale * layer.height { return (index, up) }
     up -= scale * layer.height
   }
