@@ -1,8 +1,7 @@
 # Notes
 
 ## Open questions
-- Detail is only refused as the ticket says, by a layer's volume or an empty row. So a hole or a ledge
-  that's narrower than the particles' spacing can be missed without a word. Should that be refused too?
+None.
 
 ## Rules that must always hold
 1. The same setup gives me the same result, bit for bit, on any number of threads.
@@ -17,6 +16,8 @@
    layer's firmness all run long.
 9. One straight square layer gives the `Bits` and verdict of the cube of that size. Splitting a layer,
    keeping its shape and firmness, changes neither, unless it's refused.
+10. The step that's named for the first tear is really the first. With `--steps` set to it, something is
+    torn and I get the same line. With one fewer, nothing is torn.
 
 ## Other rules that a user would notice
 - The jelly is solid, and is simulated in three dimensions.
@@ -60,4 +61,6 @@
 - The line at fault for too many layers, or too great a height, is the one that goes over.
 - Of several refusals, the first of these is given: options that clash, the file, the setup, and detail
   that's too fine.
-- Lengths are printed without commas, for a layer as for a mould.
+- Lengths are printed without commas, for a layer or a tear as for a mould.
+- Of several particles that tear first in the same step, the one that's named is the first that the
+  mould was filled with. So it's the same one on any number of threads, though it needn't be the lowest.
