@@ -210,6 +210,16 @@ pub simd fn Batch.store(self, edit specks: [Speck]) {
   })
 }
 
+pub simd fn Batch.has_tear(self) -> Bool {
+  claim result == any at in 0..@size { @rounds[at].has_tear() }
+
+  for at in 0..@size {
+    if @rounds[at].has_tear() { return true }
+  }
+
+  false
+}
+
 pub spec fn Batch.is_ready(self) -> Bool {
   every at in 0..@size { @rounds[at].is_ready() }
 }

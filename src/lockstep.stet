@@ -114,6 +114,13 @@ inline fn layer_in(specks: [Row; 4], lane: Lane) -> LayerIndex {
   speck.layer_of(speck_in(specks, lane))
 }
 
+// A lane that isn't in use has no flow, so it never tears.
+pub inline fn Round.has_tear(self) -> Bool {
+  claim result == any lane in 0..lanes { speck.strain_of(speck_in(@specks, lane)).is_torn }
+
+  rows.any(lane => speck.is_torn(speck_in(@specks, lane)))
+}
+
 // The materials of eight particles.
 data Blend { shear: [Stiffness; lanes], bulk: [Stiffness; lanes], creep: [Creep; lanes] }
 

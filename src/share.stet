@@ -23,6 +23,7 @@ pub type Share {
   // Of the particles with a number that didn't fit, this is the one that ranks first.
   pub readonly first_fault: (Rank, Fault)? = none,
   pub readonly has_newcomers: Bool = false,  // handed to it since its last step
+  pub readonly has_torn: Bool = false,       // whether any of its steps has left a particle torn
   roster: Roster,
   specks: List<Speck> = [[0; 4]],  // these two are by number
   ranks: List<Rank> = [0],
@@ -215,6 +216,7 @@ pub fn Share.step(edit self, velocities: [Velocity], materials: Materials) {
       batch.load(@specks)
       if batch.advance(materials) {
         batch.store(edit @specks)
+        @has_torn = @has_torn or batch.has_tear()
         batch.scatter(edit @patch.sums)
         batch.each_round(round => @move_leavers(round, cells))
       } else {

@@ -11,16 +11,24 @@ import ./territories { Census, Tally, Territories }
 
 pub data Physics { materials: Materials, gravity: Fraction }
 
+// A particle, and the step in which it tore, counted from 1.
+pub data Tear { step: Size, rank: Rank }
+
 // A thread gathers and scatters again in one go, so a particle's velocity is never stored.
 pub type Simulation {
   pub readonly shares: List<Share>,
   pub readonly particle_count: Size,
   pub readonly most_blocks: Size = 0,  // the largest that the grid has been
+  pub readonly first_tear: Tear? = none,
   physics: Physics,
   grid: Grid,
   territories: Territories,
   steps: Size = 0,
 }
+  // A later tear never takes the place of the first, however long the run goes on.
+  claim every method {
+    if old @first_tear is some(first) { @first_tear == first }
+  }
 
 // `fill` is called twice, and has to visit the same particles each time, block by block.
 pub fn Simulation.new(physics: Physics, threads: Int, fill: fn(fn(Particle))) -> Simulation {
@@ -149,10 +157,31 @@ fn Simulation.move_particles(edit self) {
   // It fails exactly if some thread has found a fault.
   claim succeeds == every share in @shares { share.first_fault is none }
 
+  // The first tear is put down to the very step in which a thread reports one.
+  claim if succeeds and old @first_tear is none {
+    @first_tear?.step == if @shares.any(share => share.has_torn) { @steps } else { none }
+  }
+
   @shares.parallel_each((thread, edit share) => {
     share.step(@grid.velocities(thread), @physics.materials)
   })
 
   faults = @shares.filter_map(share => share.first_fault)
   if faults.min_by(((rank, _)) => rank) is some((_, fault)) { fail fault }
+
+  if @first_tear is none and @shares.any(share => share.has_torn) {
+    @first_tear = Tear { step: @steps, rank: first_torn(@shares) }
+  }
+}
+
+// Going by rank picks the same particle on any number of threads.
+fn first_torn(shares: [Share]) -> Rank {
+  var first: Int? = none
+  for share in shares {
+    share.each_particle((rank, _, is_torn) => {
+      if is_torn { first = min(first else rank, rank) }
+    })
+  }
+
+  Rank(first else panic("the vector code found a tear that isn't there"))
 }

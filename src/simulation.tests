@@ -230,3 +230,58 @@ test "a bar holds together under a gentle pull, and parts under a hard one" {
   expect gap_after_pull(one / 100) < 6 * one / 10
   expect gap_after_pull(one / 8) > 10 * one
 }
+
+// Takes the plain version's steps too, and looks at every one of its particles after each.
+fn expect_plain_first_tear(particles: [Particle], threads: Int, steps: Int) -> Tear? {
+  var expected = particles.sorted_by(particle => particle.block()), first: Tear? = none
+  var simulation = started(expected, physics, threads)
+  for step in 1..=steps {
+    expected = plain.step(expected, physics.materials, physics.gravity) catch _ { break }
+    if first is none and expected.find_where(particle => particle.strain.is_torn) is some(rank) {
+      first = Tear { step, rank: Rank(rank) }
+    }
+
+    simulation.step()
+    expect simulation.first_tear == first
+    simulation.territories = Territories.new(threads)
+    simulation.redraw()
+  }
+
+  first
+}
+
+// A cloud in the air that flies apart, and grows by about `rate` along each axis in a step.
+fn bursting(seed: u64, count: Int, rate: Int) -> List<Particle> {
+  plain.cloud(seed, count, 1, 0).map(particle => {
+    [x, y, z] = particle.position
+    Particle {
+      position: [x, y + 9 * one, z],
+      velocity: [x * rate / one, y * rate / one, z * rate / one],
+      affine: [[rate, 0, 0], [0, rate, 0], [0, 0, rate]],
+      layer: particle.layer,
+    }
+  })
+}
+
+test "the first tear is the plain version's, as particles change cells and threads" (
+  seed: u64,
+  threads: ThreadCount,
+) {
+  expect expect_plain_first_tear(bursting(seed, 16, one / 16), threads, 5) is not none
+}
+
+test "a lone tear is found wherever it comes in a crowded cell" {
+  // Twenty rounds make two batches. Only a particle that's already swollen is pulled far enough.
+  swollen = each(0..20)
+  heap = List.filled_by(20, n => Particle {
+    position: [one / 2, 9 * one + one / 2, one / 2],
+    affine: [[one / 64, 0, 0], [0; 3], [0; 3]],
+    strain: Strain.of_numbers([0, 0, 0, 0, 0, if n == swollen { one / 4 } else { 0 }, 0, 0]),
+  })
+
+  expect expect_plain_first_tear(heap, 1, 2) == Tear { step: 1, rank: Rank(swollen) }
+}
+
+test "jelly that springs back has no first tear" {
+  expect expect_plain_first_tear(bursting(1, 16, one / 200), each(1, 3), 5) is none
+}
