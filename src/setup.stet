@@ -8,6 +8,7 @@ import ./mould { Mould }
 import ./particle { Coordinate, Particle }
 import ./plate
 import ./section { Depths, Section }
+import ./share { Rank }
 import ./simulation { Physics }
 import ./spline { cell_of }
 import ./volume { Volume }
@@ -164,16 +165,62 @@ fn fall_time(millimeters: Int) -> Duration {
 
 fn nearest(dividend: i128, divisor: i128) -> Int { Int((dividend + divisor / 2) / divisor) }
 
-// Fills the mould, and turns it out above the middle of the plate. It visits the particles block by
-// block, in the order of their keys, so that they needn't all be held and sorted.
+// Fills the mould, and turns it out above the middle of the plate.
 pub fn Setup.each_particle(self, visit: fn(Particle)) {
-  base = plate.top + nearest(i128(@recipe.drop) * 1000 * one, @cell)
-  (upward, sideways) = (points_by_block(1, @rows, base), points_by_block(1 - @across, @across, 0))
+  base = @base()
+  @each_point((x, y, z, layer) => {
+    position = [placed(x, 0), placed(y, base), placed(z, 0)]
+    visit(Particle { position, velocity: [@nudge, 0, 0], layer })
+  })
+}
+
+// Where the jelly's underside is as it's turned out.
+fn Setup.base(self) -> Int { plate.top + nearest(i128(@recipe.drop) * 1000 * one, @cell) }
+
+// Where a particle's center was in the mould, in millimeters from its bottom and from its upright
+// center line.
+pub data Spot { up: Int, out: Int, layer: LayerIndex }
+
+// A particle doesn't carry its spot, so this goes through the mould again to find it.
+pub fn Setup.spot_of(self, rank: Rank) -> Spot {
+  var spot: Spot? = none, count = 0
+  @each_point((x, y, z, layer) => {
+    if count == Int(rank) { spot = @spot_at(x, y, z, layer) }
+    count += 1
+  })
+
+  spot else panic("every particle came from the mould")
+}
+
+// The rows share the mould's stated height evenly, and the columns its stated width.
+fn Setup.spot_at(self, x: Int, y: Int, z: Int, layer: LayerIndex) -> Spot {
+  require @rows > 0, @across > 0, y > 0
+
+  // Each length is the true one to the nearest millimeter, halves up.
+  claim is_rounded_root(result.up, (y * @recipe.height) * (y * @recipe.height), 2 * @rows)
+  claim is_rounded_root(result.out, (x * x + z * z) * @recipe.width * @recipe.width, 2 * @across)
+
+  // The root loses less than 1, which can't take it past a half, since those are whole here.
+  distance = ((x * x + z * z) * @recipe.width * @recipe.width).isqrt()
+  Spot { up: nearest(y * @recipe.height, 2 * @rows), out: nearest(distance, 2 * @across), layer }
+}
+
+// The exact root of `square`, over `divisor`, is at least n - 1/2 and is under n + 1/2.
+spec fn is_rounded_root(n: Int, square: Int, divisor: Int) -> Bool {
+  (low, high) = (max(2 * n - 1, 0) * divisor, (2 * n + 1) * divisor)
+  n >= 0 and low * low <= 4 * square < high * high
+}
+
+// Visits each particle's x, y and z in the mould, and its layer. It goes block by block, in the
+// order of their keys, so that they needn't all be held and sorted.
+fn Setup.each_point(self, visit: fn(Int, Int, Int, LayerIndex)) {
+  upward = points_by_block(1, @rows, @base())
+  sideways = points_by_block(1 - @across, @across, 0)
   for ys in upward {
     for xs in sideways {
       depths = @depths_among(xs, ys)
       for zs in sideways {
-        if zs.any(z => depths.has(z)) { @each_particle_among(xs, ys, zs, base, visit) }
+        if zs.any(z => depths.has(z)) { @each_point_among(xs, ys, zs, visit) }
       }
     }
   }
@@ -199,20 +246,18 @@ fn points_by_block(first: Int, count: Int, origin: Int) -> List<List<Int>> {
   points.chunks_by(point => cell_of(placed(point, origin)) >> side_bits).map(group => copy group)
 }
 
-fn Setup.each_particle_among(
+fn Setup.each_point_among(
   self,
   xs: [Int],
   ys: [Int],
   zs: [Int],
-  base: Int,
-  visit: fn(Particle),
+  visit: fn(Int, Int, Int, LayerIndex),
 ) {
   for y in ys {
     for x in xs {
       for z in zs {
         layer = @layer_at(x, y, z) else continue
-        position = [placed(x, 0), placed(y, base), placed(z, 0)]
-        visit(Particle { position, velocity: [@nudge, 0, 0], layer })
+        visit(x, y, z, layer)
       }
     }
   }
