@@ -111,3 +111,17 @@ test "a dessert can't be given a mould or a size" with scenarios {
     expect refused.stderr.contains("--dessert can't be used with")
   })
 }
+
+test "the first tear is given from the step in which it happens, and not before" with scenarios {
+  set_time_limit(120s)
+  with_tool(() => {
+    command = "cube --firmness 3000 --particles 343 --views 0 -j {each(1, 3)}"
+    expect run_command("{command} --steps 53").stdout
+      .contains("\nTorn     0 of 343 particles\nGrid ")
+    expect run_command("{command} --steps 54").stdout.contains("""
+      Torn     1 of 343 particles
+      First    tear in step 54, at 0.132 s, 21 mm up and 29 mm out
+      Grid
+      """)
+  })
+}

@@ -4,7 +4,7 @@ import ./fingerprint { Fingerprint }
 import ./gauge { Gauge, Reading }
 import ./setup { Setup }
 import ./share { Share }
-import ./simulation { Simulation }
+import ./simulation { Simulation, Tear }
 import ./verdict { Ruling, Verdict, decide, has_toppled }
 
 const reading_count = 56
@@ -25,6 +25,7 @@ pub data Outcome {
   pose: Reading,            // the one that it was judged by
   particles: Int,
   layers: List<Tears>,
+  first_tear: Tear?,
   most_blocks: Int,
   fingerprint: u64,
 }
@@ -69,6 +70,11 @@ pub fn run(setup: Setup, steps: Int, threads: Int, watch: fn(Int, [Share])) -> O
     watch(step, simulation.shares)
   }
 
+  // The layers' counts come from the one-particle code, and the first tear from the vector code.
+  if (simulation.first_tear is not none) != layers.any(layer => layer.torn > 0) {
+    panic("the first tear doesn't agree with what's torn at the end")
+  }
+
   Ruling { verdict, pose } =
     decide(readings, fall, simulation.particle_count, steps >= setup.steps_to_settle())
   Outcome {
@@ -77,6 +83,7 @@ pub fn run(setup: Setup, steps: Int, threads: Int, watch: fn(Int, [Share])) -> O
     pose,
     particles: simulation.particle_count,
     layers,
+    first_tear: simulation.first_tear,
     most_blocks: simulation.most_blocks,
     fingerprint: fingerprint.hash,
   }

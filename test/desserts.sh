@@ -91,6 +91,7 @@ Lean     90% of the mould's height
 Torn     7 of 468 particles
          layer 1: 7 of 280
          layer 2: 0 of 188
+First    tear in step 289, at 0.302 s, 17 mm up and 34 mm out, in layer 1
 Grid     at most 18 blocks, with exactly the particles' mass in every step
 Bits     353754dbd1c62308
 
