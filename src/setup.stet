@@ -197,7 +197,7 @@ fn Setup.spot_at(self, x: Int, y: Int, z: Int, layer: LayerIndex) -> Spot {
   require @rows > 0, @across > 0, y > 0
 
   // Each length is the true one to the nearest millimeter, halves up.
-  claim is_rounded_root(result.up, (y * @recipe.height) * (y * @recipe.height), 2 * @rows)
+  claim (2 * result.up - 1) * @rows <= y * @recipe.height < (2 * result.up + 1) * @rows
   claim is_rounded_root(result.out, (x * x + z * z) * @recipe.width * @recipe.width, 2 * @across)
 
   // The root loses less than 1, which can't take it past a half, since those are whole here.
