@@ -41,11 +41,19 @@ Sway     ▁▁▁▂▃▅▆███▇▆▅▅▅▄▅▅▆▇▇██�
 Height   73% of the mould's
 Lean     11% of the mould's height
 Torn     246 of 19,518 particles
+First    tear in step 211, at 0.122 s, 6 mm up and 54 mm out
 Grid     at most 134 blocks, with exactly the particles' mass in every step
 Bits     079460e98f34f4c9
 
 IT CRACKS. It stays up, but it has started to tear.
 ```
+
+`First` says when and where it first tore, so you can tell the landing from a later lean, and which part
+to change. It comes with any verdict if anything is torn, but not if the run is stopped. Steps count
+from 1, and the time is the end of that step, so `--steps 211` ends this run just as it tears. The place
+is where that particle's center was in the mould, before it was turned out. `up` is from the bottom,
+and `out` is the straight distance from the upright center line, for a square too. Both are measured in
+the mould's stated size, to the nearest mm. If several particles tore in that step, it names one of them.
 
 The moulds are `dome`, `ring`, `cube`, `tiers`, `tower` and `mushroom`, and `--width` and `--height`
 resize them. Firmness is Young's modulus in pascals. `--help` lists the rest, such as `--particles`,
@@ -75,7 +83,8 @@ dessert as it stands once it's turned out, in 1 to 32 layers, one a line, from t
 - Spaces or tabs separate words, `#` starts a comment, blank lines are skipped, and Windows line ends work.
 
 With that in crown.txt, `./jelly --dessert crown.txt` gives the true volumes to mix, each rounded by
-itself to the nearest ml. It also says how much of each layer tore, so you know which to firm up.
+itself to the nearest ml. It also says how much of each layer tore, so you know which to firm up,
+and any `First` line ends with that particle's layer, as in `, in layer 2`.
 
 ```text
 Mould: crown.txt, 160 mm wide and 120 mm tall. Volume: 1,020 ml
@@ -92,8 +101,11 @@ Torn     0 of 20,093 particles
 
 A bad line is refused by its number. So is a layer that's too fine for the lattice: one whose particles
 would make under half or over twice its volume, or that would have an empty row with jelly above it.
-More `--particles` mends that. The firmest layer sets the step, so one firm layer slows the whole run.
-Thin walls need more memory: ten million particles in a wall half a millimeter thick took 4.6 GB.
+More `--particles` mends that. A hole or a ledge that's narrower than the particles' spacing isn't
+refused, and can be missed without a word.
+
+The firmest layer sets the step, so one firm layer slows the whole run. Thin walls need more memory:
+ten million particles in a wall half a millimeter thick took 4.6 GB.
 
 ## How it works
 Each thread holds a compact part of the jelly (src/territories.stet), and scatters it into private
@@ -110,6 +122,9 @@ one grid, which is what holds them together.
 Vectors move eight particles at once, each from its own cell (src/teams.stet, src/batch.stet and
 src/lockstep.stet). They can't divide integers, so a float guesses each quotient or square root, and
 integers settle it exactly (src/rows.stet).
+
+Until it sees a tear, each thread looks for one in the particles that it has just moved. Only the step
+and the particle's rank are kept, and the mould is gone through again at the end to find its place.
 
 ## What's proved
 The arithmetic of a step is proved a stage at a time. The bookkeeping that joins the stages isn't:
@@ -158,6 +173,10 @@ clearing the sums between steps. So there's no one proof that a whole run is the
 - **Gauge.** Given the middles of the crown and the foot and the lowest point, a reading's lengths are
   right to within a rounding. Each torn particle that it's shown is counted. Visiting the particles,
   finding those middles and seeing whether it's on the plate are only tested.
+- **First tear.** The vector code's look at a batch finds a tear exactly when it has one. The step that's
+  kept is the one in which a thread first reports a tear, and a later one never replaces it. Given a point
+  of the lattice, `up` and `out` are its true distances to the nearest mm, halves up. That every batch is
+  looked at and reported, counting the steps, which particle is named and finding its point are only tested.
 
 ## What's checked as it runs
 - A particle's speed, flow, stress, squeeze or position that doesn't fit its number stops the run
@@ -170,6 +189,7 @@ Only a bug could break the rest, so they panic, with no verdict.
 - A fault that the vector code finds is one that the one-particle code finds too.
 - `Bits` takes the last step by the one-particle code. A checksum of its positions, strains and layers
   has to match one of those that the vector code leaves for the views and the verdict.
+- There's a first tear exactly if that last step, by the one-particle code, leaves something torn.
 - Any index or arithmetic that isn't proved to be in range, and isn't meant to wrap, has a guard.
 
 ## What's only tested
@@ -183,6 +203,8 @@ Only a bug could break the rest, so they panic, with no verdict.
   stop, which shows if `--steps` ends the run right there.
 - A dessert is filled with just the points that a plain version gives it (src/plain_dessert.tests), each
   in its layer, and every layer is there. A particle keeps its layer as it changes cells and threads.
+- The first tear's step and particle are the plain version's. A run that ends at that step gives the same
+  line, and one that ends a step sooner has nothing torn (test/first_tear.sh).
 - One straight square layer runs as the cube does, and splitting a layer changes nothing.
 - A flung or dropped jelly doesn't topple in one run and stay up in a longer or shorter one
   (slow/patience.sh).
