@@ -131,6 +131,9 @@ The arithmetic of a step is proved a stage at a time. The bookkeeping that joins
 which cell lists each particle, which addresses a cell's 27 nodes have, putting specks back, and
 clearing the sums between steps. So there's no one proof that a whole run is the plain loop's.
 
+Nor is it proved that there are enough particles for the verdict to be right. A soft layer between firm
+ones can pass every check, and yet be said to stand when more `--particles` would show it giving way.
+
 - **Scatter.** A particle's 27 shares add up to exactly its mass, and balance at its position (to
   1/512 of a cell). Both scatters add just what a plain loop would, to the nodes that they're given,
   and change no others.
@@ -148,11 +151,11 @@ clearing the sums between steps. So there's no one proof that a whole run is the
 - **Layers.** In that step, both kinds of code move a particle by its own layer's material, and leave it
   in that layer. Giving each layer the right material is only tested.
 - **Desserts.** One that's accepted has 1 to 32 layers and is at most 10,000 mm tall. No hole cuts
-  through its layer's side, and no layer stands on a point or drops through a hole. A layer whose words
-  were read is refused only if it would break one of those. Reading the words is only tested.
-- **Detail.** Given a layer's volume and the particles in each row, it's found too fine exactly when
-  the rule above says so, and no dessert is run with such a layer. The volumes, which points are in
-  the jelly, and counting them are only tested.
+  through its layer's side, and no layer stands on a point or drops through a hole. A well-written line
+  is refused only if it would break one of those, or later as too fine. Reading its words is only tested.
+- **Detail.** No dessert is run until it has passed the check for layers that are too fine. Given a
+  layer's volume and the particles in each row, that check follows the rule under "Your own dessert"
+  exactly. Giving it each layer in turn, with the right volume and counts, is only tested.
 - **Floats.** The quotients, ratios and square roots that floats guess are exact, and every call is
   within the range where that holds.
 - **Ranges.** The checks on a particle's velocity, flow and stress pass exactly the numbers that fit,
@@ -161,18 +164,25 @@ clearing the sums between steps. So there's no one proof that a whole run is the
   tear jelly that ends up pressed together. They do tear jelly under tension whose strain, not counting
   what has crept away, doubles its length along an axis of the grid. No other module can write a
   strain's fields, and package.stet lets only the speck and the vector step rebuild one from its numbers.
-- **Plate.** It stops a node that moves into it, and its friction never speeds one up or turns it back.
+- **Plate.** A node can't move down into it, and its friction never speeds one up or turns it back.
 - **Faults.** A fault that the merge or a thread reports always fails the step, and a run with a
   failed step gets no verdict.
-- **Verdict.** A jelly isn't said to stand, sag or crack if it was ever seen toppled, or if it hasn't
-  settled on the plate as NOTES.md defines that. One that stands has no tear at the end, and in the last
-  quarter of the readings it averages 88% of its height and comes within 15% of upright. One that has
-  settled on the plate, and is sound whenever it's seen, is said to stand. One that slumps averages under
-  70% of its height in that quarter, and is either mostly torn or never toppled in its readings. That a
-  jelly is looked at often enough to see a somersault is only tested.
-- **Gauge.** Given the middles of the crown and the foot and the lowest point, a reading's lengths are
-  right to within a rounding. Each torn particle that it's shown is counted. Visiting the particles,
-  finding those middles and seeing whether it's on the plate are only tested.
+- **Verdict.** These hold of the readings that are taken through a run. Height and lean there are those
+  of the jelly's top tenth, so a ledge lower down can droop without changing either. NOTES.md defines
+  "toppled" and "settled".
+  - A jelly isn't said to stand, sag or crack if it was ever seen toppled, or hasn't settled on the plate.
+  - One that stands has no tear at the end. In the last quarter of the run it averages at least 88% of
+    its height, and at some point comes within 15% of upright.
+  - One that has settled on the plate is said to stand if it was never seen torn, toppled, under 88% of
+    its height or leaning by over 15%.
+  - One that slumps averages under 70% of its height in the last quarter. Unless it's mostly torn, it
+    wasn't toppled in any of that quarter's readings.
+
+  Taking the readings, looking often enough to see a somersault, and working out whether the run was
+  long enough to settle are only tested.
+- **Readings.** Given the middles of the jelly's top and bottom tenths, and its lowest point, its height
+  and lean are right to within a rounding. Each torn particle that's visited is counted. Visiting them
+  all, finding those middles and seeing whether it's on the plate are only tested.
 - **First tear.** The vector code's look at a batch finds a tear exactly when it has one. The step that's
   kept is the one in which a thread first reports a tear, and a later one never replaces it. Given a point
   of the lattice, `up` and `out` are its true distances to the nearest mm, halves up. That every batch is
