@@ -54,3 +54,79 @@ These follow NOTES.md or README.md, or neither says, but each could mislead a co
    of the 1,100 or so that stood tore in a run four times as long.
 5. **Old Mac line ends can drop layers.** If lines end in a bare carriage return and the first layer has a
    comment, the rest of the file is taken for that comment, and one layer is run. The heading does show it.
+
+## 2027-01-07, second review, of e6f58fa
+
+The code is the same as in the review above, whose findings aren't repeated here.
+
+### What I tried
+- 420 random moulds and desserts of 6,500 to 30,000 particles, for up to 1,500 steps, on one thread and on
+  2 to 33. The outputs were the same, even for the two runs that were stopped, and none panicked. Two more
+  gave the same output under valgrind, which has no AVX-512.
+- Twelve runs at once, four threads on one core, and 256 threads. None was slowed by more than its share.
+- Every mould from 1 Pa to 1 MPa, sizes from 1 mm to 10 m, odd file names, numbers and durations, counts of
+  views, and a full disk. A dome with `--drop 10000` outlasted my 100 seconds on one thread.
+- About 30 jellies that stay up, many only just, run four times as long. None was then said to topple.
+- Bowls, pedestals and spires, and thin, soft slabs. Both bugs came from those.
+
+### Bug 1: a wide dessert that has fallen on its side is said to stand
+With `round 30 10 100` in bowl.txt, run `jelly --dessert bowl.txt --firmness 60000`. It's a shallow cone, on
+a foot that's 10 mm wide.
+
+**Right answer:** `IT TOPPLES`, or at the least "too early to tell". It has tipped off its foot by about 30
+degrees, and its rim has hit the plate, so it can't fall any further. NOTES.md's rule 6 says that I'm never
+told that a jelly stands when it toppled.
+
+**What it did:** `IT STANDS. Serve it proudly.`, with a lean of 12%. The Sway chart ends at its extreme,
+-48%, and this is the last view, just above that verdict:
+
+```text
+                                                   ...
+                                                .:++:.
+                                             .:+oo+:.
+                                          .:oOOOo+:.
+                                      ..:oO@@OOo+:.
+                                   .:+O@@@@OOoo+:.
+                               ..:oO@@@@OOOoo++:..
+                           ..:+O@@@@@OOOOoo+++:.
+                        ..+oO@@@@OOOOOooo+++::.
+                     .:+oOOOOOOOoooooo++++:::..
+                 ..:+oooooooo++++++++++::::...
+                 ........::::::::::::.......
+===========================================^=================================
+```
+
+With `--steps 40000` it comes to rest like that, and gets `IT SAGS. It stays up, but it has lost some of its
+shape.` So more steps don't mend it, and it's no better with 5,000, 10,000, 40,000 or 100,000 particles.
+Each of these ends with its rim on the plate too:
+
+| The file | Options | What it's told |
+|-|-|-|
+| `round 30 10 100` | `--firmness 30000` | sags, "It stays up" |
+| `round 60 20 200` | `--firmness 30000` | sags, "It stays up" |
+| `round 40 16 120` | `--firmness 30000 --steps 30000` | sags, "It stays up", with a lean of 42% |
+| `round 15 20 20`, then `round 40 220 220` | `--firmness 1000000 --steps 60000` | stands, at rest on its edge |
+
+These verdicts do follow NOTES.md's finer rules, of the least lean in the last quarter, and of a top that's
+"further to the side than above" the foot. But a shape this wide meets the plate before it tips that far, so
+those rules and rule 6 disagree. README.md doesn't warn of it.
+
+### Bug 2: a soft slab that has spread is said to be taller than its mould
+Run `jelly cube --width 300 --height 20 --firmness 700`.
+
+**Right answer:** a height under 100%. It's at rest under its own weight, and its last view is wider than its
+first. In a scratch build that printed them, its top and bottom rows ended 87% as far apart as they began.
+For the plain dome, that measure and `Height` both give 93%.
+
+**What it did:** `Height   106% of the mould's`, and the same with `--steps 5000`. Softer reads as taller: it's
+100% at 30,000 Pa and at 5,000, and 105% at 1,000. `cube --width 200 --height 10 --firmness 600` rests at 110%.
+
+That can hide a sag. `dome --width 300 --height 20 --firmness 400` gets a height of 90% and `IT STANDS`. It's
+78% by the measure above, and `Height` is 81% with `--particles 100000`. It isn't only slabs: the dome of
+`--firmness 30000 --nudge 3000` rests at 110%, on a smear of torn jelly, with its shape all but unchanged.
+
+NOTES.md does define height as from the lowest point, but a cook would take `Height` to be the jelly's.
+
+### For the owner to decide
+1. **Two refusals can give opposite advice.** A chocolate base, `round 1 140 140 firmness 5000000`, under
+   `round 80 140 100`, is told "Try more --particles". With 200,000, it's told to use fewer, or a softer jelly.
