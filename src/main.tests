@@ -104,6 +104,18 @@ test "a dessert that can't be run is refused, with the reason" with scenarios {
   })
 }
 
+test "a soft filling or base that the lattice would hold up is refused" with scenarios {
+  with_tool(() => {
+    reason = "this layer is too fine for the lattice, since it's soft, and would be held stiff, with fewer than 7 rows of particles between far firmer jelly above and such jelly or the plate below. Try more --particles."
+    filled = "round 48 100 100\nround 8 100 100 firmness 1\nround 48 100 100\n"
+    expect run_dessert(filled, "--firmness 30000 --steps 1 --views 0")
+      == refusal("line 2: {reason}")
+
+    base = "square 60 70 70 firmness 2000\nsquare 20 70 70 firmness 10001\n"
+    expect run_dessert(base, "--particles 392 --steps 1 --views 0") == refusal("line 1: {reason}")
+  })
+}
+
 test "a dessert can't be given a mould or a size" with scenarios {
   with_tool(() => {
     refused = run_dessert("square 100 100 100", each("dome", "cube", "--width 100", "--height 120"))
