@@ -1,3 +1,4 @@
+import random
 import ./detail { TooFine }
 import ./plain_dessert
 
@@ -121,6 +122,45 @@ test "a dessert is filled with exactly the plain version's points, each in its l
   expect Set.of(expected.map(particle => particle.layer)).size == own.layers.size
   levels = Set.of(expected.map(particle => particle.position[1]))
   expect expected.last()?.position[1] == plate.top + (2 * levels.size - 1) * one / 4
+}
+
+data PlainRow { line: Int, firmness: Int }
+
+// Tries every gap of under 7 rows, and returns the lowest line that has a soft row in one.
+fn lowest_held_line(rows: [PlainRow]) -> Int? {
+  var lines = List<Int>()
+  for first in 0..rows.size {
+    for end in first + 1..min(first + 7, rows.size) {
+      for row in rows[first..end] {
+        is_held_below = first == 0 or rows[first - 1].firmness > 5 * row.firmness
+        if is_held_below and rows[end].firmness > 5 * row.firmness { lines.push(row.line) }
+      }
+    }
+  }
+
+  lines.min()
+}
+
+test "a stack of layers is run exactly if each soft row has room to give way" (seed: u64) {
+  var rng = random.new(seed)
+  for _ in 0..20 {
+    // A row is 10 mm, and has 16 particles. A layer with no firmness has the recipe's 5000.
+    var file = "", rows = List<PlainRow>(), line = 0
+    while rows.size < 4 or (line < 8 and rng.below(4) > 0) {
+      (count, firmness) = (1 + rng.below(7), [999, 1000, 5000, 25_000, 25_001][rng.below(5)])
+      file.add("square {10 * count} 40 40")
+      file.add(if firmness == 5000 { "\n" } else { " firmness {firmness}\n" })
+      line += 1
+      rows.grow_by(count, PlainRow { line, firmness })
+    }
+
+    expect too_fine_line(file, 16 * rows.size) == lowest_held_line(rows)
+  }
+}
+
+fn too_fine_line(file: Str, particles: ParticleCount) -> Int? {
+  _ = setup_of(file, particles) catch TooFine(fine) { return fine.line }
+  none
 }
 
 test "each layer is the jelly of a mould of the whole height, at the firmest layer's step" {
