@@ -60,7 +60,8 @@ None.
   comment can be in any encoding, and a byte-order mark is skipped.
 - The line at fault for too many layers, or too great a height, is the one that goes over.
 - Of several refusals, the first of these is given: options that clash, the file, the setup, and detail
-  that's too fine.
+  that's too fine. A layer that's too fine in several ways is refused for its volume, then for an empty
+  row, and only then for being thin and soft.
 - Lengths are printed without commas, for a layer or a tear as for a mould.
 - Of several particles that tear first in the same step, the one that's named is the first that the
   mould was filled with. So it's the same one on any number of threads, though it needn't be the lowest.

@@ -101,8 +101,14 @@ Torn     0 of 20,093 particles
 
 A bad line is refused by its number. So is a layer that's too fine for the lattice: one whose particles
 would make under half or over twice its volume, or that would have an empty row with jelly above it.
-More `--particles` mends that. A hole or a ledge that's narrower than the particles' spacing isn't
-refused, and can be missed without a word.
+So is a thin, soft filling or base, which the lattice would hold stiff however soft it was. That's a layer
+with a row of particles that has a row over five times as firm above it, and another such row or the plate
+below it, with fewer than 7 rows between those two. Rows with no particles don't count. The lowest layer
+that's too fine is the one that's named, and more `--particles` mends each of these.
+
+A soft layer that only just passes is run, and can still seem firmer than it is, so try a close verdict
+with more particles. A hole or a ledge that's narrower than the particles' spacing isn't refused, and can
+be missed without a word.
 
 The firmest layer sets the step, so one firm layer slows the whole run. Thin walls need more memory:
 ten million particles in a wall half a millimeter thick took 4.6 GB.
@@ -154,8 +160,8 @@ ones can pass every check, and yet be said to stand when more `--particles` woul
   through its layer's side, and no layer stands on a point or drops through a hole. A well-written line
   is refused only if it would break one of those, or later as too fine. Reading its words is only tested.
 - **Detail.** No dessert is run until it has passed the check for layers that are too fine. Given a
-  layer's volume and the particles in each row, that check follows the rule under "Your own dessert"
-  exactly. Giving it each layer in turn, with the right volume and counts, is only tested.
+  layer's volume and each row's particles and firmness, that check follows the rules under "Your own
+  dessert" exactly. Giving it each layer in turn, with the right volume and rows, is only tested.
 - **Floats.** The quotients, ratios and square roots that floats guess are exact, and every call is
   within the range where that holds.
 - **Ranges.** The checks on a particle's velocity, flow and stress pass exactly the numbers that fit,

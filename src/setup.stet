@@ -118,7 +118,7 @@ pub fn Setup.new(recipe: Recipe) -> Setup {
   var sections = List<Section>()
   if recipe.shape is :dessert(own) {
     sections = section.cut(own, across, rows)
-    detail.check(own.layers, sections, across, gap)
+    detail.check(own.layers, firmnesses, sections, across, gap)
   }
 
   Setup { recipe, across, rows, sections, cell, step, safe_step, physics, nudge: speed }

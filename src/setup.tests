@@ -165,7 +165,7 @@ fn too_fine_line(file: Str, particles: ParticleCount) -> Int? {
 
 test "each layer is the jelly of a mould of the whole height, at the firmest layer's step" {
   layered =
-    setup_of("square 20 100 100 firmness 900\nsquare 30 100 100 firmness 40000\nsquare 50 100 100")
+    setup_of("square 70 100 100 firmness 900\nsquare 10 100 100 firmness 40000\nsquare 20 100 100")
   expect layered.safe_step == Setup.new(Recipe { ..cube, firmness: 40_000 }).safe_step
   for layer, firmness in [900, 40_000, 5000] {
     alone = Setup.new(Recipe { ..cube, firmness, step: layered.step })
