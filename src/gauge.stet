@@ -1,21 +1,24 @@
-// Measures a jelly, by following the particles that started at its top and at its bottom.
+// Measures a jelly, by following the particles that started at its top, at its bottom or in
+// an overhang.
 import parallel
+import ./fixed { one }
 import ./plate
 import ./setup { spacing }
 import ./share { Share }
 
 // Lengths are in thousandths of the jelly's height in the mould.
 pub data Reading {
-  height: Int,        // of its crown above its lowest point
-  rise: Int,          // of its crown above its foot, which is negative if it's upside down
-  sway: Int,          // of its crown past its foot, in the direction of the nudge
-  lean: Int,          // the same, in any direction
-  torn: Int,          // a count of particles
-  is_on_plate: Bool,  // leaving aside torn jelly, which a bounce can leave behind
+  height: Int,             // of its crown above its lowest point
+  rise: Int,               // of its crown above its foot, which is negative if it's upside down
+  sway: Int,               // of its crown past its foot, in the direction of the nudge
+  lean: Int,               // the same, in any direction
+  torn: Int,               // a count of particles
+  is_on_plate: Bool,       // leaving aside torn jelly, which a bounce can leave behind
+  is_overhang_down: Bool,  // the same, of just the particles that overhung in the mould
 }
 
 // The crown and the foot are the top and bottom tenths.
-data Band { is_crown: Bool = false, is_foot: Bool = false }
+data Band { is_crown: Bool = false, is_foot: Bool = false, is_overhang: Bool = false }
 
 fn Band.at(y: Int, lowest: Int, highest: Int) -> Band {
   claim if lowest <= highest {
@@ -30,7 +33,8 @@ fn Band.at(y: Int, lowest: Int, highest: Int) -> Band {
 // It has each particle's band, by rank.
 pub type Gauge { bands: List<Band>, full_height: Int where it > 0 }
 
-pub fn Gauge.new(fresh: [Share]) -> Gauge {
+// `overhangs` is asked about the position of each particle.
+pub fn Gauge.new(fresh: [Share], overhangs: fn([Int; 3]) -> Bool) -> Gauge {
   require fresh.any(share => share.size() > 0)
 
   var lowest = Int.max_value(), highest = Int.min_value()
@@ -43,7 +47,10 @@ pub fn Gauge.new(fresh: [Share]) -> Gauge {
   var bands = List.filled(fresh.sum(share => share.size()), Band {})
   for share in fresh {
     share.each_particle((rank, position, _) => {
-      bands[rank] = Band.at(position[1], lowest, highest)
+      bands[rank] = Band {
+        ..Band.at(position[1], lowest, highest),
+        is_overhang: overhangs(position),
+      }
     })
   }
 
@@ -58,6 +65,7 @@ fn Gauge.reading_of(self, found: Survey) -> Reading {
 
   // No tear is left out, and the jelly is never made out to be taller than it is.
   claim result.torn == found.torn and result.is_on_plate == found.is_on_plate
+  claim result.is_overhang_down == found.is_overhang_down
   claim @is_measure(result.height, crown[1] - found.lowest + spacing / 2)
   claim @is_measure(result.rise, crown[1] - foot[1])
 
@@ -74,6 +82,7 @@ fn Gauge.reading_of(self, found: Survey) -> Reading {
     lean: (sway * sway + aside * aside).isqrt(),
     torn: found.torn,
     is_on_plate: found.is_on_plate,
+    is_overhang_down: found.is_overhang_down,
   }
 }
 
@@ -99,6 +108,7 @@ data Survey {
   lowest: Int = Int.max_value(),
   torn: Int = 0,
   is_on_plate: Bool = false,
+  is_overhang_down: Bool = false,
 }
 
 fn survey(jelly: [Share], bands: [Band]) -> Survey {
@@ -120,22 +130,32 @@ inline fn Survey.add(edit self, band: Band, position: [Int; 3], is_torn: Bool) {
   claim @torn == old @torn + if is_torn { 1 } else { 0 }
   claim @lowest == min(old @lowest, position[1])
 
+  // An overhang is down once any untorn particle of it is within a cell of the plate.
+  claim @is_overhang_down
+    == (old @is_overhang_down
+      or (band.is_overhang and not is_torn and position[1] < plate.top + one))
+
   wide: [i128; 3] = [position[0], position[1], position[2]]
   if band.is_crown { @crown.add(wide, 1) }
   if band.is_foot { @foot.add(wide, 1) }
   @lowest = min(@lowest, position[1])
   @torn += Int(is_torn)
-  @is_on_plate |= plate.is_touched_from(position[1]) and not is_torn
+  if plate.is_touched_from(position[1]) and not is_torn {
+    @is_on_plate = true
+    @is_overhang_down |= band.is_overhang
+  }
 }
 
 fn Survey.join(edit self, more: Survey) {
   claim @torn == old @torn + more.torn and @lowest == min(old @lowest, more.lowest)
+  claim @is_overhang_down == (old @is_overhang_down or more.is_overhang_down)
 
   @crown.add(more.crown.total, more.crown.size)
   @foot.add(more.foot.total, more.foot.size)
   @lowest = min(@lowest, more.lowest)
   @torn += more.torn
   @is_on_plate |= more.is_on_plate
+  @is_overhang_down |= more.is_overhang_down
 }
 
 // This starts from the jelly's underside, since it can rest a part of a cell above or below the

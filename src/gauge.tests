@@ -1,5 +1,4 @@
 import ./dealer { deal }
-import ./fixed { one }
 import ./material { Strain }
 import ./particle { Particle }
 import ./plain
@@ -14,18 +13,27 @@ fn column(place: fn(Int) -> [Int; 3]) -> List<Share> {
   deal(particles, 3)
 }
 
+const upright = Reading {
+  height: 1000,
+  rise: 947,
+  sway: 0,
+  lean: 0,
+  torn: 0,
+  is_on_plate: true,
+  is_overhang_down: false,
+}
+
 test "it measures against the height in the mould, wherever that started" {
-  gauge = Gauge.new(column(y => [0, y + 7 * spacing, 0]))
-  expect gauge.read(column(y => [0, y, 0]))
-    == Reading { height: 1000, rise: 947, sway: 0, lean: 0, torn: 0, is_on_plate: true }
+  gauge = Gauge.new(column(y => [0, y + 7 * spacing, 0]), _ => false)
+  expect gauge.read(column(y => [0, y, 0])) == upright
   expect gauge.read(column(y => [5 * spacing, y / 2, 0]))
-    == Reading { height: 526, rise: 473, sway: 0, lean: 0, torn: 0, is_on_plate: true }
+    == Reading { ..upright, height: 526, rise: 473 }
   expect gauge.read(column(y => [-3 * y / 5, 0, 4 * y / 5]))
-    == Reading { height: 52, rise: 0, sway: -568, lean: 946, torn: 0, is_on_plate: true }
+    == Reading { ..upright, height: 52, rise: 0, sway: -568, lean: 946 }
 }
 
 test "a jelly is on the plate until it's a cell above it, and a torn crumb doesn't count" {
-  gauge = Gauge.new(column(y => [0, y, 0]))
+  gauge = Gauge.new(column(y => [0, y, 0]), _ => false)
   lift = each(0, one - 1, one, 50 * one)
   crumb = Particle {
     position: [0, plate.top, 0],
@@ -67,7 +75,13 @@ test "any jelly reads as a plain list of its particles does, on any number of th
   full = plain_height(fresh, fresh)
   (top, bottom) = (plain_center(fresh, now, true), plain_center(fresh, now, false))
   apart = [0, 1, 2].map(axis => (top[axis] - bottom[axis]) * 1000 / full)
-  expect Gauge.new(deal(fresh, 3)).read(deal(now, threads)) == Reading {
+  whole_overhangs = List
+    .filled_by(now.size, rank => rank)
+    .filter(rank => fresh[rank].position[0] > 4 * one and not now[rank].strain.is_torn)
+    .map(rank => now[rank])
+
+  gauge = Gauge.new(deal(fresh, 3), start => start[0] > 4 * one)
+  expect gauge.read(deal(now, threads)) == Reading {
     height: plain_height(fresh, now) * 1000 / full,
     rise: apart[1],
     sway: apart[0],
@@ -75,5 +89,6 @@ test "any jelly reads as a plain list of its particles does, on any number of th
     torn: now.count(particle => particle.strain.is_torn),
     is_on_plate: plain.scatter(now.filter(particle => not particle.strain.is_torn))
       .any((node, _) => node.1 <= 1),
+    is_overhang_down: plain.scatter(whole_overhangs).any((node, _) => node.1 <= 1),
   }
 }

@@ -177,6 +177,17 @@ pub fn Setup.each_particle(self, visit: fn(Particle)) {
 // Where the jelly's underside is as it's turned out.
 fn Setup.base(self) -> Int { plate.top + nearest(i128(@recipe.drop) * 1000 * one, @cell) }
 
+// Jelly in this many rows at the bottom, or in the lowest quarter, can touch the plate just by
+// bulging.
+const rows_near_plate = 4
+
+// Says whether the particle that starts at this position has no part of the foot under it, and is
+// high enough that it shouldn't ever rest on the plate.
+pub fn Setup.overhangs(self, start: [Int; 3]) -> Bool {
+  (x, y, z) = (point_of(start[0], 0), point_of(start[1], @base()), point_of(start[2], 0))
+  y / 2 >= rows_near_plate and 2 * y > @rows and @layer_at(x, 1, z) is none
+}
+
 // Where a particle's center was in the mould, in millimeters from its bottom and from its upright
 // center line.
 pub data Spot { up: Int, out: Int, layer: LayerIndex }
@@ -272,6 +283,8 @@ inline fn Setup.layer_at(self, x: Int, y: Int, z: Int) -> LayerIndex? {
 }
 
 fn placed(point: Int, origin: Int) -> Coordinate { origin + point * spacing / 2 }
+
+fn point_of(coordinate: Int, origin: Int) -> Int { (coordinate - origin) / (spacing / 2) }
 
 // Returns how many steps it takes to land and then to settle or fall over.
 pub fn Setup.steps_to_settle(self) -> Int {

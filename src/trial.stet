@@ -47,7 +47,7 @@ pub fn run(setup: Setup, steps: Int, threads: Int, watch: fn(Int, [Share])) -> O
   var simulation = Simulation.new(setup.physics, threads, add => setup.each_particle(add))
   var readings = List<Reading>(), fall: Reading? = none, fingerprint = Fingerprint.new()
   var layers = setup.recipe.firmnesses().map(_ => Tears {})
-  gauge = Gauge.new(simulation.shares)
+  gauge = Gauge.new(simulation.shares, start => setup.overhangs(start))
   for step in 0..=steps {
     invariant fall is not none or glance never returned some(_)
 

@@ -1,4 +1,12 @@
-const upright = Reading { height: 950, rise: 900, sway: 10, lean: 10, torn: 0, is_on_plate: true }
+const upright = Reading {
+  height: 950,
+  rise: 900,
+  sway: 10,
+  lean: 10,
+  torn: 0,
+  is_on_plate: true,
+  is_overhang_down: false,
+}
 
 test "each verdict" {
   expect judge(upright, 1000, true) == :stands
