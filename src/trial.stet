@@ -44,6 +44,11 @@ pub fn run(setup: Setup, steps: Int, threads: Int, watch: fn(Int, [Share])) -> O
     glance never returned some(_)
   }
 
+  // Or if the last reading has an overhang on the plate.
+  claim if succeeds and result.verdict is :stands | :sags | :cracks {
+    result.readings.last() is some(end) and not end.is_overhang_down
+  }
+
   var simulation = Simulation.new(setup.physics, threads, add => setup.each_particle(add))
   var readings = List<Reading>(), fall: Reading? = none, fingerprint = Fingerprint.new()
   var layers = setup.recipe.firmnesses().map(_ => Tears {})

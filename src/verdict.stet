@@ -50,6 +50,11 @@ pub fn decide(readings: [Reading], fall: Reading?, particles: Size, had_time: Bo
     every seen in ending { seen.is_on_plate }
   }
 
+  // Nor if an overhang ends on the plate, or touches it at any reading near the end.
+  claim if result.verdict is :stands | :sags | :cracks {
+    not end.is_overhang_down and every seen in ending { not seen.is_overhang_down }
+  }
+
   // One that stands is whole at the end. In the last quarter of the run it averages 88% of its
   // height, and comes within 15% of upright.
   claim if result.verdict == :stands {
