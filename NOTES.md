@@ -1,7 +1,9 @@
 # Notes
 
 ## Open questions
-None.
+- Should torn crumbs of an overhang count as an overhang that ends on the plate (rule 11)? For now they
+  don't, since the owner's rule names only untorn particles. So a jelly whose ledge has shed nothing but
+  torn crumbs, under 2% of it, is said to crack.
 
 ## Rules that must always hold
 1. The same setup gives me the same result, bit for bit, on any number of threads.
@@ -18,6 +20,8 @@ None.
    keeping its shape and firmness, changes neither, unless it's refused.
 10. The step that's named for the first tear is really the first. With `--steps` set to it, something is
     torn and I get the same line. With one fewer, nothing is torn.
+11. I'm never told that a jelly stands, sags or cracks when an overhang ends on the plate. README.md says
+    what an overhang is.
 
 ## Other rules that a user would notice
 - The jelly is solid, and is simulated in three dimensions.
@@ -26,15 +30,16 @@ None.
 - It's also too early to tell if the jelly got over 2% of its height lower or further over in the
   last quarter of the run than in the two before.
 - A jelly that's off the plate in any reading of the last quarter isn't said to stand, sag or crack,
-  and it's too early to tell. It's off the plate if none of its untorn particles is within a cell of it.
-  The run doesn't go on by itself until it rests.
+  or to tip or droop, and it's too early to tell. It's off the plate if none of its untorn particles is
+  within a cell of it. The run doesn't go on by itself until it rests.
 - A settled jelly is judged by its average height and its least lean in the last quarter of the run.
   So one that stands can sag in a longer run, once it has come to rest leaning. Height is that of its
   top tenth, above its lowest point.
 - The verdict is the first of these that fits. It topples if its top is below its foot, or further
   to the side than above it and by over a third of its height, unless most of it is torn. It tears if
   over 2% is torn, and slumps under 70% of its height, or does both. It cracks if any is torn. It sags
-  under 88% of its height, or with a lean of over 15%.
+  under 88% of its height, or with a lean of over 15%. One that would stand, sag or crack tips or droops
+  if an overhang is on the plate in any reading of the last quarter.
 - A jelly that's seen toppled in any of the run's 56 readings, or at any 16th step, has toppled, even if
   it rolls on to its foot again, unless it also tears or slumps. One that's toppled in any reading of
   the last quarter isn't said to slump. The height and lean that are shown are from when it was toppled.

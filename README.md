@@ -55,6 +55,14 @@ is where that particle's center was in the mould, before it was turned out. `up`
 and `out` is the straight distance from the upright center line, for a square too. Both are measured in
 the mould's stated size, to the nearest mm. If several particles tore in that step, it names one of them.
 
+A wide jelly can fall on its rim without leaning far, and a ledge can droop while the top stays put. So in
+place of stands, sags or cracks, it says `IT TIPS OR DROOPS` if an untorn particle of an overhang is within
+a cell of the plate in any reading of the run's last quarter. A cell is two rows of particles. A particle
+overhangs if, in the mould, it's above the fourth row, its center is more than a quarter of the way up, and
+the bottom row has no particle directly under it. That goes for moulds and desserts alike. An earlier touch
+doesn't count, and nor do torn crumbs or a lower ledge. A flat shape with few rows may need more
+`--particles` before its rim is above the fourth.
+
 The moulds are `dome`, `ring`, `cube`, `tiers`, `tower` and `mushroom`, and `--width` and `--height`
 resize them. Firmness is Young's modulus in pascals. `--help` lists the rest, such as `--particles`,
 `--steps` and `--threads`. The exit code is 0 for any verdict, 2 for a setup that can't be run, and 3
@@ -174,21 +182,24 @@ ones can pass every check, and yet be said to stand when more `--particles` woul
 - **Faults.** A fault that the merge or a thread reports always fails the step, and a run with a
   failed step gets no verdict.
 - **Verdict.** These hold of the readings that are taken through a run. Height and lean there are those
-  of the jelly's top tenth, so a ledge lower down can droop without changing either. NOTES.md defines
-  "toppled" and "settled".
+  of the jelly's top tenth. NOTES.md defines "toppled" and "settled".
   - A jelly isn't said to stand, sag or crack if it was ever seen toppled, or hasn't settled on the plate.
+  - Nor is it if a reading in the last quarter of the run, or at its end, has an overhang on the plate.
+  - One that tips or droops has such a reading. It has settled on the plate, was never seen toppled,
+    averages at least 70% of its height in the last quarter, and ends at most 2% torn.
   - One that stands has no tear at the end. In the last quarter of the run it averages at least 88% of
     its height, and at some point comes within 15% of upright.
   - One that has settled on the plate is said to stand if it was never seen torn, toppled, under 88% of
-    its height or leaning by over 15%.
+    its height or leaning by over 15%, and has no overhang on the plate in the last quarter.
   - One that slumps averages under 70% of its height in the last quarter. Unless it's mostly torn, it
     wasn't toppled in any of that quarter's readings.
 
   Taking the readings, looking often enough to see a somersault, and working out whether the run was
   long enough to settle are only tested.
 - **Readings.** Given the middles of the jelly's top and bottom tenths, and its lowest point, its height
-  and lean are right to within a rounding. Each torn particle that's visited is counted. Visiting them
-  all, finding those middles and seeing whether it's on the plate are only tested.
+  and lean are right to within a rounding. Each torn particle that's visited is counted, and an overhang
+  is down exactly if an untorn particle of it that's visited is within a cell of the plate. Visiting them
+  all, finding those middles, which particles overhang and whether the jelly is on the plate are only tested.
 - **First tear.** The vector code's look at a batch finds a tear exactly when it has one. The step that's
   kept is the one in which a thread first reports a tear, and a later one never replaces it. Given a point
   of the lattice, `up` and `out` are its true distances to the nearest mm, halves up. That every batch is

@@ -5,6 +5,7 @@ pub table Verdict | headline: Str {
   stands          | "IT STANDS. Serve it proudly."
   sags            | "IT SAGS. It stays up, but it has lost some of its shape."
   cracks          | "IT CRACKS. It stays up, but it has started to tear."
+  droops          | "IT TIPS OR DROOPS. An overhang comes down to the plate."
   slumps          | "IT SLUMPS. It can't carry its own weight."
   tears           | "IT TEARS. Make it firmer, or turn it out more gently."
   collapses       | "IT SLUMPS AND TEARS. Serve it in a bowl, and call it a trifle."
@@ -55,6 +56,18 @@ pub fn decide(readings: [Reading], fall: Reading?, particles: Size, had_time: Bo
     not end.is_overhang_down and every seen in ending { not seen.is_overhang_down }
   }
 
+  // It's said to tip or droop only if one does, and only if it would otherwise have stayed up.
+  claim if result.verdict == :droops {
+    (any seen in ending { seen.is_overhang_down })
+      and (every seen in ending { seen.is_on_plate })
+      and (every seen in readings { not has_toppled(seen, particles) })
+      and fall is none
+      and had_time
+      and has_settled(readings)
+      and ending.sum(seen => seen.height) >= 700 * ending.size
+      and 50 * end.torn <= particles
+  }
+
   // One that stands is whole at the end. In the last quarter of the run it averages 88% of its
   // height, and comes within 15% of upright.
   claim if result.verdict == :stands {
@@ -78,7 +91,7 @@ pub fn decide(readings: [Reading], fall: Reading?, particles: Size, had_time: Bo
       and every seen in readings {
         seen.torn == 0 and seen.height >= 880 and seen.rise >= 0 and seen.lean <= 150
       }
-      and every seen in ending { seen.is_on_plate } {
+      and every seen in ending { seen.is_on_plate and not seen.is_overhang_down } {
     result.verdict == :stands
   }
 
@@ -88,7 +101,7 @@ pub fn decide(readings: [Reading], fall: Reading?, particles: Size, had_time: Bo
 
   tipped: Reading? = match verdict {
     // A jelly that rolls right over can end up on its foot again.
-    :stands | :sags | :cracks | :undecided =>
+    :stands | :sags | :cracks | :droops | :undecided =>
       readings.first_where(seen => has_toppled(seen, particles)) else fall
     // One that's still rolling is low on average, whether or not it has kept its shape.
     :slumps | :collapses => last_quarter(readings)
@@ -100,10 +113,15 @@ pub fn decide(readings: [Reading], fall: Reading?, particles: Size, had_time: Bo
     return Ruling { verdict: :topples, pose: Reading { ..fallen, torn: pose.torn } }
   }
 
-  // One that's in flight keeps its shape, which can pass for having settled.
-  is_bouncing = last_quarter(readings).any(seen => not seen.is_on_plate)
-  if verdict is :stands | :sags | :cracks and is_bouncing {
-    return Ruling { verdict: :undecided, pose }
+  if verdict is :stands | :sags | :cracks {
+    later = last_quarter(readings)
+
+    // One that's in flight keeps its shape, which can pass for having settled.
+    if later.any(seen => not seen.is_on_plate) { return Ruling { verdict: :undecided, pose } }
+
+    // A wide one meets the plate before it leans far, and a ledge is in neither its top nor its
+    // foot.
+    if later.any(seen => seen.is_overhang_down) { return Ruling { verdict: :droops, pose } }
   }
 
   Ruling { verdict, pose }

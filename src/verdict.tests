@@ -86,3 +86,32 @@ test "a jelly that's off the plate in the last quarter of the run hasn't settled
 test "too few readings never say that it stands" {
   expect decide(List.filled(each(1..4), upright), none, 1000, true).verdict == :undecided
 }
+
+test "an overhang on the plate counts in the last quarter of the run, and not before" {
+  moment = each(0..16)
+  (pose, otherwise) = each(
+    (upright, Verdict.stands),
+    (Reading { ..upright, lean: 200 }, Verdict.sags),
+    (Reading { ..upright, torn: 20 }, Verdict.cracks),
+  )
+
+  readings = List.filled_by(16, i => Reading { ..pose, is_overhang_down: i == moment })
+  expect decide(readings, none, 1000, true).verdict == if moment < 12 { otherwise } else { :droops }
+}
+
+test "an overhang on the plate changes no other verdict" {
+  down = Reading { ..upright, is_overhang_down: true }
+  (pose, verdict) = each(
+    (Reading { ..down, height: 699 }, Verdict.slumps),
+    (Reading { ..down, torn: 21 }, Verdict.tears),
+    (Reading { ..down, height: 699, torn: 21 }, Verdict.collapses),
+    (Reading { ..down, rise: -1 }, Verdict.topples),
+  )
+
+  expect decide(List.filled(16, pose), none, 1000, true).verdict == verdict
+  expect decide(List.filled(16, down), none, 1000, false).verdict == :undecided
+  expect decide(List.filled(16, down), Reading { ..down, rise: -1 }, 1000, true).verdict == :topples
+
+  in_flight = Reading { ..upright, is_on_plate: false }
+  expect decide(List.filled(15, down) + [in_flight], none, 1000, true).verdict == :undecided
+}
