@@ -1,3 +1,4 @@
+import random
 import ./dealer { deal }
 import ./material { Strain }
 import ./particle { Particle }
@@ -56,9 +57,12 @@ fn plain_center(fresh: [Particle], now: [Particle], is_top: Bool) -> List<Int> {
 }
 
 fn plain_height(fresh: [Particle], now: [Particle]) -> Int {
-  plain_center(fresh, now, true)[1]
-    - now.map(particle => Int(particle.position[1])).sorted()[0]
-    + one / 4
+  start = fresh.map(particle => Int(particle.position[1])).sorted()[0]
+  bottom_row =
+    List.filled_by(fresh.size, rank => rank).filter(rank => fresh[rank].position[1] == start)
+  average = bottom_row.sum(rank => Int(now[rank].position[1])) / bottom_row.size
+  lowest = now.map(particle => Int(particle.position[1])).sorted()[0]
+  max(plain_center(fresh, now, true)[1] - min(average, lowest + one) + one / 4, 0)
 }
 
 type ThreadCount = Int where 1 <= it <= 50
@@ -67,7 +71,13 @@ test "any jelly reads as a plain list of its particles does, on any number of th
   seed: u64,
   threads: ThreadCount,
 ) {
-  fresh = plain.cloud(seed, 40, 5, 0)
+  // Rounding the heights puts several particles in each row.
+  row_height = each(1, 2 * one)
+  fresh = plain.cloud(seed, 40, 5, 0).map(particle => {
+    [x, y, z] = particle.position
+    Particle { ..particle, position: [x, y - y.floor_mod(row_height), z] }
+  })
+
   now = plain.cloud(seed +% 1, 40, 9, 1).map(particle => {
     Particle { ..particle, strain: Strain.of_numbers([0, 0, 0, 0, 0, 0, 0, particle.velocity[0]]) }
   })
@@ -91,4 +101,30 @@ test "any jelly reads as a plain list of its particles does, on any number of th
       .any((node, _) => node.1 <= 1),
     is_overhang_down: plain.scatter(whole_overhangs).any((node, _) => node.1 <= 1),
   }
+}
+
+// Five rows of eight, from which `lift` makes each particle's height, given its row and its column.
+fn slab(lift: fn(Int, Int) -> Int) -> List<Share> {
+  particles =
+    List.filled_by(40, n => Particle { position: [n % 8 * spacing, lift(n / 8, n % 8), 0] })
+  deal(particles, 3)
+}
+
+test "a slab whose rows have closed up is lower, however uneven its underside is" (seed: u64) {
+  gauge = Gauge.new(slab((row, _) => row * spacing), _ => false)
+  var rng = random.new(seed)
+  (apart, dent, sunk_row) = (rng.below(spacing), rng.below(one), 1 + rng.below(3))
+
+  // One side of the bottom row is down by as much as the other is up, and the rim of a higher row
+  // has rolled down past them.
+  uneven = slab((row, column) => match (row, column) {
+    (0, 0) | (0, 1) => plate.top - dent / 2
+    (0, 6) | (0, 7) => plate.top + dent / 2
+    (_, 0) if row == sunk_row => plate.top - dent
+    else => plate.top + row * apart
+  })
+
+  even = slab((row, _) => plate.top + row * apart)
+  expect gauge.read(uneven).height == gauge.read(even).height
+  expect gauge.read(even).height < 1000
 }
