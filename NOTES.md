@@ -33,8 +33,7 @@
   or to tip or droop, and it's too early to tell. It's off the plate if none of its untorn particles is
   within a cell of it. The run doesn't go on by itself until it rests.
 - A settled jelly is judged by its average height and its least lean in the last quarter of the run.
-  So one that stands can sag in a longer run, once it has come to rest leaning. Height is that of its
-  top tenth, above its lowest point.
+  So one that stands can sag in a longer run, once it has come to rest leaning.
 - The verdict is the first of these that fits. It topples if its top is below its foot, or further
   to the side than above it and by over a third of its height, unless most of it is torn. It tears if
   over 2% is torn, and slumps under 70% of its height, or does both. It cracks if any is torn. It sags

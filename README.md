@@ -35,7 +35,7 @@ At 1.781 s
                        :+oOO@@@@@@@@@@@@@@@@@@@@@@@OOo+.
 =====================================^=======================================
 
-Bounce   ██▆▂▁▂▂▃▂▂▁▁▂▃▂▂▁▁▂▂▂▁▁▁▂▂▂▂▁▁▂▂▂▁▁▁▂▂▂▁▁▁▂▂▂▂▁▁▂▂▂▁▁▁▂▂ 69% to 100%
+Bounce   ██▆▂▁▂▂▃▂▂▁▁▂▃▂▂▁▁▂▂▂▁▁▁▂▂▂▂▁▁▂▂▂▁▁▁▂▂▂▁▁▁▂▂▂▁▁▁▂▂▂▁▁▁▂▂ 69% to 100%
 Sway     ▁▁▁▂▃▅▆███▇▆▅▅▅▄▅▅▆▇▇███▇▇▆▆▅▅▆▆▇▇▇▇█▇▇▇▆▆▆▆▆▆▆▇▇██▇▇▇▆▆ 0% to 17%
 
 Height   73% of the mould's
@@ -48,6 +48,11 @@ Bits     079460e98f34f4c9
 IT CRACKS. It stays up, but it has started to tear.
 ```
 
+`Height`, `Bounce` and the verdict all measure the jelly's top tenth from its underside. That goes by the
+average height of the particles that started in the bottom row, or by one cell above the lowest particle if
+that's lower, as it is once the jelly has tipped. A cell is two rows of particles. Height starts at 100% and
+is never under 0%. It can pass 100% if the jelly is stretched, or sits on a smear of its own torn foot.
+
 `First` says when and where it first tore, so you can tell the landing from a later lean, and which part
 to change. It comes with any verdict if anything is torn, but not if the run is stopped. Steps count
 from 1, and the time is the end of that step, so `--steps 211` ends this run just as it tears. The place
@@ -57,11 +62,10 @@ the mould's stated size, to the nearest mm. If several particles tore in that st
 
 A wide jelly can fall on its rim without leaning far, and a ledge can droop while the top stays put. So in
 place of stands, sags or cracks, it says `IT TIPS OR DROOPS` if an untorn particle of an overhang is within
-a cell of the plate in any reading of the run's last quarter. A cell is two rows of particles. A particle
-overhangs if, in the mould, it's above the fourth row, its center is more than a quarter of the way up, and
-the bottom row has no particle directly under it. That goes for moulds and desserts alike. An earlier touch
-doesn't count, and nor do torn crumbs or a lower ledge. A flat shape with few rows may need more
-`--particles` before its rim is above the fourth.
+a cell of the plate in any reading of the run's last quarter. A particle overhangs if, in the mould, it's
+above the fourth row, its center is more than a quarter of the way up, and the bottom row has no particle
+directly under it. That goes for moulds and desserts alike. An earlier touch doesn't count, and nor do torn
+crumbs or a lower ledge. A flat shape may need more `--particles` before its rim is above the fourth row.
 
 The moulds are `dome`, `ring`, `cube`, `tiers`, `tower` and `mushroom`, and `--width` and `--height`
 resize them. Firmness is Young's modulus in pascals. `--help` lists the rest, such as `--particles`,
@@ -196,10 +200,11 @@ ones can pass every check, and yet be said to stand when more `--particles` woul
 
   Taking the readings, looking often enough to see a somersault, and working out whether the run was
   long enough to settle are only tested.
-- **Readings.** Given the middles of the jelly's top and bottom tenths, and its lowest point, its height
-  and lean are right to within a rounding. Each torn particle that's visited is counted, and an overhang
-  is down exactly if an untorn particle of it that's visited is within a cell of the plate. Visiting them
-  all, finding those middles, which particles overhang and whether the jelly is on the plate are only tested.
+- **Readings.** Given the middles of the jelly's top and bottom tenths and of its bottom row, and its lowest
+  point, its height and lean are right to within a rounding, and neither is under 0. Each torn particle
+  that's visited is counted, and an overhang is down exactly if an untorn particle of it that's visited is
+  within a cell of the plate. Visiting them all, finding those middles, which particles overhang and
+  whether the jelly is on the plate are only tested.
 - **First tear.** The vector code's look at a batch finds a tear exactly when it has one. The step that's
   kept is the one in which a thread first reports a tear, and a later one never replaces it. Given a point
   of the lattice, `up` and `out` are its true distances to the nearest mm, halves up. That every batch is

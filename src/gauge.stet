@@ -8,7 +8,7 @@ import ./share { Share }
 
 // Lengths are in thousandths of the jelly's height in the mould.
 pub data Reading {
-  height: Int,             // of its crown above its lowest point
+  height: Int,             // of its crown above its underside
   rise: Int,               // of its crown above its foot, which is negative if it's upside down
   sway: Int,               // of its crown past its foot, in the direction of the nudge
   lean: Int,               // the same, in any direction
@@ -18,16 +18,22 @@ pub data Reading {
 }
 
 // The crown and the foot are the top and bottom tenths.
-data Band { is_crown: Bool = false, is_foot: Bool = false, is_overhang: Bool = false }
+data Band {
+  is_crown: Bool = false,
+  is_foot: Bool = false,
+  is_bottom_row: Bool = false,
+  is_overhang: Bool = false,
+}
 
 fn Band.at(y: Int, lowest: Int, highest: Int) -> Band {
   claim if lowest <= highest {
     result.is_crown == (10 * (highest - y) <= highest - lowest)
       and result.is_foot == (10 * (y - lowest) <= highest - lowest)
+      and result.is_bottom_row == (y == lowest)
   }
 
   tenth = (highest - lowest) / 10
-  Band { is_crown: y >= highest - tenth, is_foot: y <= lowest + tenth }
+  Band { is_crown: y >= highest - tenth, is_foot: y <= lowest + tenth, is_bottom_row: y == lowest }
 }
 
 // It has each particle's band, by rank.
@@ -62,11 +68,12 @@ pub fn Gauge.read(self, jelly: [Share]) -> Reading { @reading_of(survey(jelly, @
 fn Gauge.reading_of(self, found: Survey) -> Reading {
   spec crown = found.crown.center()
   spec foot = found.foot.center()
+  spec base = min(found.bottom_row.center()[1], found.lowest + one)
 
-  // No tear is left out, and the jelly is never made out to be taller than it is.
+  // No tear is left out, and no length is rounded away from 0.
   claim result.torn == found.torn and result.is_on_plate == found.is_on_plate
   claim result.is_overhang_down == found.is_overhang_down
-  claim @is_measure(result.height, crown[1] - found.lowest + spacing / 2)
+  claim @is_measure(result.height, max(crown[1] - base + spacing / 2, 0)) and result.height >= 0
   claim @is_measure(result.rise, crown[1] - foot[1])
 
   // A lean in any direction counts in full, to within a rounding.
@@ -105,6 +112,7 @@ spec fn is_length(length: Int, x: Int, z: Int) -> Bool {
 data Survey {
   crown: Crowd = Crowd {},
   foot: Crowd = Crowd {},
+  bottom_row: Crowd = Crowd {},
   lowest: Int = Int.max_value(),
   torn: Int = 0,
   is_on_plate: Bool = false,
@@ -138,6 +146,7 @@ inline fn Survey.add(edit self, band: Band, position: [Int; 3], is_torn: Bool) {
   wide: [i128; 3] = [position[0], position[1], position[2]]
   if band.is_crown { @crown.add(wide, 1) }
   if band.is_foot { @foot.add(wide, 1) }
+  if band.is_bottom_row { @bottom_row.add(wide, 1) }
   @lowest = min(@lowest, position[1])
   @torn += Int(is_torn)
   if plate.is_touched_from(position[1]) and not is_torn {
@@ -152,6 +161,7 @@ fn Survey.join(edit self, more: Survey) {
 
   @crown.add(more.crown.total, more.crown.size)
   @foot.add(more.foot.total, more.foot.size)
+  @bottom_row.add(more.bottom_row.total, more.bottom_row.size)
   @lowest = min(@lowest, more.lowest)
   @torn += more.torn
   @is_on_plate |= more.is_on_plate
@@ -159,8 +169,12 @@ fn Survey.join(edit self, more: Survey) {
 }
 
 // This starts from the jelly's underside, since it can rest a part of a cell above or below the
-// plate.
-fn Survey.height(self) -> Int { @crown.center()[1] - (@lowest - spacing / 2) }
+// plate. That's its bottom row, because a spreading rim sinks up to a cell below the rest. But once
+// the jelly has tipped, its bottom row is in the air, and it's a cell above its lowest particle.
+fn Survey.height(self) -> Int {
+  base = min(@bottom_row.center()[1], @lowest + one)
+  max(@crown.center()[1] - (base - spacing / 2), 0)
+}
 
 // Some particles, and the sum of their positions.
 data Crowd { total: [i128; 3] = [0; 3], size: Int = 0 }

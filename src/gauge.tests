@@ -128,3 +128,11 @@ test "a slab whose rows have closed up is lower, however uneven its underside is
   expect gauge.read(uneven).height == gauge.read(even).height
   expect gauge.read(even).height < 1000
 }
+
+test "a jelly that's upside down is measured from a cell above its lowest particle, down to 0" {
+  gauge = Gauge.new(column(y => [0, y, 0]), _ => false)
+  expect gauge.read(column(y => [0, 10 * spacing - y, 0])).height == 0
+
+  // Only its foot is in the air.
+  expect gauge.read(column(y => [0, if y < spacing { 50 * spacing } else { y }, 0])).height == 684
+}

@@ -14,13 +14,13 @@ while read -r expected arguments; do
     [ "$actual" = "$expected" ] || { echo "$arguments has changed"; cat out; exit 1; }
   done
 done <<TRIALS
-1841872515 cube --particles 64
-3692060608 dome --particles 900 -f 1000
-2208976104 mushroom --particles 1500 -f 1000
-2682639718 ring --particles 1200 --drop 400
-1238065529 tower --particles 700
-1527745783 tiers --particles 1000 --nudge 5000 --drop 1000
-3535262923 dome --particles 1000 --step 3ms
+1572158646 cube --particles 64
+3422678476 dome --particles 900 -f 1000
+586846369 mushroom --particles 1500 -f 1000
+2081034181 ring --particles 1200 --drop 400
+3996842921 tower --particles 700
+1294895926 tiers --particles 1000 --nudge 5000 --drop 1000
+3604229352 dome --particles 1000 --step 3ms
 2938046752 cube --particles 1000 --step 7ms
 841389946 cube --particles 500 --step 3ms --drop 5000
 127912751 cube --particles 500 -f 1 --step 5ms --drop 300

@@ -42,10 +42,10 @@ At 1.460 s
                       O@@@@o@@@@+@@@@+@@@@oO@@@@+@@@@:.
 ====================================^========================================
 
-Bounce   ██▅▂▁▂▄▅▅▃▂▂▃▄▄▄▃▂▂▃▃▃▃▃▂▂▃▃▃▃▃▃▃▃▃▃▃▃▃▃▃▃▃▃▃▃▃▃▃▃▃▃▃▃▃▃ 82% to 100%
+Bounce   ██▅▂▁▂▄▅▄▃▂▁▂▃▄▄▃▂▂▃▃▄▃▃▂▂▃▃▃▃▃▂▂▃▃▃▃▃▃▃▃▃▃▃▃▃▃▃▃▃▃▃▃▃▃▃ 81% to 100%
 Sway     ▁▁▂▄▅▇██████▇▆▅▄▃▂▂▁▁▁▁▂▃▃▄▅▆▆▇▇▇▇▆▆▅▅▄▃▃▂▂▂▂▂▃▃▃▄▄▅▅▆▆▆ 0% to 12%
 
-Height   87% of the mould's
+Height   86% of the mould's
 Lean     2% of the mould's height
 Torn     0 of 216 particles
          layer 1: 0 of 216
@@ -62,10 +62,10 @@ Layer 1: 90 mm, 40,000 Pa, 398 ml
 Layer 2: 90 mm, 8,000 Pa, 299 ml
 468 particles, 1,864 steps of 1,045 us
 
-Bounce   █▆▁▅█▆▁▄▇▆▂▃▇▆▃▃▆▆▃▄▆▆▄▃▆▆▄▃▅▆▄▃▅▆▅▄▅▆▅▄▅▆▅▄▄▅▅▄▄▅▅▄▄▅▅▄ 92% to 100%
+Bounce   █▆▁▅█▅▁▃▆▅▁▂▆▅▂▃▆▆▃▃▆▆▄▄▆▆▄▄▅▆▄▄▅▆▅▄▅▆▅▄▄▅▄▃▄▅▄▃▄▅▄▄▄▅▅▄ 91% to 100%
 Sway     ▁▂▃▄▆▇▇███████▇▇▇▆▅▄▄▃▂▂▁▁▁▁▁▁▁▁▁▂▂▃▃▄▄▅▅▆▆▆▆▇▇▇▇▆▆▆▅▅▅▄ -2% to 17%
 
-Height   96% of the mould's
+Height   95% of the mould's
 Lean     7% of the mould's height
 Torn     0 of 468 particles
          layer 1: 0 of 280
@@ -83,10 +83,10 @@ Layer 1: 90 mm, 8,000 Pa, 398 ml
 Layer 2: 90 mm, 40,000 Pa, 299 ml
 468 particles, 1,864 steps of 1,045 us
 
-Bounce   ███▇▇███▇▇▇▆▆▅▄▃▁▁▁▁▁▁▁▁▁▁▁▁▁▁▁▁▁▁▁▁▁▁▁▁▁▁▁▁▁▁▁▁▁▁▁▁▁▁▁▁ 21% to 100%
+Bounce   ███▇████▇▇▇▆▆▅▄▃▁▁▁▁▁▁▁▁▁▁▁▁▁▁▁▁▁▁▁▁▁▁▁▁▁▁▁▁▁▁▁▁▁▁▁▁▁▁▁▁ 8% to 100%
 Sway     ▁▁▁▁▁▂▂▃▃▃▄▅▆▆▇█████████████████████████████████████████ 0% to 92%
 
-Height   24% of the mould's
+Height   11% of the mould's
 Lean     90% of the mould's height
 Torn     7 of 468 particles
          layer 1: 7 of 280
@@ -106,10 +106,10 @@ Layer 2: 40 mm, 5,000 Pa, 324 ml
 Layer 3: 40 mm, 2,000 Pa, 67 ml
 388 particles, 892 steps of 1,791 us
 
-Bounce   █▆▁▂▇▇▃▂▄▆▅▃▃▅▅▄▄▄▄▄▄▄▄▄▄▄▄▄▄▄▄▄▄▄▄▄▄▄▄▄▄▄▄▄▄▄▄▄▄▄▄▄▄▄▄▄ 91% to 100%
+Bounce   █▆▁▁▇▇▄▂▄▆▅▃▃▅▅▄▄▄▄▄▄▄▄▄▄▄▄▄▄▄▄▄▄▄▄▄▄▄▄▄▄▄▄▄▄▄▄▄▄▄▄▄▄▄▄▄ 90% to 100%
 Sway     ▄▅▇██▅▂▁▁▂▄▅▆▇▆▅▄▃▂▂▃▄▅▅▅▅▄▄▃▃▃▄▄▅▅▅▄▄▄▄▄▄▄▄▄▄▄▄▄▄▄▄▄▄▄▄ -4% to 6%
 
-Height   95% of the mould's
+Height   94% of the mould's
 Lean     0% of the mould's height
 Torn     0 of 388 particles
          layer 1: 0 of 260

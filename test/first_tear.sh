@@ -33,10 +33,10 @@ expect cube --firmness 3000 --particles 343 <<'END'
 Mould: cube, 100 mm wide and 100 mm tall. Firmness: 3,000 Pa
 343 particles, 595 steps of 2,457 us
 
-Bounce   ██▆▃▁▁▁▂▃▃▂▁▁▂▂▂▂▂▁▁▂▂▂▂▂▁▂▂▂▂▂▂▂▂▂▂▂▂▂▂▂▂▂▂▂▂▂▂▂▂▂▂▂▂▂▂ 71% to 100%
+Bounce   ██▆▃▁▁▁▂▃▂▂▁▁▁▂▂▂▁▁▁▂▂▂▂▁▁▁▂▂▂▂▁▁▁▂▂▂▂▁▁▁▂▂▂▁▁▁▁▁▂▁▁▁▁▁▁ 70% to 100%
 Sway     ▁▁▂▃▄▆▇██████▇▆▆▅▅▄▄▄▄▅▅▆▆▇▇█████▇▇▆▆▅▅▅▅▅▅▆▆▆▇▇▇▇▇▇▇▇▇▆ 0% to 14%
 
-Height   76% of the mould's
+Height   74% of the mould's
 Lean     9% of the mould's height
 Torn     8 of 343 particles
 First    tear in step 54, at 0.132 s, 21 mm up and 29 mm out
@@ -50,10 +50,10 @@ expect cube --firmness 3000 --particles 343 --steps 53 <<'END'
 Mould: cube, 100 mm wide and 100 mm tall. Firmness: 3,000 Pa
 343 particles, 53 steps of 2,457 us
 
-Bounce   ████████████████▇▇▇▇▇▆▆▆▆▅▅▅▄▄▄▄▃▃▃▃▂▂▂▂▂▁▁▁▁▁▁▁▁▁▁▁▁▁ 71% to 100%
+Bounce   ████████████████▇▇▇▇▇▆▆▆▆▅▅▅▄▄▄▄▃▃▃▃▂▂▂▂▂▁▁▁▁▁▁▁▁▁▁▁▁▁ 70% to 100%
 Sway     ▁▁▁▁▁▁▁▁▁▁▁▁▁▁▁▂▂▂▂▂▂▂▃▃▃▃▃▃▄▄▄▄▄▅▅▅▅▅▅▆▆▆▆▆▇▇▇▇▇█████ 0% to 9%
 
-Height   71% of the mould's
+Height   70% of the mould's
 Lean     9% of the mould's height
 Torn     0 of 343 particles
 Grid     at most 12 blocks, with exactly the particles' mass in every step
@@ -66,10 +66,10 @@ expect cube --firmness 3000 --particles 343 --steps 54 <<'END'
 Mould: cube, 100 mm wide and 100 mm tall. Firmness: 3,000 Pa
 343 particles, 54 steps of 2,457 us
 
-Bounce   ████████████████▇▇▇▇▇▆▆▆▆▅▅▅▄▄▄▄▃▃▃▃▂▂▂▂▂▁▁▁▁▁▁▁▁▁▁▁▁▁▁ 71% to 100%
+Bounce   ████████████████▇▇▇▇▇▆▆▆▆▅▅▅▄▄▄▄▃▃▃▃▂▂▂▂▂▁▁▁▁▁▁▁▁▁▁▁▁▁▁ 70% to 100%
 Sway     ▁▁▁▁▁▁▁▁▁▁▁▁▁▁▁▂▂▂▂▂▂▂▃▃▃▃▃▃▄▄▄▄▄▄▅▅▅▅▅▆▆▆▆▆▇▇▇▇▇██████ 0% to 10%
 
-Height   71% of the mould's
+Height   70% of the mould's
 Lean     10% of the mould's height
 Torn     1 of 343 particles
 First    tear in step 54, at 0.132 s, 21 mm up and 29 mm out
@@ -85,7 +85,7 @@ Layer 1: 40 mm, 12,000 Pa, 347 ml
 Layer 2: 90 mm, 1,200 Pa, 144 ml
 392 particles, 1,193 steps of 1,392 us
 
-Bounce   ██▄▁▁▂▂▂▁▁▁▂▂▂▁▁▁▂▂▁▁▁▁▁▁▁▁▁▁▁▁▁▁▁▁▁▁▁▁▁▁▁▁▁▁▁▁▁▁▁▁▁▁▁▁▁ 76% to 100%
+Bounce   ██▄▁▁▂▂▂▁▁▁▂▂▂▁▁▁▂▂▁▁▁▁▁▁▁▁▁▁▁▁▁▁▁▁▁▁▁▁▁▁▁▁▁▁▁▁▁▁▁▁▁▁▁▁▁ 75% to 100%
 Sway     ▁▁▂▃▄▅▆▅▅▅▅▅▅▆▆▆▆▆▆▆▆▆▇▇▇▇▇▇▇▇▇▇▇▇▇▇▇███████████████████ 0% to 21%
 
 Height   76% of the mould's
@@ -104,10 +104,10 @@ expect tiers --width 150 --height 170 --firmness 3000 --particles 300 <<'END'
 Mould: tiers, 150 mm wide and 170 mm tall. Firmness: 3,000 Pa
 318 particles, 778 steps of 2,436 us
 
-Bounce   ██▆▂▁▁▂▃▂▂▁▁▁▂▂▂▂▁▂▂▂▂▂▁▁▂▂▂▂▂▂▂▂▂▂▂▂▂▂▂▂▂▂▂▂▂▂▂▂▂▂▂▂▂▂▂ 71% to 100%
+Bounce   ██▆▂▁▁▂▂▂▂▁▁▁▂▂▂▁▁▁▂▂▂▂▁▁▂▂▂▂▁▁▂▂▂▂▂▂▂▂▂▂▂▁▂▂▂▂▂▂▂▂▂▂▂▂▂ 69% to 100%
 Sway     ▁▁▂▃▄▅▇█████▇▇▆▆▆▅▆▆▆▇▇▇████▇▇▇▇▆▆▆▆▆▇▇▇▇▇▇▇▇▇▇▇▇▇▇▇▇▇▇▇ 0% to 14%
 
-Height   75% of the mould's
+Height   73% of the mould's
 Lean     11% of the mould's height
 Torn     4 of 318 particles
 First    tear in step 65, at 0.158 s, 26 mm up and 0 mm out
@@ -121,10 +121,10 @@ expect mushroom --width 100 --height 130 --firmness 9000 --particles 300 <<'END'
 Mould: mushroom, 100 mm wide and 130 mm tall. Firmness: 9,000 Pa
 307 particles, 1,073 steps of 1,547 us
 
-Bounce   ██▇▆▆▇▇▇▇▆▅▅▄▃▂▁▁▁▁▁▁▁▁▁▁▁▁▁▁▁▁▁▁▁▁▁▁▁▁▁▁▁▁▁▁▁▁▁▁▁▁▁▁▁▁▁ 36% to 100%
+Bounce   ██▇▇▇▇▇▇▇▆▆▅▄▃▂▁▁▁▁▁▁▁▁▁▁▁▁▁▁▁▁▁▁▁▁▁▁▁▁▁▁▁▁▁▁▁▁▁▁▁▁▁▁▁▁▁ 15% to 100%
 Sway     ▁▁▁▁▁▂▂▃▃▄▅▆▇▇██████████████████████████████████████████ 0% to 86%
 
-Height   41% of the mould's
+Height   20% of the mould's
 Lean     84% of the mould's height
 Torn     1 of 307 particles
 First    tear in step 378, at 0.584 s, 89 mm up and 33 mm out
