@@ -8,6 +8,7 @@ import ./share { Share }
 
 // Lengths are in thousandths of the jelly's height in the mould.
 pub data Reading {
+  step: Int,               // that it was taken after, or 0 at the start
   height: Int,             // of its crown above its underside
   rise: Int,               // of its crown above its foot, which is negative if it's upside down
   sway: Int,               // of its crown past its foot, in the direction of the nudge
@@ -63,9 +64,11 @@ pub fn Gauge.new(fresh: [Share], overhangs: fn([Int; 3]) -> Bool) -> Gauge {
   Gauge { full_height: survey(fresh, bands).height(), bands }
 }
 
-pub fn Gauge.read(self, jelly: [Share]) -> Reading { @reading_of(survey(jelly, @bands)) }
+pub fn Gauge.read(self, step: Int, jelly: [Share]) -> Reading {
+  @reading_of(step, survey(jelly, @bands))
+}
 
-fn Gauge.reading_of(self, found: Survey) -> Reading {
+fn Gauge.reading_of(self, step: Int, found: Survey) -> Reading {
   spec crown = found.crown.center()
   spec foot = found.foot.center()
   spec base = min(found.bottom_row.center()[1], found.lowest + one)
@@ -83,6 +86,7 @@ fn Gauge.reading_of(self, found: Survey) -> Reading {
   (top, bottom) = (found.crown.center(), found.foot.center())
   (sway, aside) = (@thousandths(top[0] - bottom[0]), @thousandths(top[2] - bottom[2]))
   Reading {
+    step,
     height: @thousandths(found.height()),
     rise: @thousandths(top[1] - bottom[1]),
     sway,

@@ -15,6 +15,7 @@ fn column(place: fn(Int) -> [Int; 3]) -> List<Share> {
 }
 
 const upright = Reading {
+  step: 1,
   height: 1000,
   rise: 947,
   sway: 0,
@@ -26,10 +27,10 @@ const upright = Reading {
 
 test "it measures against the height in the mould, wherever that started" {
   gauge = Gauge.new(column(y => [0, y + 7 * spacing, 0]), _ => false)
-  expect gauge.read(column(y => [0, y, 0])) == upright
-  expect gauge.read(column(y => [5 * spacing, y / 2, 0]))
+  expect gauge.read(1, column(y => [0, y, 0])) == upright
+  expect gauge.read(1, column(y => [5 * spacing, y / 2, 0]))
     == Reading { ..upright, height: 526, rise: 473 }
-  expect gauge.read(column(y => [-3 * y / 5, 0, 4 * y / 5]))
+  expect gauge.read(1, column(y => [-3 * y / 5, 0, 4 * y / 5]))
     == Reading { ..upright, height: 52, rise: 0, sway: -568, lean: 946 }
 }
 
@@ -42,7 +43,7 @@ test "a jelly is on the plate until it's a cell above it, and a torn crumb doesn
   }
 
   jelly = column(y => [0, plate.top + lift + y - spacing / 2, 0]) + deal([crumb], 1)
-  expect gauge.read(jelly).is_on_plate == (lift < one)
+  expect gauge.read(1, jelly).is_on_plate == (lift < one)
 }
 
 // Where the particles that started within a tenth of the top, or of the bottom, now are on average.
@@ -91,7 +92,8 @@ test "any jelly reads as a plain list of its particles does, on any number of th
     .map(rank => now[rank])
 
   gauge = Gauge.new(deal(fresh, 3), start => start[0] > 4 * one)
-  expect gauge.read(deal(now, threads)) == Reading {
+  expect gauge.read(1, deal(now, threads)) == Reading {
+    step: 1,
     height: plain_height(fresh, now) * 1000 / full,
     rise: apart[1],
     sway: apart[0],
@@ -125,14 +127,15 @@ test "a slab whose rows have closed up is lower, however uneven its underside is
   })
 
   even = slab((row, _) => plate.top + row * apart)
-  expect gauge.read(uneven).height == gauge.read(even).height
-  expect gauge.read(even).height < 1000
+  expect gauge.read(1, uneven).height == gauge.read(1, even).height
+  expect gauge.read(1, even).height < 1000
 }
 
 test "a jelly that's upside down is measured from a cell above its lowest particle, down to 0" {
   gauge = Gauge.new(column(y => [0, y, 0]), _ => false)
-  expect gauge.read(column(y => [0, 10 * spacing - y, 0])).height == 0
+  expect gauge.read(1, column(y => [0, 10 * spacing - y, 0])).height == 0
 
   // Only its foot is in the air.
-  expect gauge.read(column(y => [0, if y < spacing { 50 * spacing } else { y }, 0])).height == 684
+  expect gauge.read(1, column(y => [0, if y < spacing { 50 * spacing } else { y }, 0])).height
+    == 684
 }

@@ -70,8 +70,8 @@ pub fn run(setup: Setup, steps: Int, threads: Int, watch: fn(Int, [Share])) -> O
       fail Stopped { step, fault }
     }
 
-    if is_sampled(step, steps, reading_count) { readings.push(gauge.read(simulation.shares)) }
-    if fall is none and step % steps_between_glances == 0 { fall = glance(gauge, simulation) }
+    if is_sampled(step, steps, reading_count) { readings.push(gauge.read(step, simulation.shares)) }
+    if fall is none and step % steps_between_glances == 0 { fall = glance(gauge, step, simulation) }
     watch(step, simulation.shares)
   }
 
@@ -80,7 +80,7 @@ pub fn run(setup: Setup, steps: Int, threads: Int, watch: fn(Int, [Share])) -> O
     panic("the first tear doesn't agree with what's torn at the end")
   }
 
-  Ruling { verdict, pose } =
+  Ruling { verdict, pose, .. } =
     decide(readings, fall, simulation.particle_count, steps >= setup.steps_to_settle())
   Outcome {
     verdict,
@@ -95,8 +95,8 @@ pub fn run(setup: Setup, steps: Int, threads: Int, watch: fn(Int, [Share])) -> O
 }
 
 // Returns a reading of the jelly if it has toppled.
-fn glance(gauge: Gauge, simulation: Simulation) -> Reading? {
-  seen = gauge.read(simulation.shares)
+fn glance(gauge: Gauge, step: Int, simulation: Simulation) -> Reading? {
+  seen = gauge.read(step, simulation.shares)
   if has_toppled(seen, simulation.particle_count) { seen } else { none }
 }
 

@@ -23,7 +23,11 @@ const settled_drift = 20
 // A jelly tears, and doesn't just crack, if one particle in this many is torn.
 const torn_one_in = 50
 
-pub data Ruling { verdict: Verdict, pose: Reading }  // the pose is the one that it was judged by
+pub data Ruling {
+  verdict: Verdict,
+  pose: Reading,         // the one that it was judged by
+  seen_in: Int? = none,  // the step of that pose, unless it's how the jelly ended
+}
 
 // Judges a whole run, by readings at even times from its start to its end. `fall` is the jelly as
 // it was seen toppled between two of them, if it ever was. `had_time` says whether the run was long
@@ -84,6 +88,22 @@ pub fn decide(readings: [Reading], fall: Reading?, particles: Size, had_time: Bo
         or every seen in ending { seen.rise >= 0 and seen.lean <= max(seen.rise, 333) })
   }
 
+  // Unless a moment is named, the pose is from the end of the run, and leans no further than the
+  // jelly was left.
+  claim if result.seen_in is none {
+    result.pose.lean <= end.lean
+      and (result.pose == end or any seen in ending {
+        seen.lean == result.pose.lean and seen.rise == result.pose.rise
+      })
+  }
+
+  // If one is, the jelly topples, and the pose is just how it was seen in that step.
+  claim if result.seen_in is some(step) {
+    result.verdict == :topples
+      and ((fall is some(seen) and is_pose_of(result.pose, step, seen))
+        or any seen in readings { is_pose_of(result.pose, step, seen) })
+  }
+
   // A jelly that's sound all along, and has settled on the plate, isn't turned away.
   claim if fall is none
       and had_time
@@ -125,6 +145,10 @@ pub fn decide(readings: [Reading], fall: Reading?, particles: Size, had_time: Bo
   }
 
   Ruling { verdict, pose }
+}
+
+spec fn is_pose_of(pose: Reading, step: Int, seen: Reading) -> Bool {
+  seen.step == step and seen.height == pose.height and seen.lean == pose.lean
 }
 
 // Once most of it is torn it has no top or bottom, so it can't be said to have toppled.

@@ -1,4 +1,5 @@
 const upright = Reading {
+  step: 0,
   height: 950,
   rise: 900,
   sway: 10,
