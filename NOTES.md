@@ -41,7 +41,8 @@
   if an overhang is on the plate in any reading of the last quarter.
 - A jelly that's seen toppled in any of the run's 56 readings, or at any 16th step, has toppled, even if
   it rolls on to its foot again, unless it also tears or slumps. One that's toppled in any reading of
-  the last quarter isn't said to slump. The height and lean that are shown are from when it was toppled.
+  the last quarter isn't said to slump. `Seen` names the first such reading, of the last quarter for one
+  that would slump. It names the first such 16th step only if no reading saw the jelly toppled.
 - The default drop of 5 mm and nudge of 100 mm a second are there to upset a jelly that's only just
   balanced. With no nudge, one that would fall at a touch may be said to stand, and yet topple in a
   longer run as rounding errors grow.

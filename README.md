@@ -60,6 +60,20 @@ is where that particle's center was in the mould, before it was turned out. `up`
 and `out` is the straight distance from the upright center line, for a square too. Both are measured in
 the mould's stated size, to the nearest mm. If several particles tore in that step, it names one of them.
 
+A jelly that tips far over has toppled, even if it rocks or rolls back and is upright in the last view. When
+the verdict comes from such a moment, and not from how the jelly ended, `Height` and `Lean` are from that
+moment too, and the line below them names it. `cube --firmness 12000 --nudge 600 --particles 343` prints:
+
+```text
+Height   71% of the mould's
+Lean     65% of the mould's height
+Seen     toppled in step 167, at 0.319 s
+```
+
+That's a step in which it was looked at, so it may have tipped a little sooner, and a run of another length
+can name another. How a settled jelly ended is its average height and least lean in the run's last quarter.
+If that pose is itself toppled, there's no `Seen` line, even if the jelly is still rolling.
+
 A wide jelly can fall on its rim without leaning far, and a ledge can droop while the top stays put. So in
 place of stands, sags or cracks, it says `IT TIPS OR DROOPS` if an untorn particle of an overhang is within
 a cell of the plate in any reading of the run's last quarter. A particle overhangs if, in the mould, it's
@@ -197,9 +211,12 @@ ones can pass every check, and yet be said to stand when more `--particles` woul
     its height or leaning by over 15%, and has no overhang on the plate in the last quarter.
   - One that slumps averages under 70% of its height in the last quarter. Unless it's mostly torn, it
     wasn't toppled in any of that quarter's readings.
+  - If a moment is named, the verdict is that it topples, and the height and lean are those of a reading
+    from that step. If none is, the lean is that of a reading from the last quarter or the end, and is no
+    more than the jelly ends with.
 
-  Taking the readings, looking often enough to see a somersault, and working out whether the run was
-  long enough to settle are only tested.
+  Taking the readings, giving each its step, looking often enough to see a somersault, working out whether
+  the run was long enough to settle, and printing the result are only tested.
 - **Readings.** Given the middles of the jelly's top and bottom tenths and of its bottom row, and its lowest
   point, its height and lean are right to within a rounding, and neither is under 0. Each torn particle
   that's visited is counted, and an overhang is down exactly if an untorn particle of it that's visited is

@@ -48,6 +48,7 @@ pub fn conclusion(setup: Setup, outcome: Outcome) -> Text {
   heights = outcome.readings.map(reading => reading.height)
   sways = outcome.readings.map(reading => reading.sway)
   by_layer = if setup.recipe.shape is :dessert(_) { tears_by_layer(outcome.layers) } else { "" }
+  seen = outcome.seen_in.map(step => "\nSeen     toppled {moment(setup, step)}") else ""
   first = outcome.first_tear.map(tear => first_tear(setup, tear)) else ""
   """
 
@@ -55,7 +56,7 @@ pub fn conclusion(setup: Setup, outcome: Outcome) -> Text {
     Sway     {chart(sways)}
 
     Height   {percent(pose.height)} of the mould's
-    Lean     {percent(pose.lean)} of the mould's height
+    Lean     {percent(pose.lean)} of the mould's height{seen}
     Torn     {pose.torn.with_commas()} of {counted(outcome.particles, "particle")}{by_layer}{first}
     Grid     at most {counted(outcome.most_blocks, "block")}, with exactly the particles' mass in every step
     Bits     {outcome.fingerprint.hex(16)}
@@ -77,9 +78,12 @@ fn tears_by_layer(layers: [Tears]) -> Text {
 
 fn first_tear(setup: Setup, tear: Tear) -> Text {
   spot = setup.spot_of(tear.rank)
-  when = "in step {tear.step.with_commas()}, at {seconds(setup.step * tear.step)}"
   layer = if setup.recipe.shape is :dessert(_) { ", in layer {spot.layer + 1}" } else { "" }
-  "\nFirst    tear {when}, {spot.up} mm up and {spot.out} mm out{layer}"
+  "\nFirst    tear {moment(setup, tear.step)}, {spot.up} mm up and {spot.out} mm out{layer}"
+}
+
+fn moment(setup: Setup, step: Int) -> Text {
+  "in step {step.with_commas()}, at {seconds(setup.step * step)}"
 }
 
 // Draws readings as a line of bars, followed by the lowest and the highest. A range of less than 1%

@@ -23,6 +23,7 @@ pub data Outcome {
   verdict: Verdict,
   readings: List<Reading>,  // at even times, from the start to the end
   pose: Reading,            // the one that it was judged by
+  seen_in: Int?,            // the step of that pose, unless it's how the jelly ended
   particles: Int,
   layers: List<Tears>,
   first_tear: Tear?,
@@ -80,12 +81,13 @@ pub fn run(setup: Setup, steps: Int, threads: Int, watch: fn(Int, [Share])) -> O
     panic("the first tear doesn't agree with what's torn at the end")
   }
 
-  Ruling { verdict, pose, .. } =
+  Ruling { verdict, pose, seen_in } =
     decide(readings, fall, simulation.particle_count, steps >= setup.steps_to_settle())
   Outcome {
     verdict,
     readings,
     pose,
+    seen_in,
     particles: simulation.particle_count,
     layers,
     first_tear: simulation.first_tear,

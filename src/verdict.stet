@@ -130,7 +130,11 @@ pub fn decide(readings: [Reading], fall: Reading?, particles: Size, had_time: Bo
   }
 
   if tipped is some(fallen) {
-    return Ruling { verdict: :topples, pose: Reading { ..fallen, torn: pose.torn } }
+    return Ruling {
+      verdict: :topples,
+      pose: Reading { ..fallen, torn: pose.torn },
+      seen_in: fallen.step,
+    }
   }
 
   if verdict is :stands | :sags | :cracks {

@@ -45,15 +45,29 @@ test "a jelly is judged by the middle of its wobble, and by all of its tears" {
 test "a jelly that rolls over has toppled, even if it lands on its foot" {
   fallen = each(Reading { ..upright, rise: -900 }, Reading { ..upright, rise: 100, lean: 890 })
   moment = each(0..16)
-  readings = List.filled_by(16, i => if i == moment { fallen } else { upright })
-  expect decide(readings, none, 1000, each(true, false))
-    == Ruling { verdict: :topples, pose: fallen }
+  readings =
+    List.filled_by(16, i => Reading { ..if i == moment { fallen } else { upright }, step: 10 * i })
+  had_time = each(true, false)
+
+  // How it ended is its last reading. Once it has settled, it's the first of the last quarter's
+  // straightest, and one that leans far only in that quarter hasn't.
+  is_settled = had_time and (fallen.lean == upright.lean or moment < 12)
+  is_ending = if is_settled { moment == 12 } else { moment == 15 }
+  seen_in = if is_ending { none } else { some(10 * moment) }
+  expect decide(readings, none, 1000, had_time)
+    == Ruling { verdict: :topples, pose: readings[moment], seen_in }
 }
 
 test "a fall between two readings counts too" {
-  fallen = Reading { ..upright, rise: -900 }
+  fallen = Reading { ..upright, step: 48, rise: -900 }
   expect decide(List.filled(16, upright), fallen, 1000, each(true, false))
-    == Ruling { verdict: :topples, pose: fallen }
+    == Ruling { verdict: :topples, pose: fallen, seen_in: 48 }
+}
+
+test "a jelly that falls and stays down is judged by how it ended" {
+  fallen = Reading { ..upright, rise: -900 }
+  expect decide([upright] + List.filled(15, fallen), fallen, 1000, each(true, false))
+    == Ruling { verdict: :topples, pose: fallen, seen_in: none }
 }
 
 test "a low jelly has toppled if it's tipped in the last quarter, unless most of it ends up torn" {
@@ -61,6 +75,7 @@ test "a low jelly has toppled if it's tipped in the last quarter, unless most of
   readings = List.filled_by(16, i => {
     Reading {
       ..upright,
+      step: i,
       height: 500,
       rise: if i == moment { -400 } else { 400 },
       torn: torn * (i / 15),
@@ -68,8 +83,12 @@ test "a low jelly has toppled if it's tipped in the last quarter, unless most of
   })
 
   if_upright: Verdict = if torn == 0 { :slumps } else { :collapses }
-  expect decide(readings, none, 1000, true).verdict
-    == if moment >= 12 and torn <= 500 { :topples } else { if_upright }
+  ruling = decide(readings, none, 1000, true)
+  expect ruling.verdict == if moment >= 12 and torn <= 500 { :topples } else { if_upright }
+
+  // Its resting pose is the first of its straightest readings, so a fall in that one is how it
+  // ended.
+  expect ruling.seen_in == if moment > 12 and torn <= 500 { some(moment) } else { none }
 }
 
 test "a jelly that rocks far over and comes back still stands" {

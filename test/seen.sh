@@ -2,5 +2,25 @@
 # Expects a jelly that's said to topple, though it ended upright, to name the moment when it had.
 set -e
 
-"$PROGRAM" cube --firmness 12000 --nudge 600 --particles 343 --views 0 > out
-grep -A 1 '^Lean' out | grep -qx 'Seen     toppled in step 167, at 0.319 s' || { cat out; exit 1; }
+# Takes the step and the time that are expected, and then the arguments. A run that ends at that step
+# has to give the same height and lean, and names no moment, since that's how it ends.
+seen() {
+  step=$1
+  time=$2
+  shift 2
+  "$PROGRAM" "$@" --views 0 --threads 3 > out
+  cat out
+  grep -A 1 '^Lean' out | grep -qx "Seen     toppled in step $step, at $time s"
+
+  arguments=$(echo "$*" | sed 's/ --steps [0-9]*//')
+  "$PROGRAM" $arguments --views 0 --threads 1 --steps "$(echo "$step" | tr -d ,)" > short
+  [ "$(grep -E '^(Height|Lean|Seen|IT )' short)" = "$(grep -E '^(Height|Lean|IT )' out)" ]
+}
+
+seen 167 0.319 cube --firmness 12000 --nudge 600 --particles 343
+
+# This one is still rolling, and would otherwise be said to slump.
+seen 2,004 0.651 dome --width 30 --height 30 --firmness 50000 --nudge 4200 --particles 64
+
+# In a run this long, the fall comes between two readings.
+seen 160 0.306 cube --firmness 12000 --nudge 600 --particles 343 --steps 23000
