@@ -116,6 +116,15 @@ test "a soft filling or base that the lattice would hold up is refused" with sce
   })
 }
 
+test "a dessert's file can have 1,000,000 bytes, and no more" with scenarios {
+  with_tool(() => {
+    (file, options) = ("square 100 100 100 #".pad_end(1_000_000), "--particles 64 --steps 1")
+    expect run_dessert(file, options).exit_code == 0
+    expect run_dessert(file + " ", options)
+      == refusal("the dessert's file is too large, at over 1,000,000 bytes")
+  })
+}
+
 test "a dessert can't be given a mould or a size" with scenarios {
   with_tool(() => {
     refused = run_dessert("square 100 100 100", each("dome", "cube", "--width 100", "--height 120"))
