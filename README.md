@@ -107,6 +107,7 @@ dessert as it stands once it's turned out, in 1 to 32 layers, one a line, from t
 - Sizes are from 1 to 10,000, as is the total height, but the last layer's top may be 0. A hole is
   narrower than both widths of its layer. Where two layers meet, each is wider than the other's hole.
 - Spaces or tabs separate words, `#` starts a comment, blank lines are skipped, and Windows line ends work.
+- A file of over 1,000,000 bytes is refused as too large, without being read to its end.
 
 With that in crown.txt, `./jelly --dessert crown.txt` gives the true volumes to mix, each rounded by
 itself to the nearest ml. It also says how much of each layer tore, so you know which to firm up,

@@ -56,12 +56,15 @@ pub table Mistake | explanation: Str {
   too_tall        | "a dessert can be at most 10000 mm tall"
 }
 
-pub type BadFile = bad_line(Int, Mistake) | no_layers
+pub const most_file_bytes = 1_000_000
+
+pub type BadFile = bad_line(Int, Mistake) | no_layers | too_large
 
 pub fn BadFile.explanation(self) -> Text {
   match self {
     :bad_line(line, mistake) => "line {line}: {mistake.explanation}"
     :no_layers => "the dessert's file has no layers"
+    :too_large => "the dessert's file is too large, at over {most_file_bytes.with_commas()} bytes"
   }
 }
 

@@ -5,7 +5,7 @@ import cli
 import cores
 import io
 import system
-import ./dessert { BadFile }
+import ./dessert { BadFile, most_file_bytes }
 import ./detail { TooFine }
 import ./mould { Mould }
 import ./report
@@ -56,7 +56,11 @@ type ViewCount = Int where it >= 0
 
 fn Options.shape(self) -> Shape {
   file = @dessert else return :mould(@mould else :dome)
-  :dessert(dessert.parse(file.text(), io.read(file.path())))
+  contents = io.read(file.path(), most_file_bytes) catch io.Error { reason: :too_large, .. } {
+    fail BadFile.too_large
+  }
+
+  :dessert(dessert.parse(file.text(), contents))
 }
 
 fn Options.recipe(self) -> Recipe {
