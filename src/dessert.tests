@@ -42,6 +42,11 @@ test "spacing, comments, line ends and the order of hole and firmness make no di
   expect layers_of(file) == layers_of("\nround 4 9 8 hole 5 firmness 7")
 }
 
+test "a comment ends at a bare carriage return" {
+  layers = layers_of("round 40 80 80 # the stem\rround 20 150 150\r\rround 30 80 80\r")
+  expect layers.map(layer => (layer.line, Int(layer.height))) == [(1, 40), (2, 20), (4, 30)]
+}
+
 test "a comment needn't be UTF-8" {
   expect layers_of(concat(["round 4 9 8 # cr", [u8(0xe8)], "me"])) == layers_of("round 4 9 8")
 }
