@@ -103,3 +103,27 @@ test "any bytes after a layer leave it as it is, or are refused at a later line"
 
   expect layers[0] == Layer { line: 1, outline: :round, height: 4, bottom: 9, top: 8 }
 }
+
+type Line = layer | layer_with_comment | comment | spaces | empty
+type LineEnd = line_feed | carriage_return | both
+type Lines = List<(Line, LineEnd)> where it.size <= 31
+
+test "every layer that's written is read, with its line, however the lines end" (lines: Lines) {
+  var file = "", expected = List<Int>()
+  for at, (line, end) in lines {
+    text = match line {
+      :layer => "round 1 9 9"
+      :layer_with_comment => "round 1 9 9 # a layer"
+      :comment => "# round 1 9 9"
+      :spaces => " \t"
+      // Otherwise the two line ends would be written as one.
+      :empty => if file.ends_with("\r") and end == :line_feed { " " } else { "" }
+    }
+
+    file.add(text)
+    file.add(["\n", "\r", "\r\n"][Int(end)])
+    if line is :layer | :layer_with_comment { expected.push(at + 1) }
+  }
+
+  expect layers_of(file + "round 1 9 9").map(layer => layer.line) == expected + [lines.size + 1]
+}
