@@ -106,7 +106,8 @@ dessert as it stands once it's turned out, in 1 to 32 layers, one a line, from t
   shaft through that layer. A layer with no firmness takes `--firmness`, and the range is the same.
 - Sizes are from 1 to 10,000, as is the total height, but the last layer's top may be 0. A hole is
   narrower than both widths of its layer. Where two layers meet, each is wider than the other's hole.
-- Spaces or tabs separate words, `#` starts a comment, blank lines are skipped, and Windows line ends work.
+- Spaces or tabs separate words, `#` starts a comment, and blank lines are skipped. A line ends at a line
+  feed or a carriage return, and a carriage return that's followed by a line feed is one line end.
 - A file of over 1,000,000 bytes is refused as too large, without being read to its end.
 
 With that in crown.txt, `./jelly --dessert crown.txt` gives the true volumes to mix, each rounded by

@@ -69,13 +69,15 @@ pub fn BadFile.explanation(self) -> Text {
 }
 
 const blanks = ascii_set(" \t")
+const line_ends = ascii_set("\r\n")
 const byte_order_mark: [u8; 3] = [0xef, 0xbb, 0xbf]
 
 // It takes bytes, so that a comment can be in any encoding.
 pub fn parse(name: Str, file: [u8]) -> Dessert {
   var layers = List<Layer>()
-  for at, line in (file.strip_prefix(byte_order_mark) else file).split('\n').list() {
-    (content, _) = (line.strip_suffix("\r") else line).cut('#')
+  text = (file.strip_prefix(byte_order_mark) else file).replace("\r\n", "\n")
+  for at, line in text.split_in(line_ends).list() {
+    (content, _) = line.cut('#')
     words = content.split_in(blanks).filter(word => not word.is_empty())
     if words.is_empty() { continue }
     stack(edit layers, parse_layer(at + 1, words)) catch mistake {

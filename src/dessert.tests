@@ -56,6 +56,7 @@ test refusal_of {
   "# nothing\n \n"                     => :no_layers
   "Round 1 1 1"                        => :bad_line(1, :bad_outline)
   "\n# two\r\n\noval 1 1 1\nround"     => :bad_line(4, :bad_outline)
+  "# one\r\r\n\n\roval 1 1 1"          => :bad_line(5, :bad_outline)
   "round"                              => :bad_line(1, :bad_height)
   "round 0 1 1"                        => :bad_line(1, :bad_height)
   "round +1 1 1"                       => :bad_line(1, :bad_height)
@@ -67,7 +68,6 @@ test refusal_of {
   "round 1 1 # 1"                      => :bad_line(1, :bad_top)
   "round 1 1 -0"                       => :bad_line(1, :bad_top)
   "round 1 1 10001"                    => :bad_line(1, :bad_top)
-  "round 1 1 1\rround 1 1 1"           => :bad_line(1, :bad_top)
   "round 1 9 9 hole"                   => :bad_line(1, :bad_hole)
   "round 1 9 9 hole 0"                 => :bad_line(1, :bad_hole)
   "round 1 9 9 firmness 0"             => :bad_line(1, :bad_firmness)
@@ -83,6 +83,7 @@ test refusal_of {
   "round 1 9 9 hole 6\n\nsquare 1 6 9" => :bad_line(3, :falls_through)
   "round 1 9 6\nround 1 9 9 hole 6"    => :bad_line(2, :slips_over)
   "round 9999 9 9\nround 2 9 9\noval"  => :bad_line(2, :too_tall)
+  "round 1 1 1\rround 1 1 1"           => none
   "round 1 9 9 hole 6\nround 1 7 0"    => none
   "round 1 9 7\nround 9999 9 9 hole 6" => none
   "round 1 1 10000 firmness 10000000"  => none
