@@ -137,3 +137,99 @@ expect 2 'line 2' glazed.txt 'square 50 100 100\nsquare 1 100 100 firmness 30000
 
 expect 2 '--dessert' block.txt 'square 100 100 100\n' \
   --height 120 < /dev/null
+
+expect 2 'line 2' filled.txt 'round 48 100 100\nround 8 100 100 firmness 1\nround 48 100 100\n' \
+  --firmness 30000 < /dev/null
+
+expect 2 'line 1' base.txt 'square 60 70 70 firmness 2000\nsquare 20 70 70 firmness 10001\n' \
+  --particles 392 < /dev/null
+
+expect 0 '' edge.txt 'square 70 70 70 firmness 2000\nsquare 10 70 70 firmness 10005\nsquare 10 70 70 firmness 2001\nsquare 10 70 70 firmness 10005\n' \
+  --particles 490 --steps 60 --views 0 <<'END'
+Mould: edge.txt, 70 mm wide and 100 mm tall. Volume: 490 ml
+Layer 1: 70 mm, 2,000 Pa, 343 ml
+Layer 2: 10 mm, 10,005 Pa, 49 ml
+Layer 3: 10 mm, 2,001 Pa, 49 ml
+Layer 4: 10 mm, 10,005 Pa, 49 ml
+490 particles, 60 steps of 1,456 us
+
+Bounce   ██████████████████████▇▇▇▇▇▇▇▆▆▆▆▆▅▅▅▅▄▄▄▄▄▃▃▃▂▂▂▂▂▁▁▁▁▁ 75% to 100%
+Sway     ▁▁▁▁▁▁▁▁▁▁▁▁▁▁▁▁▁▂▂▂▂▂▂▂▂▃▃▃▃▃▃▃▄▄▄▄▄▅▅▅▅▅▅▆▆▆▆▇▇▇▇▇████ 0% to 6%
+
+Height   75% of the mould's
+Lean     6% of the mould's height
+Torn     0 of 490 particles
+         layer 1: 0 of 343
+         layer 2: 0 of 49
+         layer 3: 0 of 49
+         layer 4: 0 of 49
+Grid     at most 12 blocks, with exactly the particles' mass in every step
+Bits     9a8fa90e07c4a484
+
+TOO EARLY TO TELL. It hasn't settled, so give it more --steps.
+END
+
+expect 0 '' bowl.txt 'round 30 10 100\n' \
+  --firmness 60000 --particles 1200 --views 0 <<'END'
+Mould: bowl.txt, 100 mm wide and 30 mm tall. Volume: 87 ml
+Layer 1: 30 mm, 60,000 Pa, 87 ml
+1,164 particles, 1,893 steps of 430 us
+
+Bounce   ██▇▃▄█▇▇▆▂▂▅▅▅▃▁▃▄▃▃▁▂▄▄▄▃▄▅▆▆▅▄▅▆▆▆▅▅▆▆▆▅▄▄▅▅▄▃▃▃▃▂▂▂▃▃ 86% to 100%
+Sway     ▁▁▁▁▂▃▄▅▅▆▇▇▇▇████████▇▇▆▆▆▅▅▅▄▄▄▄▄▄▄▄▄▄▄▅▅▅▆▆▇▇▇███████ 0% to 41%
+
+Height   90% of the mould's
+Lean     23% of the mould's height
+Torn     0 of 1,164 particles
+         layer 1: 0 of 1,164
+Grid     at most 35 blocks, with exactly the particles' mass in every step
+Bits     1c1aca8d37470ec0
+
+IT TIPS OR DROOPS. An overhang comes down to the plate.
+END
+
+expect 0 '' ledge.txt 'round 50 80 80\nround 10 220 220\nround 50 80 80\n' \
+  --firmness 12000 --particles 900 --views 0 <<'END'
+Mould: ledge.txt, 220 mm wide and 110 mm tall. Volume: 883 ml
+Layer 1: 50 mm, 12,000 Pa, 251 ml
+Layer 2: 10 mm, 12,000 Pa, 380 ml
+Layer 3: 50 mm, 12,000 Pa, 251 ml
+904 particles, 1,127 steps of 1,358 us
+
+Bounce   █▇▃▁▂▄▄▃▂▂▃▄▃▃▃▃▄▄▃▃▃▄▃▃▃▃▃▃▃▃▃▃▃▃▃▃▃▃▃▃▃▃▃▃▃▃▃▃▃▃▃▃▃▃▃▃ 88% to 100%
+Sway     ▁▁▂▄▆██████▇▅▄▃▃▃▂▂▂▂▃▃▄▄▄▄▄▄▄▄▄▄▄▄▄▄▄▄▄▄▄▄▄▄▄▄▄▄▄▄▄▄▄▄▄ 0% to 12%
+
+Height   92% of the mould's
+Lean     6% of the mould's height
+Torn     0 of 904 particles
+         layer 1: 0 of 260
+         layer 2: 0 of 384
+         layer 3: 0 of 260
+Grid     at most 34 blocks, with exactly the particles' mass in every step
+Bits     599366ae49755ad2
+
+IT TIPS OR DROOPS. An overhang comes down to the plate.
+END
+
+expect 0 '' mac.txt 'round 40 80 80 # the stem\rround 20 150 150\r\rround 30 80 80\r' \
+  --firmness 12000 --drop 20 --particles 600 --views 0 <<'END'
+Mould: mac.txt, 150 mm wide and 90 mm tall. Volume: 705 ml
+Layer 1: 40 mm, 12,000 Pa, 201 ml
+Layer 2: 20 mm, 12,000 Pa, 353 ml
+Layer 3: 30 mm, 12,000 Pa, 151 ml
+620 particles, 971 steps of 1,462 us
+
+Bounce   ███▄▁▃▆▆▅▄▁▂▄▅▄▃▂▃▄▅▄▃▃▃▄▅▄▄▃▄▅▅▄▃▃▄▄▄▄▃▃▃▄▄▄▃▃▄▄▄▄▄▄▄▄▄ 82% to 100%
+Sway     ▁▁▁▁▂▃▄▅▆▇█████████▇▇▇▆▅▅▅▅▄▄▄▄▅▅▅▆▆▇▇▇██████▇▇▇▆▆▆▅▅▅▅▅ 0% to 21%
+
+Height   90% of the mould's
+Lean     11% of the mould's height
+Torn     0 of 620 particles
+         layer 1: 0 of 176
+         layer 2: 0 of 312
+         layer 3: 0 of 132
+Grid     at most 18 blocks, with exactly the particles' mass in every step
+Bits     7ffd24a24e3725da
+
+IT STANDS. Serve it proudly.
+END

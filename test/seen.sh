@@ -18,6 +18,22 @@ seen() {
 }
 
 seen 167 0.319 cube --firmness 12000 --nudge 600 --particles 343
+diff - out <<'END'
+Mould: cube, 100 mm wide and 100 mm tall. Firmness: 12,000 Pa
+343 particles, 763 steps of 1,914 us
+
+Bounce   ██▇▆▆▅▅▄▃▃▂▂▂▁▁▁▁▁▁▁▁▁▁▁▂▂▃▃▄▄▅▅▆▇▇▇▇▇▇▇▇▇▇▇▇▇▇▇▇▇▆▆▆▆▆▆ 66% to 100%
+Sway     ▁▁▂▄▅▆▆▇▇▇████████████████▇▇▇▆▆▅▄▄▃▂▂▁▁▁▁▁▁▁▁▂▂▃▃▃▄▄▄▄▄▄ -1% to 69%
+
+Height   71% of the mould's
+Lean     65% of the mould's height
+Seen     toppled in step 167, at 0.319 s
+Torn     0 of 343 particles
+Grid     at most 12 blocks, with exactly the particles' mass in every step
+Bits     de65be19e81a8232
+
+IT TOPPLES. Make it firmer, shorter or wider.
+END
 
 # This one is still rolling, and would otherwise be said to slump.
 seen 2,004 0.651 dome --width 30 --height 30 --firmness 50000 --nudge 4200 --particles 64
