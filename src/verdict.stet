@@ -64,7 +64,9 @@ pub fn decide(readings: [Reading], fall: Reading?, particles: Size, had_time: Bo
   claim if result.verdict == :droops {
     (any seen in ending { seen.is_overhang_down })
       and (every seen in ending { seen.is_on_plate })
-      and (every seen in readings { not has_toppled(seen, particles) })
+      and (every seen in readings {
+        2 * seen.torn > particles or (seen.rise >= 0 and seen.lean <= max(seen.rise, 333))
+      })
       and fall is none
       and had_time
       and has_settled(readings)
