@@ -79,7 +79,8 @@ place of stands, sags or cracks, it says `IT TIPS OR DROOPS` if an untorn partic
 a cell of the plate in any reading of the run's last quarter. A particle overhangs if, in the mould, it's
 above the fourth row, its center is more than a quarter of the way up, and the bottom row has no particle
 directly under it. That goes for moulds and desserts alike. An earlier touch doesn't count, and nor do torn
-crumbs or a lower ledge. A flat shape may need more `--particles` before its rim is above the fourth row.
+crumbs, or a ledge that starts too low to be an overhang. A flat shape may need more `--particles` before
+its rim is above the fourth row.
 
 The moulds are `dome`, `ring`, `cube`, `tiers`, `tower` and `mushroom`, and `--width` and `--height`
 resize them. Firmness is Young's modulus in pascals. `--help` lists the rest, such as `--particles`,
@@ -89,7 +90,7 @@ compared with a real jelly's. A shorter step damps it more, so `--step` can chan
 
 On a busy, shared 4-core Xeon, 20,000 particles took 1,000 steps in about 0.7 seconds and 5 MB, or 1.5
 seconds and 3 MB on one thread. That's with AVX-512, and AVX2 takes nearly twice as long. The most
-that are allowed, ten million, need 550 MB. slow/afternoon.sh times twenty trials.
+that are allowed, ten million, need 570 MB. slow/afternoon.sh times twenty trials.
 
 ## Your own dessert
 `--dessert FILE` takes the place of a mould's name, `--width` and `--height`. The file describes the
@@ -132,7 +133,8 @@ would make under half or over twice its volume, or that would have an empty row 
 So is a thin, soft filling or base, which the lattice would hold stiff however soft it was. That's a layer
 with a row of particles that has a row over five times as firm above it, and another such row or the plate
 below it, with fewer than 7 rows between those two. Rows with no particles don't count. The lowest layer
-that's too fine is the one that's named, and more `--particles` mends each of these.
+that's too fine is the one that's named. More `--particles` mends each of these, but it can take a lot: an
+8 mm filling in 800 ml of jelly needs around 600,000, and a far thinner one may need more than can be run.
 
 A soft layer that only just passes is run, and can still seem firmer than it is, so try a close verdict
 with more particles. A hole or a ledge that's narrower than the particles' spacing isn't refused, and can
@@ -186,10 +188,12 @@ ones can pass every check, and yet be said to stand when more `--particles` woul
   in that layer. Giving each layer the right material is only tested.
 - **Desserts.** One that's accepted has 1 to 32 layers and is at most 10,000 mm tall. No hole cuts
   through its layer's side, and no layer stands on a point or drops through a hole. A well-written line
-  is refused only if it would break one of those, or later as too fine. Reading its words is only tested.
+  is refused only if it would break one of those, or later as too fine. Reading its words and its line
+  ends, and refusing a file that's too large, are only tested.
 - **Detail.** No dessert is run until it has passed the check for layers that are too fine. Given a
   layer's volume and each row's particles and firmness, that check follows the rules under "Your own
-  dessert" exactly. Giving it each layer in turn, with the right volume and rows, is only tested.
+  dessert" exactly. Giving it each layer in turn, with the right volume and rows, and naming the lowest
+  are only tested.
 - **Floats.** The quotients, ratios and square roots that floats guess are exact, and every call is
   within the range where that holds.
 - **Ranges.** The checks on a particle's velocity, flow and stress pass exactly the numbers that fit,
@@ -256,6 +260,8 @@ Only a bug could break the rest, so they panic, with no verdict.
   in its layer, and every layer is there. A particle keeps its layer as it changes cells and threads.
 - The first tear's step and particle are the plain version's. A run that ends at that step gives the same
   line, and one that ends a step sooner has nothing torn (test/first_tear.sh).
+- The particles that overhang are those that a plain version finds, and an uneven underside doesn't change
+  a slab's height. A run that ends at the step that `Seen` names gives the same height and lean (test/seen.sh).
 - One straight square layer runs as the cube does, and splitting a layer changes nothing.
 - A flung or dropped jelly doesn't topple in one run and stay up in a longer or shorter one
   (slow/patience.sh).

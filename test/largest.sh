@@ -1,5 +1,5 @@
 #!/bin/sh
-# Takes the most particles that are allowed through a step. That needs about 550 MB of memory.
+# Takes the most particles that are allowed through a step. That needs about 570 MB of memory.
 set -e
 
 "$PROGRAM" cube --particles 10000000 --steps 1 --views 1 > out
