@@ -1,51 +1,41 @@
 # Notes
 
-## Open questions
-- Should torn crumbs of an overhang count as an overhang that ends on the plate (rule 11)? For now they
-  don't, since the owner's rule names only untorn particles. So a jelly whose ledge has shed nothing but
-  torn crumbs, under 2% of it, is said to crack.
-
 ## Rules that must always hold
 1. The same setup gives me the same result, bit for bit, on any number of threads.
-2. The threads' blocks add up to exactly the grid that one plain loop would scatter.
-3. No jelly is lost or made up: the grid's mass is exactly that of the particles.
-4. An overflow or a runaway step stops the run and tells me why. It never gives me a verdict.
-5. My jelly springs back from a small strain, sags under a larger one and parts when overstretched.
-6. I'm never told that a jelly stands when it tore, toppled or slumped.
-7. Twenty thousand particles over a thousand steps take seconds, and blocks are kept only where
+2. The threads' blocks add up to exactly the grid that one plain loop would scatter. No jelly is lost or
+   made up, so the grid's mass is exactly that of the particles.
+3. An overflow or a runaway step stops the run and tells me why. It never gives me a verdict.
+4. My jelly springs back from a small strain, sags under a larger one and parts when overstretched.
+5. I'm never told that a jelly stands when it tore, toppled or slumped. Nor am I told that it stands, sags
+   or cracks when an untorn particle of an overhang ends on the plate. README.md says what an overhang is.
+6. Twenty thousand particles over a thousand steps take seconds, and blocks are kept only where
    there's jelly.
-8. What's tested is the dessert that I described: every layer is there, and each particle keeps its
+7. What's tested is the dessert that I described: every layer is there, and each particle keeps its
    layer's firmness all run long.
-9. One straight square layer gives the `Bits` and verdict of the cube of that size. Splitting a layer,
+8. One straight square layer gives the `Bits` and verdict of the cube of that size. Splitting a layer,
    keeping its shape and firmness, changes neither, unless it's refused.
-10. The step that's named for the first tear is really the first. With `--steps` set to it, something is
-    torn and I get the same line. With one fewer, nothing is torn.
-11. I'm never told that a jelly stands, sags or cracks when an overhang ends on the plate. README.md says
-    what an overhang is.
+9. The step that's named for the first tear is really the first. With `--steps` set to it, something is
+   torn and I get the same line. With one fewer, nothing is torn.
 
 ## Other rules that a user would notice
-- The jelly is solid, and is simulated in three dimensions.
-- Without `--steps`, a run lasts for the drop plus ten times as long as a fall from the jelly's own
-  height would take. A shorter run can say that it tore or toppled, but otherwise it's too early to tell.
-- It's also too early to tell if the jelly got over 2% of its height lower or further over in the
-  last quarter of the run than in the two before.
-- A jelly that's off the plate in any reading of the last quarter isn't said to stand, sag or crack,
-  or to tip or droop, and it's too early to tell. It's off the plate if none of its untorn particles is
-  within a cell of it. The run doesn't go on by itself until it rests.
-- A settled jelly is judged by its average height and its least lean in the last quarter of the run.
-  So one that stands can sag in a longer run, once it has come to rest leaning.
-- The verdict is the first of these that fits. It topples if its top is below its foot, or further
-  to the side than above it and by over a third of its height, unless most of it is torn. It tears if
-  over 2% is torn, and slumps under 70% of its height, or does both. It cracks if any is torn. It sags
-  under 88% of its height, or with a lean of over 15%. One that would stand, sag or crack tips or droops
-  if an overhang is on the plate in any reading of the last quarter.
-- A jelly that's seen toppled in any of the run's 56 readings, or at any 16th step, has toppled, even if
-  it rolls on to its foot again, unless it also tears or slumps. One that's toppled in any reading of
-  the last quarter isn't said to slump. `Seen` names the first such reading, of the last quarter for one
-  that would slump. It names the first such 16th step only if no reading saw the jelly toppled.
+- A jelly has settled if the run lasted for the drop plus ten times as long as a fall from its own height,
+  and it got no more than 2% of its height lower or further over in the last quarter than in the two
+  before. Without `--steps`, a run lasts just that long, and doesn't go on by itself until the jelly rests.
+  A settled jelly is judged by its average height and its least lean in the last quarter, and any other by
+  its last reading. It's off the plate if none of its untorn particles is within a cell of it.
+- A jelly is toppled if its top is below its foot, or further to the side than above it and by over a third
+  of its height, unless most of it is torn. That's looked for in how it ended, in the run's 56 readings,
+  and at every 16th step. `Seen` names the first such reading, or the first such 16th step if no reading
+  saw it. For a jelly that would slump, only the readings of the last quarter count.
+- The verdict is the first of these that fits. It topples if it ended toppled, or would slump but was seen
+  toppled. It slumps if it settled under 70% of its height, and tears if over 2% is torn, or does both. It
+  topples if it was ever seen toppled. It's too early to tell if it hasn't settled, or is off the plate in
+  any reading of the last quarter. It tips or droops if an untorn particle of an overhang is on the plate
+  in any of those. It cracks if any is torn. It sags under 88% of its height, or with a lean of over 15%.
 - The default drop of 5 mm and nudge of 100 mm a second are there to upset a jelly that's only just
   balanced. With no nudge, one that would fall at a touch may be said to stand, and yet topple in a
-  longer run as rounding errors grow.
+  longer run as rounding errors grow. One that stands can also sag in a longer run, once it has come to
+  rest leaning.
 - The number of particles is only approximate, since they're on an even lattice, and the mould's size
   is rounded to that lattice. A setup with fewer than 4 across or 4 up is refused.
 - A setup is refused if its step is so short that rounding would change gravity by over 1.5%, or so
@@ -67,6 +57,6 @@
 - Of several refusals, the first of these is given: options that clash, the file, the setup, and detail
   that's too fine. A layer that's too fine in several ways is refused for its volume, then for an empty
   row, and only then for being thin and soft.
-- Lengths are printed without commas, for a layer or a tear as for a mould.
+- Lengths are printed without commas, though counts have them.
 - Of several particles that tear first in the same step, the one that's named is the first that the
   mould was filled with. So it's the same one on any number of threads, though it needn't be the lowest.
