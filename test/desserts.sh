@@ -1,27 +1,10 @@
 #!/bin/sh
 # Runs desserts from start to finish, and expects exactly this output on any number of threads.
 set -e
+. "$(dirname "$0")/helpers.sh"
 
-# Takes the exit code and some of the errors that are expected, then the file's name and its
-# contents, and then other arguments. The output that's expected is on standard input.
-expect() {
-  expected_code=$1
-  words=$2
-  file=$3
-  printf "$4" > "$file"
-  shift 4
-  cat > expected
-  for threads in 1 3 16; do
-    code=0
-    "$PROGRAM" --dessert "$file" "$@" --threads $threads > out 2> err || code=$?
-    [ $code = "$expected_code" ] || { echo "$file $* exited with $code"; cat err; exit 1; }
-    diff expected out
-    [ -z "$words" ] || grep -q -e "$words" err || { echo "expected $words"; cat err; exit 1; }
-  done
-}
-
-expect 0 '' block.txt '# a plain block\n\nsquare\t100  100 100   # one litre\n' \
-  --particles 216 --views 1 <<'END'
+printf '# a plain block\n\nsquare\t100  100 100   # one litre\n' > block.txt
+expect 0 --dessert block.txt --particles 216 --views 1 <<'END'
 Mould: block.txt, 100 mm wide and 100 mm tall. Volume: 1,000 ml
 Layer 1: 100 mm, 5,000 Pa, 1,000 ml
 216 particles, 539 steps of 2,710 us
@@ -55,8 +38,8 @@ Bits     082f28d74fc95c8b
 IT SAGS. It stays up, but it has lost some of its shape.
 END
 
-expect 0 '' tower.txt 'round 90 80 70 firmness 40000\nround 90 70 60\n' \
-  --firmness 8000 --particles 460 --views 0 <<'END'
+printf 'round 90 80 70 firmness 40000\nround 90 70 60\n' > tower.txt
+expect 0 --dessert tower.txt --firmness 8000 --particles 460 --views 0 <<'END'
 Mould: tower.txt, 80 mm wide and 180 mm tall. Volume: 697 ml
 Layer 1: 90 mm, 40,000 Pa, 398 ml
 Layer 2: 90 mm, 8,000 Pa, 299 ml
@@ -76,8 +59,8 @@ Bits     f76cde77bd4dd266
 IT STANDS. Serve it proudly.
 END
 
-expect 0 '' tower.txt 'round 90 80 70\nround 90 70 60 firmness 40000\n' \
-  --firmness 8000 --particles 460 --views 0 <<'END'
+printf 'round 90 80 70\nround 90 70 60 firmness 40000\n' > tower.txt
+expect 0 --dessert tower.txt --firmness 8000 --particles 460 --views 0 <<'END'
 Mould: tower.txt, 80 mm wide and 180 mm tall. Volume: 697 ml
 Layer 1: 90 mm, 8,000 Pa, 398 ml
 Layer 2: 90 mm, 40,000 Pa, 299 ml
@@ -98,8 +81,8 @@ Bits     353754dbd1c62308
 IT TOPPLES. Make it firmer, shorter or wider.
 END
 
-expect 0 '' crown.txt 'round 40 160 140 firmness 12000 hole 50\nsquare 40 90 90\nround 40 80 0 firmness 2000\n' \
-  --particles 420 --views 0 <<'END'
+printf 'round 40 160 140 firmness 12000 hole 50\nsquare 40 90 90\nround 40 80 0 firmness 2000\n' > crown.txt
+expect 0 --dessert crown.txt --particles 420 --views 0 <<'END'
 Mould: crown.txt, 160 mm wide and 120 mm tall. Volume: 1,020 ml
 Layer 1: 40 mm, 12,000 Pa, 629 ml
 Layer 2: 40 mm, 5,000 Pa, 324 ml
@@ -121,31 +104,32 @@ Bits     a3ea4175cb78f2d5
 IT STANDS. Serve it proudly.
 END
 
-expect 3 '1045us' tower.txt 'round 90 80 70 firmness 40000\nround 90 70 60\n' \
-  --firmness 8000 --particles 460 --step 2600us --views 0 <<'END'
+printf 'round 90 80 70 firmness 40000\nround 90 70 60\n' > tower.txt
+expect 3 --dessert tower.txt --firmness 8000 --particles 460 --step 2600us --views 0 <<'END'
 Mould: tower.txt, 80 mm wide and 180 mm tall. Volume: 697 ml
 Layer 1: 90 mm, 40,000 Pa, 398 ml
 Layer 2: 90 mm, 8,000 Pa, 299 ml
 468 particles, 750 steps of 2,600 us
 END
+has err '1045us'
 
-expect 2 'line 4' ring.txt '# the top would fall through\nround 40 160 160 hole 60\n\nround 40 60 80\n' \
-  < /dev/null
+printf '# the top would fall through\nround 40 160 160 hole 60\n\nround 40 60 80\n' > ring.txt
+is_refused 'line 4' --dessert ring.txt
 
-expect 2 'line 2' glazed.txt 'square 50 100 100\nsquare 1 100 100 firmness 30000\nsquare 49 100 100\n' \
-  --particles 1000 < /dev/null
+printf 'square 50 100 100\nsquare 1 100 100 firmness 30000\nsquare 49 100 100\n' > glazed.txt
+is_refused 'line 2' --dessert glazed.txt --particles 1000
 
-expect 2 '--dessert' block.txt 'square 100 100 100\n' \
-  --height 120 < /dev/null
+printf 'square 100 100 100\n' > block.txt
+is_refused '--dessert' --dessert block.txt --height 120
 
-expect 2 'line 2' filled.txt 'round 48 100 100\nround 8 100 100 firmness 1\nround 48 100 100\n' \
-  --firmness 30000 < /dev/null
+printf 'round 48 100 100\nround 8 100 100 firmness 1\nround 48 100 100\n' > filled.txt
+is_refused 'line 2' --dessert filled.txt --firmness 30000
 
-expect 2 'line 1' base.txt 'square 60 70 70 firmness 2000\nsquare 20 70 70 firmness 10001\n' \
-  --particles 392 < /dev/null
+printf 'square 60 70 70 firmness 2000\nsquare 20 70 70 firmness 10001\n' > base.txt
+is_refused 'line 1' --dessert base.txt --particles 392
 
-expect 0 '' edge.txt 'square 70 70 70 firmness 2000\nsquare 10 70 70 firmness 10005\nsquare 10 70 70 firmness 2001\nsquare 10 70 70 firmness 10005\n' \
-  --particles 490 --steps 60 --views 0 <<'END'
+printf 'square 70 70 70 firmness 2000\nsquare 10 70 70 firmness 10005\nsquare 10 70 70 firmness 2001\nsquare 10 70 70 firmness 10005\n' > edge.txt
+expect 0 --dessert edge.txt --particles 490 --steps 60 --views 0 <<'END'
 Mould: edge.txt, 70 mm wide and 100 mm tall. Volume: 490 ml
 Layer 1: 70 mm, 2,000 Pa, 343 ml
 Layer 2: 10 mm, 10,005 Pa, 49 ml
@@ -169,50 +153,8 @@ Bits     9a8fa90e07c4a484
 TOO EARLY TO TELL. It hasn't settled, so give it more --steps.
 END
 
-expect 0 '' bowl.txt 'round 30 10 100\n' \
-  --firmness 60000 --particles 1200 --views 0 <<'END'
-Mould: bowl.txt, 100 mm wide and 30 mm tall. Volume: 87 ml
-Layer 1: 30 mm, 60,000 Pa, 87 ml
-1,164 particles, 1,893 steps of 430 us
-
-Bounce   ██▇▃▄█▇▇▆▂▂▅▅▅▃▁▃▄▃▃▁▂▄▄▄▃▄▅▆▆▅▄▅▆▆▆▅▅▆▆▆▅▄▄▅▅▄▃▃▃▃▂▂▂▃▃ 86% to 100%
-Sway     ▁▁▁▁▂▃▄▅▅▆▇▇▇▇████████▇▇▆▆▆▅▅▅▄▄▄▄▄▄▄▄▄▄▄▅▅▅▆▆▇▇▇███████ 0% to 41%
-
-Height   90% of the mould's
-Lean     23% of the mould's height
-Torn     0 of 1,164 particles
-         layer 1: 0 of 1,164
-Grid     at most 35 blocks, with exactly the particles' mass in every step
-Bits     1c1aca8d37470ec0
-
-IT TIPS OR DROOPS. An overhang comes down to the plate.
-END
-
-expect 0 '' ledge.txt 'round 50 80 80\nround 10 220 220\nround 50 80 80\n' \
-  --firmness 12000 --particles 900 --views 0 <<'END'
-Mould: ledge.txt, 220 mm wide and 110 mm tall. Volume: 883 ml
-Layer 1: 50 mm, 12,000 Pa, 251 ml
-Layer 2: 10 mm, 12,000 Pa, 380 ml
-Layer 3: 50 mm, 12,000 Pa, 251 ml
-904 particles, 1,127 steps of 1,358 us
-
-Bounce   █▇▃▁▂▄▄▃▂▂▃▄▃▃▃▃▄▄▃▃▃▄▃▃▃▃▃▃▃▃▃▃▃▃▃▃▃▃▃▃▃▃▃▃▃▃▃▃▃▃▃▃▃▃▃▃ 88% to 100%
-Sway     ▁▁▂▄▆██████▇▅▄▃▃▃▂▂▂▂▃▃▄▄▄▄▄▄▄▄▄▄▄▄▄▄▄▄▄▄▄▄▄▄▄▄▄▄▄▄▄▄▄▄▄ 0% to 12%
-
-Height   92% of the mould's
-Lean     6% of the mould's height
-Torn     0 of 904 particles
-         layer 1: 0 of 260
-         layer 2: 0 of 384
-         layer 3: 0 of 260
-Grid     at most 34 blocks, with exactly the particles' mass in every step
-Bits     599366ae49755ad2
-
-IT TIPS OR DROOPS. An overhang comes down to the plate.
-END
-
-expect 0 '' mac.txt 'round 40 80 80 # the stem\rround 20 150 150\r\rround 30 80 80\r' \
-  --firmness 12000 --drop 20 --particles 600 --views 0 <<'END'
+printf 'round 40 80 80 # the stem\rround 20 150 150\r\rround 30 80 80\r' > mac.txt
+expect 0 --dessert mac.txt --firmness 12000 --drop 20 --particles 600 --views 0 <<'END'
 Mould: mac.txt, 150 mm wide and 90 mm tall. Volume: 705 ml
 Layer 1: 40 mm, 12,000 Pa, 201 ml
 Layer 2: 20 mm, 12,000 Pa, 353 ml

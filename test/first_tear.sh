@@ -2,15 +2,7 @@
 # Expects exactly this output of jellies that tear, on any number of threads, and that the step
 # that's named for the first tear is really the first.
 set -e
-
-# Takes the arguments. The output that's expected is on standard input.
-expect() {
-  cat > expected
-  for threads in 1 3 16; do
-    "$PROGRAM" "$@" --views 0 --threads $threads > out
-    diff expected out
-  done
-}
+. "$(dirname "$0")/helpers.sh"
 
 # Ends the run at the step that's named, and then at the one before, on other numbers of threads.
 is_first() {
@@ -29,7 +21,7 @@ is_first() {
 
 printf 'round 40 110 100 firmness 12000\nround 90 50 40 firmness 1200\n' > spire.txt
 
-expect cube --firmness 3000 --particles 343 <<'END'
+expect 0 cube --firmness 3000 --particles 343 --views 0 <<'END'
 Mould: cube, 100 mm wide and 100 mm tall. Firmness: 3,000 Pa
 343 particles, 595 steps of 2,457 us
 
@@ -46,7 +38,7 @@ Bits     8d88518169ea5366
 IT TEARS. Make it firmer, or turn it out more gently.
 END
 
-expect cube --firmness 3000 --particles 343 --steps 53 <<'END'
+expect 0 cube --firmness 3000 --particles 343 --steps 53 --views 0 <<'END'
 Mould: cube, 100 mm wide and 100 mm tall. Firmness: 3,000 Pa
 343 particles, 53 steps of 2,457 us
 
@@ -62,7 +54,7 @@ Bits     0347db5a79dbd581
 TOO EARLY TO TELL. It hasn't settled, so give it more --steps.
 END
 
-expect cube --firmness 3000 --particles 343 --steps 54 <<'END'
+expect 0 cube --firmness 3000 --particles 343 --steps 54 --views 0 <<'END'
 Mould: cube, 100 mm wide and 100 mm tall. Firmness: 3,000 Pa
 343 particles, 54 steps of 2,457 us
 
@@ -79,7 +71,7 @@ Bits     40eb9f2ce749dc58
 TOO EARLY TO TELL. It hasn't settled, so give it more --steps.
 END
 
-expect --dessert spire.txt --particles 400 <<'END'
+expect 0 --dessert spire.txt --particles 400 --views 0 <<'END'
 Mould: spire.txt, 110 mm wide and 130 mm tall. Volume: 490 ml
 Layer 1: 40 mm, 12,000 Pa, 347 ml
 Layer 2: 90 mm, 1,200 Pa, 144 ml
@@ -100,7 +92,7 @@ Bits     b20e2a5ce86a595d
 IT CRACKS. It stays up, but it has started to tear.
 END
 
-expect tiers --width 150 --height 170 --firmness 3000 --particles 300 <<'END'
+expect 0 tiers --width 150 --height 170 --firmness 3000 --particles 300 --views 0 <<'END'
 Mould: tiers, 150 mm wide and 170 mm tall. Firmness: 3,000 Pa
 318 particles, 778 steps of 2,436 us
 
@@ -117,7 +109,7 @@ Bits     a1fd5a10214df0e2
 IT CRACKS. It stays up, but it has started to tear.
 END
 
-expect mushroom --width 100 --height 130 --firmness 9000 --particles 300 <<'END'
+expect 0 mushroom --width 100 --height 130 --firmness 9000 --particles 300 --views 0 <<'END'
 Mould: mushroom, 100 mm wide and 130 mm tall. Firmness: 9,000 Pa
 307 particles, 1,073 steps of 1,547 us
 

@@ -1,21 +1,22 @@
 #!/bin/sh
 # Expects a soft slab that has spread to be given its true height, and the verdict that goes with it.
 set -e
+. "$(dirname "$0")/helpers.sh"
 
 # Takes the percentage and the verdict that are expected, and then the arguments.
 rests_at() {
   height=$1
   verdict=$2
   shift 2
-  "$PROGRAM" "$@" --views 0 > out
-  grep -qx "Height   $height of the mould's" out && grep -q "^IT $verdict\." out || { cat out; exit 1; }
+  run 0 "$@" --views 0
+  has out "^Height   $height of the mould's$"
+  has out "^IT $verdict\."
 }
 
 rests_at 89% STANDS cube --width 300 --height 20 --firmness 700
 rests_at 80% SAGS dome --width 300 --height 20 --firmness 400
 
-rests_at 79% SAGS cube --width 120 --height 20 --firmness 700 --particles 2304
-diff - out <<'END'
+expect 0 cube --width 120 --height 20 --firmness 700 --particles 2304 --views 0 <<'END'
 Mould: cube, 120 mm wide and 20 mm tall. Firmness: 700 Pa
 2,304 particles, 383 steps of 1,755 us
 

@@ -1,6 +1,7 @@
 #!/bin/sh
 # Expects a jelly that's said to topple, though it ended upright, to name the moment when it had.
 set -e
+. "$(dirname "$0")/helpers.sh"
 
 # Takes the step and the time that are expected, and then the arguments. A run that ends at that step
 # has to give the same height and lean, and names no moment, since that's how it ends.
@@ -18,7 +19,7 @@ seen() {
 }
 
 seen 167 0.319 cube --firmness 12000 --nudge 600 --particles 343
-diff - out <<'END'
+expect 0 cube --firmness 12000 --nudge 600 --particles 343 --views 0 <<'END'
 Mould: cube, 100 mm wide and 100 mm tall. Firmness: 12,000 Pa
 343 particles, 763 steps of 1,914 us
 

@@ -2,26 +2,28 @@
 # The tests in src/ run each thread's work in turn. This runs it on real threads, and expects the
 # same output and exit code from any number of them.
 set -e
+. "$(dirname "$0")/helpers.sh"
 
-# Takes the exit code and some of the output that are expected, and then the arguments.
-same_on_any_threads() {
-  expected_code=$1
-  words=$2
-  shift 2
-  for threads in 1 2 3 4 16; do
-    code=0
-    "$PROGRAM" "$@" --particles 2500 --threads $threads > out.$threads 2> err.$threads || code=$?
-    [ $code = "$expected_code" ] || { echo "$* on $threads threads exited with $code"; exit 1; }
-    diff out.1 out.$threads
-    diff err.1 err.$threads
-  done
+thread_counts='1 2 3 4 16'
 
-  cat out.1 err.1 | grep -q "$words" || { echo "$*: expected $words"; cat out.1 err.1; exit 1; }
-}
+run 0 dome --particles 2500
+has out 'IT STANDS'
 
-same_on_any_threads 0 'IT STANDS' dome
-same_on_any_threads 0 'IT SAGS' dome --firmness 3000
-same_on_any_threads 0 'IT TOPPLES' tower
-same_on_any_threads 0 'IT SLUMPS AND TEARS' ring --drop 400
-same_on_any_threads 3 'runaway in step' dome --step 4ms
-same_on_any_threads 3 'overflow in step' dome --step 10ms
+run 0 dome --firmness 3000 --particles 2500
+has out 'IT SAGS'
+
+run 0 tower --particles 2500
+has out 'IT TOPPLES'
+
+run 0 ring --drop 400 --particles 2500
+has out 'IT SLUMPS AND TEARS'
+
+run 3 dome --step 4ms --particles 2500
+has err 'runaway in step'
+
+run 3 dome --step 10ms --particles 2500
+has err 'overflow in step'
+
+# Where both go to one place, the explanation comes after what was printed before the stop.
+"$PROGRAM" dome --step 4ms --particles 2500 > both 2>&1 || true
+tail -n 1 both | grep -q '^jelly: runaway in step'
