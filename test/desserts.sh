@@ -119,6 +119,10 @@ is_refused 'line 4' --dessert ring.txt
 printf 'square 50 100 100\nsquare 1 100 100 firmness 30000\nsquare 49 100 100\n' > glazed.txt
 is_refused 'line 2' --dessert glazed.txt --particles 1000
 
+# It starts with a byte-order mark.
+printf '\357\273\277# an hourglass\nround 50 100 1\nround 50 1 100\n' > waist.txt
+is_refused 'line 2' --dessert waist.txt --particles 300 --views 0
+
 printf 'square 100 100 100\n' > block.txt
 is_refused '--dessert' --dessert block.txt --height 120
 

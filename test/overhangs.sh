@@ -47,3 +47,21 @@ END
 
 run 0 mushroom --width 200 --height 100 --firmness 8000 --particles 1000 --views 0
 has out '^IT TIPS OR DROOPS\. An overhang comes down to the plate\.$'
+
+# This one would otherwise be said to crack.
+expect 0 mushroom --width 100 --height 60 --firmness 4000 --particles 400 --views 0 <<'END'
+Mould: mushroom, 100 mm wide and 60 mm tall. Firmness: 4,000 Pa
+448 particles, 719 steps of 1,583 us
+
+Bounce   ██▆▃▁▁▂▃▄▃▂▁▁▁▂▂▂▁▁▁▂▂▂▂▂▁▂▂▂▂▂▂▁▂▂▂▂▂▁▁▁▂▂▂▁▁▁▂▂▂▂▂▂▂▂▂ 75% to 100%
+Sway     ▁▁▁▂▃▄▅▆▆▇▇█████████▇▇▇▆▆▆▆▆▆▆▆▆▆▆▆▇▇▇▇████████▇▇▇▇▇▇▆▆▆ 0% to 28%
+
+Height   79% of the mould's
+Lean     20% of the mould's height
+Torn     2 of 448 particles
+First    tear in step 145, at 0.229 s, 11 mm up and 17 mm out
+Grid     at most 18 blocks, with exactly the particles' mass in every step
+Bits     e5eac8f352675d40
+
+IT TIPS OR DROOPS. An overhang comes down to the plate.
+END

@@ -38,6 +38,22 @@ END
 
 # This one is still rolling, and would otherwise be said to slump.
 seen 2,004 0.651 dome --width 30 --height 30 --firmness 50000 --nudge 4200 --particles 64
+expect 0 dome --width 30 --height 30 --firmness 50000 --nudge 4200 --particles 64 --views 0 <<'END'
+Mould: dome, 30 mm wide and 30 mm tall. Firmness: 50,000 Pa
+69 particles, 2,505 steps of 325 us
+
+Bounce   ▇▇▇▂▁▁▁▂▆▇█▇▅▁▁▁▃▇█▇▄▁▁▁▁▁▂▆██▆▄▂▁▁▁▁▁▁▂▆███▆▄▂▁▁▁▁▁▁▁▁▁ 0% to 116%
+Sway     ▄▅▆█▇▄▁▁▂▃▅▆▇█▅▂▁▂▅▇███▇▄▂▁▂▄▆▇████▇▆▄▁▁▁▃▅▇█████▇▅▄▃▂▁▁ -104% to 106%
+
+Height   75% of the mould's
+Lean     85% of the mould's height
+Seen     toppled in step 2,004, at 0.651 s
+Torn     0 of 69 particles
+Grid     at most 14 blocks, with exactly the particles' mass in every step
+Bits     319e88c4f2c28e8b
+
+IT TOPPLES. Make it firmer, shorter or wider.
+END
 
 # In a run this long, the fall comes between two readings.
 seen 160 0.306 cube --firmness 12000 --nudge 600 --particles 343 --steps 23000
