@@ -4,6 +4,7 @@ import ./setup { Recipe, Setup }
 import ./share { Share }
 import ./simulation { Tear }
 import ./trial { Outcome, Stopped, Tears }
+import ./verdict { Ruling }
 import ./view { Lens }
 import ./volume { Volume }
 
@@ -44,11 +45,11 @@ pub fn side_view(setup: Setup, step: Int, jelly: [Share]) -> Text {
 }
 
 pub fn conclusion(setup: Setup, outcome: Outcome) -> Text {
-  pose = outcome.pose
+  Ruling { verdict, pose, seen_in } = outcome.ruling
   heights = outcome.readings.map(reading => reading.height)
   sways = outcome.readings.map(reading => reading.sway)
   by_layer = if setup.recipe.shape is :dessert(_) { tears_by_layer(outcome.layers) } else { "" }
-  seen = outcome.seen_in.map(step => "\nSeen     toppled {moment(setup, step)}") else ""
+  seen = seen_in.map(step => "\nSeen     toppled {moment(setup, step)}") else ""
   first = outcome.first_tear.map(tear => first_tear(setup, tear)) else ""
   """
 
@@ -61,7 +62,7 @@ pub fn conclusion(setup: Setup, outcome: Outcome) -> Text {
     Grid     at most {counted(outcome.most_blocks, "block")}, with exactly the particles' mass in every step
     Bits     {outcome.fingerprint.hex(16)}
 
-    {outcome.verdict.headline}
+    {verdict.headline}
     """
 }
 

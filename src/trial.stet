@@ -5,7 +5,7 @@ import ./gauge { Gauge, Reading }
 import ./setup { Setup }
 import ./share { Share }
 import ./simulation { Simulation, Tear }
-import ./verdict { Ruling, Verdict, decide, has_toppled }
+import ./verdict { Ruling, decide, has_toppled }
 
 const reading_count = 56
 
@@ -20,10 +20,8 @@ pub data Stopped { step: Int, fault: Fault }
 pub data Tears { torn: Int = 0, particles: Int = 0 }
 
 pub data Outcome {
-  verdict: Verdict,
+  ruling: Ruling,
   readings: List<Reading>,  // at even times, from the start to the end
-  pose: Reading,            // the one that it was judged by
-  seen_in: Int?,            // the step of that pose, unless it's how the jelly ended
   particles: Int,
   layers: List<Tears>,
   first_tear: Tear?,
@@ -41,12 +39,12 @@ pub fn run(setup: Setup, steps: Int, threads: Int, watch: fn(Int, [Share])) -> O
   }
 
   // Nor is a jelly said to stay up if any look at it found it toppled.
-  claim if succeeds and result.verdict is :stands | :sags | :cracks {
+  claim if succeeds and result.ruling.verdict is :stands | :sags | :cracks {
     glance never returned some(_)
   }
 
   // Or if the last reading has an overhang on the plate.
-  claim if succeeds and result.verdict is :stands | :sags | :cracks {
+  claim if succeeds and result.ruling.verdict is :stands | :sags | :cracks {
     result.readings.last() is some(end) and not end.is_overhang_down
   }
 
@@ -81,13 +79,9 @@ pub fn run(setup: Setup, steps: Int, threads: Int, watch: fn(Int, [Share])) -> O
     panic("the first tear doesn't agree with what's torn at the end")
   }
 
-  Ruling { verdict, pose, seen_in } =
-    decide(readings, fall, simulation.particle_count, steps >= setup.steps_to_settle())
   Outcome {
-    verdict,
+    ruling: decide(readings, fall, simulation.particle_count, steps >= setup.steps_to_settle()),
     readings,
-    pose,
-    seen_in,
     particles: simulation.particle_count,
     layers,
     first_tear: simulation.first_tear,

@@ -26,7 +26,7 @@ fn outcome(recipe: Recipe) -> Outcome {
 test "a firm jelly sways both ways, and springs back" {
   set_time_limit(120s)
   firm = outcome(cube)
-  expect firm.verdict == :stands and firm.pose.height > 950
+  expect firm.ruling.verdict == :stands and firm.ruling.pose.height > 950
 
   // It's still swinging to both sides of upright in the last quarter of the run.
   sways = firm.readings.last_items(14).map(reading => reading.sway)
@@ -35,24 +35,29 @@ test "a firm jelly sways both ways, and springs back" {
 
 test "softer jellies sag, and then collapse" {
   set_time_limit(120s)
-  expect outcome(Recipe { ..cube, firmness: 3500 }).verdict == :sags
-  expect outcome(Recipe { ..cube, firmness: 500 }).verdict == :collapses
+  expect outcome(Recipe { ..cube, firmness: 3500 }).ruling.verdict == :sags
+  expect outcome(Recipe { ..cube, firmness: 500 }).ruling.verdict == :collapses
 }
 
 test "a thin column topples" {
   set_time_limit(120s)
-  expect outcome(Recipe { ..cube, width: 50, height: 200, firmness: 5000, particles: 256 }).verdict
-    == :topples
+  expect outcome(Recipe {
+    ..cube,
+    width: 50,
+    height: 200,
+    firmness: 5000,
+    particles: 256,
+  }).ruling.verdict == :topples
 }
 
 test "a run that's cut short doesn't say that the jelly stands" {
-  expect run(Setup.new(cube), 100, 1, (_, _) => {}).verdict == :undecided
+  expect run(Setup.new(cube), 100, 1, (_, _) => {}).ruling.verdict == :undecided
 }
 
 test "a cube that's flung so that it tumbles isn't said to stand" {
   set_time_limit(120s)
   flung = outcome(Recipe { ..cube, firmness: 30_000, nudge: 3000, particles: 500 })
-  expect flung.readings.any(reading => reading.rise < 0) and flung.verdict == :topples
+  expect flung.readings.any(reading => reading.rise < 0) and flung.ruling.verdict == :topples
 }
 
 test "a cube that's still bouncing when the run ends isn't said to stand" {
@@ -66,14 +71,15 @@ test "a cube that's still bouncing when the run ends isn't said to stand" {
     particles: 100,
   })
 
-  expect run(setup, 2 * setup.steps_to_settle(), 1, (_, _) => {}).verdict == :topples
-  expect run(setup, setup.steps_to_settle(), 1, (_, _) => {}).verdict == :undecided
+  expect run(setup, 2 * setup.steps_to_settle(), 1, (_, _) => {}).ruling.verdict == :topples
+  expect run(setup, setup.steps_to_settle(), 1, (_, _) => {}).ruling.verdict == :undecided
 }
 
 test "a somersault isn't forgotten because the run goes on long after it" {
   set_time_limit(120s)
   setup = Setup.new(Recipe { ..cube, firmness: 30_000, nudge: 5500, particles: 64 })
-  expect run(setup, each(1, 40) * setup.steps_to_settle(), 1, (_, _) => {}).verdict == :topples
+  expect run(setup, each(1, 40) * setup.steps_to_settle(), 1, (_, _) => {}).ruling.verdict
+    == :topples
 }
 
 test "a firm dome that's still rolling isn't said to have slumped" {
@@ -88,5 +94,5 @@ test "a firm dome that's still rolling isn't said to have slumped" {
     particles: 64,
   }
 
-  expect outcome(rolling).verdict == :topples
+  expect outcome(rolling).ruling.verdict == :topples
 }
