@@ -45,7 +45,7 @@ pub fn side_view(setup: Setup, step: Int, jelly: [Share]) -> Text {
 }
 
 pub fn conclusion(setup: Setup, outcome: Outcome) -> Text {
-  Ruling { verdict, pose, seen_in } = outcome.ruling
+  Ruling { verdict, pose, torn, seen_in } = outcome.ruling
   heights = outcome.readings.map(reading => reading.height)
   sways = outcome.readings.map(reading => reading.sway)
   by_layer = if setup.recipe.shape is :dessert(_) { tears_by_layer(outcome.layers) } else { "" }
@@ -58,7 +58,7 @@ pub fn conclusion(setup: Setup, outcome: Outcome) -> Text {
 
     Height   {percent(pose.height)} of the mould's
     Lean     {percent(pose.lean)} of the mould's height{seen}
-    Torn     {pose.torn.with_commas()} of {counted(outcome.particles, "particle")}{by_layer}{first}
+    Torn     {torn.with_commas()} of {counted(outcome.particles, "particle")}{by_layer}{first}
     Grid     at most {counted(outcome.most_blocks, "block")}, with exactly the particles' mass in every step
     Bits     {outcome.fingerprint.hex(16)}
 

@@ -1,4 +1,4 @@
-// Decides what became of the jelly.
+// Decides what became of the jelly. `Findings.judge` has the order of the verdicts.
 import ./gauge { Reading }
 
 pub table Verdict | headline: Str {
@@ -23,9 +23,17 @@ const settled_drift = 20
 // A jelly tears, and doesn't just crack, if one particle in this many is torn.
 const torn_one_in = 50
 
+// How a jelly stands, either in one reading or over several. The lengths are a Reading's.
+pub data Pose { height: Int, rise: Int, lean: Int }
+
+fn Pose.of(seen: Reading) -> Pose {
+  Pose { height: seen.height, rise: seen.rise, lean: seen.lean }
+}
+
 pub data Ruling {
   verdict: Verdict,
-  pose: Reading,         // the one that it was judged by
+  pose: Pose,            // the one that it was judged by
+  torn: Int,             // how many particles are torn at the end
   seen_in: Int? = none,  // the step of that pose, unless it's how the jelly ended
 }
 
@@ -94,7 +102,7 @@ pub fn decide(readings: [Reading], fall: Reading?, particles: Size, had_time: Bo
   // jelly was left.
   claim if result.seen_in is none {
     result.pose.lean <= end.lean
-      and (result.pose == end or any seen in ending {
+      and (is_pose_of(result.pose, end) or any seen in ending {
         seen.lean == result.pose.lean and seen.rise == result.pose.rise
       })
   }
@@ -102,9 +110,12 @@ pub fn decide(readings: [Reading], fall: Reading?, particles: Size, had_time: Bo
   // If one is, the jelly topples, and the pose is just how it was seen in that step.
   claim if result.seen_in is some(step) {
     result.verdict == :topples
-      and ((fall is some(seen) and is_pose_of(result.pose, step, seen))
-        or any seen in readings { is_pose_of(result.pose, step, seen) })
+      and ((fall is some(seen) and seen.step == step and is_pose_of(result.pose, seen))
+        or any seen in readings { seen.step == step and is_pose_of(result.pose, seen) })
   }
+
+  // Whichever pose it is, it comes with every tear that there is at the end.
+  claim result.torn == end.torn
 
   // A jelly that's sound all along, and has settled on the plate, isn't turned away.
   claim if fall is none
@@ -117,83 +128,103 @@ pub fn decide(readings: [Reading], fall: Reading?, particles: Size, had_time: Bo
     result.verdict == :stands
   }
 
+  (last, later) = (readings[readings.size - 1], last_quarter(readings))
   is_settled = had_time and has_settled(readings)
-  pose = if is_settled { resting_pose(readings) } else { readings[readings.size - 1] }
-  verdict = judge(pose, particles, is_settled)
-
-  tipped: Reading? = match verdict {
-    // A jelly that rolls right over can end up on its foot again.
-    :stands | :sags | :cracks | :droops | :undecided =>
-      readings.first_where(seen => has_toppled(seen, particles)) else fall
-    // One that's still rolling is low on average, whether or not it has kept its shape.
-    :slumps | :collapses => last_quarter(readings)
-      .first_where(seen => has_toppled(Reading { ..seen, torn: pose.torn }, particles))
-    :tears | :topples => none
+  findings = Findings {
+    particles,
+    torn: last.torn,
+    is_settled,
+    pose: if is_settled { resting_pose(readings) } else { Pose.of(last) },
+    any_fall: readings.first_where(seen => has_toppled(seen, particles)) else fall,
+    late_fall: later.first_where(seen => Pose.of(seen).is_toppled(last.torn, particles)),
+    is_in_flight: later.any(seen => not seen.is_on_plate),
+    is_overhang_down: later.any(seen => seen.is_overhang_down),
   }
 
-  if tipped is some(fallen) {
-    return Ruling {
-      verdict: :topples,
-      pose: Reading { ..fallen, torn: pose.torn },
-      seen_in: fallen.step,
-    }
-  }
-
-  if verdict is :stands | :sags | :cracks {
-    later = last_quarter(readings)
-
-    // One that's in flight keeps its shape, which can pass for having settled.
-    if later.any(seen => not seen.is_on_plate) { return Ruling { verdict: :undecided, pose } }
-
-    // A wide one meets the plate before it leans far, and a ledge is in neither its top nor its
-    // foot.
-    if later.any(seen => seen.is_overhang_down) { return Ruling { verdict: :droops, pose } }
-  }
-
-  Ruling { verdict, pose }
+  findings.judge()
 }
 
-spec fn is_pose_of(pose: Reading, step: Int, seen: Reading) -> Bool {
-  seen.step == step and seen.height == pose.height and seen.lean == pose.lean
+spec fn is_pose_of(pose: Pose, seen: Reading) -> Bool {
+  seen.height == pose.height and seen.rise == pose.rise and seen.lean == pose.lean
 }
 
-// Once most of it is torn it has no top or bottom, so it can't be said to have toppled.
-pub fn has_toppled(pose: Reading, particles: Size) -> Bool {
-  is_tipped = pose.rise < 0 or pose.lean > max(pose.rise, toppled_lean)
-  is_tipped and pose.torn <= particles / 2
+// All that a run's readings show, before any of it is weighed.
+data Findings {
+  particles: Size,
+  torn: Int,  // at the end
+  is_settled: Bool,
+  pose: Pose,           // how it ended
+  any_fall: Reading?,   // a moment when it was toppled, from the whole run
+  // These three are from the run's last quarter.
+  late_fall: Reading?,  // the first when it was toppled, going by what's torn at the end
+  is_in_flight: Bool,
+  is_overhang_down: Bool,
 }
 
-fn judge(pose: Reading, particles: Size, is_settled: Bool) -> Verdict {
+// The verdict is the first of these that fits.
+fn Findings.judge(self) -> Ruling {
   // Nobody is told that a jelly stands if it's torn, down, tipped over or still on its way there.
-  claim if result == :stands {
-    pose.torn <= 0 and pose.height >= 880 and pose.lean <= 150 and pose.rise >= 0 and is_settled
+  claim if result.verdict == :stands {
+    @torn <= 0 and @pose.height >= 880 and @pose.lean <= 150 and @pose.rise >= 0 and @is_settled
   }
 
   // Nobody is told that it stays up if it's lying down or has lost over 30% of its height.
-  claim if result is :sags | :cracks {
-    pose.height >= 700 and pose.rise >= 0 and pose.lean <= max(pose.rise, 333) and is_settled
+  claim if result.verdict is :sags | :cracks {
+    @pose.height >= 700 and @pose.rise >= 0 and @pose.lean <= max(@pose.rise, 333) and @is_settled
   }
 
   // And a sound one isn't turned away.
-  claim if is_settled
-      and pose.torn == 0
-      and pose.height >= 880
-      and pose.rise >= 0
-      and pose.lean <= 150 {
-    result == :stands
+  claim if @is_settled
+      and @torn == 0
+      and @pose.height >= 880
+      and @pose.rise >= 0
+      and @pose.lean <= 150
+      and @any_fall is none
+      and not @is_in_flight
+      and not @is_overhang_down {
+    result.verdict == :stands
   }
 
-  if has_toppled(pose, particles) { return :topples }
+  is_low = @is_settled and @pose.height < slumped_height
+  is_badly_torn = @torn > @particles / torn_one_in
 
-  has_slumped = is_settled and pose.height < slumped_height
-  if pose.torn > particles / torn_one_in {
-    return if has_slumped { :collapses } else { :tears }
-  }
+  if @pose.is_toppled(@torn, @particles) { return @ended(:topples) }
 
-  if not is_settled { return :undecided }
-  if has_slumped { return :slumps }
-  if pose.torn > 0 { return :cracks }
-  if pose.height < sagged_height or pose.lean > sagged_lean { :sags } else { :stands }
+  // One that's still rolling is low on average, whether or not it has kept its shape.
+  if is_low and @late_fall is some(seen) { return @toppled_in(seen) }
+  if is_low and is_badly_torn { return @ended(:collapses) }
+  if is_low { return @ended(:slumps) }
+  if is_badly_torn { return @ended(:tears) }
+
+  // One that rolls right over can end up on its foot again.
+  if @any_fall is some(seen) { return @toppled_in(seen) }
+
+  // One that's in flight keeps its shape, which can pass for having settled.
+  if not @is_settled or @is_in_flight { return @ended(:undecided) }
+
+  // A wide one meets the plate before it leans far, and a ledge is in neither its top nor its foot.
+  if @is_overhang_down { return @ended(:droops) }
+  if @torn > 0 { return @ended(:cracks) }
+  if @pose.height < sagged_height or @pose.lean > sagged_lean { return @ended(:sags) }
+  @ended(:stands)
+}
+
+// A ruling by how the jelly ended.
+fn Findings.ended(self, verdict: Verdict) -> Ruling { Ruling { verdict, pose: @pose, torn: @torn } }
+
+// A ruling by an earlier moment, which it names.
+fn Findings.toppled_in(self, seen: Reading) -> Ruling {
+  Ruling { verdict: :topples, pose: Pose.of(seen), torn: @torn, seen_in: seen.step }
+}
+
+pub fn has_toppled(seen: Reading, particles: Size) -> Bool {
+  Pose.of(seen).is_toppled(seen.torn, particles)
+}
+
+// Once most of it is torn it has no top or bottom, so it can't be said to have toppled.
+fn Pose.is_toppled(self, torn: Int, particles: Size) -> Bool {
+  is_tipped = @rise < 0 or @lean > max(@rise, toppled_lean)
+  is_tipped and torn <= particles / 2
 }
 
 // Says whether the jelly has stopped going anywhere, given readings at even times. It may still
@@ -219,7 +250,7 @@ fn has_settled(readings: [Reading]) -> Bool {
 
 // Returns the pose that a settled jelly wobbles about, so that its verdict doesn't depend on where
 // in a swing the run happened to end.
-fn resting_pose(readings: [Reading]) -> Reading {
+fn resting_pose(readings: [Reading]) -> Pose {
   proved require readings.size >= 4
 
   spec ending = readings[readings.size - readings.size / 4..]
@@ -233,13 +264,10 @@ fn resting_pose(readings: [Reading]) -> Reading {
   claim every seen in ending { result.lean <= seen.lean }
   claim any seen in ending { result.lean == seen.lean and result.rise == seen.rise }
 
-  // It has every tear that there is at the end.
-  claim result.torn == readings[readings.size - 1].torn
-
   later = last_quarter(readings)
   straightest = later.min_by(reading => reading.lean) else panic("a settled jelly has readings")
   height = later.sum(reading => reading.height) / later.size
-  Reading { ..straightest, height, torn: later[later.size - 1].torn }
+  Pose { height, rise: straightest.rise, lean: straightest.lean }
 }
 
 fn last_quarter(readings: [Reading]) -> [Reading] { readings.last_items(readings.size / 4) }

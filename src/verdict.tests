@@ -9,22 +9,28 @@ const upright = Reading {
   is_overhang_down: false,
 }
 
+// Judges a jelly of 1,000 particles that reads the same all run long.
+fn verdict_of(steady: Reading, had_time: Bool = true) -> Verdict {
+  decide(List.filled(16, steady), none, 1000, had_time).verdict
+}
+
 test "each verdict" {
-  expect judge(upright, 1000, true) == :stands
-  expect judge(upright, 1000, false) == :undecided
-  expect judge(Reading { ..upright, height: 879 }, 1000, true) == :sags
-  expect judge(Reading { ..upright, lean: 151 }, 1000, true) == :sags
-  expect judge(Reading { ..upright, height: 699 }, 1000, true) == :slumps
-  expect judge(Reading { ..upright, torn: 20 }, 1000, true) == :cracks
-  expect judge(Reading { ..upright, torn: 21 }, 1000, false) == :tears
-  expect judge(Reading { ..upright, torn: 21, height: 699 }, 1000, true) == :collapses
-  expect judge(Reading { ..upright, rise: 600, lean: 601, torn: 500 }, 1000, false) == :topples
+  expect verdict_of(upright) == :stands
+  expect verdict_of(upright, had_time: false) == :undecided
+  expect verdict_of(Reading { ..upright, height: 879 }) == :sags
+  expect verdict_of(Reading { ..upright, lean: 151 }) == :sags
+  expect verdict_of(Reading { ..upright, height: 699 }) == :slumps
+  expect verdict_of(Reading { ..upright, torn: 20 }) == :cracks
+  expect verdict_of(Reading { ..upright, torn: 21 }, had_time: false) == :tears
+  expect verdict_of(Reading { ..upright, torn: 21, height: 699 }) == :collapses
+  expect verdict_of(Reading { ..upright, rise: 600, lean: 601, torn: 500 }, had_time: false)
+    == :topples
 }
 
 test "a puddle that's a little off center has slumped, and not toppled" {
-  expect judge(Reading { ..upright, height: 150, rise: 100, lean: 120 }, 1000, true) == :slumps
+  expect verdict_of(Reading { ..upright, height: 150, rise: 100, lean: 120 }) == :slumps
   splash = Reading { ..upright, height: 150, rise: 100, lean: 900, torn: 501 }
-  expect judge(splash, 1000, true) == :collapses
+  expect verdict_of(splash) == :collapses
 }
 
 test "a wobble counts as settled, but not a slow fall" {
@@ -39,7 +45,8 @@ test "a jelly is judged by the middle of its wobble, and by all of its tears" {
     Reading { ..upright, height: 860 + 80 * (i % 2), lean: 200 * (i % 2), torn: i / 15 }
   })
 
-  expect resting_pose(swings) == Reading { ..upright, height: 900, lean: 0, torn: 1 }
+  expect resting_pose(swings) == Pose { height: 900, rise: 900, lean: 0 }
+  expect decide(swings, none, 1000, true).torn == 1
 }
 
 test "a jelly that rolls over has toppled, even if it lands on its foot" {
@@ -55,19 +62,27 @@ test "a jelly that rolls over has toppled, even if it lands on its foot" {
   is_ending = if is_settled { moment == 12 } else { moment == 15 }
   seen_in = if is_ending { none } else { some(10 * moment) }
   expect decide(readings, none, 1000, had_time)
-    == Ruling { verdict: :topples, pose: readings[moment], seen_in }
+    == Ruling { verdict: :topples, pose: Pose.of(fallen), torn: 0, seen_in }
 }
 
 test "a fall between two readings counts too" {
   fallen = Reading { ..upright, step: 48, rise: -900 }
-  expect decide(List.filled(16, upright), fallen, 1000, each(true, false))
-    == Ruling { verdict: :topples, pose: fallen, seen_in: 48 }
+  expect decide(List.filled(16, upright), fallen, 1000, each(true, false)) == Ruling {
+    verdict: :topples,
+    pose: Pose { height: 950, rise: -900, lean: 10 },
+    torn: 0,
+    seen_in: 48,
+  }
 }
 
 test "a jelly that falls and stays down is judged by how it ended" {
   fallen = Reading { ..upright, rise: -900 }
-  expect decide([upright] + List.filled(15, fallen), fallen, 1000, each(true, false))
-    == Ruling { verdict: :topples, pose: fallen, seen_in: none }
+  expect decide([upright] + List.filled(15, fallen), fallen, 1000, each(true, false)) == Ruling {
+    verdict: :topples,
+    pose: Pose { height: 950, rise: -900, lean: 10 },
+    torn: 0,
+    seen_in: none,
+  }
 }
 
 test "a low jelly has toppled if it's tipped in the last quarter, unless most of it ends up torn" {
@@ -128,8 +143,8 @@ test "an overhang on the plate changes no other verdict" {
     (Reading { ..down, rise: -1 }, Verdict.topples),
   )
 
-  expect decide(List.filled(16, pose), none, 1000, true).verdict == verdict
-  expect decide(List.filled(16, down), none, 1000, false).verdict == :undecided
+  expect verdict_of(pose) == verdict
+  expect verdict_of(down, had_time: false) == :undecided
   expect decide(List.filled(16, down), Reading { ..down, rise: -1 }, 1000, true).verdict == :topples
 
   in_flight = Reading { ..upright, is_on_plate: false }
