@@ -1,6 +1,6 @@
 // A cook's own dessert, and the file that describes it. Lengths are in millimeters.
 import ./material { most_layers }
-import ./setup { Firmness, Length }
+import ./ranges { Firmness, Length }
 
 pub type Outline = round | square
 pub type Width = Int where 0 <= it <= 10_000

@@ -1,8 +1,8 @@
 // Finds a layer that's too fine for the lattice, so that what's tested wouldn't be what was
 // described.
 import ./dessert { Layer }
+import ./ranges { Firmness }
 import ./section { Section }
-import ./setup { Firmness }
 import ./volume { Volume }
 
 pub table Flaw | explanation: Str {

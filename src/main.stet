@@ -8,10 +8,10 @@ import system
 import ./dessert { BadFile, most_file_bytes }
 import ./detail { TooFine }
 import ./mould { Mould }
+import ./ranges { Drop, Firmness, Length, Nudge, ParticleCount, StepTime }
+import ./recipe { Recipe, Refusal, Shape }
 import ./report
-import ./setup {
-  Drop, Firmness, Length, Nudge, ParticleCount, Recipe, Refusal, Setup, Shape, StepTime,
-}
+import ./setup { Setup }
 import ./trial
 
 // Turns a jelly out onto a plate, and says whether it stands.

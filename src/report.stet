@@ -1,6 +1,7 @@
 // The words that the tool prints. None of them depends on the number of threads or on the clock.
 import ./dessert { Layer }
-import ./setup { Recipe, Setup }
+import ./recipe { Recipe }
+import ./setup { Setup }
 import ./share { Share }
 import ./simulation { Tear }
 import ./trial { Outcome, Stopped, Tears }

@@ -1,52 +1,17 @@
 // Turns a cook's measurements into particles and into the grid's units, with integers only.
 import ./blocks { side_bits }
-import ./dessert { Dessert }
 import ./detail
 import ./fixed { Fraction, one }
 import ./material { LayerIndex, Material, Materials, Stiffness, most_layers }
-import ./mould { Mould }
 import ./particle { Coordinate, Particle }
 import ./plate
+import ./ranges { Firmness }
+import ./recipe { Recipe, Refusal }
 import ./section { Depths, Section }
 import ./share { Rank }
 import ./simulation { Physics }
 import ./spline { cell_of }
 import ./volume { Volume }
-
-// These ranges are far wider than any dessert, and keep the conversions below within 128 bits.
-pub type Length = Int where 1 <= it <= 10_000        // in millimeters
-pub type Drop = Int where 0 <= it <= 10_000          // in millimeters
-pub type Nudge = Int where 0 <= it <= 10_000         // in millimeters a second
-pub type Firmness = Int where 1 <= it <= 10_000_000  // Young's modulus, in pascals
-pub type ParticleCount = Int where 1 <= it <= 10_000_000
-pub type StepTime = Duration where 1us <= it <= 1s, "must be from 1us to 1s"
-
-pub type Shape = mould(Mould) | dessert(Dessert)
-
-pub data Recipe {
-  shape: Shape,
-  width: Length,
-  height: Length,
-  firmness: Firmness,  // of any layer that has none of its own
-  drop: Drop,
-  nudge: Nudge,
-  particles: ParticleCount,
-  step: StepTime? = none,  // the longest safe one, if it's none
-} where if shape is :dessert(own) { width == own.width() and height == own.height() } else { true }
-
-// Returns each layer's firmness, from the plate upward.
-pub fn Recipe.firmnesses(self) -> List<Firmness> {
-  match @shape {
-    :mould(_) => [@firmness]
-    :dessert(own) => own.layers.map(layer => layer.firmness else @firmness)
-  }
-}
-
-pub table Refusal | explanation: Str {
-  too_coarse      | "there aren't enough particles for 4 across the mould and 4 up it"
-  step_too_short  | "the step is so short that gravity would be lost in rounding. Fewer particles or a softer jelly allow a longer one."
-  step_too_long   | "overflow: the step is so long that its forces don't fit their numbers"
-}
 
 const density = 1050  // kilograms in a cubic meter
 const gravity = 9810  // millimeters a second, each second
@@ -138,18 +103,6 @@ fn Moduli.of(firmness: Firmness, fastest: Int) -> Moduli {
 fn particle_gap(recipe: Recipe) -> Int {
   whole = recipe.volume()
   (1 << 24).partition_point(gap => Volume.of_cubes(recipe.particles, gap).twelfths < whole.twelfths)
-}
-
-// A mould's is only an estimate.
-fn Recipe.volume(self) -> Volume {
-  match @shape {
-    :dessert(own) => Volume.of(own.layers)
-    :mould(mould) => {
-      samples = 32
-      box = i128(@width) * @width * @height * 1_000_000_000
-      Volume { twelfths: 12 * (box * mould.count_points(samples, samples) / samples.pow(3)) }
-    }
-  }
 }
 
 fn stiffness(pascals: Int, step: Duration, cell: Int) -> Stiffness {

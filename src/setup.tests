@@ -1,6 +1,9 @@
 import random
+import ./dessert { Dessert }
 import ./detail { TooFine }
+import ./mould { Mould }
 import ./plain_dessert
+import ./ranges { ParticleCount }
 
 const cube = Recipe {
   shape: :mould(:cube),

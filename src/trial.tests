@@ -1,4 +1,4 @@
-import ./setup { Recipe }
+import ./recipe { Recipe }
 
 test "as many steps are sampled as were asked for, or else all of them" (count: u8, more: u8) {
   steps = Int(more) + 1
