@@ -12,7 +12,7 @@ import ./volume { Volume }
 pub fn heading(setup: Setup, particles: Int, steps: Int) -> Text {
   """
     {described(setup.recipe)}
-    {particles.with_commas()} particles, {counted(steps, "step")} of {setup.step.micros().with_commas()} us
+    {particles.with_commas()} particles, {counted(steps, "step")} of {setup.units.step.micros().with_commas()} us
     """
 }
 
@@ -42,7 +42,7 @@ pub fn side_view(setup: Setup, step: Int, jelly: [Share]) -> Text {
     ""
   }
 
-  "\nAt {seconds(setup.step * step)}{hidden}\n{seen.text}"
+  "\nAt {seconds(setup.units.step * step)}{hidden}\n{seen.text}"
 }
 
 pub fn conclusion(setup: Setup, outcome: Outcome) -> Text {
@@ -85,7 +85,7 @@ fn first_tear(setup: Setup, tear: Tear) -> Text {
 }
 
 fn moment(setup: Setup, step: Int) -> Text {
-  "in step {step.with_commas()}, at {seconds(setup.step * step)}"
+  "in step {step.with_commas()}, at {seconds(setup.units.step * step)}"
 }
 
 // Draws readings as a line of bars, followed by the lowest and the highest. A range of less than 1%
@@ -110,7 +110,7 @@ test chart {
 pub fn stopped(setup: Setup, stop: Stopped) -> Text {
   Stopped { step, fault } = stop
   kind = if fault.is_runaway { "runaway" } else { "overflow" }
-  advice = if setup.step > setup.safe_step {
+  advice = if setup.units.step > setup.safe_step {
     "The longest safe step is {setup.safe_step.micros()}us."
   } else {
     "Try a firmer jelly, a gentler landing or a shorter --step."

@@ -1,28 +1,19 @@
-// Turns a cook's measurements into particles and into the grid's units, with integers only.
+// Turns a cook's measurements into particles.
 import ./blocks { side_bits }
 import ./detail
 import ./fixed { Fraction, one }
-import ./material { LayerIndex, Material, Materials, Stiffness, most_layers }
+import ./material { LayerIndex }
 import ./particle { Coordinate, Particle }
 import ./plate
-import ./ranges { Firmness }
 import ./recipe { Recipe, Refusal }
 import ./section { Depths, Section }
 import ./share { Rank }
 import ./simulation { Physics }
 import ./spline { cell_of }
+import ./units { Units, fall_time, longest_safe_step, nearest }
 import ./volume { Volume }
 
-const density = 1050  // kilograms in a cubic meter
-const gravity = 9810  // millimeters a second, each second
 const fewest_across = 4
-
-// With less than this, rounding would change gravity by over 1.5%.
-const weakest_gravity = 32
-
-// A ripple that crosses a cell in one step runs away. A safe step lets it cross this many
-// hundredths of one, even if it's carried along at three times the speed of the jelly's fall.
-const safe_crossing = 75
 
 // There are two particles to a cell along each axis.
 pub const spacing = one / 2
@@ -32,8 +23,7 @@ pub data Setup {
   across: Int,              // particles across the mould's width
   rows: Int,                // and up its height
   sections: List<Section>,  // a dessert has one for each row
-  cell: Int,                // in micrometers
-  step: Duration,
+  units: Units,
   safe_step: Duration,
   physics: Physics,
   nudge: Fraction,
@@ -47,56 +37,19 @@ pub fn Setup.new(recipe: Recipe) -> Setup {
   across = nearest(1000 * recipe.width, gap)
   rows = nearest(1000 * recipe.height, gap)
   if min(across, rows) < fewest_across { fail Refusal.too_coarse }
+
   cell = 2 * gap
-
-  // Speeds are in millimeters a second.
-  fastest = (2 * gravity * (recipe.height + recipe.drop) + recipe.nudge.pow(2)).isqrt()
-  firmnesses = recipe.firmnesses()
-  firmest = Moduli.of(firmnesses.max() else panic("a jelly has layers"), fastest)
-  ripple = ((firmest.bulk + 4 * firmest.shear / 3) * 1_000_000 / density).isqrt()
-
-  safe_step = 1us * (10 * safe_crossing * cell / (ripple + 3 * fastest))
-  step = recipe.step else safe_step
-  micros = i128(step.micros())
-
-  fall = nearest(micros * micros * gravity * one, i128(cell) * 1_000_000_000)
-  if fall < weakest_gravity { fail Refusal.step_too_short }
-  nudge = nearest(micros * recipe.nudge * one, i128(cell) * 1000)
-
-  // Strain past yielding flows away in about a tenth of the time that jelly takes to fall its
-  // height.
-  creep_time = fall_time(recipe.height) / 10
-  creep = nearest(micros * one, (step + creep_time).micros())
-  var materials: Materials = [Material { shear: 0, bulk: 0, creep: 0 }; most_layers]
-  for layer, firmness in firmnesses {
-    Moduli { shear, bulk } = Moduli.of(firmness, fastest)
-    materials[layer] = Material {
-      shear: stiffness(shear, step, cell),
-      bulk: stiffness(bulk, step, cell),
-      creep,
-    }
-  }
-
-  physics = Physics { materials, gravity: Fraction.of(fall) else fail Refusal.step_too_long }
-  speed = Fraction.of(nudge) else fail Refusal.step_too_long
+  safe_step = longest_safe_step(recipe, cell)
+  units = Units { cell, step: recipe.step else safe_step }
+  (physics, nudge) = (units.physics(recipe), units.speed(recipe.nudge))
 
   var sections = List<Section>()
   if recipe.shape is :dessert(own) {
     sections = section.cut(own, across, rows)
-    detail.check(own.layers, firmnesses, sections, across, gap)
+    detail.check(own.layers, recipe.firmnesses(), sections, across, gap)
   }
 
-  Setup { recipe, across, rows, sections, cell, step, safe_step, physics, nudge: speed }
-}
-
-// In pascals.
-data Moduli { shear: Int, bulk: Int }
-
-// Real jelly hardly compresses, but that would take tiny steps. This one is just hard enough to
-// squeeze that its own weight and landing can't do much of it.
-fn Moduli.of(firmness: Firmness, fastest: Int) -> Moduli {
-  bulk = 2 * firmness + 6 * density * fastest.pow(2) / 1_000_000 + 1
-  Moduli { shear: nearest(3 * bulk * firmness, 9 * bulk - firmness), bulk }
+  Setup { recipe, across, rows, sections, units, safe_step, physics, nudge }
 }
 
 // Returns how many micrometers apart the particles have to be, for about the number that's wanted.
@@ -104,19 +57,6 @@ fn particle_gap(recipe: Recipe) -> Int {
   whole = recipe.volume()
   (1 << 24).partition_point(gap => Volume.of_cubes(recipe.particles, gap).twelfths < whole.twelfths)
 }
-
-fn stiffness(pascals: Int, step: Duration, cell: Int) -> Stiffness {
-  scaled = i128(4) * pascals * step.micros() * step.micros() * one
-  divisor = i128(density) * cell * cell
-  if scaled > divisor * material.stiffest { fail Refusal.step_too_long }
-  nearest(scaled, divisor)
-}
-
-fn fall_time(millimeters: Int) -> Duration {
-  1us * (2 * millimeters * 1_000_000_000 / gravity * 1000).isqrt()
-}
-
-fn nearest(dividend: i128, divisor: i128) -> Int { Int((dividend + divisor / 2) / divisor) }
 
 // Fills the mould, and turns it out above the middle of the plate.
 pub fn Setup.each_particle(self, visit: fn(Particle)) {
@@ -128,7 +68,7 @@ pub fn Setup.each_particle(self, visit: fn(Particle)) {
 }
 
 // Where the jelly's underside is as it's turned out.
-fn Setup.base(self) -> Int { plate.top + nearest(i128(@recipe.drop) * 1000 * one, @cell) }
+fn Setup.base(self) -> Int { plate.top + @units.length(@recipe.drop) }
 
 // Jelly in this many rows at the bottom, or in the lowest quarter, can touch the plate just by
 // bulging.
@@ -241,5 +181,5 @@ fn point_of(coordinate: Int, origin: Int) -> Int { (coordinate - origin) / (spac
 
 // Returns how many steps it takes to land and then to settle or fall over.
 pub fn Setup.steps_to_settle(self) -> Int {
-  (fall_time(@recipe.drop) + fall_time(@recipe.height) * 10).micros().ceil_div(@step.micros())
+  (fall_time(@recipe.drop) + fall_time(@recipe.height) * 10).micros().ceil_div(@units.step.micros())
 }

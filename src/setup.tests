@@ -1,41 +1,16 @@
 import random
-import ./dessert { Dessert }
+import ./dessert
 import ./detail { TooFine }
 import ./mould { Mould }
 import ./plain_dessert
 import ./ranges { ParticleCount }
-
-const cube = Recipe {
-  shape: :mould(:cube),
-  width: 100,
-  height: 100,
-  firmness: 5000,
-  drop: 20,
-  nudge: 100,
-  particles: 1000,
-}
-
-fn is_near(units: Int, expected: F64) -> Bool {
-  (F64(units) / F64(one) / expected - 1.0).abs() < 0.002
-}
-
-test "the grid's numbers are the real ones, in cells and steps" {
-  setup = Setup.new(Recipe { ..cube, step: 1ms })
-  expect setup.across == 10 and setup.rows == 10 and setup.cell == 20_000
-  expect is_near(setup.physics.gravity, 9.81 * 0.001 * 0.001 / 0.02)
-  expect is_near(setup.nudge, 0.1 * 0.001 / 0.02)
-
-  // Young's modulus is 9KG / (3K + G).
-  Material { bulk, shear, .. } = setup.physics.materials[0]
-  young = 9 * bulk * shear / (3 * bulk + shear)
-  expect is_near(young, 4.0 * 5000.0 / 1050.0 * (0.001 / 0.02).powi(2))
-}
+import ./recipes { cube, particles_of, recipe_of, setup_of }
 
 test "the jelly starts at the height of the drop" {
   setup = Setup.new(cube)
 
   // The drop of 20 mm is one cell, and the jelly is five cells tall.
-  heights = setup.particles().map(particle => particle.position[1] - plate.top)
+  heights = particles_of(setup).map(particle => particle.position[1] - plate.top)
   expect heights.size == 1000
   expect heights.min() == one + spacing / 2 and heights.max() == 6 * one - spacing / 2
 }
@@ -78,30 +53,16 @@ test "the ends of every range are set up or refused, and never overflow" {
   expect setup.steps_to_settle() > 0
 }
 
-fn Setup.particles(self) -> List<Particle> {
-  var particles = List<Particle>()
-  @each_particle(particle => particles.push(particle))
-  particles
-}
-
 test "every point of the mould is visited, by block and then by y, x and z" (drop: u8) {
   mould: Mould = each(:ring, :tiers)
   setup = Setup.new(Recipe { ..cube, shape: :mould(mould), drop, particles: 700 })
-  places = setup.particles().map(particle => {
+  places = particles_of(setup).map(particle => {
     [x, y, z] = particle.position
     (particle.block(), y, x, z)
   })
 
   expect places.is_sorted() and Set.of(places).size == places.size
   expect places.size == mould.count_points(setup.across, setup.rows)
-}
-
-fn recipe_of(own: Dessert, particles: ParticleCount) -> Recipe {
-  Recipe { ..cube, shape: :dessert(own), width: own.width(), height: own.height(), particles }
-}
-
-fn setup_of(file: Str, particles: ParticleCount = 1000) -> Setup {
-  Setup.new(recipe_of(dessert.parse("", file), particles))
 }
 
 test "a dessert is filled with exactly the plain version's points, each in its layer" (seed: u64) {
@@ -119,7 +80,7 @@ test "a dessert is filled with exactly the plain version's points, each in its l
     }
   }
 
-  expect setup.particles() == expected.sorted_by(particle => particle.block())
+  expect particles_of(setup) == expected.sorted_by(particle => particle.block())
 
   // Since it wasn't refused, every layer is there, and no jelly starts out hanging in the air.
   expect Set.of(expected.map(particle => particle.layer)).size == own.layers.size
@@ -166,21 +127,6 @@ fn too_fine_line(file: Str, particles: ParticleCount) -> Int? {
   none
 }
 
-test "each layer is the jelly of a mould of the whole height, at the firmest layer's step" {
-  layered =
-    setup_of("square 70 100 100 firmness 900\nsquare 10 100 100 firmness 40000\nsquare 20 100 100")
-  expect layered.safe_step == Setup.new(Recipe { ..cube, firmness: 40_000 }).safe_step
-  for layer, firmness in [900, 40_000, 5000] {
-    alone = Setup.new(Recipe { ..cube, firmness, step: layered.step })
-    expect layered.physics.materials[layer] == alone.physics.materials[0]
-  }
-}
-
-test "a firmness that no layer takes doesn't shorten the step" {
-  recipe = recipe_of(dessert.parse("", "square 100 100 100 firmness 5000"), 1000)
-  expect Setup.new(Recipe { ..recipe, firmness: 10_000_000 }).physics == Setup.new(cube).physics
-}
-
 fn refusal_of(recipe: Recipe) -> Refusal? {
   _ = Setup.new(recipe) catch Refusal(refusal) { return refusal }
   none
@@ -194,7 +140,7 @@ test "one straight square layer is set up as the cube of its size" (width: Side,
   expect refusal_of(recipe) == refusal_of(cube_recipe)
   moulded = Setup.new(cube_recipe) catch Refusal(_) { return }
   own = Setup.new(recipe)
-  expect own.particles() == moulded.particles() and own.physics == moulded.physics
+  expect particles_of(own) == particles_of(moulded) and own.physics == moulded.physics
   expect own.steps_to_settle() == moulded.steps_to_settle()
 }
 
@@ -219,9 +165,10 @@ test "splitting a layer moves no particle, unless it's refused" (
 
   // A part can be too fine where the whole isn't.
   split = setup_of(halves, 300) catch TooFine(_) { return }
-  expect split.particles().map(particle => Particle { ..particle, layer: 0 }) == whole.particles()
+  expect particles_of(split).map(particle => Particle { ..particle, layer: 0 })
+    == particles_of(whole)
   expect split.physics.materials[..2].all(jelly => jelly == whole.physics.materials[0])
-  expect split.step == whole.step and split.physics.gravity == whole.physics.gravity
+  expect split.units.step == whole.units.step and split.physics.gravity == whole.physics.gravity
 }
 
 test "a spot is in the mould's stated size, and each length is rounded once, halves up" {
@@ -247,7 +194,7 @@ test "the thinnest hoop's far corner doesn't overflow" {
 test "a particle's spot is where it started, whatever the drop" (seed: u64, drop: u8, pick: u16) {
   own = plain_dessert.any_dessert(seed)
   setup = Setup.new(Recipe { ..recipe_of(own, 300), drop }) catch _ { return }
-  particles = setup.particles()
+  particles = particles_of(setup)
   rank = Int(pick) % particles.size
   [x, y, z] = particles[rank].position
 
@@ -264,7 +211,7 @@ test "a particle's spot is where it started, whatever the drop" (seed: u64, drop
 
 // Goes by the particles themselves, and not by the mould's shape.
 fn expect_plain_overhangs(setup: Setup) -> Int {
-  starts = setup.particles().map(particle => {
+  starts = particles_of(setup).map(particle => {
     [x, y, z] = particle.position
     [Int(x), Int(y), Int(z)]
   })
