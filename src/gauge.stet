@@ -1,9 +1,9 @@
 // Measures a jelly, by following the particles that started at its top, at its bottom or in
 // an overhang.
 import parallel
+import ./filling { spacing }
 import ./fixed { one }
 import ./plate
-import ./setup { spacing }
 import ./share { Share }
 
 // Lengths are in thousandths of the jelly's height in the mould.

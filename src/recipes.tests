@@ -1,5 +1,6 @@
 // For tests that need a recipe, or a setup and its particles.
 import ./dessert { Dessert }
+import ./filling
 import ./particle { Particle }
 import ./ranges { ParticleCount }
 import ./recipe { Recipe }
@@ -25,6 +26,6 @@ pub fn setup_of(file: Str, particles: ParticleCount = 1000) -> Setup {
 
 pub fn particles_of(setup: Setup) -> List<Particle> {
   var particles = List<Particle>()
-  setup.each_particle(particle => particles.push(particle))
+  filling.each_particle(setup, particle => particles.push(particle))
   particles
 }

@@ -1,5 +1,4 @@
-// Cuts a dessert into the lattice's rows. As for a mould, its box is `across` by `rows` by `across`
-// cubes, and a point is a cube's center, in half cubes from the middle of the box's base.
+// Cuts a dessert into the lattice's rows. Points are in half cubes, as lattice.stet explains.
 //
 // Nothing is rounded before it's compared, so the points don't depend on where layers are split.
 import ./dessert { Dessert, Layer, Outline }

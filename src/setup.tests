@@ -1,19 +1,12 @@
 import random
 import ./dessert
 import ./detail { TooFine }
+import ./filling { spacing }
 import ./mould { Mould }
+import ./particle { Particle }
 import ./plain_dessert
 import ./ranges { ParticleCount }
 import ./recipes { cube, particles_of, recipe_of, setup_of }
-
-test "the jelly starts at the height of the drop" {
-  setup = Setup.new(cube)
-
-  // The drop of 20 mm is one cell, and the jelly is five cells tall.
-  heights = particles_of(setup).map(particle => particle.position[1] - plate.top)
-  expect heights.size == 1000
-  expect heights.min() == one + spacing / 2 and heights.max() == 6 * one - spacing / 2
-}
 
 test "each mould gets about as many particles as were asked for" {
   mould = each(Mould.all)
@@ -26,7 +19,7 @@ test "each mould gets about as many particles as were asked for" {
   }
 
   setup = Setup.new(recipe)
-  expect (mould.count_points(setup.across, setup.rows) - 20_000).abs() < 1500
+  expect (mould.count_points(setup.lattice.across, setup.lattice.rows) - 20_000).abs() < 1500
 }
 
 test "a setup that the numbers can't hold is refused" {
@@ -51,41 +44,6 @@ test "the ends of every range are set up or refused, and never overflow" {
 
   setup = Setup.new(recipe) catch _ { return }
   expect setup.steps_to_settle() > 0
-}
-
-test "every point of the mould is visited, by block and then by y, x and z" (drop: u8) {
-  mould: Mould = each(:ring, :tiers)
-  setup = Setup.new(Recipe { ..cube, shape: :mould(mould), drop, particles: 700 })
-  places = particles_of(setup).map(particle => {
-    [x, y, z] = particle.position
-    (particle.block(), y, x, z)
-  })
-
-  expect places.is_sorted() and Set.of(places).size == places.size
-  expect places.size == mould.count_points(setup.across, setup.rows)
-}
-
-test "a dessert is filled with exactly the plain version's points, each in its layer" (seed: u64) {
-  own = plain_dessert.any_dessert(seed)
-  setup = Setup.new(Recipe { ..recipe_of(own, 300), drop: 0 }) catch _ { return }
-  Setup { across, rows, .. } = setup
-  var expected = List<Particle>()
-  for y in 1..2 * rows by 2 {
-    for x in 1 - across..across by 2 {
-      for z in 1 - across..across by 2 {
-        layer = plain_dessert.layer_at(own, across, rows, x, y, z) else continue
-        position: [Coordinate; 3] = [x * one / 4, plate.top + y * one / 4, z * one / 4]
-        expected.push(Particle { position, velocity: [setup.nudge, 0, 0], layer })
-      }
-    }
-  }
-
-  expect particles_of(setup) == expected.sorted_by(particle => particle.block())
-
-  // Since it wasn't refused, every layer is there, and no jelly starts out hanging in the air.
-  expect Set.of(expected.map(particle => particle.layer)).size == own.layers.size
-  levels = Set.of(expected.map(particle => particle.position[1]))
-  expect expected.last()?.position[1] == plate.top + (2 * levels.size - 1) * one / 4
 }
 
 data PlainRow { line: Int, firmness: Int }
@@ -187,7 +145,9 @@ test "a spot is in the mould's stated size, and each length is rounded once, hal
 }
 
 test "the thinnest hoop's far corner doesn't overflow" {
-  hoop = Setup { ..Setup.new(cube), recipe: Recipe { ..cube, width: 10_000 }, across: 90_000 }
+  var hoop = Setup.new(cube)
+  hoop.recipe = Recipe { ..cube, width: 10_000 }
+  hoop.lattice.across = 90_000
   expect hoop.spot_at(89_999, 1, -89_999, 0).out == 7071
 }
 
@@ -204,8 +164,8 @@ test "a particle's spot is where it started, whatever the drop" (seed: u64, drop
   out = (F64(x).powi(2) + F64(z).powi(2)).sqrt() / F64(spacing)
 
   spot = setup.spot_of(Rank(rank))
-  expect F64(spot.up) == (up * F64(own.height()) / F64(setup.rows)).round()
-  expect F64(spot.out) == (out * F64(own.width()) / F64(setup.across)).round()
+  expect F64(spot.up) == (up * F64(own.height()) / F64(setup.lattice.rows)).round()
+  expect F64(spot.out) == (out * F64(own.width()) / F64(setup.lattice.across)).round()
   expect spot.layer == particles[rank].layer
 }
 
@@ -220,7 +180,7 @@ fn expect_plain_overhangs(setup: Setup) -> Int {
   foot = Set.of(starts.filter(start => start[1] == bottom).map(start => (start[0], start[2])))
   for start in starts {
     row = 1 + (start[1] - bottom) / spacing
-    is_high = row > 4 and (F64(row) - 0.5) / F64(setup.rows) > 0.25
+    is_high = row > 4 and (F64(row) - 0.5) / F64(setup.lattice.rows) > 0.25
     expect setup.overhangs(start) == (is_high and not foot.has((start[0], start[2])))
   }
 

@@ -1,5 +1,6 @@
 // One jelly's run, from the mould to the verdict.
 import ./fault { Fault }
+import ./filling
 import ./fingerprint { Fingerprint }
 import ./gauge { Gauge, Reading }
 import ./setup { Setup }
@@ -48,7 +49,7 @@ pub fn run(setup: Setup, steps: Int, threads: Int, watch: fn(Int, [Share])) -> O
     result.readings.last() is some(end) and not end.is_overhang_down
   }
 
-  var simulation = Simulation.new(setup.physics, threads, add => setup.each_particle(add))
+  var simulation = Simulation.new(setup.physics, threads, add => filling.each_particle(setup, add))
   var readings = List<Reading>(), fall: Reading? = none, fingerprint = Fingerprint.new()
   var layers = setup.recipe.firmnesses().map(_ => Tears {})
   gauge = Gauge.new(simulation.shares, start => setup.overhangs(start))

@@ -8,7 +8,7 @@ fn is_near(units: Int, expected: F64) -> Bool {
 
 test "the grid's numbers are the real ones, in cells and steps" {
   setup = Setup.new(Recipe { ..cube, step: 1ms })
-  expect setup.across == 10 and setup.rows == 10 and setup.units.cell == 20_000
+  expect setup.lattice.across == 10 and setup.lattice.rows == 10 and setup.units.cell == 20_000
   expect is_near(setup.physics.gravity, 9.81 * 0.001 * 0.001 / 0.02)
   expect is_near(setup.nudge, 0.1 * 0.001 / 0.02)
 

@@ -1,6 +1,7 @@
 // Side views in text. The darker a character is, the more jelly there is behind it.
+import ./filling { spacing }
 import ./plate
-import ./setup { Setup, spacing }
+import ./setup { Setup }
 import ./share { Share }
 
 const columns = 77
@@ -22,9 +23,9 @@ data Cover { whole: Int = 0, torn: Int = 0 }
 pub data Lens { column_width: Int, depth: Int }
 
 pub fn Lens.fitting(setup: Setup) -> Lens {
-  by_width = (setup.across * spacing).ceil_div(mould_columns)
-  by_height = (setup.rows * spacing).ceil_div(2 * mould_rows)
-  Lens { column_width: max(by_width, by_height), depth: setup.across }
+  by_width = (setup.lattice.across * spacing).ceil_div(mould_columns)
+  by_height = (setup.lattice.rows * spacing).ceil_div(2 * mould_rows)
+  Lens { column_width: max(by_width, by_height), depth: setup.lattice.across }
 }
 
 pub data View { text: Text, hidden: Int }  // hidden counts the particles that are out of the frame
