@@ -4,6 +4,7 @@ import ./recipe { Recipe }
 import ./setup { Setup }
 import ./share { Share }
 import ./simulation { Tear }
+import ./spot { Spot }
 import ./trial { Outcome, Stopped, Tears }
 import ./verdict { Ruling }
 import ./view { Lens }
@@ -79,7 +80,7 @@ fn tears_by_layer(layers: [Tears]) -> Text {
 }
 
 fn first_tear(setup: Setup, tear: Tear) -> Text {
-  spot = setup.spot_of(tear.rank)
+  spot = Spot.of(setup, tear.rank)
   layer = if setup.recipe.shape is :dessert(_) { ", in layer {spot.layer + 1}" } else { "" }
   "\nFirst    tear {moment(setup, tear.step)}, {spot.up} mm up and {spot.out} mm out{layer}"
 }

@@ -3,6 +3,7 @@ import ./fault { Fault }
 import ./filling
 import ./fingerprint { Fingerprint }
 import ./gauge { Gauge, Reading }
+import ./overhang { overhangs }
 import ./setup { Setup }
 import ./share { Share }
 import ./simulation { Simulation, Tear }
@@ -52,7 +53,7 @@ pub fn run(setup: Setup, steps: Int, threads: Int, watch: fn(Int, [Share])) -> O
   var simulation = Simulation.new(setup.physics, threads, add => filling.each_particle(setup, add))
   var readings = List<Reading>(), fall: Reading? = none, fingerprint = Fingerprint.new()
   var layers = setup.recipe.firmnesses().map(_ => Tears {})
-  gauge = Gauge.new(simulation.shares, start => setup.overhangs(start))
+  gauge = Gauge.new(simulation.shares, start => overhangs(setup, start))
   for step in 0..=steps {
     invariant fall is not none or glance never returned some(_)
 
