@@ -1,3 +1,5 @@
+import ./strains { strain_with }
+
 fn hash_of(particle: Particle) -> u64 {
   var fingerprint = Fingerprint.new()
   fingerprint.add(particle)
@@ -13,7 +15,7 @@ test "the fingerprint tells apart runs that differ by one bit" {
 fn checksum_of(particles: [(Int, Int, Bool)], layer: LayerIndex = 0) -> Checksum {
   var checksum = Checksum.new()
   for (rank, x, is_torn) in particles {
-    checksum.add(rank, [x, 0, 0], Strain.of_numbers([0, 0, 0, 0, 0, 0, 0, Int(is_torn)]), layer)
+    checksum.add(rank, [x, 0, 0], strain_with(is_torn: is_torn), layer)
   }
 
   checksum

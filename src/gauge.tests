@@ -1,8 +1,8 @@
 import random
 import ./dealer { deal }
-import ./material { Strain }
 import ./particle { Particle }
 import ./plain
+import ./strains { strain_with }
 
 // A column of ten particles, from which `place` makes each one's x, y and z, given its height.
 fn column(place: fn(Int) -> [Int; 3]) -> List<Share> {
@@ -37,11 +37,7 @@ test "it measures against the height in the mould, wherever that started" {
 test "a jelly is on the plate until it's a cell above it, and a torn crumb doesn't count" {
   gauge = Gauge.new(column(y => [0, y, 0]), _ => false)
   lift = each(0, one - 1, one, 50 * one)
-  crumb = Particle {
-    position: [0, plate.top, 0],
-    strain: Strain.of_numbers([0, 0, 0, 0, 0, 0, 0, 1]),
-  }
-
+  crumb = Particle { position: [0, plate.top, 0], strain: strain_with(is_torn: true) }
   jelly = column(y => [0, plate.top + lift + y - spacing / 2, 0]) + deal([crumb], 1)
   expect gauge.read(1, jelly).is_on_plate == (lift < one)
 }
@@ -80,7 +76,7 @@ test "any jelly reads as a plain list of its particles does, on any number of th
   })
 
   now = plain.cloud(seed +% 1, 40, 9, 1).map(particle => {
-    Particle { ..particle, strain: Strain.of_numbers([0, 0, 0, 0, 0, 0, 0, particle.velocity[0]]) }
+    Particle { ..particle, strain: strain_with(is_torn: particle.velocity[0] != 0) }
   })
 
   full = plain_height(fresh, fresh)

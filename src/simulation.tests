@@ -1,9 +1,10 @@
 import ./fault { Fault }
 import ./fixed { one }
-import ./material { Material, Strain, most_layers }
+import ./material { Material, Shear, most_layers }
 import ./particle { Coordinate, grid_reach }
 import ./plain
 import ./plate
+import ./strains { strain_with }
 
 type ThreadCount = Int where 1 <= it <= 40
 
@@ -42,6 +43,13 @@ fn Simulation.positions(self) -> List<[Int; 3]> {
   positions
 }
 
+// Shares the jelly out again at once. A redraw mostly leaves each cut along the axis that it had.
+// Forgetting the cuts makes them turn, so that whole cells are handed over too.
+fn Simulation.redraw_from_scratch(edit self) {
+  @territories = Territories.new(@shares.size)
+  @redraw()
+}
+
 fn next_fault(edit simulation: Simulation) -> Fault? {
   simulation.step() catch fault { return fault }
   none
@@ -63,9 +71,8 @@ test "so is each step of cells with any number of particles, and any strain" (se
 
   strained = (heap + plain.cloud(seed, 24, 1, one / 8)).map(particle => {
     [[xx, yy, xy], [xz, yz, swelling], [drawn_out, torn, _]] = particle.affine
-    is_torn = torn > one / 16
-    strain =
-      Strain.of_numbers([xx, yy, xy, xz, yz, 2 * swelling, 4 * drawn_out.abs(), Int(is_torn)])
+    (shear, is_torn) = (Shear { xx, yy, xy, xz, yz }, torn > one / 16)
+    strain = strain_with(shear, 2 * swelling, 4 * drawn_out.abs(), is_torn)
     Particle { ..particle, strain }
   })
 
@@ -101,9 +108,7 @@ test "sharing the jelly out again changes nothing, and leaves each cell with one
     if fault is not none { return }
     expect shared_out.grid.block_count() == alone.grid.block_count()
 
-    // Forgetting the cuts makes them turn, so that whole cells are handed over too.
-    shared_out.territories = Territories.new(threads)
-    shared_out.redraw()
+    shared_out.redraw_from_scratch()
     expect shared_out.positions() == alone.positions()
     expect shared_out.shares.sum(share => share.size()) == particles.size
     for thread, share in shared_out.shares {
@@ -204,8 +209,7 @@ test "each particle keeps its layer as it changes cells and threads" (
   var simulation = started(particles, physics, threads)
   for _ in 0..4 {
     simulation.step()
-    simulation.territories = Territories.new(threads)
-    simulation.redraw()
+    simulation.redraw_from_scratch()
   }
 
   layers = shown_step(edit simulation).map(particle => particle.layer)
@@ -243,8 +247,7 @@ fn expect_plain_first_tear(particles: [Particle], threads: Int, steps: Int) -> T
 
     simulation.step()
     expect simulation.first_tear == first
-    simulation.territories = Territories.new(threads)
-    simulation.redraw()
+    simulation.redraw_from_scratch()
   }
 
   first
@@ -276,7 +279,7 @@ test "a lone tear is found wherever it comes in a crowded cell" {
   heap = List.filled_by(20, n => Particle {
     position: [one / 2, 9 * one + one / 2, one / 2],
     affine: [[one / 64, 0, 0], [0; 3], [0; 3]],
-    strain: Strain.of_numbers([0, 0, 0, 0, 0, if n == swollen { one / 4 } else { 0 }, 0, 0]),
+    strain: strain_with(swelling: if n == swollen { one / 4 } else { 0 }),
   })
 
   expect expect_plain_first_tear(heap, 1, 2) == Tear { step: 1, rank: Rank(swollen) }
