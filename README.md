@@ -170,15 +170,15 @@ clearing the sums between steps. So there's no one proof that a whole run is the
 Nor is it proved that there are enough particles for the verdict to be right. A soft layer between firm
 ones can pass every check, and yet be said to stand when more `--particles` would show it giving way.
 
-- **Scatter.** A particle's 27 shares add up to exactly its mass, and balance at its position (to
+- **Scatter.** A particle's 27 weights add up to exactly its mass, and balance at its position (to
   1/512 of a cell). Both scatters add just what a plain loop would, to the nodes that they're given,
   and change no others.
 - **Merge.** At each node that a thread needs, every thread's copy is added once. The node then gets
   exactly the velocity that this sum, gravity and the plate give it, or else the run stops. A thread
   needs the nodes that it gave mass to, or all of its nodes once it has taken in a particle without
-  scattering it. A node makes no difference to a particle that has no share in it.
+  scattering it. A node makes no difference to a particle that gives it no weight.
 - **Wrapping.** A node's sums wrap at 64 bits, to the same result however they're split up. In a sum
-  of up to 2^32 particles' shares, the mass never wraps, and the momentum only can if the node is
+  of up to 2^32 particles' parts, the mass never wraps, and the momentum only can if the node is
   heavy enough to stop the run. A node's velocity is read back as it was written.
 - **Gather.** When the vector code reports no fault, each particle has exactly the position, velocity,
   flow and strain that the one-particle code gives it from the same speck and the same nodes, and

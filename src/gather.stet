@@ -9,7 +9,7 @@ import ./material { Gradient, LayerIndex, Material, Materials, Strain, is_deform
 import ./particle { Coordinate, Particle, grid_reach }
 import ./patch { Stencil, Velocity, speed_along, stencil_nodes }
 import ./rows { product }
-import ./spline { Offset, mass_bits, offset_of, share_of, weight_bits }
+import ./spline { Offset, mass_bits, node_weight, offset_of, weight_bits }
 
 // One part of the velocity, at each of a particle's nodes.
 pub type Speeds = [i32; stencil_nodes]
@@ -119,7 +119,7 @@ inline fn node_part(offsets: [Offset; 3], speeds: Speeds, node: Int) -> Int {
   require 0 <= node < stencil_nodes
   claim result == part_of(offsets, speeds, node)
 
-  share_of(offsets, node) * Int(speeds[node])
+  node_weight(offsets, node) * Int(speeds[node])
 }
 
 // A slope is 4 times the moment about the particle, since the spline's variance is 1/4.
@@ -129,7 +129,7 @@ pub inline fn slope(moment: Int, offset: Offset, velocity: i32) -> Int {
   round_shift(moment - product(offset * (1 << (mass_bits - weight_bits)), velocity), mass_bits - 2)
 }
 
-// The nodes' velocities times their shares: in total, and as moments about the middle node.
+// The nodes' velocities times their weights: in total, and as moments about the middle node.
 pub data Weighed { total: Int, moments: [Int; 3] }
 
 pub inline fn weigh(part: fn(Int) -> Int) -> Weighed {

@@ -62,7 +62,7 @@ fn link(edit linked: Rings, shares: [Share]) {
   if not is_current { linked.link(shares.map(share => copy share.patch.keys)) }
 }
 
-// A thread's particles take only shares of 0 from a node that they gave no mass. So it skips any
+// A thread's particles have a weight of 0 at any node that they gave no mass. So it skips any
 // strip that it gave none, and doesn't fetch that from other threads' caches. That doesn't hold for
 // newcomers, whose mass is still in the patch that they came from.
 simd fn Part.merge(edit self, thread: Size, shares: [Share], linked: Rings, gravity: Fraction) {

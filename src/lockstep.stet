@@ -14,7 +14,7 @@ import ./roster { Number, nobody }
 import ./rows { Lane, Row, lanes, product, row }
 import ./scatter { Source, Speed, along }
 import ./speck { Speck }
-import ./spline { Offset, Share, Weight, mass_bits, offset_of, share_of, weight_bits }
+import ./spline { NodeWeight, Offset, Weight, mass_bits, node_weight, offset_of, weight_bits }
 import ./sums { Column, added, mass_at, plus }
 
 // Each node's velocity along x, y and z, in the low 32 bits of each lane.
@@ -40,7 +40,7 @@ inline fn offsets_of(positions: [Row; 3]) -> Offsets {
   offsets
 }
 
-// A lane that isn't in use gets shares of 0, so it neither gathers nor scatters anything.
+// A lane that isn't in use gets weights of 0, so it neither gathers nor scatters anything.
 inline fn find_weights(edit weights: Weights, offsets: Offsets, is_in_use: fn(Int) -> Bool) {
   claim every axis in 0..3, n in 0..3, lane in 0..lanes {
     weights[axis][n][lane]
@@ -58,23 +58,26 @@ inline fn find_weights(edit weights: Weights, offsets: Offsets, is_in_use: fn(In
   }
 }
 
-// Returns the shares of the three nodes that are i and j along x and y.
-inline fn line_shares(weights: Weights, i: Int, j: Int) -> [[Share; lanes]; 3] {
+// Returns the weights of the three nodes that are i and j along x and y.
+inline fn node_weights_in_line(weights: Weights, i: Int, j: Int) -> [[NodeWeight; lanes]; 3] {
   require 0 <= i < 3, 0 <= j < 3
   claim every k in 0..3, lane in 0..lanes {
     result[k][lane] == Int(weights[0][i][lane]) * weights[1][j][lane] * weights[2][k][lane]
   }
 
-  var column: [LineWeight; lanes] = [0; lanes], shares: [[Share; lanes]; 3] = [[0; lanes]; 3]
+  var column: [LineWeight; lanes] = [0; lanes]
+  var node_weights: [[NodeWeight; lanes]; 3] = [[0; lanes]; 3]
   for lane in 0..lanes {
     column[lane] = product(weights[0][i][lane], weights[1][j][lane])
   }
 
   for k in 0..3 {
-    for lane in 0..lanes { shares[k][lane] = product(column[lane], weights[2][k][lane]) }
+    for lane in 0..lanes {
+      node_weights[k][lane] = product(column[lane], weights[2][k][lane])
+    }
   }
 
-  shares
+  node_weights
 }
 
 type Fractions = [[Fraction; lanes]; 3]
@@ -194,7 +197,7 @@ pub simd fn Round.gather(edit self, around: Around) -> Bool {
   claim if result { @has_gathered(around) }
 
   offsets = offsets_of([@specks[0], @specks[1], @specks[2]])
-  shares = all_shares(offsets, @numbers)
+  node_weights = all_node_weights(offsets, @numbers)
 
   var velocity = [[0; lanes]; 3]
   for c in 0..3 {
@@ -212,48 +215,50 @@ pub simd fn Round.gather(edit self, around: Around) -> Bool {
     }
 
     var slopes = [[0; lanes]; 3]
-    gather_part(offsets, shares, around, c, edit velocity[c], edit slopes)
+    gather_part(offsets, node_weights, around, c, edit velocity[c], edit slopes)
     if not keep_if_fitting(slopes, edit @slopes[c]) { return false }
   }
 
   keep_if_fitting(velocity, edit @velocity)
 }
 
-type Shares = [[Share; lanes]; stencil_nodes]
+type NodeWeights = [[NodeWeight; lanes]; stencil_nodes]
 
-inline fn all_shares(offsets: Offsets, numbers: [Number; lanes]) -> Shares {
-  claim every lane in 0..lanes { numbers[lane] == nobody or has_shares(result, offsets, lane) }
+inline fn all_node_weights(offsets: Offsets, numbers: [Number; lanes]) -> NodeWeights {
+  claim every lane in 0..lanes {
+    numbers[lane] == nobody or has_node_weights(result, offsets, lane)
+  }
 
   var weights: Weights = [[[0; lanes]; 3]; 3]
   find_weights(edit weights, offsets, lane => numbers[lane] != nobody)
 
-  var shares: Shares = [[0; lanes]; stencil_nodes]
+  var node_weights: NodeWeights = [[0; lanes]; stencil_nodes]
   for line in 0..9 {
     invariant every node in 0..3 * line, lane in 0..lanes {
-      shares[node][lane] == share_in(weights, node, lane)
+      node_weights[node][lane] == node_weight_in(weights, node, lane)
     }
 
-    three = line_shares(weights, line / 3, line % 3)
+    three = node_weights_in_line(weights, line / 3, line % 3)
     prove every k in 0..3, lane in 0..lanes {
-      three[k][lane] == share_in(weights, 3 * line + k, lane)
+      three[k][lane] == node_weight_in(weights, 3 * line + k, lane)
     }
 
-    for k in 0..3 { shares[3 * line + k] = three[k] }
+    for k in 0..3 { node_weights[3 * line + k] = three[k] }
   }
 
   prove every lane in 0..lanes {
-    if numbers[lane] != nobody { has_shares(shares, offsets, lane) }
+    if numbers[lane] != nobody { has_node_weights(node_weights, offsets, lane) }
   } by {
-    weights_give_shares(weights, shares, offsets, lane)
+    weights_give_node_weights(weights, node_weights, offsets, lane)
   }
 
-  shares
+  node_weights
 }
 
 // Gathers one part of the velocity, and its slopes.
 inline fn gather_part(
   offsets: Offsets,
-  shares: Shares,
+  node_weights: NodeWeights,
   around: Around,
   c: Int,
   edit velocity: Row,
@@ -263,7 +268,7 @@ inline fn gather_part(
 
   // A velocity is only cut short by `i32.wrap` if it's far too fast to be kept.
   claim every lane in 0..lanes {
-    if has_shares(shares, offsets, lane) and -one <= velocity[lane] <= one {
+    if has_node_weights(node_weights, offsets, lane) and -one <= velocity[lane] <= one {
       is_motion(
         offsets_in(offsets, lane),
         speeds_in(around, c, lane),
@@ -276,7 +281,7 @@ inline fn gather_part(
   }
 
   for lane in 0..lanes {
-    found = lane_motion(offsets, shares, around, c, lane)
+    found = lane_motion(offsets, node_weights, around, c, lane)
     velocity[lane] = found.velocity
     (slopes[0][lane], slopes[1][lane], slopes[2][lane]) =
       (found.slopes[0], found.slopes[1], found.slopes[2])
@@ -285,13 +290,13 @@ inline fn gather_part(
 
 inline fn lane_motion(
   offsets: Offsets,
-  shares: Shares,
+  node_weights: NodeWeights,
   around: Around,
   c: Int,
   lane: Int,
 ) -> Motion {
   require 0 <= c < 3, 0 <= lane < lanes
-  claim if has_shares(shares, offsets, lane) and -one <= result.velocity <= one {
+  claim if has_node_weights(node_weights, offsets, lane) and -one <= result.velocity <= one {
     is_motion(
       offsets_in(offsets, lane),
       speeds_in(around, c, lane),
@@ -302,8 +307,11 @@ inline fn lane_motion(
     )
   }
 
-  weighed = weigh(node => lane_part(shares, around, c, lane, node))
-  proof if has_shares(shares, offsets, lane) { weighs_the_same(offsets, shares, around, c, lane) }
+  weighed = weigh(node => lane_part(node_weights, around, c, lane, node))
+  proof if has_node_weights(node_weights, offsets, lane) {
+    weighs_the_same(offsets, node_weights, around, c, lane)
+  }
+
   velocity = round_shift(weighed.total, mass_bits)
   [x, y, z] = weighed.moments
   narrow = i32.wrap(velocity)
@@ -317,11 +325,17 @@ inline fn lane_motion(
   }
 }
 
-inline fn lane_part(shares: Shares, around: Around, c: Int, lane: Int, node: Int) -> Int {
+inline fn lane_part(
+  node_weights: NodeWeights,
+  around: Around,
+  c: Int,
+  lane: Int,
+  node: Int,
+) -> Int {
   require 0 <= c < 3, 0 <= lane < lanes, 0 <= node < stencil_nodes
-  claim result == part_in(shares, around, c, lane, node)
+  claim result == part_in(node_weights, around, c, lane, node)
 
-  product(shares[node][lane], i32.wrap(around[node][c][lane]))
+  product(node_weights[node][lane], i32.wrap(around[node][c][lane]))
 }
 
 pub simd fn Round.stretch(edit self) -> Bool {
@@ -646,13 +660,15 @@ pub inline fn Round.scatter(self, i: Axis, j: Axis, edit totals: [[Row; 4]; 3]) 
     totals[k][c][lane] == plus((old totals)[k][c][lane], @gift(lane, 9 * i + 3 * j + k, c))
   }
 
-  shares = line_shares(@weights, i, j)
+  node_weights = node_weights_in_line(@weights, i, j)
   for k in 0..3 {
-    prove every lane in 0..lanes { shares[k][lane] == @gift(lane, 9 * i + 3 * j + k, mass_at) } by {
+    prove every lane in 0..lanes {
+      node_weights[k][lane] == @gift(lane, 9 * i + 3 * j + k, mass_at)
+    } by {
       weights_give_mass(self, i, j, k, lane)
     }
 
-    @scatter_node(i, j, k, shares[k], edit totals[k])
+    @scatter_node(i, j, k, node_weights[k], edit totals[k])
   }
 }
 
@@ -661,17 +677,20 @@ inline fn Round.scatter_node(
   i: Axis,
   j: Axis,
   k: Axis,
-  shares: [Share; lanes],
+  node_weights: [NodeWeight; lanes],
   edit totals: [Row; 4],
 ) {
   proved require @is_ready(),
-    every lane in 0..lanes { shares[lane] == @gift(lane, 9 * i + 3 * j + k, mass_at) }
+    every lane in 0..lanes {
+      node_weights[lane] == @gift(lane, 9 * i + 3 * j + k, mass_at)
+    }
+
   claim every c in 0..4, lane in 0..lanes {
     totals[c][lane] == plus((old totals)[c][lane], @gift(lane, 9 * i + 3 * j + k, c))
   }
 
   for lane in 0..lanes {
-    totals[mass_at][lane] = added(totals[mass_at][lane], shares[lane])
+    totals[mass_at][lane] = added(totals[mass_at][lane], node_weights[lane])
   }
 
   for c in 0..3 {
@@ -684,7 +703,7 @@ inline fn Round.scatter_node(
         }
     }
 
-    @add_momentum(i, j, k, c, shares, edit totals[c])
+    @add_momentum(i, j, k, c, node_weights, edit totals[c])
   }
 }
 
@@ -694,18 +713,21 @@ inline fn Round.add_momentum(
   j: Axis,
   k: Axis,
   c: Axis,
-  shares: [Share; lanes],
+  node_weights: [NodeWeight; lanes],
   edit total: Row,
 ) {
   proved require @is_ready(),
-    every lane in 0..lanes { shares[lane] == @gift(lane, 9 * i + 3 * j + k, mass_at) }
+    every lane in 0..lanes {
+      node_weights[lane] == @gift(lane, 9 * i + 3 * j + k, mass_at)
+    }
+
   claim every lane in 0..lanes {
     total[lane] == plus((old total)[lane], @gift(lane, 9 * i + 3 * j + k, c))
   }
 
   for lane in 0..lanes {
     speed = @planes[c][i][lane] + along(j, @slopes[c][1][lane]) + along(k, @slopes[c][2][lane])
-    proof planes_give_momentum(self, i, j, k, c, lane, shares[lane], speed)
-    total[lane] = added(total[lane], product(shares[lane], speed))
+    proof planes_give_momentum(self, i, j, k, c, lane, node_weights[lane], speed)
+    total[lane] = added(total[lane], product(node_weights[lane], speed))
   }
 }

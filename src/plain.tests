@@ -13,23 +13,23 @@ pub type NodeId = (Int, Int, Int)
 pub type PlainGrid = Map<NodeId, [Int; 4]>
 
 // A particle's part in one node. The distance from it to the node is in 512ths of a cell.
-data Touch { node: NodeId, share: Int, steps: [Int; 3], distance: [Int; 3] }
+data Touch { node: NodeId, weight: Int, steps: [Int; 3], distance: [Int; 3] }
 
 fn touches(particle: Particle) -> List<Touch> {
   var all = List<Touch>()
   for n in 0..27 {
     steps = [n / 9 - 1, n / 3 % 3 - 1, n % 3 - 1]
-    var node = [0; 3], distance = [0; 3], share = 1
+    var node = [0; 3], distance = [0; 3], weight = 1
     for axis in 0..3 {
       position = particle.position[axis].floor_div(one / 512)
       offset = position.floor_mod(512) - 256
       node[axis] = position.floor_div(512) + 1 + steps[axis]
       distance[axis] = 512 * steps[axis] - offset
       (low, high) = ((256 - offset).pow(2) / 1024, (256 + offset).pow(2) / 1024)
-      share *= [low, 512 - low - high, high][steps[axis] + 1]
+      weight *= [low, 512 - low - high, high][steps[axis] + 1]
     }
 
-    all.push(Touch { node: (node[0], node[1], node[2]), share, steps, distance })
+    all.push(Touch { node: (node[0], node[1], node[2]), weight, steps, distance })
   }
 
   all
@@ -37,16 +37,16 @@ fn touches(particle: Particle) -> List<Touch> {
 
 fn nearest(n: Int, divisor: Int) -> Int { (n + divisor / 2).floor_div(divisor) }
 
-// Every node that a particle touches is in the result, even if its share was rounded to nothing.
+// Every node that a particle touches is in the result, even if its weight was rounded to nothing.
 pub fn scatter(particles: [Particle]) -> PlainGrid {
   var grid = PlainGrid()
   for particle in particles {
     for touch in touches(particle) {
       edit sums = grid.get_or_insert(touch.node, [0; 4])
-      sums[3] += touch.share
+      sums[3] += touch.weight
       for lane in 0..3 {
         change = [0, 1, 2].sum(axis => touch.distance[axis] * particle.affine[axis][lane])
-        sums[lane] += touch.share * (particle.velocity[lane] - nearest(-change, 512))
+        sums[lane] += touch.weight * (particle.velocity[lane] - nearest(-change, 512))
       }
     }
   }
@@ -147,12 +147,12 @@ pub fn step(particles: [Particle], materials: Materials, gravity: Int) -> List<P
     var next = copy particle, flow: Gradient = [[0; 3]; 3]
     near = touches(particle).map(touch => (touch, node_velocity(grid, touch.node, gravity)))
     for lane in 0..3 {
-      velocity = nearest(near.sum(((touch, v)) => touch.share * v[lane]), 1 << 27)
+      velocity = nearest(near.sum(((touch, v)) => touch.weight * v[lane]), 1 << 27)
       next.velocity[lane] = velocity
       next.position[lane] += velocity
       for axis in 0..3 {
-        // This is 4 * share * distance, of each node's velocity.
-        moment = near.sum(((touch, v)) => touch.share * touch.steps[axis] * v[lane])
+        // This is 4 * weight * distance, of each node's velocity.
+        moment = near.sum(((touch, v)) => touch.weight * touch.steps[axis] * v[lane])
         offset = -near[13].0.distance[axis]
         flow[axis][lane] = nearest(moment - offset * velocity * (1 << 18), 1 << 25)
       }

@@ -1,11 +1,11 @@
-// The way to the grid: each particle hands its nodes their shares of its mass and momentum. This
+// The way to the grid: each particle hands its nodes their parts of its mass and momentum. This
 // takes one particle at a time, for one that's new to its cell. The rest go through batch.stet.
 import ./fixed { Fraction, one, round_shift }
 import ./material { Gradient }
 import ./particle { Particle }
 import ./patch { Stencil, StencilNode, stencil_nodes }
 import ./rows { product }
-import ./spline { Offset, Share, Weight, offset_of, share_of, weight_bits, weights }
+import ./spline { NodeWeight, Offset, Weight, node_weight, offset_of, weight_bits, weights }
 import ./sums { Column, Sums, fastest, mass_at, wrapped }
 
 // A particle's velocity at one of its nodes.
@@ -23,11 +23,11 @@ pub inline fn Source.of(particle: Particle) -> Source {
   }
 }
 
-// What a plain loop adds to one of a node's sums: its share of the mass, moving at the particle's
+// What a plain loop adds to one of a node's sums: its part of the mass, moving at the particle's
 // velocity there.
 pub spec fn Source.gift(self, node: StencilNode, c: Column) -> Int {
   opaque
-  share_of(@offsets, node) * @speed_at(node, c)
+  node_weight(@offsets, node) * @speed_at(node, c)
 }
 
 // A speed of 1 makes the same multiplication yield the mass.
@@ -161,13 +161,13 @@ inline fn gifts(
   spec node = 9 * i + 3 * j + k
   claim every c in 0..4 { result[c] == _source.gift(node, c) }
 
-  share: Share = Int(all_weights[0][i]) * all_weights[1][j] * all_weights[2][k]
-  prove share == share_of(_source.offsets, node)
+  weight: NodeWeight = Int(all_weights[0][i]) * all_weights[1][j] * all_weights[2][k]
+  prove weight == node_weight(_source.offsets, node)
   var given = [0; 4]
   for c in 0..4 {
     speed = middle[c] + along(i, slopes[0][c]) + along(j, slopes[1][c]) + along(k, slopes[2][c])
     prove speed == _source.speed_at(node, c)
-    given[c] = product(share, speed)
+    given[c] = product(weight, speed)
   }
 
   given

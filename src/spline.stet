@@ -1,4 +1,4 @@
-// How a particle is shared among the grid nodes around it, by a quadratic B-spline.
+// How a particle is spread over the grid nodes around it, by a quadratic B-spline.
 //
 // Along each axis, node n is at n - 1/2. So a particle in cell c, which runs from c to c + 1,
 // reaches the nodes c, c + 1 and c + 2, and the middle one is at the center of its cell.
@@ -9,8 +9,8 @@ pub const weight_bits = 9
 pub const whole_weight = 1 << weight_bits
 const half = whole_weight / 2
 
-// A node's share of a particle is the product of three weights, one for each axis. That product is
-// never rounded, so a particle's 27 shares add up to exactly this.
+// A node's weight is the product of three weights, one for each axis. That product is never
+// rounded, so a particle's 27 node weights add up to exactly this.
 pub const mass_bits = 3 * weight_bits
 pub const particle_mass = 1 << mass_bits
 
@@ -31,7 +31,7 @@ pub inline fn weights(offset: Offset) -> [Weight; 3] {
   // No mass is lost or made up.
   claim result[0] + result[1] + result[2] == whole_weight
 
-  // The shares balance at the particle, so its own stress can't push it along.
+  // The weights balance at the particle, so its own stress can't push it along.
   claim result[2] - result[0] == offset
 
   before = product(half - offset, half - offset) >> (weight_bits + 1)
@@ -39,17 +39,18 @@ pub inline fn weights(offset: Offset) -> [Weight; 3] {
   [before, whole_weight - before - after, after]
 }
 
-pub type Share = Int where 0 <= it <= particle_mass
+// How much of a particle's mass one of its nodes gets.
+pub type NodeWeight = Int where 0 <= it <= particle_mass
 
-// Returns the share of the node that's i, j and k along x, y and z, where `node` is 9i + 3j + k.
-pub inline fn share_of(offsets: [Offset; 3], node: Int) -> Share {
+// Returns the weight of the node that's i, j and k along x, y and z, where `node` is 9i + 3j + k.
+pub inline fn node_weight(offsets: [Offset; 3], node: Int) -> NodeWeight {
   require 0 <= node < 27
 
   Int(weights(offsets[0])[node / 9]) * weights(offsets[1])[node / 3 % 3]
     * weights(offsets[2])[node % 3]
 }
 
-pub proof fn shares_add_up_to_the_particle(x: Offset, y: Offset, z: Offset) {
+pub proof fn weights_add_up_to_the_particle(x: Offset, y: Offset, z: Offset) {
   claim sum_of_three(i => sum_of_three(j => sum_of_three(k => {
     Int(weights(x)[i]) * weights(y)[j] * weights(z)[k]
   }))) == particle_mass

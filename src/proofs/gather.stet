@@ -152,7 +152,7 @@ pub spec fn weighing(offsets: [Offset; 3], speeds: Speeds) -> (Int, Int, Int, In
 
 pub spec fn part_of(offsets: [Offset; 3], speeds: Speeds, node: Int) -> Int {
   opaque
-  if 0 <= node < stencil_nodes { share_of(offsets, node) * Int(speeds[node]) } else { 0 }
+  if 0 <= node < stencil_nodes { node_weight(offsets, node) * Int(speeds[node]) } else { 0 }
 }
 
 // The sum of 27 parts, and along each axis, the last nine less the first nine.
@@ -175,11 +175,11 @@ spec fn edge(part: fn(Int) -> Int, first: Int, gap: Int) -> Int {
   part(first) + part(first + gap) + part(first + 2 * gap)
 }
 
-// What a node holds makes no difference to a particle that has no share in it. So the merge can
+// What a node holds makes no difference to a particle that gives it no weight. So the merge can
 // skip the nodes that a thread gave no mass.
-pub proof fn unshared_nodes_are_ignored(offsets: [Offset; 3], fresh: Speeds, stale: Speeds) {
+pub proof fn weightless_nodes_are_ignored(offsets: [Offset; 3], fresh: Speeds, stale: Speeds) {
   require every node in 0..stencil_nodes {
-    share_of(offsets, node) == 0 or fresh[node] == stale[node]
+    node_weight(offsets, node) == 0 or fresh[node] == stale[node]
   }
 
   claim weighing(offsets, fresh) == weighing(offsets, stale)

@@ -21,42 +21,56 @@ pub spec fn speeds_in(around: Around, c: Axis, lane: Lane) -> Speeds {
   speeds
 }
 
-spec fn share_in(weights: Weights, node: StencilNode, lane: Lane) -> Int {
+spec fn node_weight_in(weights: Weights, node: StencilNode, lane: Lane) -> Int {
   opaque
   Int(weights[0][node / 9][lane]) * weights[1][node / 3 % 3][lane] * weights[2][node % 3][lane]
 }
 
-spec fn has_shares(shares: Shares, offsets: Offsets, lane: Lane) -> Bool {
+spec fn has_node_weights(node_weights: NodeWeights, offsets: Offsets, lane: Lane) -> Bool {
   opaque
   every node in 0..stencil_nodes {
-    shares[node][lane] == share_of(offsets_in(offsets, lane), node)
+    node_weights[node][lane] == node_weight(offsets_in(offsets, lane), node)
   }
 }
 
-proof fn weights_give_shares(weights: Weights, shares: Shares, offsets: Offsets, lane: Lane) {
+proof fn weights_give_node_weights(
+  weights: Weights,
+  node_weights: NodeWeights,
+  offsets: Offsets,
+  lane: Lane,
+) {
   require every axis in 0..3, n in 0..3 {
     weights[axis][n][lane] == spline.weights(offsets[axis][lane])[n]
   }
 
-  require every node in 0..stencil_nodes { shares[node][lane] == share_in(weights, node, lane) }
-  claim has_shares(shares, offsets, lane)
+  require every node in 0..stencil_nodes {
+    node_weights[node][lane] == node_weight_in(weights, node, lane)
+  }
+
+  claim has_node_weights(node_weights, offsets, lane)
 }
 
-proof fn weighs_the_same(offsets: Offsets, shares: Shares, around: Around, c: Axis, lane: Lane) {
-  require has_shares(shares, offsets, lane)
+proof fn weighs_the_same(
+  offsets: Offsets,
+  node_weights: NodeWeights,
+  around: Around,
+  c: Axis,
+  lane: Lane,
+) {
+  require has_node_weights(node_weights, offsets, lane)
   claim gather.weighing(offsets_in(offsets, lane), speeds_in(around, c, lane))
-    == gather.totals(node => part_in(shares, around, c, lane, node))
+    == gather.totals(node => part_in(node_weights, around, c, lane, node))
 
   prove every node in 0..stencil_nodes {
-    part_in(shares, around, c, lane, node)
+    part_in(node_weights, around, c, lane, node)
       == gather.part_of(offsets_in(offsets, lane), speeds_in(around, c, lane), node)
   }
 }
 
-spec fn part_in(shares: Shares, around: Around, c: Axis, lane: Lane, node: Int) -> Int {
+spec fn part_in(node_weights: NodeWeights, around: Around, c: Axis, lane: Lane, node: Int) -> Int {
   opaque
   if 0 <= node < stencil_nodes {
-    shares[node][lane] * Int(i32.wrap(around[node][c][lane]))
+    node_weights[node][lane] * Int(i32.wrap(around[node][c][lane]))
   } else {
     0
   }
@@ -352,15 +366,15 @@ proof fn planes_give_momentum(
   k: Axis,
   c: Axis,
   lane: Lane,
-  share: Int,
+  weight: Int,
   speed: Int,
 ) {
-  require round.is_ready(), share == round.gift(lane, 9 * i + 3 * j + k, mass_at)
+  require round.is_ready(), weight == round.gift(lane, 9 * i + 3 * j + k, mass_at)
   require speed
     == round.planes[c][i][lane]
       + along(j, round.slopes[c][1][lane])
       + along(k, round.slopes[c][2][lane])
-  claim round.gift(lane, 9 * i + 3 * j + k, c) == share * speed
+  claim round.gift(lane, 9 * i + 3 * j + k, c) == weight * speed
 
   source = source_in(round.positions, round.velocity, round.slopes, lane)
   unfold are_planes(round.planes[c], round.positions, round.velocity, round.slopes, c)
