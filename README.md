@@ -157,7 +157,7 @@ one grid, which is what holds them together.
 
 Vectors move eight particles at once, each from its own cell (src/teams.stet, src/batch.stet and
 src/lockstep.stet). They can't divide integers, so a float guesses each quotient or square root, and
-integers settle it exactly (src/rows.stet).
+integers settle it exactly (src/vectors.stet).
 
 Until it sees a tear, each thread looks for one in the particles that it has just moved. Only the step
 and the particle's rank are kept, and the mould is gone through again at the end to find its place.

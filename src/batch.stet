@@ -10,10 +10,10 @@ part proofs/batch
 import ./lockstep { Around, Axis, Round }
 import ./material { Materials }
 import ./patch { Address, Patch, StencilNode, Velocity, stencil_nodes }
-import ./sums { Column, Sums, add, plus, wrapped }
 import ./roster { Number, nobody }
-import ./rows { Lane, Row, lanes, row }
 import ./speck { Speck }
+import ./sums { Column, Sums, add, plus, wrapped }
+import ./vectors { Lane, Vector, lanes, vector }
 
 // A cell has eight particles at rest. A team with more than this goes in several batches.
 const most_rounds = 16
@@ -86,18 +86,18 @@ simd fn highest(nodes: Nodes) -> Address {
 }
 
 // It takes a slice, so that its loop stays a loop.
-simd fn fetch(edit around: [[Row; 3]], nodes: Nodes, velocities: [Velocity]) {
+simd fn fetch(edit around: [[Vector; 3]], nodes: Nodes, velocities: [Velocity]) {
   require around.size <= stencil_nodes, nodes.all(node => Int(node) < velocities.size)
   claim every node in 0..around.size { is_fetched(around[node], nodes, node, velocities) }
 
   for node in 0..around.size {
-    [xy, z] = rows.from_pairs(lane => velocities[Int(nodes[32 * lane + node])])
-    around[node] = [xy, row(lane => xy[lane] >> 32), z]
+    [xy, z] = vectors.from_pairs(lane => velocities[Int(nodes[32 * lane + node])])
+    around[node] = [xy, vector(lane => xy[lane] >> 32), z]
   }
 }
 
 spec fn is_fetched(
-  speeds: [Row; 3],
+  speeds: [Vector; 3],
   nodes: Nodes,
   node: StencilNode,
   velocities: [Velocity],
@@ -115,7 +115,7 @@ pub simd fn Batch.load(edit self, specks: [Speck]) {
 
   for at in 0..@size {
     edit round = @rounds[at]
-    round.specks = rows.from_records(lane => specks[Int(round.numbers[lane])])
+    round.specks = vectors.from_records(lane => specks[Int(round.numbers[lane])])
   }
 }
 
@@ -206,7 +206,7 @@ inline fn advance_all(edit rounds: [Round], _around: Around, materials: Material
 
 pub simd fn Batch.store(self, edit specks: [Speck]) {
   @each_round(round => {
-    rows.to_records(round.specks, (lane, kept) => { specks[Int(round.numbers[lane])] = kept })
+    vectors.to_records(round.specks, (lane, kept) => { specks[Int(round.numbers[lane])] = kept })
   })
 }
 
@@ -318,13 +318,13 @@ simd fn scatter_plane(
   }
 }
 
-inline fn line_totals(rounds: [Round], i: Axis, j: Axis) -> [[Row; 4]; 3] {
+inline fn line_totals(rounds: [Round], i: Axis, j: Axis) -> [[Vector; 4]; 3] {
   proved require every round in rounds { round.is_ready() }
   claim every k in 0..3, c in 0..4, lane in 0..lanes {
     result[k][c][lane] == wrapped(cell_gift(rounds, lane, 9 * i + 3 * j + k, c))
   }
 
-  var totals: [[Row; 4]; 3] = [[[0; lanes]; 4]; 3]
+  var totals: [[Vector; 4]; 3] = [[[0; lanes]; 4]; 3]
   for at, round in rounds {
     invariant every k in 0..3, c in 0..4, lane in 0..lanes {
       totals[k][c][lane] == wrapped(cell_gift(rounds[..at], lane, 9 * i + 3 * j + k, c))
@@ -337,20 +337,20 @@ inline fn line_totals(rounds: [Round], i: Axis, j: Axis) -> [[Row; 4]; 3] {
 }
 
 // Adds each lane's totals to one node of its stencil.
-inline fn deliver(totals: [Row; 4], nodes: Nodes, node: StencilNode, edit sums: [Sums]) {
+inline fn deliver(totals: [Vector; 4], nodes: Nodes, node: StencilNode, edit sums: [Sums]) {
   claim every address in 0..sums.size, c in 0..4 {
     sums[address][c]
       == wrapped((old sums)[address][c] + delivered(totals, nodes, node, address, c, 4))
   }
 
-  pairs = rows.to_pairs(totals)
+  pairs = vectors.to_pairs(totals)
   for n in 0..4 {
     invariant every address in 0..sums.size, c in 0..4 {
       sums[address][c]
         == wrapped((old sums)[address][c] + delivered(totals, nodes, node, address, c, n))
     }
 
-    (low, high) = rows.halves(pairs[n])
+    (low, high) = vectors.halves(pairs[n])
     add(edit sums[Int(nodes[32 * n + node])], low)
     prove every address in 0..sums.size, c in 0..4 {
       sums[address][c] == wrapped(

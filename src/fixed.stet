@@ -3,7 +3,7 @@
 // The simulation measures length in grid cells and time in steps, and holds each quantity as an
 // integer count of 2^-24ths. Integer sums don't depend on their order, which is what lets any
 // number of threads arrive at the same bits.
-import ./rows { just_under_one, product }
+import ./vectors { just_under_one, product }
 
 pub const fraction_bits = 24
 pub const one = 1 << fraction_bits
@@ -26,7 +26,7 @@ pub inline fn rescale(n: Int) -> Int { round_shift(n, fraction_bits) }
 
 pub inline fn times(a: Int, b: Int) -> Int { rescale(product(a, b)) }
 
-// Like `rows.divide`, this has a float guess the answer or one less, and settles which with
+// Like `vectors.divide`, this has a float guess the answer or one less, and settles which with
 // integers.
 pub inline fn ratio(part: Int, whole: Int) -> Int {
   proved require 0 <= part <= whole, 1 <= whole <= 1 << 30

@@ -8,8 +8,8 @@ import ./fixed { Fraction, one, round_shift }
 import ./material { Gradient, LayerIndex, Material, Materials, Strain, is_deformed }
 import ./particle { Coordinate, Particle, grid_reach }
 import ./patch { Stencil, Velocity, speed_along, stencil_nodes }
-import ./rows { product }
 import ./spline { Offset, mass_bits, node_weight, offset_of, weight_bits }
+import ./vectors { product }
 
 // One part of the velocity, at each of a particle's nodes.
 pub type Speeds = [i32; stencil_nodes]

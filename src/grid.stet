@@ -10,9 +10,9 @@ import ./fixed { Fraction, one }
 import ./patch { Strip, Velocity, are_distinct, block_strips, packed_velocity, speed_along, unused }
 import ./plate
 import ./rings { Holder, Rings, is_absent, is_previous }
-import ./rows { Lane, Row, divide, lanes, row }
 import ./share { Share }
 import ./sums { Column, added, fastest, heaviest_node, mass_at, plus, wrapped }
+import ./vectors { Lane, Vector, divide, lanes, vector }
 
 type StripNumber = Int where 0 <= it < block_strips
 
@@ -82,12 +82,15 @@ simd fn Part.merge(edit self, thread: Size, shares: [Share], linked: Rings, grav
       gave_mass = has_mass(totals)
       if not gave_mass and not shares[thread].has_newcomers { continue }
       is_first = add_others(Holder { thread, block }, strip, shares, linked, edit totals)
-      if rows.any(lane => totals[mass_at][lane] > heaviest_node) {
+      if vectors.any(lane => totals[mass_at][lane] > heaviest_node) {
         @is_crowded = true
         return
       }
 
-      if gave_mass and is_first { counted = row(lane => counted[lane] + totals[mass_at][lane]) }
+      if gave_mass and is_first {
+        counted = vector(lane => counted[lane] + totals[mass_at][lane])
+      }
+
       is_in_plate = bottom + steps_to(strip * lanes)[1] <= plate.top_node
       found = find_velocities(totals, is_in_plate, gravity)
       spec before = @velocities
@@ -111,7 +114,7 @@ inline fn put_strip(edit velocities: [Velocity], at: Int, found: [Velocity; lane
 inline fn has_mass(strip: Strip) -> Bool {
   claim result or every lane in 0..lanes { strip[mass_at][lane] == 0 }
 
-  rows.any(lane => strip[mass_at][lane] != 0)
+  vectors.any(lane => strip[mass_at][lane] != 0)
 }
 
 // Adds the other threads' copies of a strip to a thread's own. It returns whether no earlier thread
@@ -157,7 +160,7 @@ inline fn add_strip(edit totals: Strip, more: Strip) {
   claim is_sum(old totals, more, totals)
 
   for c in 0..4 {
-    totals[c] = row(lane => added(totals[c][lane], more[c][lane]))
+    totals[c] = vector(lane => added(totals[c][lane], more[c][lane]))
   }
 }
 
@@ -170,7 +173,7 @@ inline fn find_velocities(
   claim are_velocities(result, totals, is_in_plate, gravity)
 
   [along_x, along_y, along_z, mass] = totals
-  if rows.any(
+  if vectors.any(
     lane => is_too_fast(along_x[lane], mass[lane])
       | is_too_fast(along_y[lane], mass[lane])
       | is_too_fast(along_z[lane], mass[lane])
@@ -190,14 +193,14 @@ inline fn is_too_fast(momentum: Int, mass: Int) -> Bool {
   (mass < 0) | (momentum > mass *% fastest) | (momentum < 0 -% mass *% fastest)
 }
 
-inline fn speeds(momentum: Row, mass: Row, fall: Fraction) -> Row {
+inline fn speeds(momentum: Vector, mass: Vector, fall: Fraction) -> Vector {
   proved require every lane in 0..lanes { is_possible(momentum[lane], mass[lane]) }
   claim every lane in 0..lanes {
     result[lane] == speed_of(momentum[lane], mass[lane]) - fall
       and result[lane].abs() <= fastest + one
   }
 
-  row(lane => speed(momentum[lane], mass[lane]) - fall)
+  vector(lane => speed(momentum[lane], mass[lane]) - fall)
 }
 
 inline fn speed(momentum: Int, mass: Int) -> Int {
@@ -207,7 +210,7 @@ inline fn speed(momentum: Int, mass: Int) -> Int {
   divide(momentum, max(mass, 1))
 }
 
-inline fn touch_plate(edit x: Row, edit y: Row, edit z: Row) {
+inline fn touch_plate(edit x: Vector, edit y: Vector, edit z: Vector) {
   claim every lane in 0..lanes {
     is_contact([(old x)[lane], (old y)[lane], (old z)[lane]], [x[lane], y[lane], z[lane]])
   }
@@ -218,11 +221,11 @@ inline fn touch_plate(edit x: Row, edit y: Row, edit z: Row) {
   }
 }
 
-inline fn packed(x: Row, y: Row, z: Row) -> [Velocity; lanes] {
+inline fn packed(x: Vector, y: Vector, z: Vector) -> [Velocity; lanes] {
   proved require every lane in 0..lanes { are_speeds([x[lane], y[lane], z[lane]]) }
   claim every lane in 0..lanes { unpacked(result[lane]) == [x[lane], y[lane], z[lane]] }
 
-  xy = row(lane => packed_velocity(x[lane], y[lane], z[lane])[0])
+  xy = vector(lane => packed_velocity(x[lane], y[lane], z[lane])[0])
   var velocities = [[0; 2]; lanes]
   for lane in 0..lanes { velocities[lane] = [xy[lane], z[lane]] }
   velocities

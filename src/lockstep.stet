@@ -11,14 +11,14 @@ import ./material {
 import ./particle { Coordinate, Particle }
 import ./patch { StencilNode, stencil_nodes }
 import ./roster { Number, nobody }
-import ./rows { Lane, Row, lanes, product, row }
 import ./scatter { Source, Speed, along }
 import ./speck { Speck }
 import ./spline { NodeWeight, Offset, Weight, mass_bits, node_weight, offset_of, weight_bits }
 import ./sums { Column, added, mass_at, plus }
+import ./vectors { Lane, Vector, lanes, product, vector }
 
 // Each node's velocity along x, y and z, in the low 32 bits of each lane.
-pub type Around = [[Row; 3]; stencil_nodes]
+pub type Around = [[Vector; 3]; stencil_nodes]
 
 type LineWeight = Int where 0 <= it <= 1 << (2 * weight_bits)
 
@@ -27,7 +27,7 @@ type Offsets = [[Offset; lanes]; 3]
 // Along each axis, the weights of the three nodes.
 type Weights = [[[Weight; lanes]; 3]; 3]
 
-inline fn offsets_of(positions: [Row; 3]) -> Offsets {
+inline fn offsets_of(positions: [Vector; 3]) -> Offsets {
   claim every axis in 0..3, lane in 0..lanes {
     result[axis][lane] == offset_of(positions[axis][lane])
   }
@@ -93,8 +93,8 @@ type Stretch = Int where -8 * one <= it <= 8 * one
 // Eight particles, on their way through a step.
 pub data Round {
   numbers: [Number; lanes] = [nobody; lanes],
-  specks: [Row; 4] = [[0; lanes]; 4],
-  positions: [Row; 3] = [[0; lanes]; 3],  // from the start of the cells that they began in
+  specks: [Vector; 4] = [[0; lanes]; 4],
+  positions: [Vector; 3] = [[0; lanes]; 3],  // from the start of the cells that they began in
   velocity: Fractions = no_fractions,
   slopes: [Fractions; 3] = [no_fractions; 3],  // of each part of the velocity, along each axis
   strains: Strains = [[0; lanes]; 8],
@@ -105,15 +105,15 @@ pub data Round {
   leaving: u8 = 0,              // a bit for each particle that has left its cell
 }
 
-inline fn stays(positions: [Row; 3], lane: Lane) -> Bool {
+inline fn stays(positions: [Vector; 3], lane: Lane) -> Bool {
   (positions[0][lane] | positions[1][lane] | positions[2][lane]) >> fraction_bits == 0
 }
 
-inline fn speck_in(specks: [Row; 4], lane: Lane) -> Speck {
+inline fn speck_in(specks: [Vector; 4], lane: Lane) -> Speck {
   [specks[0][lane], specks[1][lane], specks[2][lane], specks[3][lane]]
 }
 
-inline fn layer_in(specks: [Row; 4], lane: Lane) -> LayerIndex {
+inline fn layer_in(specks: [Vector; 4], lane: Lane) -> LayerIndex {
   speck.layer_of(speck_in(specks, lane))
 }
 
@@ -121,7 +121,7 @@ inline fn layer_in(specks: [Row; 4], lane: Lane) -> LayerIndex {
 pub inline fn Round.has_tear(self) -> Bool {
   claim result == any lane in 0..lanes { speck.strain_of(speck_in(@specks, lane)).is_torn }
 
-  rows.any(lane => speck.is_torn(speck_in(@specks, lane)))
+  vectors.any(lane => speck.is_torn(speck_in(@specks, lane)))
 }
 
 // The materials of eight particles.
@@ -133,13 +133,13 @@ inline fn Blend.at(self, lane: Lane) -> Material {
 
 // Looking up each lane's is a tenth of a step's time, so it's skipped if all are in the first
 // layer.
-inline fn blend_of(specks: [Row; 4], materials: Materials) -> Blend {
+inline fn blend_of(specks: [Vector; 4], materials: Materials) -> Blend {
   // Each lane gets the material of its own particle's layer.
   claim every lane in 0..lanes { result.at(lane) == materials[layer_in(specks, lane)] }
 
   Material { shear, bulk, creep } = materials[0]
   var blend = Blend { shear: [shear; lanes], bulk: [bulk; lanes], creep: [creep; lanes] }
-  if not rows.any(lane => layer_in(specks, lane) != 0) { return blend }
+  if not vectors.any(lane => layer_in(specks, lane) != 0) { return blend }
   for lane in 0..lanes {
     own = materials[layer_in(specks, lane)]
     (blend.shear[lane], blend.bulk[lane], blend.creep[lane]) = (own.shear, own.bulk, own.creep)
@@ -148,7 +148,7 @@ inline fn blend_of(specks: [Row; 4], materials: Materials) -> Blend {
   blend
 }
 
-inline fn three_in(three: [Row; 3], lane: Lane) -> [Int; 3] {
+inline fn three_in(three: [Vector; 3], lane: Lane) -> [Int; 3] {
   [three[0][lane], three[1][lane], three[2][lane]]
 }
 
@@ -164,7 +164,7 @@ inline fn flow_in(slopes: [Fractions; 3], lane: Lane) -> Gradient {
 // one at the origin, and its new speck says where it is in its new cell.
 pub spec fn Round.has_stepped(
   self,
-  specks: [Row; 4],
+  specks: [Vector; 4],
   around: Around,
   materials: Materials,
 ) -> Bool {
@@ -177,7 +177,7 @@ pub spec fn Round.has_stepped(
 spec fn Round.has_stepped_in(
   self,
   lane: Lane,
-  specks: [Row; 4],
+  specks: [Vector; 4],
   around: Around,
   materials: Materials,
 ) -> Bool {
@@ -261,8 +261,8 @@ inline fn gather_part(
   node_weights: NodeWeights,
   around: Around,
   c: Int,
-  edit velocity: Row,
-  edit slopes: [Row; 3],
+  edit velocity: Vector,
+  edit slopes: [Vector; 3],
 ) {
   require 0 <= c < 3
 
@@ -362,11 +362,11 @@ pub simd fn Round.stretch(edit self) -> Bool {
     gives_way[lane] = if strain.is_giving_way() { 1 } else { 0 }
   }
 
-  @is_giving_way = rows.any(lane => gives_way[lane] != 0)
-  not rows.any(lane => has_fault[lane] != 0)
+  @is_giving_way = vectors.any(lane => gives_way[lane] != 0)
+  not vectors.any(lane => has_fault[lane] != 0)
 }
 
-inline fn unpacked(specks: [Row; 4]) -> [[Fraction; lanes]; 8] {
+inline fn unpacked(specks: [Vector; 4]) -> [[Fraction; lanes]; 8] {
   claim every lane in 0..lanes {
     eight(n => result[n][lane]) == strain_in(specks, lane).numbers()
   }
@@ -465,7 +465,7 @@ pub simd fn Round.advance(edit self, materials: Materials) -> Bool {
 
   if not @push_back(materials) { return false }
   @move()
-  @leaving = rows.mask(lane => not stays(@positions, lane))
+  @leaving = vectors.mask(lane => not stays(@positions, lane))
   @prepare_to_scatter()
   true
 }
@@ -508,7 +508,7 @@ inline fn Round.push_back(edit self, materials: Materials) -> Bool {
 }
 
 inline fn put_affine(
-  edit affine: [[Row; 3]; 3],
+  edit affine: [[Vector; 3]; 3],
   slopes: [Fractions; 3],
   stress: [[Int; 3]; 3],
   lane: Lane,
@@ -545,7 +545,7 @@ inline fn Round.move(edit self) {
   }
 
   for c in 0..3 {
-    @positions[c] = row(lane => speck.inside(speck_in(@specks, lane), c) + @velocity[c][lane])
+    @positions[c] = vector(lane => speck.inside(speck_in(@specks, lane), c) + @velocity[c][lane])
   }
 
   for lane in 0..lanes {
@@ -569,7 +569,7 @@ inline fn Round.move(edit self) {
   }
 }
 
-inline fn put_speck(edit specks: [Row; 4], lane: Lane, packed: Speck) {
+inline fn put_speck(edit specks: [Vector; 4], lane: Lane, packed: Speck) {
   claim speck_in(specks, lane) == packed
   claim every other in 0..lanes {
     other == lane or speck_in(specks, other) == speck_in(old specks, other)
@@ -581,7 +581,7 @@ inline fn put_speck(edit specks: [Row; 4], lane: Lane, packed: Speck) {
 inline fn fits(n: Int) -> Bool { (n >= -one) & (n <= one) }
 
 // Returns false if any of the numbers isn't a Fraction, and what's kept is then of no use.
-inline fn keep_if_fitting(raw: [Row; 3], edit kept: Fractions) -> Bool {
+inline fn keep_if_fitting(raw: [Vector; 3], edit kept: Fractions) -> Bool {
   // Numbers that fit are kept as they are, and any other is reported.
   claim result == every n in 0..3, lane in 0..lanes { -one <= raw[n][lane] <= one }
   claim if result {
@@ -615,7 +615,7 @@ inline fn Round.prepare_to_scatter(edit self) {
   claim @is_ready()
 
   offsets = offsets_of(@positions)
-  scatters = row(lane => Int((@numbers[lane] != nobody) & stays(@positions, lane)))
+  scatters = vector(lane => Int((@numbers[lane] != nobody) & stays(@positions, lane)))
   find_weights(edit @weights, offsets, lane => scatters[lane] != 0)
   for c in 0..3 {
     find_planes(edit @planes[c], offsets, proof_only(@positions), @velocity, @slopes, c)
@@ -625,7 +625,7 @@ inline fn Round.prepare_to_scatter(edit self) {
 inline fn find_planes(
   edit planes: [[Speed; lanes]; 3],
   offsets: Offsets,
-  positions: ProofOnly<[Row; 3]>,
+  positions: ProofOnly<[Vector; 3]>,
   velocity: Fractions,
   slopes: [Fractions; 3],
   c: Axis,
@@ -654,7 +654,7 @@ inline fn find_planes(
 }
 
 // Adds what the particles hand to the three nodes that are i and j along x and y.
-pub inline fn Round.scatter(self, i: Axis, j: Axis, edit totals: [[Row; 4]; 3]) {
+pub inline fn Round.scatter(self, i: Axis, j: Axis, edit totals: [[Vector; 4]; 3]) {
   proved require @is_ready()
   claim every k in 0..3, c in 0..4, lane in 0..lanes {
     totals[k][c][lane] == plus((old totals)[k][c][lane], @gift(lane, 9 * i + 3 * j + k, c))
@@ -678,7 +678,7 @@ inline fn Round.scatter_node(
   j: Axis,
   k: Axis,
   node_weights: [NodeWeight; lanes],
-  edit totals: [Row; 4],
+  edit totals: [Vector; 4],
 ) {
   proved require @is_ready(),
     every lane in 0..lanes {
@@ -714,7 +714,7 @@ inline fn Round.add_momentum(
   k: Axis,
   c: Axis,
   node_weights: [NodeWeight; lanes],
-  edit total: Row,
+  edit total: Vector,
 ) {
   proved require @is_ready(),
     every lane in 0..lanes {

@@ -10,7 +10,7 @@ part proofs/material
 
 import ./fault { Fault }
 import ./fixed { Fraction, one, ratio, rescale, round_shift, times }
-import ./rows { product, square_root }
+import ./vectors { product, square_root }
 
 // These two are sizes of a Shear. A pull that lengthens a bar by 1% makes one of about 1.2%.
 const yield_strain = one / 4

@@ -1,8 +1,8 @@
 // One thread's private blocks of the grid. A block is kept for just as long as one of the thread's
 // particles reaches it, and has the same number all that time.
 import ./blocks { Key, Place, block_nodes, key_of, key_offset, place_of, side, steps_to }
-import ./rows { Row, lanes }
 import ./sums { Column, Sums, mass_at }
+import ./vectors { Vector, lanes }
 
 // A node's velocity. The first number has x in its low 32 bits and y above, and the second is z.
 pub type Velocity = [Int; 2]
@@ -20,7 +20,7 @@ pub inline fn speed_along(velocity: Velocity, axis: Int) -> i32 {
 }
 
 // The sums of eight nodes of a block that are level with each other, with a node in each lane.
-pub type Strip = [Row; 4]
+pub type Strip = [Vector; 4]
 pub const block_strips = block_nodes / lanes
 
 // A cell or a node of one patch: its block's number times `block_nodes`, plus its place.
@@ -66,15 +66,15 @@ pub inline fn Patch.strip(self, block: Int, strip: Int) -> Strip {
   }
 
   nodes = @sums.chunk(block * block_strips + strip, lanes)
-  rows.from_records(lane => nodes[lane])
+  vectors.from_records(lane => nodes[lane])
 }
 
 // It only writes where it has to, so that other threads can keep the rest in their caches.
 pub simd fn Patch.clear_sums(edit self) {
   for strip in 0..@sums.size / lanes {
     edit nodes = @sums.chunk(strip, lanes)
-    mass = rows.from_records(lane => nodes[lane])[mass_at]
-    if rows.any(lane => mass[lane] != 0) {
+    mass = vectors.from_records(lane => nodes[lane])[mass_at]
+    if vectors.any(lane => mass[lane] != 0) {
       for n in 0..4 * lanes { nodes[n / 4][n % 4] = 0 }
     }
   }

@@ -4,9 +4,9 @@ import ./fixed { Fraction, one, round_shift }
 import ./material { Gradient }
 import ./particle { Particle }
 import ./patch { Stencil, StencilNode, stencil_nodes }
-import ./rows { product }
 import ./spline { NodeWeight, Offset, Weight, node_weight, offset_of, weight_bits, weights }
 import ./sums { Column, Sums, fastest, mass_at, wrapped }
+import ./vectors { product }
 
 // A particle's velocity at one of its nodes.
 pub type Speed = Int where -fastest <= it <= fastest

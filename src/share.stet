@@ -9,10 +9,10 @@ import ./material { LayerIndex, Materials, Strain }
 import ./particle { Coordinate, Particle }
 import ./patch { Address, Patch, Velocity }
 import ./roster { Number, Roster, nobody }
-import ./rows { lanes }
 import ./scatter
 import ./speck { Speck }
 import ./teams { Team }
+import ./vectors { lanes }
 
 // Where a particle comes among all of the jelly's, whichever thread holds it.
 pub type Rank = u32

@@ -3,7 +3,7 @@
 // Along each axis, node n is at n - 1/2. So a particle in cell c, which runs from c to c + 1,
 // reaches the nodes c, c + 1 and c + 2, and the middle one is at the center of its cell.
 import ./fixed { fraction_bits }
-import ./rows { product }
+import ./vectors { product }
 
 pub const weight_bits = 9
 pub const whole_weight = 1 << weight_bits

@@ -4,7 +4,7 @@ import masks
 import ./blocks { block_nodes }
 import ./patch { Address }
 import ./roster { Number, Roster, nobody }
-import ./rows { lanes }
+import ./vectors { lanes }
 
 // `firsts` are the cells' first particles, as they were when the team was picked.
 pub data Team { cells: [Address; lanes] = [0; lanes], firsts: [Number; lanes] = [nobody; lanes] }

@@ -2,7 +2,7 @@
 part of batch
 
 spec fn from_lane(
-  totals: [Row; 4],
+  totals: [Vector; 4],
   nodes: Nodes,
   node: StencilNode,
   address: Int,
@@ -13,7 +13,7 @@ spec fn from_lane(
 }
 
 spec fn delivered(
-  totals: [Row; 4],
+  totals: [Vector; 4],
   nodes: Nodes,
   node: StencilNode,
   address: Int,
@@ -43,7 +43,7 @@ proof fn laps_are_lost(a: Int, b: Int, count: Int) {
 
 proof fn delivery_is_the_gift(
   rounds: [Round],
-  totals: [Row; 4],
+  totals: [Vector; 4],
   nodes: Nodes,
   node: StencilNode,
   address: Int,

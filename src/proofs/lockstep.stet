@@ -7,7 +7,7 @@ spec fn offsets_in(offsets: Offsets, lane: Lane) -> [Offset; 3] {
   [offsets[0][lane], offsets[1][lane], offsets[2][lane]]
 }
 
-spec fn start_offsets(specks: [Row; 4], lane: Lane) -> [Offset; 3] {
+spec fn start_offsets(specks: [Vector; 4], lane: Lane) -> [Offset; 3] {
   [offset_of(specks[0][lane]), offset_of(specks[1][lane]), offset_of(specks[2][lane])]
 }
 
@@ -91,12 +91,12 @@ pub spec fn Round.has_gathered(self, around: Around) -> Bool {
   }
 }
 
-spec fn strain_in(specks: [Row; 4], lane: Lane) -> Strain {
+spec fn strain_in(specks: [Vector; 4], lane: Lane) -> Strain {
   opaque
   speck.strain_of(speck_in(specks, lane))
 }
 
-spec fn place_in(specks: [Row; 4], lane: Lane) -> [Coordinate; 3] {
+spec fn place_in(specks: [Vector; 4], lane: Lane) -> [Coordinate; 3] {
   kept = speck_in(specks, lane)
   [speck.inside(kept, 0), speck.inside(kept, 1), speck.inside(kept, 2)]
 }
@@ -113,7 +113,7 @@ spec fn strain_with(numbers: [Int; 8]) -> Strain {
 
 spec fn stress_in(
   strains: Strains,
-  specks: [Row; 4],
+  specks: [Vector; 4],
   materials: Materials,
   lane: Lane,
 ) -> [[Int; 3]; 3] {
@@ -268,7 +268,7 @@ proof fn stages_in_a_lane(
   )
 }
 
-spec fn particle_in(specks: [Row; 4], lane: Lane) -> Particle {
+spec fn particle_in(specks: [Vector; 4], lane: Lane) -> Particle {
   Particle {
     position: place_in(specks, lane),
     strain: strain_in(specks, lane),
@@ -297,7 +297,7 @@ pub spec fn Round.is_ready(self) -> Bool {
     and every c in 0..3 { are_planes(@planes[c], @positions, @velocity, @slopes, c) }
 }
 
-spec fn are_weights(weights: Weights, numbers: [Number; lanes], positions: [Row; 3]) -> Bool {
+spec fn are_weights(weights: Weights, numbers: [Number; lanes], positions: [Vector; 3]) -> Bool {
   opaque
   every axis in 0..3, n in 0..3, lane in 0..lanes {
     weights[axis][n][lane]
@@ -311,7 +311,7 @@ spec fn are_weights(weights: Weights, numbers: [Number; lanes], positions: [Row;
 
 spec fn are_planes(
   planes: [[Speed; lanes]; 3],
-  positions: [Row; 3],
+  positions: [Vector; 3],
   velocity: Fractions,
   slopes: [Fractions; 3],
   c: Axis,
@@ -324,7 +324,7 @@ spec fn are_planes(
 }
 
 spec fn middle_in(
-  positions: [Row; 3],
+  positions: [Vector; 3],
   velocity: Fractions,
   slopes: [Fractions; 3],
   lane: Lane,
@@ -383,7 +383,7 @@ proof fn planes_give_momentum(
 }
 
 spec fn source_in(
-  positions: [Row; 3],
+  positions: [Vector; 3],
   velocity: Fractions,
   slopes: [Fractions; 3],
   lane: Lane,

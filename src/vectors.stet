@@ -1,14 +1,15 @@
-// Vector code. A row is eight numbers that the processor handles as one, and a lane is one of them.
+// Vector code. A vector is eight numbers that the processor handles as one, and a lane is one of
+// them.
 //
-// A `simd fn` only uses the whole width of AVX-512 if it has a local that's one Row, as `row` does,
-// or calls `simd512.enable`. So look at `stet asm` after editing one.
+// A `simd fn` only uses the whole width of AVX-512 if it has a local that's one Vector, as `vector`
+// does, or calls `simd512.enable`. So look at `stet asm` after editing one.
 
 pub const lanes = 8
 
 pub type Lane = Int where 0 <= it < lanes
-pub type Row = [Int; lanes]
+pub type Vector = [Int; lanes]
 
-pub inline fn row(in_lane: fn(Int) -> Int) -> Row {
+pub inline fn vector(in_lane: fn(Int) -> Int) -> Vector {
   var out = [0; lanes]
   for lane in 0..lanes { out[lane] = in_lane(lane) }
   out
@@ -59,22 +60,22 @@ pub inline fn square_root(n: Int) -> Int {
 // This takes off far more than a float's roundings can add, and far less than one part in 2^30.
 pub const just_under_one = 1.0 - 1.0 / F64(1 << 40)
 
-// Takes a record of four numbers for each lane, and returns a row for each of the four.
-pub inline fn from_records(record: fn(Int) -> [Int; 4]) -> [Row; 4] {
+// Takes a record of four numbers for each lane, and returns a vector for each of the four.
+pub inline fn from_records(record: fn(Int) -> [Int; 4]) -> [Vector; 4] {
   claim every c in 0..4, lane in 0..lanes { result[c][lane] == record(lane)[c] }
 
   var pairs = [[0; lanes]; 4]
   for n in 0..4 {
     (low, high) = (record(n), record(n + 4))
-    pairs[n] = row(lane => if lane < 4 { low[lane % 4] } else { high[lane % 4] })
+    pairs[n] = vector(lane => if lane < 4 { low[lane % 4] } else { high[lane % 4] })
   }
 
   transposed_halves(pairs)
 }
 
 // The other way around.
-pub inline fn to_records(rows: [Row; 4], visit: fn(Int, [Int; 4])) {
-  pairs = to_pairs(rows)
+pub inline fn to_records(vectors: [Vector; 4], visit: fn(Int, [Int; 4])) {
+  pairs = to_pairs(vectors)
   for n in 0..4 {
     (low, high) = halves(pairs[n])
     visit(n, low)
@@ -82,16 +83,16 @@ pub inline fn to_records(rows: [Row; 4], visit: fn(Int, [Int; 4])) {
   }
 }
 
-// Row n of the result has the records of lanes n and n + 4.
-pub inline fn to_pairs(rows: [Row; 4]) -> [Row; 4] {
+// Vector n of the result has the records of lanes n and n + 4.
+pub inline fn to_pairs(vectors: [Vector; 4]) -> [Vector; 4] {
   claim every n in 0..4, c in 0..4 {
-    result[n][c] == rows[c][n] and result[n][c + 4] == rows[c][n + 4]
+    result[n][c] == vectors[c][n] and result[n][c + 4] == vectors[c][n + 4]
   }
 
-  transposed_halves(rows)
+  transposed_halves(vectors)
 }
 
-pub inline fn halves(pair: Row) -> ([Int; 4], [Int; 4]) {
+pub inline fn halves(pair: Vector) -> ([Int; 4], [Int; 4]) {
   claim every c in 0..4 { result.0[c] == pair[c] and result.1[c] == pair[c + 4] }
 
   var low = [0; 4], high = [0; 4]
@@ -100,31 +101,31 @@ pub inline fn halves(pair: Row) -> ([Int; 4], [Int; 4]) {
   (low, high)
 }
 
-// Takes a pair of numbers for each lane, and returns a row for each of the two.
-pub inline fn from_pairs(pair: fn(Int) -> [Int; 2]) -> [Row; 2] {
+// Takes a pair of numbers for each lane, and returns a vector for each of the two.
+pub inline fn from_pairs(pair: fn(Int) -> [Int; 2]) -> [Vector; 2] {
   claim every c in 0..2, lane in 0..lanes { result[c][lane] == pair(lane)[c] }
 
   var mixed = [[0; lanes]; 2]
   for n in 0..2 {
     four = [pair(n), pair(n + 2), pair(n + 4), pair(n + 6)]
-    mixed[n] = row(lane => four[lane / 2][lane % 2])
+    mixed[n] = vector(lane => four[lane / 2][lane % 2])
   }
 
   [shuffled(mixed[0], mixed[1], evens), shuffled(mixed[0], mixed[1], odds)]
 }
 
-const evens: Row = [0, 8, 2, 10, 4, 12, 6, 14]
-const odds: Row = [1, 9, 3, 11, 5, 13, 7, 15]
+const evens: Vector = [0, 8, 2, 10, 4, 12, 6, 14]
+const odds: Vector = [1, 9, 3, 11, 5, 13, 7, 15]
 
-// Four rows are two squares of 4 by 4, side by side. This flips each about its diagonal.
-inline fn transposed_halves(rows: [Row; 4]) -> [Row; 4] {
+// Four vectors are two squares of 4 by 4, side by side. This flips each about its diagonal.
+inline fn transposed_halves(vectors: [Vector; 4]) -> [Vector; 4] {
   (fronts, backs) = ([0, 1, 8, 9, 4, 5, 12, 13], [2, 3, 10, 11, 6, 7, 14, 15])
-  (a, b) = (shuffled(rows[0], rows[1], evens), shuffled(rows[0], rows[1], odds))
-  (c, d) = (shuffled(rows[2], rows[3], evens), shuffled(rows[2], rows[3], odds))
+  (a, b) = (shuffled(vectors[0], vectors[1], evens), shuffled(vectors[0], vectors[1], odds))
+  (c, d) = (shuffled(vectors[2], vectors[3], evens), shuffled(vectors[2], vectors[3], odds))
   [shuffled(a, c, fronts), shuffled(b, d, fronts), shuffled(a, c, backs), shuffled(b, d, backs)]
 }
 
-// Picks lanes from two rows, with those of the second numbered from 8.
-inline fn shuffled(a: Row, b: Row, picks: Row) -> Row {
-  row(lane => if picks[lane] < lanes { a[picks[lane] % lanes] } else { b[picks[lane] % lanes] })
+// Picks lanes from two vectors, with those of the second numbered from 8.
+inline fn shuffled(a: Vector, b: Vector, picks: Vector) -> Vector {
+  vector(lane => if picks[lane] < lanes { a[picks[lane] % lanes] } else { b[picks[lane] % lanes] })
 }

@@ -15,10 +15,10 @@ test "a square root is exact, even right beside a square" (root: Quotient) {
   }
 }
 
-test "records are dealt out to rows, and collected again" {
+test "records are dealt out to vectors, and collected again" {
   records = List.filled_by(lanes, lane => [lane, 10 + lane, 20 + lane, 30 + lane])
   dealt = from_records(lane => records[lane])
-  for n in 0..4 { expect dealt[n] == row(lane => 10 * n + lane) }
+  for n in 0..4 { expect dealt[n] == vector(lane => 10 * n + lane) }
   expect from_pairs(lane => [lane, 10 + lane]) == [dealt[0], dealt[1]]
 
   var collected = List.filled(lanes, [0; 4])
