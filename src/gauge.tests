@@ -6,8 +6,8 @@ import ./strains { strain_with }
 
 // A column of ten particles, from which `place` makes each one's x, y and z, given its height.
 fn column(place: fn(Int) -> [Int; 3]) -> List<Share> {
-  particles = List.filled_by(10, layer => {
-    [x, y, z] = place(layer * spacing + spacing / 2)
+  particles = List.filled_by(10, row => {
+    [x, y, z] = place(row * spacing + spacing / 2)
     Particle { position: [x, y, z] }
   })
 

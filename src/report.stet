@@ -5,7 +5,7 @@ import ./setup { Setup }
 import ./share { Share }
 import ./simulation { Tear }
 import ./spot { Spot }
-import ./trial { Outcome, Stopped, Tears }
+import ./trial { Damage, Outcome, Stopped }
 import ./verdict { Ruling }
 import ./view { Lens }
 import ./volume { Volume }
@@ -50,7 +50,7 @@ pub fn conclusion(setup: Setup, outcome: Outcome) -> Text {
   Ruling { verdict, pose, torn, seen_in } = outcome.ruling
   heights = outcome.readings.map(reading => reading.height)
   sways = outcome.readings.map(reading => reading.sway)
-  by_layer = if setup.recipe.shape is :dessert(_) { tears_by_layer(outcome.layers) } else { "" }
+  by_layer = if setup.recipe.shape is :dessert(_) { damage_by_layer(outcome.layers) } else { "" }
   seen = seen_in.map(step => "\nSeen     toppled {moment(setup, step)}") else ""
   first = outcome.first_tear.map(tear => first_tear(setup, tear)) else ""
   """
@@ -68,7 +68,7 @@ pub fn conclusion(setup: Setup, outcome: Outcome) -> Text {
     """
 }
 
-fn tears_by_layer(layers: [Tears]) -> Text {
+fn damage_by_layer(layers: [Damage]) -> Text {
   var text = ""
   for at, layer in layers {
     text.add(

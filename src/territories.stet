@@ -93,7 +93,7 @@ fn longest_side(tallies: [Tally], present: Axis) -> Axis {
   if 4 * spreads[longest] > 5 * spreads[present] { longest } else { present }
 }
 
-// The other two axes settle ties, so that a cut can take part of a layer of cells.
+// The other two axes settle ties, so that a cut can take part of a sheet of cells.
 inline fn order(cell: [Int; 3], axis: Axis) -> Int {
   var packed = 0
   for n in 0..3 {

@@ -19,13 +19,13 @@ const steps_between_glances = 16
 pub data Stopped { step: Int, fault: Fault }
 
 // How many of a layer's particles are torn at the end.
-pub data Tears { torn: Int = 0, particles: Int = 0 }
+pub data Damage { torn: Int = 0, particles: Int = 0 }
 
 pub data Outcome {
   ruling: Ruling,
   readings: List<Reading>,  // at even times, from the start to the end
   particles: Int,
-  layers: List<Tears>,
+  layers: List<Damage>,
   first_tear: Tear?,
   most_blocks: Int,
   fingerprint: u64,
@@ -52,7 +52,7 @@ pub fn run(setup: Setup, steps: Int, threads: Int, watch: fn(Int, [Share])) -> O
 
   var simulation = Simulation.new(setup.physics, threads, add => filling.each_particle(setup, add))
   var readings = List<Reading>(), fall: Reading? = none, fingerprint = Fingerprint.new()
-  var layers = setup.recipe.firmnesses().map(_ => Tears {})
+  var layers = setup.recipe.firmnesses().map(_ => Damage {})
   gauge = Gauge.new(simulation.shares, start => overhangs(setup, start))
   for step in 0..=steps {
     invariant fall is not none or glance never returned some(_)

@@ -6,9 +6,9 @@ import ./particle { Particle }
 // With this, a character covers one particle across and two up.
 const lens = Lens { column_width: spacing, depth: 3 }
 
-// A particle in that column from the middle, and that layer from the plate.
-fn at(column: Int, layer: Int) -> Particle {
-  Particle { position: [column * spacing, plate.top + layer * spacing + spacing / 2, 0] }
+// A particle in that column from the middle, and that row from the plate.
+fn at(column: Int, row: Int) -> Particle {
+  Particle { position: [column * spacing, plate.top + row * spacing + spacing / 2, 0] }
 }
 
 fn seen(particles: [Particle]) -> View { lens.draw(deal(particles, particles.size)) }
