@@ -128,7 +128,7 @@ fn survey(jelly: [Share], bands: [Band]) -> Survey {
     jelly.size,
     jelly.size,
     Survey {},
-    (edit found, thread) => found.add_share(jelly[thread], bands),
+    (edit found, share_index) => found.add_share(jelly[share_index], bands),
     (edit found, take more) => found.join(more),
   )
 }

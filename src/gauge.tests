@@ -62,11 +62,11 @@ fn plain_height(fresh: [Particle], now: [Particle]) -> Int {
   max(plain_center(fresh, now, true)[1] - min(average, lowest + one) + one / 4, 0)
 }
 
-type ThreadCount = Int where 1 <= it <= 50
+type ShareCount = Int where 1 <= it <= 50
 
-test "any jelly reads as a plain list of its particles does, on any number of threads" (
+test "any jelly reads as a plain list of its particles does, in any number of shares" (
   seed: u64,
-  threads: ThreadCount,
+  share_count: ShareCount,
 ) {
   // Rounding the heights puts several particles in each row.
   row_height = each(1, 2 * one)
@@ -88,7 +88,7 @@ test "any jelly reads as a plain list of its particles does, on any number of th
     .map(rank => now[rank])
 
   gauge = Gauge.new(deal(fresh, 3), start => start[0] > 4 * one)
-  expect gauge.read(1, deal(now, threads)) == Reading {
+  expect gauge.read(1, deal(now, share_count)) == Reading {
     step: 1,
     height: plain_height(fresh, now) * 1000 / full,
     rise: apart[1],

@@ -1,6 +1,6 @@
-// The whole grid, which is the sum of every thread's patch.
+// The whole grid, which is the sum of every share's patch.
 //
-// Each thread adds up the nodes that it needs, and keeps their velocities in the order of its own.
+// Each share adds up the nodes that it needs, and keeps their velocities in the order of its own.
 // A node that several need is added up by each, which is quicker than passing it around.
 part proofs/grid
 
@@ -16,7 +16,7 @@ import ./vectors { Lane, Vector, divide, lanes, vector }
 
 type StripNumber = Int where 0 <= it < block_strips
 
-// What the grid keeps for one thread.
+// What the grid keeps for one share.
 type Part { velocities: List<Velocity> = [], mass: Int = 0, is_crowded: Bool = false }
 
 pub type Grid { parts: List<Part>, rings: Rings }
@@ -27,61 +27,69 @@ pub fn Grid.block_count(self) -> Size { @rings.block_count() }
 
 pub fn Grid.mass(self) -> Int { @parts.sum(part => part.mass) }
 
-// The velocities of a thread's nodes, in the order of its patch's sums.
-pub fn Grid.velocities(self, thread: Int) -> [Velocity] { @parts[thread].velocities }
+// The velocities of a share's nodes, in the order of its patch's sums.
+pub fn Grid.velocities(self, share_index: Int) -> [Velocity] { @parts[share_index].velocities }
 
 // Replaces the grid with the sum of their patches, and works out how its nodes move.
 pub fn Grid.merge(edit self, shares: [Share], gravity: Fraction) {
-  // Each node that a thread needs has the velocity that the sum of all the patches gives it.
+  // Each node that a share needs has the velocity that the sum of all the patches gives it.
   claim if succeeds {
-    @parts.size == shares.size and every thread in 0..shares.size {
-      is_merged(@parts[thread].velocities, shares, thread, gravity)
+    @parts.size == shares.size and every share_index in 0..shares.size {
+      is_merged(@parts[share_index].velocities, shares, share_index, gravity)
     }
   }
 
   link(edit @rings, shares)
   @parts.truncate(shares.size)
   @parts.grow_to(shares.size, Part {})
-  @parts.parallel_each((thread, edit part) => {
-    invariant every done in 0..thread {
+  @parts.parallel_each((share_index, edit part) => {
+    invariant every done in 0..share_index {
       @parts[done].is_crowded or is_merged(@parts[done].velocities, shares, done, gravity)
     }
 
-    part.merge(thread, shares, @rings, gravity)
+    part.merge(share_index, shares, @rings, gravity)
   })
 
   if @parts.any(part => part.is_crowded) { fail Fault.crowded }
 }
 
-// Links the rings again if any thread's blocks have changed.
+// Links the rings again if any share's blocks have changed.
 fn link(edit linked: Rings, shares: [Share]) {
   claim are_held(linked.held, shares)
 
   is_current = linked.held.size == shares.size
-    and shares.size.all_below(thread => linked.held[thread] == shares[thread].patch.keys)
+    and shares.size.all_below(
+      share_index => linked.held[share_index] == shares[share_index].patch.keys
+    )
   if not is_current { linked.link(shares.map(share => copy share.patch.keys)) }
 }
 
-// A thread's particles have a weight of 0 at any node that they gave no mass. So it skips any
+// A share's particles have a weight of 0 at any node that they gave no mass. So it skips any
 // strip that it gave none, and doesn't fetch that from other threads' caches. That doesn't hold for
 // newcomers, whose mass is still in the patch that they came from.
-simd fn Part.merge(edit self, thread: Size, shares: [Share], linked: Rings, gravity: Fraction) {
-  proved require thread < shares.size, are_held(linked.held, shares)
-  claim @is_crowded or is_merged(@velocities, shares, thread, gravity)
+simd fn Part.merge(
+  edit self,
+  share_index: Size,
+  shares: [Share],
+  linked: Rings,
+  gravity: Fraction,
+) {
+  proved require share_index < shares.size, are_held(linked.held, shares)
+  claim @is_crowded or is_merged(@velocities, shares, share_index, gravity)
 
-  patch = shares[thread].patch
+  patch = shares[share_index].patch
   @velocities.grow_to(patch.sums.size, [0; 2])
   var counted = [0; lanes]
   for block, key in patch.keys {
     if key == unused { continue }
     bottom = blocks.origin(key)[1]
     for strip in 0..block_strips {
-      invariant are_merged(@velocities, shares, thread, gravity, block * block_strips + strip)
+      invariant are_merged(@velocities, shares, share_index, gravity, block * block_strips + strip)
 
       var totals = patch.strip(block, strip)
       gave_mass = has_mass(totals)
-      if not gave_mass and not shares[thread].has_newcomers { continue }
-      is_first = add_others(Holder { thread, block }, strip, shares, linked, edit totals)
+      if not gave_mass and not shares[share_index].has_newcomers { continue }
+      is_first = add_others(Holder { share_index, block }, strip, shares, linked, edit totals)
       if vectors.any(lane => totals[mass_at][lane] > heaviest_node) {
         @is_crowded = true
         return
@@ -96,7 +104,7 @@ simd fn Part.merge(edit self, thread: Size, shares: [Share], linked: Rings, grav
       spec before = @velocities
       put_strip(edit @velocities, block * block_strips + strip, found)
       proof one_more_strip(
-        before, @velocities, shares, thread, gravity, block, strip, totals, found,
+        before, @velocities, shares, share_index, gravity, block, strip, totals, found,
       )
     }
   }
@@ -117,7 +125,7 @@ inline fn has_mass(strip: Strip) -> Bool {
   vectors.any(lane => strip[mass_at][lane] != 0)
 }
 
-// Adds the other threads' copies of a strip to a thread's own. It returns whether no earlier thread
+// Adds the other shares' copies of a strip to a share's own. It returns whether no earlier share
 // has mass there, since the first that does is the one that counts it.
 inline fn add_others(
   own: Holder,
@@ -127,28 +135,30 @@ inline fn add_others(
   edit totals: Strip,
 ) -> Bool {
   proved require are_held(linked.held, shares), is_in_use(shares, own)
-  spec key = shares[own.thread].patch.keys[own.block]
-  proved require is_copy(totals, shares[own.thread], key, strip)
+  spec key = shares[own.share_index].patch.keys[own.block]
+  proved require is_copy(totals, shares[own.share_index], key, strip)
 
-  // Every thread's copy is added, and none twice.
+  // Every share's copy is added, and none twice.
   claim is_total(totals, shares, key, strip)
 
-  var other = linked.links[own.thread][own.block], is_first = true
-  proof ring_starts(linked.held, shares, key, strip, own.thread, other, totals)
+  var other = linked.links[own.share_index][own.block], is_first = true
+  proof ring_starts(linked.held, shares, key, strip, own.share_index, other, totals)
   while other != own {
-    invariant other.thread < shares.size and shares[other.thread].patch.keys.get(other.block) == key
+    invariant other.share_index < shares.size
+      and shares[other.share_index].patch.keys.get(other.block) == key
 
-    // The totals have the copies from its own thread back to just short of `other`.
-    invariant is_partial(totals, shares, key, strip, own.thread, other.thread)
+    // The totals have the copies from its own share back to just short of `other`.
+    invariant is_partial(totals, shares, key, strip, own.share_index, other.share_index)
 
-    more = shares[other.thread].patch.strip(other.block, strip)
-    proof own_strip(shares, other.thread, other.block, strip, more)
+    more = shares[other.share_index].patch.strip(other.block, strip)
+    proof own_strip(shares, other.share_index, other.block, strip, more)
     spec before = totals
     add_strip(edit totals, more)
-    is_first &= not (has_mass(more) & (other.thread < own.thread))
-    next = linked.links[other.thread][other.block]
+    is_first &= not (has_mass(more) & (other.share_index < own.share_index))
+    next = linked.links[other.share_index][other.block]
     proof ring_goes_on(
-      linked.held, shares, key, strip, own.thread, other.thread, next, before, more, totals,
+      linked.held, shares, key, strip, own.share_index, other.share_index, next, before, more,
+      totals,
     )
     other = next
   }

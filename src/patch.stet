@@ -1,4 +1,4 @@
-// One thread's private blocks of the grid. A block is kept for just as long as one of the thread's
+// One share's private blocks of the grid. A block is kept for just as long as one of the share's
 // particles reaches it, and has the same number all that time.
 import ./blocks { Key, Place, block_nodes, key_of, key_offset, place_of, side, steps_to }
 import ./sums { Column, Sums, mass_at }

@@ -1,40 +1,45 @@
-// Which threads hold each block. A block's holders are linked in a ring, with each leading to the
+// Which shares hold each block. A block's holders are linked in a ring, with each leading to the
 // one before it, and the first to the last.
 import ./blocks { Key }
 import ./patch { are_distinct, unused }
 
-// One thread's copy of a block.
-pub data Holder { thread: Size, block: Size }
+// One share's copy of a block.
+pub data Holder { share_index: Size, block: Size }
 
 pub type Rings {
-  pub readonly held: List<List<Key>> = [],  // each thread's keys
+  pub readonly held: List<List<Key>> = [],  // each share's keys
   pub readonly links: List<List<Holder>> = [],
   latest: Map<Key, Holder> = Map(),
 }
-  // Each ring passes through every thread that holds its block, and through no other block.
+  // Each ring passes through every share that holds its block, and through no other block.
   claim @links.size == @held.size
-    and every thread in 0..@held.size { are_links(@held, thread, @links[thread]) }
+    and every share_index in 0..@held.size { are_links(@held, share_index, @links[share_index]) }
 
-pub spec fn are_links(held: [List<Key>], thread: Int, links: [Holder]) -> Bool {
-  0 <= thread < held.size and links.size == held[thread].size and every block in 0..links.size {
-    held[thread][block] == unused or is_previous(held, held[thread][block], thread, links[block])
-  }
+pub spec fn are_links(held: [List<Key>], share_index: Int, links: [Holder]) -> Bool {
+  0 <= share_index < held.size
+    and links.size == held[share_index].size
+    and every block in 0..links.size {
+      held[share_index][block] == unused
+        or is_previous(held, held[share_index][block], share_index, links[block])
+    }
 }
 
-// Going back from `thread`, and round from the first thread to the last, this is the next holder.
-pub spec fn is_previous(held: [List<Key>], key: Key, thread: Int, other: Holder) -> Bool {
-  other.thread < held.size
-    and held[other.thread].get(other.block) == key
-    and if other.thread < thread {
-      is_absent(held, key, other.thread + 1, thread)
+// Going back from `share_index`, and round from the first share to the last, this is the next
+// holder.
+pub spec fn is_previous(held: [List<Key>], key: Key, share_index: Int, other: Holder) -> Bool {
+  other.share_index < held.size
+    and held[other.share_index].get(other.block) == key
+    and if other.share_index < share_index {
+      is_absent(held, key, other.share_index + 1, share_index)
     } else {
-      is_absent(held, key, 0, thread) and is_absent(held, key, other.thread + 1, held.size)
+      is_absent(held, key, 0, share_index)
+        and is_absent(held, key, other.share_index + 1, held.size)
     }
 }
 
 pub spec fn is_absent(held: [List<Key>], key: Key, from: Int, to: Int) -> Bool {
-  every thread in 0..held.size {
-    if from <= thread < to { not held[thread].has(key) }
+  every share_index in 0..held.size {
+    if from <= share_index < to { not held[share_index].has(key) }
   }
 }
 
@@ -53,11 +58,16 @@ pub fn Rings.link(edit self, take held: List<List<Key>>) {
   @held = held
 }
 
-spec fn are_previous(held: [List<Key>], latest: Map<Key, Holder>, thread: Int, seen: Int) -> Bool {
+spec fn are_previous(
+  held: [List<Key>],
+  latest: Map<Key, Holder>,
+  share_index: Int,
+  seen: Int,
+) -> Bool {
   every key: Key {
     key == unused
       or if latest.get(key) is some(other) {
-        other.thread < seen and is_previous(held, key, thread, other)
+        other.share_index < seen and is_previous(held, key, share_index, other)
       } else {
         is_absent(held, key, 0, seen)
       }
@@ -73,39 +83,44 @@ fn find_last_holders(
   claim are_previous(held, latest, 0, held.size)
 
   latest.clear()
-  for thread, keys in held {
-    invariant are_previous(held, latest, thread, thread)
+  for share_index, keys in held {
+    invariant are_previous(held, latest, share_index, share_index)
 
-    link_thread(thread, keys, edit latest, edit scratch[thread])
+    link_share(share_index, keys, edit latest, edit scratch[share_index])
   }
 }
 
 fn link_all(held: [List<Key>], edit latest: Map<Key, Holder>, edit links: [List<Holder>]) {
   proved require every keys in held { are_distinct(keys) }
   proved require links.size == held.size, are_previous(held, latest, 0, held.size)
-  claim every thread in 0..held.size { are_links(held, thread, links[thread]) }
+  claim every share_index in 0..held.size { are_links(held, share_index, links[share_index]) }
 
-  for thread, keys in held {
-    invariant are_previous(held, latest, thread, held.size)
+  for share_index, keys in held {
+    invariant are_previous(held, latest, share_index, held.size)
 
-    link_thread(thread, keys, edit latest, edit links[thread])
+    link_share(share_index, keys, edit latest, edit links[share_index])
   }
 }
 
-// Links each of a thread's blocks to its latest holder, and then takes that one's place.
-fn link_thread(thread: Size, keys: [Key], edit latest: Map<Key, Holder>, edit links: List<Holder>) {
+// Links each of a share's blocks to its latest holder, and then takes that one's place.
+fn link_share(
+  share_index: Size,
+  keys: [Key],
+  edit latest: Map<Key, Holder>,
+  edit links: List<Holder>,
+) {
   proved require are_distinct(keys)
-  claim has_linked(thread, keys, keys.size, old latest, latest, links)
+  claim has_linked(share_index, keys, keys.size, old latest, latest, links)
 
   links.clear()
   for block, key in keys {
-    holder = Holder { thread, block }
+    holder = Holder { share_index, block }
     links.push(if key == unused { holder } else { latest.put(key, holder) else holder })
   }
 }
 
 spec fn has_linked(
-  thread: Size,
+  share_index: Size,
   keys: [Key],
   count: Size,
   before: Map<Key, Holder>,
@@ -116,7 +131,7 @@ spec fn has_linked(
     and links.size == count
     and (every key: Key { keys[..count].has(key) or after.get(key) == before.get(key) })
     and every block in 0..count {
-      holder = Holder { thread, block }
+      holder = Holder { share_index, block }
       keys[block] == unused
         or (after.get(keys[block]) == holder
           and links[block] == (before.get(keys[block]) else holder))

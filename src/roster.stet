@@ -1,4 +1,4 @@
-// Which of a thread's particles are in each of its cells, as linked lists.
+// Which of a share's particles are in each of its cells, as linked lists.
 import ./blocks { block_nodes }
 import ./patch { Address }
 

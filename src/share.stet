@@ -1,4 +1,5 @@
-// One thread's share of the particles, and its work in a step.
+// A share of the particles, and its work in a step. A thread works on one share at a time, and
+// often has two.
 import masks
 import ./batch { Batch }
 import ./fault { Fault }
@@ -14,7 +15,7 @@ import ./speck { Speck }
 import ./teams { Team }
 import ./vectors { lanes }
 
-// Where a particle comes among all of the jelly's, whichever thread holds it.
+// Where a particle comes among all of the jelly's, whichever share holds it.
 pub type Rank = u32
 
 // Between steps, the patch holds what the particles scatter.

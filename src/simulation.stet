@@ -103,14 +103,14 @@ fn Simulation.foresee(self, visit: fn(Particle)) {
   var homes = List.filled(@particle_count / 8 + 1, (0, Home {}))
   for first in 0..@particle_count by homes.size {
     end = min(first + homes.size, @particle_count)
-    for thread, share in @shares {
+    for share_index, share in @shares {
       share.each_home((rank, home) => {
-        if first <= Int(rank) < end { homes[Int(rank) - first] = (thread, home) }
+        if first <= Int(rank) < end { homes[Int(rank) - first] = (share_index, home) }
       })
     }
 
-    for (thread, home) in homes[..end - first] {
-      visit(@shares[thread].foresee(home, @grid.velocities(thread), @physics.materials))
+    for (share_index, home) in homes[..end - first] {
+      visit(@shares[share_index].foresee(home, @grid.velocities(share_index), @physics.materials))
     }
   }
 }
@@ -127,18 +127,18 @@ fn Simulation.redraw(edit self) {
 
   @territories.draw(tallies)
   var strays = List.filled(@shares.size, List<(Address, Int)>())
-  for thread, share in @shares {
+  for share_index, share in @shares {
     share.each_cell((cell, at, _) => {
       owner = @territories.owner(at)
-      if owner != thread { strays[thread].push((cell, owner)) }
+      if owner != share_index { strays[share_index].push((cell, owner)) }
     })
   }
 
   // They take turns, so that a share's newcomers can have the room that its own strays leave.
   while strays.any(own => not own.is_empty()) {
-    for thread in 0..strays.size {
-      (cell, owner) = strays[thread].pop() else continue
-      @shares.edit_two(thread, owner, (from, to) => from.hand_over(cell, edit to))
+    for share_index in 0..strays.size {
+      (cell, owner) = strays[share_index].pop() else continue
+      @shares.edit_two(share_index, owner, (from, to) => from.hand_over(cell, edit to))
     }
   }
 }
@@ -154,16 +154,16 @@ fn Simulation.merge(edit self) {
 }
 
 fn Simulation.move_particles(edit self) {
-  // It fails exactly if some thread has found a fault.
+  // It fails exactly if some share has found a fault.
   claim succeeds == every share in @shares { share.first_fault is none }
 
-  // The first tear is put down to the very step in which a thread reports one.
+  // The first tear is put down to the very step in which a share reports one.
   claim if succeeds and old @first_tear is none {
     @first_tear?.step == if @shares.any(share => share.has_torn) { @steps } else { none }
   }
 
-  @shares.parallel_each((thread, edit share) => {
-    share.step(@grid.velocities(thread), @physics.materials)
+  @shares.parallel_each((share_index, edit share) => {
+    share.step(@grid.velocities(share_index), @physics.materials)
   })
 
   faults = @shares.filter_map(share => share.first_fault)

@@ -96,7 +96,7 @@ fn expect_plain_steps(particles: [Particle], threads: Int) {
   }
 }
 
-test "sharing the jelly out again changes nothing, and leaves each cell with one thread" (
+test "sharing the jelly out again changes nothing, and leaves each cell with one share" (
   seed: u64,
   threads: ThreadCount,
 ) {
@@ -111,8 +111,8 @@ test "sharing the jelly out again changes nothing, and leaves each cell with one
     shared_out.redraw_from_scratch()
     expect shared_out.positions() == alone.positions()
     expect shared_out.shares.sum(share => share.size()) == particles.size
-    for thread, share in shared_out.shares {
-      share.each_cell((_, at, _) => { expect shared_out.territories.owner(at) == thread })
+    for share_index, share in shared_out.shares {
+      share.each_cell((_, at, _) => { expect shared_out.territories.owner(at) == share_index })
     }
   }
 }

@@ -30,7 +30,7 @@ pub spec fn plus(a: Int, b: Int) -> Int {
   wrapped(a + b)
 }
 
-// It makes no difference how a sum is split among rounds and threads, or which parts of it wrap.
+// It makes no difference how a sum is split among rounds and shares, or which parts of it wrap.
 pub proof fn wrapping_can_wait(a: Int, b: Int) {
   about plus(wrapped(a), b)
   claim plus(wrapped(a), b) == wrapped(a + b)

@@ -1,13 +1,13 @@
-// Divides space among the threads, so that they have equal work and little jelly at their borders.
+// Divides space among the shares, so that they have equal work and little jelly at their borders.
 // It cuts the jelly across its longest side, and then cuts each part in the same way.
 //
-// This only decides how fast a run is. Any thread can hold any particle, with the same result.
+// This only decides how fast a run is. Any share can hold any particle, with the same result.
 import ./blocks { Key, block_nodes, key_of, place_of }
 import ./particle { grid_reach }
 
 pub type Territories {
   count: Int where it >= 1,
-  cuts: List<Cut>,  // cut n comes between threads n - 1 and n
+  cuts: List<Cut>,  // cut n comes between shares n - 1 and n
 }
 
 type Axis = Int where 0 <= it < 3
@@ -38,7 +38,7 @@ pub inline fn Territories.owner(self, cell: [Int; 3]) -> Int {
 // A cell may be listed several times.
 pub fn Territories.draw(edit self, take tallies: List<Tally>) { @divide(edit tallies, 0, @count) }
 
-// Shares out the cells among the threads from `low` up to `high`.
+// Divides the cells among the shares from `low` up to `high`.
 fn Territories.divide(edit self, edit tallies: [Tally], low: Int, high: Int) {
   if high - low < 2 or tallies.is_empty() { return }
   middle = (low + high) / 2

@@ -1,22 +1,22 @@
-type ThreadCount = Int where 1 <= it <= 9
+type ShareCount = Int where 1 <= it <= 9
 type Side = Int where 1 <= it <= 6
 
 fn box(x: Int, y: Int, z: Int) -> List<[Int; 3]> {
   List.filled_by(x * y * z, n => [n % x - 2, n / x % y, n / (x * y) - 3])
 }
 
-fn drawn(cells: [[Int; 3]], threads: Int) -> Territories {
-  var territories = Territories.new(threads)
+fn drawn(cells: [[Int; 3]], share_count: Int) -> Territories {
+  var territories = Territories.new(share_count)
   territories.draw(cells.map(cell => Tally.of(cell, 1)))
   territories
 }
 
-test "each thread gets an equal part of the cells" (threads: ThreadCount, sides: [Side; 3]) {
+test "each share gets an equal part of the cells" (share_count: ShareCount, sides: [Side; 3]) {
   cells = box(sides[0], sides[1], sides[2])
-  territories = drawn(cells, threads)
-  for thread in 0..threads {
-    owned = cells.count(cell => territories.owner(cell) == thread)
-    expect cells.size / threads <= owned <= cells.size.ceil_div(threads)
+  territories = drawn(cells, share_count)
+  for share_index in 0..share_count {
+    owned = cells.count(cell => territories.owner(cell) == share_index)
+    expect cells.size / share_count <= owned <= cells.size.ceil_div(share_count)
   }
 }
 

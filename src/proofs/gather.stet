@@ -176,7 +176,7 @@ spec fn edge(part: fn(Int) -> Int, first: Int, gap: Int) -> Int {
 }
 
 // What a node holds makes no difference to a particle that gives it no weight. So the merge can
-// skip the nodes that a thread gave no mass.
+// skip the nodes that a share gave no mass.
 pub proof fn weightless_nodes_are_ignored(offsets: [Offset; 3], fresh: Speeds, stale: Speeds) {
   require every node in 0..stencil_nodes {
     node_weight(offsets, node) == 0 or fresh[node] == stale[node]

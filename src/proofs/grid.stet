@@ -1,40 +1,45 @@
 // What a merged grid is, and why going round a block's ring adds it up.
 part of grid
 
-// One of a node's sums, over the first `count` threads.
+// One of a node's sums, over the first `count` shares.
 spec fn total(shares: [Share], count: Int, key: Key, place: Int, c: Column) -> Int {
   if count <= 0 or count > shares.size { return 0 }
   total(shares, count - 1, key, place, c) + shares[count - 1].patch.sum_at(key, place, c)
 }
 
-spec fn is_merged(velocities: [Velocity], shares: [Share], thread: Int, gravity: Fraction) -> Bool {
+spec fn is_merged(
+  velocities: [Velocity],
+  shares: [Share],
+  share_index: Int,
+  gravity: Fraction,
+) -> Bool {
   opaque
-  0 <= thread < shares.size
+  0 <= share_index < shares.size
     and are_merged(
       velocities,
       shares,
-      thread,
+      share_index,
       gravity,
-      shares[thread].patch.keys.size * block_strips,
+      shares[share_index].patch.keys.size * block_strips,
     )
 }
 
 spec fn are_merged(
   velocities: [Velocity],
   shares: [Share],
-  thread: Int,
+  share_index: Int,
   gravity: Fraction,
   strips: Int,
 ) -> Bool {
-  require 0 <= thread < shares.size
+  require 0 <= share_index < shares.size
 
   every node in 0..strips * lanes {
-    if needs(shares[thread], node) {
+    if needs(shares[share_index], node) {
       node < velocities.size
         and is_node_velocity(
           velocities[node],
           shares,
-          key_at(shares[thread], node),
+          key_at(shares[share_index], node),
           node % block_nodes,
           gravity,
         )
@@ -47,7 +52,7 @@ spec fn key_at(share: Share, node: Int) -> Key {
   if 0 <= block < share.patch.keys.size { share.patch.keys[block] } else { unused }
 }
 
-// A thread needs the nodes that it gave mass to, or all of its nodes if it has newcomers.
+// A share needs the nodes that it gave mass to, or all of its nodes if it has newcomers.
 spec fn needs(share: Share, node: Int) -> Bool {
   key_at(share, node) != unused
     and 0 <= node < share.patch.sums.size
@@ -143,12 +148,12 @@ spec fn are_velocities(
 
 spec fn are_held(held: [List<Key>], shares: [Share]) -> Bool {
   held.size == shares.size
-    and every thread in 0..shares.size { held[thread] == shares[thread].patch.keys }
+    and every share_index in 0..shares.size { held[share_index] == shares[share_index].patch.keys }
 }
 
 spec fn is_in_use(shares: [Share], holder: Holder) -> Bool {
-  holder.thread < shares.size
-    and shares[holder.thread].patch.keys.get(holder.block) is some(key)
+  holder.share_index < shares.size
+    and shares[holder.share_index].patch.keys.get(holder.block) is some(key)
     and key != unused
 }
 
@@ -171,7 +176,7 @@ spec fn is_total(totals: Strip, shares: [Share], key: Key, strip: Int) -> Bool {
   }
 }
 
-// The sum over the threads from `own` back to just short of `next`.
+// The sum over the shares from `own` back to just short of `next`.
 spec fn arc(shares: [Share], key: Key, place: Int, c: Column, own: Int, next: Int) -> Int {
   total(shares, own + 1, key, place, c)
     - total(shares, next + 1, key, place, c)
@@ -211,17 +216,23 @@ spec fn has_strip(
     }
 }
 
-proof fn own_strip(shares: [Share], thread: Size, block: Size, strip: StripNumber, copied: Strip) {
-  require is_in_use(shares, Holder { thread, block })
+proof fn own_strip(
+  shares: [Share],
+  share_index: Size,
+  block: Size,
+  strip: StripNumber,
+  copied: Strip,
+) {
+  require is_in_use(shares, Holder { share_index, block })
   require every c in 0..4, lane in 0..lanes {
-    shares[thread].patch.sums.get(block * block_nodes + strip * lanes + lane) is some(sum)
+    shares[share_index].patch.sums.get(block * block_nodes + strip * lanes + lane) is some(sum)
       and copied[c][lane] == sum[c]
   }
 
   spec first = block * block_nodes + strip * lanes
-  claim is_copy(copied, shares[thread], shares[thread].patch.keys[block], strip)
+  claim is_copy(copied, shares[share_index], shares[share_index].patch.keys[block], strip)
   claim every node in first..first + lanes {
-    shares[thread].patch.sums.get(node) is some(sum)
+    shares[share_index].patch.sums.get(node) is some(sum)
       and sum[mass_at] == copied[mass_at][node - first]
   }
 }
@@ -232,12 +243,14 @@ proof fn a_link_passes_one_copy(
   key: Key,
   place: Int,
   c: Column,
-  thread: Size,
+  share_index: Size,
   next: Holder,
 ) {
-  require are_held(held, shares), thread < shares.size, is_previous(held, key, thread, next)
-  claim arc(shares, key, place, c, thread, next.thread)
-    == shares[thread].patch.sum_at(key, place, c)
+  require are_held(held, shares),
+    share_index < shares.size,
+    is_previous(held, key, share_index, next)
+  claim arc(shares, key, place, c, share_index, next.share_index)
+    == shares[share_index].patch.sum_at(key, place, c)
 }
 
 proof fn ring_starts(
@@ -253,10 +266,10 @@ proof fn ring_starts(
     own < shares.size,
     is_previous(held, key, own, next),
     is_copy(totals, shares[own], key, strip)
-  claim is_partial(totals, shares, key, strip, own, next.thread)
+  claim is_partial(totals, shares, key, strip, own, next.share_index)
 
   prove every c in 0..4, lane in 0..lanes {
-    totals[c][lane] == wrapped(arc(shares, key, strip * lanes + lane, c, own, next.thread))
+    totals[c][lane] == wrapped(arc(shares, key, strip * lanes + lane, c, own, next.share_index))
   } by {
     a_link_passes_one_copy(held, shares, key, strip * lanes + lane, c, own, next)
   }
@@ -268,7 +281,7 @@ proof fn ring_goes_on(
   key: Key,
   strip: Int,
   own: Size,
-  thread: Size,
+  share_index: Size,
   next: Holder,
   before: Strip,
   more: Strip,
@@ -276,18 +289,22 @@ proof fn ring_goes_on(
 ) {
   require are_held(held, shares),
     own < shares.size,
-    thread < shares.size,
-    thread != own,
+    share_index < shares.size,
+    share_index != own,
     held[own].has(key)
-  require is_previous(held, key, thread, next), is_partial(before, shares, key, strip, own, thread)
-  require is_copy(more, shares[thread], key, strip), is_sum(before, more, after)
-  claim is_partial(after, shares, key, strip, own, next.thread)
+  require is_previous(held, key, share_index, next),
+    is_partial(before, shares, key, strip, own, share_index)
+  require is_copy(more, shares[share_index], key, strip), is_sum(before, more, after)
+  claim is_partial(after, shares, key, strip, own, next.share_index)
 
   prove every c in 0..4, lane in 0..lanes {
-    after[c][lane] == wrapped(arc(shares, key, strip * lanes + lane, c, own, next.thread))
+    after[c][lane] == wrapped(arc(shares, key, strip * lanes + lane, c, own, next.share_index))
   } by {
-    a_link_passes_one_copy(held, shares, key, strip * lanes + lane, c, thread, next)
-    sums.wrapping_can_wait(arc(shares, key, strip * lanes + lane, c, own, thread), more[c][lane])
+    a_link_passes_one_copy(held, shares, key, strip * lanes + lane, c, share_index, next)
+    sums.wrapping_can_wait(
+      arc(shares, key, strip * lanes + lane, c, own, share_index),
+      more[c][lane],
+    )
   }
 }
 
@@ -295,21 +312,21 @@ proof fn one_more_strip(
   before: [Velocity],
   after: [Velocity],
   shares: [Share],
-  thread: Size,
+  share_index: Size,
   gravity: Fraction,
   block: Size,
   strip: StripNumber,
   totals: Strip,
   found: [Velocity; lanes],
 ) {
-  require is_in_use(shares, Holder { thread, block })
+  require is_in_use(shares, Holder { share_index, block })
 
-  spec key = shares[thread].patch.keys[block]
+  spec key = shares[share_index].patch.keys[block]
   spec at = block * block_strips + strip
 
-  require are_merged(before, shares, thread, gravity, at), has_strip(before, after, at, found)
+  require are_merged(before, shares, share_index, gravity, at), has_strip(before, after, at, found)
   require is_total(totals, shares, key, strip),
     are_velocities(found, totals, blocks.origin(key)[1] + strip / 2 <= plate.top_node, gravity)
 
-  claim are_merged(after, shares, thread, gravity, at + 1)
+  claim are_merged(after, shares, share_index, gravity, at + 1)
 }
