@@ -84,21 +84,26 @@ fn packed(particle: Particle) -> Speck {
   )
 }
 
-// Lists a particle in its cell, and scatters it.
+// Lists a particle in its cell, and scatters it. Its mass is then in this patch, so it's no
+// newcomer.
 simd fn Share.enter(edit self, number: Number, particle: Particle) {
   claim scatter.add_particle called
 
   cell = @patch.locate(particle.cell())
-  had_newcomers = @has_newcomers
-  @enroll(number, cell)
+  enroll(edit @roster, edit @patch, number, cell)
   scatter.add_particle(edit @patch.sums, @patch.stencil(cell), scatter.Source.of(particle))
-  @has_newcomers = had_newcomers
 }
 
-fn Share.enroll(edit self, number: Number, cell: Address) {
+// Lists a particle whose mass is still in another share's patch.
+fn Share.welcome(edit self, number: Number, cell: Address) {
   @has_newcomers = true
-  @roster.add(number, cell)
-  if @roster.counts[Int(cell)] == 1 { @patch.occupy(cell) }
+  enroll(edit @roster, edit @patch, number, cell)
+}
+
+// This isn't a method, since by itself it would break the share's claim on newcomers.
+fn enroll(edit roster: Roster, edit patch: Patch, number: Number, cell: Address) {
+  roster.add(number, cell)
+  if roster.counts[Int(cell)] == 1 { patch.occupy(cell) }
 }
 
 fn Share.leave(edit self, number: Number, cell: Address) {
@@ -114,7 +119,7 @@ pub fn Share.hand_over(edit self, cell: Address, edit other: Share) {
   new_cell = other.patch.locate(@patch.coordinates(cell))
   while @roster.firsts[Int(cell)] != nobody {
     number = @roster.firsts[Int(cell)]
-    other.enroll(other.store(@ranks[Int(number)], @specks[Int(number)]), new_cell)
+    other.welcome(other.store(@ranks[Int(number)], @specks[Int(number)]), new_cell)
     @roster.remove(number, cell)
     @spare.push(number)
   }
