@@ -9,7 +9,7 @@ part proofs/batch
 
 import ./lockstep { Around, Axis, Round }
 import ./material { Materials }
-import ./patch { Address, Patch, StencilNode, Velocity, stencil_nodes }
+import ./patch { Address, Patch, StencilNode, Velocity, stencil_nodes, stencil_width }
 import ./roster { Number, nobody }
 import ./speck { Speck }
 import ./sums { Column, Sums, add, plus, wrapped }
@@ -19,10 +19,10 @@ import ./vectors { Lane, Vector, lanes, vector }
 const most_rounds = 16
 
 // Each lane's stencil in turn. It's flat, so that vectors can check all of it at once.
-type Nodes = [Address; 32 * lanes]
+type Nodes = [Address; stencil_width * lanes]
 
 pub type Batch {
-  nodes: Nodes = [0; 32 * lanes],
+  nodes: Nodes = [0; stencil_width * lanes],
   around: Around = [[[0; lanes]; 3]; stencil_nodes],
   rounds: [Round; most_rounds + 1] = [Round {}; most_rounds + 1],  // the last only has numbers
   size: Int where 0 <= it <= most_rounds = 0,
@@ -38,7 +38,7 @@ pub inline fn Batch.each_round(self, visit: fn(Round)) {
 pub simd fn Batch.locate(edit self, cells: [Address; lanes], patch: Patch) {
   for lane in 0..lanes {
     stencil = patch.stencil(cells[lane])
-    for n in 0..32 { @nodes[32 * lane + n] = stencil[n] }
+    for n in 0..stencil_width { @nodes[stencil_width * lane + n] = stencil[n] }
   }
 }
 
@@ -91,7 +91,7 @@ simd fn fetch(edit around: [[Vector; 3]], nodes: Nodes, velocities: [Velocity]) 
   claim every node in 0..around.size { is_fetched(around[node], nodes, node, velocities) }
 
   for node in 0..around.size {
-    [xy, z] = vectors.from_pairs(lane => velocities[Int(nodes[32 * lane + node])])
+    [xy, z] = vectors.from_pairs(lane => velocities[Int(nodes[stencil_width * lane + node])])
     around[node] = [xy, vector(lane => xy[lane] >> 32), z]
   }
 }
@@ -104,7 +104,7 @@ spec fn is_fetched(
 ) -> Bool {
   opaque
   every c in 0..3, lane in 0..lanes {
-    velocities.get(Int(nodes[32 * lane + node])) is some(velocity)
+    velocities.get(Int(nodes[stencil_width * lane + node])) is some(velocity)
       and i32.wrap(speeds[c][lane]) == patch.speed_along(velocity, c)
   }
 }
@@ -267,7 +267,7 @@ spec fn team_gift(
   c: Column,
 ) -> Int {
   opaque
-  lanes_sum(lane => if Int(nodes[32 * lane + node]) == address {
+  lanes_sum(lane => if Int(nodes[stencil_width * lane + node]) == address {
     cell_gift(rounds, lane, node, c)
   } else {
     0
@@ -351,7 +351,7 @@ inline fn deliver(totals: [Vector; 4], nodes: Nodes, node: StencilNode, edit sum
     }
 
     (low, high) = vectors.halves(pairs[n])
-    add(edit sums[Int(nodes[32 * n + node])], low)
+    add(edit sums[Int(nodes[stencil_width * n + node])], low)
     prove every address in 0..sums.size, c in 0..4 {
       sums[address][c] == wrapped(
         (old sums)[address][c]
@@ -360,6 +360,6 @@ inline fn deliver(totals: [Vector; 4], nodes: Nodes, node: StencilNode, edit sum
       )
     }
 
-    add(edit sums[Int(nodes[32 * (n + 4) + node])], high)
+    add(edit sums[Int(nodes[stencil_width * (n + 4) + node])], high)
   }
 }

@@ -132,26 +132,28 @@ inline fn each_corner(place: Place, visit: fn(Int)) {
   }
 }
 
-// A particle's nodes are its stencil. The one that's i, j and k along x, y and z is at 9i + 3j + k,
-// and the rest of the array only fills out a vector.
+// A particle's nodes are its stencil. The one that's i, j and k along x, y and z is at 9i + 3j + k.
 pub const stencil_nodes = 27
 pub type StencilNode = Int where 0 <= it < stencil_nodes
-pub type Stencil = [Address; 32]
+
+// A stencil's array is padded to this, so that it fills a whole number of the processor's vectors.
+pub const stencil_width = 32
+pub type Stencil = [Address; stencil_width]
 
 // Returns the nodes that an occupied cell reaches.
 pub inline fn Patch.stencil(self, cell: Address) -> Stencil {
   corners = @blocks[Int(cell) / block_nodes].corners
   parts = stencils[Int(cell) % block_nodes]
-  var nodes = [Address(0); 32]
-  for n in 0..32 { nodes[n] = corners[Int(parts[n] % 8)] | (parts[n] / 8) }
+  var nodes = [Address(0); stencil_width]
+  for n in 0..stencil_width { nodes[n] = corners[Int(parts[n] % 8)] | (parts[n] / 8) }
   nodes
 }
 
 // For a cell in each place, each node's own place times 8, plus the corner that it's in.
 const stencils = all_stencils()
 
-fn all_stencils() -> [[u32; 32]; block_nodes] {
-  var all = [[u32(0); 32]; block_nodes]
+fn all_stencils() -> [[u32; stencil_width]; block_nodes] {
+  var all = [[u32(0); stencil_width]; block_nodes]
   for place in 0..block_nodes {
     steps = steps_to(place)
     for n in 0..stencil_nodes {

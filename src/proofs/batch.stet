@@ -9,7 +9,7 @@ spec fn from_lane(
   c: Column,
   lane: Lane,
 ) -> Int {
-  if Int(nodes[32 * lane + node]) == address { totals[c][lane] } else { 0 }
+  if Int(nodes[stencil_width * lane + node]) == address { totals[c][lane] } else { 0 }
 }
 
 spec fn delivered(
@@ -56,7 +56,7 @@ proof fn delivery_is_the_gift(
 
   unfold delivered(totals, nodes, node, address, c, 4) 5
   unfold team_gift(rounds, nodes, node, address, c)
-  lost = lanes_sum(lane => if Int(nodes[32 * lane + node]) == address {
+  lost = lanes_sum(lane => if Int(nodes[stencil_width * lane + node]) == address {
     laps(cell_gift(rounds, lane, node, c))
   } else {
     0
