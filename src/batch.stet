@@ -139,9 +139,12 @@ pub fn Batch.advance(edit self, materials: Materials) -> Bool {
   claim if result { @is_ready() }
 
   edit rounds = @rounds[..@size]
-  if not (gather_all(edit rounds, @around) and stretch_all(edit rounds, @around)) { return false }
-  relax_all(edit rounds, @around, materials)
-  advance_all(edit rounds, @around, materials)
+  if not (gather_all(edit rounds, @around) and stretch_all(edit rounds, proof_only(@around))) {
+    return false
+  }
+
+  relax_all(edit rounds, proof_only(@around), materials)
+  advance_all(edit rounds, proof_only(@around), materials)
 }
 
 spec fn has_gathered(round: Round, start: Round, around: Around) -> Bool {
@@ -160,11 +163,11 @@ inline fn gather_all(edit rounds: [Round], around: Around) -> Bool {
   true
 }
 
-inline fn stretch_all(edit rounds: [Round], _around: Around) -> Bool {
-  proved require every round in rounds { round.has_gathered(_around) }
+inline fn stretch_all(edit rounds: [Round], around: ProofOnly<Around>) -> Bool {
+  proved require every round in rounds { round.has_gathered(around) }
   claim if result {
     every n in 0..rounds.size {
-      has_gathered(rounds[n], (old rounds)[n], _around) and rounds[n].has_stretched()
+      has_gathered(rounds[n], (old rounds)[n], around) and rounds[n].has_stretched()
     }
   }
 
@@ -175,30 +178,34 @@ inline fn stretch_all(edit rounds: [Round], _around: Around) -> Bool {
   true
 }
 
-inline fn relax_all(edit rounds: [Round], _around: Around, materials: Materials) {
-  proved require every round in rounds { round.has_gathered(_around) and round.has_stretched() }
+inline fn relax_all(edit rounds: [Round], around: ProofOnly<Around>, materials: Materials) {
+  proved require every round in rounds { round.has_gathered(around) and round.has_stretched() }
   claim every n in 0..rounds.size {
-    has_gathered(rounds[n], (old rounds)[n], _around) and rounds[n].has_relaxed(materials)
+    has_gathered(rounds[n], (old rounds)[n], around) and rounds[n].has_relaxed(materials)
   }
 
   for at in 0..rounds.size { rounds[at].relax(materials) }
 }
 
-inline fn advance_all(edit rounds: [Round], _around: Around, materials: Materials) -> Bool {
+inline fn advance_all(
+  edit rounds: [Round],
+  around: ProofOnly<Around>,
+  materials: Materials,
+) -> Bool {
   proved require every round in rounds {
-    round.has_gathered(_around) and round.has_relaxed(materials)
+    round.has_gathered(around) and round.has_relaxed(materials)
   }
 
   claim if result {
     every n in 0..rounds.size {
-      rounds[n].has_stepped((old rounds)[n].specks, _around, materials) and rounds[n].is_ready()
+      rounds[n].has_stepped((old rounds)[n].specks, around, materials) and rounds[n].is_ready()
     }
   }
 
   for at in 0..rounds.size {
     spec before = rounds[at]
     if not rounds[at].advance(materials) { return false }
-    proof lockstep.stages_make_a_step(before, rounds[at], _around, materials)
+    proof lockstep.stages_make_a_step(before, rounds[at], around, materials)
   }
 
   true

@@ -109,7 +109,7 @@ pub inline fn add_particle(edit nodes: [Sums], stencil: Stencil, source: Source)
 
         sums.add(
           edit nodes[Int(stencil[9 * i + 3 * j + k])],
-          gifts(source, all_weights, middle, slopes, i, j, k),
+          gifts(proof_only(source), all_weights, middle, slopes, i, j, k),
         )
       }
     }
@@ -148,7 +148,7 @@ spec fn Source.is_laid_out(
 }
 
 inline fn gifts(
-  _source: Source,
+  source: ProofOnly<Source>,
   all_weights: [[Weight; 3]; 3],
   middle: [Speed; 4],
   slopes: [[Fraction; 4]; 3],
@@ -157,16 +157,16 @@ inline fn gifts(
   k: Int,
 ) -> Sums {
   require 0 <= i < 3, 0 <= j < 3, 0 <= k < 3
-  proved require _source.is_laid_out(all_weights, middle, slopes)
+  proved require source.is_laid_out(all_weights, middle, slopes)
   spec node = 9 * i + 3 * j + k
-  claim every c in 0..4 { result[c] == _source.gift(node, c) }
+  claim every c in 0..4 { result[c] == source.gift(node, c) }
 
   weight: NodeWeight = Int(all_weights[0][i]) * all_weights[1][j] * all_weights[2][k]
-  prove weight == node_weight(_source.offsets, node)
+  prove weight == node_weight(source.offsets, node)
   var given = [0; 4]
   for c in 0..4 {
     speed = middle[c] + along(i, slopes[0][c]) + along(j, slopes[1][c]) + along(k, slopes[2][c])
-    prove speed == _source.speed_at(node, c)
+    prove speed == source.speed_at(node, c)
     given[c] = product(weight, speed)
   }
 
