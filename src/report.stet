@@ -48,41 +48,41 @@ pub fn side_view(setup: Setup, step: Int, jelly: [Share]) -> Text {
 
 pub fn conclusion(setup: Setup, outcome: Outcome) -> Text {
   Ruling { verdict, pose, torn, seen_in } = outcome.ruling
-  heights = outcome.readings.map(reading => reading.height)
-  sways = outcome.readings.map(reading => reading.sway)
-  by_layer = if setup.recipe.shape is :dessert(_) { damage_by_layer(outcome.layers) } else { "" }
-  seen = seen_in.map(step => "\nSeen     toppled {moment(setup, step)}") else ""
-  first = outcome.first_tear.map(tear => first_tear(setup, tear)) else ""
-  """
+  blocks = counted(outcome.most_blocks, "block")
 
-    Bounce   {chart(heights)}
-    Sway     {chart(sways)}
+  var lines = List<Text>()
+  lines.push("")
+  lines.push("Bounce   {chart(outcome.readings.map(reading => reading.height))}")
+  lines.push("Sway     {chart(outcome.readings.map(reading => reading.sway))}")
+  lines.push("")
+  lines.push("Height   {percent(pose.height)} of the mould's")
+  lines.push("Lean     {percent(pose.lean)} of the mould's height")
+  if seen_in is some(step) { lines.push("Seen     toppled {moment(setup, step)}") }
 
-    Height   {percent(pose.height)} of the mould's
-    Lean     {percent(pose.lean)} of the mould's height{seen}
-    Torn     {torn.with_commas()} of {counted(outcome.particles, "particle")}{by_layer}{first}
-    Grid     at most {counted(outcome.most_blocks, "block")}, with exactly the particles' mass in every step
-    Bits     {outcome.fingerprint.hex(16)}
-
-    {verdict.headline}
-    """
-}
-
-fn damage_by_layer(layers: [Damage]) -> Text {
-  var text = ""
-  for at, layer in layers {
-    text.add(
-      "\n         layer {at + 1}: {layer.torn.with_commas()} of {layer.particles.with_commas()}"
-    )
+  lines.push("Torn     {torn.with_commas()} of {counted(outcome.particles, "particle")}")
+  if setup.recipe.shape is :dessert(_) {
+    for at, layer in outcome.layers { lines.push("         layer {at + 1}: {torn_of(layer)}") }
   }
 
-  text
+  if outcome.first_tear is some(tear) {
+    lines.push("First    tear {moment(setup, tear.step)}, {place_of(setup, tear)}")
+  }
+
+  lines.push("Grid     at most {blocks}, with exactly the particles' mass in every step")
+  lines.push("Bits     {outcome.fingerprint.hex(16)}")
+  lines.push("")
+  lines.push(verdict.headline)
+  lines.join("\n")
 }
 
-fn first_tear(setup: Setup, tear: Tear) -> Text {
+fn torn_of(layer: Damage) -> Text {
+  "{layer.torn.with_commas()} of {layer.particles.with_commas()}"
+}
+
+fn place_of(setup: Setup, tear: Tear) -> Text {
   spot = Spot.of(setup, tear.rank)
   layer = if setup.recipe.shape is :dessert(_) { ", in layer {spot.layer + 1}" } else { "" }
-  "\nFirst    tear {moment(setup, tear.step)}, {spot.up} mm up and {spot.out} mm out{layer}"
+  "{spot.up} mm up and {spot.out} mm out{layer}"
 }
 
 fn moment(setup: Setup, step: Int) -> Text {
